@@ -1,34 +1,45 @@
 // The reference data that names are looked up in.
 import ./names { fold }
-
-// A record's position in its catalog. One numbering covers every collection.
-pub type Id = Size
+import ./pairs { Id, Pairs }
 
 pub data Record { key: Text, name: Text }
 
 // `by_name` has the records' own names and their aliases, all folded.
 type Collection { by_key: Map<Text, Id> = Map(), by_name: Map<Text, Set<Id>> = Map() }
 
-pub type Catalog { records: List<Record>, collections: Map<Text, Collection> }
+// `from` and `to` are the names of collections.
+internal data Relation { from: Text, to: Text, pairs: Pairs }
+
+pub type Catalog {
+  records: List<Record>,
+  collections: Map<Text, Collection>,
+  relations: Map<Text, Relation>,
+}
 
 pub type CatalogError =
   | duplicate_collection(Text)
   | duplicate_key(collection: Text, key: Text)
+  | duplicate_relation(Text)
   | unknown_collection(Text)
   | unknown_key(collection: Text, key: Text)
+  | unknown_relation(Text)
 
 CatalogError is Shown {
   fn text(self) -> Text {
     match self {
       :duplicate_collection(name) => "there's already a collection called \"{name}\""
       :duplicate_key(collection, key) => "\"{collection}\" already has the key \"{key}\""
+      :duplicate_relation(name) => "there's already a relation called \"{name}\""
       :unknown_collection(name) => "there's no collection called \"{name}\""
       :unknown_key(collection, key) => "\"{collection}\" has no key \"{key}\""
+      :unknown_relation(name) => "there's no relation called \"{name}\""
     }
   }
 }
 
-pub fn Catalog.new() -> Catalog { Catalog { records: [], collections: Map() } }
+pub fn Catalog.new() -> Catalog {
+  Catalog { records: [], collections: Map(), relations: Map() }
+}
 
 // Adds an empty collection, such as "city" or "team".
 pub fn Catalog.add_collection(edit self, name: Str) fails CatalogError {
@@ -54,6 +65,23 @@ pub fn Catalog.add_alias(edit self, collection: Str, key: Str, alias: Str) fails
   @collections[collection].add_name(alias, id)
 }
 
+// Adds an empty relation from one collection to another, or to itself. A record may be related to
+// any number of others.
+pub fn Catalog.add_relation(edit self, name: Str, from: Str, to: Str) fails CatalogError {
+  if @relations.has(name) { fail :duplicate_relation(name) }
+  if not @collections.has(from) { fail :unknown_collection(from) }
+  if not @collections.has(to) { fail :unknown_collection(to) }
+  @relations[name] = Relation { from, to, pairs: Pairs.new() }
+}
+
+// Says that a relation holds between two records, as in `relate("belongs to", "T1", "D4")`.
+pub fn Catalog.relate(edit self, relation: Str, from_key: Str, to_key: Str) fails CatalogError {
+  found = @relations.get(relation) else fail :unknown_relation(relation)
+  source = @id_of(found.from, from_key)
+  target = @id_of(found.to, to_key)
+  @relations[relation].pairs.add(source, target)
+}
+
 fn Collection.add_name(edit self, name: Str, id: Id) {
   @by_name.get_or_insert(fold(name), Set()).add(id)
 }
@@ -71,3 +99,9 @@ internal fn Catalog.named(self, collection: Str, folded: Str) -> read Set<Id>? {
 }
 
 internal fn Catalog.record(self, id: Id) -> read Record { @records[id] }
+
+internal fn Catalog.relation(self, name: Str) -> read Relation? {
+  from self
+
+  @relations.get(name)
+}

@@ -42,3 +42,28 @@ test "a refused record or alias changes nothing" {
   expect catalog.add_alias("city", "IL", "Spfld") fails :unknown_key("city", "IL")
   expect catalog == cities()
 }
+
+test "a relation holds one way, and just between the records that were related" {
+  var catalog = cities()
+  catalog.add_relation("bigger than", from: "city", to: "city")
+  catalog.relate("bigger than", "ny", "il")
+  pairs = (try catalog.relation("bigger than")).pairs
+  [il, ma, ny] = ["il", "ma", "ny"].map(key => catalog.id_of("city", key)) else panic("3 keys")
+  expect pairs.has(ny, il) and not pairs.has(il, ny) and not pairs.has(ny, ma)
+}
+
+test "a refused relation or pair changes nothing" {
+  var catalog = cities()
+  catalog.add_collection("state")
+  catalog.add_record("state", "IL", "Illinois")
+  catalog.add_relation("is in", from: "city", to: "state")
+  before = catalog
+
+  expect catalog.add_relation("is in", "state", "city") fails :duplicate_relation("is in")
+  expect catalog.add_relation("near", "town", "city") fails :unknown_collection("town")
+  expect catalog.add_relation("near", "city", "town") fails :unknown_collection("town")
+  expect catalog.relate("near", "il", "ma") fails :unknown_relation("near")
+  expect catalog.relate("is in", "IL", "il") fails :unknown_key("city", "IL")
+  expect catalog.relate("is in", "il", "ma") fails :unknown_key("state", "ma")
+  expect catalog == before
+}

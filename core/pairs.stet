@@ -1,0 +1,55 @@
+// The pairs of records that one relation holds between, indexed from both ends.
+
+// A record's position in its catalog. One numbering covers every collection.
+pub type Id = Size
+
+pub type Pairs { all: Set<(Id, Id)>, targets: Map<Id, List<Id>>, sources: Map<Id, List<Id>> }
+
+pub fn Pairs.new() -> Pairs { Pairs { all: Set(), targets: Map(), sources: Map() } }
+
+pub fn Pairs.has(self, source: Id, target: Id) -> Bool { @all.has((source, target)) }
+
+pub fn Pairs.add(edit self, source: Id, target: Id) {
+  if not @all.add((source, target)) { return }
+  @targets.get_or_insert(source, []).push(target)
+  @sources.get_or_insert(target, []).push(source)
+}
+
+// Returns the sources that are paired with one of the targets, and the targets that are paired with
+// one of the sources.
+//
+// It works from the smaller set, so that one town picks its Main Street from ten thousand without
+// looking at them all.
+pub fn Pairs.matched(self, sources: Set<Id>, targets: Set<Id>) -> (Set<Id>, Set<Id>) {
+  if sources.size <= targets.size {
+    matched_from(sources, targets, @targets, (source, target) => @has(source, target))
+  } else {
+    (kept_targets, kept_sources) =
+      matched_from(targets, sources, @sources, (target, source) => @has(source, target))
+    (kept_sources, kept_targets)
+  }
+}
+
+fn matched_from(
+  few: Set<Id>,
+  many: Set<Id>,
+  partners_of: Map<Id, List<Id>>,
+  is_pair: fn(Id, Id) -> Bool,
+) -> (Set<Id>, Set<Id>) {
+  var kept_few = Set<Id>(), kept_many = Set<Id>()
+  for id in few {
+    partners = partners_of.get(id) else continue
+
+    // A country has far more cities than a name has candidates.
+    found = if partners.size <= many.size {
+      partners.filter(other => many.has(other))
+    } else {
+      many.keys().filter(other => is_pair(id, other))
+    }
+
+    if not found.is_empty() { kept_few.add(id) }
+    kept_many.extend(found)
+  }
+
+  (kept_few, kept_many)
+}
