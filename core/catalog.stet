@@ -8,7 +8,7 @@ pub data Record { key: Text, name: Text }
 type Collection { by_key: Map<Text, Id> = Map(), by_name: Map<Text, Set<Id>> = Map() }
 
 // `from` and `to` are the names of collections.
-internal data Relation { from: Text, to: Text, pairs: Pairs }
+internal data Relation { from: Text, to: Text, pairs: Frozen<Pairs> }
 
 pub type Catalog {
   records: List<Record>,
@@ -71,7 +71,7 @@ pub fn Catalog.add_relation(edit self, name: Str, from: Str, to: Str) fails Cata
   if @relations.has(name) { fail :duplicate_relation(name) }
   if not @collections.has(from) { fail :unknown_collection(from) }
   if not @collections.has(to) { fail :unknown_collection(to) }
-  @relations[name] = Relation { from, to, pairs: Pairs.new() }
+  @relations[name] = Relation { from, to, pairs: Frozen.of(Pairs.new()) }
 }
 
 // Says that a relation holds between two records, as in `relate("belongs to", "T1", "D4")`.
@@ -79,7 +79,7 @@ pub fn Catalog.relate(edit self, relation: Str, from_key: Str, to_key: Str) fail
   found = @relations.get(relation) else fail :unknown_relation(relation)
   source = @id_of(found.from, from_key)
   target = @id_of(found.to, to_key)
-  @relations[relation].pairs.add(source, target)
+  @relations[relation].pairs.edit_value(pairs => pairs.add(source, target))
 }
 
 fn Collection.add_name(edit self, name: Str, id: Id) {
@@ -105,3 +105,5 @@ internal fn Catalog.relation(self, name: Str) -> read Relation? {
 
   @relations.get(name)
 }
+
+internal fn Catalog.has_collection(self, name: Str) -> Bool { @collections.has(name) }

@@ -8,7 +8,7 @@ import ./pairs { Id, Pairs }
 pub type Candidates = Frozen<Set<Id>>
 
 // Says that the records in two cells have to be one of these pairs.
-pub data Tie { from: Size, to: Size, pairs: read Pairs }
+pub data Tie { from: Size, to: Size, pairs: Frozen<Pairs> }
 
 // Returns the candidates that fit, for each cell. If there's no reading, every set is empty.
 //

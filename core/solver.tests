@@ -1,7 +1,7 @@
-fn pairs_of(related: [(Id, Id)]) -> Pairs {
+fn pairs_of(related: [(Id, Id)]) -> Frozen<Pairs> {
   var pairs = Pairs.new()
   for (source, target) in related { pairs.add(source, target) }
-  pairs
+  Frozen.of(pairs)
 }
 
 fn fitting_ids(cells: [List<Id>], ties: [Tie]) -> List<List<Id>> {
