@@ -1,11 +1,12 @@
 // The reference data that names are looked up in.
 import ./names { fold }
 import ./pairs { Id, Pairs }
+import ./solver { Candidates }
 
 pub data Record { key: Text, name: Text }
 
 // `by_name` has the records' own names and their aliases, all folded.
-type Collection { by_key: Map<Text, Id> = Map(), by_name: Map<Text, Set<Id>> = Map() }
+type Collection { by_key: Map<Text, Id> = Map(), by_name: Map<Text, Candidates> = Map() }
 
 // `from` and `to` are the names of collections.
 internal data Relation { from: Text, to: Text, pairs: Frozen<Pairs> }
@@ -83,7 +84,7 @@ pub fn Catalog.relate(edit self, relation: Str, from_key: Str, to_key: Str) fail
 }
 
 fn Collection.add_name(edit self, name: Str, id: Id) {
-  @by_name.get_or_insert(fold(name), Set()).add(id)
+  _ = @by_name.get_or_insert(fold(name), Frozen.of(Set())).edit_value(ids => ids.add(id))
 }
 
 fn Catalog.id_of(self, collection: Str, key: Str) -> Id fails CatalogError {
@@ -92,10 +93,8 @@ fn Catalog.id_of(self, collection: Str, key: Str) -> Id fails CatalogError {
 }
 
 // Returns the records that go by a name, which has to be folded already.
-internal fn Catalog.named(self, collection: Str, folded: Str) -> read Set<Id>? {
-  from self
-
-  (try @collections.get(collection)).by_name.get(folded)
+internal fn Catalog.named(self, collection: Str, folded: Str) -> Candidates {
+  @collections[collection].by_name.get(folded) else Frozen.of(Set())
 }
 
 internal fn Catalog.record(self, id: Id) -> read Record { @records[id] }

@@ -8,8 +8,7 @@ fn cities() -> Catalog {
 }
 
 fn Catalog.keys_named(self, collection: Str, folded: Str) -> List<Text> {
-  ids = @named(collection, folded) else return []
-  ids.map(id => @record(id).key)
+  @named(collection, folded).map(id => @record(id).key)
 }
 
 test "a name finds every record that has it" {

@@ -28,6 +28,11 @@ pub fn fitting(cells: [Candidates], ties: [Tie]) -> List<Candidates> {
   found.map(ids => Frozen.of(ids))
 }
 
+// Returns a cell's record, if it has exactly one.
+pub fn only(candidates: Candidates) -> Id? {
+  if candidates.size == 1 { candidates.keys()[0] } else { none }
+}
+
 // Returns the cells with one of them cut down to a single record.
 pub fn pinned(cells: [Candidates], cell: Size, id: Id) -> List<Candidates> {
   var result = copy cells
