@@ -4,6 +4,7 @@ pub module
 
 import ./core/catalog
 import ./core/layout
+import ./core/questions { QuestionList }
 import ./core/rows as reading
 
 pub type Catalog = catalog.Catalog
@@ -16,10 +17,14 @@ pub type Link = layout.Link
 pub type LayoutError = layout.LayoutError
 
 pub type Cell = reading.Cell
+pub type Question = questions.Question
+pub type Issue = questions.Issue
+pub type Ambiguity = questions.Ambiguity
+pub type Typed = questions.Typed
 
 // `rows` has a list for each row of the sheet, with a cell for each column of the layout, in the
-// layout's order.
-pub data Report { rows: List<List<Cell>> }
+// layout's order. The questions that hold up the most rows come first.
+pub data Report { rows: List<List<Cell>>, questions: List<Question> }
 
 // Returns a row's keys, with none for a blank cell. Returns none if any of its names is still open.
 pub fn Report.keys(self, row: Size) -> List<Text?>? {
@@ -59,6 +64,7 @@ pub fn resolve(
   }
 
   var resolved = List.filled(rows.size, List.filled(sheet_layout.columns.size, Cell.blank))
+  var to_ask = QuestionList.new()
   for group in groups {
     // Sheets repeat themselves, so each combination of names is read just once.
     var alike = Map<List<Str>, List<Size>>()
@@ -68,11 +74,12 @@ pub fn resolve(
 
     for texts, positions in alike {
       outcome = reading.read_row(references, group, texts)
+      for issue in outcome.issues { to_ask.add(issue, positions) }
       for row in positions {
         for member, cell in outcome.cells { resolved[row][group.columns[member].index] = cell }
       }
     }
   }
 
-  Report { rows: resolved }
+  Report { rows: resolved, questions: to_ask.finish() }
 }

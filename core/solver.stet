@@ -28,6 +28,18 @@ pub fn fitting(cells: [Candidates], ties: [Tie]) -> List<Candidates> {
   found.map(ids => Frozen.of(ids))
 }
 
+// Given cells that have no reading, returns some of the ties that still allow none, but would if
+// any one were dropped.
+pub fn conflicting_ties(cells: [Candidates], ties: [Tie]) -> List<Tie> {
+  var kept = copy ties
+  for at in reverse 0..ties.size {
+    tie = kept.remove(at)
+    if find_reading(copy cells, kept) is not none { kept.insert(at, tie) }
+  }
+
+  kept
+}
+
 // Returns a cell's record, if it has exactly one.
 pub fn only(candidates: Candidates) -> Id? {
   if candidates.size == 1 { candidates.keys()[0] } else { none }

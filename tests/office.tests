@@ -84,3 +84,12 @@ fn shown_cell(cell: Cell) -> Text {
     :open => "?"
   }
 }
+
+// Writes each question with its choices, if it has any, and its rows.
+pub fn shown_questions(report: Report) -> List<Text> {
+  report.questions.map(question => match question.issue {
+    :ambiguous(found) =>
+      "{question.issue} {found.choices.map(record => record.key).join("|")} {question.rows}"
+    else => "{question.issue} {question.rows}"
+  })
+}

@@ -1,0 +1,98 @@
+// What a person has to be asked, and which rows can be asked about together.
+import ./catalog { Record }
+import ./names { fold }
+
+// `rows` has the positions of the rows that are waiting on this issue, in order.
+pub data Question { issue: Issue, rows: List<Size> }
+
+pub type Issue =
+  // Several records fit.
+  | ambiguous(Ambiguity)
+  // No record has this name. An alias or a new record settles it.
+  | unknown(collection: Text, name: Text)
+  // The names are known, but these cells can't all be right.
+  | conflict(List<Typed>)
+
+// A cell as it's spelled in the first of a question's rows.
+pub data Typed { heading: Text, text: Text }
+
+// `choices` has the records that fit, in the order of their keys. `context` has the linked cells
+// that aren't blank.
+pub type Ambiguity {
+  pub readonly cell: Typed,
+  pub readonly choices: List<Record>,
+  pub readonly context: List<Typed>,
+  topic: Topic,
+}
+
+// An ambiguous name with all of its relevant context. `asked` is the heading of its column.
+internal data Topic { asked: Text, facts: List<Fact> }
+
+// What's known of a cell that isn't blank. Once it's settled its spelling no longer matters, so
+// "IL" and "Illinois" are the same context. Until then, its name and the keys that fit both do.
+internal data Fact { heading: Text, collection: Text, open_name: Text?, keys: List<Text> }
+
+internal fn ambiguity(
+  take cell: Typed,
+  take choices: List<Record>,
+  take context: List<Typed>,
+  take topic: Topic,
+) -> Ambiguity {
+  Ambiguity { cell, choices, context, topic }
+}
+
+// Issues that have the same subject are one question.
+type Subject = ambiguous(Topic) | unknown(Text, Text) | conflict(List<Typed>)
+
+fn Issue.subject(self) -> Subject {
+  match self {
+    :ambiguous(found) => :ambiguous(found.topic)
+    :unknown(collection, name) => :unknown(collection, fold(name))
+    :conflict(cells) => :conflict(cells.map(cell => Typed { ..cell, text: fold(cell.text) }))
+  }
+}
+
+pub type QuestionList { by_subject: Map<Subject, Question> }
+
+pub fn QuestionList.new() -> QuestionList { QuestionList { by_subject: Map() } }
+
+pub fn QuestionList.add(edit self, issue: Issue, rows: [Size]) {
+  edit question = @by_subject.get_or_insert_by(issue.subject(), () => Question { issue, rows: [] })
+
+  // An unknown name can turn up in an earlier row of a later column.
+  if question.rows.first() is some(first) and rows[0] < first {
+    question = Question { issue, rows: rows + question.rows }
+  } else {
+    question.rows.extend(rows)
+  }
+}
+
+// Returns the questions, starting with those that hold up the most rows.
+pub fn QuestionList.finish(self) -> List<Question> {
+  var questions = @by_subject.values()
+  for edit question in questions {
+    question.rows.sort()
+    question.rows.dedup()
+  }
+
+  questions.sort_by(question => (-question.rows.size, question.rows[0]))
+  questions
+}
+
+Issue is Shown {
+  fn text(self) -> Text {
+    match self {
+      :ambiguous(found) => if found.context.is_empty() {
+        "Which {listed([found.cell])} is meant?"
+      } else {
+        "Which {listed([found.cell])} is meant, with {listed(found.context)}?"
+      }
+      :unknown(collection, name) => "No {collection} is called \"{name}\". Which is meant?"
+      :conflict(cells) => "{listed(cells)} don't go together. Which is wrong?"
+    }
+  }
+}
+
+fn listed(cells: [Typed]) -> Text {
+  cells.map(cell => "{cell.heading} \"{cell.text}\"").join(" and ")
+}
