@@ -2,6 +2,7 @@
 
 pub module
 
+import ./core/answers as answering
 import ./core/catalog
 import ./core/layout
 import ./core/questions { QuestionList }
@@ -21,6 +22,8 @@ pub type Question = questions.Question
 pub type Issue = questions.Issue
 pub type Ambiguity = questions.Ambiguity
 pub type Typed = questions.Typed
+pub type Answer = answering.Answer
+pub type NotAChoice = answering.NotAChoice
 
 // `rows` has a list for each row of the sheet, with a cell for each column of the layout, in the
 // layout's order. The questions that hold up the most rows come first.
@@ -51,18 +54,21 @@ RaggedRow is Shown {
   }
 }
 
-// Resolves every name in the layout's columns. `rows` doesn't include the header.
+// Resolves every name in the layout's columns. `rows` doesn't include the header. Call it again
+// with the answers so far, until there are no questions.
 pub fn resolve(
   references: Catalog,
   sheet_layout: Layout,
   header: [Text],
   rows: [List<Text>],
+  answers: [Answer] = [],
 ) -> Report fails LayoutError | RaggedRow {
   groups = layout.groups_of(sheet_layout, references, header)
   if rows.find_where(cells => cells.size != header.size) is some(row) {
     fail RaggedRow { row, cells: rows[row].size, expected: header.size }
   }
 
+  book = answering.AnswerBook.new(answers)
   var resolved = List.filled(rows.size, List.filled(sheet_layout.columns.size, Cell.blank))
   var to_ask = QuestionList.new()
   for group in groups {
@@ -73,7 +79,7 @@ pub fn resolve(
     }
 
     for texts, positions in alike {
-      outcome = reading.read_row(references, group, texts)
+      outcome = reading.read_row(references, group, book, texts)
       for issue in outcome.issues { to_ask.add(issue, positions) }
       for row in positions {
         for member, cell in outcome.cells { resolved[row][group.columns[member].index] = cell }

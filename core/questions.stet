@@ -1,4 +1,5 @@
 // What a person has to be asked, and which rows can be asked about together.
+import ./answers { Answer, NotAChoice, Topic }
 import ./catalog { Record }
 import ./names { fold }
 
@@ -6,7 +7,7 @@ import ./names { fold }
 pub data Question { issue: Issue, rows: List<Size> }
 
 pub type Issue =
-  // Several records fit.
+  // Several records fit. An answer settles it.
   | ambiguous(Ambiguity)
   // No record has this name. An alias or a new record settles it.
   | unknown(collection: Text, name: Text)
@@ -25,12 +26,8 @@ pub type Ambiguity {
   topic: Topic,
 }
 
-// An ambiguous name with all of its relevant context. `asked` is the heading of its column.
-internal data Topic { asked: Text, facts: List<Fact> }
-
-// What's known of a cell that isn't blank. Once it's settled its spelling no longer matters, so
-// "IL" and "Illinois" are the same context. Until then, its name and the keys that fit both do.
-internal data Fact { heading: Text, collection: Text, open_name: Text?, keys: List<Text> }
+// Returns an answer to pass to `resolve`, which says that the record with this key is meant.
+pub fn Ambiguity.answer(self, key: Str) -> Answer fails NotAChoice { @topic.answer(key) }
 
 internal fn ambiguity(
   take cell: Typed,

@@ -1,8 +1,9 @@
 // Reads the cells that one row has in one group of linked columns.
-import ./catalog { Catalog, Record }
+import ./answers { AnswerBook, Fact, Topic }
+import ./catalog { Catalog }
 import ./layout { Column, Group, ties_among }
 import ./names { fold }
-import ./questions { Ambiguity, Fact, Issue, Topic, Typed }
+import ./questions { Ambiguity, Issue, Typed }
 import ./solver { Candidates, Tie }
 
 // A cell is `open` if it has a name that couldn't be resolved. Its row is then in a question.
@@ -15,7 +16,7 @@ pub data Outcome { cells: List<Cell>, issues: List<Issue> }
 data Filled { member: Size, column: read Column, text: Str, folded: Text }
 
 // `texts` has what was typed in each of the group's columns.
-pub fn read_row(catalog: Catalog, group: Group, texts: [Str]) -> Outcome {
+pub fn read_row(catalog: Catalog, group: Group, book: AnswerBook, texts: [Str]) -> Outcome {
   var filled = List<Filled>(), cells = List.filled(texts.size, Cell.blank)
   for member, text in texts {
     folded = fold(text)
@@ -34,9 +35,17 @@ pub fn read_row(catalog: Catalog, group: Group, texts: [Str]) -> Outcome {
 
   // A link to a blank cell asks nothing of the other end.
   ties = ties_among(group.ties, filled.map(cell => cell.member))
-  fitting = solver.fitting(candidates, ties)
+  var fitting = solver.fitting(candidates, ties)
   if fitting.any(ids => ids.is_empty()) {
     return Outcome { cells, issues: [conflict(filled, candidates, ties)] }
+  }
+
+  // An answer becomes part of the context, in which the next name is looked up.
+  while cell_to_ask(fitting) is some(asked) {
+    key = book.key_for(topic(catalog, filled, fitting, asked)) else break
+    id = fitting[asked].keys().first_where(id => catalog.record(id).key == key)
+      else panic("an answer is one of its topic's choices")
+    fitting = solver.fitting(solver.pinned(fitting, asked, id), ties)
   }
 
   for at, ids in fitting {

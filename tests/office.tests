@@ -1,5 +1,5 @@
 // A small company that the other tests share.
-import byname { Catalog, Cell, Column, Layout, Link, Report }
+import byname { Answer, Catalog, Cell, Column, Layout, Link, Report }
 
 pub fn office() -> Catalog {
   var catalog = Catalog.new()
@@ -68,8 +68,8 @@ pub fn split_rows(lines: [Str]) -> List<List<Text>> {
   lines.map(line => line.split(',').map(cell => Text(cell)))
 }
 
-pub fn resolve_staff(lines: [Str]) -> Report {
-  byname.resolve(office(), staff_layout, staff_header, split_rows(lines))
+pub fn resolve_staff(lines: [Str], answers: [Answer] = []) -> Report {
+  byname.resolve(office(), staff_layout, staff_header, split_rows(lines), answers)
 }
 
 // Writes each row as its keys, with - for a blank cell and ? for an open one.

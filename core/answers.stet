@@ -1,0 +1,47 @@
+// A person's answers, each bound to the context in which it was given.
+import json { Json }
+
+// An ambiguous name with all of its relevant context. `asked` is the heading of its column.
+internal data Topic { asked: Text, facts: List<Fact> }
+
+// What's known of a cell that isn't blank. Once it's settled its spelling no longer matters, so
+// "IL" and "Illinois" are the same context. Until then, its name and the keys that fit both do.
+internal data Fact { heading: Text, collection: Text, open_name: Text?, keys: List<Text> }
+
+internal fn Topic.offers(self, key: Str) -> Bool {
+  @facts.any(fact => fact.heading == @asked and fact.keys.has(key))
+}
+
+// It holds keys and not positions, so it can be saved and used with a catalog that's loaded later.
+pub type Answer { topic: Topic, pub readonly key: Text }
+  where topic.offers(key), "isn't one of the choices"
+
+pub Answer is Json
+Answer is Equal
+
+// The key isn't one of the records that fit, so it could break a relation.
+pub data NotAChoice { key: Text }
+
+NotAChoice is Shown {
+  fn text(self) -> Text { "\"{@key}\" isn't one of the question's choices" }
+}
+
+internal fn Topic.answer(self, key: Str) -> Answer fails NotAChoice {
+  if not @offers(key) { fail NotAChoice { key } }
+  Answer { topic: self, key }
+}
+
+pub type AnswerBook { keys: Map<Topic, Text> }
+
+// If a question was answered more than once, the last answer counts.
+pub fn AnswerBook.new(answers: [Answer]) -> AnswerBook {
+  var keys = Map<Topic, Text>()
+  for answer in answers { keys[answer.topic] = answer.key }
+  AnswerBook { keys }
+}
+
+internal fn AnswerBook.key_for(self, topic: Topic) -> Str? {
+  from self
+
+  try @keys.get(topic)
+}

@@ -1,0 +1,93 @@
+import byname { Answer, Catalog, NotAChoice, Report }
+import json
+import ./office { office, resolve_staff, shown_questions, shown_rows, split_rows }
+
+fn answer_first(report: Report, key: Str) -> Answer {
+  :ambiguous(found) = report.questions[0].issue else panic("the first question has no choices")
+  found.answer(key)
+}
+
+fn answer_for(line: Str, key: Str) -> Answer { answer_first(resolve_staff([line]), key) }
+
+fn resolve_with(catalog: Catalog, lines: [Str], answers: [Answer]) -> Report {
+  byname.resolve(catalog, office.staff_layout, office.staff_header, split_rows(lines), answers)
+}
+
+test "an answer settles the rows with the same context, and no others" {
+  answer = answer_for("Sam Roy,Accounts,Finance,,1", "sam2")
+  lines = [
+    "sam roy,Accounts,Fin.,Boston,2",
+    "Sam Roy,Payroll,Finance,,3",
+    "Sam Roy,Accounts,,,4",
+    "Sam Roy,Accounts,Sales,,5",
+  ]
+
+  expect shown_rows(resolve_staff(lines, [answer]))
+    == ["sam2 fin-acc fin bos", "? fin-pay fin -", "? ? - -", "sam3 sales-acc sales -"]
+}
+
+test "a cell on the far side of a blank one is still context" {
+  answer = answer_for("Sam Roy,,Finance,,1", "sam1")
+  expect shown_rows(resolve_staff(["Sam Roy,,Finance,,2", "Sam Roy,,Sales,,3"], [answer]))
+    == ["sam1 - fin -", "? - sales -"]
+}
+
+test "an answer narrows the rest of its row, and what's left is asked next" {
+  lines = ["Sam Roy,Staff,,,1"]
+  expect shown_rows(resolve_staff(lines, [answer_for(lines[0], "sam3")])) == ["sam3 sales-acc - -"]
+
+  first = answer_for(lines[0], "sam1")
+  report = resolve_staff(lines, [first])
+  expect shown_rows(report) == ["sam1 ? - -"]
+  expect shown_questions(report)
+    == [`Which Team "Staff" is meant, with Person "Sam Roy"? fin-acc|fin-pay [0]`]
+
+  second = answer_first(report, "fin-pay")
+  expect shown_rows(resolve_staff(lines, [second, first])) == ["sam1 fin-pay - -"]
+
+  // The second answer was about sam1, so it doesn't survive a correction of the first.
+  corrected = answer_for(lines[0], "sam2")
+  expect shown_rows(resolve_staff(lines, [first, second, corrected])) == ["sam2 ? - -"]
+}
+
+test "an answer that the row rules out is refused" {
+  expect answer_for("Sam Roy,Accounts,Finance,,1", "sam3") fails NotAChoice { key: "sam3" }
+  expect answer_for("Sam Roy,Accounts,Finance,,1", "fin") fails NotAChoice { key: "fin" }
+}
+
+test "an answer isn't used for another name of the same records" {
+  var catalog = office()
+  for key in ["il", "ma"] { catalog.add_alias("city", key, "Spfld") }
+  answers = [answer_for(",,,Springfield,1", "ma")]
+  expect shown_rows(resolve_with(catalog, [",,,Springfield,1", ",,,Spfld,2"], answers))
+    == ["- - - ma", "- - - ?"]
+}
+
+test "a question is asked again when its choices change, and only then" {
+  lines = [",,,Springfield,1"]
+  answers = [answer_for(lines[0], "ma")]
+  var catalog = office()
+  catalog.add_record("city", "sal", "Salem")
+  expect shown_rows(resolve_with(catalog, lines, answers)) == ["- - - ma"]
+  catalog.add_record("city", "mo", "Springfield")
+  expect shown_rows(resolve_with(catalog, lines, answers)) == ["- - - ?"]
+}
+
+test "saved answers work with a catalog that was loaded in another order" {
+  lines = [",,,Springfield,1"]
+  saved = json.encode([answer_for(lines[0], "ma")])
+  expect saved
+    == `[{"topic":{"asked":"City","facts":[{"heading":"City","collection":"city",`
+      + `"open_name":"springfield","keys":["il","ma"]}]},"key":"ma"}]`
+
+  var catalog = Catalog.new()
+  for name in ["city", "department", "team", "person"] { catalog.add_collection(name) }
+  catalog.add_relation("works in", from: "person", to: "team")
+  catalog.add_relation("belongs to", from: "team", to: "department")
+  for key in ["ma", "il"] { catalog.add_record("city", key, "Springfield") }
+  expect shown_rows(resolve_with(catalog, lines, json.decode<List<Answer>>(saved))) == ["- - - ma"]
+
+  expect json.decode<List<Answer>>(saved.replace(`"key":"ma"`, `"key":"bos"`)) fails json.Error {
+    ..,
+  }
+}
