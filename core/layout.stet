@@ -10,7 +10,9 @@ pub data Layout { columns: List<Column>, links: List<Link> }
 pub data Column { heading: Text, collection: Text }
 
 // Says that in each row, a relation holds from the record in one column to the record in another.
-pub data Link { from: Text, relation: Text, to: Text }
+// `then` has further relations to follow, for a link that passes through records which the row
+// doesn't name, as from a city through its state to its country.
+pub data Link { from: Text, relation: Text, then: List<Text> = [], to: Text }
 
 pub type LayoutError =
   | duplicate_column(Text)
@@ -78,10 +80,19 @@ fn Layout.tie_for(self, link: Link, catalog: Catalog) -> Tie fails LayoutError {
   target = @index_of(link.to)
   if source == target { fail :linked_to_itself(link.from) }
 
-  relation = catalog.relation(link.relation) else fail :unknown_relation(link.relation)
-  check_end(link.relation, relation.from, @columns[source].collection)
-  check_end(link.relation, relation.to, @columns[target].collection)
-  Tie { from: source, to: target, pairs: relation.pairs }
+  first = catalog.relation(link.relation) else fail :unknown_relation(link.relation)
+  check_end(link.relation, first.from, @columns[source].collection)
+
+  var pairs = first.pairs, reached = first.to
+  for name in link.then {
+    next = catalog.relation(name) else fail :unknown_relation(name)
+    check_end(name, next.from, reached)
+    pairs = Frozen.of(pairs.then(next.pairs))
+    reached = next.to
+  }
+
+  check_end(link.then.last() else link.relation, reached, @columns[target].collection)
+  Tie { from: source, to: target, pairs }
 }
 
 fn check_end(relation: Str, needs: Str, gets: Str) fails LayoutError {

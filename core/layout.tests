@@ -62,3 +62,19 @@ test "each column needs a collection, and exactly one place in the sheet" {
   expect groups_of(layout, catalog, header[..3]) fails :missing_heading("Team")
   expect groups_of(layout, catalog, header + ["city"]) fails :duplicate_heading("City")
 }
+
+test "each step of a link has to start where the last one ended" {
+  var catalog = company()
+  catalog.add_relation("sits in", from: "department", to: "city")
+  expect groups_of(team_to_city(["sits in"]), catalog, header).size == 2
+  expect groups_of(team_to_city(["near"]), catalog, header) fails :unknown_relation("near")
+  expect groups_of(team_to_city(["belongs to"]), catalog, header) fails :wrong_relation(
+    "belongs to",
+    "team",
+    "department",
+  )
+}
+
+fn team_to_city(then: [Text]) -> Layout {
+  Layout { columns, links: [Link { from: "Team", relation: "belongs to", then, to: "City" }] }
+}

@@ -15,6 +15,16 @@ pub fn Pairs.add(edit self, source: Id, target: Id) {
   @sources.get_or_insert(target, []).push(source)
 }
 
+// Returns the pairs that are joined by a step along this relation and then one along the next.
+pub fn Pairs.then(self, next: Pairs) -> Pairs {
+  var joined = Pairs.new()
+  for (source, middle) in @all {
+    for target in next.targets.get(middle) else continue { joined.add(source, target) }
+  }
+
+  joined
+}
+
 // Returns the sources that are paired with one of the targets, and the targets that are paired with
 // one of the sources.
 //

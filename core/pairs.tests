@@ -16,3 +16,16 @@ test "matched keeps just the records that have a partner" (
 }
 
 fn ids(numbers: [Few]) -> Set<Id> { Set.of(numbers.map(number => Id(number))) }
+
+test "then joins the pairs that meet" (first: List<(Few, Few)>, second: List<(Few, Few)>) {
+  var left = Pairs.new(), right = Pairs.new(), expected = Set<(Id, Id)>()
+  for (source, middle) in first { left.add(source, middle) }
+  for (middle, target) in second { right.add(middle, target) }
+  for (source, end) in first {
+    for (start, target) in second {
+      if end == start { expected.add((source, target)) }
+    }
+  }
+
+  expect left.then(right).all == expected
+}

@@ -49,6 +49,17 @@ test "two columns can name records of the same collection" {
   expect shown_rows(report) == ["sam2 ann", "ann sam3", "? ?"]
 }
 
+test "a link can pass through a record that the row doesn't name" {
+  skip_team = Link { from: "Person", relation: "works in", then: ["belongs to"], to: "Dept" }
+  layout = Layout { ..staff_layout, links: staff_layout.links + [skip_team] }
+  lines = ["Sam Roy,,Sales,,1", "Ann Lee,,Sales,,2"]
+  report = byname.resolve(office(), layout, office.staff_header, split_rows(lines))
+  expect shown_rows(report) == ["sam3 - sales -", "? - ? -"]
+
+  // Without that link, nothing is declared between the two ends of a blank cell.
+  expect shown_rows(resolve_staff(lines)) == ["? - sales -", "ann - sales -"]
+}
+
 test "a row of the wrong width is refused" {
   expect resolve_staff([",,,,1", "Lee, Ann,,,,1"]) fails RaggedRow { row: 1, cells: 6, expected: 5 }
   expect resolve_staff(["Ann Lee"]) fails RaggedRow { row: 0, cells: 1, expected: 5 }
