@@ -74,9 +74,7 @@ pub fn resolve(
   for group in groups {
     // Sheets repeat themselves, so each combination of names is read just once.
     var alike = Map<List<Str>, List<Size>>()
-    for row, cells in rows {
-      alike.get_or_insert(group.columns.map(column => cells[column.place][..]), []).push(row)
-    }
+    for row, cells in rows { alike.get_or_insert(group.texts(cells), []).push(row) }
 
     for texts, positions in alike {
       outcome = reading.read_row(references, group, book, texts)

@@ -2,7 +2,8 @@
 import json { Json }
 
 // An ambiguous name with all of its relevant context. `asked` is the heading of its column.
-internal data Topic { asked: Text, facts: List<Fact> }
+// `plain` has a heading and a folded text for each cell that the layout gives as further context.
+internal data Topic { asked: Text, facts: List<Fact>, plain: List<(Text, Text)> }
 
 // What's known of a cell that isn't blank. Once it's settled its spelling no longer matters, so
 // "IL" and "Illinois" are the same context. Until then, its name and the keys that fit both do.

@@ -7,7 +7,9 @@ import ./solver { Tie }
 pub data Layout { columns: List<Column>, links: List<Link> }
 
 // A column whose cells name records of a collection. Several columns may use the same collection.
-pub data Column { heading: Text, collection: Text }
+// `context` has the headings of other columns that a person would go by to tell namesakes apart,
+// such as an e-mail address. They rule nothing out, but an answer is only reused where they match.
+pub data Column { heading: Text, collection: Text, context: List<Text> = [] }
 
 // Says that in each row, a relation holds from the record in one column to the record in another.
 // `then` has further relations to follow, for a link that passes through records which the row
@@ -44,7 +46,17 @@ LayoutError is Shown {
 pub data PlacedColumn { column: Column, index: Size, place: Size }
 
 // Columns that are linked, directly or through others. A tie's ends are positions in `columns`.
-pub data Group { columns: List<PlacedColumn>, ties: List<Tie> }
+// `context` has the place in the sheet of each heading that the columns give as their context.
+pub data Group { columns: List<PlacedColumn>, ties: List<Tie>, context: Map<Text, Size> }
+
+// Returns the row's text in each of the group's columns, and then in each column of its context.
+pub fn Group.texts(self, row: [Text]) -> List<Str> {
+  from row
+
+  var texts = @columns.map(column => row[column.place][..])
+  for _, place in @context { texts.push(row[place]) }
+  texts
+}
 
 // Splits the columns into groups that have no bearing on one another.
 pub fn groups_of(layout: Layout, catalog: Catalog, header: [Text]) -> List<Group>
@@ -60,6 +72,9 @@ pub fn groups_of(layout: Layout, catalog: Catalog, header: [Text]) -> List<Group
   linked_sets(placed.size, ties).map(members => Group {
     columns: members.map(index => placed[index]),
     ties: ties_among(ties, members),
+    context: Map.of(members.flat_map(index => layout.columns[index].context), heading => {
+      (heading, place_of(header, heading))
+    }),
   })
 }
 

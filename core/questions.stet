@@ -17,8 +17,8 @@ pub type Issue =
 // A cell as it's spelled in the first of a question's rows.
 pub data Typed { heading: Text, text: Text }
 
-// `choices` has the records that fit, in the order of their keys. `context` has the linked cells
-// that aren't blank.
+// `choices` has the records that fit, in the order of their keys. `context` has the other cells
+// that the question depends on, apart from blank ones.
 pub type Ambiguity {
   pub readonly cell: Typed,
   pub readonly choices: List<Record>,

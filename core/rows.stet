@@ -12,60 +12,74 @@ pub type Cell = blank | key(Text) | open
 // There's a cell for each of the group's columns.
 pub data Outcome { cells: List<Cell>, issues: List<Issue> }
 
-// A cell that isn't blank. `member` is its column's position in the group.
-data Filled { member: Size, column: read Column, text: Str, folded: Text }
+// The cells that aren't blank. `plain` has those that are just context.
+data Row { named: List<Named>, plain: List<Typed> }
 
-// `texts` has what was typed in each of the group's columns.
+// `member` is the column's position in the group.
+data Named { member: Size, column: read Column, text: Str, folded: Text }
+
+// `texts` comes from `Group.texts`.
 pub fn read_row(catalog: Catalog, group: Group, book: AnswerBook, texts: [Str]) -> Outcome {
-  var filled = List<Filled>(), cells = List.filled(texts.size, Cell.blank)
-  for member, text in texts {
-    folded = fold(text)
-    if folded.is_empty() { continue }
-    filled.push(Filled { member, column: group.columns[member].column, text, folded })
-    cells[member] = :open
-  }
+  row = Row.new(group, texts)
+  var cells = List.filled(group.columns.size, Cell.blank)
+  for cell in row.named { cells[cell.member] = :open }
 
-  candidates = filled.map(cell => catalog.named(cell.column.collection, cell.folded))
+  candidates = row.named.map(cell => catalog.named(cell.column.collection, cell.folded))
   var issues = List<Issue>()
-  for at, cell in filled {
+  for at, cell in row.named {
     if candidates[at].is_empty() { issues.push(:unknown(cell.column.collection, cell.text)) }
   }
 
   if not issues.is_empty() { return Outcome { cells, issues } }
 
   // A link to a blank cell asks nothing of the other end.
-  ties = ties_among(group.ties, filled.map(cell => cell.member))
+  ties = ties_among(group.ties, row.named.map(cell => cell.member))
   var fitting = solver.fitting(candidates, ties)
   if fitting.any(ids => ids.is_empty()) {
-    return Outcome { cells, issues: [conflict(filled, candidates, ties)] }
+    return Outcome { cells, issues: [row.conflict(candidates, ties)] }
   }
 
   // An answer becomes part of the context, in which the next name is looked up.
   while cell_to_ask(fitting) is some(asked) {
-    key = book.key_for(topic(catalog, filled, fitting, asked)) else break
+    key = book.key_for(row.topic(catalog, fitting, asked)) else break
     id = fitting[asked].keys().first_where(id => catalog.record(id).key == key)
       else panic("an answer is one of its topic's choices")
     fitting = solver.fitting(solver.pinned(fitting, asked, id), ties)
   }
 
   for at, ids in fitting {
-    if solver.only(ids) is some(id) { cells[filled[at].member] = :key(catalog.record(id).key) }
+    if solver.only(ids) is some(id) { cells[row.named[at].member] = :key(catalog.record(id).key) }
   }
 
   if cell_to_ask(fitting) is some(asked) {
-    issues.push(:ambiguous(ambiguity(catalog, filled, fitting, asked)))
+    issues.push(:ambiguous(row.ambiguity(catalog, fitting, asked)))
   }
 
   Outcome { cells, issues }
 }
 
-fn Filled.typed(self) -> Typed { Typed { heading: @column.heading, text: @text } }
+fn Row.new(group: Group, texts: [Str]) -> Row {
+  var row = Row { named: [], plain: [] }
+  for member, text in texts {
+    folded = fold(text)
+    if folded.is_empty() { continue }
+    if member < group.columns.size {
+      row.named.push(Named { member, column: group.columns[member].column, text, folded })
+    } else {
+      row.plain.push(Typed { heading: group.context.key_at(member - group.columns.size), text })
+    }
+  }
+
+  row
+}
+
+fn Named.typed(self) -> Typed { Typed { heading: @column.heading, text: @text } }
 
 // Names just the cells that are to blame, so that rows which differ elsewhere share the question.
-fn conflict(filled: [Filled], candidates: [Candidates], ties: [Tie]) -> Issue {
+fn Row.conflict(self, candidates: [Candidates], ties: [Tie]) -> Issue {
   broken = solver.conflicting_ties(candidates, ties)
   var blamed = List<Typed>()
-  for at, cell in filled {
+  for at, cell in @named {
     if broken.any(tie => tie.touches(at)) { blamed.push(cell.typed()) }
   }
 
@@ -80,23 +94,26 @@ fn cell_to_ask(fitting: [Candidates]) -> Size? {
   if most > 1 { fitting.find_where(ids => ids.size == most) } else { none }
 }
 
-fn ambiguity(catalog: Catalog, filled: [Filled], fitting: [Candidates], asked: Size) -> Ambiguity {
-  var context = filled.map(cell => cell.typed())
+fn Row.ambiguity(self, catalog: Catalog, fitting: [Candidates], asked: Size) -> Ambiguity {
+  var context = @named.map(cell => cell.typed()) + @plain
   cell = context.remove(asked)
   choices = fitting[asked].map(id => copy catalog.record(id)).sorted_by(record => record.key[..])
-  questions.ambiguity(cell, choices, context, topic(catalog, filled, fitting, asked))
+  questions.ambiguity(cell, choices, context, @topic(catalog, fitting, asked))
 }
 
-fn topic(catalog: Catalog, filled: [Filled], fitting: [Candidates], asked: Size) -> Topic {
-  facts = List.filled_by(filled.size, at => fact(catalog, filled[at], fitting[at]))
-  Topic { asked: filled[asked].column.heading, facts }
+fn Row.topic(self, catalog: Catalog, fitting: [Candidates], asked: Size) -> Topic {
+  Topic {
+    asked: @named[asked].column.heading,
+    facts: List.filled_by(@named.size, at => @named[at].fact(catalog, fitting[at])),
+    plain: @plain.map(cell => (cell.heading, fold(cell.text))),
+  }
 }
 
-fn fact(catalog: Catalog, cell: Filled, ids: Candidates) -> Fact {
+fn Named.fact(self, catalog: Catalog, ids: Candidates) -> Fact {
   Fact {
-    heading: cell.column.heading,
-    collection: cell.column.collection,
-    open_name: if ids.size > 1 { cell.folded } else { none },
+    heading: @column.heading,
+    collection: @column.collection,
+    open_name: if ids.size > 1 { @folded } else { none },
     keys: ids.map(id => catalog.record(id).key).sorted(),
   }
 }

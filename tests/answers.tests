@@ -1,4 +1,4 @@
-import byname { Answer, Catalog, NotAChoice, Report }
+import byname { Answer, Catalog, Column, Layout, NotAChoice, Report }
 import json
 import ./office { office, resolve_staff, shown_questions, shown_rows, split_rows }
 
@@ -63,6 +63,28 @@ test "an answer isn't used for another name of the same records" {
     == ["- - - ma", "- - - ?"]
 }
 
+test "a column that's given as context keeps answers apart" {
+  layout = Layout {
+    columns: [Column { heading: "City", collection: "city", context: ["Zip"] }],
+    links: [],
+  }
+
+  header: List<Text> = ["Zip", "City"]
+  rows =
+    split_rows(["62701,Springfield", "01101,Springfield", " 62701,springfield", ",Springfield"])
+  report = byname.resolve(office(), layout, header, rows)
+  expect shown_questions(report) == [
+    `Which City "Springfield" is meant, with Zip "62701"? il|ma [0, 2]`,
+    `Which City "Springfield" is meant, with Zip "01101"? il|ma [1]`,
+    `Which City "Springfield" is meant? il|ma [3]`,
+  ]
+
+  answers = [answer_first(report, "il")]
+  expect shown_rows(byname.resolve(office(), layout, header, rows, answers))
+    == ["il", "?", "il", "?"]
+  expect byname.resolve(office(), layout, ["City"], []) fails :missing_heading("Zip")
+}
+
 test "a question is asked again when its choices change, and only then" {
   lines = [",,,Springfield,1"]
   answers = [answer_for(lines[0], "ma")]
@@ -78,7 +100,7 @@ test "saved answers work with a catalog that was loaded in another order" {
   saved = json.encode([answer_for(lines[0], "ma")])
   expect saved
     == `[{"topic":{"asked":"City","facts":[{"heading":"City","collection":"city",`
-      + `"open_name":"springfield","keys":["il","ma"]}]},"key":"ma"}]`
+      + `"open_name":"springfield","keys":["il","ma"]}],"plain":[]},"key":"ma"}]`
 
   var catalog = Catalog.new()
   for name in ["city", "department", "team", "person"] { catalog.add_collection(name) }
