@@ -1,0 +1,102 @@
+// Resolves large sheets against a large catalog, checks every key, and prints how long each took.
+import byname { Answer, Catalog, Column, Layout, Link, Report }
+
+const town_count = 20_000
+const streets_per_town = 25
+const state_count = 50
+
+// Every town has the same street names, and every state has the same town names.
+fn town_name(town: Int) -> Text { "Town {town / state_count}" }
+
+fn places() -> Catalog {
+  var catalog = Catalog.new()
+  for name in ["street", "town", "state"] { catalog.add_collection(name) }
+  catalog.add_relation("runs through", from: "street", to: "town")
+  catalog.add_relation("is in", from: "town", to: "state")
+  for state in 0..state_count { catalog.add_record("state", "{state}", "State {state}") }
+  for town in 0..town_count {
+    catalog.add_record("town", "{town}", town_name(town))
+    catalog.add_alias("town", "{town}", "Downtown")
+    catalog.relate("is in", "{town}", "{town % state_count}")
+    for street in 0..streets_per_town {
+      catalog.add_record("street", "{town}/{street}", "Street {street}")
+      catalog.relate("runs through", "{town}/{street}", "{town}")
+    }
+  }
+
+  catalog
+}
+
+const header: List<Text> = ["Street", "Town", "State"]
+
+const addresses = Layout {
+  columns: [
+    Column { heading: "Street", collection: "street" },
+    Column { heading: "Town", collection: "town" },
+    Column { heading: "State", collection: "state" },
+  ],
+  links: [
+    Link { from: "Street", relation: "runs through", to: "Town" },
+    Link { from: "Town", relation: "is in", to: "State" },
+    Link { from: "Street", relation: "runs through", then: ["is in"], to: "State" },
+  ],
+}
+
+fn timed(title: Str, catalog: Catalog, rows: [List<Text>], answers: [Answer] = []) -> Report {
+  start = Clock.monotonic()
+  report = byname.resolve(catalog, addresses, header, rows, answers)
+  Console.print("{title}: {rows.size} rows in {(Clock.monotonic() - start).ms()} ms")
+  report
+}
+
+fn check(holds: Bool, what: Str) {
+  if not holds { panic("expected {what}") }
+}
+
+fn every_address(catalog: Catalog) {
+  rows = List<List<Text>>.filled_by(town_count * streets_per_town, row => {
+    town = row % town_count
+    ["Street {row / town_count}", town_name(town), "State {town % state_count}"]
+  })
+
+  report = timed("every address", catalog, rows)
+  check(report.questions.is_empty(), "no questions")
+  for row in 0..rows.size {
+    town = row % town_count
+    expected: List<Text?> = ["{town}/{row / town_count}", "{town}", "{town % state_count}"]
+    check(report.keys(row) == expected, "the keys of its own address")
+  }
+}
+
+fn without_states(catalog: Catalog) {
+  rows = List<List<Text>>.filled_by(town_count * streets_per_town, row => {
+    ["Street {row / town_count}", town_name(row % town_count), ""]
+  })
+
+  report = timed("no states", catalog, rows)
+  check(report.questions.size == rows.size / state_count, "a question for each pair of names")
+  answers = report.questions.map(question => {
+    :ambiguous(found) = question.issue else panic("expected choices")
+    check(found.choices.size == state_count, "a choice in each state")
+    found.answer(found.choices[0].key)
+  })
+
+  check(timed("answered", catalog, rows, answers).questions.is_empty(), "no more questions")
+}
+
+fn everything_fits(catalog: Catalog) {
+  report = timed("everything fits", catalog, [["Street 0", "Downtown", ""]])
+  check(
+    report.questions[0].issue is :ambiguous(found) and found.choices.size == town_count,
+    "a choice in each town",
+  )
+}
+
+fn main() {
+  start = Clock.monotonic()
+  catalog = places()
+  Console.print("catalog: {(Clock.monotonic() - start).ms()} ms")
+  every_address(catalog)
+  without_states(catalog)
+  everything_fits(catalog)
+}
