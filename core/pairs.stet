@@ -40,6 +40,13 @@ pub fn Pairs.matched(self, sources: Set<Id>, targets: Set<Id>) -> (Set<Id>, Set<
   }
 }
 
+// Estimates how many lookups `matched` would make, for sets of these sizes.
+pub fn Pairs.effort(self, sources: Size, targets: Size) -> F64 {
+  indexed = if sources <= targets { @targets.size } else { @sources.size }
+  usual_partners = @all.size / max(indexed, 1)
+  F64(min(sources, targets)) * F64(min(max(sources, targets), usual_partners))
+}
+
 fn matched_from(
   few: Set<Id>,
   many: Set<Id>,

@@ -74,8 +74,8 @@ fn find_reading(take cells: List<Candidates>, ties: [Tie]) -> List<Id>? {
 fn prune(take cells: List<Candidates>, ties: [Tie]) -> List<Candidates> {
   var pending = List.filled_by(ties.size, at => at)
 
-  // The tie with the fewest candidates is the quickest, and makes its neighbors quick too.
-  while pending.find_min_by(at => cost(cells, ties[at])) is some(next) {
+  // The quickest tie goes first, since what it removes makes the others quicker.
+  while pending.find_min_by(at => ties[at].effort(cells)) is some(next) {
     current = pending.swap_remove(next)
     tie = ties[current]
     (sources, targets) = tie.pairs.matched(cells[tie.from], cells[tie.to])
@@ -93,6 +93,8 @@ fn prune(take cells: List<Candidates>, ties: [Tie]) -> List<Candidates> {
   cells
 }
 
-fn cost(cells: [Candidates], tie: Tie) -> Int { min(cells[tie.from].size, cells[tie.to].size) }
+fn Tie.effort(self, cells: [Candidates]) -> F64 {
+  @pairs.effort(cells[@from].size, cells[@to].size)
+}
 
 pub fn Tie.touches(self, cell: Size) -> Bool { @from == cell or @to == cell }

@@ -36,9 +36,10 @@ const addresses = Layout {
     Column { heading: "State", collection: "state" },
   ],
   links: [
+    // This one is slow to follow before the others, since a state has so many streets.
+    Link { from: "Street", relation: "runs through", then: ["is in"], to: "State" },
     Link { from: "Street", relation: "runs through", to: "Town" },
     Link { from: "Town", relation: "is in", to: "State" },
-    Link { from: "Street", relation: "runs through", then: ["is in"], to: "State" },
   ],
 }
 
