@@ -4,12 +4,27 @@
 pub type Id = Size
 
 pub type Pairs { all: Set<(Id, Id)>, targets: Map<Id, List<Id>>, sources: Map<Id, List<Id>> }
+  // The indexes leave out no pair, and `targets` invents none.
+  claim every source: Id, target: Id {
+    lists(@targets, source, target) == @all.has((source, target))
+  }
+  claim every source: Id, target: Id {
+    if @all.has((source, target)) { lists(@sources, target, source) }
+  }
+
+spec fn lists(index: Map<Id, List<Id>>, id: Id, partner: Id) -> Bool {
+  index.get(id) is some(partners) and partners.has(partner)
+}
 
 pub fn Pairs.new() -> Pairs { Pairs { all: Set(), targets: Map(), sources: Map() } }
 
 pub fn Pairs.has(self, source: Id, target: Id) -> Bool { @all.has((source, target)) }
 
 pub fn Pairs.add(edit self, source: Id, target: Id) {
+  claim every a: Id, b: Id {
+    @has(a, b) == ((old self).has(a, b) or a == source and b == target)
+  }
+
   if not @all.add((source, target)) { return }
   @targets.get_or_insert(source, []).push(target)
   @sources.get_or_insert(target, []).push(source)
@@ -31,6 +46,14 @@ pub fn Pairs.then(self, next: Pairs) -> Pairs {
 // It works from the smaller set, so that one town picks its Main Street from ten thousand without
 // looking at them all.
 pub fn Pairs.matched(self, sources: Set<Id>, targets: Set<Id>) -> (Set<Id>, Set<Id>) {
+  claim every id in result.0 { sources.has(id) }
+  claim every id in result.1 { targets.has(id) }
+  claim every source in sources {
+    every target in targets {
+      if @has(source, target) { result.0.has(source) and result.1.has(target) }
+    }
+  }
+
   if sources.size <= targets.size {
     matched_from(sources, targets, @targets, (source, target) => @has(source, target))
   } else {
@@ -53,6 +76,16 @@ fn matched_from(
   partners_of: Map<Id, List<Id>>,
   is_pair: fn(Id, Id) -> Bool,
 ) -> (Set<Id>, Set<Id>) {
+  claim every id in result.0 { few.has(id) }
+  claim every id in result.1 { many.has(id) }
+  claim every id in few {
+    every other in many {
+      if is_pair(id, other) and lists(partners_of, id, other) {
+        result.0.has(id) and result.1.has(other)
+      }
+    }
+  }
+
   var kept_few = Set<Id>(), kept_many = Set<Id>()
   for id in few {
     partners = partners_of.get(id) else continue

@@ -10,22 +10,100 @@ pub type Candidates = Frozen<Set<Id>>
 // Says that the records in two cells have to be one of these pairs.
 pub data Tie { from: Size, to: Size, pairs: Frozen<Pairs> }
 
+pub spec fn is_reading(reading: [Id], cells: [Candidates], ties: [Tie]) -> Bool {
+  reading.size == cells.size
+    and (every at in 0..cells.size { cells[at].has(reading[at]) })
+    and every tie in ties { holds(tie, reading) }
+}
+
+spec fn holds(tie: Tie, reading: [Id]) -> Bool {
+  tie.from < reading.size
+    and tie.to < reading.size
+    and tie.pairs.has(reading[tie.from], reading[tie.to])
+}
+
 // Returns the candidates that fit, for each cell. If there's no reading, every set is empty.
 //
 // Pruning alone would do for a chain of ties. But where ties form a ring, a candidate can have a
 // partner at each tie and still be in no reading, so each one needs a reading to show for it.
 pub fn fitting(cells: [Candidates], ties: [Tie]) -> List<Candidates> {
+  claim result.size == cells.size
+
+  // Nothing that fits is lost.
+  claim every reading: List<Id> {
+    if is_reading(reading, cells, ties) {
+      every at in 0..cells.size { result[at].has(reading[at]) }
+    }
+  }
+
+  // Everything that's kept fits.
+  claim every at in 0..cells.size {
+    every id in result[at] { fits(at, id, cells, ties) }
+  }
+
   pruned = prune(copy cells, ties)
   var found = List.filled(cells.size, Set<Id>())
   for cell, candidates in pruned {
-    for id in candidates {
+    invariant found.size == cells.size and all_fit(found, cells, ties)
+    invariant every reading: List<Id> {
+      if is_reading(reading, cells, ties) {
+        every at in 0..cell { found[at].has(reading[at]) }
+      }
+    }
+
+    options = candidates.keys()
+    for tried, id in options {
+      invariant found.size == cells.size and all_fit(found, cells, ties)
+      invariant every reading: List<Id> {
+        if is_reading(reading, cells, ties) {
+          (every at in 0..cell { found[at].has(reading[at]) })
+            and (not options[..tried].has(reading[cell]) or found[cell].has(reading[cell]))
+        }
+      }
+
       if found[cell].has(id) { continue }
-      reading = find_reading(pinned(pruned, cell, id), ties) else continue
-      for at, chosen in reading { found[at].add(chosen) }
+      reading = reading_with(pruned, cell, id, ties) else continue
+      prove is_reading(reading, cells, ties)
+      add_reading(edit found, reading)
     }
   }
 
   found.map(ids => Frozen.of(ids))
+}
+
+spec fn fits(cell: Int, id: Id, cells: [Candidates], ties: [Tie]) -> Bool {
+  any reading: List<Id> { is_reading(reading, cells, ties) and reading.get(cell) == id }
+}
+
+spec fn all_fit(found: [Set<Id>], cells: [Candidates], ties: [Tie]) -> Bool {
+  every at in 0..found.size {
+    every id in found[at] { fits(at, id, cells, ties) }
+  }
+}
+
+fn add_reading(edit found: List<Set<Id>>, reading: [Id]) {
+  require reading.size == found.size
+  claim found.size == (old found).size
+  claim every at in 0..found.size {
+    every id: Id {
+      found[at].has(id) == ((old found)[at].has(id) or id == reading[at])
+    }
+  }
+
+  for at, id in reading { found[at].add(id) }
+}
+
+// Returns a reading that gives a cell this candidate, if there is one.
+fn reading_with(cells: [Candidates], cell: Size, id: Id, ties: [Tie]) -> List<Id>? {
+  require cell < cells.size and cells[cell].has(id)
+  claim if result is some(reading) { is_reading(reading, cells, ties) and reading[cell] == id }
+  claim if result is none {
+    every reading: List<Id> {
+      not (is_reading(reading, cells, ties) and reading[cell] == id)
+    }
+  }
+
+  find_reading(pinned(cells, cell, id), ties)
 }
 
 // Given cells that have no reading, returns some of the ties that still allow none, but would if
@@ -47,24 +125,35 @@ pub fn only(candidates: Candidates) -> Id? {
 
 // Returns the cells with one of them cut down to a single record.
 pub fn pinned(cells: [Candidates], cell: Size, id: Id) -> List<Candidates> {
-  var result = copy cells
-  result[cell] = Frozen.of(Set.of([id]))
-  result
+  var narrowed = copy cells
+  narrowed[cell] = Frozen.of(Set.of([id]))
+  narrowed
 }
 
-// Returns a reading, if there is one. It recurses at most once for each cell.
+// Returns a reading, if there is one.
+// allow(may-not-terminate): each level settles a cell, so there's at most one for each column.
 fn find_reading(take cells: List<Candidates>, ties: [Tie]) -> List<Id>? {
+  claim if result is some(reading) { is_reading(reading, old cells, ties) }
+  claim if result is none {
+    every reading: List<Id> { not is_reading(reading, old cells, ties) }
+  }
+
   pruned = prune(cells, ties)
   if pruned.any(candidates => candidates.is_empty()) { return none }
 
   open = pruned.find_where(candidates => candidates.size > 1) else {
     reading = pruned.map(candidates => candidates.keys()[0])
-    holds = ties.all(tie => tie.pairs.has(reading[tie.from], reading[tie.to]))
-    return if holds { reading } else { none }
+    is_whole = ties.all(tie => tie.pairs.has(reading[tie.from], reading[tie.to]))
+    return if is_whole { reading } else { none }
   }
 
-  for id in pruned[open] {
-    if find_reading(pinned(pruned, open, id), ties) is some(reading) { return reading }
+  options = pruned[open].keys()
+  for tried, id in options {
+    invariant every reading: List<Id> {
+      if is_reading(reading, pruned, ties) { not options[..tried].has(reading[open]) }
+    }
+
+    if reading_with(pruned, open, id, ties) is some(reading) { return reading }
   }
 
   none
@@ -72,6 +161,15 @@ fn find_reading(take cells: List<Candidates>, ties: [Tie]) -> List<Id>? {
 
 // Removes candidates that have no partner at one of their ties, until there are no more of those.
 fn prune(take cells: List<Candidates>, ties: [Tie]) -> List<Candidates> {
+  claim result.size == (old cells).size
+  claim every at in 0..result.size {
+    every id in result[at] { (old cells)[at].has(id) }
+  }
+
+  claim every reading: List<Id> {
+    if is_reading(reading, old cells, ties) { is_reading(reading, result, ties) }
+  }
+
   var pending = List.filled_by(ties.size, at => at)
 
   // The quickest tie goes first, since what it removes makes the others quicker.
