@@ -106,3 +106,7 @@ internal fn Catalog.relation(self, name: Str) -> read Relation? {
 }
 
 internal fn Catalog.has_collection(self, name: Str) -> Bool { @collections.has(name) }
+
+internal spec fn Catalog.has_key(self, id: Id, key: Str) -> Bool {
+  id < @records.size and @records[id].key == key
+}

@@ -131,6 +131,14 @@ fn linked_sets(column_count: Size, ties: [Tie]) -> List<List<Size>> {
 // Returns the ties that have both ends among the members, with those ends as positions in
 // `members`.
 pub fn ties_among(ties: [Tie], members: [Size]) -> List<Tie> {
+  claim every tie in ties {
+    if members.find(tie.from) is some(source) and members.find(tie.to) is some(target) {
+      any kept in result {
+        kept.from == source and kept.to == target and identical(kept.pairs, tie.pairs)
+      }
+    }
+  }
+
   ties.filter_map(tie => {
     Tie { from: try members.find(tie.from), to: try members.find(tie.to), pairs: tie.pairs }
   })

@@ -3,6 +3,7 @@ import ./answers { AnswerBook, Fact, Topic }
 import ./catalog { Catalog }
 import ./layout { Column, Group, ties_among }
 import ./names { fold }
+import ./pairs { Id }
 import ./questions { Ambiguity, Issue, Typed }
 import ./solver { Candidates, Tie }
 
@@ -20,42 +21,89 @@ data Named { member: Size, column: read Column, text: Str, folded: Text }
 
 // `texts` comes from `Group.texts`.
 pub fn read_row(catalog: Catalog, group: Group, book: AnswerBook, texts: [Str]) -> Outcome {
-  row = Row.new(group, texts)
-  var cells = List.filled(group.columns.size, Cell.blank)
-  for cell in row.named { cells[cell.member] = :open }
+  claim result.cells.size == group.columns.size
 
+  // Two keys are never given out unless their link holds between them.
+  claim every tie in group.ties {
+    if result.cells.get(tie.from) is some(:key(from_key))
+        and result.cells.get(tie.to) is some(:key(to_key)) {
+      any source: Id, target: Id {
+        tie.pairs.has(source, target)
+          and catalog.has_key(source, from_key)
+          and catalog.has_key(target, to_key)
+      }
+    }
+  }
+
+  // No name is left open without a question.
+  claim if result.cells.has(:open) { not result.issues.is_empty() }
+
+  row = Row.new(group, texts)
+  members = row.named.map(cell => cell.member)
   candidates = row.named.map(cell => catalog.named(cell.column.collection, cell.folded))
   var issues = List<Issue>()
   for at, cell in row.named {
     if candidates[at].is_empty() { issues.push(:unknown(cell.column.collection, cell.text)) }
   }
 
-  if not issues.is_empty() { return Outcome { cells, issues } }
+  if not issues.is_empty() { return Outcome { cells: all_open(group, members), issues } }
 
   // A link to a blank cell asks nothing of the other end.
-  ties = ties_among(group.ties, row.named.map(cell => cell.member))
-  var fitting = solver.fitting(candidates, ties)
+  ties = ties_among(group.ties, members)
+  fitting = row.narrow(catalog, book, candidates, ties)
   if fitting.any(ids => ids.is_empty()) {
-    return Outcome { cells, issues: [row.conflict(candidates, ties)] }
-  }
-
-  // An answer becomes part of the context, in which the next name is looked up.
-  while cell_to_ask(fitting) is some(asked) {
-    key = book.key_for(row.topic(catalog, fitting, asked)) else break
-    id = fitting[asked].keys().first_where(id => catalog.record(id).key == key)
-      else panic("an answer is one of its topic's choices")
-    fitting = solver.fitting(solver.pinned(fitting, asked, id), ties)
-  }
-
-  for at, ids in fitting {
-    if solver.only(ids) is some(id) { cells[row.named[at].member] = :key(catalog.record(id).key) }
+    return Outcome { cells: all_open(group, members), issues: [row.conflict(candidates, ties)] }
   }
 
   if cell_to_ask(fitting) is some(asked) {
     issues.push(:ambiguous(row.ambiguity(catalog, fitting, asked)))
   }
 
+  cells = List.filled_by(group.columns.size, member => {
+    at = members.find(member) else return Cell.blank
+    id = solver.only(fitting[at]) else return Cell.open
+    Cell.key(catalog.record(id).key)
+  })
+
   Outcome { cells, issues }
+}
+
+fn all_open(group: Group, members: [Size]) -> List<Cell> {
+  List.filled_by(group.columns.size, member => if members.has(member) { :open } else { :blank })
+}
+
+// Returns the candidates that fit both the row and the answers that were given for it.
+fn Row.narrow(
+  self,
+  catalog: Catalog,
+  book: AnswerBook,
+  candidates: [Candidates],
+  ties: [Tie],
+) -> List<Candidates> {
+  claim result.size == candidates.size and solver.keeps_ties(result, ties)
+
+  // No answer brings back a record that the row rules out.
+  claim every at in 0..result.size {
+    every id in result[at] { solver.fits(at, id, candidates, ties) }
+  }
+
+  // Answers about other names or other contexts change nothing.
+  spec unaided = solver.fitting(candidates, ties)
+  claim identical(result, unaided)
+    or (cell_to_ask(unaided) is some(asked)
+      and book.key_for(@topic(catalog, unaided, asked)) is not none)
+
+  var fitting = solver.fitting(candidates, ties)
+
+  // An answer becomes part of the context, in which the next name is looked up.
+  while cell_to_ask(fitting) is some(asked) {
+    key = book.key_for(@topic(catalog, fitting, asked)) else break
+    id = fitting[asked].keys().first_where(id => catalog.record(id).key == key)
+      else panic("an answer is one of its topic's choices")
+    fitting = solver.fitting(solver.pinned(fitting, asked, id), ties)
+  }
+
+  fitting
 }
 
 fn Row.new(group: Group, texts: [Str]) -> Row {

@@ -41,6 +41,8 @@ pub fn fitting(cells: [Candidates], ties: [Tie]) -> List<Candidates> {
     every id in result[at] { fits(at, id, cells, ties) }
   }
 
+  claim keeps_ties(result, ties)
+
   pruned = prune(copy cells, ties)
   var found = List.filled(cells.size, Set<Id>())
   for cell, candidates in pruned {
@@ -71,8 +73,20 @@ pub fn fitting(cells: [Candidates], ties: [Tie]) -> List<Candidates> {
   found.map(ids => Frozen.of(ids))
 }
 
-spec fn fits(cell: Int, id: Id, cells: [Candidates], ties: [Tie]) -> Bool {
+pub spec fn fits(cell: Int, id: Id, cells: [Candidates], ties: [Tie]) -> Bool {
   any reading: List<Id> { is_reading(reading, cells, ties) and reading.get(cell) == id }
+}
+
+// Wherever both ends of a tie are down to one record, the tie holds between those two.
+pub spec fn keeps_ties(cells: [Candidates], ties: [Tie]) -> Bool {
+  every tie in ties {
+    if tie.from < cells.size
+        and tie.to < cells.size
+        and only(cells[tie.from]) is some(source)
+        and only(cells[tie.to]) is some(target) {
+      tie.pairs.has(source, target)
+    }
+  }
 }
 
 spec fn all_fit(found: [Set<Id>], cells: [Candidates], ties: [Tie]) -> Bool {
@@ -120,6 +134,11 @@ pub fn conflicting_ties(cells: [Candidates], ties: [Tie]) -> List<Tie> {
 
 // Returns a cell's record, if it has exactly one.
 pub fn only(candidates: Candidates) -> Id? {
+  claim (result is not none) == (candidates.size == 1)
+  claim if result is some(id) {
+    candidates.has(id) and every other in candidates { other == id }
+  }
+
   if candidates.size == 1 { candidates.keys()[0] } else { none }
 }
 
