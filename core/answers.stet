@@ -36,10 +36,22 @@ pub type AnswerBook { keys: Map<Topic, Text> }
 
 // If a question was answered more than once, the last answer counts.
 pub fn AnswerBook.new(answers: [Answer]) -> AnswerBook {
+  claim result.is_empty() == answers.is_empty()
+  claim every answer in answers { result.key_for(answer.topic) is not none }
+
+  // A key is only ever found under the very topic that it was given for.
+  claim every topic: Topic {
+    if result.key_for(topic) is some(key) {
+      any answer in answers { answer.topic == topic and answer.key == key }
+    }
+  }
+
   var keys = Map<Topic, Text>()
   for answer in answers { keys[answer.topic] = answer.key }
   AnswerBook { keys }
 }
+
+internal spec fn AnswerBook.is_empty(self) -> Bool { @keys.is_empty() }
 
 internal fn AnswerBook.key_for(self, topic: Topic) -> Str? {
   from self

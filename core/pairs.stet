@@ -32,6 +32,12 @@ pub fn Pairs.add(edit self, source: Id, target: Id) {
 
 // Returns the pairs that are joined by a step along this relation and then one along the next.
 pub fn Pairs.then(self, next: Pairs) -> Pairs {
+  claim every source: Id, target: Id {
+    if result.has(source, target) {
+      any middle: Id { @has(source, middle) and next.has(middle, target) }
+    }
+  }
+
   var joined = Pairs.new()
   for (source, middle) in @all {
     for target in next.targets.get(middle) else continue { joined.add(source, target) }

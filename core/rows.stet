@@ -38,9 +38,25 @@ pub fn read_row(catalog: Catalog, group: Group, book: AnswerBook, texts: [Str]) 
   // No name is left open without a question.
   claim if result.cells.has(:open) { not result.issues.is_empty() }
 
+  // Until something is answered, a name gets a key just when exactly one candidate fits.
+  spec typed = Row.new(group, texts)
+  spec offered = typed.candidates(catalog)
+  spec links = ties_among(group.ties, typed.members())
+  claim every member, cell in result.cells {
+    if book.is_empty() and typed.members().find(member) is some(at) {
+      match cell {
+        :key(key) => any id: Id {
+          fits_alone(at, id, offered, links) and catalog.has_key(id, key)
+        }
+        :open => every id: Id { not fits_alone(at, id, offered, links) }
+        :blank => false
+      }
+    }
+  }
+
   row = Row.new(group, texts)
-  members = row.named.map(cell => cell.member)
-  candidates = row.named.map(cell => catalog.named(cell.column.collection, cell.folded))
+  members = row.members()
+  candidates = row.candidates(catalog)
   var issues = List<Issue>()
   for at, cell in row.named {
     if candidates[at].is_empty() { issues.push(:unknown(cell.column.collection, cell.text)) }
@@ -52,7 +68,20 @@ pub fn read_row(catalog: Catalog, group: Group, book: AnswerBook, texts: [Str]) 
   ties = ties_among(group.ties, members)
   fitting = row.narrow(catalog, book, candidates, ties)
   if fitting.any(ids => ids.is_empty()) {
+    prove if book.is_empty() {
+      every reading: List<Id> { not solver.is_reading(reading, candidates, ties) }
+    }
+
     return Outcome { cells: all_open(group, members), issues: [row.conflict(candidates, ties)] }
+  }
+
+  prove every at in 0..fitting.size {
+    if book.is_empty() and fitting[at].size > 1 {
+      every id: Id { not fits_alone(at, id, candidates, ties) }
+    }
+  } by {
+    spec ids = fitting[at].keys()
+    prove ids[0] != ids[1] and fitting[at].has(ids[0]) and fitting[at].has(ids[1])
   }
 
   if cell_to_ask(fitting) is some(asked) {
@@ -66,6 +95,12 @@ pub fn read_row(catalog: Catalog, group: Group, book: AnswerBook, texts: [Str]) 
   })
 
   Outcome { cells, issues }
+}
+
+spec fn fits_alone(cell: Int, id: Id, candidates: [Candidates], ties: [Tie]) -> Bool {
+  solver.fits(cell, id, candidates, ties) and every other: Id {
+    other == id or not solver.fits(cell, other, candidates, ties)
+  }
 }
 
 fn all_open(group: Group, members: [Size]) -> List<Cell> {
@@ -93,6 +128,20 @@ fn Row.narrow(
     or (cell_to_ask(unaided) is some(asked)
       and book.key_for(@topic(catalog, unaided, asked)) is not none)
 
+  claim if book.is_empty() {
+    every at in 0..result.size {
+      every id: Id {
+        if solver.fits(at, id, candidates, ties) { result[at].has(id) }
+      }
+    }
+  }
+
+  claim every reading: List<Id> {
+    if book.is_empty() and solver.is_reading(reading, candidates, ties) {
+      every at in 0..result.size { result[at].has(reading[at]) }
+    }
+  }
+
   var fitting = solver.fitting(candidates, ties)
 
   // An answer becomes part of the context, in which the next name is looked up.
@@ -119,6 +168,12 @@ fn Row.new(group: Group, texts: [Str]) -> Row {
   }
 
   row
+}
+
+fn Row.members(self) -> List<Size> { @named.map(cell => cell.member) }
+
+fn Row.candidates(self, catalog: Catalog) -> List<Candidates> {
+  @named.map(cell => catalog.named(cell.column.collection, cell.folded))
 }
 
 fn Named.typed(self) -> Typed { Typed { heading: @column.heading, text: @text } }
@@ -150,6 +205,16 @@ fn Row.ambiguity(self, catalog: Catalog, fitting: [Candidates], asked: Size) -> 
 }
 
 fn Row.topic(self, catalog: Catalog, fitting: [Candidates], asked: Size) -> Topic {
+  // No cell is left out, and a settled cell is there as its own key.
+  claim result.facts.size == @named.size and result.plain.size == @plain.size
+  claim every at, fact in result.facts {
+    fact.heading == @named[at].column.heading
+      and fact.keys.size == fitting[at].size
+      and every id in fitting[at] {
+        any key in fact.keys { catalog.has_key(id, key) }
+      }
+  }
+
   Topic {
     asked: @named[asked].column.heading,
     facts: List.filled_by(@named.size, at => @named[at].fact(catalog, fitting[at])),
