@@ -68,10 +68,6 @@ pub fn read_row(catalog: Catalog, group: Group, book: AnswerBook, texts: [Str]) 
   ties = ties_among(group.ties, members)
   fitting = row.narrow(catalog, book, candidates, ties)
   if fitting.any(ids => ids.is_empty()) {
-    prove if book.is_empty() {
-      every reading: List<Id> { not solver.is_reading(reading, candidates, ties) }
-    }
-
     return Outcome { cells: all_open(group, members), issues: [row.conflict(candidates, ties)] }
   }
 
