@@ -136,6 +136,8 @@ fn World.readings_after(self, given: [Given], row: Int, column: Int) -> List<Rea
 }
 
 fn World.check(self, report: Report, given: [Given]) {
+  @check_complaints(report)
+
   var asked = Map<(Int, List<Text>), List<Int>>()
   for row, cells in report.rows {
     expect @keeps_links(cells.map(cell => if cell is :key(key) { key.to_int() } else { none }))
@@ -153,7 +155,7 @@ fn World.check(self, report: Report, given: [Given]) {
   expect report.questions.count(question => question.issue is :ambiguous(_)) == asked.size
   for question in report.questions {
     :ambiguous(found) = question.issue else continue
-    column = header.find(found.cell.heading) else panic("it's about one of the columns")
+    column = column_of(found.cell.heading)
     readings = @readings_after(given, question.rows[0], column)
     context = @context(readings, question.rows[0], column)
     expect asked.get((@linked_to(column)[0], context)) == question.rows
@@ -161,6 +163,32 @@ fn World.check(self, report: Report, given: [Given]) {
     expect found.choices.map(record => record.key) == keys_at(readings, column)
   }
 }
+
+// An unknown name or a conflict is true of every row that it lists.
+fn World.check_complaints(self, report: Report) {
+  for question in report.questions {
+    for row in question.rows {
+      match question.issue {
+        :ambiguous(_) => {}
+        :unknown(collection, name) => {
+          column = column_of(collection)
+          expect @rows[row][column] == name and not @names[column].any(names => names.has(name))
+        }
+        :conflict(cells) => {
+          var blamed = List.filled(column_count, Text(""))
+          for cell in cells {
+            expect @rows[row][column_of(cell.heading)] == cell.text
+            blamed[column_of(cell.heading)] = cell.text
+          }
+
+          expect World { ..self, rows: [blamed] }.readings(0, column_of(cells[0].heading)) == []
+        }
+      }
+    }
+  }
+}
+
+fn column_of(heading: Str) -> Int { header.find(heading) else panic("it's one of the columns") }
 
 test "every report agrees with the model, as its questions are answered" (seed: u32) {
   var rng = random.new(seed)
@@ -173,7 +201,7 @@ test "every report agrees with the model, as its questions are answered" (seed: 
     question = rng.choice(open) else break
     :ambiguous(found) = question.issue else panic("the others were left out")
     key = found.choices[rng.below(found.choices.size)].key
-    column = header.find(found.cell.heading) else panic("it's about one of the columns")
+    column = column_of(found.cell.heading)
     row = question.rows[0]
     context = world.context(world.readings_after(given, row, column), row, column)
     given.push(Given { column, context, key })

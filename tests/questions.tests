@@ -1,4 +1,4 @@
-import byname
+import byname { Column, Layout }
 import ./office { office, resolve_staff, shown_questions, split_rows, staff_header, staff_layout }
 
 fn questions_for(lines: [Str]) -> List<Text> { shown_questions(resolve_staff(lines)) }
@@ -52,6 +52,20 @@ test "an unknown name is one question in any context, and an alias settles it" {
   catalog.add_alias("department", "fin", "Fniance")
   catalog.add_alias("person", "ann", "Bo")
   expect byname.resolve(catalog, staff_layout, staff_header, split_rows(lines)).questions == []
+}
+
+test "an unknown name is one question across columns, spelled as in its first row" {
+  layout = Layout {
+    columns: [
+      Column { heading: "From", collection: "city" },
+      Column { heading: "To", collection: "city" },
+    ],
+    links: [],
+  }
+
+  rows = split_rows(["Boston,Salem", "SALEM,salem", "salem,Boston"])
+  expect shown_questions(byname.resolve(office(), layout, ["From", "To"], rows))
+    == [`No city is called "Salem". Which is meant? [0, 1, 2]`]
 }
 
 test "a conflict names just the cells that are to blame" {
