@@ -16,3 +16,18 @@
    could be meant, and none that the row rules out.
 5. No name is dropped silently: it gets a key, or its row is listed in a question.
 6. Rows that have the same ambiguous name in the same context share one question.
+
+## Other rules
+- A key that's typed in a cell isn't a name, unless it was added as an alias. An alias counts the
+  same as a record's own name, and applies in every context.
+- A blank cell stays blank, even if only one record could go there.
+- Zero-width spaces, soft hyphens and byte order marks in a name are ignored.
+- Headings match as names do. Keys, and the names of collections and relations, match exactly.
+- A sheet is refused if it lacks or repeats a heading that the layout uses, or if any row is wider
+  or narrower than the header.
+- Of several linked ambiguous names, the one with the most choices is asked about first, and in a
+  tie, the one that's earliest in the layout.
+- Among linked cells, unknown names are reported before a conflict, and one conflict at a time.
+- If a question is answered twice, the last answer counts. An answer that no row needs is ignored.
+- A saved answer belongs to its layout's headings and their order. If those change, the question is
+  asked again.
