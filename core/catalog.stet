@@ -94,6 +94,8 @@ fn Catalog.id_of(self, collection: Str, key: Str) -> Id fails CatalogError {
 
 // Returns the records that go by a name, which has to be folded already.
 internal fn Catalog.named(self, collection: Str, folded: Str) -> Candidates {
+  require @has_collection(collection)
+
   @collections[collection].by_name.get(folded) else Frozen.of(Set())
 }
 
