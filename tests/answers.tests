@@ -1,11 +1,6 @@
 import byname { Answer, Catalog, Column, Layout, NotAChoice, Report }
 import json
-import ./office { office, resolve_staff, shown_questions, shown_rows, split_rows }
-
-fn answer_first(report: Report, key: Str) -> Answer {
-  :ambiguous(found) = report.questions[0].issue else panic("the first question has no choices")
-  found.answer(key)
-}
+import ./office { answer_first, office, resolve_staff, shown_questions, shown_rows, split_rows }
 
 fn answer_for(line: Str, key: Str) -> Answer { answer_first(resolve_staff([line]), key) }
 

@@ -72,6 +72,11 @@ pub fn resolve_staff(lines: [Str], answers: [Answer] = []) -> Report {
   byname.resolve(office(), staff_layout, staff_header, split_rows(lines), answers)
 }
 
+pub fn answer_first(report: Report, key: Str) -> Answer {
+  :ambiguous(found) = report.questions[0].issue else panic("the first question has no choices")
+  found.answer(key)
+}
+
 // Writes each row as its keys, with - for a blank cell and ? for an open one.
 pub fn shown_rows(report: Report) -> List<Text> {
   report.rows.map(cells => cells.map(cell => shown_cell(cell)).join(" "))

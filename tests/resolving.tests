@@ -60,6 +60,18 @@ test "a link can pass through a record that the row doesn't name" {
   expect shown_rows(resolve_staff(lines)) == ["? - sales -", "ann - sales -"]
 }
 
+test "a link can follow three relations" {
+  var catalog = office()
+  catalog.add_relation("sits in", from: "department", to: "city")
+  catalog.relate("sits in", "fin", "il")
+  catalog.relate("sits in", "sales", "ma")
+  far = Link { from: "Person", relation: "works in", then: ["belongs to", "sits in"], to: "City" }
+  layout = Layout { ..staff_layout, links: [far] }
+  rows = split_rows(["Ann Lee,,,Springfield,1", "Ann Lee,,,Boston,2", "Sam Roy,,,Springfield,3"])
+  expect shown_rows(byname.resolve(catalog, layout, office.staff_header, rows))
+    == ["ann - - il", "? - - ?", "? - - ?"]
+}
+
 test "a row of the wrong width is refused" {
   expect resolve_staff([",,,,1", "Lee, Ann,,,,1"]) fails RaggedRow { row: 1, cells: 6, expected: 5 }
   expect resolve_staff(["Ann Lee"]) fails RaggedRow { row: 0, cells: 1, expected: 5 }
