@@ -1,65 +1,7 @@
-// Compares the package with a model that tries every reading of a row, in small random worlds. The
-// worlds have shared names, aliases, blank cells, and links that form chains and rings.
-import byname { Answer, Catalog, Cell, Column, Layout, Link, Report }
+// Compares the package with a model that tries every reading of a row, in small random worlds.
+import byname { Answer, Cell, Report }
 import random
-
-const column_count = 4
-const record_count = 4
-const header: List<Text> = ["c0", "c1", "c2", "c3"]
-
-// Each column has its own collection. A record's key is its position, and it goes by all its names.
-data World { names: List<List<List<Text>>>, links: List<ModelLink>, rows: List<List<Text>> }
-data ModelLink { from: Int, to: Int, pairs: List<(Int, Int)> }
-
-fn draw_world(edit rng: random.Rng) -> World {
-  var world = World { names: [], links: [], rows: [] }
-  for _ in 0..column_count {
-    world.names.push(List.filled_by(record_count, _ => {
-      List.filled_by(1 + rng.below(2), _ => "n{rng.below(3)}")
-    }))
-  }
-
-  for _ in 0..rng.below(6) {
-    source = rng.below(column_count)
-    target = (source + 1 + rng.below(column_count - 1)) % column_count
-    density = 2 + rng.below(3)
-    pairs = List.filled_by(record_count * record_count, n => (n / record_count, n % record_count))
-    world.links.push(ModelLink {
-      from: source,
-      to: target,
-      pairs: pairs.filter(_ => rng.below(6) < density),
-    })
-  }
-
-  // Each row differs from the last in one cell, so that contexts are often nearly the same.
-  var row = List.filled_by(column_count, _ => "n{rng.below(3)}")
-  for _ in 0..10 {
-    row[rng.below(column_count)] = if rng.below(5) == 0 { "" } else { "n{rng.below(3)}" }
-    world.rows.push(row)
-  }
-
-  world
-}
-
-fn World.resolve(self, answers: [Answer]) -> Report {
-  var catalog = Catalog.new(), layout = Layout { columns: [], links: [] }
-  for column, records in @names {
-    catalog.add_collection(header[column])
-    layout.columns.push(Column { heading: header[column], collection: header[column] })
-    for key, names in records {
-      catalog.add_record(header[column], "{key}", names[0])
-      for alias in names[1..] { catalog.add_alias(header[column], "{key}", alias) }
-    }
-  }
-
-  for at, link in @links {
-    catalog.add_relation("r{at}", header[link.from], header[link.to])
-    for (source, target) in link.pairs { catalog.relate("r{at}", "{source}", "{target}") }
-    layout.links.push(Link { from: header[link.from], relation: "r{at}", to: header[link.to] })
-  }
-
-  byname.resolve(catalog, layout, header, @rows, answers)
-}
+import ./worlds { ModelLink, World, collections, column_count, draw_world, header }
 
 fn World.linked_to(self, column: Int) -> List<Int> {
   var found: List<Int> = [column]
@@ -80,7 +22,7 @@ fn World.readings(self, row: Int, column: Int) -> List<Reading> {
   for at in @linked_to(column) {
     if @rows[row][at] == "" { continue }
     var longer = List<Reading>()
-    for key, names in @names[at] {
+    for key, names in @records(at) {
       if not names.has(@rows[row][at]) { continue }
       for reading in readings {
         var next = copy reading
@@ -99,8 +41,17 @@ fn World.keeps_links(self, reading: Reading) -> Bool {
   @links.all(link => {
     source = reading[link.from] else return true
     target = reading[link.to] else return true
-    link.pairs.has((source, target))
+    reached_from(source, link).has(target)
   })
+}
+
+fn reached_from(source: Int, link: ModelLink) -> List<Int> {
+  var reached: List<Int> = [source]
+  for step in link.steps {
+    reached = step.pairs.filter(pair => reached.has(pair.0)).map(pair => pair.1)
+  }
+
+  reached
 }
 
 fn keys_at(readings: [Reading], column: Int) -> List<Text> {
@@ -171,8 +122,11 @@ fn World.check_complaints(self, report: Report) {
       match question.issue {
         :ambiguous(_) => {}
         :unknown(collection, name) => {
-          column = column_of(collection)
-          expect @rows[row][column] == name and not @names[column].any(names => names.has(name))
+          expect List.filled_by(column_count, column => column).any(column => {
+            collections[@columns[column].collection] == collection
+              and @rows[row][column] == name
+              and not @records(column).any(names => names.has(name))
+          })
         }
         :conflict(cells) => {
           var blamed = List.filled(column_count, Text(""))
