@@ -1,7 +1,7 @@
 // Compares the package with a model that tries every reading of a row, in small random worlds.
 import byname { Answer, Cell, Report }
 import random
-import ./worlds { ModelLink, World, collections, column_count, draw_world, header }
+import ./worlds { ModelLink, World, collections, column_count, draw_world, header, word_of }
 
 fn World.linked_to(self, column: Int) -> List<Int> {
   var found: List<Int> = [column]
@@ -64,12 +64,19 @@ fn World.expected_cell(self, readings: [Reading], row: Int, column: Int) -> Cell
   :key(key)
 }
 
+fn World.context_columns(self, column: Int) -> List<Int> {
+  Set.of(@linked_to(column).flat_map(at => @columns[at].context)).keys()
+}
+
 // The linked cells, each as its record if it's settled, or else as its name and what still fits.
+// The cells that they give as their context follow.
 fn World.context(self, readings: [Reading], row: Int, column: Int) -> List<Text> {
-  @linked_to(column).map(at => {
+  linked = @linked_to(column).map(at => {
     keys = keys_at(readings, at)
     if keys.size > 1 { "{@rows[row][at]} {keys}" } else { "{keys}" }
   })
+
+  linked + @context_columns(column).map(at => @rows[row][at])
 }
 
 // An answer, as the model remembers it.
@@ -88,6 +95,7 @@ fn World.readings_after(self, given: [Given], row: Int, column: Int) -> List<Rea
 
 fn World.check(self, report: Report, given: [Given]) {
   @check_complaints(report)
+  expect report.questions.map(question => (-question.rows.size, question.rows[0])).is_sorted()
 
   var asked = Map<(Int, List<Text>), List<Int>>()
   for row, cells in report.rows {
@@ -112,6 +120,13 @@ fn World.check(self, report: Report, given: [Given]) {
     expect asked.get((@linked_to(column)[0], context)) == question.rows
     expect found.choices.size > 1
     expect found.choices.map(record => record.key) == keys_at(readings, column)
+
+    // The person is shown all of the context, as it's spelled in the first row.
+    row = question.rows[0]
+    shown = [column] + @linked_to(column).filter(at => at != column) + @context_columns(column)
+    expect ([found.cell] + found.context).map(cell => (column_of(cell.heading), cell.text))
+      == shown.filter(at => @rows[row][at] != "").map(at => (at, @typed(row, at)))
+    expect @linked_to(column).min_by(at => (-keys_at(readings, at).size, at)) == column
   }
 }
 
@@ -124,15 +139,15 @@ fn World.check_complaints(self, report: Report) {
         :unknown(collection, name) => {
           expect List.filled_by(column_count, column => column).any(column => {
             collections[@columns[column].collection] == collection
-              and @rows[row][column] == name
-              and not @records(column).any(names => names.has(name))
+              and @rows[row][column] == word_of(name)
+              and not @records(column).any(names => names.has(word_of(name)))
           })
         }
         :conflict(cells) => {
           var blamed = List.filled(column_count, Text(""))
           for cell in cells {
-            expect @rows[row][column_of(cell.heading)] == cell.text
-            blamed[column_of(cell.heading)] = cell.text
+            expect @rows[row][column_of(cell.heading)] == word_of(cell.text)
+            blamed[column_of(cell.heading)] = word_of(cell.text)
           }
 
           expect World { ..self, rows: [blamed] }.readings(0, column_of(cells[0].heading)) == []
@@ -142,7 +157,9 @@ fn World.check_complaints(self, report: Report) {
   }
 }
 
-fn column_of(heading: Str) -> Int { header.find(heading) else panic("it's one of the columns") }
+fn column_of(heading: Str) -> Int {
+  header.find(word_of(heading)) else panic("it's one of the columns")
+}
 
 test "every report agrees with the model, as its questions are answered" (seed: u32) {
   var rng = random.new(seed)

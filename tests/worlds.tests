@@ -1,23 +1,30 @@
 // Small random worlds for the model's tests. They have shared names, aliases, blank cells, columns
 // that share a collection, and links of up to three relations that form chains and rings.
+//
+// The model sees each name and heading as a plain word, such as "n1". The package gets them in
+// various spellings, with the sheet's columns and the catalog's records shuffled.
 import byname { Answer, Catalog, Column, Layout, Link, Report }
 import random
 
 pub const column_count = 4
 const record_count = 4
 pub const collections: List<Text> = ["k0", "k1", "k2", "k3"]
-pub const header: List<Text> = ["c0", "c1", "c2", "c3"]
+
+// The layout's columns come first, and the others hold no names.
+pub const header: List<Text> = ["c0", "c1", "c2", "c3", "x0", "x1", "x2"]
 
 // `names` has the records of each collection. A record's key is its position, and it goes by all
-// its names.
+// its names. `disguise` is the seed for the spellings and the shuffles.
 pub data World {
   names: List<List<List<Text>>>,
   columns: List<ModelColumn>,
   links: List<ModelLink>,
   rows: List<List<Text>>,
+  disguise: u32,
 }
 
-pub data ModelColumn { collection: Int }
+// `context` has positions in `header`.
+pub data ModelColumn { collection: Int, context: List<Int> }
 pub data ModelLink { from: Int, to: Int, steps: List<Step> }
 
 // One relation of a link, which ends in the collection that it `reaches`.
@@ -30,13 +37,19 @@ pub fn draw_world(edit rng: random.Rng) -> World {
 
   columns = List.filled_by(column_count, own => ModelColumn {
     collection: if rng.below(3) == 0 { rng.below(collections.size) } else { own },
+    context: List.filled_by(max(0, rng.below(4) - 1), _ => draw_context(edit rng)),
   })
 
   links = List.filled_by(rng.below(6), _ => draw_link(edit rng, columns))
-  World { names, columns, links, rows: draw_rows(edit rng) }
+  World { names, columns, links, rows: draw_rows(edit rng), disguise: u32.wrap(rng.next()) }
 }
 
 fn draw_name(edit rng: random.Rng) -> Text { "n{rng.below(3)}" }
+
+// Now and then, a column of names is given as context too.
+fn draw_context(edit rng: random.Rng) -> Int {
+  rng.between(if rng.below(4) == 0 { 0 } else { column_count }, header.size - 1)
+}
 
 fn draw_link(edit rng: random.Rng, columns: [ModelColumn]) -> ModelLink {
   source = rng.below(column_count)
@@ -58,26 +71,73 @@ fn draw_link(edit rng: random.Rng, columns: [ModelColumn]) -> ModelLink {
   ModelLink { from: source, to: target, steps }
 }
 
-// Each row differs from the last in one cell, so that contexts are often nearly the same.
+// Each row differs from the last by one cell or one swap, so that contexts are often nearly the
+// same.
 fn draw_rows(edit rng: random.Rng) -> List<List<Text>> {
-  var row = List.filled_by(column_count, _ => draw_name(edit rng)), rows = List<List<Text>>()
-  for _ in 0..10 {
-    row[rng.below(column_count)] = if rng.below(5) == 0 { "" } else { draw_name(edit rng) }
+  var row = List.filled_by(header.size, at => {
+    if at < column_count { draw_name(edit rng) } else { draw_cell(edit rng, at) }
+  })
+
+  var rows = List<List<Text>>()
+  for _ in 0..24 {
+    at = rng.below(header.size)
+    if at > column_count and rng.below(2) == 0 {
+      row.swap(at - 1, at)
+    } else {
+      row[at] = draw_cell(edit rng, at)
+    }
+
     rows.push(row)
   }
 
   rows
 }
 
+fn draw_cell(edit rng: random.Rng, at: Int) -> Text {
+  if rng.below(if at < column_count { 5 } else { 2 }) == 0 { "" } else { draw_name(edit rng) }
+}
+
+// Spells a word in one of several ways, and always the same way in the same place.
+fn World.spelled(self, word: Str, place: Int) -> Text {
+  var rng = random.new(u64(@disguise) * 1000 + u64(place))
+  if word == "" { return ["", " ", "\t\u{a0}", "\u{200b}"][rng.below(4)] }
+
+  match rng.below(4) {
+    0 => "{word[..1]} {word[1..]}"
+    1 => "{word[..1].upper_ascii()} {word[1..]}"
+    2 => " {word[..1]}\u{a0} {word[1..]}\t"
+    else => "\u{feff}{word[..1]}\u{ad} {word[1..]}\u{200b}"
+  }
+}
+
+// Undoes `spelled`.
+pub fn word_of(spelling: Str) -> Text {
+  spelling.lower_ascii().bytes.filter(byte => byte.is_letter() or byte.is_digit()).utf8_lossy()
+}
+
+// Returns a cell as the package gets it.
+pub fn World.typed(self, row: Int, column: Int) -> Text {
+  @spelled(@rows[row][column], row * header.size + column)
+}
+
+fn World.shuffled(self, count: Size) -> List<Int> {
+  var rng = random.new(@disguise), order = List<Int>.filled_by(count, at => at)
+  rng.shuffle(edit order)
+  order
+}
+
 pub fn World.resolve(self, answers: [Answer]) -> Report {
-  byname.resolve(@catalog(), @layout(), header, @rows, answers)
+  order = @shuffled(header.size)
+  rows = List.filled_by(@rows.size, row => order.map(at => @typed(row, at)))
+  byname.resolve(@catalog(), @layout(), order.map(at => @spelled(header[at], at)), rows, answers)
 }
 
 fn World.catalog(self) -> Catalog {
   var catalog = Catalog.new()
   for at, collection in collections {
     catalog.add_collection(collection)
-    for key, names in @names[at] {
+    for key in @shuffled(record_count) {
+      names = @names[at][key].map(name => @spelled(name, key))
       catalog.add_record(collection, "{key}", names[0])
       for alias in names[1..] { catalog.add_alias(collection, "{key}", alias) }
     }
@@ -98,15 +158,17 @@ fn World.catalog(self) -> Catalog {
 
 fn World.layout(self) -> Layout {
   columns = List.filled_by(column_count, at => Column {
-    heading: header[at],
+    // This spelling is fixed, since a saved answer belongs to its layout's headings.
+    heading: "C {at}",
     collection: collections[@columns[at].collection],
+    context: @columns[at].context.map(place => "{header[place][..1]} {header[place][1..]}"),
   })
 
   links = List.filled_by(@links.size, at => Link {
-    from: header[@links[at].from],
+    from: @spelled(header[@links[at].from], at),
     relation: relation_name(at, 0),
     then: List.filled_by(@links[at].steps.size - 1, step => relation_name(at, step + 1)),
-    to: header[@links[at].to],
+    to: @spelled(header[@links[at].to], at + 1),
   })
 
   Layout { columns, links }
