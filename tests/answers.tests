@@ -58,6 +58,19 @@ test "an answer isn't used for another name of the same records" {
     == ["- - - ma", "- - - ?"]
 }
 
+test "an answer isn't used for another column, or for another collection's keys" {
+  var catalog = office()
+  catalog.add_collection("county")
+  for key in ["il", "ma"] { catalog.add_record("county", key, "Springfield") }
+
+  (heading, collection, expected) =
+    each(("City", "city", "ma"), ("Born in", "city", "?"), ("City", "county", "?"))
+  layout = Layout { columns: [Column { heading, collection }], links: [] }
+  answers = [answer_for(",,,Springfield,1", "ma")]
+  report = byname.resolve(catalog, layout, [Text(heading)], split_rows(["Springfield"]), answers)
+  expect shown_rows(report) == [Text(expected)]
+}
+
 test "a column that's given as context keeps answers apart" {
   layout = Layout {
     columns: [Column { heading: "City", collection: "city", context: ["Zip"] }],

@@ -1,5 +1,6 @@
 // Compares the package with a model that tries every reading of a row, in small random worlds.
 import byname { Answer, Cell, Report }
+import json
 import random
 import ./worlds { ModelLink, World, collections, column_count, draw_world, header, word_of }
 
@@ -161,25 +162,29 @@ fn column_of(heading: Str) -> Int {
   header.find(word_of(heading)) else panic("it's one of the columns")
 }
 
-test "every report agrees with the model, as its questions are answered" (seed: u32) {
-  var rng = random.new(seed)
-  world = draw_world(edit rng)
-  var answers = List<Answer>(), given = List<Given>(), report = world.resolve([])
-  world.check(report, given)
+// Checks the report, and then again after each of a few answers.
+fn World.answer_some(
+  self,
+  edit rng: random.Rng,
+  edit answers: List<Answer>,
+  edit given: List<Given>,
+) {
+  var report = @resolve(answers)
+  @check(report, given)
 
-  for _ in 0..4 {
+  for _ in 0..6 {
     open = report.questions.filter(question => question.issue is :ambiguous(_))
     question = rng.choice(open) else break
     :ambiguous(found) = question.issue else panic("the others were left out")
     key = found.choices[rng.below(found.choices.size)].key
     column = column_of(found.cell.heading)
     row = question.rows[0]
-    context = world.context(world.readings_after(given, row, column), row, column)
+    context = @context(@readings_after(given, row, column), row, column)
     given.push(Given { column, context, key })
     answers.push(found.answer(key))
 
     // The answer reaches every row that its question listed, and no other.
-    after = world.resolve(answers)
+    after = @resolve(answers)
     for at, cells in after.rows {
       if question.rows.has(at) {
         expect cells[column] == :key(key)
@@ -188,7 +193,28 @@ test "every report agrees with the model, as its questions are answered" (seed: 
       }
     }
 
-    world.check(after, given)
+    @check(after, given)
     report = after
+  }
+}
+
+test "every report agrees with the model, as its questions are answered" (seed: u32) {
+  var rng = random.new(seed), answers = List<Answer>(), given = List<Given>()
+  world = draw_world(edit rng)
+  world.answer_some(edit rng, edit answers, edit given)
+}
+
+test "saved answers agree with the model, on later sheets and a changing catalog" (seed: u32) {
+  var rng = random.new(seed), answers = List<Answer>(), given = List<Given>()
+  var world = draw_world(edit rng)
+  for changes in 0..4 {
+    world.answer_some(edit rng, edit answers, edit given)
+
+    loaded = json.decode<List<Answer>>(json.encode(answers))
+    expect loaded == answers
+    answers = loaded
+
+    world = world.with_later_sheet(edit rng)
+    for _ in 0..changes { world.change_catalog(edit rng) }
   }
 }

@@ -97,6 +97,34 @@ fn draw_cell(edit rng: random.Rng, at: Int) -> Text {
   if rng.below(if at < column_count { 5 } else { 2 }) == 0 { "" } else { draw_name(edit rng) }
 }
 
+// Returns the next import's sheet, which has the same rows in another order, some with a new cell.
+pub fn World.with_later_sheet(self, edit rng: random.Rng) -> World {
+  var later = World { ..self, disguise: u32.wrap(rng.next()) }
+  rng.shuffle(edit later.rows)
+  for edit row in later.rows {
+    at = rng.below(header.size)
+    if rng.below(2) == 0 { row[at] = draw_cell(edit rng, at) }
+  }
+
+  later
+}
+
+// Renames a record, gives one an alias, or adds or removes a pair of a relation.
+pub fn World.change_catalog(edit self, edit rng: random.Rng) {
+  if @links.is_empty() or rng.below(2) == 0 {
+    collection = rng.below(collections.size)
+    key = rng.below(record_count)
+    if rng.below(2) == 0 { @names[collection][key].clear() }
+    @names[collection][key].push(draw_name(edit rng))
+  } else {
+    link = rng.below(@links.size)
+    step = rng.below(@links[link].steps.size)
+    pair = (rng.below(record_count), rng.below(record_count))
+    edit pairs = @links[link].steps[step].pairs
+    if pairs.has(pair) { pairs.retain(other => other != pair) } else { pairs.push(pair) }
+  }
+}
+
 // Spells a word in one of several ways, and always the same way in the same place.
 fn World.spelled(self, word: Str, place: Int) -> Text {
   var rng = random.new(u64(@disguise) * 1000 + u64(place))
