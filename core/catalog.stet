@@ -112,3 +112,15 @@ internal fn Catalog.has_collection(self, name: Str) -> Bool { @collections.has(n
 internal spec fn Catalog.has_key(self, id: Id, key: Str) -> Bool {
   id < @records.size and @records[id].key == key
 }
+
+internal spec fn Catalog.relates(self, relation: Str, source: Id, target: Id) -> Bool {
+  @relations.get(relation) is some(found) and found.pairs.has(source, target)
+}
+
+// Following one relation, and then each of the others, can lead from the source to the target.
+internal spec fn Catalog.leads(self, first: Str, then: [Text], source: Id, target: Id) -> Bool {
+  last = then.last() else return @relates(first, source, target)
+  any middle: Id {
+    @leads(first, then[..then.size - 1], source, middle) and @relates(last, middle, target)
+  }
+}

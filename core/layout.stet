@@ -1,6 +1,7 @@
 // Says what a sheet's columns mean, and checks that against a catalog and a header row.
 import ./catalog { Catalog }
 import ./names { fold }
+import ./pairs { Id }
 import ./solver { Tie }
 
 // A sheet may have other columns too, which are ignored.
@@ -78,7 +79,13 @@ pub fn groups_of(layout: Layout, catalog: Catalog, header: [Text]) -> List<Group
   })
 }
 
+internal spec fn Layout.column_called(self, heading: Str) -> Int? {
+  @columns.find_where(column => fold(column.heading) == fold(heading))
+}
+
 fn Layout.index_of(self, heading: Str) -> Size fails LayoutError {
+  claim if succeeds { @column_called(heading) == result and result < @columns.size }
+
   @columns.find_where(column => fold(column.heading) == fold(heading))
     else fail :unknown_column(heading)
 }
@@ -91,6 +98,8 @@ fn place_of(header: [Text], heading: Str) -> Size fails LayoutError {
 }
 
 fn Layout.tie_for(self, link: Link, catalog: Catalog) -> Tie fails LayoutError {
+  claim if succeeds { @is_tie_for(link, catalog, result) }
+
   source = @index_of(link.from)
   target = @index_of(link.to)
   if source == target { fail :linked_to_itself(link.from) }
@@ -99,7 +108,11 @@ fn Layout.tie_for(self, link: Link, catalog: Catalog) -> Tie fails LayoutError {
   check_end(link.relation, first.from, @columns[source].collection)
 
   var pairs = first.pairs, reached = first.to
-  for name in link.then {
+  for step, name in link.then {
+    invariant every a: Id, b: Id {
+      pairs.has(a, b) == catalog.leads(link.relation, link.then[..step], a, b)
+    }
+
     next = catalog.relation(name) else fail :unknown_relation(name)
     check_end(name, next.from, reached)
     pairs = Frozen.of(pairs.then(next.pairs))
@@ -108,6 +121,15 @@ fn Layout.tie_for(self, link: Link, catalog: Catalog) -> Tie fails LayoutError {
 
   check_end(link.then.last() else link.relation, reached, @columns[target].collection)
   Tie { from: source, to: target, pairs }
+}
+
+// The tie joins the link's two columns, and has just the pairs that its relations lead between.
+spec fn Layout.is_tie_for(self, link: Link, catalog: Catalog, tie: Tie) -> Bool {
+  @column_called(link.from) == tie.from
+    and @column_called(link.to) == tie.to
+    and every source: Id, target: Id {
+      tie.pairs.has(source, target) == catalog.leads(link.relation, link.then, source, target)
+    }
 }
 
 fn check_end(relation: Str, needs: Str, gets: Str) fails LayoutError {

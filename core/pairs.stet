@@ -38,9 +38,28 @@ pub fn Pairs.then(self, next: Pairs) -> Pairs {
     }
   }
 
+  // A lost pair could leave one candidate where two fit.
+  claim every source: Id, middle: Id, target: Id {
+    if @has(source, middle) and next.has(middle, target) { result.has(source, target) }
+  }
+
   var joined = Pairs.new()
   for (source, middle) in @all {
-    for target in next.targets.get(middle) else continue { joined.add(source, target) }
+    invariant every a: Id, b: Id, c: Id {
+      if @has(a, b) and not _rest.has((a, b)) and next.has(b, c) { joined.has(a, c) }
+    }
+
+    spec before = joined
+    targets = next.targets.get(middle) else continue
+    for at, target in targets {
+      invariant every a: Id, c: Id {
+        if before.has(a, c) { joined.has(a, c) }
+      }
+
+      invariant every done in targets[..at] { joined.has(source, done) }
+
+      joined.add(source, target)
+    }
   }
 
   joined
