@@ -16,6 +16,15 @@ pub type Catalog {
   collections: Map<Text, Collection>,
   relations: Map<Text, Relation>,
 }
+  // A key finds the record that has it, and a name finds only its own collection's records.
+  claim every _, collection in @collections { collection.indexes(@records) }
+
+spec fn Collection.indexes(self, records: [Record]) -> Bool {
+  (every key, id in @by_key { id < records.size and records[id].key == key })
+    and every _, ids in @by_name {
+      every id in ids { id < records.size and @by_key.get(records[id].key) == id }
+    }
+}
 
 pub type CatalogError =
   | duplicate_collection(Text)
@@ -51,6 +60,10 @@ pub fn Catalog.add_collection(edit self, name: Str) fails CatalogError {
 // Adds a record. Its key has to be new to its collection, but any number of records may share a
 // name.
 pub fn Catalog.add_record(edit self, collection: Str, key: Str, name: Str) fails CatalogError {
+  claim succeeds
+    == ((old self).has_collection(collection) and (old self).find(collection, key) is none)
+  claim if succeeds { @gained_name(old self, collection, key, fold(name)) }
+
   edit found = @collections.get(collection) else fail :unknown_collection(collection)
   if found.by_key.has(key) { fail :duplicate_key(collection, key) }
 
@@ -62,6 +75,9 @@ pub fn Catalog.add_record(edit self, collection: Str, key: Str, name: Str) fails
 
 // Gives a record another name, which counts the same as its own. Records may share an alias.
 pub fn Catalog.add_alias(edit self, collection: Str, key: Str, alias: Str) fails CatalogError {
+  claim succeeds == ((old self).find(collection, key) is not none)
+  claim if succeeds { @gained_name(old self, collection, key, fold(alias)) }
+
   id = @id_of(collection, key)
   @collections[collection].add_name(alias, id)
 }
@@ -77,6 +93,17 @@ pub fn Catalog.add_relation(edit self, name: Str, from: Str, to: Str) fails Cata
 
 // Says that a relation holds between two records, as in `relate("belongs to", "T1", "D4")`.
 pub fn Catalog.relate(edit self, relation: Str, from_key: Str, to_key: Str) fails CatalogError {
+  // That one pair is added, the right way round, and no other is added or lost.
+  claim if succeeds {
+    every name: Text, a: Id, b: Id {
+      @relates(name, a, b)
+        == ((old self).relates(name, a, b)
+          or name == relation
+            and @find(@relations[relation].from, from_key) == a
+            and @find(@relations[relation].to, to_key) == b)
+    }
+  }
+
   found = @relations.get(relation) else fail :unknown_relation(relation)
   source = @id_of(found.from, from_key)
   target = @id_of(found.to, to_key)
@@ -95,6 +122,8 @@ fn Catalog.id_of(self, collection: Str, key: Str) -> Id fails CatalogError {
 // Returns the records that go by a name, which has to be folded already.
 internal fn Catalog.named(self, collection: Str, folded: Str) -> Candidates {
   require @has_collection(collection)
+  claim every id: Id { result.has(id) == @goes_by(collection, id, folded) }
+  claim every id in result { @key_of(id) is some(key) and @find(collection, key) == id }
 
   @collections[collection].by_name.get(folded) else Frozen.of(Set())
 }
@@ -111,6 +140,28 @@ internal fn Catalog.has_collection(self, name: Str) -> Bool { @collections.has(n
 
 internal spec fn Catalog.has_key(self, id: Id, key: Str) -> Bool {
   id < @records.size and @records[id].key == key
+}
+
+internal spec fn Catalog.key_of(self, id: Id) -> Text? { @records.get(id)?.key }
+
+// Returns the record that has this key in this collection.
+internal spec fn Catalog.find(self, collection: Str, key: Str) -> Id? {
+  (try @collections.get(collection)).by_key.get(key)
+}
+
+// The record is in this collection, and has this name or alias.
+internal spec fn Catalog.goes_by(self, collection: Str, id: Id, folded: Str) -> Bool {
+  @collections.get(collection) is some(found)
+    and found.by_name.get(folded) is some(ids)
+    and ids.has(id)
+}
+
+// The record with this key now goes by the name, and no other name was added or lost.
+spec fn Catalog.gained_name(self, was: Catalog, collection: Str, key: Str, folded: Str) -> Bool {
+  @find(collection, key) is some(named) and every among: Text, id: Id, name: Text {
+    @goes_by(among, id, name)
+      == (was.goes_by(among, id, name) or among == collection and id == named and name == folded)
+  }
 }
 
 internal spec fn Catalog.relates(self, relation: Str, source: Id, target: Id) -> Bool {
