@@ -1,7 +1,7 @@
 // Says what a sheet's columns mean, and checks that against a catalog and a header row.
 import ./catalog { Catalog }
 import ./names { fold }
-import ./pairs { Id }
+import ./pairs { Id, Pairs }
 import ./solver { Tie }
 
 // A sheet may have other columns too, which are ignored.
@@ -62,25 +62,55 @@ pub fn Group.texts(self, row: [Text]) -> List<Str> {
 // Splits the columns into groups that have no bearing on one another.
 pub fn groups_of(layout: Layout, catalog: Catalog, header: [Text]) -> List<Group>
     fails LayoutError {
+  claim if succeeds {
+    every group in result { group.follows(layout, catalog, header) }
+  }
+
+  // Each column is in exactly one group.
+  claim if succeeds {
+    (every index in 0..layout.columns.size {
+      any group in result { group.has(index) }
+    })
+      and every later in 0..result.size {
+        every earlier in 0..later {
+          every placed in result[earlier].columns { not result[later].has(placed.index) }
+        }
+      }
+  }
+
+  placed = layout.placed_columns(catalog, header)
+  ties = layout.links.map(link => layout.tie_for(link, catalog))
+  linked_sets(placed.size, ties).map(members => {
+    group = Group.new(placed, ties, members, header)
+    proof group_follows(layout, catalog, header, placed, ties, members, group)
+    group
+  })
+}
+
+fn Layout.placed_columns(self, catalog: Catalog, header: [Text]) -> List<PlacedColumn>
+    fails LayoutError {
+  claim if succeeds { @is_placed_as(result, header) }
+
   var placed = List<PlacedColumn>()
-  for index, column in layout.columns {
-    if layout.index_of(column.heading) != index { fail :duplicate_column(column.heading) }
+  for index, column in @columns {
+    if @index_of(column.heading) != index { fail :duplicate_column(column.heading) }
     if not catalog.has_collection(column.collection) { fail :unknown_collection(column.collection) }
     placed.push(PlacedColumn { column, index, place: place_of(header, column.heading) })
   }
 
-  ties = layout.links.map(link => layout.tie_for(link, catalog))
-  linked_sets(placed.size, ties).map(members => Group {
-    columns: members.map(index => placed[index]),
-    ties: ties_among(ties, members),
-    context: Map.of(members.flat_map(index => layout.columns[index].context), heading => {
-      (heading, place_of(header, heading))
-    }),
-  })
+  placed
 }
 
-internal spec fn Layout.column_called(self, heading: Str) -> Int? {
-  @columns.find_where(column => fold(column.heading) == fold(heading))
+fn Group.new(placed: [PlacedColumn], ties: [Tie], members: [Size], header: [Text]) -> Group
+    fails LayoutError {
+  claim if succeeds {
+    result.is_made_of(placed, ties, members) and result.has_its_context(header)
+  }
+
+  columns = members.map(index => placed[index])
+  headings = columns.flat_map(each => each.column.context)
+  context = Map.of(headings, heading => (heading, place_of(header, heading)))
+  Group { columns, ties: ties_among(ties, members), context }
 }
 
 fn Layout.index_of(self, heading: Str) -> Size fails LayoutError {
@@ -91,6 +121,8 @@ fn Layout.index_of(self, heading: Str) -> Size fails LayoutError {
 }
 
 fn place_of(header: [Text], heading: Str) -> Size fails LayoutError {
+  claim if succeeds { place_called(header, heading) == result }
+
   folded = header.map(each => fold(each))
   place = folded.find(fold(heading)) else fail :missing_heading(heading)
   if folded[place + 1..].has(folded[place]) { fail :duplicate_heading(heading) }
@@ -123,23 +155,30 @@ fn Layout.tie_for(self, link: Link, catalog: Catalog) -> Tie fails LayoutError {
   Tie { from: source, to: target, pairs }
 }
 
-// The tie joins the link's two columns, and has just the pairs that its relations lead between.
-spec fn Layout.is_tie_for(self, link: Link, catalog: Catalog, tie: Tie) -> Bool {
-  @column_called(link.from) == tie.from
-    and @column_called(link.to) == tie.to
-    and every source: Id, target: Id {
-      tie.pairs.has(source, target) == catalog.leads(link.relation, link.then, source, target)
-    }
-}
-
 fn check_end(relation: Str, needs: Str, gets: Str) fails LayoutError {
   if needs != gets { fail :wrong_relation(relation, needs, gets) }
 }
 
 // Returns the sets of columns that the ties join together, each in the layout's order.
 fn linked_sets(column_count: Size, ties: [Tie]) -> List<List<Size>> {
+  claim every members in result { is_linked_set(members, ties) }
+  claim every index in 0..column_count {
+    any members in result { members.has(index) }
+  }
+
+  claim every later in 0..result.size {
+    every earlier in 0..later {
+      every index in result[earlier] { not result[later].has(index) }
+    }
+  }
+
   var labels = List.filled_by(column_count, index => index)
-  for tie in ties {
+  for at, tie in ties {
+    invariant labels.size == column_count
+    invariant every done in ties[..at] {
+      done.from < column_count and done.to < column_count and labels[done.from] == labels[done.to]
+    }
+
     kept = labels[tie.from]
     merged = labels[tie.to]
     for edit label in labels {
@@ -147,7 +186,15 @@ fn linked_sets(column_count: Size, ties: [Tie]) -> List<List<Size>> {
     }
   }
 
-  List<Size>.filled_by(column_count, index => index).group_by(index => labels[index]).values()
+  indexes = List<Size>.filled_by(column_count, index => index)
+  by_label = indexes.group_by(index => labels[index])
+  prove every tie in ties { labels[tie.from] == labels[tie.to] }
+  prove every index in 0..column_count { indexes[index] == index and indexes.has(index) }
+  prove every label, members in by_label {
+    every index in 0..column_count { members.has(index) == (labels[index] == label) }
+  }
+
+  by_label.values()
 }
 
 // Returns the ties that have both ends among the members, with those ends as positions in
@@ -161,7 +208,161 @@ pub fn ties_among(ties: [Tie], members: [Size]) -> List<Tie> {
     }
   }
 
+  claim are_ties_among(result, ties, members)
+
   ties.filter_map(tie => {
     Tie { from: try members.find(tie.from), to: try members.find(tie.to), pairs: tie.pairs }
   })
+}
+
+// The rest of this file is for the claims.
+
+internal spec fn Group.has(self, index: Int) -> Bool {
+  any placed in @columns { placed.index == index }
+}
+
+// The group has all that the layout says of its columns, and nothing else.
+internal spec fn Group.follows(self, layout: Layout, catalog: Catalog, header: [Text]) -> Bool {
+  (every placed in @columns { placed.is_from(layout, header) })
+    and @has_distinct_headings()
+    and @has_its_links(layout, catalog)
+    and @has_its_context(header)
+}
+
+internal spec fn PlacedColumn.is_from(self, layout: Layout, header: [Text]) -> Bool {
+  layout.columns.get(@index) == @column
+    and layout.column_called(@column.heading) == @index
+    and place_called(header, @column.heading) == @place
+}
+
+internal spec fn Group.has_distinct_headings(self) -> Bool {
+  every later in 0..@columns.size {
+    every earlier in 0..later {
+      @columns[earlier].column.heading != @columns[later].column.heading
+    }
+  }
+}
+
+internal spec fn Group.has_its_links(self, layout: Layout, catalog: Catalog) -> Bool {
+  opaque
+  (every tie in @ties {
+    any link in layout.links { @stands_for(tie, link, layout, catalog) }
+  })
+    and every link in layout.links {
+      if @has(layout.column_called(link.from) else -1)
+          or @has(layout.column_called(link.to) else -1) {
+        any tie in @ties { @stands_for(tie, link, layout, catalog) }
+      }
+    }
+}
+
+internal spec fn Group.stands_for(
+  self,
+  tie: Tie,
+  link: Link,
+  layout: Layout,
+  catalog: Catalog,
+) -> Bool {
+  tie.from < @columns.size
+    and tie.to < @columns.size
+    and layout.joins(link, @columns[tie.from].index, @columns[tie.to].index)
+    and link.has_just(tie.pairs, catalog)
+}
+
+internal spec fn Group.has_its_context(self, header: [Text]) -> Bool {
+  (every placed in @columns {
+    every heading in placed.column.context { @context.has(heading) }
+  })
+    and every heading, place in @context {
+      place_called(header, heading) == place
+        and any placed in @columns { placed.column.context.has(heading) }
+    }
+}
+
+spec fn Layout.is_placed_as(self, placed: [PlacedColumn], header: [Text]) -> Bool {
+  placed.size == @columns.size
+    and every index, each in placed { each.index == index and each.is_from(self, header) }
+}
+
+spec fn Group.is_made_of(self, placed: [PlacedColumn], ties: [Tie], members: [Size]) -> Bool {
+  @columns.size == members.size
+    and (every at, index in members { placed.get(index) == @columns[at] })
+    and are_ties_among(@ties, ties, members)
+}
+
+internal spec fn Layout.joins(self, link: Link, source: Int, target: Int) -> Bool {
+  @column_called(link.from) == source and @column_called(link.to) == target
+}
+
+internal spec fn Link.holds(self, catalog: Catalog, source: Id, target: Id) -> Bool {
+  catalog.leads(@relation, @then, source, target)
+}
+
+internal spec fn Link.has_just(self, pairs: Frozen<Pairs>, catalog: Catalog) -> Bool {
+  every source: Id, target: Id { pairs.has(source, target) == @holds(catalog, source, target) }
+}
+
+internal spec fn place_called(header: [Text], heading: Str) -> Int? {
+  opaque
+
+  claim if result is some(place) { 0 <= place < header.size }
+
+  header.find_where(each => fold(each) == fold(heading))
+}
+
+internal spec fn Layout.column_called(self, heading: Str) -> Int? {
+  opaque
+
+  claim if result is some(index) { 0 <= index < @columns.size }
+
+  @columns.find_where(column => fold(column.heading) == fold(heading))
+}
+
+// The tie joins the link's two columns, and has just the pairs that its relations lead between.
+spec fn Layout.is_tie_for(self, link: Link, catalog: Catalog, tie: Tie) -> Bool {
+  @joins(link, tie.from, tie.to) and link.has_just(tie.pairs, catalog)
+}
+
+// No column is there twice, and no tie has just one end there.
+spec fn is_linked_set(members: [Size], ties: [Tie]) -> Bool {
+  (every later in 0..members.size {
+    every earlier in 0..later { members[earlier] < members[later] }
+  }) and every tie in ties { members.has(tie.from) == members.has(tie.to) }
+}
+
+// No tie among the members is lost, and none is invented.
+internal spec fn are_ties_among(among: [Tie], ties: [Tie], members: [Size]) -> Bool {
+  (every tie in ties {
+    if members.has(tie.from) and members.has(tie.to) {
+      any kept in among { is_renumbered(kept, tie, members) }
+    }
+  })
+    and every kept in among {
+      any tie in ties { is_renumbered(kept, tie, members) }
+    }
+}
+
+spec fn is_renumbered(kept: Tie, tie: Tie, members: [Size]) -> Bool {
+  members.get(kept.from) == tie.from
+    and members.get(kept.to) == tie.to
+    and identical(kept.pairs, tie.pairs)
+}
+
+proof fn group_follows(
+  layout: Layout,
+  catalog: Catalog,
+  header: [Text],
+  placed: [PlacedColumn],
+  ties: [Tie],
+  members: [Size],
+  group: Group,
+) {
+  require layout.is_placed_as(placed, header), ties.size == layout.links.size
+  require every at, link in layout.links { layout.is_tie_for(link, catalog, ties[at]) }
+  require is_linked_set(members, ties)
+  require group.is_made_of(placed, ties, members), group.has_its_context(header)
+  claim group.follows(layout, catalog, header)
+  claim every index: Size { group.has(index) == members.has(index) }
+
+  unfold group.has_its_links(layout, catalog)
 }
