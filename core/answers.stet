@@ -46,6 +46,11 @@ pub fn AnswerBook.new(answers: [Answer]) -> AnswerBook {
     }
   }
 
+  claim every at, answer in answers {
+    result.key_for(answer.topic) == answer.key
+      or any later in at + 1..answers.size { answers[later].topic == answer.topic }
+  }
+
   var keys = Map<Topic, Text>()
   for answer in answers { keys[answer.topic] = answer.key }
   AnswerBook { keys }

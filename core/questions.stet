@@ -38,6 +38,10 @@ internal fn ambiguity(
   Ambiguity { cell, choices, context, topic }
 }
 
+internal spec fn Issue.topic(self) -> Topic? {
+  if self is :ambiguous(found) { found.topic } else { none }
+}
+
 // Issues that have the same subject are one question.
 type Subject = ambiguous(Topic) | unknown(Text, Text) | conflict(List<Typed>)
 

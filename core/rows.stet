@@ -38,69 +38,248 @@ pub fn read_row(catalog: Catalog, group: Group, book: AnswerBook, texts: [Str]) 
   // No name is left open without a question.
   claim if result.cells.has(:open) { not result.issues.is_empty() }
 
-  // Until something is answered, a name gets a key just when exactly one candidate fits.
-  spec typed = Row.new(group, texts)
-  spec offered = typed.candidates(catalog)
-  spec links = ties_among(group.ties, typed.members())
-  claim every member, cell in result.cells {
-    if book.is_empty() and typed.members().find(member) is some(at) {
-      match cell {
-        :key(key) => any id: Id {
-          fits_alone(at, id, offered, links) and catalog.has_key(id, key)
-        }
-        :open => every id: Id { not fits_alone(at, id, offered, links) }
-        :blank => false
-      }
-    }
+  row = Row.new(group, texts)
+
+  // A link to a blank cell asks nothing of the other end.
+  ties = ties_among(group.ties, row.members())
+  candidates = row.candidates(catalog)
+  Outcome { cells, issues } = take row.read(catalog, book, candidates, ties)
+  Outcome { cells: row.with_blanks(cells, group.columns.size), issues }
+}
+
+// The outcome has a cell for each of the row's names.
+fn Row.read(
+  self,
+  catalog: Catalog,
+  book: AnswerBook,
+  candidates: [Candidates],
+  ties: [Tie],
+) -> Outcome {
+  proved require candidates.size == @named.size and have_own_keys(catalog, candidates)
+  claim result.cells.size == @named.size
+  claim every at, cell in result.cells { @is_right(catalog, book, candidates, ties, at, cell) }
+  claim keys_keep_ties(catalog, candidates, ties, result.cells)
+  claim if result.cells.has(:open) { not result.issues.is_empty() }
+  claim every issue in result.issues {
+    if issue.topic() is some(topic) { @is_fair(catalog, book, candidates, ties, topic) }
   }
 
-  row = Row.new(group, texts)
-  members = row.members()
-  candidates = row.candidates(catalog)
   var issues = List<Issue>()
-  for at, cell in row.named {
+  for at, cell in @named {
     if candidates[at].is_empty() { issues.push(:unknown(cell.column.collection, cell.text)) }
   }
 
-  if not issues.is_empty() { return Outcome { cells: all_open(group, members), issues } }
-
-  // A link to a blank cell asks nothing of the other end.
-  ties = ties_among(group.ties, members)
-  fitting = row.narrow(catalog, book, candidates, ties)
-  if fitting.any(ids => ids.is_empty()) {
-    return Outcome { cells: all_open(group, members), issues: [row.conflict(candidates, ties)] }
+  if not issues.is_empty() {
+    return Outcome { cells: List.filled(@named.size, Cell.open), issues }
   }
 
-  prove every at in 0..fitting.size {
-    if book.is_empty() and fitting[at].size > 1 {
-      every id: Id { not fits_alone(at, id, candidates, ties) }
+  fitting = @narrow(catalog, book, candidates, ties)
+  if fitting.any(ids => ids.is_empty()) {
+    return Outcome {
+      cells: List.filled(@named.size, Cell.open),
+      issues: [@conflict(candidates, ties)],
     }
-  } by {
-    spec ids = fitting[at].keys()
-    prove ids[0] != ids[1] and fitting[at].has(ids[0]) and fitting[at].has(ids[1])
   }
 
   if cell_to_ask(fitting) is some(asked) {
-    issues.push(:ambiguous(row.ambiguity(catalog, fitting, asked)))
+    issues.push(:ambiguous(@ambiguity(catalog, fitting, asked)))
   }
 
-  cells = List.filled_by(group.columns.size, member => {
-    at = members.find(member) else return Cell.blank
-    id = solver.only(fitting[at]) else return Cell.open
-    Cell.key(catalog.record(id).key)
-  })
+  cells = fitting.map(ids => cell_for(catalog, ids))
+  prove every at, cell in cells { @is_right(catalog, book, candidates, ties, at, cell) } by {
+    narrowed_cell_is_right(self, catalog, book, candidates, ties, fitting, at, cell)
+  }
 
   Outcome { cells, issues }
+}
+
+fn cell_for(catalog: Catalog, ids: Candidates) -> Cell {
+  claim result.stands_for(catalog, ids)
+
+  id = solver.only(ids) else return :open
+  :key(catalog.record(id).key)
+}
+
+fn Row.with_blanks(self, take cells: List<Cell>, column_count: Size) -> List<Cell> {
+  members = @members()
+  List.filled_by(column_count, member => cells[members.find(member) else return Cell.blank])
+}
+
+spec fn Cell.stands_for(self, catalog: Catalog, ids: Candidates) -> Bool {
+  if solver.only(ids) is some(id) {
+    self is :key(key) and catalog.has_key(id, key)
+  } else {
+    self is :open
+  }
+}
+
+proof fn narrowed_cell_is_right(
+  row: Row,
+  catalog: Catalog,
+  book: AnswerBook,
+  candidates: [Candidates],
+  ties: [Tie],
+  fitting: [Candidates],
+  at: Size,
+  cell: Cell,
+) {
+  require row.narrows_to(catalog, book, candidates, ties, fitting)
+  require at < fitting.size, not fitting[at].is_empty(), cell.stands_for(catalog, fitting[at])
+  claim row.is_right(catalog, book, candidates, ties, at, cell)
+
+  spec ids = fitting[at].keys()
+  if ids.size > 1 {
+    prove ids[0] != ids[1] and fitting[at].has(ids[0]) and fitting[at].has(ids[1])
+  }
+
+  unfold row.is_right(catalog, book, candidates, ties, at, cell)
+}
+
+// A key fits, and any other record that fits was ruled out by an answer. A name is only left open
+// if no record fits, or several do.
+spec fn Row.is_right(
+  self,
+  catalog: Catalog,
+  book: AnswerBook,
+  candidates: [Candidates],
+  ties: [Tie],
+  at: Int,
+  cell: Cell,
+) -> Bool {
+  opaque
+  match cell {
+    :key(key) => any id: Id {
+      catalog.has_key(id, key)
+        and solver.fits(at, id, candidates, ties)
+        and every reading: List<Id> {
+          if solver.is_reading(reading, candidates, ties) {
+            reading.get(at) == id or @rules_out(catalog, book, reading)
+          }
+        }
+    }
+    :open => every id: Id { not fits_alone(at, id, candidates, ties) }
+    :blank => false
+  }
+}
+
+spec fn keys_keep_ties(
+  catalog: Catalog,
+  candidates: [Candidates],
+  ties: [Tie],
+  cells: [Cell],
+) -> Bool {
+  cells.size == candidates.size and every tie in ties {
+    if cells.get(tie.from) is some(:key(from_key)) and cells.get(tie.to) is some(:key(to_key)) {
+      any source: Id, target: Id {
+        tie.pairs.has(source, target)
+          and candidates[tie.from].has(source)
+          and catalog.has_key(source, from_key)
+          and candidates[tie.to].has(target)
+          and catalog.has_key(target, to_key)
+      }
+    }
+  }
+}
+
+// The question hasn't been answered, and has the row's context as the earlier answers left it.
+spec fn Row.is_fair(
+  self,
+  catalog: Catalog,
+  book: AnswerBook,
+  candidates: [Candidates],
+  ties: [Tie],
+  topic: Topic,
+) -> Bool {
+  book.key_for(topic) is none and any fitting: List<Candidates>, asked: Size {
+    @narrows_to(catalog, book, candidates, ties, fitting)
+      and @has_topic(catalog, fitting, asked, topic)
+  }
+}
+
+// All that's kept fits the row, and a reading is only lost if an answer rules it out.
+spec fn Row.narrows_to(
+  self,
+  catalog: Catalog,
+  book: AnswerBook,
+  candidates: [Candidates],
+  ties: [Tie],
+  fitting: [Candidates],
+) -> Bool {
+  fitting.size == candidates.size
+    and (every at in 0..fitting.size {
+      every id in fitting[at] { solver.fits(at, id, candidates, ties) }
+    })
+    and every reading: List<Id> {
+      if solver.is_reading(reading, candidates, ties) {
+        is_within(reading, fitting) or @rules_out(catalog, book, reading)
+      }
+    }
+}
+
+// A person was asked about one of these names, in a context that this reading shares, and chose
+// another record.
+spec fn Row.rules_out(self, catalog: Catalog, book: AnswerBook, reading: [Id]) -> Bool {
+  opaque
+  any fitting: List<Candidates>, asked: Size, topic: Topic {
+    @has_topic(catalog, fitting, asked, topic)
+      and is_within(reading, fitting)
+      and asked < reading.size
+      and book.key_for(topic) is some(key)
+      and not catalog.has_key(reading[asked], key)
+  }
+}
+
+spec fn is_within(reading: [Id], cells: [Candidates]) -> Bool {
+  reading.size == cells.size and every at in 0..cells.size { cells[at].has(reading[at]) }
+}
+
+// The topic asks about this open cell. It has all of the row's other cells, under their headings.
+spec fn Row.has_topic(
+  self,
+  catalog: Catalog,
+  fitting: [Candidates],
+  asked: Size,
+  topic: Topic,
+) -> Bool {
+  opaque
+  asked < @named.size
+    and fitting.size == @named.size
+    and fitting[asked].size > 1
+    and topic.asked == @named[asked].column.heading
+    and topic.facts.size == @named.size
+    and (every at, cell in @named { cell.has_fact(catalog, fitting[at], topic.facts[at]) })
+    and topic.plain.size == @plain.size
+    and every at, cell in @plain {
+      topic.plain[at].0 == cell.heading and topic.plain[at].1 == fold(cell.text)
+    }
+}
+
+spec fn Named.has_fact(self, catalog: Catalog, ids: Candidates, fact: Fact) -> Bool {
+  fact.heading == @column.heading
+    and fact.collection == @column.collection
+    and (if ids.size > 1 { fact.open_name == @folded } else { fact.open_name is none })
+    and fact.keys.size == ids.size
+    and (every id in ids {
+      any key in fact.keys { catalog.has_key(id, key) }
+    })
+    and every key in fact.keys {
+      any id in ids { catalog.has_key(id, key) }
+    }
+}
+
+// No two of a cell's candidates have the same key.
+spec fn have_own_keys(catalog: Catalog, cells: [Candidates]) -> Bool {
+  every ids in cells {
+    every id in ids {
+      every other in ids { id == other or catalog.key_of(id) != catalog.key_of(other) }
+    }
+  }
 }
 
 spec fn fits_alone(cell: Int, id: Id, candidates: [Candidates], ties: [Tie]) -> Bool {
   solver.fits(cell, id, candidates, ties) and every other: Id {
     other == id or not solver.fits(cell, other, candidates, ties)
   }
-}
-
-fn all_open(group: Group, members: [Size]) -> List<Cell> {
-  List.filled_by(group.columns.size, member => if members.has(member) { :open } else { :blank })
 }
 
 // Returns the candidates that fit both the row and the answers that were given for it.
@@ -111,11 +290,21 @@ fn Row.narrow(
   candidates: [Candidates],
   ties: [Tie],
 ) -> List<Candidates> {
+  proved require candidates.size == @named.size and have_own_keys(catalog, candidates)
   claim result.size == candidates.size and solver.keeps_ties(result, ties)
 
-  // No answer brings back a record that the row rules out.
-  claim every at in 0..result.size {
-    every id in result[at] { solver.fits(at, id, candidates, ties) }
+  claim @narrows_to(catalog, book, candidates, ties, result)
+
+  // Answers never turn a row that has a reading into a conflict.
+  claim every reading: List<Id> {
+    if solver.is_reading(reading, candidates, ties) {
+      every ids in result { not ids.is_empty() }
+    }
+  }
+
+  // No question is asked again once it's answered.
+  claim if cell_to_ask(result) is some(asked) {
+    book.key_for(@topic(catalog, result, asked)) is none
   }
 
   // Answers about other names or other contexts change nothing.
@@ -124,28 +313,31 @@ fn Row.narrow(
     or (cell_to_ask(unaided) is some(asked)
       and book.key_for(@topic(catalog, unaided, asked)) is not none)
 
-  claim if book.is_empty() {
-    every at in 0..result.size {
-      every id: Id {
-        if solver.fits(at, id, candidates, ties) { result[at].has(id) }
-      }
-    }
-  }
-
-  claim every reading: List<Id> {
-    if book.is_empty() and solver.is_reading(reading, candidates, ties) {
-      every at in 0..result.size { result[at].has(reading[at]) }
-    }
-  }
-
   var fitting = solver.fitting(candidates, ties)
 
   // An answer becomes part of the context, in which the next name is looked up.
   while cell_to_ask(fitting) is some(asked) {
-    key = book.key_for(@topic(catalog, fitting, asked)) else break
+    invariant @narrows_to(catalog, book, candidates, ties, fitting)
+    invariant solver.is_narrowed(fitting, ties)
+    invariant every reading: List<Id> {
+      if solver.is_reading(reading, candidates, ties) {
+        every ids in fitting { not ids.is_empty() }
+      }
+    }
+
+    topic = @topic(catalog, fitting, asked)
+    key = book.key_for(topic) else break
     id = fitting[asked].keys().first_where(id => catalog.record(id).key == key)
       else panic("an answer is one of its topic's choices")
-    fitting = solver.fitting(solver.pinned(fitting, asked, id), ties)
+    prove every reading: List<Id> {
+      if is_within(reading, fitting) and reading[asked] != id { @rules_out(catalog, book, reading) }
+    } by {
+      prove candidates[asked].has(id) and candidates[asked].has(reading[asked])
+      prove not catalog.has_key(reading[asked], key)
+      unfold @rules_out(catalog, book, reading)
+    }
+
+    fitting = solver.fitting_with(fitting, asked, id, ties)
   }
 
   fitting
@@ -189,11 +381,19 @@ fn Row.conflict(self, candidates: [Candidates], ties: [Tie]) -> Issue {
 // cell whose answer always settles all the others, as a team's settles its department, so does
 // this one's.
 fn cell_to_ask(fitting: [Candidates]) -> Size? {
+  claim if result is some(asked) {
+    asked < fitting.size and fitting[asked].size > 1
+  } else {
+    every ids in fitting { ids.size <= 1 }
+  }
+
   most = try fitting.map(ids => ids.size).max()
   if most > 1 { fitting.find_where(ids => ids.size == most) } else { none }
 }
 
 fn Row.ambiguity(self, catalog: Catalog, fitting: [Candidates], asked: Size) -> Ambiguity {
+  proved require fitting.size == @named.size and asked < fitting.size and fitting[asked].size > 1
+
   var context = @named.map(cell => cell.typed()) + @plain
   cell = context.remove(asked)
   choices = fitting[asked].map(id => copy catalog.record(id)).sorted_by(record => record.key[..])
@@ -201,15 +401,8 @@ fn Row.ambiguity(self, catalog: Catalog, fitting: [Candidates], asked: Size) -> 
 }
 
 fn Row.topic(self, catalog: Catalog, fitting: [Candidates], asked: Size) -> Topic {
-  // No cell is left out, and a settled cell is there as its own key.
-  claim result.facts.size == @named.size and result.plain.size == @plain.size
-  claim every at, fact in result.facts {
-    fact.heading == @named[at].column.heading
-      and fact.keys.size == fitting[at].size
-      and every id in fitting[at] {
-        any key in fact.keys { catalog.has_key(id, key) }
-      }
-  }
+  proved require fitting.size == @named.size and asked < fitting.size and fitting[asked].size > 1
+  claim @has_topic(catalog, fitting, asked, result)
 
   Topic {
     asked: @named[asked].column.heading,
@@ -219,6 +412,8 @@ fn Row.topic(self, catalog: Catalog, fitting: [Candidates], asked: Size) -> Topi
 }
 
 fn Named.fact(self, catalog: Catalog, ids: Candidates) -> Fact {
+  claim @has_fact(catalog, ids, result)
+
   Fact {
     heading: @column.heading,
     collection: @column.collection,

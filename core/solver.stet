@@ -41,7 +41,7 @@ pub fn fitting(cells: [Candidates], ties: [Tie]) -> List<Candidates> {
     every id in result[at] { fits(at, id, cells, ties) }
   }
 
-  claim keeps_ties(result, ties)
+  claim keeps_ties(result, ties) and is_narrowed(result, ties)
 
   pruned = prune(copy cells, ties)
   var found = List.filled(cells.size, Set<Id>())
@@ -71,6 +71,37 @@ pub fn fitting(cells: [Candidates], ties: [Tie]) -> List<Candidates> {
   }
 
   found.map(ids => Frozen.of(ids))
+}
+
+// Returns the candidates that still fit, once one cell is known to mean this record.
+pub fn fitting_with(cells: [Candidates], cell: Size, id: Id, ties: [Tie]) -> List<Candidates> {
+  proved require cell < cells.size and cells[cell].has(id) and is_narrowed(cells, ties)
+  claim result.size == cells.size and keeps_ties(result, ties) and is_narrowed(result, ties)
+  claim every at, ids in result {
+    not ids.is_empty() and every kept in ids { cells[at].has(kept) }
+  }
+
+  claim every reading: List<Id> {
+    if is_reading(reading, cells, ties) and reading[cell] == id {
+      is_reading(reading, result, ties)
+    }
+  }
+
+  narrowed = pinned(cells, cell, id)
+  prove every reading: List<Id> {
+    if is_reading(reading, cells, ties) and reading[cell] == id {
+      is_reading(reading, narrowed, ties)
+    }
+  }
+
+  fitting(narrowed, ties)
+}
+
+// Every candidate fits.
+pub spec fn is_narrowed(cells: [Candidates], ties: [Tie]) -> Bool {
+  every at in 0..cells.size {
+    every id in cells[at] { fits(at, id, cells, ties) }
+  }
 }
 
 pub spec fn fits(cell: Int, id: Id, cells: [Candidates], ties: [Tie]) -> Bool {
