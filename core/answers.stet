@@ -20,6 +20,8 @@ pub type Answer { topic: Topic, pub readonly key: Text }
 pub Answer is Json
 Answer is Equal
 
+internal spec fn Answer.is_about(self, topic: Topic) -> Bool { @topic == topic }
+
 // The key isn't one of the records that fit, so it could break a relation.
 pub data NotAChoice { key: Text }
 

@@ -25,9 +25,22 @@ pub type Ambiguity {
   pub readonly context: List<Typed>,
   topic: Topic,
 }
+  // The choices that a person sees are the ones that they can answer with.
+  claim are_choices(@choices, @topic)
+
+internal spec fn are_choices(choices: [Record], topic: Topic) -> Bool {
+  every key: Text {
+    topic.offers(key) == any choice in choices { choice.key == key }
+  }
+}
 
 // Returns an answer to pass to `resolve`, which says that the record with this key is meant.
-pub fn Ambiguity.answer(self, key: Str) -> Answer fails NotAChoice { @topic.answer(key) }
+pub fn Ambiguity.answer(self, key: Str) -> Answer fails NotAChoice {
+  claim succeeds == any choice in @choices { choice.key == key }
+  claim if succeeds { result.key == key and result.is_about(@topic) }
+
+  @topic.answer(key)
+}
 
 internal fn ambiguity(
   take cell: Typed,
@@ -35,6 +48,8 @@ internal fn ambiguity(
   take context: List<Typed>,
   take topic: Topic,
 ) -> Ambiguity {
+  proved require are_choices(choices, topic)
+
   Ambiguity { cell, choices, context, topic }
 }
 
@@ -54,10 +69,34 @@ fn Issue.subject(self) -> Subject {
 }
 
 pub type QuestionList { by_subject: Map<Subject, Question> }
+  claim every subject, question in @by_subject { question.issue.topic() == subject.topic() }
 
-pub fn QuestionList.new() -> QuestionList { QuestionList { by_subject: Map() } }
+spec fn Subject.topic(self) -> Topic? {
+  if self is :ambiguous(topic) { topic } else { none }
+}
+
+// The row is waiting on a question with this topic. An unknown name or a conflict has no topic.
+internal spec fn Question.holds_up(self, row: Size, topic: Topic?) -> Bool {
+  @issue.topic() == topic and @rows.has(row)
+}
+
+internal spec fn QuestionList.holds_up(self, row: Size, topic: Topic?) -> Bool {
+  opaque
+  any _, question in @by_subject { question.holds_up(row, topic) }
+}
+
+pub fn QuestionList.new() -> QuestionList {
+  claim every row: Size, topic: Topic? { not result.holds_up(row, topic) }
+
+  QuestionList { by_subject: Map() }
+}
 
 pub fn QuestionList.add(edit self, issue: Issue, rows: [Size]) {
+  claim every row: Size, topic: Topic? {
+    @holds_up(row, topic)
+      == ((old self).holds_up(row, topic) or issue.topic() == topic and rows.has(row))
+  }
+
   edit question = @by_subject.get_or_insert_by(issue.subject(), () => Question { issue, rows: [] })
 
   // An unknown name can turn up in an earlier row of a later column.
@@ -70,6 +109,10 @@ pub fn QuestionList.add(edit self, issue: Issue, rows: [Size]) {
 
 // Returns the questions, starting with those that hold up the most rows.
 pub fn QuestionList.finish(self) -> List<Question> {
+  claim every row: Size, topic: Topic? {
+    @holds_up(row, topic) == any question in result { question.holds_up(row, topic) }
+  }
+
   var questions = @by_subject.values()
   for edit question in questions {
     question.rows.sort()

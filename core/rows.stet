@@ -21,6 +21,7 @@ data Named { member: Size, column: read Column, text: Str, folded: Text }
 
 // `texts` comes from `Group.texts`.
 pub fn read_row(catalog: Catalog, group: Group, book: AnswerBook, texts: [Str]) -> Outcome {
+  proved require group.has_distinct_headings()
   claim result.cells.size == group.columns.size
 
   // Two keys are never given out unless their link holds between them.
@@ -55,13 +56,18 @@ fn Row.read(
   candidates: [Candidates],
   ties: [Tie],
 ) -> Outcome {
+  proved require @has_distinct_headings()
   proved require candidates.size == @named.size and have_own_keys(catalog, candidates)
   claim result.cells.size == @named.size
   claim every at, cell in result.cells { @is_right(catalog, book, candidates, ties, at, cell) }
   claim keys_keep_ties(catalog, candidates, ties, result.cells)
   claim if result.cells.has(:open) { not result.issues.is_empty() }
   claim every issue in result.issues {
-    if issue.topic() is some(topic) { @is_fair(catalog, book, candidates, ties, topic) }
+    if issue.topic() is some(topic) {
+      @is_fair(catalog, book, candidates, ties, topic)
+    } else {
+      every reading: List<Id> { not solver.is_reading(reading, candidates, ties) }
+    }
   }
 
   var issues = List<Issue>()
@@ -344,8 +350,12 @@ fn Row.narrow(
 }
 
 fn Row.new(group: Group, texts: [Str]) -> Row {
+  claim result.is_from(group, texts)
+
   var row = Row { named: [], plain: [] }
   for member, text in texts {
+    invariant row.is_from(group, texts[..member])
+
     folded = fold(text)
     if folded.is_empty() { continue }
     if member < group.columns.size {
@@ -393,6 +403,10 @@ fn cell_to_ask(fitting: [Candidates]) -> Size? {
 
 fn Row.ambiguity(self, catalog: Catalog, fitting: [Candidates], asked: Size) -> Ambiguity {
   proved require fitting.size == @named.size and asked < fitting.size and fitting[asked].size > 1
+  proved require @has_distinct_headings()
+  claim identical(Issue.ambiguous(result).topic(), @topic(catalog, fitting, asked))
+  claim Issue.ambiguous(result).topic() is some(topic)
+    and @has_topic(catalog, fitting, asked, topic)
 
   var context = @named.map(cell => cell.typed()) + @plain
   cell = context.remove(asked)
@@ -420,4 +434,41 @@ fn Named.fact(self, catalog: Catalog, ids: Candidates) -> Fact {
     open_name: if ids.size > 1 { @folded } else { none },
     keys: ids.map(id => catalog.record(id).key).sorted(),
   }
+}
+
+spec fn Row.has_distinct_headings(self) -> Bool {
+  every later in 0..@named.size {
+    every earlier in 0..later {
+      @named[earlier].column.heading != @named[later].column.heading
+    }
+  }
+}
+
+// The row has each text that isn't blank, under its own heading, and nothing else.
+spec fn Row.is_from(self, group: Group, texts: [Str]) -> Bool {
+  (every later in 0..@named.size {
+    every earlier in 0..later { @named[earlier].member < @named[later].member }
+  })
+    and (every cell in @named {
+      cell.member < min(group.columns.size, texts.size)
+        and cell.column == group.columns[cell.member].column
+        and cell.folded == fold(texts[cell.member])
+        and not cell.folded.is_empty()
+    })
+    and (every cell in @plain {
+      not fold(cell.text).is_empty() and any at, text in texts { is_plain(cell, group, at, text) }
+    })
+    and every at, text in texts {
+      if not fold(text).is_empty() {
+        if at < group.columns.size {
+          any cell in @named { cell.member == at }
+        } else {
+          any cell in @plain { is_plain(cell, group, at, text) }
+        }
+      }
+    }
+}
+
+spec fn is_plain(cell: Typed, group: Group, at: Int, text: Str) -> Bool {
+  cell.text == text and group.context.keys().get(at - group.columns.size) == cell.heading
 }
