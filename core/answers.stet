@@ -38,16 +38,7 @@ pub type AnswerBook { keys: Map<Topic, Text> }
 
 // If a question was answered more than once, the last answer counts.
 pub fn AnswerBook.new(answers: [Answer]) -> AnswerBook {
-  claim result.is_empty() == answers.is_empty()
-  claim every answer in answers { result.key_for(answer.topic) is not none }
-
-  // A key is only ever found under the very topic that it was given for.
-  claim every topic: Topic {
-    if result.key_for(topic) is some(key) {
-      any answer in answers { answer.topic == topic and answer.key == key }
-    }
-  }
-
+  claim result.is_of(answers)
   claim every at, answer in answers {
     result.key_for(answer.topic) == answer.key
       or any later in at + 1..answers.size { answers[later].topic == answer.topic }
@@ -58,7 +49,14 @@ pub fn AnswerBook.new(answers: [Answer]) -> AnswerBook {
   AnswerBook { keys }
 }
 
-internal spec fn AnswerBook.is_empty(self) -> Bool { @keys.is_empty() }
+// No answer is lost, and a key is only ever found under the very topic that it was given for.
+internal spec fn AnswerBook.is_of(self, answers: [Answer]) -> Bool {
+  (every answer in answers { @key_for(answer.topic) is not none }) and every topic: Topic {
+    if @key_for(topic) is some(key) {
+      any answer in answers { answer.topic == topic and answer.key == key }
+    }
+  }
+}
 
 internal fn AnswerBook.key_for(self, topic: Topic) -> Str? {
   from self

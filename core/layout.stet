@@ -53,6 +53,7 @@ pub data Group { columns: List<PlacedColumn>, ties: List<Tie>, context: Map<Text
 // Returns the row's text in each of the group's columns, and then in each column of its context.
 pub fn Group.texts(self, row: [Text]) -> List<Str> {
   from row
+  claim @has_texts(row, result)
 
   var texts = @columns.map(column => row[column.place][..])
   for _, place in @context { texts.push(row[place]) }
@@ -216,6 +217,16 @@ pub fn ties_among(ties: [Tie], members: [Size]) -> List<Tie> {
 }
 
 // The rest of this file is for the claims.
+
+internal spec fn Group.has_texts(self, row: [Text], texts: [Str]) -> Bool {
+  texts.size == @columns.size + @context.size
+    and (every at, placed in @columns {
+      placed.place < row.size and texts[at] == row[placed.place]
+    })
+    and every at, entry in @context.entry_list() {
+      entry.value < row.size and texts[@columns.size + at] == row[entry.value]
+    }
+}
 
 internal spec fn Group.has(self, index: Int) -> Bool {
   any placed in @columns { placed.index == index }

@@ -1,11 +1,14 @@
 // Reads the cells that one row has in one group of linked columns.
 import ./answers { AnswerBook, Fact, Topic }
 import ./catalog { Catalog }
-import ./layout { Column, Group, ties_among }
+import ./layout { Column, Group, Link, ties_among }
 import ./names { fold }
 import ./pairs { Id }
 import ./questions { Ambiguity, Issue, Typed }
+import ./rules { Line, Meaning }
 import ./solver { Candidates, Tie }
+
+part proofs/lines
 
 // A cell is `open` if it has a name that couldn't be resolved. Its row is then in a question.
 pub type Cell = blank | key(Text) | open
@@ -24,15 +27,9 @@ pub fn read_row(catalog: Catalog, group: Group, book: AnswerBook, texts: [Str]) 
   proved require group.has_distinct_headings()
   claim result.cells.size == group.columns.size
 
-  // Two keys are never given out unless their link holds between them.
-  claim every tie in group.ties {
-    if result.cells.get(tie.from) is some(:key(from_key))
-        and result.cells.get(tie.to) is some(:key(to_key)) {
-      any source: Id, target: Id {
-        tie.pairs.has(source, target)
-          and catalog.has_key(source, from_key)
-          and catalog.has_key(target, to_key)
-      }
+  claim every line: Line {
+    if identical(line.catalog, catalog) and is_part_of(line, group, book, texts) {
+      result.is_right(line, group)
     }
   }
 
@@ -45,7 +42,17 @@ pub fn read_row(catalog: Catalog, group: Group, book: AnswerBook, texts: [Str]) 
   ties = ties_among(group.ties, row.members())
   candidates = row.candidates(catalog)
   Outcome { cells, issues } = take row.read(catalog, book, candidates, ties)
-  Outcome { cells: row.with_blanks(cells, group.columns.size), issues }
+  spec named = cells
+  outcome = Outcome { cells: row.with_blanks(cells, group.columns.size), issues }
+  prove every line: Line {
+    if identical(line.catalog, catalog) and is_part_of(line, group, book, texts) {
+      outcome.is_right(line, group)
+    }
+  } by {
+    outcome_is_right(line, group, texts, row, book, candidates, ties, named, outcome)
+  }
+
+  outcome
 }
 
 // The outcome has a cell for each of the row's names.
@@ -62,13 +69,7 @@ fn Row.read(
   claim every at, cell in result.cells { @is_right(catalog, book, candidates, ties, at, cell) }
   claim keys_keep_ties(catalog, candidates, ties, result.cells)
   claim if result.cells.has(:open) { not result.issues.is_empty() }
-  claim every issue in result.issues {
-    if issue.topic() is some(topic) {
-      @is_fair(catalog, book, candidates, ties, topic)
-    } else {
-      every reading: List<Id> { not solver.is_reading(reading, candidates, ties) }
-    }
-  }
+  claim every issue in result.issues { @is_fair(catalog, book, candidates, ties, issue.topic()) }
 
   var issues = List<Issue>()
   for at, cell in @named {
@@ -188,14 +189,18 @@ spec fn keys_keep_ties(
 }
 
 // The question hasn't been answered, and has the row's context as the earlier answers left it.
+// An issue that has no topic is only raised if there's no reading.
 spec fn Row.is_fair(
   self,
   catalog: Catalog,
   book: AnswerBook,
   candidates: [Candidates],
   ties: [Tie],
-  topic: Topic,
+  question: Topic?,
 ) -> Bool {
+  opaque
+  topic = question
+    else return every reading: List<Id> { not solver.is_reading(reading, candidates, ties) }
   book.key_for(topic) is none and any fitting: List<Candidates>, asked: Size {
     @narrows_to(catalog, book, candidates, ties, fitting)
       and @has_topic(catalog, fitting, asked, topic)
@@ -371,6 +376,8 @@ fn Row.new(group: Group, texts: [Str]) -> Row {
 fn Row.members(self) -> List<Size> { @named.map(cell => cell.member) }
 
 fn Row.candidates(self, catalog: Catalog) -> List<Candidates> {
+  claim @has_candidates(catalog, result)
+
   @named.map(cell => catalog.named(cell.column.collection, cell.folded))
 }
 
@@ -471,4 +478,27 @@ spec fn Row.is_from(self, group: Group, texts: [Str]) -> Bool {
 
 spec fn is_plain(cell: Typed, group: Group, at: Int, text: Str) -> Bool {
   cell.text == text and group.context.keys().get(at - group.columns.size) == cell.heading
+}
+
+spec fn Row.has_candidates(self, catalog: Catalog, candidates: [Candidates]) -> Bool {
+  candidates.size == @named.size and every at, cell in @named {
+    (every id: Id {
+      candidates[at].has(id) == catalog.goes_by(cell.column.collection, id, cell.folded)
+    })
+      and every id in candidates[at] {
+        catalog.key_of(id) is some(key) and catalog.find(cell.column.collection, key) == id
+      }
+  }
+}
+
+// The group, the book and the texts were made from this line.
+internal spec fn is_part_of(line: Line, group: Group, book: AnswerBook, texts: [Str]) -> Bool {
+  group.follows(line.layout, line.catalog, line.header)
+    and book.is_of(line.answers)
+    and group.has_texts(line.texts, texts)
+}
+
+internal spec fn Outcome.is_right(self, line: Line, group: Group) -> Bool {
+  line.are_right(group.columns.map(placed => placed.index), @cells)
+    and every issue in @issues { line.is_fair(issue.topic()) }
 }

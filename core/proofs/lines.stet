@@ -1,0 +1,490 @@
+// Carries what's proved of a Row, its candidates and its ties over to the terms of rules.stet.
+part of rows
+
+// The same row, seen both ways. `indexes` has the layout's column for each of the Row's names.
+spec data Views {
+  line: Line,
+  row: Row,
+  book: AnswerBook,
+  linked: List<Size>,
+  indexes: List<Size>,
+  candidates: List<Candidates>,
+  ties: List<Tie>,
+}
+
+spec fn Views.agree(self) -> Bool {
+  @same_names()
+    and @same_candidates()
+    and @same_links()
+    and @same_context()
+    and @book.is_of(@line.answers)
+}
+
+spec fn Views.same_names(self) -> Bool {
+  @indexes.size == @row.named.size
+    and (every at, index in @indexes {
+      @indexes.find(index) == at
+        and @line.layout.columns.get(index) == @row.named[at].column
+        and @line.name(index) == @row.named[at].folded
+    })
+    and (every index: Size { @indexes.has(index) == @line.is_named(@linked, index) })
+    and every index in @linked {
+      @line.layout.columns.get(index) is some(column)
+        and @line.layout.column_called(column.heading) == index
+    }
+}
+
+spec fn Views.same_candidates(self) -> Bool {
+  @candidates.size == @indexes.size and every at, index in @indexes {
+    (every id: Id { @candidates[at].has(id) == @line.is_candidate(index, id) })
+      and every id in @candidates[at] {
+        @line.catalog.key_of(id) is some(key) and @line.record(index, key) == id
+      }
+  }
+}
+
+spec fn Views.same_links(self) -> Bool {
+  opaque
+  (every tie in @ties {
+    any link in @line.layout.links { @stands_for(tie, link) }
+  })
+    and every link in @line.layout.links {
+      every first: Size, second: Size {
+        if @line.layout.joins(link, first, second)
+            and @indexes.has(first)
+            and @indexes.has(second) {
+          any tie in @ties { @stands_for(tie, link) }
+        }
+      }
+    }
+}
+
+spec fn Views.stands_for(self, tie: Tie, link: Link) -> Bool {
+  tie.from < @indexes.size
+    and tie.to < @indexes.size
+    and @line.layout.joins(link, @indexes[tie.from], @indexes[tie.to])
+    and link.has_just(tie.pairs, @line.catalog)
+}
+
+spec fn Views.same_context(self) -> Bool {
+  opaque
+  (every cell in @row.plain {
+    fold(cell.text) == @line.name_under(cell.heading) and not fold(cell.text).is_empty()
+  })
+    and every index in @linked {
+      @line.layout.columns.get(index) is some(column) and every heading in column.context {
+        @line.name_under(heading).is_empty() or any cell in @row.plain { cell.heading == heading }
+      }
+    }
+}
+
+spec fn Views.is_reading(self, reading: [Id]) -> Bool {
+  solver.is_reading(reading, @candidates, @ties)
+}
+
+spec fn Views.are_alike(self, reading: [Id], meant: Meaning) -> Bool {
+  reading.size == @indexes.size and every at, index in @indexes { meant.of(index) == reading[at] }
+}
+
+spec fn Views.reading_of(self, meant: Meaning) -> List<Id> {
+  @indexes.map(index => meant.of(index) else 0)
+}
+
+proof fn meaning_is_reading(views: Views, meant: Meaning) {
+  require views.agree(), views.line.can_mean(views.linked, meant)
+  claim views.are_alike(views.reading_of(meant), meant)
+  claim views.is_reading(views.reading_of(meant))
+
+  unfold views.line.can_mean(views.linked, meant)
+  unfold views.same_links()
+  prove every index in views.indexes { views.line.is_named(views.linked, index) }
+}
+
+proof fn reading_is_meaning(views: Views, reading: [Id]) {
+  require views.agree(), views.is_reading(reading)
+  claim every at, index in views.indexes { views.line.fits(views.linked, index, reading[at]) }
+
+  spec meant = Meaning { columns: views.indexes, ids: reading }
+  prove views.are_alike(reading, meant)
+  prove views.line.can_mean(views.linked, meant) by {
+    unfold views.line.can_mean(views.linked, meant)
+    unfold views.same_links()
+  }
+}
+
+proof fn same_records_fit(views: Views, at: Size, id: Id) {
+  require views.agree(), at < views.indexes.size
+  claim solver.fits(at, id, views.candidates, views.ties)
+    == views.line.fits(views.linked, views.indexes[at], id)
+  prove every reading: List<Id> {
+    if views.is_reading(reading) {
+      views.line.fits(views.linked, views.indexes[at], reading[at])
+    }
+  } by {
+    reading_is_meaning(views, reading)
+  }
+
+  prove every meant: Meaning {
+    if views.line.can_mean(views.linked, meant) and meant.of(views.indexes[at]) == id {
+      solver.fits(at, id, views.candidates, views.ties)
+    }
+  } by {
+    meaning_is_reading(views, meant)
+  }
+}
+
+proof fn same_topic(
+  views: Views,
+  meant: Meaning,
+  reading: [Id],
+  fitting: [Candidates],
+  asked: Size,
+  topic: Topic,
+) {
+  spec line = views.line
+
+  require views.agree(), views.are_alike(reading, meant), is_within(reading, fitting)
+  require views.row.has_topic(line.catalog, fitting, asked, topic)
+
+  claim asked < views.indexes.size
+    and line.has_topic(views.linked, meant, views.indexes[asked], topic)
+  unfold views.row.has_topic(line.catalog, fitting, asked, topic)
+  prove every index in views.linked {
+    rules.has_cell(topic, line.layout.columns[index], line.name(index), line.key(meant, index))
+  } by {
+    same_cell(views, meant, reading, fitting, topic, index, line.layout.columns[index])
+  }
+
+  prove every index in views.linked {
+    every heading in line.layout.columns[index].context {
+      rules.has_plain(topic, heading, line.name_under(heading))
+    }
+  } by {
+    unfold views.same_context()
+  }
+
+  unfold line.has_topic(views.linked, meant, views.indexes[asked], topic)
+}
+
+proof fn same_cell(
+  views: Views,
+  meant: Meaning,
+  reading: [Id],
+  fitting: [Candidates],
+  topic: Topic,
+  index: Size,
+  column: Column,
+) {
+  spec line = views.line
+
+  require views.same_names(), views.are_alike(reading, meant), is_within(reading, fitting)
+  require views.linked.has(index), line.layout.columns.get(index) == column
+  require topic.facts.size == views.indexes.size
+  require every at, cell in views.row.named {
+    cell.has_fact(line.catalog, fitting[at], topic.facts[at])
+  }
+
+  claim rules.has_cell(topic, column, line.name(index), line.key(meant, index))
+  prove every at, fact in topic.facts {
+    (fact.heading == column.heading) == (views.indexes[at] == index)
+  }
+
+  if views.indexes.find(index) is some(own) {
+    prove every at, fact in topic.facts { (fact.heading == column.heading) == (at == own) }
+    prove line.is_named(views.linked, index)
+      and views.row.named[own].has_fact(line.catalog, fitting[own], topic.facts[own])
+    prove fitting[own].has(reading[own]) and fitting[own].size >= 1
+    prove line.key(meant, index) is some(key) and topic.facts[own].keys.has(key)
+  }
+}
+
+proof fn same_answers_apply(views: Views, meant: Meaning, reading: [Id]) {
+  spec line = views.line
+
+  require views.agree(), views.are_alike(reading, meant)
+
+  claim if views.row.rules_out(line.catalog, views.book, reading) {
+    line.rules_out(views.linked, meant)
+  }
+
+  prove every fitting: List<Candidates>, asked: Size, topic: Topic {
+    if views.row.has_topic(line.catalog, fitting, asked, topic)
+        and is_within(reading, fitting)
+        and asked < reading.size
+        and views.book.key_for(topic) is some(key)
+        and not line.catalog.has_key(reading[asked], key) {
+      line.rules_out(views.linked, meant)
+    }
+  } by {
+    same_topic(views, meant, reading, fitting, asked, topic)
+    unfold line.rules_out(views.linked, meant)
+  }
+
+  unfold views.row.rules_out(line.catalog, views.book, reading)
+}
+
+proof fn cell_is_right(views: Views, at: Size, cell: Cell) {
+  spec line = views.line
+
+  require views.agree(), at < views.indexes.size
+  require views.row.is_right(line.catalog, views.book, views.candidates, views.ties, at, cell)
+
+  claim line.is_right_among(views.linked, views.indexes[at], cell)
+  prove every id: Id {
+    solver.fits(at, id, views.candidates, views.ties)
+      == line.fits(views.linked, views.indexes[at], id)
+  } by {
+    same_records_fit(views, at, id)
+  }
+
+  unfold views.row.is_right(line.catalog, views.book, views.candidates, views.ties, at, cell)
+  prove every meant: Meaning {
+    if cell is :key(key) and line.can_mean(views.linked, meant) {
+      meant.of(views.indexes[at]) == line.record(views.indexes[at], key)
+        or line.rules_out(views.linked, meant)
+    }
+  } by {
+    meaning_is_reading(views, meant)
+    same_answers_apply(views, meant, views.reading_of(meant))
+  }
+
+  unfold line.is_right_among(views.linked, views.indexes[at], cell)
+}
+
+proof fn links_are_kept(views: Views, cells: [Cell], first: Size, second: Size) {
+  require views.agree(), keys_keep_ties(views.line.catalog, views.candidates, views.ties, cells)
+  require first < cells.size, second < cells.size
+  claim views.line.keeps_links(
+    views.indexes[first],
+    cells[first],
+    views.indexes[second],
+    cells[second],
+  )
+
+  unfold views.same_links()
+  unfold views.line.keeps_links(
+    views.indexes[first],
+    cells[first],
+    views.indexes[second],
+    cells[second],
+  )
+}
+
+proof fn choice_is_fair(views: Views, fitting: [Candidates], asked: Size, topic: Topic) {
+  spec line = views.line
+
+  require views.agree(), views.book.key_for(topic) is none
+  require views.row.narrows_to(line.catalog, views.book, views.candidates, views.ties, fitting)
+  require views.row.has_topic(line.catalog, fitting, asked, topic)
+
+  claim asked < views.indexes.size
+    and line.is_fair_choice(views.linked, views.indexes[asked], topic)
+  unfold views.row.has_topic(line.catalog, fitting, asked, topic)
+  spec column = views.indexes[asked]
+  prove every at, fact in topic.facts { (fact.heading == topic.asked) == (at == asked) }
+  prove every key: Text { topic.offers(key) == topic.facts[asked].keys.has(key) }
+  prove every id in fitting[asked] { line.fits(views.linked, column, id) } by {
+    same_records_fit(views, asked, id)
+  }
+
+  prove every id in fitting[asked] {
+    line.catalog.key_of(id) is some(key) and topic.offers(key) and line.record(column, key) == id
+  }
+
+  spec ids = fitting[asked].keys()
+  prove ids[0] != ids[1] and fitting[asked].has(ids[0]) and fitting[asked].has(ids[1])
+  prove every meant: Meaning {
+    if line.can_mean(views.linked, meant) {
+      line.has_topic(views.linked, meant, column, topic) or line.rules_out(views.linked, meant)
+    }
+  } by {
+    spec reading = views.reading_of(meant)
+    meaning_is_reading(views, meant)
+    same_answers_apply(views, meant, reading)
+    if is_within(reading, fitting) { same_topic(views, meant, reading, fitting, asked, topic) }
+  }
+
+  unfold line.is_fair_choice(views.linked, column, topic)
+}
+
+spec fn Views.new(
+  line: Line,
+  group: Group,
+  row: Row,
+  book: AnswerBook,
+  candidates: [Candidates],
+  ties: [Tie],
+) -> Views {
+  linked = group.columns.map(placed => placed.index)
+  indexes = row.named.map(cell => linked.get(cell.member) else 0)
+  Views { line, row, book, linked, indexes, candidates, ties }
+}
+
+proof fn views_agree(
+  line: Line,
+  group: Group,
+  texts: [Str],
+  row: Row,
+  book: AnswerBook,
+  candidates: [Candidates],
+  ties: [Tie],
+) {
+  spec views = Views.new(line, group, row, book, candidates, ties)
+
+  require is_part_of(line, group, book, texts), row.is_from(group, texts)
+  require row.has_candidates(line.catalog, candidates),
+    layout.are_ties_among(ties, group.ties, row.named.map(cell => cell.member))
+
+  claim views.agree() and line.is_closed(views.linked)
+  prove every member, placed in group.columns {
+    line.name(placed.index) == fold(texts[member]) and views.linked.find(placed.index) == member
+  }
+
+  prove views.same_names()
+  prove views.same_candidates()
+  context_agrees(views, group, texts)
+  links_agree(views, group, row.named.map(cell => cell.member))
+}
+
+proof fn context_agrees(views: Views, group: Group, texts: [Str]) {
+  spec line = views.line
+
+  require views.linked == group.columns.map(placed => placed.index)
+  require is_part_of(line, group, views.book, texts), views.row.is_from(group, texts)
+
+  claim views.same_context()
+  prove every at, heading in group.context.keys() {
+    line.name_under(heading) == fold(texts[group.columns.size + at])
+  }
+
+  prove every at, heading in group.context.keys() {
+    line.name_under(heading).is_empty() or any cell in views.row.plain { cell.heading == heading }
+  } by {
+    prove not fold(texts[group.columns.size + at]).is_empty()
+  }
+
+  unfold views.same_context()
+}
+
+proof fn links_agree(views: Views, group: Group, members: [Size]) {
+  spec line = views.line
+
+  require views.linked == group.columns.map(placed => placed.index),
+    views.indexes.size == members.size
+  require every member, index in views.linked { views.linked.find(index) == member }
+  require every at, member in members { views.linked.get(member) == views.indexes[at] }
+  require group.has_its_links(line.layout, line.catalog),
+    layout.are_ties_among(views.ties, group.ties, members)
+
+  claim views.same_links() and line.is_closed(views.linked)
+  prove every index: Size { group.has(index) == views.linked.has(index) }
+  prove every member, placed in group.columns {
+    views.indexes.has(placed.index) == members.has(member)
+  }
+
+  prove every index in views.indexes { group.has(index) }
+  unfold group.has_its_links(line.layout, line.catalog)
+  prove views.same_links() by { unfold views.same_links() }
+  unfold line.is_closed(views.linked)
+}
+
+proof fn issue_is_fair(views: Views, question: Topic?) {
+  spec line = views.line
+
+  require views.agree(), line.is_closed(views.linked), views.linked.size <= Size.max_items()
+  require views.row.is_fair(line.catalog, views.book, views.candidates, views.ties, question)
+
+  claim line.is_fair(question)
+  unfold views.row.is_fair(line.catalog, views.book, views.candidates, views.ties, question)
+  if question is some(topic) {
+    prove every fitting: List<Candidates>, asked: Size {
+      if views.row.narrows_to(line.catalog, views.book, views.candidates, views.ties, fitting)
+          and views.row.has_topic(line.catalog, fitting, asked, topic) {
+        any column in views.linked { line.is_fair_choice(views.linked, column, topic) }
+      }
+    } by {
+      choice_is_fair(views, fitting, asked, topic)
+      prove line.is_named(views.linked, views.indexes[asked])
+    }
+  } else {
+    prove every meant: Meaning { not line.can_mean(views.linked, meant) } by {
+      meaning_is_reading(views, meant)
+    }
+  }
+
+  unfold line.is_fair(question)
+}
+
+proof fn cells_are_right(views: Views, named: [Cell], cells: [Cell]) {
+  spec line = views.line
+
+  require views.agree(), line.is_closed(views.linked), views.linked.size <= Size.max_items()
+  require keys_keep_ties(line.catalog, views.candidates, views.ties, named)
+  require every at, cell in named {
+    views.row.is_right(line.catalog, views.book, views.candidates, views.ties, at, cell)
+  }
+
+  require cells.size == views.linked.size
+  require every member, index in views.linked {
+    cells[member] == if views.indexes.find(index) is some(at) { named[at] } else { Cell.blank }
+  }
+
+  claim line.are_right(views.linked, cells)
+  prove every member, index in views.linked { line.is_right(index, cells[member]) } by {
+    if views.indexes.find(index) is some(at) {
+      cell_is_right(views, at, named[at])
+    } else {
+      unfold line.is_right_among(views.linked, index, cells[member])
+    }
+
+    prove line.is_right_among(views.linked, index, cells[member])
+    unfold line.is_right(index, cells[member])
+  }
+
+  prove every a, first in views.linked {
+    every b, second in views.linked { line.keeps_links(first, cells[a], second, cells[b]) }
+  } by {
+    if views.indexes.find(first) is some(source) and views.indexes.find(second) is some(target) {
+      links_are_kept(views, named, source, target)
+    } else {
+      unfold line.keeps_links(first, cells[a], second, cells[b])
+    }
+  }
+}
+
+proof fn outcome_is_right(
+  line: Line,
+  group: Group,
+  texts: [Str],
+  row: Row,
+  book: AnswerBook,
+  candidates: [Candidates],
+  ties: [Tie],
+  named: [Cell],
+  outcome: Outcome,
+) {
+  spec members = row.named.map(cell => cell.member)
+
+  require is_part_of(line, group, book, texts), row.is_from(group, texts)
+  require row.has_candidates(line.catalog, candidates),
+    layout.are_ties_among(ties, group.ties, members)
+  require keys_keep_ties(line.catalog, candidates, ties, named)
+  require every at, cell in named { row.is_right(line.catalog, book, candidates, ties, at, cell) }
+  require every issue in outcome.issues {
+    row.is_fair(line.catalog, book, candidates, ties, issue.topic())
+  }
+
+  require outcome.cells.size == group.columns.size
+  require every member, cell in outcome.cells {
+    cell == if members.find(member) is some(at) { named[at] } else { Cell.blank }
+  }
+
+  claim outcome.is_right(line, group)
+  spec views = Views.new(line, group, row, book, candidates, ties)
+  views_agree(line, group, texts, row, book, candidates, ties)
+  prove every member, index in views.linked { views.indexes.find(index) == members.find(member) }
+  cells_are_right(views, named, outcome.cells)
+  prove every issue in outcome.issues { line.is_fair(issue.topic()) } by {
+    issue_is_fair(views, issue.topic())
+  }
+}

@@ -1,0 +1,227 @@
+// What `resolve` promises, in terms of just its own arguments. Only claims use this module. It
+// knows nothing of groups, ties or the solver, so that a slip in those can't change what's claimed.
+import ./answers { Answer, Fact, Topic }
+import ./catalog { Catalog }
+import ./layout { Column, Layout, place_called }
+import ./names { fold }
+import ./pairs { Id }
+import ./rows { Cell }
+
+// One row of a sheet, with all else that `resolve` was given. A column is a position in the layout.
+internal data Line {
+  catalog: Catalog,
+  layout: Layout,
+  header: List<Text>,
+  answers: List<Answer>,
+  texts: List<Text>,
+}
+
+// The records that a row's author might have had in mind.
+internal spec data Meaning { columns: List<Size>, ids: List<Id> }
+
+internal spec fn Meaning.of(self, column: Size) -> Id? { @ids.get(try @columns.find(column)) }
+
+// There's a cell for each of these columns. Each is right, and any two keep their links.
+internal spec fn Line.are_right(self, columns: [Size], cells: [Cell]) -> Bool {
+  cells.size == columns.size and every a, first in columns {
+    @is_right(first, cells[a])
+      and every b, second in columns { @keeps_links(first, cells[a], second, cells[b]) }
+  }
+}
+
+// A cell is blank just if its text is. A key's record fits the row, and any other that fits was
+// ruled out by an answer. A name is only left open if no record fits, or several do.
+internal spec fn Line.is_right(self, column: Size, cell: Cell) -> Bool {
+  opaque
+  any linked: List<Size> {
+    @is_closed(linked) and linked.has(column) and @is_right_among(linked, column, cell)
+  }
+}
+
+internal spec fn Line.is_right_among(self, linked: [Size], column: Size, cell: Cell) -> Bool {
+  opaque
+  (cell is :blank) == @name(column).is_empty() and match cell {
+    :blank => true
+    :key(key) => @record(column, key) is some(id)
+      and @fits(linked, column, id)
+      and every meant: Meaning {
+        if @can_mean(linked, meant) { meant.of(column) == id or @rules_out(linked, meant) }
+      }
+    :open => every id: Id {
+      if @fits(linked, column, id) {
+        any other: Id { other != id and @fits(linked, column, other) }
+      }
+    }
+  }
+}
+
+// If both cells are keys, every link from the first column to the second holds between them.
+internal spec fn Line.keeps_links(
+  self,
+  first: Size,
+  first_cell: Cell,
+  second: Size,
+  second_cell: Cell,
+) -> Bool {
+  opaque
+  every link in @layout.links {
+    if @layout.joins(link, first, second)
+        and first_cell is :key(from_key)
+        and second_cell is :key(to_key) {
+      @record(first, from_key) is some(source)
+        and @record(second, to_key) is some(target)
+        and link.holds(@catalog, source, target)
+    }
+  }
+}
+
+// The row belongs in a question with this topic. An unknown name or a conflict has no topic, and is
+// only reported if some of the row's linked cells can't mean anything.
+internal spec fn Line.is_fair(self, question: Topic?) -> Bool {
+  opaque
+  any linked: List<Size> {
+    @is_closed(linked)
+      and if question is some(topic) {
+        any column in linked { @is_fair_choice(linked, column, topic) }
+      } else {
+        every meant: Meaning { not @can_mean(linked, meant) }
+      }
+  }
+}
+
+// The question hasn't been answered, and each of its choices fits. Whatever the row can still mean,
+// the question has that context, and so it offers that record.
+internal spec fn Line.is_fair_choice(self, linked: [Size], column: Size, topic: Topic) -> Bool {
+  opaque
+  (every answer in @answers { not answer.is_about(topic) })
+    and (every key: Text {
+      if topic.offers(key) {
+        @record(column, key) is some(id) and @fits(linked, column, id)
+      }
+    })
+    and (any one: Text, another: Text {
+      one != another and topic.offers(one) and topic.offers(another)
+    })
+    and every meant: Meaning {
+      if @can_mean(linked, meant) {
+        @has_topic(linked, meant, column, topic) or @rules_out(linked, meant)
+      }
+    }
+}
+
+// No link joins one of these columns to a column that's left out.
+internal spec fn Line.is_closed(self, linked: [Size]) -> Bool {
+  opaque
+  every link in @layout.links {
+    every source: Size, target: Size {
+      if @layout.joins(link, source, target) { linked.has(source) == linked.has(target) }
+    }
+  }
+}
+
+internal spec fn Line.fits(self, linked: [Size], column: Size, id: Id) -> Bool {
+  any meant: Meaning { @can_mean(linked, meant) and meant.of(column) == id }
+}
+
+// Each of these cells that isn't blank has a record of that name, and every link between them
+// holds.
+internal spec fn Line.can_mean(self, linked: [Size], meant: Meaning) -> Bool {
+  opaque
+  (every column: Size {
+    if @is_named(linked, column) { meant.of(column) is some(id) and @is_candidate(column, id) }
+  })
+    and every link in @layout.links {
+      every first: Size, second: Size {
+        if @layout.joins(link, first, second)
+            and @is_named(linked, first)
+            and @is_named(linked, second) {
+          meant.of(first) is some(source)
+            and meant.of(second) is some(target)
+            and link.holds(@catalog, source, target)
+        }
+      }
+    }
+}
+
+// A person was asked about one of these names, in this very context, and chose another record.
+internal spec fn Line.rules_out(self, linked: [Size], meant: Meaning) -> Bool {
+  opaque
+  any answer in @answers {
+    any column: Size, topic: Topic {
+      answer.is_about(topic)
+        and @has_topic(linked, meant, column, topic)
+        and @key(meant, column) != answer.key
+    }
+  }
+}
+
+// The topic asks about this column's name, as it's spelled here. It agrees with the row on every
+// linked cell and every `context` cell, even on which of them are blank.
+internal spec fn Line.has_topic(
+  self,
+  linked: [Size],
+  meant: Meaning,
+  asked: Size,
+  topic: Topic,
+) -> Bool {
+  opaque
+  linked.has(asked)
+    and @layout.columns.get(asked)?.heading == topic.asked
+    and (any fact in topic.facts {
+      fact.heading == topic.asked and fact.open_name == @name(asked)
+    })
+    and every index in linked {
+      @layout.columns.get(index) is some(column)
+        and has_cell(topic, column, @name(index), @key(meant, index))
+        and every heading in column.context { has_plain(topic, heading, @name_under(heading)) }
+    }
+}
+
+// The cell is there as this same record, or as this same name with the record among its choices.
+internal spec fn has_cell(topic: Topic, column: Column, name: Text, meant_key: Text?) -> Bool {
+  (name.is_empty() or any fact in topic.facts { fact.heading == column.heading })
+    and every fact in topic.facts {
+      if fact.heading == column.heading {
+        not name.is_empty()
+          and fact.collection == column.collection
+          and meant_key is some(key)
+          and fact.keys.has(key)
+          and (fact.keys.size == 1 or fact.open_name == name)
+      }
+    }
+}
+
+internal spec fn has_plain(topic: Topic, heading: Text, text: Text) -> Bool {
+  (text.is_empty() or any cell in topic.plain { cell.0 == heading }) and every cell in topic.plain {
+    if cell.0 == heading { not text.is_empty() and cell.1 == text }
+  }
+}
+
+internal spec fn Line.is_named(self, linked: [Size], column: Size) -> Bool {
+  linked.has(column) and not @name(column).is_empty()
+}
+
+internal spec fn Line.is_candidate(self, index: Size, id: Id) -> Bool {
+  @layout.columns.get(index) is some(column)
+    and @catalog.goes_by(column.collection, id, @name(index))
+}
+
+internal spec fn Line.record(self, column: Size, key: Str) -> Id? {
+  @catalog.find((try @layout.columns.get(column)).collection, key)
+}
+
+internal spec fn Line.key(self, meant: Meaning, column: Size) -> Text? {
+  @catalog.key_of(try meant.of(column))
+}
+
+internal spec fn Line.name(self, index: Size) -> Text {
+  if @layout.columns.get(index) is some(column) { @name_under(column.heading) } else { "" }
+}
+
+internal spec fn Line.name_under(self, heading: Str) -> Text {
+  if place_called(@header, heading) is some(place) and @texts.get(place) is some(text) {
+    fold(text)
+  } else {
+    ""
+  }
+}
