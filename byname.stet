@@ -7,6 +7,8 @@ import ./core/catalog
 import ./core/layout
 import ./core/questions { QuestionList }
 import ./core/rows as reading
+import ./core/rules { Line }
+import ./core/sheets { Draft }
 
 pub type Catalog = catalog.Catalog
 pub type CatalogError = catalog.CatalogError
@@ -32,6 +34,12 @@ pub data Report { rows: List<List<Cell>>, questions: List<Question> }
 // Returns a row's keys, with none for a blank cell. Returns none if any of its names is still open.
 pub fn Report.keys(self, row: Size) -> List<Text?>? {
   require row < @rows.size
+  claim (result is none) == @rows[row].has(:open)
+  claim if result is some(found) {
+    found.size == @rows[row].size and every at, cell in @rows[row] {
+      if cell is :key(key) { found[at] == key } else { found[at] is none }
+    }
+  }
 
   var keys = List<Text?>()
   for cell in @rows[row] {
@@ -63,27 +71,59 @@ pub fn resolve(
   rows: [List<Text>],
   answers: [Answer] = [],
 ) -> Report fails LayoutError | RaggedRow {
+  // core/rules.stet defines the terms of these claims.
+  spec lines =
+    rows.map(texts => Line { catalog: references, layout: sheet_layout, header, answers, texts })
+
+  // A row's keys keep every link of the layout.
+  claim if succeeds {
+    result.rows.size == rows.size
+      and every row, cells in result.rows { lines[row].keeps_all_links(cells) }
+  }
+
+  // A key is the only record that fits its row and the answers for that row's own context. A name
+  // that just one record fits is never left open.
+  claim if succeeds {
+    every row, cells in result.rows {
+      every column, cell in cells { lines[row].is_right(column, cell) }
+    }
+  }
+
+  // No name is left open without a question.
+  claim if succeeds {
+    every row, cells in result.rows {
+      if cells.has(:open) {
+        any question in result.questions { question.rows.has(row) }
+      }
+    }
+  }
+
+  // A question only lists rows that it's true of, and that share its context.
+  claim if succeeds {
+    every question in result.questions {
+      every row in question.rows { row < rows.size and lines[row].belongs_in(question) }
+    }
+  }
+
   groups = layout.groups_of(sheet_layout, references, header)
   if rows.find_where(cells => cells.size != header.size) is some(row) {
     fail RaggedRow { row, cells: rows[row].size, expected: header.size }
   }
 
   book = answering.AnswerBook.new(answers)
-  var resolved = List.filled(rows.size, List.filled(sheet_layout.columns.size, Cell.blank))
-  var to_ask = QuestionList.new()
-  for group in groups {
-    // Sheets repeat themselves, so each combination of names is read just once.
-    var alike = Map<List<Str>, List<Size>>()
-    for row, cells in rows { alike.get_or_insert(group.texts(cells), []).push(row) }
-
-    for texts, positions in alike {
-      outcome = reading.read_row(references, group, book, texts)
-      for issue in outcome.issues { to_ask.add(issue, positions) }
-      for row in positions {
-        for member, cell in outcome.cells { resolved[row][group.columns[member].index] = cell }
-      }
-    }
+  var draft = Draft {
+    rows: List.filled(rows.size, List.filled(sheet_layout.columns.size, Cell.blank)),
+    to_ask: QuestionList.new(),
   }
 
-  Report { rows: resolved, questions: to_ask.finish() }
+  for at, group in groups {
+    invariant draft.is_sound(lines)
+    invariant every done in groups[..at] {
+      every row, line in lines { sheets.is_filled(line, done, draft.rows[row]) }
+    }
+
+    draft.read_group(references, group, book, rows, proof_only(lines))
+  }
+
+  Report { questions: draft.to_ask.finish(), rows: take draft.rows }
 }

@@ -91,7 +91,17 @@ pub fn QuestionList.new() -> QuestionList {
   QuestionList { by_subject: Map() }
 }
 
-pub fn QuestionList.add(edit self, issue: Issue, rows: [Size]) {
+pub fn QuestionList.add_all(edit self, issues: [Issue], rows: [Size]) {
+  claim every row: Size, topic: Topic? {
+    @holds_up(row, topic)
+      == ((old self).holds_up(row, topic)
+        or rows.has(row) and any issue in issues { issue.topic() == topic })
+  }
+
+  for issue in issues { @add(issue, rows) }
+}
+
+fn QuestionList.add(edit self, issue: Issue, rows: [Size]) {
   claim every row: Size, topic: Topic? {
     @holds_up(row, topic)
       == ((old self).holds_up(row, topic) or issue.topic() == topic and rows.has(row))

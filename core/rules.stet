@@ -5,10 +5,11 @@ import ./catalog { Catalog }
 import ./layout { Column, Layout, place_called }
 import ./names { fold }
 import ./pairs { Id }
+import ./questions { Question }
 import ./rows { Cell }
 
 // One row of a sheet, with all else that `resolve` was given. A column is a position in the layout.
-internal data Line {
+pub data Line {
   catalog: Catalog,
   layout: Layout,
   header: List<Text>,
@@ -31,7 +32,7 @@ internal spec fn Line.are_right(self, columns: [Size], cells: [Cell]) -> Bool {
 
 // A cell is blank just if its text is. A key's record fits the row, and any other that fits was
 // ruled out by an answer. A name is only left open if no record fits, or several do.
-internal spec fn Line.is_right(self, column: Size, cell: Cell) -> Bool {
+pub spec fn Line.is_right(self, column: Size, cell: Cell) -> Bool {
   opaque
   any linked: List<Size> {
     @is_closed(linked) and linked.has(column) and @is_right_among(linked, column, cell)
@@ -55,6 +56,12 @@ internal spec fn Line.is_right_among(self, linked: [Size], column: Size, cell: C
   }
 }
 
+pub spec fn Line.keeps_all_links(self, cells: [Cell]) -> Bool {
+  cells.size == @layout.columns.size and every a, first in cells {
+    every b, second in cells { @keeps_links(a, first, b, second) }
+  }
+}
+
 // If both cells are keys, every link from the first column to the second holds between them.
 internal spec fn Line.keeps_links(
   self,
@@ -74,6 +81,8 @@ internal spec fn Line.keeps_links(
     }
   }
 }
+
+pub spec fn Line.belongs_in(self, question: Question) -> Bool { @is_fair(question.issue.topic()) }
 
 // The row belongs in a question with this topic. An unknown name or a conflict has no topic, and is
 // only reported if some of the row's linked cells can't mean anything.

@@ -1,0 +1,155 @@
+// Reads one group of linked columns, in every row of a sheet.
+import ./answers { AnswerBook, Topic }
+import ./catalog { Catalog }
+import ./layout { Group }
+import ./questions { QuestionList }
+import ./rows as reading { Cell, Outcome }
+import ./rules { Line }
+
+// A report that's being filled in. A cell is blank until its group is read.
+pub data Draft { rows: List<List<Cell>>, to_ask: QuestionList }
+
+pub fn Draft.read_group(
+  edit self,
+  catalog: Catalog,
+  group: Group,
+  book: AnswerBook,
+  rows: [List<Text>],
+  lines: ProofOnly<List<Line>>,
+) {
+  proved require lines.size == rows.size and @is_sound(lines) and group.has_distinct_headings()
+  proved require every row, line in lines {
+    identical(line.catalog, catalog)
+      and line.texts == rows[row]
+      and book.is_of(line.answers)
+      and group.follows(line.layout, catalog, line.header)
+  }
+
+  claim @is_sound(lines) and keeps_right(lines, old @rows, @rows)
+  claim every row, line in lines { is_filled(line, group, @rows[row]) }
+
+  alike = rows_alike(group, rows)
+  for texts, positions in alike {
+    invariant @is_sound(lines) and keeps_right(lines, old @rows, @rows)
+    invariant every row, line in lines {
+      is_filled(line, group, @rows[row]) or any _, left in _rest { left.has(row) }
+    }
+
+    outcome = reading.read_row(catalog, group, book, texts)
+    prove every row in positions { row < lines.size and outcome.is_right(lines[row], group) } by {
+      prove reading.is_part_of(lines[row], group, book, texts)
+    }
+
+    @put(group, outcome, positions, lines)
+  }
+}
+
+// Sheets repeat themselves, so each combination of names is read just once.
+fn rows_alike(group: Group, rows: [List<Text>]) -> Map<List<Str>, List<Size>> {
+  from rows
+  claim every row in 0..rows.size {
+    any _, positions in result { positions.has(row) }
+  }
+
+  claim every texts, positions in result {
+    every row in positions { row < rows.size and group.has_texts(rows[row], texts) }
+  }
+
+  var alike = Map<List<Str>, List<Size>>()
+  for row, cells in rows { alike.get_or_insert(group.texts(cells), []).push(row) }
+  alike
+}
+
+fn Draft.put(
+  edit self,
+  group: Group,
+  outcome: Outcome,
+  positions: [Size],
+  lines: ProofOnly<List<Line>>,
+) {
+  proved require @is_sound(lines) and if outcome.cells.has(:open) { not outcome.issues.is_empty() }
+  proved require every row in positions {
+    lines.get(row) is some(line)
+      and outcome.is_right(line, group)
+      and group.follows(line.layout, line.catalog, line.header)
+  }
+
+  claim @is_sound(lines) and keeps_right(lines, old @rows, @rows)
+  claim every row in positions { is_filled(lines[row], group, @rows[row]) }
+
+  @to_ask.add_all(outcome.issues, positions)
+  prove every row in positions {
+    if outcome.cells.has(:open) { @to_ask.holds_up(row, outcome.issues[0].topic()) }
+  }
+
+  for at, row in positions {
+    invariant @is_sound(lines) and keeps_right(lines, old @rows, @rows)
+    invariant every done in positions[..at] { is_filled(lines[done], group, @rows[done]) }
+
+    put_cells(edit @rows[row], group, outcome, proof_only(lines[row]))
+  }
+}
+
+fn put_cells(edit cells: List<Cell>, group: Group, outcome: Outcome, line: ProofOnly<Line>) {
+  proved require outcome.is_right(line, group)
+    and group.follows(line.layout, line.catalog, line.header)
+  proved require line.keeps_all_links(cells)
+  claim line.keeps_all_links(cells) and is_filled(line, group, cells)
+  claim cells.size == (old cells).size and every column, cell in cells {
+    cell == (old cells)[column] or line.is_right(column, cell) and outcome.cells.has(cell)
+  }
+
+  for member, cell in outcome.cells {
+    invariant cells.size == (old cells).size
+    invariant every done in 0..member { cells[group.columns[done].index] == outcome.cells[done] }
+    invariant every column in 0..cells.size {
+      group.has(column) or cells[column] == (old cells)[column]
+    }
+
+    cells[group.columns[member].index] = cell
+  }
+
+  prove every a, first in cells {
+    every b, second in cells { line.keeps_links(a, first, b, second) }
+  } by {
+    if group.has(a) != group.has(b) { no_link_leaves(line, group, a, first, b, second) }
+  }
+}
+
+// What's there so far keeps every link, every open cell's row is in a question, and every question
+// is fair to its rows.
+pub spec fn Draft.is_sound(self, lines: [Line]) -> Bool {
+  @rows.size == lines.size
+    and (every row, line in lines {
+      line.keeps_all_links(@rows[row])
+        and if @rows[row].has(:open) {
+          any topic: Topic? { @to_ask.holds_up(row, topic) }
+        }
+    })
+    and every row: Size, topic: Topic? {
+      if @to_ask.holds_up(row, topic) { row < lines.size and lines[row].is_fair(topic) }
+    }
+}
+
+pub spec fn is_filled(line: Line, group: Group, cells: [Cell]) -> Bool {
+  every placed in group.columns {
+    placed.index < cells.size and line.is_right(placed.index, cells[placed.index])
+  }
+}
+
+// A cell that was right still is.
+spec fn keeps_right(lines: [Line], was: [List<Cell>], now: [List<Cell>]) -> Bool {
+  was.size == lines.size and now.size == lines.size and every row, line in lines {
+    now[row].size == was[row].size and every column, cell in was[row] {
+      if line.is_right(column, cell) { line.is_right(column, now[row][column]) }
+    }
+  }
+}
+
+proof fn no_link_leaves(line: Line, group: Group, a: Size, first: Cell, b: Size, second: Cell) {
+  require group.has_its_links(line.layout, line.catalog), group.has(a) != group.has(b)
+  claim line.keeps_links(a, first, b, second)
+
+  unfold group.has_its_links(line.layout, line.catalog)
+  unfold line.keeps_links(a, first, b, second)
+}
