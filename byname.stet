@@ -118,6 +118,8 @@ pub fn resolve(
 
   for at, group in groups {
     invariant draft.is_sound(lines)
+
+    // Every column is in some group, so every cell is right by the end.
     invariant every done in groups[..at] {
       every row, line in lines { sheets.is_filled(line, done, draft.rows[row]) }
     }

@@ -81,11 +81,16 @@ pub fn groups_of(layout: Layout, catalog: Catalog, header: [Text]) -> List<Group
 
   placed = layout.placed_columns(catalog, header)
   ties = layout.links.map(link => layout.tie_for(link, catalog))
-  linked_sets(placed.size, ties).map(members => {
-    group = Group.new(placed, ties, members, header)
-    proof group_follows(layout, catalog, header, placed, ties, members, group)
-    group
-  })
+  sets = linked_sets(placed.size, ties)
+  groups = sets.map(members => Group.new(placed, ties, members, header))
+  prove every at, members in sets {
+    groups[at].follows(layout, catalog, header)
+      and every index: Size { groups[at].has(index) == members.has(index) }
+  } by {
+    group_follows(layout, catalog, header, placed, ties, members, groups[at])
+  }
+
+  groups
 }
 
 fn Layout.placed_columns(self, catalog: Catalog, header: [Text]) -> List<PlacedColumn>
@@ -374,6 +379,4 @@ proof fn group_follows(
   require group.is_made_of(placed, ties, members), group.has_its_context(header)
   claim group.follows(layout, catalog, header)
   claim every index: Size { group.has(index) == members.has(index) }
-
-  unfold group.has_its_links(layout, catalog)
 }

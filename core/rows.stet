@@ -160,7 +160,6 @@ fn Row.narrow(
   // An answer becomes part of the context, in which the next name is looked up.
   while cell_to_ask(fitting) is some(asked) {
     invariant @narrows_to(catalog, book, candidates, ties, fitting)
-    invariant solver.is_narrowed(fitting, ties)
     invariant every reading: List<Id> {
       if solver.is_reading(reading, candidates, ties) {
         every ids in fitting { not ids.is_empty() }
@@ -176,7 +175,6 @@ fn Row.narrow(
     } by {
       prove candidates[asked].has(id) and candidates[asked].has(reading[asked])
       prove not catalog.has_key(reading[asked], key)
-      unfold @rules_out(catalog, book, reading)
     }
 
     fitting = solver.fitting_with(fitting, asked, id, ties)

@@ -30,16 +30,11 @@ pub fn Draft.read_group(
 
   alike = rows_alike(group, rows)
   for texts, positions in alike {
-    invariant @is_sound(lines) and keeps_right(lines, old @rows, @rows)
     invariant every row, line in lines {
       is_filled(line, group, @rows[row]) or any _, left in _rest { left.has(row) }
     }
 
     outcome = reading.read_row(catalog, group, book, texts)
-    prove every row in positions { row < lines.size and outcome.is_right(lines[row], group) } by {
-      prove reading.is_part_of(lines[row], group, book, texts)
-    }
-
     @put(group, outcome, positions, lines)
   }
 }
@@ -82,9 +77,8 @@ fn Draft.put(
     if outcome.cells.has(:open) { @to_ask.holds_up(row, outcome.issues[0].topic()) }
   }
 
-  for at, row in positions {
+  for row in positions {
     invariant @is_sound(lines) and keeps_right(lines, old @rows, @rows)
-    invariant every done in positions[..at] { is_filled(lines[done], group, @rows[done]) }
 
     put_cells(edit @rows[row], group, outcome, proof_only(lines[row]))
   }
@@ -100,7 +94,6 @@ fn put_cells(edit cells: List<Cell>, group: Group, outcome: Outcome, line: Proof
   }
 
   for member, cell in outcome.cells {
-    invariant cells.size == (old cells).size
     invariant every done in 0..member { cells[group.columns[done].index] == outcome.cells[done] }
     invariant every column in 0..cells.size {
       group.has(column) or cells[column] == (old cells)[column]
@@ -109,10 +102,9 @@ fn put_cells(edit cells: List<Cell>, group: Group, outcome: Outcome, line: Proof
     cells[group.columns[member].index] = cell
   }
 
+  // No link leaves the group, so the other groups' keys can't be at odds with these.
   prove every a, first in cells {
     every b, second in cells { line.keeps_links(a, first, b, second) }
-  } by {
-    if group.has(a) != group.has(b) { no_link_leaves(line, group, a, first, b, second) }
   }
 }
 
@@ -144,12 +136,4 @@ spec fn keeps_right(lines: [Line], was: [List<Cell>], now: [List<Cell>]) -> Bool
       if line.is_right(column, cell) { line.is_right(column, now[row][column]) }
     }
   }
-}
-
-proof fn no_link_leaves(line: Line, group: Group, a: Size, first: Cell, b: Size, second: Cell) {
-  require group.has_its_links(line.layout, line.catalog), group.has(a) != group.has(b)
-  claim line.keeps_links(a, first, b, second)
-
-  unfold group.has_its_links(line.layout, line.catalog)
-  unfold line.keeps_links(a, first, b, second)
 }

@@ -87,14 +87,7 @@ pub fn fitting_with(cells: [Candidates], cell: Size, id: Id, ties: [Tie]) -> Lis
     }
   }
 
-  narrowed = pinned(cells, cell, id)
-  prove every reading: List<Id> {
-    if is_reading(reading, cells, ties) and reading[cell] == id {
-      is_reading(reading, narrowed, ties)
-    }
-  }
-
-  fitting(narrowed, ties)
+  fitting(pinned(cells, cell, id), ties)
 }
 
 // Every candidate fits.

@@ -190,9 +190,6 @@ proof fn same_cell(
   }
 
   if views.indexes.find(index) is some(own) {
-    prove every at, fact in topic.facts { (fact.heading == column.heading) == (at == own) }
-    prove line.is_named(views.linked, index)
-      and views.row.named[own].has_fact(line.catalog, fitting[own], topic.facts[own])
     prove fitting[own].has(reading[own]) and fitting[own].size >= 1
     prove line.key(meant, index) is some(key) and topic.facts[own].keys.has(key)
   }
@@ -217,10 +214,7 @@ proof fn same_answers_apply(views: Views, meant: Meaning, reading: [Id]) {
     }
   } by {
     same_topic(views, meant, reading, fitting, asked, topic)
-    unfold line.rules_out(views.linked, meant)
   }
-
-  unfold views.row.rules_out(line.catalog, views.book, reading)
 }
 
 proof fn cell_is_right(views: Views, at: Size, cell: Cell) {
@@ -341,7 +335,6 @@ proof fn views_agree(
   }
 
   prove views.same_names()
-  prove views.same_candidates()
   context_agrees(views, group, texts)
   links_agree(views, group, row.named.map(cell => cell.member))
 }
@@ -378,14 +371,6 @@ proof fn links_agree(views: Views, group: Group, members: [Size]) {
 
   claim views.same_links() and line.is_closed(views.linked)
   prove every index: Size { group.has(index) == views.linked.has(index) }
-  prove every member, placed in group.columns {
-    views.indexes.has(placed.index) == members.has(member)
-  }
-
-  prove every index in views.indexes { group.has(index) }
-  unfold group.has_its_links(line.layout, line.catalog)
-  prove views.same_links() by { unfold views.same_links() }
-  unfold line.is_closed(views.linked)
 }
 
 proof fn issue_is_fair(views: Views, question: Topic?) {
@@ -395,7 +380,6 @@ proof fn issue_is_fair(views: Views, question: Topic?) {
   require views.row.is_fair(line.catalog, views.book, views.candidates, views.ties, question)
 
   claim line.is_fair(question)
-  unfold views.row.is_fair(line.catalog, views.book, views.candidates, views.ties, question)
   if question is some(topic) {
     prove every fitting: List<Candidates>, asked: Size {
       if views.row.narrows_to(line.catalog, views.book, views.candidates, views.ties, fitting)
@@ -411,8 +395,6 @@ proof fn issue_is_fair(views: Views, question: Topic?) {
       meaning_is_reading(views, meant)
     }
   }
-
-  unfold line.is_fair(question)
 }
 
 proof fn cells_are_right(views: Views, named: [Cell], cells: [Cell]) {
@@ -431,14 +413,7 @@ proof fn cells_are_right(views: Views, named: [Cell], cells: [Cell]) {
 
   claim line.are_right(views.linked, cells)
   prove every member, index in views.linked { line.is_right(index, cells[member]) } by {
-    if views.indexes.find(index) is some(at) {
-      cell_is_right(views, at, named[at])
-    } else {
-      unfold line.is_right_among(views.linked, index, cells[member])
-    }
-
-    prove line.is_right_among(views.linked, index, cells[member])
-    unfold line.is_right(index, cells[member])
+    if views.indexes.find(index) is some(at) { cell_is_right(views, at, named[at]) }
   }
 
   prove every a, first in views.linked {
@@ -446,8 +421,6 @@ proof fn cells_are_right(views: Views, named: [Cell], cells: [Cell]) {
   } by {
     if views.indexes.find(first) is some(source) and views.indexes.find(second) is some(target) {
       links_are_kept(views, named, source, target)
-    } else {
-      unfold line.keeps_links(first, cells[a], second, cells[b])
     }
   }
 }

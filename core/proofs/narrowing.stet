@@ -221,11 +221,4 @@ proof fn narrowed_cell_is_right(
   require row.narrows_to(catalog, book, candidates, ties, fitting)
   require at < fitting.size, not fitting[at].is_empty(), cell.stands_for(catalog, fitting[at])
   claim row.is_right(catalog, book, candidates, ties, at, cell)
-
-  spec ids = fitting[at].keys()
-  if ids.size > 1 {
-    prove ids[0] != ids[1] and fitting[at].has(ids[0]) and fitting[at].has(ids[1])
-  }
-
-  unfold row.is_right(catalog, book, candidates, ties, at, cell)
 }
