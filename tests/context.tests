@@ -54,3 +54,20 @@ test "a follow-up's answer stays in its own context" {
   expect shown_rows(byname.resolve(office(), layout, header, rows, answers))
     == ["sam1 fin-pay -", "sam1 ? -"]
 }
+
+test "a context cell counts as its text, even if it also names a record" {
+  (context, expected) = each(("Team", 1), ("Team,Dept", 2))
+  by_team = Layout {
+    columns: [
+      Column { heading: "City", collection: "city", context: split_rows([context])[0] },
+      Column { heading: "Team", collection: "team" },
+      Column { heading: "Dept", collection: "department" },
+    ],
+    links: [Link { from: "Team", relation: "belongs to", to: "Dept" }],
+  }
+
+  rows = split_rows(["Springfield,Accounts,Finance", "Springfield,Accounts,Sales"])
+  report = byname.resolve(office(), by_team, ["City", "Team", "Dept"], rows)
+  expect shown_rows(report) == ["? fin-acc fin", "? sales-acc sales"]
+  expect report.questions.size == expected
+}
