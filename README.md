@@ -83,26 +83,53 @@ Linked names are asked about one at a time, since one answer often settles the o
 
 **An answer is reused** only for the same name in the same column, with the same context. That's
 every cell that's linked to it, directly or through others, and any `context` columns. A settled
-cell counts as its record, so "Fin" and "Finance" are the same context. Answers can be saved with
-`json.encode` for the next import. If a question's choices have changed by then, it's asked again.
+linked cell counts as its record, so "Fin" and "Finance" are the same context, but a `context` cell
+always counts as its text. Answers can be saved with `json.encode` for the next import. If a
+question's choices have changed by then, it's asked again.
 
 ## What's proved, and what's tested
-These are proved for one row's linked cells, given their candidates and links:
-- The candidates that are kept are exactly those in some consistent reading of the cells, even where
-  the links form a ring.
-- Before any answers, a name gets a key exactly when one candidate fits.
-- Whatever was answered, any two keys keep the link between their columns, and no answer brings back
-  a record that the row rules out.
-- A name that's left open raises an issue.
-- If no answer was given for the row's first question in its own context, the other answers change
-  nothing. An answer is only found under the context that it was given for, and that context has
-  the keys that fit each linked cell.
+These are **proved** of every report that `resolve` returns, for any catalog, layout, sheet and
+answers. The claims are on `resolve`, and core/rules.stet defines their terms.
+- A row's keys keep every link of the layout, through any number of relations.
+- A key's record goes by the cell's name and fits the linked cells, even where links form a ring.
+  Any other record that fits was ruled out by an answer.
+- An answer only rules something out where the column and name are the same, and so is the context.
+  Each linked cell has to be blank in both rows, or mean the same record, or have the same name and
+  mean one of the records that fitted it then. Each `context` cell has to have the same text under
+  the same heading. This covers follow-up questions too.
+- A name that exactly one record fits gets its key. A cell is blank just if its text is.
+- A row that has an open cell is listed in a question.
+- A question about an ambiguous name has the context of each row that it lists, and hasn't been
+  answered. It has at least two choices, all of which fit, and leaves out no record that fits unless
+  an answer ruled it out. `found.answer` accepts just those choices.
+- An unknown name or a conflict is only reported for a row whose names can't all be right.
 
-The rest is only tested: finding a name's candidates, turning a layout into links, the context of
-follow-up questions and of `context` columns, grouping rows into questions, and putting cells into
-the report. The tests compare whole reports with a model that tries every reading, in random small
-worlds, as their questions are answered. A saved answer is checked as it's read, and refused if its
-key wasn't one of the choices.
+It's also proved that `report.keys` gives a row's keys just when no cell is open, that `add_record`
+and `add_alias` add that one name and lose no other, and that `relate` does the same for a pair.
+
+The proofs stop short of these, which are **only tested**:
+- Which spellings match, and which are blank. The claims use the code's own `fold` for that, and
+  assume that it returns.
+- That a valid layout and sheet are accepted, and that others are refused with the right error.
+- That columns which aren't linked don't hold one another back. The claims would let them count as
+  linked.
+- That an answer settles its rows on the key that was chosen last, that rows with the same context
+  share one question, and that a question is asked again when its choices change.
+- That each of a row's unlinked problems gets its own question.
+- Which name is asked about first, the order of the questions, and the cells and names that they
+  show, including the cells that a conflict blames.
+- That answers read back from JSON as they were saved.
+- That a refused change leaves a catalog as it was, and that one kind of change to it leaves the
+  other kinds alone.
+
+Besides examples, the tests compare whole reports with a model that tries every reading, as their
+questions are answered. Its random small worlds have `context` columns, links of up to three
+relations, shared collections, shuffled headers and various spellings. Their answers are saved, and
+used again with other sheets and a changed catalog.
+
+These are **checked at run time**: a saved answer is refused as it's read if its key wasn't one of
+its choices, and `report.keys` panics for a row that isn't there. Some indexes and internal
+assumptions are checked too. It isn't proved that `resolve` ends, or that it never panics.
 
 ## Size
 test/large.stet resolves 500,000 different addresses against 520,000 records in under 3 seconds, and
