@@ -132,7 +132,7 @@ its choices, and `report.keys` panics for a row that isn't there. Some indexes a
 assumptions are checked too. It isn't proved that `resolve` ends, or that it never panics.
 
 ## Size
-test/large.stet resolves 500,000 different addresses against 520,000 records in under 3 seconds, and
+test/large.stet resolves 500,000 different addresses against 520,000 records in about 3 seconds, and
 uses about 500 MB. Rows that repeat are read once. A link with `then` is worked out for the whole
 catalog on each call, so pass many rows at a time. The search is exact, so if many ambiguous columns
 are linked in a ring, its time can grow exponentially with their number.
