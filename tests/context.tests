@@ -71,3 +71,11 @@ test "a context cell counts as its text, even if it also names a record" {
   expect shown_rows(report) == ["? fin-acc fin", "? sales-acc sales"]
   expect report.questions.size == expected
 }
+
+test "a linked cell that's given as context too is shown once" {
+  var by_team = copy layout
+  by_team.columns[0].context.push("team")
+  rows = split_rows(["Sam Roy,Payroll,,,,,,"])
+  expect shown_questions(byname.resolve(office(), by_team, header, rows))
+    == [`Which Person "Sam Roy" is meant, with Team "Payroll"? sam1|sam2 [0]`]
+}
