@@ -122,9 +122,9 @@ fn World.check(self, report: Report, given: [Given]) {
     expect found.choices.size > 1
     expect found.choices.map(record => record.key) == keys_at(readings, column)
 
-    // The person is shown all of the context, as it's spelled in the first row.
+    // The person is shown each cell of the context once, as it's spelled in the first row.
     row = question.rows[0]
-    shown = [column] + @linked_to(column).filter(at => at != column) + @context_columns(column)
+    shown = Set.of([column] + @linked_to(column) + @context_columns(column)).keys()
     expect ([found.cell] + found.context).map(cell => (column_of(cell.heading), cell.text))
       == shown.filter(at => @rows[row][at] != "").map(at => (at, @typed(row, at)))
     expect @linked_to(column).min_by(at => (-keys_at(readings, at).size, at)) == column
