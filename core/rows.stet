@@ -244,7 +244,11 @@ fn Row.ambiguity(self, catalog: Catalog, fitting: [Candidates], asked: Size) -> 
   claim Issue.ambiguous(result).topic() is some(topic)
     and @has_topic(catalog, fitting, asked, topic)
 
-  var context = @named.map(cell => cell.typed()) + @plain
+  var context = @named.map(cell => cell.typed())
+  for cell in @plain {
+    if not context.any(shown => fold(shown.heading) == fold(cell.heading)) { context.push(cell) }
+  }
+
   cell = context.remove(asked)
   choices = fitting[asked].map(id => copy catalog.record(id)).sorted_by(record => record.key[..])
   questions.ambiguity(cell, choices, context, @topic(catalog, fitting, asked))
