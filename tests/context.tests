@@ -1,5 +1,5 @@
 // The columns that a layout gives as `context` decide which rows an answer reaches.
-import byname { Column, Layout, Link }
+import byname { Answer, Column, Layout, Link, Report }
 import ./office { answer_first, office, shown_questions, shown_rows, split_rows }
 
 const layout = Layout {
@@ -55,27 +55,42 @@ test "a follow-up's answer stays in its own context" {
     == ["sam1 fin-pay -", "sam1 ? -"]
 }
 
-test "a context cell counts as its text, even if it also names a record" {
-  (context, expected) = each(("Team", 1), ("Team,Dept", 2))
-  by_team = Layout {
-    columns: [
-      Column { heading: "City", collection: "city", context: split_rows([context])[0] },
-      Column { heading: "Team", collection: "team" },
-      Column { heading: "Dept", collection: "department" },
-    ],
-    links: [Link { from: "Team", relation: "belongs to", to: "Dept" }],
-  }
-
-  rows = split_rows(["Springfield,Accounts,Finance", "Springfield,Accounts,Sales"])
-  report = byname.resolve(office(), by_team, ["City", "Team", "Dept"], rows)
-  expect shown_rows(report) == ["? fin-acc fin", "? sales-acc sales"]
-  expect report.questions.size == expected
-}
-
 test "a linked cell that's given as context too is shown once" {
   var by_team = copy layout
   by_team.columns[0].context.push("team")
   rows = split_rows(["Sam Roy,Payroll,,,,,,"])
   expect shown_questions(byname.resolve(office(), by_team, header, rows))
     == [`Which Person "Sam Roy" is meant, with Team "Payroll"? sam1|sam2 [0]`]
+}
+
+// A person tells the Springfields apart by the team, though no link joins the two.
+const city_by_team = Layout {
+  columns: [
+    Column { heading: "City", collection: "city", context: ["Team"] },
+    Column { heading: "Team", collection: "team", context: ["Floor"] },
+    Column { heading: "Dept", collection: "department" },
+  ],
+  links: [Link { from: "Team", relation: "belongs to", to: "Dept" }],
+}
+
+fn resolve_by_team(lines: [Str], answers: [Answer] = []) -> Report {
+  headings: List<Text> = ["City", "Team", "Dept", "Floor"]
+  byname.resolve(office(), city_by_team, headings, split_rows(lines), answers)
+}
+
+test "an answer that goes by a team doesn't reach another team of the same name" {
+  lines = ["Springfield,Accounts,Finance,", "Springfield,Accounts,Sales,"]
+  answers = [answer_first(resolve_by_team(lines[..1]), "il")]
+  expect shown_rows(resolve_by_team(lines, answers)) == ["il fin-acc fin", "? sales-acc sales"]
+  expect shown_rows(resolve_by_team(lines)) == ["? fin-acc fin", "? sales-acc sales"]
+  expect shown_questions(resolve_by_team(lines)) == [
+    `Which City "Springfield" is meant, with Team "Accounts" and Dept "Finance"? il|ma [0]`,
+    `Which City "Springfield" is meant, with Team "Accounts" and Dept "Sales"? il|ma [1]`,
+  ]
+}
+
+test "a team that has no namesake is all the context that's needed" {
+  lines = ["Springfield,Payroll,Finance,1", "Springfield,Payroll,,2"]
+  expect shown_questions(resolve_by_team(lines))
+    == [`Which City "Springfield" is meant, with Team "Payroll"? il|ma [0, 1]`]
 }
