@@ -218,3 +218,31 @@ test "saved answers agree with the model, on later sheets and a changing catalog
     for _ in 0..changes { world.change_catalog(edit rng) }
   }
 }
+
+// This reads just the reports, so it doesn't share the model's idea of a context.
+test "rows that one answer settles never have different records as their context" (seed: u32) {
+  var rng = random.new(seed), answers = List<Answer>()
+  var world = draw_world(edit rng)
+  world.links.truncate(2)
+  for edit column in world.columns {
+    if rng.below(2) == 0 { column.context.push(rng.below(column_count)) }
+  }
+
+  var report = world.resolve(answers), settled = List<(Int, List<Size>)>()
+  while report.questions.any(question => question.issue is :ambiguous(_)) {
+    for question in report.questions {
+      :ambiguous(found) = question.issue else continue
+      answers.push(found.answer(found.choices[rng.below(found.choices.size)].key))
+      settled.push((column_of(found.cell.heading), question.rows))
+    }
+
+    report = world.resolve(answers)
+  }
+
+  for (column, rows) in settled {
+    for at in world.context_columns(column).filter(at => at < column_count) {
+      keys = rows.filter_map(row => if report.rows[row][at] is :key(key) { key } else { none })
+      expect Set.of(keys).size <= 1
+    }
+  }
+}
