@@ -6,10 +6,10 @@
   have relied on them to answer, and a wrong key costs more than another question.
 - **May a name resolve when a cell that's linked to it is unknown, or contradicts another?** We say
   no, since nothing can be said to fit such a row. Columns that aren't linked to it still resolve.
-- **If a `context` column also holds names, does its text count, or its record?** We take its text,
-  which is all that the person is shown. So with `context: ["Team"]` on a column that isn't linked
-  to Team, one answer covers both teams called Accounts, unless Dept is given as context too. And
-  two aliases of one record are different contexts there.
+- **If a `context` column holds a name that records share, how much of the row counts?** We take the
+  text of every cell that decides which record it means. So with `context: ["Team"]` on a column
+  that isn't linked to Team, "Accounts" brings in Dept, and Person too if that's linked to Team.
+  Going by the team's key would give fewer questions, but they'd have to wait until it's settled.
 
 ## Rules that must always hold
 1. A name becomes a key only when exactly one of its records fits the rest of its row, or when a

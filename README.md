@@ -84,8 +84,11 @@ Linked names are asked about one at a time, since one answer often settles the o
 **An answer is reused** only for the same name in the same column, with the same context. That's
 every cell that's linked to it, directly or through others, and any `context` columns. A settled
 linked cell counts as its record, so "Fin" and "Finance" are the same context, but a `context` cell
-always counts as its text. Answers can be saved with `json.encode` for the next import. If a
-question's choices have changed by then, it's asked again.
+always counts as its text. If that's a name which several records share, the cells that tell those
+apart count too.
+
+Answers can be saved with `json.encode` for the next import. If a question's choices have changed by
+then, it's asked again.
 
 ## What's proved, and what's tested
 These are **proved** of every report that `resolve` returns, for any catalog, layout, sheet and
@@ -115,6 +118,7 @@ The proofs stop short of these, which are **only tested**:
   linked.
 - That an answer settles its rows on the key that was chosen last, that rows with the same context
   share one question, and that a question is asked again when its choices change.
+- That an answer doesn't reach a row whose `context` cell has the same text but means another record.
 - That each of a row's unlinked problems gets its own question.
 - Which name is asked about first, the order of the questions, and the cells and names that they
   show, including the cells that a conflict blames.

@@ -2,7 +2,7 @@
 import json { Json }
 
 // An ambiguous name with all of its relevant context. `asked` is the heading of its column.
-// `plain` has a heading and a folded text for each cell that the layout gives as further context.
+// `plain` has a heading and a folded text for each cell of its group's `Context`.
 internal data Topic { asked: Text, facts: List<Fact>, plain: List<(Text, Text)> }
 
 // What's known of a cell that isn't blank. Once it's settled its spelling no longer matters, so

@@ -47,17 +47,42 @@ LayoutError is Shown {
 pub data PlacedColumn { column: Column, index: Size, place: Size }
 
 // Columns that are linked, directly or through others. A tie's ends are positions in `columns`.
-// `context` has the place in the sheet of each heading that the columns give as their context.
-pub data Group { columns: List<PlacedColumn>, ties: List<Tie>, context: Map<Text, Size> }
+pub data Group { columns: List<PlacedColumn>, ties: List<Tie>, context: Context }
+
+// The other cells that a person goes by, each as a heading and its place in the sheet.
+pub data Context {
+  // Those that the group's columns give as their context.
+  given: List<(Text, Size)>,
+  // Those of them that are columns of other groups.
+  named: List<PlacedColumn>,
+  // All the cells that decide which record a name there means.
+  deciding: List<(Text, Size)>,
+}
+
+pub fn Context.heading(self, at: Size) -> Str {
+  from self
+
+  if at < @given.size { @given[at].0 } else { @deciding[at - @given.size].0 }
+}
 
 // Returns the row's text in each of the group's columns, and then in each column of its context.
-pub fn Group.texts(self, row: [Text]) -> List<Str> {
+pub fn Group.texts(self, catalog: Catalog, row: [Text]) -> List<Str> {
   from row
   claim @has_texts(row, result)
 
   var texts = @columns.map(column => row[column.place][..])
-  for _, place in @context { texts.push(row[place]) }
+  for (_, place) in @context.given { texts.push(row[place]) }
+
+  // The text "Accounts" doesn't say which team a person went by.
+  if @context.named.any(placed => placed.has_namesakes(catalog, row)) {
+    for (_, place) in @context.deciding { texts.push(row[place]) }
+  }
+
   texts
+}
+
+fn PlacedColumn.has_namesakes(self, catalog: Catalog, row: [Text]) -> Bool {
+  catalog.named(@column.collection, fold(row[@place])).size > 1
 }
 
 // Splits the columns into groups that have no bearing on one another.
@@ -82,7 +107,7 @@ pub fn groups_of(layout: Layout, catalog: Catalog, header: [Text]) -> List<Group
   placed = layout.placed_columns(catalog, header)
   ties = layout.links.map(link => layout.tie_for(link, catalog))
   sets = linked_sets(placed.size, ties)
-  groups = sets.map(members => Group.new(placed, ties, members, header))
+  groups = sets.map(members => Group.new(placed, ties, sets, members, header))
   prove every at, members in sets {
     groups[at].follows(layout, catalog, header)
       and every index: Size { groups[at].has(index) == members.has(index) }
@@ -107,16 +132,57 @@ fn Layout.placed_columns(self, catalog: Catalog, header: [Text]) -> List<PlacedC
   placed
 }
 
-fn Group.new(placed: [PlacedColumn], ties: [Tie], members: [Size], header: [Text]) -> Group
-    fails LayoutError {
+fn Group.new(
+  placed: [PlacedColumn],
+  ties: [Tie],
+  sets: [List<Size>],
+  members: [Size],
+  header: [Text],
+) -> Group fails LayoutError {
   claim if succeeds {
     result.is_made_of(placed, ties, members) and result.has_its_context(header)
   }
 
   columns = members.map(index => placed[index])
-  headings = columns.flat_map(each => each.column.context)
-  context = Map.of(headings, heading => (heading, place_of(header, heading)))
+  named = context_columns(placed, members).filter(index => not members.has(index))
+  deciding = deciding_columns(placed, sets, named).map(index => placed[index].column)
+  context = Context {
+    given: places_of(header, columns.flat_map(each => each.column.context)),
+    named: named.map(index => placed[index]),
+    deciding: places_of(header, deciding.flat_map(column => [column.heading] + column.context)),
+  }
+
   Group { columns, ties: ties_among(ties, members), context }
+}
+
+// Returns the columns of names that these columns give as their context.
+fn context_columns(placed: [PlacedColumn], indexes: [Size]) -> List<Size> {
+  headings = indexes.flat_map(index => placed[index].column.context.map(heading => fold(heading)))
+  placed.filter(each => headings.has(fold(each.column.heading))).map(each => each.index)
+}
+
+// Returns these columns, and all that links and contexts lead to from them, in the layout's order.
+fn deciding_columns(placed: [PlacedColumn], sets: [List<Size>], indexes: [Size]) -> List<Size> {
+  var found = Set<Size>(), pending = copy indexes
+  while pending.pop() is some(index) {
+    if found.has(index) { continue }
+    members = sets.first_where(set => set.has(index)) else panic("every column is in a set")
+    found.extend(members)
+    pending.extend(context_columns(placed, members))
+  }
+
+  found.keys().sorted()
+}
+
+// Returns each heading once, with its place.
+fn places_of(header: [Text], headings: [Text]) -> List<(Text, Size)> fails LayoutError {
+  claim if succeeds {
+    are_placed(result, header) and every heading in headings {
+      any cell in result { cell.0 == heading }
+    }
+  }
+
+  Set.of(headings).keys().map(heading => (heading, place_of(header, heading)))
 }
 
 fn Layout.index_of(self, heading: Str) -> Size fails LayoutError {
@@ -224,12 +290,13 @@ pub fn ties_among(ties: [Tie], members: [Size]) -> List<Tie> {
 // The rest of this file is for the claims.
 
 internal spec fn Group.has_texts(self, row: [Text], texts: [Str]) -> Bool {
-  texts.size == @columns.size + @context.size
+  cells = @context.given + @context.deciding
+  @columns.size + @context.given.size <= texts.size <= @columns.size + cells.size
     and (every at, placed in @columns {
       placed.place < row.size and texts[at] == row[placed.place]
     })
-    and every at, entry in @context.entry_list() {
-      entry.value < row.size and texts[@columns.size + at] == row[entry.value]
+    and every at in 0..texts.size - @columns.size {
+      cells[at].1 < row.size and texts[@columns.size + at] == row[cells[at].1]
     }
 }
 
@@ -237,7 +304,7 @@ internal spec fn Group.has(self, index: Int) -> Bool {
   any placed in @columns { placed.index == index }
 }
 
-// The group has all that the layout says of its columns, and nothing else.
+// The group has all that the layout says of its columns, and no other links.
 internal spec fn Group.follows(self, layout: Layout, catalog: Catalog, header: [Text]) -> Bool {
   (every placed in @columns { placed.is_from(layout, header) })
     and @has_distinct_headings()
@@ -287,12 +354,16 @@ internal spec fn Group.stands_for(
 
 internal spec fn Group.has_its_context(self, header: [Text]) -> Bool {
   (every placed in @columns {
-    every heading in placed.column.context { @context.has(heading) }
-  })
-    and every heading, place in @context {
-      place_called(header, heading) == place
-        and any placed in @columns { placed.column.context.has(heading) }
+    every heading in placed.column.context {
+      any cell in @context.given { cell.0 == heading }
     }
+  })
+    and are_placed(@context.given, header)
+    and are_placed(@context.deciding, header)
+}
+
+spec fn are_placed(cells: [(Text, Size)], header: [Text]) -> Bool {
+  every cell in cells { place_called(header, cell.0) == cell.1 }
 }
 
 spec fn Layout.is_placed_as(self, placed: [PlacedColumn], header: [Text]) -> Bool {

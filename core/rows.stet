@@ -195,7 +195,7 @@ fn Row.new(group: Group, texts: [Str]) -> Row {
     if member < group.columns.size {
       row.named.push(Named { member, column: group.columns[member].column, text, folded })
     } else {
-      row.plain.push(Typed { heading: group.context.key_at(member - group.columns.size), text })
+      row.plain.push(Typed { heading: group.context.heading(member - group.columns.size), text })
     }
   }
 

@@ -28,7 +28,7 @@ pub fn Draft.read_group(
   claim @is_sound(lines) and keeps_right(lines, old @rows, @rows)
   claim every row, line in lines { is_filled(line, group, @rows[row]) }
 
-  alike = rows_alike(group, rows)
+  alike = rows_alike(catalog, group, rows)
   for texts, positions in alike {
     invariant every row, line in lines {
       is_filled(line, group, @rows[row]) or any _, left in _rest { left.has(row) }
@@ -40,7 +40,7 @@ pub fn Draft.read_group(
 }
 
 // Sheets repeat themselves, so each combination of names is read just once.
-fn rows_alike(group: Group, rows: [List<Text>]) -> Map<List<Str>, List<Size>> {
+fn rows_alike(catalog: Catalog, group: Group, rows: [List<Text>]) -> Map<List<Str>, List<Size>> {
   from rows
   claim every row in 0..rows.size {
     any _, positions in result { positions.has(row) }
@@ -51,7 +51,10 @@ fn rows_alike(group: Group, rows: [List<Text>]) -> Map<List<Str>, List<Size>> {
   }
 
   var alike = Map<List<Str>, List<Size>>()
-  for row, cells in rows { alike.get_or_insert(group.texts(cells), []).push(row) }
+  for row, cells in rows {
+    alike.get_or_insert(group.texts(catalog, cells), []).push(row)
+  }
+
   alike
 }
 

@@ -69,6 +69,20 @@ fn World.context_columns(self, column: Int) -> List<Int> {
   Set.of(@linked_to(column).flat_map(at => @columns[at].context)).keys()
 }
 
+// Adds whatever decides the meaning of a context's unlinked names, if records share one of them.
+fn World.context_cells(self, row: Int, column: Int) -> List<Int> {
+  given = @context_columns(column)
+  var named = given.filter(at => at < column_count and not @linked_to(column).has(at))
+  if named.all(at => @records(at).count(names => names.has(@rows[row][at])) <= 1) { return given }
+
+  for _ in 0..column_count {
+    reached = named.flat_map(at => @linked_to(at) + @columns[at].context)
+    named = Set.of(reached).keys().filter(at => at < column_count).sorted()
+  }
+
+  given + named.flat_map(at => [at] + @columns[at].context)
+}
+
 // The linked cells, each as its record if it's settled, or else as its name and what still fits.
 // The cells that they give as their context follow.
 fn World.context(self, readings: [Reading], row: Int, column: Int) -> List<Text> {
@@ -77,7 +91,7 @@ fn World.context(self, readings: [Reading], row: Int, column: Int) -> List<Text>
     if keys.size > 1 { "{@rows[row][at]} {keys}" } else { "{keys}" }
   })
 
-  linked + @context_columns(column).map(at => @rows[row][at])
+  linked + @context_cells(row, column).map(at => @rows[row][at])
 }
 
 // An answer, as the model remembers it.
@@ -124,7 +138,7 @@ fn World.check(self, report: Report, given: [Given]) {
 
     // The person is shown each cell of the context once, as it's spelled in the first row.
     row = question.rows[0]
-    shown = Set.of([column] + @linked_to(column) + @context_columns(column)).keys()
+    shown = Set.of([column] + @linked_to(column) + @context_cells(row, column)).keys()
     expect ([found.cell] + found.context).map(cell => (column_of(cell.heading), cell.text))
       == shown.filter(at => @rows[row][at] != "").map(at => (at, @typed(row, at)))
     expect @linked_to(column).min_by(at => (-keys_at(readings, at).size, at)) == column

@@ -346,12 +346,13 @@ proof fn context_agrees(views: Views, group: Group, texts: [Str]) {
   require is_part_of(line, group, views.book, texts), views.row.is_from(group, texts)
 
   claim views.same_context()
-  prove every at, heading in group.context.keys() {
-    line.name_under(heading) == fold(texts[group.columns.size + at])
+  spec cells = group.context.given + group.context.deciding
+  prove every at in 0..texts.size - group.columns.size {
+    line.name_under(cells[at].0) == fold(texts[group.columns.size + at])
   }
 
-  prove every at, heading in group.context.keys() {
-    line.name_under(heading).is_empty() or any cell in views.row.plain { cell.heading == heading }
+  prove every at, given in group.context.given {
+    line.name_under(given.0).is_empty() or any cell in views.row.plain { cell.heading == given.0 }
   } by {
     prove not fold(texts[group.columns.size + at]).is_empty()
   }

@@ -194,7 +194,9 @@ spec fn Row.is_from(self, group: Group, texts: [Str]) -> Bool {
 }
 
 spec fn is_plain(cell: Typed, group: Group, at: Int, text: Str) -> Bool {
-  cell.text == text and group.context.keys().get(at - group.columns.size) == cell.heading
+  cell.text == text
+    and (group.context.given + group.context.deciding).get(at - group.columns.size) is some(placed)
+    and placed.0 == cell.heading
 }
 
 spec fn Row.has_candidates(self, catalog: Catalog, candidates: [Candidates]) -> Bool {
