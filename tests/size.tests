@@ -1,0 +1,49 @@
+// One row whose names have many candidates. These tests rely on a test's own time limit,
+// which work that grows faster than the catalog would be far over.
+import byname { Catalog, Column, Layout, Link, Report }
+import ./office { shown_questions }
+
+// Each column has its own collection, in which every record is called "x".
+data Namesakes { catalog: Catalog, layout: Layout, counts: List<Size> }
+
+fn Namesakes.new(counts: [Size]) -> Namesakes {
+  var catalog = Catalog.new(), columns = List<Column>()
+  for column, count in counts {
+    columns.push(Column { heading: "{column}", collection: "{column}" })
+    catalog.add_collection("{column}")
+    for key in 0..count { catalog.add_record("{column}", "{key}", "x") }
+  }
+
+  Namesakes { catalog, layout: Layout { columns, links: [] }, counts }
+}
+
+// Deals the larger collection's records out among the smaller's, so that each has a partner.
+fn Namesakes.link(edit self, source: Int, target: Int, shift: Int = 0) {
+  relation = "r{@layout.links.size}"
+  @catalog.add_relation(relation, "{source}", "{target}")
+  for key in 0..max(@counts[source], @counts[target]) {
+    @catalog.relate(relation, "{key % @counts[source]}", "{(key + shift) % @counts[target]}")
+  }
+
+  @layout.links.push(Link { from: "{source}", relation, to: "{target}" })
+}
+
+fn Namesakes.resolve(self) -> Report {
+  header = @layout.columns.map(column => column.heading)
+  byname.resolve(@catalog, @layout, header, [header.map(_ => Text("x"))])
+}
+
+test "two common street names in one country aren't tried against each other" {
+  var trip = Namesakes.new([50_000, 50_000, 1])
+  trip.link(0, 2)
+  trip.link(1, 2)
+  expect trip.resolve().questions[0].issue is :ambiguous(found) and found.choices.size == 50_000
+}
+
+test "a conflict between two columns is found without trying every choice in the others" {
+  var sheet = Namesakes.new([40, 40, 40, 40, 40, 2, 2])
+  for person in 0..5 { sheet.link(person, 5) }
+  for shift in 0..2 { sheet.link(5, 6, shift) }
+  expect shown_questions(sheet.resolve())
+    == [`5 "x" and 6 "x" don't go together. Which is wrong? [0]`]
+}
