@@ -1,6 +1,7 @@
 // One row whose names have many candidates. These tests rely on a test's own time limit,
 // which work that grows faster than the catalog would be far over.
 import byname { Catalog, Column, Layout, Link, Report }
+import random
 import ./office { shown_questions }
 
 // Each column has its own collection, in which every record is called "x".
@@ -46,4 +47,26 @@ test "a conflict between two columns is found without trying every choice in the
   for shift in 0..2 { sheet.link(5, 6, shift) }
   expect shown_questions(sheet.resolve())
     == [`5 "x" and 6 "x" don't go together. Which is wrong? [0]`]
+}
+
+test "links that form no ring take no search, whatever their shape" (seed: u32) {
+  var rng = random.new(seed)
+  counts = List<Size>.filled_by(30, _ => [1, 2, 6, 12][rng.below(4)])
+  var sheet = Namesakes.new(counts + [2, 2])
+  for column in 0..30 {
+    later = rng.between(column + 1, 31)
+    match rng.below(5) {
+      0 => {}
+      1 | 2 => sheet.link(column, later)
+      else => sheet.link(later, column)
+    }
+  }
+
+  sheet.link(30, 31)
+  expect sheet.resolve().rows[0].map(cell => cell is :open) == sheet.counts.map(count => count > 1)
+
+  // Each record has a partner at both of these links, so only a search finds that they disagree.
+  sheet.link(30, 31, shift: 1)
+  expect shown_questions(sheet.resolve())
+    .has(`30 "x" and 31 "x" don't go together. Which is wrong? [0]`)
 }
