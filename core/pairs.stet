@@ -4,12 +4,12 @@
 pub type Id = Size
 
 pub type Pairs { all: Set<(Id, Id)>, targets: Map<Id, List<Id>>, sources: Map<Id, List<Id>> }
-  // The indexes leave out no pair, and `targets` invents none.
+  // The indexes leave out no pair, and invent none.
   claim every source: Id, target: Id {
     lists(@targets, source, target) == @all.has((source, target))
   }
   claim every source: Id, target: Id {
-    if @all.has((source, target)) { lists(@sources, target, source) }
+    lists(@sources, target, source) == @all.has((source, target))
   }
 
 spec fn lists(index: Map<Id, List<Id>>, id: Id, partner: Id) -> Bool {
@@ -71,13 +71,7 @@ pub fn Pairs.then(self, next: Pairs) -> Pairs {
 // It works from the smaller set, so that one town picks its Main Street from ten thousand without
 // looking at them all.
 pub fn Pairs.matched(self, sources: Set<Id>, targets: Set<Id>) -> (Set<Id>, Set<Id>) {
-  claim every id in result.0 { sources.has(id) }
-  claim every id in result.1 { targets.has(id) }
-  claim every source in sources {
-    every target in targets {
-      if @has(source, target) { result.0.has(source) and result.1.has(target) }
-    }
-  }
+  claim @are_matched(sources, targets, result.0, result.1)
 
   if sources.size <= targets.size {
     matched_from(sources, targets, @targets, (source, target) => @has(source, target))
@@ -86,6 +80,26 @@ pub fn Pairs.matched(self, sources: Set<Id>, targets: Set<Id>) -> (Set<Id>, Set<
       matched_from(targets, sources, @sources, (target, source) => @has(source, target))
     (kept_sources, kept_targets)
   }
+}
+
+pub spec fn Pairs.are_matched(
+  self,
+  sources: Set<Id>,
+  targets: Set<Id>,
+  kept_sources: Set<Id>,
+  kept_targets: Set<Id>,
+) -> Bool {
+  (every source in kept_sources {
+    sources.has(source) and any target in targets { @has(source, target) }
+  })
+    and (every target in kept_targets {
+      targets.has(target) and any source in sources { @has(source, target) }
+    })
+    and every source in sources {
+      every target in targets {
+        if @has(source, target) { kept_sources.has(source) and kept_targets.has(target) }
+      }
+    }
 }
 
 // Estimates how many lookups `matched` would make, for sets of these sizes.
@@ -101,8 +115,14 @@ fn matched_from(
   partners_of: Map<Id, List<Id>>,
   is_pair: fn(Id, Id) -> Bool,
 ) -> (Set<Id>, Set<Id>) {
-  claim every id in result.0 { few.has(id) }
-  claim every id in result.1 { many.has(id) }
+  claim every id in result.0 {
+    few.has(id) and any other in many { is_pair(id, other) or lists(partners_of, id, other) }
+  }
+
+  claim every other in result.1 {
+    many.has(other) and any id in few { is_pair(id, other) or lists(partners_of, id, other) }
+  }
+
   claim every id in few {
     every other in many {
       if is_pair(id, other) and lists(partners_of, id, other) {

@@ -4,6 +4,8 @@
 // it's part of some reading.
 import ./pairs { Id, Pairs }
 
+part proofs/unraveling
+
 // A search makes many versions of a row that differ in one cell, so they share their sets.
 pub type Candidates = Frozen<Set<Id>>
 
@@ -23,9 +25,6 @@ spec fn holds(tie: Tie, reading: [Id]) -> Bool {
 }
 
 // Returns the candidates that fit, for each cell. If there's no reading, every set is empty.
-//
-// Pruning alone would do for a chain of ties. But where ties form a ring, a candidate can have a
-// partner at each tie and still be in no reading, so each one needs a reading to show for it.
 pub fn fitting(cells: [Candidates], ties: [Tie]) -> List<Candidates> {
   claim result.size == cells.size
 
@@ -43,9 +42,65 @@ pub fn fitting(cells: [Candidates], ties: [Tie]) -> List<Candidates> {
 
   claim keeps_ties(result, ties) and is_narrowed(result, ties)
 
-  pruned = prune(copy cells, ties)
+  unravel(prune(copy cells, ties), ties)
+}
+
+// Sets aside one cell or tie at a time, until only rings of open cells are left to search.
+// allow(may-not-terminate): each level settles a cell or drops a tie.
+fn unravel(cells: [Candidates], ties: [Tie]) -> List<Candidates> {
+  claim are_fitting(result, cells, ties)
+
+  if cells.all(ids => ids.size <= 1) { return search(cells, ties) }
+
+  for cell, ids in cells {
+    if ties.find_where(tie => tie.touches(cell)) is some(at) {
+      others = ties[..at] + ties[at + 1..]
+      if ties[at].from == ties[at].to or not is_free(cell, cells, others) { continue }
+
+      // Once the tie's ends are paired, this cell has a partner for whatever the far end means.
+      before = paired(cells, ties[at])
+      found = unravel(before, others)
+      after = paired(found, ties[at])
+      proof tie_can_wait(cells, ties, cell, ties[at], others, before, found, after)
+      return after
+    } else if ids.size > 1 {
+      // Nothing depends on this cell, so if one of its candidates fits, they all do.
+      before = pinned(cells, cell, ids.key_at(0))
+      var after = unravel(before, ties)
+      spec found = after
+      if not after[cell].is_empty() { after[cell] = ids }
+      proof cell_can_wait(cells, ties, cell, ids.key_at(0), before, found, after)
+      return after
+    }
+  }
+
+  search(cells, ties)
+}
+
+// To change what the cell means can't break any of these ties.
+fn is_free(cell: Size, cells: [Candidates], ties: [Tie]) -> Bool {
+  cells[cell].size <= 1 or not ties.any(tie => tie.touches(cell))
+}
+
+// Returns the cells without the candidates that have no partner at this tie.
+fn paired(cells: [Candidates], tie: Tie) -> List<Candidates> {
+  proved require tie.from != tie.to
+  claim are_paired(result, cells, tie)
+
+  (sources, targets) = tie.pairs.matched(cells[tie.from], cells[tie.to])
+  var kept = copy cells
+  kept[tie.from] = Frozen.of(sources)
+  kept[tie.to] = Frozen.of(targets)
+  kept
+}
+
+// Where ties form a ring, a candidate can have a partner at each tie and still be in no reading, so
+// each one needs a reading to show for it.
+fn search(cells: [Candidates], ties: [Tie]) -> List<Candidates> {
+  claim are_fitting(result, cells, ties)
+
   var found = List.filled(cells.size, Set<Id>())
-  for cell, candidates in pruned {
+  for cell, candidates in cells {
     invariant found.size == cells.size and all_fit(found, cells, ties)
     invariant every reading: List<Id> {
       if is_reading(reading, cells, ties) {
@@ -64,8 +119,7 @@ pub fn fitting(cells: [Candidates], ties: [Tie]) -> List<Candidates> {
       }
 
       if found[cell].has(id) { continue }
-      reading = reading_with(pruned, cell, id, ties) else continue
-      prove is_reading(reading, cells, ties)
+      reading = reading_with(cells, cell, id, ties) else continue
       add_reading(edit found, reading)
     }
   }
@@ -150,7 +204,7 @@ pub fn conflicting_ties(cells: [Candidates], ties: [Tie]) -> List<Tie> {
   var kept = copy ties
   for at in reverse 0..ties.size {
     tie = kept.remove(at)
-    if find_reading(copy cells, kept) is not none { kept.insert(at, tie) }
+    if fitting(cells, kept).all(ids => not ids.is_empty()) { kept.insert(at, tie) }
   }
 
   kept
