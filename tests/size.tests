@@ -19,14 +19,30 @@ fn Namesakes.new(counts: [Size]) -> Namesakes {
 }
 
 // Deals the larger collection's records out among the smaller's, so that each has a partner.
-fn Namesakes.link(edit self, source: Int, target: Int, shift: Int = 0) {
-  relation = "r{@layout.links.size}"
+// Returns the relation's name.
+fn Namesakes.relate(edit self, source: Int, target: Int, shift: Int = 0) -> Text {
+  relation = "{source} to {target} by {shift}"
   @catalog.add_relation(relation, "{source}", "{target}")
   for key in 0..max(@counts[source], @counts[target]) {
     @catalog.relate(relation, "{key % @counts[source]}", "{(key + shift) % @counts[target]}")
   }
 
+  relation
+}
+
+fn Namesakes.link(edit self, source: Int, target: Int, shift: Int = 0) {
+  relation = @relate(source, target, shift)
   @layout.links.push(Link { from: "{source}", relation, to: "{target}" })
+}
+
+// Links the first column to the last through all the other collections, whose columns it drops.
+fn Namesakes.link_ends(edit self) {
+  last = @counts.size - 1
+  steps = List.filled_by(last, at => @relate(at, at + 1))
+  @layout = Layout {
+    columns: [@layout.columns[0], @layout.columns[last]],
+    links: [Link { from: "0", relation: steps[0], then: steps[1..], to: "{last}" }],
+  }
 }
 
 fn Namesakes.resolve(self) -> Report {
@@ -69,4 +85,14 @@ test "links that form no ring take no search, whatever their shape" (seed: u32) 
   sheet.link(30, 31, shift: 1)
   expect shown_questions(sheet.resolve())
     .has(`30 "x" and 31 "x" don't go together. Which is wrong? [0]`)
+}
+
+test "a link to anyone in the same department doesn't list every pair of colleagues" {
+  var staff = Namesakes.new([50_000, 10, 50_000])
+  staff.link_ends()
+  staff.catalog.add_alias("0", "7", "Ann")
+  for key in ["16", "17"] { staff.catalog.add_alias("2", key, "Sam") }
+
+  report = byname.resolve(staff.catalog, staff.layout, ["0", "2"], [["Ann", "Sam"]])
+  expect report.keys(0) == ["7", "17"]
 }
