@@ -96,3 +96,12 @@ test "a link to anyone in the same department doesn't list every pair of colleag
   report = byname.resolve(staff.catalog, staff.layout, ["0", "2"], [["Ann", "Sam"]])
   expect report.keys(0) == ["7", "17"]
 }
+
+test "a link's cost follows the size of its relations, however they fan in and out" {
+  sizes: List<Size> = [2, 30_000]
+  counts = List.filled_by(each(3, 4), _ => sizes[each(0, 1)])
+  var sheet = Namesakes.new(counts)
+  sheet.link_ends()
+  expect sheet.resolve().questions[0].issue is :ambiguous(found)
+    and found.choices.size == max(counts[0], counts[counts.size - 1])
+}
