@@ -138,7 +138,9 @@ assumptions are checked too. It isn't proved that `resolve` ends, or that it nev
 ## Size
 test/large.stet resolves 500,000 different addresses against 520,000 records in about 3 seconds, and
 uses about 500 MB. Rows that repeat are read once. A link with `then` is worked out for the whole
-catalog on each call, so pass many rows at a time.
+catalog on each call, so pass many rows at a time. If it would have far more pairs than its
+relations, as from a person through their department to each colleague, it's followed for each row
+instead.
 
 Only ambiguous names that are linked in a ring need a search. It's exact, so its time can grow
 exponentially with the number of those, counting all of a row's linked rings and the names between

@@ -1,7 +1,8 @@
 // Says what a sheet's columns mean, and checks that against a catalog and a header row.
 import ./catalog { Catalog }
 import ./names { fold }
-import ./pairs { Id, Pairs }
+import ./pairs { Id }
+import ./routes { Route }
 import ./solver { Tie }
 
 // A sheet may have other columns too, which are ignored.
@@ -211,20 +212,20 @@ fn Layout.tie_for(self, link: Link, catalog: Catalog) -> Tie fails LayoutError {
   first = catalog.relation(link.relation) else fail :unknown_relation(link.relation)
   check_end(link.relation, first.from, @columns[source].collection)
 
-  var pairs = first.pairs, reached = first.to
+  var route = Route.direct(first.pairs), reached = first.to
   for step, name in link.then {
     invariant every a: Id, b: Id {
-      pairs.has(a, b) == catalog.leads(link.relation, link.then[..step], a, b)
+      route.has(a, b) == catalog.leads(link.relation, link.then[..step], a, b)
     }
 
     next = catalog.relation(name) else fail :unknown_relation(name)
     check_end(name, next.from, reached)
-    pairs = Frozen.of(pairs.then(next.pairs))
+    route = route.then(next.pairs)
     reached = next.to
   }
 
   check_end(link.then.last() else link.relation, reached, @columns[target].collection)
-  Tie { from: source, to: target, pairs }
+  Tie { from: source, to: target, route }
 }
 
 fn check_end(relation: Str, needs: Str, gets: Str) fails LayoutError {
@@ -275,7 +276,7 @@ pub fn ties_among(ties: [Tie], members: [Size]) -> List<Tie> {
   claim every tie in ties {
     if members.find(tie.from) is some(source) and members.find(tie.to) is some(target) {
       any kept in result {
-        kept.from == source and kept.to == target and identical(kept.pairs, tie.pairs)
+        kept.from == source and kept.to == target and identical(kept.route, tie.route)
       }
     }
   }
@@ -283,7 +284,7 @@ pub fn ties_among(ties: [Tie], members: [Size]) -> List<Tie> {
   claim are_ties_among(result, ties, members)
 
   ties.filter_map(tie => {
-    Tie { from: try members.find(tie.from), to: try members.find(tie.to), pairs: tie.pairs }
+    Tie { from: try members.find(tie.from), to: try members.find(tie.to), route: tie.route }
   })
 }
 
@@ -349,7 +350,7 @@ internal spec fn Group.stands_for(
   tie.from < @columns.size
     and tie.to < @columns.size
     and layout.joins(link, @columns[tie.from].index, @columns[tie.to].index)
-    and link.has_just(tie.pairs, catalog)
+    and link.has_just(tie.route, catalog)
 }
 
 internal spec fn Group.has_its_context(self, header: [Text]) -> Bool {
@@ -385,8 +386,8 @@ internal spec fn Link.holds(self, catalog: Catalog, source: Id, target: Id) -> B
   catalog.leads(@relation, @then, source, target)
 }
 
-internal spec fn Link.has_just(self, pairs: Frozen<Pairs>, catalog: Catalog) -> Bool {
-  every source: Id, target: Id { pairs.has(source, target) == @holds(catalog, source, target) }
+internal spec fn Link.has_just(self, route: Route, catalog: Catalog) -> Bool {
+  every source: Id, target: Id { route.has(source, target) == @holds(catalog, source, target) }
 }
 
 internal spec fn place_called(header: [Text], heading: Str) -> Int? {
@@ -407,7 +408,7 @@ internal spec fn Layout.column_called(self, heading: Str) -> Int? {
 
 // The tie joins the link's two columns, and has just the pairs that its relations lead between.
 spec fn Layout.is_tie_for(self, link: Link, catalog: Catalog, tie: Tie) -> Bool {
-  @joins(link, tie.from, tie.to) and link.has_just(tie.pairs, catalog)
+  @joins(link, tie.from, tie.to) and link.has_just(tie.route, catalog)
 }
 
 // No column is there twice, and no tie has just one end there.
@@ -432,7 +433,7 @@ internal spec fn are_ties_among(among: [Tie], ties: [Tie], members: [Size]) -> B
 spec fn is_renumbered(kept: Tie, tie: Tie, members: [Size]) -> Bool {
   members.get(kept.from) == tie.from
     and members.get(kept.to) == tie.to
-    and identical(kept.pairs, tie.pairs)
+    and identical(kept.route, tie.route)
 }
 
 proof fn group_follows(

@@ -65,6 +65,49 @@ pub fn Pairs.then(self, next: Pairs) -> Pairs {
   joined
 }
 
+// Returns the most pairs that `then` could list, as a multiple of those in the two relations.
+pub fn Pairs.growth(self, next: Pairs) -> F64 {
+  var paths = 0.0
+  for middle, sources in @sources {
+    if next.targets.get(middle) is some(targets) { paths += F64(sources.size) * F64(targets.size) }
+  }
+
+  min(paths, F64(@targets.size) * F64(next.sources.size)) / F64(max(@all.size + next.all.size, 1))
+}
+
+// These return how many targets a source usually has, and how many sources a target has.
+pub fn Pairs.fan_out(self) -> F64 { F64(@all.size) / F64(max(@targets.size, 1)) }
+pub fn Pairs.fan_in(self) -> F64 { F64(@all.size) / F64(max(@sources.size, 1)) }
+
+pub fn Pairs.targets_of(self, sources: Set<Id>) -> Set<Id> {
+  claim every target: Id {
+    result.has(target) == any source in sources { @has(source, target) }
+  }
+
+  all_partners(sources, @targets)
+}
+
+pub fn Pairs.sources_of(self, targets: Set<Id>) -> Set<Id> {
+  claim every source: Id {
+    result.has(source) == any target in targets { @has(source, target) }
+  }
+
+  all_partners(targets, @sources)
+}
+
+fn all_partners(ids: Set<Id>, partners_of: Map<Id, List<Id>>) -> Set<Id> {
+  claim every other: Id {
+    result.has(other) == any id in ids { lists(partners_of, id, other) }
+  }
+
+  var found = Set<Id>()
+  for id in ids {
+    if partners_of.get(id) is some(partners) { found.extend(partners) }
+  }
+
+  found
+}
+
 // Returns the sources that are paired with one of the targets, and the targets that are paired with
 // one of the sources.
 //

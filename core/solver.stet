@@ -2,15 +2,16 @@
 //
 // A reading gives each cell one of its candidates, so that every tie holds. A candidate fits if
 // it's part of some reading.
-import ./pairs { Id, Pairs }
+import ./pairs { Id }
+import ./routes { Route }
 
 part proofs/unraveling
 
 // A search makes many versions of a row that differ in one cell, so they share their sets.
 pub type Candidates = Frozen<Set<Id>>
 
-// Says that the records in two cells have to be one of these pairs.
-pub data Tie { from: Size, to: Size, pairs: Frozen<Pairs> }
+// Says that the records in two cells have to be joined by this route.
+pub data Tie { from: Size, to: Size, route: Route }
 
 pub spec fn is_reading(reading: [Id], cells: [Candidates], ties: [Tie]) -> Bool {
   reading.size == cells.size
@@ -21,7 +22,7 @@ pub spec fn is_reading(reading: [Id], cells: [Candidates], ties: [Tie]) -> Bool 
 spec fn holds(tie: Tie, reading: [Id]) -> Bool {
   tie.from < reading.size
     and tie.to < reading.size
-    and tie.pairs.has(reading[tie.from], reading[tie.to])
+    and tie.route.has(reading[tie.from], reading[tie.to])
 }
 
 // Returns the candidates that fit, for each cell. If there's no reading, every set is empty.
@@ -87,7 +88,7 @@ fn paired(cells: [Candidates], tie: Tie) -> List<Candidates> {
   proved require tie.from != tie.to
   claim are_paired(result, cells, tie)
 
-  (sources, targets) = tie.pairs.matched(cells[tie.from], cells[tie.to])
+  (sources, targets) = tie.route.matched(cells[tie.from], cells[tie.to])
   var kept = copy cells
   kept[tie.from] = Frozen.of(sources)
   kept[tie.to] = Frozen.of(targets)
@@ -162,7 +163,7 @@ pub spec fn keeps_ties(cells: [Candidates], ties: [Tie]) -> Bool {
         and tie.to < cells.size
         and only(cells[tie.from]) is some(source)
         and only(cells[tie.to]) is some(target) {
-      tie.pairs.has(source, target)
+      tie.route.has(source, target)
     }
   }
 }
@@ -240,7 +241,7 @@ fn find_reading(take cells: List<Candidates>, ties: [Tie]) -> List<Id>? {
 
   open = pruned.find_where(candidates => candidates.size > 1) else {
     reading = pruned.map(candidates => candidates.keys()[0])
-    is_whole = ties.all(tie => tie.pairs.has(reading[tie.from], reading[tie.to]))
+    is_whole = ties.all(tie => tie.route.joins(reading[tie.from], reading[tie.to]))
     return if is_whole { reading } else { none }
   }
 
@@ -273,7 +274,7 @@ fn prune(take cells: List<Candidates>, ties: [Tie]) -> List<Candidates> {
   while pending.find_min_by(at => ties[at].effort(cells)) is some(next) {
     current = pending.swap_remove(next)
     tie = ties[current]
-    (sources, targets) = tie.pairs.matched(cells[tie.from], cells[tie.to])
+    (sources, targets) = tie.route.matched(cells[tie.from], cells[tie.to])
     lost_source = sources.size < cells[tie.from].size
     lost_target = targets.size < cells[tie.to].size
     if lost_source { cells[tie.from] = Frozen.of(sources) }
@@ -289,7 +290,7 @@ fn prune(take cells: List<Candidates>, ties: [Tie]) -> List<Candidates> {
 }
 
 fn Tie.effort(self, cells: [Candidates]) -> F64 {
-  @pairs.effort(cells[@from].size, cells[@to].size)
+  @route.effort(cells[@from].size, cells[@to].size)
 }
 
 pub fn Tie.touches(self, cell: Size) -> Bool { @from == cell or @to == cell }

@@ -1,7 +1,9 @@
-fn pairs_of(related: [(Id, Id)]) -> Frozen<Pairs> {
+import ./pairs { Pairs }
+
+fn route_of(related: [(Id, Id)]) -> Route {
   var pairs = Pairs.new()
   for (source, target) in related { pairs.add(source, target) }
-  Frozen.of(pairs)
+  :direct(Frozen.of(pairs))
 }
 
 fn fitting_ids(cells: [List<Id>], ties: [Tie]) -> List<List<Id>> {
@@ -9,16 +11,16 @@ fn fitting_ids(cells: [List<Id>], ties: [Tie]) -> List<List<Id>> {
 }
 
 test "the last cell of a chain narrows the first" {
-  pairs = pairs_of([(1, 3), (2, 4), (3, 5), (4, 6)])
-  ties = [Tie { from: 0, to: 1, pairs }, Tie { from: 1, to: 2, pairs }]
+  route = route_of([(1, 3), (2, 4), (3, 5), (4, 6)])
+  ties = [Tie { from: 0, to: 1, route }, Tie { from: 1, to: 2, route }]
   expect fitting_ids([[1, 2], [3, 4], [6]], ties) == [[2], [4], [6]]
   expect fitting_ids([[1, 2], [3, 4], [5, 6]], ties) == [[1, 2], [3, 4], [5, 6]]
   expect fitting_ids([[1], [3, 4], [6]], ties) == [[], [], []]
 }
 
 test "a candidate with a partner at every tie of a ring may still not fit" {
-  differs = pairs_of([(0, 1), (1, 0), (2, 2)])
-  ties = List.filled_by(3, at => Tie { from: at, to: (at + 1) % 3, pairs: differs })
+  differs = route_of([(0, 1), (1, 0), (2, 2)])
+  ties = List.filled_by(3, at => Tie { from: at, to: (at + 1) % 3, route: differs })
   expect fitting_ids([[0, 1], [0, 1], [0, 1]], ties) == [[], [], []]
   expect fitting_ids([[0, 1, 2], [0, 1, 2], [0, 1, 2]], ties) == [[2], [2], [2]]
 }
@@ -35,7 +37,7 @@ test "it agrees with trying every reading" (left_out: List<(Four, Three)>, drawn
     .filter(id => { not left_out.first_items(4).has((cell, id)) }))
 
   tables = drawn.map(tie => {
-    pairs_of(List<(Id, Id)>
+    route_of(List<(Id, Id)>
       .filled_by(9, bit => (bit / 3, bit % 3))
       .filter(((a, b)) => { not tie.bits[a * 3 + b] }))
   })
@@ -50,7 +52,7 @@ test "it agrees with trying every reading" (left_out: List<(Four, Three)>, drawn
 
   var ties = List<Tie>()
   for at, tie in drawn {
-    ties.push(Tie { from: tie.from, to: tie.to, pairs: tables[at] })
+    ties.push(Tie { from: tie.from, to: tie.to, route: tables[at] })
   }
 
   expect fitting_ids(cells, ties) == expected.map(ids => ids.keys().sorted())

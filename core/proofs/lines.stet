@@ -63,7 +63,7 @@ spec fn Views.stands_for(self, tie: Tie, link: Link) -> Bool {
   tie.from < @indexes.size
     and tie.to < @indexes.size
     and @line.layout.joins(link, @indexes[tie.from], @indexes[tie.to])
-    and link.has_just(tie.pairs, @line.catalog)
+    and link.has_just(tie.route, @line.catalog)
 }
 
 spec fn Views.same_context(self) -> Bool {

@@ -45,7 +45,7 @@ spec fn keys_keep_ties(
   cells.size == candidates.size and every tie in ties {
     if cells.get(tie.from) is some(:key(from_key)) and cells.get(tie.to) is some(:key(to_key)) {
       any source: Id, target: Id {
-        tie.pairs.has(source, target)
+        tie.route.has(source, target)
           and candidates[tie.from].has(source)
           and catalog.has_key(source, from_key)
           and candidates[tie.to].has(target)

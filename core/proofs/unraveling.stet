@@ -19,7 +19,7 @@ spec fn are_paired(kept: [Candidates], cells: [Candidates], tie: Tie) -> Bool {
   kept.size == cells.size
     and tie.from < cells.size
     and tie.to < cells.size
-    and tie.pairs.are_matched(cells[tie.from], cells[tie.to], kept[tie.from], kept[tie.to])
+    and tie.route.are_matched(cells[tie.from], cells[tie.to], kept[tie.from], kept[tie.to])
     and every at in 0..cells.size { tie.touches(at) or identical(kept[at], cells[at]) }
 }
 
@@ -134,5 +134,5 @@ proof fn tie_can_wait(
 
 // The tie holds if this end means the record, and its far end means the partner.
 spec fn pairs_up(tie: Tie, end: Size, id: Id, partner: Id) -> Bool {
-  if end == tie.from { tie.pairs.has(id, partner) } else { tie.pairs.has(partner, id) }
+  if end == tie.from { tie.route.has(id, partner) } else { tie.route.has(partner, id) }
 }
