@@ -121,3 +121,26 @@ test "saved answers work with a catalog that was loaded in another order" {
     ..,
   }
 }
+
+test "a name that's down to one record resolves to it, even if an old answer chose another" {
+  var catalog = Catalog.new()
+  catalog.add_collection("city")
+  catalog.add_record("city", "il", "Springfield")
+  layout = Layout { columns: [Column { heading: "City", collection: "city" }], links: [] }
+  answers = [answer_for(",,,Springfield,1", "ma")]
+  expect shown_rows(byname.resolve(catalog, layout, ["City"], [["Springfield"]], answers)) == ["il"]
+}
+
+test "an answer isn't used by a layout that lacks a cell which it went by" {
+  person = Column { heading: "Person", collection: "person" }
+  asked = each(
+    Layout { columns: [Column { ..person, context: ["Amount"] }], links: [] },
+    office.staff_layout,
+  )
+
+  rows = split_rows(["Sam Roy,Accounts,,,1"])
+  answers = [answer_first(byname.resolve(office(), asked, office.staff_header, rows), "sam1")]
+  later = Layout { columns: [person], links: [] }
+  expect shown_questions(byname.resolve(office(), later, office.staff_header, rows, answers))
+    == [`Which Person "Sam Roy" is meant? sam1|sam2|sam3 [0]`]
+}

@@ -75,3 +75,9 @@ test "a conflict names just the cells that are to blame" {
     `Person "Ann Lee" and Team "Accounts" and Dept "Sales" don't go together. Which is wrong? [2]`,
   ]
 }
+
+test "a choice has its record's own name, whichever alias was typed" {
+  :ambiguous(found) = resolve_staff([",staff,Finance,,1"]).questions[0].issue else panic("two fit")
+  expect found.choices.map(record => "{record.key} {record.name}")
+    == ["fin-acc Accounts", "fin-pay Payroll"]
+}
