@@ -10,6 +10,12 @@
   text of every cell that decides which record it means. So with `context: ["Team"]` on a column
   that isn't linked to Team, "Accounts" brings in Dept, and Person too if that's linked to Team.
   Going by the team's key would give fewer questions, but they'd have to wait until it's settled.
+- **What if the record that a saved answer chose has gone, and one namesake is left?** We resolve
+  the name to the one that's left, since exactly one fits, though the person once said that it
+  wasn't that one. The alternative is to ask again, with a single choice.
+- **Does a relation hold across a blank cell?** We say no, unless a `Link` with `then` declares it.
+  So with just Person to Team and Team to Dept, a row with no team may put a person in any
+  department. The alternative is to require that some team could fill the blank.
 
 ## Rules that must always hold
 1. A name becomes a key only when exactly one of its records fits the rest of its row, or when a
@@ -33,5 +39,6 @@
   tie, the one that's earliest in the layout.
 - Among linked cells, unknown names are reported before a conflict, and one conflict at a time.
 - If a question is answered twice, the last answer counts. An answer that no row needs is ignored.
-- A saved answer belongs to its layout's headings and their order. If those change, the question is
-  asked again.
+- A saved answer belongs to the headings of its name and its context, and to their order in the
+  layout. If those change, the question is asked again. Blank cells don't count, and nor do the
+  links' relations, so it can apply under another layout.

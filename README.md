@@ -55,7 +55,8 @@ demo/main.stet is a longer example, with all three kinds of question.
 
 ## The catalog and the layout
 A `Catalog` holds collections of records, their aliases and the relations between them. Names match
-whatever their case and spacing, but accents and punctuation count. A relation may be many-to-many,
+whatever their case and however much space is around their words, but accents and punctuation count.
+Turkish İ and ı need an alias, since I is taken as the capital of i. A relation may be many-to-many,
 and may go from a collection to itself.
 
 A `Layout` says which columns hold names, and which relations link them. **A relation only applies
@@ -88,7 +89,8 @@ always counts as its text. If that's a name which several records share, the cel
 apart count too.
 
 Answers can be saved with `json.encode` for the next import. If a question's choices have changed by
-then, it's asked again.
+then, it's asked again, unless just one record still fits. The name then resolves to that record,
+even if the answer chose another.
 
 ## What's proved, and what's tested
 These are **proved** of every report that `resolve` returns, for any catalog, layout, sheet and
@@ -98,7 +100,7 @@ answers. The claims are on `resolve`, and core/rules.stet defines their terms.
   Any other record that fits was ruled out by an answer.
 - An answer only rules something out where the column and name are the same, and so is the context.
   Each linked cell has to be blank in both rows, or mean the same record, or have the same name and
-  mean one of the records that fitted it then. Each `context` cell has to have the same text under
+  mean one of the records that fitted it then. Each `context` cell has to match, as names do, under
   the same heading. This covers follow-up questions too.
 - A name that exactly one record fits gets its key. A cell is blank just if its text is.
 - A row that has an open cell is listed in a question.
@@ -118,10 +120,12 @@ The proofs stop short of these, which are **only tested**:
   linked.
 - That an answer settles its rows on the key that was chosen last, that rows with the same context
   share one question, and that a question is asked again when its choices change.
-- That an answer doesn't reach a row whose `context` cell has the same text but means another record.
+- That an answer doesn't reach a row whose `context` cell has the same text but means a namesake, or
+  a layout that lacks a cell which the answer went by.
 - That each of a row's unlinked problems gets its own question.
 - Which name is asked about first, the order of the questions, and the cells and names that they
   show, including the cells that a conflict blames.
+- That time and memory stay in proportion, as Size describes below.
 - That answers read back from JSON as they were saved.
 - That a refused change leaves a catalog as it was, and that one kind of change to it leaves the
   other kinds alone.
