@@ -346,18 +346,12 @@ proof fn context_agrees(views: Views, group: Group, texts: [Str]) {
   require is_part_of(line, group, views.book, texts), views.row.is_from(group, texts)
 
   claim views.same_context()
-  spec cells = group.context.given + group.context.deciding
-  prove every at in 0..texts.size - group.columns.size {
-    line.name_under(cells[at].0) == fold(texts[group.columns.size + at])
-  }
 
   prove every at, given in group.context.given {
     line.name_under(given.0).is_empty() or any cell in views.row.plain { cell.heading == given.0 }
   } by {
     prove not fold(texts[group.columns.size + at]).is_empty()
   }
-
-  unfold views.same_context()
 }
 
 proof fn links_agree(views: Views, group: Group, members: [Size]) {
@@ -371,7 +365,6 @@ proof fn links_agree(views: Views, group: Group, members: [Size]) {
     layout.are_ties_among(views.ties, group.ties, members)
 
   claim views.same_links() and line.is_closed(views.linked)
-  prove every index: Size { group.has(index) == views.linked.has(index) }
 }
 
 proof fn issue_is_fair(views: Views, question: Topic?) {

@@ -59,18 +59,12 @@ proof fn cell_can_wait(
     }
   } by {
     prove is_reading(changed(reading, cell, tried), before, ties)
-    prove every at in 0..cells.size { found[at].has(changed(reading, cell, tried)[at]) }
-    prove found[cell].has(tried)
   }
 
   prove every reading: List<Id>, id: Id {
     if is_reading(reading, before, ties) and cells[cell].has(id) { fits(cell, id, cells, ties) }
   } by {
     prove is_reading(changed(reading, cell, id), cells, ties)
-  }
-
-  prove every reading: List<Id> {
-    if is_reading(reading, before, ties) { is_reading(reading, cells, ties) }
   }
 }
 
