@@ -1,0 +1,117 @@
+// What becomes of saved answers when the catalog changes under them.
+import byname { Answer, Catalog, Column, Layout, Link, NotAChoice, Report }
+import json
+import ./office { answer_first, shown_questions, shown_rows, split_rows }
+
+// Each of `sams` is the key of a person called Sam, followed by the keys of their teams.
+fn company(sams: [Str]) -> Catalog {
+  var catalog = Catalog.new()
+  for name in ["person", "team"] { catalog.add_collection(name) }
+  catalog.add_relation("works in", from: "person", to: "team")
+  for (key, name) in [("T1", "Accounts"), ("T2", "Accounts"), ("T3", "Payroll")] {
+    catalog.add_record("team", key, name)
+    catalog.add_alias("team", key, "Staff")
+  }
+
+  catalog.add_alias("team", "T1", "Ledger")
+  catalog.add_alias("team", "T3", "Pay")
+  for sam in sams {
+    keys = sam.words().list()
+    catalog.add_record("person", keys[0], "Sam")
+    for team in keys[1..] { catalog.relate("works in", keys[0], team) }
+  }
+
+  catalog
+}
+
+// If the lines have a third cell, it's an e-mail address that Person has as its context.
+fn resolve(sams: [Str], lines: [Str], answers: [Answer] = []) -> Report {
+  rows = split_rows(lines)
+  headings: List<Text> = ["Person", "Team", "Email"]
+  header = headings[..rows[0].size]
+  layout = Layout {
+    columns: [
+      Column { heading: "Person", collection: "person", context: header[2..] },
+      Column { heading: "Team", collection: "team" },
+    ],
+    links: [Link { from: "Person", relation: "works in", to: "Team" }],
+  }
+
+  saved = json.encode(copy answers)
+  byname.resolve(company(sams), layout, header, rows, json.decode<List<Answer>>(saved))
+}
+
+fn chose(key: Str, sams: [Str], line: Str, answers: [Answer] = []) -> Answer {
+  answer_first(resolve(sams, [line], answers), key)
+}
+
+fn p1_in_payroll() -> Answer { chose("P1", ["P1 T3", "P2 T3"], "Sam,Payroll") }
+
+test "a name doesn't go to the record that was turned down, until that's confirmed" {
+  lines = ["Sam,Payroll", "SAM,Pay"]
+  report = resolve(["P2 T3"], lines, [p1_in_payroll()])
+  expect shown_rows(report) == ["? ?", "? ?"]
+  expect shown_questions(report)
+    == [`Person "Sam" was P1 before, with Team "Payroll". Is P2 meant now? P2 [0, 1]`]
+  expect answer_first(report, "P1") fails NotAChoice { key: "P1" }
+
+  confirmed = resolve(["P2 T3"], lines, [p1_in_payroll(), answer_first(report, "P2")])
+  expect shown_rows(confirmed) == ["P2 T3", "P2 T3"] and confirmed.questions == []
+}
+
+test "a name that has no context is asked about again too" {
+  answers = [chose("P1", ["P1", "P2"], "Sam,")]
+  report = resolve(["P2"], ["Sam,"], answers)
+  expect shown_rows(report) == ["? -"]
+  expect shown_questions(report) == [`Person "Sam" was P1 before. Is P2 meant now? P2 [0]`]
+}
+
+test "a record that has moved is asked about where it was, and resolves where it is" {
+  report = resolve(["P1 T1", "P2 T3"], ["Sam,Payroll", "Sam,Accounts"], [p1_in_payroll()])
+  expect shown_rows(report) == ["? ?", "P1 T1"]
+  expect shown_questions(report)
+    == [`Person "Sam" was P1 before, with Team "Payroll". Is P2 meant now? P2 [0]`]
+}
+
+test "a name resolves if just the record that was chosen is left" {
+  report = resolve(["P1 T3"], ["Sam,Payroll"], [p1_in_payroll()])
+  expect shown_rows(report) == ["P1 T3"] and report.questions == []
+}
+
+test "a linked cell that was open counts by its name, though just one record fits it now" {
+  first = chose("P1", ["P1 T1", "P2 T2"], "Sam,Accounts")
+  report = resolve(["P2 T2"], ["Sam,Accounts"], [first])
+  expect shown_rows(report) == ["? ?"]
+  expect shown_questions(report)
+    == [`Person "Sam" was P1 before, with Team "Accounts". Is P2 meant now? P2 [0]`]
+
+  confirmed = resolve(["P2 T2"], ["Sam,Accounts"], [first, answer_first(report, "P2")])
+  expect shown_rows(confirmed) == ["P2 T2"] and confirmed.questions == []
+}
+
+test "an older answer doesn't come back when a newer one's record has gone" {
+  sams = ["P1 T3", "P2 T3", "P3 T3"]
+  var answers: List<Answer> = [p1_in_payroll()]
+  answers.push(chose("P3", sams, "Sam,Payroll", answers))
+  report = resolve(sams[..2], ["Sam,Payroll"], answers)
+  expect shown_rows(report) == ["? T3"]
+  expect shown_questions(report) == [`Which Person "Sam" is meant, with Team "Payroll"? P1|P2 [0]`]
+
+  answers.push(answer_first(report, "P2"))
+  expect shown_rows(resolve(sams[..2], ["Sam,Payroll"], answers)) == ["P2 T3"]
+}
+
+test "an answer holds back just the rows that have its context cells" {
+  answers = [chose("P1", ["P1 T3", "P2 T3"], "Sam,Payroll,a")]
+  report = resolve(["P2 T3"], ["Sam,Payroll,a", "Sam,Payroll,b"], answers)
+  expect shown_rows(report) == ["? ?", "P2 T3"]
+  expect shown_questions(report)
+    == [`Person "Sam" was P1 before, with Team "Payroll" and Email "a". Is P2 meant now? P2 [0]`]
+}
+
+test "once an answer has settled a name, another row's answer isn't about it" {
+  sams = ["P1 T1", "P2 T1", "P3 T2"]
+  answers: List<Answer> = [chose("P1", sams, "Sam,Accounts"), chose("P2", sams, "Sam,Ledger")]
+  report = resolve(sams, ["Sam,Accounts", "Sam,Ledger"], each(answers, answers.reversed()))
+  expect shown_rows(report) == ["P1 T1", "P2 T1"] and report.questions == []
+}
