@@ -59,12 +59,6 @@ fn keys_at(readings: [Reading], column: Int) -> List<Text> {
   Set.of(readings.filter_map(reading => reading[column])).map(key => "{key}").sorted()
 }
 
-fn World.expected_cell(self, readings: [Reading], row: Int, column: Int) -> Cell {
-  if @rows[row][column] == "" { return :blank }
-  [key] = keys_at(readings, column) else return :open
-  :key(key)
-}
-
 fn World.context_columns(self, column: Int) -> List<Int> {
   Set.of(@linked_to(column).flat_map(at => @columns[at].context)).keys()
 }
@@ -83,65 +77,112 @@ fn World.context_cells(self, row: Int, column: Int) -> List<Int> {
   given + named.flat_map(at => [at] + @columns[at].context)
 }
 
-// The linked cells, each as its record if it's settled, or else as its name and what still fits.
-// The cells that they give as their context follow.
-fn World.context(self, readings: [Reading], row: Int, column: Int) -> List<Text> {
+// The cells that count by their names in a question about this column.
+fn World.open_cells(self, readings: [Reading], column: Int) -> List<Int> {
+  @linked_to(column).filter(at => at == column or keys_at(readings, at).size > 1)
+}
+
+// The linked cells, each as its name if it's among `open`, or else as the records that fit. The
+// cells that they give as their context follow.
+fn World.context(self, readings: [Reading], row: Int, column: Int, open: [Int]) -> List<Text> {
   linked = @linked_to(column).map(at => {
-    keys = keys_at(readings, at)
-    if keys.size > 1 { "{@rows[row][at]} {keys}" } else { "{keys}" }
+    if open.has(at) { "{@rows[row][at]}" } else { "{keys_at(readings, at)}" }
   })
 
   linked + @context_cells(row, column).map(at => @rows[row][at])
 }
 
+// A question, as the model tells it from others. `fitting` has the keys for each open cell.
+data Asked { column: Int, open: List<Int>, context: List<Text>, fitting: List<List<Text>> }
+
+fn World.asked(self, readings: [Reading], row: Int, column: Int) -> Asked {
+  open = @open_cells(readings, column)
+  context = @context(readings, row, column, open)
+  Asked { column, open, context, fitting: open.map(at => keys_at(readings, at)) }
+}
+
 // An answer, as the model remembers it.
-data Given { column: Int, context: List<Text>, key: Text }
+data Given { asked: Asked, key: Text }
 
-fn World.readings_after(self, given: [Given], row: Int, column: Int) -> List<Reading> {
-  var readings = @readings(row, column)
-  while given.first_where(each => {
-    @linked_to(column).has(each.column) and each.context == @context(readings, row, column)
-  }) is some(answer) {
-    readings = readings.filter(reading => reading[answer.column] == answer.key.to_int())
+// What the answers leave of a row's linked cells. `overruled` chose a record that no longer fits,
+// where just one other does.
+data State { readings: List<Reading>, used: List<Given> = [], overruled: Given? = none }
+
+fn World.is_about(self, asked: Asked, state: State, row: Int, column: Int) -> Bool {
+  asked.column == column
+    and asked.context == @context(state.readings, row, column, asked.open)
+    and not state.used.any(answer => asked.open.has(answer.asked.column))
+}
+
+fn World.state_after(self, given: [Given], row: Int, column: Int) -> State {
+  var state = State { readings: @readings(row, column) }
+  loop {
+    counted = @linked_to(column).filter_map(at => {
+      copy (try given.last_where(each => @is_about(each.asked, state, row, at)))
+    })
+
+    state.overruled = counted.first_where(each => {
+      keys_at(state.readings, each.asked.column) is [key] and key != each.key
+    })
+
+    if state.overruled is not none { return state }
+    answer = counted.first_where(each => {
+      keys_at(state.readings, each.asked.column).size > 1
+        and each.asked == @asked(state.readings, row, each.asked.column)
+    }) else return state
+
+    state.readings.retain(reading => reading[answer.asked.column] == answer.key.to_int())
+    state.used.push(answer)
   }
+}
 
-  readings
+fn World.expected_cell(self, state: State, row: Int, column: Int) -> Cell {
+  if @rows[row][column] == "" { return :blank }
+  if state.overruled is not none { return :open }
+  [key] = keys_at(state.readings, column) else return :open
+  :key(key)
+}
+
+// Returns what has to be asked about the cells that are linked to this column.
+fn World.expected_question(self, state: State, row: Int, column: Int) -> Asked? {
+  if state.overruled is some(answer) { return @asked(state.readings, row, answer.asked.column) }
+  if state.readings.size <= 1 { return none }
+  widest = try @linked_to(column).min_by(at => (-keys_at(state.readings, at).size, at))
+  @asked(state.readings, row, widest)
 }
 
 fn World.check(self, report: Report, given: [Given]) {
   @check_complaints(report)
   expect report.questions.map(question => (-question.rows.size, question.rows[0])).is_sorted()
 
-  var asked = Map<(Int, List<Text>), List<Int>>()
+  var waiting = Map<Asked, List<Int>>()
   for row, cells in report.rows {
     expect @keeps_links(cells.map(cell => if cell is :key(key) { key.to_int() } else { none }))
     expect cells.has(:open) == report.questions.any(question => question.rows.has(row))
     for column, cell in cells {
-      readings = @readings_after(given, row, column)
-      expect cell == @expected_cell(readings, row, column)
-      if readings.size > 1 and @linked_to(column)[0] == column {
-        asked.get_or_insert((column, @context(readings, row, column)), []).push(row)
+      state = @state_after(given, row, column)
+      expect cell == @expected_cell(state, row, column)
+      if @expected_question(state, row, column) is some(asked) and asked.column == column {
+        waiting.get_or_insert(asked, []).push(row)
       }
     }
   }
 
   // There's one question for each ambiguous context, with just its rows and just what fits.
-  expect report.questions.count(question => question.issue is :ambiguous(_)) == asked.size
+  expect report.questions.count(question => question.issue is :ambiguous(_)) == waiting.size
   for question in report.questions {
     :ambiguous(found) = question.issue else continue
     column = column_of(found.cell.heading)
-    readings = @readings_after(given, question.rows[0], column)
-    context = @context(readings, question.rows[0], column)
-    expect asked.get((@linked_to(column)[0], context)) == question.rows
-    expect found.choices.size > 1
-    expect found.choices.map(record => record.key) == keys_at(readings, column)
+    row = question.rows[0]
+    state = @state_after(given, row, column)
+    expect waiting.get(@asked(state.readings, row, column)) == question.rows
+    expect (found.choices.size > 1) == (state.overruled is none)
+    expect found.choices.map(record => record.key) == keys_at(state.readings, column)
 
     // The person is shown each cell of the context once, as it's spelled in the first row.
-    row = question.rows[0]
     shown = Set.of([column] + @linked_to(column) + @context_cells(row, column)).keys()
     expect ([found.cell] + found.context).map(cell => (column_of(cell.heading), cell.text))
       == shown.filter(at => @rows[row][at] != "").map(at => (at, @typed(row, at)))
-    expect @linked_to(column).min_by(at => (-keys_at(readings, at).size, at)) == column
   }
 }
 
@@ -193,15 +234,17 @@ fn World.answer_some(
     key = found.choices[rng.below(found.choices.size)].key
     column = column_of(found.cell.heading)
     row = question.rows[0]
-    context = @context(@readings_after(given, row, column), row, column)
-    given.push(Given { column, context, key })
+    asked = @asked(@state_after(given, row, column).readings, row, column)
+    given.push(Given { asked, key })
     answers.push(found.answer(key))
 
     // The answer reaches every row that its question listed, and no other.
     after = @resolve(answers)
     for at, cells in after.rows {
       if question.rows.has(at) {
-        expect cells[column] == :key(key)
+        // The row may next be held for an answer that was given before the catalog changed.
+        is_held = @state_after(given, at, column).overruled is not none
+        expect cells[column] == if is_held { Cell.open } else { Cell.key(key) }
       } else {
         expect cells == report.rows[at]
       }
@@ -218,6 +261,42 @@ test "every report agrees with the model, as its questions are answered" (seed: 
   world.answer_some(edit rng, edit answers, edit given)
 }
 
+// While the catalog stays the same, all that matters is the last answer to each very question.
+fn World.readings_after(self, given: [Given], row: Int, column: Int) -> List<Reading> {
+  var readings = @readings(row, column)
+  while given.last_where(each => {
+    @linked_to(column).has(each.asked.column)
+      and each.asked == @asked(readings, row, each.asked.column)
+  }) is some(answer) {
+    readings = readings.filter(reading => reading[answer.asked.column] == answer.key.to_int())
+  }
+
+  readings
+}
+
+test "in an unchanged catalog, an answer bears on just its own question" (seed: u32) {
+  var rng = random.new(seed), pooled = List<(Answer, Given)>()
+  world = draw_world(edit rng)
+
+  // Two people answer separately, so they may disagree.
+  for _ in 0..2 {
+    var answers = List<Answer>(), given = List<Given>()
+    world.answer_some(edit rng, edit answers, edit given)
+    for at, answer in answers { pooled.push((answer, given[at])) }
+  }
+
+  rng.shuffle(edit pooled)
+  all_given = pooled.map(both => both.1)
+  report = world.resolve(pooled.map(both => both.0))
+  world.check(report, all_given)
+  for row, cells in report.rows {
+    for column, cell in cells {
+      state = State { readings: world.readings_after(all_given, row, column) }
+      expect cell == world.expected_cell(state, row, column)
+    }
+  }
+}
+
 test "saved answers agree with the model, on later sheets and a changing catalog" (seed: u32) {
   var rng = random.new(seed), answers = List<Answer>(), given = List<Given>()
   var world = draw_world(edit rng)
@@ -230,6 +309,20 @@ test "saved answers agree with the model, on later sheets and a changing catalog
 
     world = world.with_later_sheet(edit rng)
     for _ in 0..changes { world.change_catalog(edit rng) }
+  }
+}
+
+test "answers agree with the model, as the catalog changes and changes back" (seed: u32) {
+  var rng = random.new(seed), answers = List<Answer>(), given = List<Given>()
+  var versions: List<World> = [draw_world(edit rng)]
+
+  // With few rows, each name is answered for many times.
+  versions[0].rows.truncate(4)
+  for _ in 0..10 {
+    var world = copy versions[rng.below(versions.size)]
+    for _ in 0..4 * rng.below(3) { world.change_catalog(edit rng) }
+    world.answer_some(edit rng, edit answers, edit given)
+    versions.push(world)
   }
 }
 
@@ -258,5 +351,50 @@ test "rows that one answer settles never have different records as their context
       keys = rows.filter_map(row => if report.rows[row][at] is :key(key) { key } else { none })
       expect Set.of(keys).size <= 1
     }
+  }
+}
+
+// Answers every ambiguous question, round after round. There are only so many questions, so this
+// ends unless one comes back.
+fn World.answer_all(self, edit rng: random.Rng, edit answers: List<Answer>) -> Report {
+  start = answers.size
+  loop {
+    report = @resolve(answers)
+    if not report.questions.any(question => question.issue is :ambiguous(_)) { return report }
+    for question in report.questions {
+      :ambiguous(found) = question.issue else continue
+      possible = found.choices.map(record => found.answer(record.key))
+      expect not possible.any(answer => answers[start..].has(answer))
+      answers.push(possible[rng.below(possible.size)])
+    }
+  }
+}
+
+// This reads just the reports too. Whatever else fits a row after a loss had been turned down.
+test "whatever the catalog loses, a row that had keys never gets others unasked" (seed: u32) {
+  var rng = random.new(seed), answers = List<Answer>()
+  var world = draw_world(edit rng)
+
+  // If a `context` name loses its namesakes, fewer cells count, and that's another context.
+  for edit column in world.columns { column.context.retain(at => at >= column_count) }
+
+  before = world.answer_all(edit rng, edit answers)
+  for _ in 0..4 {
+    for _ in 0..3 { world.shrink_catalog(edit rng) }
+    report = world.resolve(answers)
+    for row in 0..report.rows.size {
+      if report.keys(row) is some(keys) { expect before.keys(row) == keys }
+    }
+  }
+}
+
+test "questions run out, as the catalog changes and changes back" (seed: u32) {
+  var rng = random.new(seed), answers = List<Answer>()
+  var versions: List<World> = [draw_world(edit rng)]
+  for _ in 0..6 {
+    var world = copy versions[rng.below(versions.size)]
+    for _ in 0..rng.below(4) { world.change_catalog(edit rng) }
+    _ = world.answer_all(edit rng, edit answers)
+    versions.push(world)
   }
 }

@@ -125,6 +125,17 @@ pub fn World.change_catalog(edit self, edit rng: random.Rng) {
   }
 }
 
+// Takes a record out of use, or removes a pair of a relation.
+pub fn World.shrink_catalog(edit self, edit rng: random.Rng) {
+  if @links.is_empty() or rng.below(2) == 0 {
+    collection = rng.below(collections.size)
+    @names[collection][rng.below(record_count)] = ["gone"]
+  } else {
+    edit pairs = @links[rng.below(@links.size)].steps[0].pairs
+    if not pairs.is_empty() { _ = pairs.remove(rng.below(pairs.size)) }
+  }
+}
+
 // Spells a word in one of several ways, and always the same way in the same place.
 fn World.spelled(self, word: Str, place: Int) -> Text {
   var rng = random.new(u64(@disguise) * 1000 + u64(place))
