@@ -10,22 +10,34 @@
   text of every cell that decides which record it means. So with `context: ["Team"]` on a column
   that isn't linked to Team, "Accounts" brings in Dept, and Person too if that's linked to Team.
   Going by the team's key would give fewer questions, but they'd have to wait until it's settled.
-- **What if the record that a saved answer chose has gone, and one namesake is left?** We resolve
-  the name to the one that's left, since exactly one fits, though the person once said that it
-  wasn't that one. The alternative is to ask again, with a single choice.
 - **Does a relation hold across a blank cell?** We say no, unless a `Link` with `then` declares it.
   So with just Person to Team and Team to Dept, a row with no team may put a person in any
   department. The alternative is to require that some team could fill the blank.
+- **Does an answer count as "used" when just its own record fits?** We say no, even if it answered a
+  question with one choice. So confirming Person doesn't drop an earlier answer about Team, which
+  is asked about next. A name may also be confirmed twice, if a linked cell is settled in between.
+- **Should an answer give way to a later one about a linked name?** Say Person is answered, the
+  catalog changes, Team is answered, and it changes back. The Person answer is then used, so the
+  Team answer is no longer about its name, and Team may get another record. We don't ask again.
+- **What if rows with one question had different keys before?** One answer settles them all, so we
+  keep them together by rule 6, and give the first row's earlier key.
+- **Is an answer still about a name when a `context` name gains its first namesake, or loses its
+  last?** We say no, since other cells then count. If just one record fits, the name resolves.
 
 ## Rules that must always hold
 1. A name becomes a key only when exactly one of its records fits the rest of its row, or when a
    person's answer leaves exactly one. Nothing is guessed.
 2. The keys that I get for a row never break a relation that I declared between its columns.
 3. My answer about one name is used only in rows with the same relevant context.
-4. I'm never asked about a name that its row already settles. A question offers every record that
-   could be meant, and none that the row rules out.
+4. I'm never asked about a name that its row already settles, unless rule 7 needs it. A question
+   offers every record that could be meant, and none that the row rules out.
 5. No name is dropped silently: it gets a key, or its row is listed in a question.
 6. Rows that have the same ambiguous name in the same context share one question.
+7. A name never gets a record other than the one that my last answer about it chose. README.md
+   says when an answer is about a name.
+8. If the catalog and layout haven't changed since my answers were given, each bears on just the
+   question that it answered, and I'm asked nothing again.
+9. Answering every ambiguous question, round after round, ends with none left.
 
 ## Other rules
 - A key that's typed in a cell isn't a name, unless it was added as an alias. An alias counts the
@@ -36,9 +48,10 @@
 - A sheet is refused if it lacks or repeats a heading that the layout uses, or if any row is wider
   or narrower than the header.
 - Of several linked ambiguous names, the one with the most choices is asked about first, and in a
-  tie, the one that's earliest in the layout.
+  tie, the one that's earliest in the layout. Names that would overrule an answer come before
+  those, in the layout's order.
 - Among linked cells, unknown names are reported before a conflict, and one conflict at a time.
-- If a question is answered twice, the last answer counts. An answer that no row needs is ignored.
+- An answer that no row needs is ignored.
 - A saved answer belongs to the headings of its name and its context, and to their order in the
   layout. If those change, the question is asked again. Blank cells don't count, and nor do the
   links' relations, so it can apply under another layout.

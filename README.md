@@ -75,7 +75,7 @@ most rows come first.
 
 | `question.issue` | What it means | What settles it |
 |-|-|-|
-| `:ambiguous(found)` | Several records fit, and `found.choices` lists them. | Pass `found.answer(key)` to `resolve`. |
+| `:ambiguous(found)` | Several records fit, or just one that would overrule an answer. `found.choices` lists them. | Pass `found.answer(key)` to `resolve`. |
 | `:unknown(collection, name)` | No record has this name. | Add an alias or a record. |
 | `:conflict(cells)` | These cells can't all be right. | Correct the sheet or the catalog. |
 
@@ -88,9 +88,23 @@ linked cell counts as its record, so "Fin" and "Finance" are the same context, b
 always counts as its text. If that's a name which several records share, the cells that tell those
 apart count too.
 
-Answers can be saved with `json.encode` for the next import. If a question's choices have changed by
-then, it's asked again, unless just one record still fits. The name then resolves to that record,
-even if the answer chose another.
+## Saved answers
+Answers can be saved with `json.encode` for the next import. Keep them in the order that they were
+given, since of the answers about a name, only the last counts. Whichever records fitted at the
+time, an answer is *about* a name in a row when:
+- The headings, the name, the blank cells and the `context` cells match.
+- Each linked cell that was settled then has just that record fitting now, and each that was open
+  then has the same name now.
+- No answer has yet been used in this row for that name, or for one of those open cells.
+
+| What fits now | What happens |
+|-|-|
+| Several records | The answer is used if it answered today's very question. Otherwise you're asked again. |
+| Just the answer's record | The name resolves. |
+| Just another record | The name and its linked cells stay open, and you're asked with that one choice. |
+
+That last question reads `Person "Sam" was P1 before, with Team "Payroll". Is P2 meant now?`, and
+is answered like any other. Its `found.earlier_key` is "P1", and other questions have none.
 
 ## What's proved, and what's tested
 These are **proved** of every report that `resolve` returns, for any catalog, layout, sheet and
@@ -102,11 +116,13 @@ answers. The claims are on `resolve`, and core/rules.stet defines their terms.
   Each linked cell has to be blank in both rows, or mean the same record, or have the same name and
   mean one of the records that fitted it then. Each `context` cell has to match, as names do, under
   the same heading. This covers follow-up questions too.
-- A name that exactly one record fits gets its key. A cell is blank just if its text is.
+- A name that exactly one record fits gets its key, unless an answer about it or a linked name chose
+  a record other than the only one that now fits there. A cell is blank just if its text is.
 - A row that has an open cell is listed in a question.
-- A question about an ambiguous name has the context of each row that it lists, and hasn't been
-  answered. It has at least two choices, all of which fit, and leaves out no record that fits unless
-  an answer ruled it out. `found.answer` accepts just those choices.
+- A question about an ambiguous name has the context of each row that it lists. It hasn't been
+  answered, unless a later answer about that name was to another question. It has at least two
+  choices, or one where an answer about the name chose another record. They all fit, and it leaves
+  out no record that fits unless an answer ruled it out. `found.answer` accepts just those choices.
 - An unknown name or a conflict is only reported for a row whose names can't all be right.
 
 It's also proved that `report.keys` gives a row's keys just when no cell is open, that `add_record`
@@ -118,6 +134,11 @@ The proofs stop short of these, which are **only tested**:
 - That a valid layout and sheet are accepted, and that others are refused with the right error.
 - That columns which aren't linked don't hold one another back. The claims would let them count as
   linked.
+- That a name never gets a record other than the one that the last answer about it chose. It's
+  proved that the lookup finds that answer, and that narrowing a row reports a name which would
+  overrule it, but the claims on `resolve` only allow the question, and don't require it.
+- That `earlier_key` is right, that nothing is asked again while the catalog and layout are
+  unchanged, and that answering every question ends with no ambiguous ones.
 - That an answer settles its rows on the key that was chosen last, that rows with the same context
   share one question, and that a question is asked again when its choices change.
 - That an answer doesn't reach a row whose `context` cell has the same text but means a namesake, or
@@ -133,7 +154,7 @@ The proofs stop short of these, which are **only tested**:
 Besides examples, the tests compare whole reports with a model that tries every reading, as their
 questions are answered. Its random small worlds have `context` columns, links of up to three
 relations, shared collections, shuffled headers and various spellings. Their answers are saved, and
-used again with other sheets and a changed catalog.
+used again with other sheets, and a catalog that changes and changes back.
 
 These are **checked at run time**: a saved answer is refused as it's read if its key wasn't one of
 its choices, and `report.keys` panics for a row that isn't there. Some indexes and internal
@@ -145,6 +166,9 @@ uses about 500 MB. Rows that repeat are read once. A link with `then` is worked 
 catalog on each call, so pass many rows at a time. If it would have far more pairs than its
 relations, as from a person through their department to each colleague, it's followed for each row
 instead.
+
+A name's saved answers take one lookup for each pattern of open and settled cells among them, however
+many answers there are.
 
 Only ambiguous names that are linked in a ring need a search. It's exact, so its time can grow
 exponentially with the number of those, counting all of a row's linked rings and the names between

@@ -82,7 +82,8 @@ pub fn resolve(
   }
 
   // A key is the only record that fits its row and the answers for that row's own context. A name
-  // that just one record fits is never left open.
+  // that just one record fits is never left open, unless it or a linked name would overrule an
+  // answer.
   claim if succeeds {
     every row, cells in result.rows {
       every column, cell in cells { lines[row].is_right(column, cell) }

@@ -7,6 +7,7 @@ internal data Topic { asked: Text, facts: List<Fact>, plain: List<(Text, Text)> 
 
 // What's known of a cell that isn't blank. Once it's settled its spelling no longer matters, so
 // "IL" and "Illinois" are the same context. Until then, its name and the keys that fit both do.
+// The cell that's asked about is open, even if just one key fits.
 internal data Fact { heading: Text, collection: Text, open_name: Text?, keys: List<Text> }
 
 internal fn Topic.offers(self, key: Str) -> Bool {
@@ -14,13 +15,11 @@ internal fn Topic.offers(self, key: Str) -> Bool {
 }
 
 // It holds keys and not positions, so it can be saved and used with a catalog that's loaded later.
-pub type Answer { topic: Topic, pub readonly key: Text }
+pub type Answer { internal readonly topic: Topic, pub readonly key: Text }
   where topic.offers(key), "isn't one of the choices"
 
 pub Answer is Json
 Answer is Equal
-
-internal spec fn Answer.is_about(self, topic: Topic) -> Bool { @topic == topic }
 
 // The key isn't one of the records that fit, so it could break a relation.
 pub data NotAChoice { key: Text }
@@ -34,32 +33,155 @@ internal fn Topic.answer(self, key: Str) -> Answer fails NotAChoice {
   Answer { topic: self, key }
 }
 
-pub type AnswerBook { keys: Map<Topic, Text> }
-
-// If a question was answered more than once, the last answer counts.
-pub fn AnswerBook.new(answers: [Answer]) -> AnswerBook {
-  claim result.is_of(answers)
-  claim every at, answer in answers {
-    result.key_for(answer.topic) == answer.key
-      or any later in at + 1..answers.size { answers[later].topic == answer.topic }
-  }
-
-  var keys = Map<Topic, Text>()
-  for answer in answers { keys[answer.topic] = answer.key }
-  AnswerBook { keys }
+// How one of a row's names stands now. `key` is there if just one record fits, and `is_answered`
+// says that an answer has been used for it.
+internal data Standing {
+  heading: Text,
+  collection: Text,
+  name: Text,
+  key: Text?,
+  is_answered: Bool,
 }
 
-// No answer is lost, and a key is only ever found under the very topic that it was given for.
-internal spec fn AnswerBook.is_of(self, answers: [Answer]) -> Bool {
-  (every answer in answers { @key_for(answer.topic) is not none }) and every topic: Topic {
-    if @key_for(topic) is some(key) {
-      any answer in answers { answer.topic == topic and answer.key == key }
+// All that decides which answers are about a row's names.
+internal data Situation { cells: List<Standing>, plain: List<(Text, Text)> }
+
+// An answer to this topic is about the name, whichever records fitted when it was given.
+internal spec fn Topic.is_about(self, now: Situation, asked: Size) -> Bool {
+  asked < now.cells.size
+    and @asked == now.cells[asked].heading
+    and @plain == now.plain
+    and @facts.size == now.cells.size
+    and @facts[asked].open_name is not none
+    and every at, cell in now.cells { @facts[at].is_true_of(cell) }
+}
+
+internal spec fn Fact.is_true_of(self, cell: Standing) -> Bool {
+  @heading == cell.heading
+    and @collection == cell.collection
+    and if @open_name is some(name) {
+      name == cell.name and not cell.is_answered
+    } else {
+      @keys.size == 1 and cell.key == @keys[0]
+    }
+}
+
+// Says which of a topic's cells are open.
+type Shape = List<Bool>
+
+fn Topic.shape(self) -> Shape { @facts.map(fact => fact.open_name is not none) }
+
+// Returns the topic without the keys that fitted its open cells.
+fn Topic.scope(self) -> Topic {
+  facts = @facts.map(fact => if fact.open_name is none { fact } else { Fact { ..fact, keys: [] } })
+  Topic { asked: @asked, facts, plain: @plain }
+}
+
+// Returns the scope of all the answers of this shape that are about a name, if there can be any.
+fn Situation.scope(self, asked: Size, shape: Shape) -> Topic? {
+  proved require asked < @cells.size
+  claim every topic: Topic {
+    (topic.is_about(self, asked) and topic.shape() == shape) == (result == topic.scope())
+  }
+
+  if shape.size != @cells.size or not shape[asked] { return none }
+
+  var facts = List<Fact>()
+  for at, cell in @cells { facts.push(try cell.fact(shape[at])) }
+  Topic { asked: @cells[asked].heading, facts, plain: @plain }
+}
+
+fn Standing.fact(self, was_open: Bool) -> Fact? {
+  if was_open and @is_answered { return none }
+  Fact {
+    heading: @heading,
+    collection: @collection,
+    open_name: if was_open { @name } else { none },
+    keys: if was_open { [] } else { [try @key] },
+  }
+}
+
+// A common name may have thousands of answers, but they come in few shapes, so a row looks up one
+// scope for each shape. `shapes` goes by the name that was asked about, and `last` has the position
+// of each scope's last answer.
+pub type AnswerBook {
+  internal readonly answers: List<Answer>,
+  shapes: Map<Text, Set<Shape>>,
+  last: Map<Topic, Size>,
+}
+  claim are_indexed(@answers, @shapes, @last)
+
+spec fn are_indexed(
+  answers: [Answer],
+  shapes: Map<Text, Set<Shape>>,
+  last: Map<Topic, Size>,
+) -> Bool {
+  (every scope, at in last { at < answers.size and answers[at].topic.scope() == scope })
+    and every at, answer in answers {
+      last.get(answer.topic.scope()) is some(latest)
+        and at <= latest
+        and every fact in answer.topic.facts {
+          if fact.heading == answer.topic.asked and fact.open_name is some(name) {
+            shapes.get(name) is some(known) and known.has(answer.topic.shape())
+          }
+        }
+    }
+}
+
+pub fn AnswerBook.new(answers: [Answer]) -> AnswerBook {
+  claim result.answers == answers
+
+  var shapes = Map<Text, Set<Shape>>(), last = Map<Topic, Size>()
+  for at, answer in answers {
+    invariant are_indexed(answers[..at], shapes, last)
+
+    topic = answer.topic
+    last[topic.scope()] = at
+    for fact in topic.facts {
+      if fact.heading == topic.asked and fact.open_name is some(name) {
+        shapes.get_or_insert(name, Set()).add(topic.shape())
+      }
     }
   }
+
+  AnswerBook { answers, shapes, last }
 }
 
-internal fn AnswerBook.key_for(self, topic: Topic) -> Str? {
-  from self
+internal spec fn AnswerBook.is_of(self, answers: [Answer]) -> Bool { @answers == answers }
 
-  try @keys.get(topic)
+internal fn AnswerBook.mentions(self, name: Str) -> Bool { @shapes.has(name) }
+
+// Returns the last of the answers that are about a name.
+internal fn AnswerBook.last_about(self, now: Situation, asked: Size) -> read Answer? {
+  from self
+  proved require asked < now.cells.size
+  claim if result is some(answer) {
+    any at, each in @answers {
+      each == answer
+        and each.topic.is_about(now, asked)
+        and every later in at + 1..@answers.size { not @answers[later].topic.is_about(now, asked) }
+    }
+  } else {
+    every each in @answers { not each.topic.is_about(now, asked) }
+  }
+
+  shapes = try @shapes.get(now.cells[asked].name)
+  var latest: Size? = none
+  for shape in shapes {
+    invariant if latest is some(at) {
+      at < @answers.size and @answers[at].topic.is_about(now, asked)
+    }
+
+    invariant every at, answer in @answers {
+      if answer.topic.is_about(now, asked) and not _rest.has(answer.topic.shape()) {
+        latest is some(found) and at <= found
+      }
+    }
+
+    scope = now.scope(asked, shape) else continue
+    at = @last.get(scope) else continue
+    latest = max(at, latest else at)
+  }
+
+  @answers[try latest]
 }

@@ -7,7 +7,8 @@ import ./names { fold }
 pub data Question { issue: Issue, rows: List<Size> }
 
 pub type Issue =
-  // Several records fit. An answer settles it.
+  // Several records fit, or the only one that does isn't the one that was chosen before. An answer
+  // settles it.
   | ambiguous(Ambiguity)
   // No record has this name. An alias or a new record settles it.
   | unknown(collection: Text, name: Text)
@@ -18,11 +19,13 @@ pub type Issue =
 pub data Typed { heading: Text, text: Text }
 
 // `choices` has the records that fit, in the order of their keys. `context` has the other cells
-// that the question depends on, apart from blank ones.
+// that the question depends on, apart from blank ones. If there's just one choice, `earlier_key` is
+// the key that was chosen before, for the first of the question's rows.
 pub type Ambiguity {
   pub readonly cell: Typed,
   pub readonly choices: List<Record>,
   pub readonly context: List<Typed>,
+  pub readonly earlier_key: Text?,
   topic: Topic,
 }
   // The choices that a person sees are the ones that they can answer with.
@@ -37,7 +40,7 @@ internal spec fn are_choices(choices: [Record], topic: Topic) -> Bool {
 // Returns an answer to pass to `resolve`, which says that the record with this key is meant.
 pub fn Ambiguity.answer(self, key: Str) -> Answer fails NotAChoice {
   claim succeeds == any choice in @choices { choice.key == key }
-  claim if succeeds { result.key == key and result.is_about(@topic) }
+  claim if succeeds { result.key == key and result.topic == @topic }
 
   @topic.answer(key)
 }
@@ -46,11 +49,12 @@ internal fn ambiguity(
   take cell: Typed,
   take choices: List<Record>,
   take context: List<Typed>,
+  take earlier_key: Text?,
   take topic: Topic,
 ) -> Ambiguity {
   proved require are_choices(choices, topic)
 
-  Ambiguity { cell, choices, context, topic }
+  Ambiguity { cell, choices, context, earlier_key, topic }
 }
 
 internal spec fn Issue.topic(self) -> Topic? {
@@ -136,10 +140,14 @@ pub fn QuestionList.finish(self) -> List<Question> {
 Issue is Shown {
   fn text(self) -> Text {
     match self {
-      :ambiguous(found) => if found.context.is_empty() {
-        "Which {listed([found.cell])} is meant?"
-      } else {
-        "Which {listed([found.cell])} is meant, with {listed(found.context)}?"
+      :ambiguous(found) => {
+        name = listed([found.cell])
+        context = if found.context.is_empty() { "" } else { ", with {listed(found.context)}" }
+        if found.earlier_key is some(key) {
+          "{name} was {key} before{context}. Is {found.choices[0].key} meant now?"
+        } else {
+          "Which {name} is meant{context}?"
+        }
       }
       :unknown(collection, name) => "No {collection} is called \"{name}\". Which is meant?"
       :conflict(cells) => "{listed(cells)} don't go together. Which is wrong?"

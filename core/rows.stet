@@ -1,5 +1,5 @@
 // Reads the cells that one row has in one group of linked columns.
-import ./answers { AnswerBook, Fact, Topic }
+import ./answers { Answer, AnswerBook, Fact, Situation, Standing, Topic }
 import ./catalog { Catalog }
 import ./layout { Column, Group, Link, ties_among }
 import ./names { fold }
@@ -8,7 +8,7 @@ import ./questions { Ambiguity, Issue, Typed }
 import ./rules { Line, Meaning }
 import ./solver { Candidates, Tie }
 
-part proofs/lines, proofs/narrowing
+part proofs/lines, proofs/narrowing, proofs/overruling
 
 // A cell is `open` if it has a name that couldn't be resolved. Its row is then in a question.
 pub type Cell = blank | key(Text) | open
@@ -21,6 +21,12 @@ data Row { named: List<Named>, plain: List<Typed> }
 
 // `member` is the column's position in the group.
 data Named { member: Size, column: read Column, text: Str, folded: Text }
+
+// How far a row has been narrowed. `answered` has the names that an answer has been used for.
+data Progress { fitting: List<Candidates>, answered: List<Size> }
+
+// Just one record fits the name `at` this position, but the last answer about it chose another.
+data Overruled { at: Size, earlier_key: Text }
 
 // `texts` comes from `Group.texts`.
 pub fn read_row(catalog: Catalog, group: Group, book: AnswerBook, texts: [Str]) -> Outcome {
@@ -92,7 +98,8 @@ fn Row.read(
     return Outcome { cells: List.filled(@named.size, Cell.open), issues }
   }
 
-  fitting = @narrow(catalog, book, candidates, ties)
+  (progress, overruled) = @narrow(catalog, book, candidates, ties)
+  fitting = progress.fitting
   if fitting.any(ids => ids.is_empty()) {
     return Outcome {
       cells: List.filled(@named.size, Cell.open),
@@ -100,8 +107,23 @@ fn Row.read(
     }
   }
 
+  if overruled is some(name) {
+    issue = Issue.ambiguous(@ambiguity(catalog, fitting, name.at, name.earlier_key))
+    proof one_choice_is_fair(
+      self,
+      catalog,
+      book,
+      candidates,
+      ties,
+      progress,
+      name.at,
+      issue.topic(),
+    )
+    return Outcome { cells: List.filled(@named.size, Cell.open), issues: [issue] }
+  }
+
   if cell_to_ask(fitting) is some(asked) {
-    issues.push(:ambiguous(@ambiguity(catalog, fitting, asked)))
+    issues.push(:ambiguous(@ambiguity(catalog, fitting, asked, earlier_key: none)))
   }
 
   cells = fitting.map(ids => cell_for(catalog, ids))
@@ -124,63 +146,144 @@ fn Row.with_blanks(self, take cells: List<Cell>, column_count: Size) -> List<Cel
   List.filled_by(column_count, member => cells[members.find(member) else return Cell.blank])
 }
 
-// Returns the candidates that fit both the row and the answers that were given for it.
+// Narrows the candidates to those that fit both the row and the answers that were given for it.
+// It stops as soon as an answer would be overruled.
 fn Row.narrow(
   self,
   catalog: Catalog,
   book: AnswerBook,
   candidates: [Candidates],
   ties: [Tie],
-) -> List<Candidates> {
+) -> (Progress, Overruled?) {
   proved require candidates.size == @named.size and have_own_keys(catalog, candidates)
-  claim result.size == candidates.size and solver.keeps_ties(result, ties)
+  claim result.0.fitting.size == candidates.size and solver.keeps_ties(result.0.fitting, ties)
 
-  claim @narrows_to(catalog, book, candidates, ties, result)
+  claim @reaches(catalog, book, candidates, ties, result.0)
 
   // Answers never turn a row that has a reading into a conflict.
   claim every reading: List<Id> {
     if solver.is_reading(reading, candidates, ties) {
-      every ids in result { not ids.is_empty() }
+      every ids in result.0.fitting { not ids.is_empty() }
     }
   }
 
-  // No question is asked again once it's answered.
-  claim if cell_to_ask(result) is some(asked) {
-    book.key_for(@topic(catalog, result, asked)) is none
+  // No name is left with a record that the last answer about it didn't choose, unless it's
+  // reported.
+  claim if result.1 is some(name) {
+    name.at < @named.size and @overrules(catalog, book, result.0, name.at)
+  } else {
+    every at in 0..@named.size { not @overrules(catalog, book, result.0, at) }
+  }
+
+  // No question is asked again while its answer counts.
+  claim if result.1 is none and cell_to_ask(result.0.fitting) is some(asked) {
+    @is_unanswered(catalog, book, result.0, asked, @topic(catalog, result.0.fitting, asked))
   }
 
   // Answers about other names or other contexts change nothing.
   spec unaided = solver.fitting(candidates, ties)
-  claim identical(result, unaided)
+  claim identical(result.0.fitting, unaided)
     or (cell_to_ask(unaided) is some(asked)
-      and book.key_for(@topic(catalog, unaided, asked)) is not none)
+      and any answer in book.answers { answer.topic == @topic(catalog, unaided, asked) })
 
-  var fitting = solver.fitting(candidates, ties)
+  var progress = Progress { fitting: solver.fitting(candidates, ties), answered: [] }
 
   // An answer becomes part of the context, in which the next name is looked up.
-  while cell_to_ask(fitting) is some(asked) {
-    invariant @narrows_to(catalog, book, candidates, ties, fitting)
+  loop {
+    invariant @reaches(catalog, book, candidates, ties, progress)
     invariant every reading: List<Id> {
       if solver.is_reading(reading, candidates, ties) {
-        every ids in fitting { not ids.is_empty() }
+        every ids in progress.fitting { not ids.is_empty() }
       }
     }
 
-    topic = @topic(catalog, fitting, asked)
-    key = book.key_for(topic) else break
-    id = fitting[asked].keys().first_where(id => catalog.record(id).key == key)
-      else panic("an answer is one of its topic's choices")
-    prove every reading: List<Id> {
-      if is_within(reading, fitting) and reading[asked] != id { @rules_out(catalog, book, reading) }
-    } by {
-      prove candidates[asked].has(id) and candidates[asked].has(reading[asked])
-      prove not catalog.has_key(reading[asked], key)
-    }
+    if @first_overruled(catalog, book, progress) is some(name) { return (progress, name) }
 
-    fitting = solver.fitting_with(fitting, asked, id, ties)
+    asked = cell_to_ask(progress.fitting) else break
+    topic = @topic(catalog, progress.fitting, asked)
+    proof own_topic_is_about(self, catalog, candidates, ties, progress, asked, topic)
+    answer = @last_answer(catalog, book, progress, asked) else break
+    if answer.topic != topic { break }
+
+    spec before = progress
+    progress.settle(catalog, asked, answer.key, ties)
+    proof answer_is_followed(self, catalog, book, candidates, ties, before, progress, asked, answer)
   }
 
-  fitting
+  (progress, none)
+}
+
+fn Progress.settle(edit self, catalog: Catalog, asked: Size, key: Str, ties: [Tie]) {
+  proved require asked < @fitting.size and solver.is_narrowed(@fitting, ties)
+  claim @settles(old self, catalog, asked, key, ties) and solver.keeps_ties(@fitting, ties)
+
+  id = @fitting[asked].keys().first_where(id => catalog.record(id).key == key)
+    else panic("an answer is one of its topic's choices")
+  @fitting = solver.fitting_with(@fitting, asked, id, ties)
+  @answered.push(asked)
+}
+
+fn Row.first_overruled(self, catalog: Catalog, book: AnswerBook, progress: Progress) -> Overruled? {
+  proved require progress.fitting.size == @named.size
+  claim if result is some(name) {
+    name.at < @named.size and @overrules(catalog, book, progress, name.at)
+  }
+
+  claim every at in 0..(result?.at else @named.size) { not @overrules(catalog, book, progress, at) }
+
+  for at, ids in progress.fitting {
+    if ids.size != 1 { continue }
+    answer = @last_answer(catalog, book, progress, at) else continue
+    if only_key(catalog, ids) != answer.key { return Overruled { at, earlier_key: answer.key } }
+  }
+
+  none
+}
+
+fn Row.last_answer(
+  self,
+  catalog: Catalog,
+  book: AnswerBook,
+  progress: Progress,
+  asked: Size,
+) -> read Answer? {
+  from book
+  proved require progress.fitting.size == @named.size and asked < @named.size
+  claim if result is some(answer) {
+    any at, each in book.answers {
+      each == answer and @is_last(catalog, book, progress, asked, at)
+    }
+  } else {
+    every each in book.answers { not @is_about(catalog, progress, asked, each.topic) }
+  }
+
+  // Most names have no answers, and this saves copying their rows.
+  if not book.mentions(@named[asked].folded) { return none }
+  book.last_about(@situation(catalog, progress), asked)
+}
+
+fn Row.situation(self, catalog: Catalog, progress: Progress) -> Situation {
+  proved require progress.fitting.size == @named.size
+  claim result.cells.size == @named.size
+  claim every asked: Size, topic: Topic {
+    topic.is_about(result, asked) == @is_about(catalog, progress, asked, topic)
+  }
+
+  cells = List.filled_by(@named.size, at => Standing {
+    heading: @named[at].column.heading,
+    collection: @named[at].column.collection,
+    name: @named[at].folded,
+    key: only_key(catalog, progress.fitting[at]),
+    is_answered: progress.answered.has(at),
+  })
+
+  Situation { cells, plain: @folded_plain() }
+}
+
+fn only_key(catalog: Catalog, ids: Candidates) -> Text? { catalog.record(try solver.only(ids)).key }
+
+fn Row.folded_plain(self) -> List<(Text, Text)> {
+  @plain.map(cell => (cell.heading, fold(cell.text)))
 }
 
 fn Row.new(group: Group, texts: [Str]) -> Row {
@@ -237,8 +340,14 @@ fn cell_to_ask(fitting: [Candidates]) -> Size? {
   if most > 1 { fitting.find_where(ids => ids.size == most) } else { none }
 }
 
-fn Row.ambiguity(self, catalog: Catalog, fitting: [Candidates], asked: Size) -> Ambiguity {
-  proved require fitting.size == @named.size and asked < fitting.size and fitting[asked].size > 1
+fn Row.ambiguity(
+  self,
+  catalog: Catalog,
+  fitting: [Candidates],
+  asked: Size,
+  take earlier_key: Text?,
+) -> Ambiguity {
+  proved require fitting.size == @named.size and asked < fitting.size
   proved require @has_distinct_headings()
   claim identical(Issue.ambiguous(result).topic(), @topic(catalog, fitting, asked))
   claim Issue.ambiguous(result).topic() is some(topic)
@@ -251,27 +360,27 @@ fn Row.ambiguity(self, catalog: Catalog, fitting: [Candidates], asked: Size) -> 
 
   cell = context.remove(asked)
   choices = fitting[asked].map(id => copy catalog.record(id)).sorted_by(record => record.key[..])
-  questions.ambiguity(cell, choices, context, @topic(catalog, fitting, asked))
+  questions.ambiguity(cell, choices, context, earlier_key, @topic(catalog, fitting, asked))
 }
 
 fn Row.topic(self, catalog: Catalog, fitting: [Candidates], asked: Size) -> Topic {
-  proved require fitting.size == @named.size and asked < fitting.size and fitting[asked].size > 1
+  proved require fitting.size == @named.size and asked < fitting.size
   claim @has_topic(catalog, fitting, asked, result)
 
   Topic {
     asked: @named[asked].column.heading,
-    facts: List.filled_by(@named.size, at => @named[at].fact(catalog, fitting[at])),
-    plain: @plain.map(cell => (cell.heading, fold(cell.text))),
+    facts: List.filled_by(@named.size, at => @named[at].fact(catalog, fitting[at], at == asked)),
+    plain: @folded_plain(),
   }
 }
 
-fn Named.fact(self, catalog: Catalog, ids: Candidates) -> Fact {
-  claim @has_fact(catalog, ids, result)
+fn Named.fact(self, catalog: Catalog, ids: Candidates, is_asked: Bool) -> Fact {
+  claim @has_fact(catalog, ids, is_asked, result)
 
   Fact {
     heading: @column.heading,
     collection: @column.collection,
-    open_name: if ids.size > 1 { @folded } else { none },
+    open_name: if is_asked or ids.size > 1 { @folded } else { none },
     keys: ids.map(id => catalog.record(id).key).sorted(),
   }
 }

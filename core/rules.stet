@@ -31,7 +31,8 @@ internal spec fn Line.are_right(self, columns: [Size], cells: [Cell]) -> Bool {
 }
 
 // A cell is blank just if its text is. A key's record fits the row, and any other that fits was
-// ruled out by an answer. A name is only left open if no record fits, or several do.
+// ruled out by an answer. A name is only left open if no record fits, or several do, or it or a
+// linked name would overrule an answer.
 pub spec fn Line.is_right(self, column: Size, cell: Cell) -> Bool {
   opaque
   any linked: List<Size> {
@@ -48,7 +49,7 @@ internal spec fn Line.is_right_among(self, linked: [Size], column: Size, cell: C
       and every meant: Meaning {
         if @can_mean(linked, meant) { meant.of(column) == id or @rules_out(linked, meant) }
       }
-    :open => every id: Id {
+    :open => @is_held(linked) or every id: Id {
       if @fits(linked, column, id) {
         any other: Id { other != id and @fits(linked, column, other) }
       }
@@ -98,22 +99,66 @@ internal spec fn Line.is_fair(self, question: Topic?) -> Bool {
   }
 }
 
-// The question hasn't been answered, and each of its choices fits. Whatever the row can still mean,
-// the question has that context, and so it offers that record.
+// The question has no answer that still counts, and each of its choices fits. It has several, or
+// one that would overrule an answer. Whatever the row can still mean, the question has that
+// context, and so it offers that record.
 internal spec fn Line.is_fair_choice(self, linked: [Size], column: Size, topic: Topic) -> Bool {
   opaque
-  (every answer in @answers { not answer.is_about(topic) })
+  @is_unanswered(linked, column, topic)
     and (every key: Text {
       if topic.offers(key) {
         @record(column, key) is some(id) and @fits(linked, column, id)
       }
     })
-    and (any one: Text, another: Text {
-      one != another and topic.offers(one) and topic.offers(another)
+    and (any one: Text {
+      topic.offers(one)
+        and (@overrules(linked, column, one)
+          or any another: Text { one != another and topic.offers(another) })
     })
     and every meant: Meaning {
       if @can_mean(linked, meant) {
         @has_topic(linked, meant, column, topic) or @rules_out(linked, meant)
+      }
+    }
+}
+
+// Each answer to this question is followed by one about the same name, to another question.
+internal spec fn Line.is_unanswered(self, linked: [Size], column: Size, topic: Topic) -> Bool {
+  opaque
+  every at, answer in @answers {
+    answer.topic != topic or any later in at + 1..@answers.size {
+      @answers[later].topic != topic and @is_about(linked, column, @answers[later].topic)
+    }
+  }
+}
+
+internal spec fn Line.is_held(self, linked: [Size]) -> Bool {
+  opaque
+  any column: Size, key: Text { @overrules(linked, column, key) }
+}
+
+// An answer about this name chose another key, but in its context just this one fits.
+internal spec fn Line.overrules(self, linked: [Size], column: Size, key: Text) -> Bool {
+  opaque
+  any answer in @answers {
+    answer.key != key and @is_about(linked, column, answer.topic) and every meant: Meaning {
+      if @can_mean(linked, meant) and @had_topic(linked, meant, column, answer.topic) {
+        @key(meant, column) == key
+      }
+    }
+  }
+}
+
+// An answer to this topic is about the name. The row can mean something that has its context, and
+// all else is ruled out.
+internal spec fn Line.is_about(self, linked: [Size], column: Size, topic: Topic) -> Bool {
+  opaque
+  (any meant: Meaning {
+    @can_mean(linked, meant) and @had_topic(linked, meant, column, topic)
+  })
+    and every meant: Meaning {
+      if @can_mean(linked, meant) {
+        @had_topic(linked, meant, column, topic) or @rules_out(linked, meant)
       }
     }
 }
@@ -156,10 +201,8 @@ internal spec fn Line.can_mean(self, linked: [Size], meant: Meaning) -> Bool {
 internal spec fn Line.rules_out(self, linked: [Size], meant: Meaning) -> Bool {
   opaque
   any answer in @answers {
-    any column: Size, topic: Topic {
-      answer.is_about(topic)
-        and @has_topic(linked, meant, column, topic)
-        and @key(meant, column) != answer.key
+    any column: Size {
+      @has_topic(linked, meant, column, answer.topic) and @key(meant, column) != answer.key
     }
   }
 }
@@ -196,6 +239,43 @@ internal spec fn has_cell(topic: Topic, column: Column, name: Text, meant_key: T
           and meant_key is some(key)
           and fact.keys.has(key)
           and (fact.keys.size == 1 or fact.open_name == name)
+      }
+    }
+}
+
+// This is like `has_topic`, but any records may have fitted the topic's open cells.
+internal spec fn Line.had_topic(
+  self,
+  linked: [Size],
+  meant: Meaning,
+  asked: Size,
+  topic: Topic,
+) -> Bool {
+  opaque
+  linked.has(asked)
+    and @layout.columns.get(asked)?.heading == topic.asked
+    and (any fact in topic.facts {
+      fact.heading == topic.asked and fact.open_name == @name(asked)
+    })
+    and every index in linked {
+      @layout.columns.get(index) is some(column)
+        and had_cell(topic, column, @name(index), @key(meant, index))
+        and every heading in column.context { has_plain(topic, heading, @name_under(heading)) }
+    }
+}
+
+// The cell was settled as this same record, or was open with this same name.
+internal spec fn had_cell(topic: Topic, column: Column, name: Text, meant_key: Text?) -> Bool {
+  (name.is_empty() or any fact in topic.facts { fact.heading == column.heading })
+    and every fact in topic.facts {
+      if fact.heading == column.heading {
+        not name.is_empty()
+          and fact.collection == column.collection
+          and if fact.open_name is some(open) {
+            open == name
+          } else {
+            fact.keys.size == 1 and meant_key == fact.keys[0]
+          }
       }
     }
 }

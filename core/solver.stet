@@ -132,6 +132,7 @@ fn search(cells: [Candidates], ties: [Tie]) -> List<Candidates> {
 pub fn fitting_with(cells: [Candidates], cell: Size, id: Id, ties: [Tie]) -> List<Candidates> {
   proved require cell < cells.size and cells[cell].has(id) and is_narrowed(cells, ties)
   claim result.size == cells.size and keeps_ties(result, ties) and is_narrowed(result, ties)
+  claim every kept in result[cell] { kept == id }
   claim every at, ids in result {
     not ids.is_empty() and every kept in ids { cells[at].has(kept) }
   }

@@ -122,13 +122,15 @@ test "saved answers work with a catalog that was loaded in another order" {
   }
 }
 
-test "a name that's down to one record resolves to it, even if an old answer chose another" {
+test "a name that's down to one record is asked about, if an old answer chose another" {
   var catalog = Catalog.new()
   catalog.add_collection("city")
   catalog.add_record("city", "il", "Springfield")
   layout = Layout { columns: [Column { heading: "City", collection: "city" }], links: [] }
   answers = [answer_for(",,,Springfield,1", "ma")]
-  expect shown_rows(byname.resolve(catalog, layout, ["City"], [["Springfield"]], answers)) == ["il"]
+  report = byname.resolve(catalog, layout, ["City"], [["Springfield"]], answers)
+  expect shown_rows(report) == ["?"]
+  expect report.questions[0].issue is :ambiguous(found) and found.earlier_key == "ma"
 }
 
 test "an answer isn't used by a layout that lacks a cell which it went by" {

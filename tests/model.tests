@@ -177,6 +177,7 @@ fn World.check(self, report: Report, given: [Given]) {
     state = @state_after(given, row, column)
     expect waiting.get(@asked(state.readings, row, column)) == question.rows
     expect (found.choices.size > 1) == (state.overruled is none)
+    expect found.earlier_key == state.overruled?.key
     expect found.choices.map(record => record.key) == keys_at(state.readings, column)
 
     // The person is shown each cell of the context once, as it's spelled in the first row.
@@ -372,18 +373,19 @@ fn World.answer_all(self, edit rng: random.Rng, edit answers: List<Answer>) -> R
 
 // This reads just the reports too. Whatever else fits a row after a loss had been turned down.
 test "whatever the catalog loses, a row that had keys never gets others unasked" (seed: u32) {
-  var rng = random.new(seed), answers = List<Answer>()
+  var rng = random.new(seed)
   var world = draw_world(edit rng)
 
   // If a `context` name loses its namesakes, fewer cells count, and that's another context.
   for edit column in world.columns { column.context.retain(at => at >= column_count) }
 
-  before = world.answer_all(edit rng, edit answers)
-  for _ in 0..4 {
-    for _ in 0..3 { world.shrink_catalog(edit rng) }
-    report = world.resolve(answers)
-    for row in 0..report.rows.size {
-      if report.keys(row) is some(keys) { expect before.keys(row) == keys }
+  // Each row has just its own answers, since a later one for another row may replace them.
+  for row in world.rows {
+    var alone = World { ..world, rows: [row] }, answers = List<Answer>()
+    before = alone.answer_all(edit rng, edit answers)
+    for _ in 0..4 {
+      for _ in 0..3 { alone.shrink_catalog(edit rng) }
+      if alone.resolve(answers).keys(0) is some(keys) { expect before.keys(0) == keys }
     }
   }
 }

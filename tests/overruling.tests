@@ -115,3 +115,63 @@ test "once an answer has settled a name, another row's answer isn't about it" {
   report = resolve(sams, ["Sam,Accounts", "Sam,Ledger"], each(answers, answers.reversed()))
   expect shown_rows(report) == ["P1 T1", "P2 T1"] and report.questions == []
 }
+
+test "a question with one choice comes before any other about its cells" {
+  var answers: List<Answer> = [chose("P1", ["P1 T1", "P2 T2"], "Sam,Accounts")]
+  report = resolve(["P2 T1 T2"], ["Sam,Accounts"], answers)
+  expect shown_questions(report)
+    == [`Person "Sam" was P1 before, with Team "Accounts". Is P2 meant now? P2 [0]`]
+
+  answers.push(answer_first(report, "P2"))
+  expect shown_questions(resolve(["P2 T1 T2"], ["Sam,Accounts"], answers))
+    == [`Which Team "Accounts" is meant, with Person "Sam"? T1|T2 [0]`]
+}
+
+test "each name that would overrule an answer is asked about, in the layout's order" {
+  var answers: List<Answer> = [
+    chose("T2", ["P1 T1", "P2 T2 T3"], "Sam,Staff"),
+    chose("P1", ["P1 T1", "P2 T2"], "Sam,Staff"),
+  ]
+
+  if each(false, true) { answers.reverse() }
+  first = resolve(["P3 T3"], ["Sam,Staff"], answers)
+  expect shown_questions(first)
+    == [`Person "Sam" was P1 before, with Team "Staff". Is P3 meant now? P3 [0]`]
+
+  answers.push(answer_first(first, "P3"))
+  second = resolve(["P3 T3"], ["Sam,Staff"], answers)
+  expect shown_questions(second)
+    == [`Team "Staff" was T2 before, with Person "Sam". Is T3 meant now? T3 [0]`]
+
+  answers.push(answer_first(second, "T3"))
+  expect shown_rows(resolve(["P3 T3"], ["Sam,Staff"], answers)) == ["P3 T3"]
+}
+
+test "a follow-up's answer isn't overruled, though the first answer still applies" {
+  sams = ["P1 T1 T2", "P2 T1 T2"]
+  first = chose("P1", sams, "Sam,Accounts")
+  answers = [first, chose("T1", sams, "Sam,Accounts", [first])]
+  report = resolve(["P1 T2", "P2 T1 T2"], ["Sam,Accounts"], answers)
+  expect shown_rows(report) == ["? ?"]
+  expect shown_questions(report)
+    == [`Team "Accounts" was T1 before, with Person "Sam". Is T2 meant now? T2 [0]`]
+}
+
+test "an answer stops being about its name once an answer is used for one of its open cells" {
+  sams = ["P1 T1", "P2 T2"]
+  answers = [chose("P1", sams, "Sam,Staff"), chose("T3", ["P1 T1", "P2 T2 T3"], "Sam,Staff")]
+  expect shown_rows(resolve(sams, ["Sam,Staff"], answers)) == ["P1 T1"]
+}
+
+test "rows that now have one context share a question, which has the first row's earlier key" {
+  answers = [p1_in_payroll(), chose("P3", ["P2 T3", "P3 T1"], "Sam,Staff")]
+  expect shown_questions(resolve(["P2 T3"], ["Sam,Staff", "Sam,Payroll"], answers))
+    == [`Person "Sam" was P3 before, with Team "Staff". Is P2 meant now? P2 [0, 1]`]
+}
+
+test "if two rows' answers come to be about one name, the last counts" {
+  sams = ["P1 T1", "P2 T1", "P3 T2"]
+  answers: List<Answer> = [chose("P1", sams, "Sam,Accounts"), chose("P2", sams, "Sam,Ledger")]
+  expect shown_rows(resolve(["P2 T1"], ["Sam,Accounts"], answers)) == ["P2 T1"]
+  expect shown_rows(resolve(["P2 T1"], ["Sam,Accounts"], answers.reversed())) == ["? ?"]
+}

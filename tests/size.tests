@@ -1,4 +1,4 @@
-// One row whose names have many candidates. These tests rely on a test's own time limit,
+// Rows whose names have many candidates or answers. These tests rely on a test's own time limit,
 // which work that grows faster than the catalog would be far over.
 import byname { Catalog, Column, Layout, Link, Report }
 import random
@@ -104,4 +104,24 @@ test "a link's cost follows the size of its relations, however they fan in and o
   sheet.link_ends()
   expect sheet.resolve().questions[0].issue is :ambiguous(found)
     and found.choices.size == max(counts[0], counts[counts.size - 1])
+}
+
+test "a row doesn't go through all the answers that its name has in other contexts" {
+  var before = Namesakes.new([100_000, 50_000]), after = Namesakes.new([50_000, 50_000])
+  before.link(0, 1)
+  after.link(0, 1)
+  for team in 0..50_000 {
+    before.catalog.add_alias("1", "{team}", "{team}")
+    after.catalog.add_alias("1", "{team}", "{team}")
+  }
+
+  rows = List<List<Text>>.filled_by(50_000, team => ["x", "{team}"])
+  answers = byname.resolve(before.catalog, before.layout, ["0", "1"], rows).questions
+    .map(question => {
+      :ambiguous(found) = question.issue else panic("each team has two namesakes")
+      found.answer("{50_000 + question.rows[0]}")
+    })
+
+  report = byname.resolve(after.catalog, after.layout, ["0", "1"], rows, answers)
+  expect report.questions.size == rows.size
 }

@@ -101,10 +101,13 @@ proof fn meaning_is_reading(views: Views, meant: Meaning) {
 }
 
 proof fn reading_is_meaning(views: Views, reading: [Id]) {
+  spec meant = Meaning { columns: views.indexes, ids: reading }
+
   require views.agree(), views.is_reading(reading)
+
+  claim views.are_alike(reading, meant) and views.line.can_mean(views.linked, meant)
   claim every at, index in views.indexes { views.line.fits(views.linked, index, reading[at]) }
 
-  spec meant = Meaning { columns: views.indexes, ids: reading }
   prove views.are_alike(reading, meant)
   prove views.line.can_mean(views.linked, meant) by {
     unfold views.line.can_mean(views.linked, meant)
@@ -152,7 +155,7 @@ proof fn same_topic(
   prove every index in views.linked {
     rules.has_cell(topic, line.layout.columns[index], line.name(index), line.key(meant, index))
   } by {
-    same_cell(views, meant, reading, fitting, topic, index, line.layout.columns[index])
+    same_cell(views, meant, reading, fitting, asked, topic, index, line.layout.columns[index])
   }
 
   prove every index in views.linked {
@@ -171,6 +174,7 @@ proof fn same_cell(
   meant: Meaning,
   reading: [Id],
   fitting: [Candidates],
+  asked: Size,
   topic: Topic,
   index: Size,
   column: Column,
@@ -181,7 +185,7 @@ proof fn same_cell(
   require views.linked.has(index), line.layout.columns.get(index) == column
   require topic.facts.size == views.indexes.size
   require every at, cell in views.row.named {
-    cell.has_fact(line.catalog, fitting[at], topic.facts[at])
+    cell.has_fact(line.catalog, fitting[at], at == asked, topic.facts[at])
   }
 
   claim rules.has_cell(topic, column, line.name(index), line.key(meant, index))
@@ -208,8 +212,9 @@ proof fn same_answers_apply(views: Views, meant: Meaning, reading: [Id]) {
     if views.row.has_topic(line.catalog, fitting, asked, topic)
         and is_within(reading, fitting)
         and asked < reading.size
-        and views.book.key_for(topic) is some(key)
-        and not line.catalog.has_key(reading[asked], key) {
+        and (any answer in views.book.answers {
+          answer.topic == topic and not line.catalog.has_key(reading[asked], answer.key)
+        }) {
       line.rules_out(views.linked, meant)
     }
   } by {
@@ -242,6 +247,7 @@ proof fn cell_is_right(views: Views, at: Size, cell: Cell) {
     same_answers_apply(views, meant, views.reading_of(meant))
   }
 
+  same_hold(views)
   unfold line.is_right_among(views.linked, views.indexes[at], cell)
 }
 
@@ -264,18 +270,21 @@ proof fn links_are_kept(views: Views, cells: [Cell], first: Size, second: Size) 
   )
 }
 
-proof fn choice_is_fair(views: Views, fitting: [Candidates], asked: Size, topic: Topic) {
+proof fn choice_is_fair(views: Views, progress: Progress, asked: Size, topic: Topic) {
   spec line = views.line
+  spec fitting = progress.fitting
 
-  require views.agree(), views.book.key_for(topic) is none
-  require views.row.narrows_to(line.catalog, views.book, views.candidates, views.ties, fitting)
-  require views.row.has_topic(line.catalog, fitting, asked, topic)
+  require views.agree(), views.reaches(progress)
+  require views.row.may_ask(line.catalog, views.book, progress, asked, topic)
 
   claim asked < views.indexes.size
     and line.is_fair_choice(views.linked, views.indexes[asked], topic)
   unfold views.row.has_topic(line.catalog, fitting, asked, topic)
   spec column = views.indexes[asked]
-  prove every at, fact in topic.facts { (fact.heading == topic.asked) == (at == asked) }
+  prove every at, fact in topic.facts { (fact.heading == topic.asked) == (at == asked) } by {
+    prove line.is_named(views.linked, views.indexes[at]) and line.is_named(views.linked, column)
+  }
+
   prove every key: Text { topic.offers(key) == topic.facts[asked].keys.has(key) }
   prove every id in fitting[asked] { line.fits(views.linked, column, id) } by {
     same_records_fit(views, asked, id)
@@ -286,7 +295,13 @@ proof fn choice_is_fair(views: Views, fitting: [Candidates], asked: Size, topic:
   }
 
   spec ids = fitting[asked].keys()
-  prove ids[0] != ids[1] and fitting[asked].has(ids[0]) and fitting[asked].has(ids[1])
+  if ids.size > 1 {
+    prove ids[0] != ids[1] and fitting[asked].has(ids[0]) and fitting[asked].has(ids[1])
+  } else {
+    same_overruling(views, progress, asked)
+  }
+
+  same_unanswered(views, progress, asked, topic)
   prove every meant: Meaning {
     if line.can_mean(views.linked, meant) {
       line.has_topic(views.linked, meant, column, topic) or line.rules_out(views.linked, meant)
@@ -375,13 +390,13 @@ proof fn issue_is_fair(views: Views, question: Topic?) {
 
   claim line.is_fair(question)
   if question is some(topic) {
-    prove every fitting: List<Candidates>, asked: Size {
-      if views.row.narrows_to(line.catalog, views.book, views.candidates, views.ties, fitting)
-          and views.row.has_topic(line.catalog, fitting, asked, topic) {
+    prove every progress: Progress, asked: Size {
+      if views.reaches(progress)
+          and views.row.may_ask(line.catalog, views.book, progress, asked, topic) {
         any column in views.linked { line.is_fair_choice(views.linked, column, topic) }
       }
     } by {
-      choice_is_fair(views, fitting, asked, topic)
+      choice_is_fair(views, progress, asked, topic)
       prove line.is_named(views.linked, views.indexes[asked])
     }
   } else {

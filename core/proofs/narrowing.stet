@@ -10,7 +10,7 @@ spec fn Cell.stands_for(self, catalog: Catalog, ids: Candidates) -> Bool {
 }
 
 // A key fits, and any other record that fits was ruled out by an answer. A name is only left open
-// if no record fits, or several do.
+// if no record fits, or several do, or an answer would be overruled.
 spec fn Row.is_right(
   self,
   catalog: Catalog,
@@ -31,7 +31,8 @@ spec fn Row.is_right(
           }
         }
     }
-    :open => every id: Id { not fits_alone(at, id, candidates, ties) }
+    :open => @is_held(catalog, book, candidates, ties)
+      or every id: Id { not fits_alone(at, id, candidates, ties) }
     :blank => false
   }
 }
@@ -55,7 +56,7 @@ spec fn keys_keep_ties(
   }
 }
 
-// The question hasn't been answered, and has the row's context as the earlier answers left it.
+// The question has no answer that counts, and has the row's context as the earlier answers left it.
 // An issue that has no topic is only raised if there's no reading.
 spec fn Row.is_fair(
   self,
@@ -68,10 +69,151 @@ spec fn Row.is_fair(
   opaque
   topic = question
     else return every reading: List<Id> { not solver.is_reading(reading, candidates, ties) }
-  book.key_for(topic) is none and any fitting: List<Candidates>, asked: Size {
-    @narrows_to(catalog, book, candidates, ties, fitting)
-      and @has_topic(catalog, fitting, asked, topic)
+  any progress: Progress, asked: Size {
+    @reaches(catalog, book, candidates, ties, progress)
+      and @may_ask(catalog, book, progress, asked, topic)
   }
+}
+
+spec fn Row.may_ask(
+  self,
+  catalog: Catalog,
+  book: AnswerBook,
+  progress: Progress,
+  asked: Size,
+  topic: Topic,
+) -> Bool {
+  asked < progress.fitting.size
+    and @has_topic(catalog, progress.fitting, asked, topic)
+    and @is_unanswered(catalog, book, progress, asked, topic)
+    and (progress.fitting[asked].size > 1 or @overrules(catalog, book, progress, asked))
+}
+
+spec fn Row.is_held(
+  self,
+  catalog: Catalog,
+  book: AnswerBook,
+  candidates: [Candidates],
+  ties: [Tie],
+) -> Bool {
+  opaque
+  any progress: Progress, asked: Size {
+    @reaches(catalog, book, candidates, ties, progress)
+      and @overrules(catalog, book, progress, asked)
+  }
+}
+
+// Just one record fits the name, and the last answer about it chose another.
+spec fn Row.overrules(
+  self,
+  catalog: Catalog,
+  book: AnswerBook,
+  progress: Progress,
+  asked: Size,
+) -> Bool {
+  opaque
+  progress.fitting.get(asked) is some(ids) and ids.size == 1 and any at, answer in book.answers {
+    @is_last(catalog, book, progress, asked, at) and not is_just(catalog, ids, answer.key)
+  }
+}
+
+spec fn is_just(catalog: Catalog, ids: Candidates, key: Str) -> Bool {
+  ids.size == 1 and every id in ids { catalog.has_key(id, key) }
+}
+
+// Each answer to this topic is followed by one about the same name, to another topic.
+spec fn Row.is_unanswered(
+  self,
+  catalog: Catalog,
+  book: AnswerBook,
+  progress: Progress,
+  asked: Size,
+  topic: Topic,
+) -> Bool {
+  opaque
+  every at, answer in book.answers {
+    answer.topic != topic or any later in at + 1..book.answers.size {
+      book.answers[later].topic != topic
+        and @is_about(catalog, progress, asked, book.answers[later].topic)
+    }
+  }
+}
+
+// The answer at this position is the last one about the name.
+spec fn Row.is_last(
+  self,
+  catalog: Catalog,
+  book: AnswerBook,
+  progress: Progress,
+  asked: Size,
+  at: Size,
+) -> Bool {
+  at < book.answers.size
+    and @is_about(catalog, progress, asked, book.answers[at].topic)
+    and every later in at + 1..book.answers.size {
+      not @is_about(catalog, progress, asked, book.answers[later].topic)
+    }
+}
+
+spec fn Row.is_about(
+  self,
+  catalog: Catalog,
+  progress: Progress,
+  asked: Size,
+  topic: Topic,
+) -> Bool {
+  opaque
+  asked < @named.size
+    and progress.fitting.size == @named.size
+    and topic.asked == @named[asked].column.heading
+    and topic.facts.size == @named.size
+    and topic.facts[asked].open_name is not none
+    and @has_plain(topic.plain)
+    and every at, cell in @named {
+      cell.had_fact(catalog, progress.fitting[at], progress.answered.has(at), topic.facts[at])
+    }
+}
+
+spec fn Named.had_fact(
+  self,
+  catalog: Catalog,
+  ids: Candidates,
+  is_answered: Bool,
+  fact: Fact,
+) -> Bool {
+  fact.heading == @column.heading
+    and fact.collection == @column.collection
+    and if fact.open_name is some(name) {
+      name == @folded and not is_answered
+    } else {
+      fact.keys.size == 1 and is_just(catalog, ids, fact.keys[0])
+    }
+}
+
+spec fn Row.reaches(
+  self,
+  catalog: Catalog,
+  book: AnswerBook,
+  candidates: [Candidates],
+  ties: [Tie],
+  progress: Progress,
+) -> Bool {
+  @narrows_to(catalog, book, candidates, ties, progress.fitting)
+    and progress.follows(candidates, ties)
+}
+
+// Each answered name is settled, and just the readings that agree with those are left.
+spec fn Progress.follows(self, candidates: [Candidates], ties: [Tie]) -> Bool {
+  opaque
+  @fitting.size == candidates.size
+    and solver.is_narrowed(@fitting, ties)
+    and (every at in @answered { at < @fitting.size and @fitting[at].size == 1 })
+    and every reading: List<Id> {
+      if solver.is_reading(reading, candidates, ties)
+          and (every at in @answered { @fitting[at].has(reading[at]) }) {
+        is_within(reading, @fitting)
+      }
+    }
 }
 
 // All that's kept fits the row, and a reading is only lost if an answer rules it out.
@@ -102,8 +244,9 @@ spec fn Row.rules_out(self, catalog: Catalog, book: AnswerBook, reading: [Id]) -
     @has_topic(catalog, fitting, asked, topic)
       and is_within(reading, fitting)
       and asked < reading.size
-      and book.key_for(topic) is some(key)
-      and not catalog.has_key(reading[asked], key)
+      and any answer in book.answers {
+        answer.topic == topic and not catalog.has_key(reading[asked], answer.key)
+      }
   }
 }
 
@@ -111,7 +254,7 @@ spec fn is_within(reading: [Id], cells: [Candidates]) -> Bool {
   reading.size == cells.size and every at in 0..cells.size { cells[at].has(reading[at]) }
 }
 
-// The topic asks about this open cell. It has all of the row's other cells, under their headings.
+// The topic asks about this cell. It has all of the row's other cells, under their headings.
 spec fn Row.has_topic(
   self,
   catalog: Catalog,
@@ -122,20 +265,30 @@ spec fn Row.has_topic(
   opaque
   asked < @named.size
     and fitting.size == @named.size
-    and fitting[asked].size > 1
     and topic.asked == @named[asked].column.heading
     and topic.facts.size == @named.size
-    and (every at, cell in @named { cell.has_fact(catalog, fitting[at], topic.facts[at]) })
-    and topic.plain.size == @plain.size
-    and every at, cell in @plain {
-      topic.plain[at].0 == cell.heading and topic.plain[at].1 == fold(cell.text)
+    and @has_plain(topic.plain)
+    and every at, cell in @named {
+      cell.has_fact(catalog, fitting[at], at == asked, topic.facts[at])
     }
 }
 
-spec fn Named.has_fact(self, catalog: Catalog, ids: Candidates, fact: Fact) -> Bool {
+spec fn Row.has_plain(self, plain: [(Text, Text)]) -> Bool {
+  plain.size == @plain.size and every at, cell in @plain {
+    plain[at].0 == cell.heading and plain[at].1 == fold(cell.text)
+  }
+}
+
+spec fn Named.has_fact(
+  self,
+  catalog: Catalog,
+  ids: Candidates,
+  is_asked: Bool,
+  fact: Fact,
+) -> Bool {
   fact.heading == @column.heading
     and fact.collection == @column.collection
-    and (if ids.size > 1 { fact.open_name == @folded } else { fact.open_name is none })
+    and (if is_asked or ids.size > 1 { fact.open_name == @folded } else { fact.open_name is none })
     and fact.keys.size == ids.size
     and (every id in ids {
       any key in fact.keys { catalog.has_key(id, key) }
@@ -223,4 +376,127 @@ proof fn narrowed_cell_is_right(
   require row.narrows_to(catalog, book, candidates, ties, fitting)
   require at < fitting.size, not fitting[at].is_empty(), cell.stands_for(catalog, fitting[at])
   claim row.is_right(catalog, book, candidates, ties, at, cell)
+}
+
+// An answer to today's question is about its name.
+proof fn own_topic_is_about(
+  row: Row,
+  catalog: Catalog,
+  candidates: [Candidates],
+  ties: [Tie],
+  progress: Progress,
+  asked: Size,
+  topic: Topic,
+) {
+  require progress.follows(candidates, ties), row.has_topic(catalog, progress.fitting, asked, topic)
+  require asked < progress.fitting.size, progress.fitting[asked].size > 1
+  claim row.is_about(catalog, progress, asked, topic)
+
+  unfold progress.follows(candidates, ties)
+  unfold row.has_topic(catalog, progress.fitting, asked, topic)
+  prove progress.fitting[asked].has(progress.fitting[asked].keys()[0])
+  prove every ids in progress.fitting { not ids.is_empty() }
+  unfold row.is_about(catalog, progress, asked, topic)
+}
+
+// This name is now answered, and just the readings that give it the key's record are left.
+spec fn Progress.settles(
+  self,
+  before: Progress,
+  catalog: Catalog,
+  asked: Size,
+  key: Str,
+  ties: [Tie],
+) -> Bool {
+  @answered == before.answered + [asked]
+    and asked < @fitting.size
+    and @fitting.size == before.fitting.size
+    and solver.is_narrowed(@fitting, ties)
+    and (every at, ids in @fitting {
+      not ids.is_empty() and every id in ids { before.fitting[at].has(id) }
+    })
+    and is_just(catalog, @fitting[asked], key)
+    and every reading: List<Id> {
+      if solver.is_reading(reading, before.fitting, ties) and @fitting[asked].has(reading[asked]) {
+        is_within(reading, @fitting)
+      }
+    }
+}
+
+proof fn answer_is_followed(
+  row: Row,
+  catalog: Catalog,
+  book: AnswerBook,
+  candidates: [Candidates],
+  ties: [Tie],
+  before: Progress,
+  after: Progress,
+  asked: Size,
+  answer: Answer,
+) {
+  require row.reaches(catalog, book, candidates, ties, before), have_own_keys(catalog, candidates)
+  require book.answers.has(answer), row.has_topic(catalog, before.fitting, asked, answer.topic)
+  require after.settles(before, catalog, asked, answer.key, ties)
+  claim row.reaches(catalog, book, candidates, ties, after)
+
+  spec id = after.fitting[asked].keys()[0]
+  prove after.fitting[asked].has(id)
+  prove every reading: List<Id> {
+    if is_within(reading, before.fitting) and reading[asked] != id {
+      row.rules_out(catalog, book, reading)
+    }
+  } by {
+    prove candidates[asked].has(id) and candidates[asked].has(reading[asked])
+    prove not catalog.has_key(reading[asked], answer.key)
+  }
+
+  prove every reading: List<Id> {
+    if solver.is_reading(reading, candidates, ties) and is_within(reading, before.fitting) {
+      solver.is_reading(reading, before.fitting, ties)
+    }
+  }
+
+  prove after.follows(candidates, ties) by {
+    unfold before.follows(candidates, ties)
+    prove every at in before.answered { after.fitting[at].size == 1 } by {
+      spec ids = after.fitting[at].keys()
+      if ids.size > 1 {
+        prove before.fitting[at].has(ids[0]) and before.fitting[at].has(ids[1])
+      }
+    }
+
+    unfold after.follows(candidates, ties)
+  }
+}
+
+// An answer to this question would have chosen the one record that fits, so it can't be the last.
+proof fn one_choice_is_fair(
+  row: Row,
+  catalog: Catalog,
+  book: AnswerBook,
+  candidates: [Candidates],
+  ties: [Tie],
+  progress: Progress,
+  asked: Size,
+  question: Topic?,
+) {
+  require row.reaches(catalog, book, candidates, ties, progress), row.has_distinct_headings()
+  require row.overrules(catalog, book, progress, asked)
+  require question is some(topic) and row.has_topic(catalog, progress.fitting, asked, topic)
+  claim row.is_fair(catalog, book, candidates, ties, question)
+
+  topic = question else return
+  prove row.may_ask(catalog, book, progress, asked, topic) by {
+    unfold row.has_topic(catalog, progress.fitting, asked, topic)
+    prove every key: Text {
+      if topic.offers(key) { topic.facts[asked].keys.has(key) }
+    }
+
+    unfold row.overrules(catalog, book, progress, asked)
+    prove every answer in book.answers {
+      if answer.topic == topic { is_just(catalog, progress.fitting[asked], answer.key) }
+    }
+
+    unfold row.is_unanswered(catalog, book, progress, asked, topic)
+  }
 }

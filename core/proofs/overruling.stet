@@ -1,0 +1,226 @@
+// Carries what a Row knows of the answers about its names over to the terms of rules.stet.
+part of rows
+
+spec fn Views.reaches(self, progress: Progress) -> Bool {
+  @row.reaches(@line.catalog, @book, @candidates, @ties, progress)
+}
+
+// The reading has each record that the topic had settled.
+spec fn keeps_settled(catalog: Catalog, reading: [Id], topic: Topic) -> Bool {
+  reading.size == topic.facts.size and every at, fact in topic.facts {
+    if fact.open_name is none {
+      fact.keys.size == 1 and catalog.has_key(reading[at], fact.keys[0])
+    }
+  }
+}
+
+// An answer's settled cells include all the answered ones, so they leave the same readings.
+proof fn same_readings_left(
+  row: Row,
+  catalog: Catalog,
+  candidates: [Candidates],
+  ties: [Tie],
+  progress: Progress,
+  asked: Size,
+  topic: Topic,
+  reading: [Id],
+) {
+  require progress.follows(candidates, ties), solver.is_reading(reading, candidates, ties)
+  require row.is_about(catalog, progress, asked, topic), have_own_keys(catalog, candidates)
+  require progress.fitting.size == candidates.size
+  require every at, ids in progress.fitting {
+    every id in ids { candidates[at].has(id) }
+  }
+
+  claim keeps_settled(catalog, reading, topic) == is_within(reading, progress.fitting)
+
+  unfold progress.follows(candidates, ties)
+  unfold row.is_about(catalog, progress, asked, topic)
+  if keeps_settled(catalog, reading, topic) {
+    prove every at in progress.answered { progress.fitting[at].has(reading[at]) } by {
+      prove progress.fitting[at].has(progress.fitting[at].keys()[0])
+    }
+  }
+}
+
+proof fn same_old_topic(
+  views: Views,
+  progress: Progress,
+  asked: Size,
+  topic: Topic,
+  meant: Meaning,
+  reading: [Id],
+) {
+  spec line = views.line
+
+  require views.same_names(), views.same_context(), views.are_alike(reading, meant)
+  require views.row.is_about(line.catalog, progress, asked, topic)
+
+  claim asked < views.indexes.size
+    and line.had_topic(views.linked, meant, views.indexes[asked], topic)
+      == keeps_settled(line.catalog, reading, topic)
+  unfold views.row.is_about(line.catalog, progress, asked, topic)
+  unfold line.had_topic(views.linked, meant, views.indexes[asked], topic)
+  prove every index in views.indexes { line.is_named(views.linked, index) }
+  if keeps_settled(line.catalog, reading, topic) {
+    prove every index in views.linked {
+      rules.had_cell(topic, line.layout.columns[index], line.name(index), line.key(meant, index))
+    } by {
+      prove every at, fact in topic.facts {
+        (fact.heading == line.layout.columns[index].heading) == (views.indexes[at] == index)
+      }
+    }
+
+    prove every index in views.linked {
+      every heading in line.layout.columns[index].context {
+        rules.has_plain(topic, heading, line.name_under(heading))
+      }
+    } by {
+      unfold views.same_context()
+    }
+  }
+}
+
+proof fn same_meanings_left(
+  views: Views,
+  progress: Progress,
+  asked: Size,
+  topic: Topic,
+  meant: Meaning,
+) {
+  spec line = views.line
+  spec reading = views.reading_of(meant)
+
+  require views.agree(), views.reaches(progress), line.can_mean(views.linked, meant)
+  require asked < views.indexes.size, views.row.is_about(line.catalog, progress, asked, topic)
+
+  claim line.had_topic(views.linked, meant, views.indexes[asked], topic)
+    == is_within(reading, progress.fitting)
+  meaning_is_reading(views, meant)
+  same_old_topic(views, progress, asked, topic, meant, reading)
+  same_readings_left(
+    views.row, line.catalog, views.candidates, views.ties, progress, asked, topic, reading,
+  )
+}
+
+proof fn same_about(views: Views, progress: Progress, asked: Size, topic: Topic) {
+  spec line = views.line
+
+  require views.agree(), views.reaches(progress), asked < views.indexes.size
+  require not progress.fitting[asked].is_empty(),
+    views.row.is_about(line.catalog, progress, asked, topic)
+
+  claim line.is_about(views.linked, views.indexes[asked], topic)
+  spec column = views.indexes[asked]
+  prove every reading: List<Id> {
+    if views.is_reading(reading) and is_within(reading, progress.fitting) {
+      any meant: Meaning {
+        line.can_mean(views.linked, meant) and line.had_topic(views.linked, meant, column, topic)
+      }
+    }
+  } by {
+    spec meant = Meaning { columns: views.indexes, ids: reading }
+    reading_is_meaning(views, reading)
+    meaning_is_reading(views, meant)
+    same_meanings_left(views, progress, asked, topic, meant)
+  }
+
+  prove any reading: List<Id> {
+    views.is_reading(reading) and is_within(reading, progress.fitting)
+  } by {
+    unfold progress.follows(views.candidates, views.ties)
+    prove solver.fits(asked, progress.fitting[asked].keys()[0], progress.fitting, views.ties)
+    prove every reading: List<Id> {
+      if solver.is_reading(reading, progress.fitting, views.ties) { views.is_reading(reading) }
+    }
+  }
+
+  prove every meant: Meaning {
+    if line.can_mean(views.linked, meant) {
+      line.had_topic(views.linked, meant, column, topic) or line.rules_out(views.linked, meant)
+    }
+  } by {
+    meaning_is_reading(views, meant)
+    same_answers_apply(views, meant, views.reading_of(meant))
+    same_meanings_left(views, progress, asked, topic, meant)
+  }
+
+  unfold line.is_about(views.linked, column, topic)
+}
+
+proof fn same_unanswered(views: Views, progress: Progress, asked: Size, topic: Topic) {
+  spec line = views.line
+
+  require views.agree(), views.reaches(progress), asked < views.indexes.size
+  require not progress.fitting[asked].is_empty()
+  require views.row.is_unanswered(line.catalog, views.book, progress, asked, topic)
+
+  claim line.is_unanswered(views.linked, views.indexes[asked], topic)
+  prove every answer in line.answers {
+    if views.row.is_about(line.catalog, progress, asked, answer.topic) {
+      line.is_about(views.linked, views.indexes[asked], answer.topic)
+    }
+  } by {
+    same_about(views, progress, asked, answer.topic)
+  }
+
+  unfold views.row.is_unanswered(line.catalog, views.book, progress, asked, topic)
+  unfold line.is_unanswered(views.linked, views.indexes[asked], topic)
+}
+
+proof fn same_overruling(views: Views, progress: Progress, asked: Size) {
+  spec line = views.line
+
+  require views.agree(), views.reaches(progress)
+  require views.row.overrules(line.catalog, views.book, progress, asked)
+
+  claim asked < views.indexes.size and any id in progress.fitting[asked] {
+    line.catalog.key_of(id) is some(key) and line.overrules(views.linked, views.indexes[asked], key)
+  }
+
+  unfold views.row.overrules(line.catalog, views.book, progress, asked)
+  spec column = views.indexes[asked]
+  spec id = progress.fitting[asked].keys()[0]
+  prove progress.fitting[asked].has(id) and views.candidates[asked].has(id)
+  spec key = line.catalog.key_of(id) else ""
+  prove every other in progress.fitting[asked] { other == id }
+  prove every answer in line.answers {
+    if answer.key != key and views.row.is_about(line.catalog, progress, asked, answer.topic) {
+      line.overrules(views.linked, column, key)
+    }
+  } by {
+    same_about(views, progress, asked, answer.topic)
+    prove every meant: Meaning {
+      if line.can_mean(views.linked, meant)
+          and line.had_topic(views.linked, meant, column, answer.topic) {
+        line.key(meant, column) == key
+      }
+    } by {
+      meaning_is_reading(views, meant)
+      same_meanings_left(views, progress, asked, answer.topic, meant)
+    }
+
+    unfold line.overrules(views.linked, column, key)
+  }
+}
+
+proof fn same_hold(views: Views) {
+  spec line = views.line
+
+  require views.agree()
+
+  claim if views.row.is_held(line.catalog, views.book, views.candidates, views.ties) {
+    line.is_held(views.linked)
+  }
+
+  prove every progress: Progress, asked: Size {
+    if views.reaches(progress) and views.row.overrules(line.catalog, views.book, progress, asked) {
+      line.is_held(views.linked)
+    }
+  } by {
+    same_overruling(views, progress, asked)
+    unfold line.is_held(views.linked)
+  }
+
+  unfold views.row.is_held(line.catalog, views.book, views.candidates, views.ties)
+}
