@@ -139,12 +139,15 @@ pub fn World.shrink_catalog(edit self, edit rng: random.Rng) {
 // Spells a word in one of several ways, and always the same way in the same place.
 fn World.spelled(self, word: Str, place: Int) -> Text {
   var rng = random.new(u64(@disguise) * 1000 + u64(place))
-  if word == "" { return ["", " ", "\t\u{a0}", "\u{200b}"][rng.below(4)] }
+  if word == "" {
+    return ["", " ", "\t\u{a0}", "\u{200b}", "\u{200f} \u{61c}"][rng.below(5)]
+  }
 
-  match rng.below(4) {
+  match rng.below(5) {
     0 => "{word[..1]} {word[1..]}"
     1 => "{word[..1].upper_ascii()} {word[1..]}"
     2 => " {word[..1]}\u{a0} {word[1..]}\t"
+    3 => "\u{202a}{word[..1]}\u{2060} \u{2066}{word[1..]}\u{2069}\u{202c}\u{200e}"
     else => "\u{feff}{word[..1]}\u{ad} {word[1..]}\u{200b}"
   }
 }
