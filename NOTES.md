@@ -43,7 +43,8 @@
 - A key that's typed in a cell isn't a name, unless it was added as an alias. An alias counts the
   same as a record's own name, and applies in every context.
 - A blank cell stays blank, even if only one record could go there.
-- Zero-width spaces, soft hyphens and byte order marks in a name are ignored.
+- These are ignored in names, aliases, headings and `context` cells: U+00AD, U+061C, U+200B, U+200E,
+  U+200F, U+202A to U+202E, U+2060, U+2066 to U+2069 and U+FEFF. U+200C and U+200D count.
 - Headings match as names do. Keys, and the names of collections and relations, match exactly.
 - A sheet is refused if it lacks or repeats a heading that the layout uses, or if any row is wider
   or narrower than the header.

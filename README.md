@@ -56,6 +56,7 @@ demo/main.stet is a longer example, with all three kinds of question.
 ## The catalog and the layout
 A `Catalog` holds collections of records, their aliases and the relations between them. Names match
 whatever their case and however much space is around their words, but accents and punctuation count.
+Zero-width spaces, direction marks and the other unseen characters that NOTES.md lists are ignored.
 Turkish İ and ı need an alias, since I is taken as the capital of i. A relation may be many-to-many,
 and may go from a collection to itself.
 

@@ -5,9 +5,23 @@ import unicode
 //
 // Accents and punctuation still count. To ignore them would be a guess, and an alias can say so.
 pub fn fold(name: Str) -> Text {
-  // A byte order mark, a zero-width space and a soft hyphen come along unseen with pasted text.
-  visible = name.replace("\u{feff}", "").replace("\u{200b}", "").replace("\u{ad}", "")
+  var visible = Text(name)
+  if name.chars.any(c => is_unseen(c)) {
+    visible = Text.from_chars(name.char_list().filter(c => not is_unseen(c)))
+  }
+
   unicode.name_key(unicode.words(visible).join(" "))
+}
+
+// These come along with pasted text. U+200C and U+200D count, since some languages spell with them.
+fn is_unseen(c: Char) -> Bool {
+  match c {
+    // A soft hyphen, a zero-width space, a word joiner and a byte order mark.
+    '\u{ad}' | '\u{200b}' | '\u{2060}' | '\u{feff}' => true
+    // Direction marks, embeddings, overrides and isolates.
+    '\u{61c}' | '\u{200e}' | '\u{200f}' | '\u{202a}'..='\u{202e}' | '\u{2066}'..='\u{2069}' => true
+    else => false
+  }
 }
 
 expect fold("  New\u{a0} YORK\t") == "new york"

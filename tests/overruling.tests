@@ -175,3 +175,11 @@ test "if two rows' answers come to be about one name, the last counts" {
   expect shown_rows(resolve(["P2 T1"], ["Sam,Accounts"], answers)) == ["P2 T1"]
   expect shown_rows(resolve(["P2 T1"], ["Sam,Accounts"], answers.reversed())) == ["? ?"]
 }
+
+test "direction marks don't hide a name, from the catalog or from its answer" {
+  lines = ["\u{202a}Sam\u{202c},Payroll\u{200e}", "Sam,\u{200f}", "S\u{200c}am,Payroll"]
+  report = resolve(["P1 T3"], lines)
+  expect shown_rows(report) == ["P1 T3", "P1 -", "? ?"]
+  expect shown_questions(report) == ["No person is called \"S\u{200c}am\". Which is meant? [2]"]
+  expect shown_rows(resolve(["P2 T3"], lines[..1], [p1_in_payroll()])) == ["? ?"]
+}
