@@ -183,3 +183,16 @@ test "direction marks don't hide a name, from the catalog or from its answer" {
   expect shown_questions(report) == ["No person is called \"S\u{200c}am\". Which is meant? [2]"]
   expect shown_rows(resolve(["P2 T3"], lines[..1], [p1_in_payroll()])) == ["? ?"]
 }
+
+test "an answer that was saved with a mark in its name or context still counts" {
+  (name, email) = each(("sam\u{200e}", "a"), ("sam", "\u{202a} a\u{202c}"), ("sam", "\u{200f}"))
+  saved = `[{"topic":{"asked":"Person","facts":[`
+    + `{"heading":"Person","collection":"person","open_name":"NAME","keys":["P1","P2"]},`
+    + `{"heading":"Team","collection":"team","keys":["T3"]}],`
+    + `"plain":[["Email","EMAIL"]]},"key":"P1"}]`
+  answers = json.decode<List<Answer>>(saved.replace("NAME", name).replace("EMAIL", email))
+
+  line = "{name},Payroll,{email}"
+  expect shown_rows(resolve(["P2 T3"], [line], answers)) == ["? ?"]
+  expect shown_rows(resolve(["P1 T3", "P2 T3"], [line], answers)) == ["P1 T3"]
+}
