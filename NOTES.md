@@ -44,7 +44,8 @@
   same as a record's own name, and applies in every context.
 - A blank cell stays blank, even if only one record could go there.
 - These are ignored in names, aliases, headings and `context` cells: U+00AD, U+061C, U+200B, U+200E,
-  U+200F, U+202A to U+202E, U+2060, U+2066 to U+2069 and U+FEFF. U+200C and U+200D count.
+  U+200F, U+202A to U+202E, U+2060, U+2066 to U+2069 and U+FEFF. U+200C and U+200D count. An answer
+  that was saved with an ignored mark in its name or context is read as if it had none.
 - Headings match as names do. Keys, and the names of collections and relations, match exactly.
 - A sheet is refused if it lacks or repeats a heading that the layout uses, or if any row is wider
   or narrower than the header.

@@ -1,5 +1,6 @@
 // A person's answers, each bound to the context in which it was given.
 import json { Json }
+import ./names { refold }
 
 // An ambiguous name with all of its relevant context. `asked` is the heading of its column.
 // `plain` has a heading and a folded text for each cell of its group's `Context`.
@@ -9,6 +10,20 @@ internal data Topic { asked: Text, facts: List<Fact>, plain: List<(Text, Text)> 
 // "IL" and "Illinois" are the same context. Until then, its name and the keys that fit both do.
 // The cell that's asked about is open, even if just one key fits.
 internal data Fact { heading: Text, collection: Text, open_name: Text?, keys: List<Text> }
+
+// A topic as it's saved. An old one may hold marks that rows no longer keep.
+data SavedTopic { asked: Text, facts: List<Fact>, plain: List<(Text, Text)> }
+
+pub Topic is StandIn {
+  fn stand_in(self) -> SavedTopic { SavedTopic { asked: @asked, facts: @facts, plain: @plain } }
+
+  fn from_stand_in(take saved: SavedTopic) -> Topic? {
+    for edit fact in saved.facts { fact.open_name = fact.open_name.map(name => refold(name)) }
+    for edit cell in saved.plain { cell.1 = refold(cell.1) }
+    saved.plain.retain(cell => not cell.1.is_empty())
+    Topic { asked: saved.asked, facts: saved.facts, plain: saved.plain }
+  }
+}
 
 internal fn Topic.offers(self, key: Str) -> Bool {
   @facts.any(fact => fact.heading == @asked and fact.keys.has(key))

@@ -6,12 +6,19 @@ import unicode
 // Accents and punctuation still count. To ignore them would be a guess, and an alias can say so.
 pub fn fold(name: Str) -> Text {
   var visible = Text(name)
-  if name.chars.any(c => is_unseen(c)) {
+  if has_unseen(name) {
     visible = Text.from_chars(name.char_list().filter(c => not is_unseen(c)))
   }
 
   unicode.name_key(unicode.words(visible).join(" "))
 }
+
+// Brings a name up to date that was folded when fewer characters were ignored.
+pub fn refold(folded: Str) -> Text {
+  if has_unseen(folded) { fold(folded) } else { folded }
+}
+
+fn has_unseen(name: Str) -> Bool { name.chars.any(c => is_unseen(c)) }
 
 // These come along with pasted text. U+200C and U+200D count, since some languages spell with them.
 fn is_unseen(c: Char) -> Bool {
