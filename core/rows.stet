@@ -190,6 +190,7 @@ fn Row.narrow(
 
   // An answer becomes part of the context, in which the next name is looked up.
   loop {
+    // A reading is only lost to an answer, and one is always left.
     invariant @reaches(catalog, book, candidates, ties, progress)
     invariant every reading: List<Id> {
       if solver.is_reading(reading, candidates, ties) {

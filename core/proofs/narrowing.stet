@@ -391,12 +391,6 @@ proof fn own_topic_is_about(
   require progress.follows(candidates, ties), row.has_topic(catalog, progress.fitting, asked, topic)
   require asked < progress.fitting.size, progress.fitting[asked].size > 1
   claim row.is_about(catalog, progress, asked, topic)
-
-  unfold progress.follows(candidates, ties)
-  unfold row.has_topic(catalog, progress.fitting, asked, topic)
-  prove progress.fitting[asked].has(progress.fitting[asked].keys()[0])
-  prove every ids in progress.fitting { not ids.is_empty() }
-  unfold row.is_about(catalog, progress, asked, topic)
 }
 
 // This name is now answered, and just the readings that give it the key's record are left.
@@ -457,7 +451,6 @@ proof fn answer_is_followed(
   }
 
   prove after.follows(candidates, ties) by {
-    unfold before.follows(candidates, ties)
     prove every at in before.answered { after.fitting[at].size == 1 } by {
       spec ids = after.fitting[at].keys()
       if ids.size > 1 {

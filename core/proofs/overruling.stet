@@ -34,12 +34,8 @@ proof fn same_readings_left(
 
   claim keeps_settled(catalog, reading, topic) == is_within(reading, progress.fitting)
 
-  unfold progress.follows(candidates, ties)
-  unfold row.is_about(catalog, progress, asked, topic)
   if keeps_settled(catalog, reading, topic) {
-    prove every at in progress.answered { progress.fitting[at].has(reading[at]) } by {
-      prove progress.fitting[at].has(progress.fitting[at].keys()[0])
-    }
+    prove every at in progress.answered { progress.fitting[at].has(reading[at]) }
   }
 }
 
@@ -121,14 +117,12 @@ proof fn same_about(views: Views, progress: Progress, asked: Size, topic: Topic)
   } by {
     spec meant = Meaning { columns: views.indexes, ids: reading }
     reading_is_meaning(views, reading)
-    meaning_is_reading(views, meant)
     same_meanings_left(views, progress, asked, topic, meant)
   }
 
   prove any reading: List<Id> {
     views.is_reading(reading) and is_within(reading, progress.fitting)
   } by {
-    unfold progress.follows(views.candidates, views.ties)
     prove solver.fits(asked, progress.fitting[asked].keys()[0], progress.fitting, views.ties)
     prove every reading: List<Id> {
       if solver.is_reading(reading, progress.fitting, views.ties) { views.is_reading(reading) }
@@ -142,10 +136,7 @@ proof fn same_about(views: Views, progress: Progress, asked: Size, topic: Topic)
   } by {
     meaning_is_reading(views, meant)
     same_answers_apply(views, meant, views.reading_of(meant))
-    same_meanings_left(views, progress, asked, topic, meant)
   }
-
-  unfold line.is_about(views.linked, column, topic)
 }
 
 proof fn same_unanswered(views: Views, progress: Progress, asked: Size, topic: Topic) {
@@ -163,9 +154,6 @@ proof fn same_unanswered(views: Views, progress: Progress, asked: Size, topic: T
   } by {
     same_about(views, progress, asked, answer.topic)
   }
-
-  unfold views.row.is_unanswered(line.catalog, views.book, progress, asked, topic)
-  unfold line.is_unanswered(views.linked, views.indexes[asked], topic)
 }
 
 proof fn same_overruling(views: Views, progress: Progress, asked: Size) {
@@ -219,8 +207,5 @@ proof fn same_hold(views: Views) {
     }
   } by {
     same_overruling(views, progress, asked)
-    unfold line.is_held(views.linked)
   }
-
-  unfold views.row.is_held(line.catalog, views.book, views.candidates, views.ties)
 }
