@@ -1,18 +1,6 @@
 # Notes
 
 ## Open questions about the spec
-- **What is a name's "relevant context"?** We take every cell that's linked to it, directly or
-  through other columns. Leaving out the distant ones would give fewer questions, but a person may
-  have relied on them to answer, and a wrong key costs more than another question.
-- **May a name resolve when a cell that's linked to it is unknown, or contradicts another?** We say
-  no, since nothing can be said to fit such a row. Columns that aren't linked to it still resolve.
-- **If a `context` column holds a name that records share, how much of the row counts?** We take the
-  text of every cell that decides which record it means. So with `context: ["Team"]` on a column
-  that isn't linked to Team, "Accounts" brings in Dept, and Person too if that's linked to Team.
-  Going by the team's key would give fewer questions, but they'd have to wait until it's settled.
-- **Does a relation hold across a blank cell?** We say no, unless a `Link` with `then` declares it.
-  So with just Person to Team and Team to Dept, a row with no team may put a person in any
-  department. The alternative is to require that some team could fill the blank.
 - **Does an answer count as "used" when just its own record fits?** We say no, even if it answered a
   question with one choice. So confirming Person doesn't drop an earlier answer about Team, which
   is asked about next. A name may also be confirmed twice, if a linked cell is settled in between.
@@ -40,6 +28,12 @@
 9. Answering every ambiguous question, round after round, ends with none left.
 
 ## Other rules
+- A name's relevant context is every cell that's linked to it, directly or through other columns,
+  and the `context` columns.
+- An unknown name or a conflict holds back all its linked cells. Other columns still resolve.
+- A shared name in a `context` column brings in the text of every cell that decides it. So with
+  `context: ["Team"]` on a column that isn't linked to Team, "Accounts" brings in Dept.
+- A relation holds across a blank cell only where a link says so, by its `then`.
 - A key that's typed in a cell isn't a name, unless it was added as an alias. An alias counts the
   same as a record's own name, and applies in every context.
 - A blank cell stays blank, even if only one record could go there.
