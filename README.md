@@ -137,7 +137,8 @@ The proofs stop short of these, which are **only tested**:
   linked.
 - That a name never gets a record other than the one that the last answer about it chose. It's
   proved that the lookup finds that answer, and that narrowing a row reports a name which would
-  overrule it, but the claims on `resolve` only allow the question, and don't require it.
+  overrule it, but the claims on `resolve` only allow the question, and don't require it. They'd
+  allow it for any answer that has the row's context, and not just the one that counts.
 - That `earlier_key` is right, that nothing is asked again while the catalog and layout are
   unchanged, and that answering every question ends with no ambiguous ones.
 - That an answer settles its rows on the key that was chosen last, that rows with the same context
@@ -168,8 +169,8 @@ catalog on each call, so pass many rows at a time. If it would have far more pai
 relations, as from a person through their department to each colleague, it's followed for each row
 instead.
 
-A name's saved answers take one lookup for each pattern of open and settled cells among them, however
-many answers there are.
+A name's saved answers take one lookup for each pattern of open and settled cells among them,
+however many answers there are.
 
 Only ambiguous names that are linked in a ring need a search. It's exact, so its time can grow
 exponentially with the number of those, counting all of a row's linked rings and the names between
