@@ -1,16 +1,7 @@
 # Notes
 
 ## Open questions about the spec
-- **Does an answer count as "used" when just its own record fits?** We say no, even if it answered a
-  question with one choice. So confirming Person doesn't drop an earlier answer about Team, which
-  is asked about next. A name may also be confirmed twice, if a linked cell is settled in between.
-- **Should an answer give way to a later one about a linked name?** Say Person is answered, the
-  catalog changes, Team is answered, and it changes back. The Person answer is then used, so the
-  Team answer is no longer about its name, and Team may get another record. We don't ask again.
-- **What if rows with one question had different keys before?** One answer settles them all, so we
-  keep them together by rule 6, and give the first row's earlier key.
-- **Is an answer still about a name when a `context` name gains its first namesake, or loses its
-  last?** We say no, since other cells then count. If just one record fits, the name resolves.
+None.
 
 ## Rules that must always hold
 1. A name becomes a key only when exactly one of its records fits the rest of its row, or when a
@@ -51,3 +42,13 @@
 - A saved answer belongs to the headings of its name and its context, and to their order in the
   layout. If those change, the question is asked again. Blank cells don't count, and nor do the
   links' relations, so it can apply under another layout.
+- An answer doesn't count as "used" when just its own record fits, even if it answered a question
+  with one choice. So confirming Person doesn't drop an earlier answer about Team, which is asked
+  about next. A name may also be confirmed twice, if a linked cell is settled in between.
+- An answer doesn't give way to a later one about a linked name. Say Person is answered, the catalog
+  changes, Team is answered, and it changes back. The Person answer is then used, so the Team answer
+  is no longer about its name, and Team may get another record unasked.
+- Rows that had different keys before still share one question, which gives the first row's earlier
+  key.
+- An answer is no longer about a name once a `context` name gains its first namesake or loses its
+  last, since other cells then count. If just one record fits, the name resolves unasked.

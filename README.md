@@ -107,6 +107,14 @@ time, an answer is *about* a name in a row when:
 That last question reads `Person "Sam" was P1 before, with Team "Payroll". Is P2 meant now?`, and
 is answered like any other. Its `found.earlier_key` is "P1", and other questions have none.
 
+**In two cases a key can change without a question,** because your answer is no longer about the
+name:
+- You answer for Person, the catalog changes, you answer for the linked Team, and the catalog changes
+  back. The older Person answer is used again, and may give Team another record than you chose.
+- A name in a `context` column gains its first namesake or loses its last, so that other cells count
+  as the context. If the record that you chose no longer fits, and just one other does, the name
+  gets that one.
+
 ## What's proved, and what's tested
 These are **proved** of every report that `resolve` returns, for any catalog, layout, sheet and
 answers. The claims are on `resolve`, and core/rules.stet defines their terms.
