@@ -1,9 +1,14 @@
 # Notes
 
 ## Open questions about the spec
-None.
+- **Should a correction outlast a change of layout?** We use it only where the cells that count have
+  just the same headings, in any order. Unlike an answer, it lapses if a linked or `context` column
+  is added or dropped, even where that's blank, since we can't tell that the rows were typed alike.
+- **Is a cell "read as other than typed" if its correction is the same name?** We say no, even if
+  the case or spacing differs. It stays as typed and isn't listed, so that undoes a correction.
 
 ## Rules that must always hold
+Rules 1 to 9 are about the sheet as it's corrected.
 1. A name becomes a key only when exactly one of its records fits the rest of its row, or when a
    person's answer leaves exactly one. Nothing is guessed.
 2. The keys that I get for a row never break a relation that I declared between its columns.
@@ -17,6 +22,11 @@ None.
 8. If the catalog and layout haven't changed since my answers were given, each bears on just the
    question that it answered, and I'm asked nothing again.
 9. Answering every ambiguous question, round after round, ends with none left.
+10. The keys and questions are just those that I'd get, with no corrections, by retyping the cells
+    that the report lists.
+11. A cell is changed only by my own correction, for a row that was typed the same way. Linked cells
+    that can all be right as typed are never changed. README.md says when rows are typed alike.
+12. Of the corrections for one cell, the last counts. They never chain.
 
 ## Other rules
 - A name's relevant context is every cell that's linked to it, directly or through other columns,
@@ -52,3 +62,13 @@ None.
   key.
 - An answer is no longer about a name once a `context` name gains its first namesake or loses its
   last, since other cells then count. If just one record fits, the name resolves unasked.
+- A correction's text is used and listed as I gave it. It's checked against the catalog when it's
+  made, and if its name has gone since, the cell is an unknown name.
+- A correction also reaches rows that I didn't pick, if they were typed like one that I did. If I
+  pick no rows, it changes nothing.
+- Picking a cell for an unknown name is refused, and so is correcting an ambiguous one.
+- A suggestion's characters are code points, and its "earliest column" goes by the layout.
+- A blank name or alias is never suggested.
+- If several cells of a row hold an unknown name, a suggestion has to fit in all of them at once.
+- Where namesakes are spelled differently, an unknown name is offered the spelling that the catalog
+  was given first, and a conflict that of the record which fits the suggestion's first row.
