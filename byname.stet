@@ -4,8 +4,11 @@ pub module
 
 import ./core/answers as answering
 import ./core/catalog
+import ./core/corrections as correcting
+import ./core/corrector
 import ./core/layout
 import ./core/questions { QuestionList }
+import ./core/retyping { Sheet }
 import ./core/rows as reading
 import ./core/rules { Line }
 import ./core/sheets { Draft }
@@ -27,9 +30,19 @@ pub type Typed = questions.Typed
 pub type Answer = answering.Answer
 pub type NotAChoice = answering.NotAChoice
 
+pub type Correction = correcting.Correction
+pub type Corrected = retyping.Corrected
+pub type Corrector = corrector.Corrector
+pub type CorrectionError = corrector.CorrectionError
+
 // `rows` has a list for each row of the sheet, with a cell for each column of the layout, in the
-// layout's order. The questions that hold up the most rows come first.
-pub data Report { rows: List<List<Cell>>, questions: List<Question> }
+// layout's order. The questions that hold up the most rows come first. `corrected` has the cells
+// that were read as other than typed, by row and then in the layout's order.
+pub data Report {
+  rows: List<List<Cell>>,
+  questions: List<Question>,
+  corrected: List<Corrected> = [],
+}
 
 // Returns a row's keys, with none for a blank cell. Returns none if any of its names is still open.
 pub fn Report.keys(self, row: Size) -> List<Text?>? {
@@ -63,13 +76,14 @@ RaggedRow is Shown {
 }
 
 // Resolves every name in the layout's columns. `rows` doesn't include the header. Call it again
-// with the answers so far, until there are no questions.
+// with the answers and corrections so far, until there are no questions.
 pub fn resolve(
   references: Catalog,
   sheet_layout: Layout,
   header: [Text],
   rows: [List<Text>],
   answers: [Answer] = [],
+  corrections: [Correction] = [],
 ) -> Report fails LayoutError | RaggedRow {
   // core/rules.stet defines the terms of these claims.
   spec lines =
@@ -107,10 +121,9 @@ pub fn resolve(
   }
 
   groups = layout.groups_of(sheet_layout, references, header)
-  if rows.find_where(cells => cells.size != header.size) is some(row) {
-    fail RaggedRow { row, cells: rows[row].size, expected: header.size }
-  }
+  check_widths(header, rows)
 
+  sheet = Sheet.new(references, groups, header, rows, corrections)
   book = answering.AnswerBook.new(answers)
   var draft = Draft {
     rows: List.filled(rows.size, List.filled(sheet_layout.columns.size, Cell.blank)),
@@ -125,8 +138,36 @@ pub fn resolve(
       every row, line in lines { sheets.is_filled(line, done, draft.rows[row]) }
     }
 
-    draft.read_group(references, group, book, rows, proof_only(lines))
+    draft.read_group(references, group, book, sheet, proof_only(lines))
   }
 
-  Report { questions: draft.to_ask.finish(), rows: take draft.rows }
+  Report {
+    questions: draft.to_ask.finish(),
+    rows: take draft.rows,
+    corrected: sheet.corrected(groups),
+  }
+}
+
+// Returns what makes corrections for a report's questions. Give it the same sheet and corrections
+// as `resolve` had, and use it for all the questions.
+pub fn corrector_for(
+  references: Catalog,
+  sheet_layout: Layout,
+  header: [Text],
+  rows: [List<Text>],
+  corrections: [Correction],
+) -> Corrector fails LayoutError | RaggedRow {
+  from references, rows, corrections
+
+  groups = layout.groups_of(sheet_layout, references, header)
+  check_widths(header, rows)
+
+  sheet = Sheet.new(references, groups, header, rows, corrections)
+  corrector.new(references, groups, header, sheet)
+}
+
+fn check_widths(header: [Text], rows: [List<Text>]) fails RaggedRow {
+  if rows.find_where(cells => cells.size != header.size) is some(row) {
+    fail RaggedRow { row, cells: rows[row].size, expected: header.size }
+  }
 }

@@ -128,6 +128,10 @@ internal fn Catalog.named(self, collection: Str, folded: Str) -> Candidates {
   @collections[collection].by_name.get(folded) else Frozen.of(Set())
 }
 
+internal fn Catalog.has_name(self, collection: Str, folded: Str) -> Bool {
+  @collections.get(collection) is some(found) and found.by_name.has(folded)
+}
+
 internal fn Catalog.record(self, id: Id) -> read Record { @records[id] }
 
 internal fn Catalog.relation(self, name: Str) -> read Relation? {

@@ -2,6 +2,7 @@
 import ./catalog { Catalog }
 import ./names { fold }
 import ./pairs { Id }
+import ./retyping { Sheet }
 import ./routes { Route }
 import ./solver { Tie }
 
@@ -67,23 +68,23 @@ pub fn Context.heading(self, at: Size) -> Str {
 }
 
 // Returns the row's text in each of the group's columns, and then in each column of its context.
-pub fn Group.texts(self, catalog: Catalog, row: [Text]) -> List<Str> {
-  from row
-  claim @has_texts(row, result)
+pub fn Group.texts(self, catalog: Catalog, sheet: Sheet, row: Size) -> List<Str> {
+  from sheet
+  claim @has_texts(sheet.texts(row), result)
 
-  var texts = @columns.map(column => row[column.place][..])
-  for (_, place) in @context.given { texts.push(row[place]) }
+  var texts = @columns.map(column => sheet.text(row, column.place))
+  for (_, place) in @context.given { texts.push(sheet.text(row, place)) }
 
   // The text "Accounts" doesn't say which team a person went by.
-  if @context.named.any(placed => placed.has_namesakes(catalog, row)) {
-    for (_, place) in @context.deciding { texts.push(row[place]) }
+  if @context.named.any(placed => placed.has_namesakes(catalog, sheet.text(row, placed.place))) {
+    for (_, place) in @context.deciding { texts.push(sheet.text(row, place)) }
   }
 
   texts
 }
 
-fn PlacedColumn.has_namesakes(self, catalog: Catalog, row: [Text]) -> Bool {
-  catalog.named(@column.collection, fold(row[@place])).size > 1
+fn PlacedColumn.has_namesakes(self, catalog: Catalog, text: Str) -> Bool {
+  catalog.named(@column.collection, fold(text)).size > 1
 }
 
 // Splits the columns into groups that have no bearing on one another.

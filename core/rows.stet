@@ -61,6 +61,16 @@ pub fn read_row(catalog: Catalog, group: Group, book: AnswerBook, texts: [Str]) 
   outcome
 }
 
+// Says whether a row's cells in this group have neither an unknown name nor a conflict.
+pub fn can_be_right(catalog: Catalog, group: Group, cells: [Text]) -> Bool {
+  texts = group.columns.map(placed => cells[placed.place][..])
+  row = Row.new(group, texts)
+  ties = ties_among(group.ties, row.members())
+  candidates = row.candidates(catalog)
+  candidates.all(ids => not ids.is_empty())
+    and solver.fitting(candidates, ties).all(ids => not ids.is_empty())
+}
+
 // The group, the book and the texts were made from this line.
 internal spec fn is_part_of(line: Line, group: Group, book: AnswerBook, texts: [Str]) -> Bool {
   group.follows(line.layout, line.catalog, line.header)

@@ -3,6 +3,7 @@ import ./answers { AnswerBook, Topic }
 import ./catalog { Catalog }
 import ./layout { Group }
 import ./questions { QuestionList }
+import ./retyping { Sheet }
 import ./rows as reading { Cell, Outcome }
 import ./rules { Line }
 
@@ -14,13 +15,15 @@ pub fn Draft.read_group(
   catalog: Catalog,
   group: Group,
   book: AnswerBook,
-  rows: [List<Text>],
+  sheet: Sheet,
   lines: ProofOnly<List<Line>>,
 ) {
-  proved require lines.size == rows.size and @is_sound(lines) and group.has_distinct_headings()
+  proved require lines.size == sheet.typed.size
+    and @is_sound(lines)
+    and group.has_distinct_headings()
   proved require every row, line in lines {
     identical(line.catalog, catalog)
-      and line.texts == rows[row]
+      and line.texts == sheet.texts(row)
       and book.is_of(line.answers)
       and group.follows(line.layout, catalog, line.header)
   }
@@ -28,7 +31,7 @@ pub fn Draft.read_group(
   claim @is_sound(lines) and keeps_right(lines, old @rows, @rows)
   claim every row, line in lines { is_filled(line, group, @rows[row]) }
 
-  alike = rows_alike(catalog, group, rows)
+  alike = rows_alike(catalog, group, sheet)
   for texts, positions in alike {
     invariant every row, line in lines {
       is_filled(line, group, @rows[row]) or any _, left in _rest { left.has(row) }
@@ -40,19 +43,21 @@ pub fn Draft.read_group(
 }
 
 // Sheets repeat themselves, so each combination of names is read just once.
-fn rows_alike(catalog: Catalog, group: Group, rows: [List<Text>]) -> Map<List<Str>, List<Size>> {
-  from rows
-  claim every row in 0..rows.size {
+fn rows_alike(catalog: Catalog, group: Group, sheet: Sheet) -> Map<List<Str>, List<Size>> {
+  from sheet
+  claim every row in 0..sheet.typed.size {
     any _, positions in result { positions.has(row) }
   }
 
   claim every texts, positions in result {
-    every row in positions { row < rows.size and group.has_texts(rows[row], texts) }
+    every row in positions {
+      row < sheet.typed.size and group.has_texts(sheet.texts(row), texts)
+    }
   }
 
   var alike = Map<List<Str>, List<Size>>()
-  for row, cells in rows {
-    alike.get_or_insert(group.texts(catalog, cells), []).push(row)
+  for row in 0..sheet.typed.size {
+    alike.get_or_insert(group.texts(catalog, sheet, row), []).push(row)
   }
 
   alike
