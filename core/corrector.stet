@@ -2,7 +2,7 @@
 import ./catalog { Catalog }
 import ./corrections { Correction, Covered, Scope }
 import ./layout { Column, Group, PlacedColumn }
-import ./names { fold }
+import ./names { fold, is_same }
 import ./questions { Issue, Question }
 import ./retyping { Sheet }
 
@@ -10,6 +10,8 @@ pub type Corrector { catalog: read Catalog, groups: List<Group>, scopes: List<Sc
 
 pub type CorrectionError =
   | needs_an_answer
+  | needs_a_cell
+  | not_blamed(heading: Text)
   | not_a_name(collection: Text, text: Text)
   | not_in_question(row: Size)
 
@@ -17,6 +19,8 @@ CorrectionError is Shown {
   fn text(self) -> Text {
     match self {
       :needs_an_answer => "an ambiguous name takes an answer, and not a correction"
+      :needs_a_cell => "a conflict's correction needs the heading of one of its cells"
+      :not_blamed(heading) => "the question isn't a conflict that blames \"{heading}\""
       :not_a_name(collection, text) => "no {collection} is called \"{text}\""
       :not_in_question(row) => "the row at index {row} doesn't have this question"
     }
@@ -38,17 +42,22 @@ pub fn new(
 }
 
 // Returns a correction to pass to `resolve`. `text` is a blank, or a name or alias in the column's
-// collection. It covers all the question's rows, unless you pick some of them.
+// collection. For a conflict, `heading` picks one of the blamed cells. It covers all the question's
+// rows, unless you pick some of them.
 pub fn Corrector.correct(
   self,
   question: Question,
   text: Str,
+  heading: Text? = none,
   rows: List<Size>? = none,
 ) -> Correction fails CorrectionError {
-  :unknown(collection, _) = question.issue else fail :needs_an_answer
-
-  if not fold(text).is_empty() and not @catalog.has_name(collection, fold(text)) {
-    fail :not_a_name(collection, text)
+  picked = @picked(question.issue, heading)
+  name = fold(text)
+  for spot in picked {
+    collection = @placed(spot).column.collection
+    if not (name.is_empty() or @catalog.has_name(collection, name)) {
+      fail :not_a_name(collection, text)
+    }
   }
 
   listed = Set.of(question.rows)
@@ -56,6 +65,7 @@ pub fn Corrector.correct(
   for row in rows else question.rows {
     if not listed.has(row) { fail :not_in_question(row) }
     for spot in @spots(question.issue, row) {
+      if not picked.has(spot) { continue }
       typings.get_or_insert(spot, Set()).add(@scopes[spot.group].names(@sheet.typed[row]))
     }
   }
@@ -67,28 +77,53 @@ pub fn Corrector.correct(
   }))
 }
 
+// Returns the columns that a correction may change.
+fn Corrector.picked(self, issue: Issue, heading: Text?) -> List<Spot> fails CorrectionError {
+  match issue {
+    :ambiguous(_) => fail :needs_an_answer
+    :unknown(collection, _) => {
+      if heading is some(given) { fail :not_blamed(given) }
+      @spots_where(placed => placed.column.collection == collection)
+    }
+    :conflict(cells) => {
+      given = heading else fail :needs_a_cell
+      cell = cells.first_where(each => is_same(each.heading, given)) else fail :not_blamed(given)
+      @spots_where(placed => placed.column.heading == cell.heading)
+    }
+  }
+}
+
 // Returns the cells of a row that an issue is about. It fails for a question from another sheet,
 // whose correction would cover cells that nobody was asked about.
 fn Corrector.spots(self, issue: Issue, row: Size) -> List<Spot> fails CorrectionError {
   if row >= @sheet.typed.size { fail :not_in_question(row) }
 
+  spots = @spots_where(placed => is_about(issue, placed.column, @sheet.text(row, placed.place)))
+  if spots.is_empty() or issue is :conflict(cells) and spots.size < cells.size {
+    fail :not_in_question(row)
+  }
+
+  spots
+}
+
+fn Corrector.spots_where(self, is_wanted: fn(PlacedColumn) -> Bool) -> List<Spot> {
   var spots = List<Spot>()
   for group, each in @groups {
     for member, placed in each.columns {
-      if is_about(issue, placed.column, @sheet.text(row, placed.place)) {
-        spots.push(Spot { group, member })
-      }
+      if is_wanted(placed) { spots.push(Spot { group, member }) }
     }
   }
 
-  if spots.is_empty() { fail :not_in_question(row) }
   spots
 }
 
 fn is_about(issue: Issue, column: Column, text: Str) -> Bool {
-  issue is :unknown(collection, name)
-    and column.collection == collection
-    and fold(text) == fold(name)
+  match issue {
+    :ambiguous(_) => false
+    :unknown(collection, name) => column.collection == collection and is_same(text, name)
+    :conflict(cells) =>
+      cells.any(cell => cell.heading == column.heading and is_same(text, cell.text))
+  }
 }
 
 fn Corrector.placed(self, spot: Spot) -> read PlacedColumn {

@@ -13,6 +13,9 @@ pub fn fold(name: Str) -> Text {
   unicode.name_key(unicode.words(visible).join(" "))
 }
 
+// Most texts that match are spelled alike, which is quicker to see.
+pub fn is_same(one: Str, another: Str) -> Bool { one == another or fold(one) == fold(another) }
+
 // Brings a name up to date that was folded when fewer characters were ignored.
 pub fn refold(folded: Str) -> Text {
   if has_unseen(folded) { fold(folded) } else { folded }

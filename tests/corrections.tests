@@ -2,7 +2,7 @@
 import byname { Answer, Correction, Link }
 import json
 import ./office { answer_first, shown_questions, shown_rows, split_rows }
-import ./payroll { Import, company_without, shown_corrected }
+import ./payroll { Import, company, company_without, shown_corrected }
 
 test "a correction covers the rows that were picked, and the report lists their cells" {
   var job = Import.new(["Jon Roy,Payroll,Finance", "Jon Roy,Accounts,Sales", "JON ROY,Payroll,"])
@@ -121,6 +121,60 @@ test "a correction is used until the row can be right as it was typed" {
 
   job.catalog.relate("works in", "P6", "T3")
   expect shown_rows(job.report()) == ["P6 T3 -"] and job.report().corrected == []
+}
+
+test "a conflict is corrected in one of its blamed cells, until the catalog ends it" {
+  var job = Import.new(["Ann,Payroll,Finance"])
+  expect job.correct("Sales", "Dept") fails :not_blamed("Dept")
+  expect job.correct("Accounts") fails :needs_a_cell
+  expect job.correct("Accounts", "Person") fails :not_a_name("person", "Accounts")
+
+  job.correct("Accounts", each("Team", " TEAM"))
+  expect shown_rows(job.report()) == ["P5 T1 D1"]
+  expect shown_corrected(job.report()) == ["0 Team: Payroll > Accounts"]
+
+  job.catalog = company([("P5", "Ann", "T3")])
+  expect shown_rows(job.report()) == ["P5 T3 D1"] and job.report().corrected == []
+}
+
+test "a cell can't be picked for an unknown name, or for a conflict that the row doesn't have" {
+  var job = Import.new(["Anne,Payroll,"])
+  expect job.correct("Ann", "Person") fails :not_blamed("Person")
+
+  other = Import.new(["Ann,Payroll,"]).report().questions[0]
+  expect job.corrector().correct(other, "Accounts", "Team") fails :not_in_question(0)
+}
+
+test "correcting a corrected cell replaces its correction, and they never chain" {
+  var job = Import.new(["Jon Roy,Payroll,Finance"])
+  job.correct("Joan Roy")
+  conflict = `Person "Joan Roy" and Team "Payroll" don't go together. Which is wrong?`
+  expect shown_questions(job.report()) == ["{conflict} [0]"]
+
+  job.correct("John Roy", "Person")
+  job.rows.push(["Joan Roy", "Payroll", "Finance"])
+  expect shown_rows(job.report()) == ["P1 T3 D1", "? ? ?"]
+  expect shown_corrected(job.report()) == ["0 Person: Jon Roy > John Roy"]
+  expect shown_questions(job.report()) == ["{conflict} [1]"]
+
+  job.catalog = company_without("P1")
+  expect shown_questions(job.report())
+    == [`No person is called "John Roy". Which is meant? [0]`, "{conflict} [1]"]
+}
+
+test "a correction doesn't reach a row that only reads like its own once it's corrected" {
+  var job = Import.new(["Joan Roy,Payroll,", "Jon Roy,Payroll,"])
+  job.correct("John Roy", "Person")
+  job.correct("Joan Roy")
+  if each(false, true) { job.corrections.reverse() }
+  expect shown_rows(job.report()) == ["P1 T3 -", "? ? -"]
+}
+
+test "correcting a cell back to the name that was typed leaves it as it was" {
+  var job = Import.new(["Ann,Payroll,"])
+  job.correct("Joan Roy", "Person")
+  job.correct(each("Ann", "ANN"), "Person")
+  expect job.report() == Import.new(["Ann,Payroll,"]).report()
 }
 
 test "a correction that was saved by this version is still read" {

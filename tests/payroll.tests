@@ -80,8 +80,8 @@ pub fn Import.corrector(self) -> Corrector {
 }
 
 // Corrects the first question.
-pub fn Import.correct(edit self, text: Str, rows: List<Size>? = none) {
-  @save(@corrector().correct(@report().questions[0], text, rows: rows))
+pub fn Import.correct(edit self, text: Str, heading: Text? = none, rows: List<Size>? = none) {
+  @save(@corrector().correct(@report().questions[0], text, heading, rows))
 }
 
 pub fn Import.save(edit self, correction: Correction) {
