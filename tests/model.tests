@@ -2,58 +2,7 @@
 import byname { Answer, Cell, Report }
 import json
 import random
-import ./worlds { ModelLink, World, collections, column_count, draw_world, header, word_of }
-
-fn World.linked_to(self, column: Int) -> List<Int> {
-  var found: List<Int> = [column]
-  for _ in 0..column_count {
-    for link in @links {
-      if found.has(link.from) or found.has(link.to) { found.extend([link.from, link.to]) }
-    }
-  }
-
-  Set.of(found).keys().sorted()
-}
-
-// A reading has a record for each named cell that's linked to the column, and none for the others.
-type Reading = List<Int?>
-
-fn World.readings(self, row: Int, column: Int) -> List<Reading> {
-  var readings: List<Reading> = [List<Int?>.filled(column_count, none)]
-  for at in @linked_to(column) {
-    if @rows[row][at] == "" { continue }
-    var longer = List<Reading>()
-    for key, names in @records(at) {
-      if not names.has(@rows[row][at]) { continue }
-      for reading in readings {
-        var next = copy reading
-        next[at] = key
-        longer.push(next)
-      }
-    }
-
-    readings = longer
-  }
-
-  readings.filter(reading => @keeps_links(reading))
-}
-
-fn World.keeps_links(self, reading: Reading) -> Bool {
-  @links.all(link => {
-    source = reading[link.from] else return true
-    target = reading[link.to] else return true
-    reached_from(source, link).has(target)
-  })
-}
-
-fn reached_from(source: Int, link: ModelLink) -> List<Int> {
-  var reached: List<Int> = [source]
-  for step in link.steps {
-    reached = step.pairs.filter(pair => reached.has(pair.0)).map(pair => pair.1)
-  }
-
-  reached
-}
+import ./worlds { Reading, World, collections, column_count, column_of, draw_world, word_of }
 
 fn keys_at(readings: [Reading], column: Int) -> List<Text> {
   Set.of(readings.filter_map(reading => reading[column])).map(key => "{key}").sorted()
@@ -212,10 +161,6 @@ fn World.check_complaints(self, report: Report) {
       }
     }
   }
-}
-
-fn column_of(heading: Str) -> Int {
-  header.find(word_of(heading)) else panic("it's one of the columns")
 }
 
 // Checks the report, and then again after each of a few answers.

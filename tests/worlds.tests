@@ -5,6 +5,7 @@
 // various spellings, with the sheet's columns and the catalog's records shuffled.
 import byname { Answer, Catalog, Column, Layout, Link, Report }
 import random
+import ./payroll { Import }
 
 pub const column_count = 4
 const record_count = 4
@@ -168,10 +169,16 @@ fn World.shuffled(self, count: Size) -> List<Int> {
   order
 }
 
-pub fn World.resolve(self, answers: [Answer]) -> Report {
+pub fn World.resolve(self, answers: [Answer]) -> Report { Import { ..@job(), answers }.report() }
+
+pub fn World.job(self) -> Import {
   order = @shuffled(header.size)
-  rows = List.filled_by(@rows.size, row => order.map(at => @typed(row, at)))
-  byname.resolve(@catalog(), @layout(), order.map(at => @spelled(header[at], at)), rows, answers)
+  Import {
+    catalog: @catalog(),
+    layout: @layout(),
+    header: order.map(at => @spelled(header[at], at)),
+    rows: List.filled_by(@rows.size, row => order.map(at => @typed(row, at))),
+  }
 }
 
 fn World.catalog(self) -> Catalog {
@@ -220,3 +227,64 @@ fn relation_name(link: Int, step: Int) -> Text { "r{link}.{step}" }
 
 // Returns the names of each record that a column's cells could mean.
 pub fn World.records(self, column: Int) -> List<List<Text>> { @names[@columns[column].collection] }
+
+pub fn World.linked_to(self, column: Int) -> List<Int> {
+  var found: List<Int> = [column]
+  for _ in 0..column_count {
+    for link in @links {
+      if found.has(link.from) or found.has(link.to) { found.extend([link.from, link.to]) }
+    }
+  }
+
+  Set.of(found).keys().sorted()
+}
+
+// A reading has a record for each named cell that's linked to the column, and none for the others.
+pub type Reading = List<Int?>
+
+pub fn World.readings(self, row: Int, column: Int) -> List<Reading> {
+  var readings: List<Reading> = [List<Int?>.filled(column_count, none)]
+  for at in @linked_to(column) {
+    if @rows[row][at] == "" { continue }
+    var longer = List<Reading>()
+    for key, names in @records(at) {
+      if not names.has(@rows[row][at]) { continue }
+      for reading in readings {
+        var next = copy reading
+        next[at] = key
+        longer.push(next)
+      }
+    }
+
+    readings = longer
+  }
+
+  readings.filter(reading => @keeps_links(reading))
+}
+
+pub fn World.keeps_links(self, reading: Reading) -> Bool {
+  @links.all(link => {
+    source = reading[link.from] else return true
+    target = reading[link.to] else return true
+    reached_from(source, link).has(target)
+  })
+}
+
+fn reached_from(source: Int, link: ModelLink) -> List<Int> {
+  var reached: List<Int> = [source]
+  for step in link.steps {
+    reached = step.pairs.filter(pair => reached.has(pair.0)).map(pair => pair.1)
+  }
+
+  reached
+}
+
+pub fn column_of(heading: Str) -> Int {
+  header.find(word_of(heading)) else panic("it's one of the columns")
+}
+
+pub fn World.cells_holding(self, row: Int, collection: Str, word: Str) -> List<Int> {
+  List<Int>.filled_by(column_count, at => at).filter(at => {
+    collections[@columns[at].collection] == collection and @rows[row][at] == word
+  })
+}
