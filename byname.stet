@@ -34,6 +34,7 @@ pub type Correction = correcting.Correction
 pub type Corrected = retyping.Corrected
 pub type Corrector = corrector.Corrector
 pub type CorrectionError = corrector.CorrectionError
+pub type Suggestion = corrector.Suggestion
 
 // `rows` has a list for each row of the sheet, with a cell for each column of the layout, in the
 // layout's order. The questions that hold up the most rows come first. `corrected` has the cells
@@ -148,8 +149,8 @@ pub fn resolve(
   }
 }
 
-// Returns what makes corrections for a report's questions. Give it the same sheet and corrections
-// as `resolve` had, and use it for all the questions.
+// Returns what suggests and makes corrections for a report's questions. Give it the same sheet and
+// corrections as `resolve` had, and use it for all the questions.
 pub fn corrector_for(
   references: Catalog,
   sheet_layout: Layout,

@@ -5,8 +5,13 @@ import ./solver { Candidates }
 
 pub data Record { key: Text, name: Text }
 
-// `by_name` has the records' own names and their aliases, all folded.
-type Collection { by_key: Map<Text, Id> = Map(), by_name: Map<Text, Candidates> = Map() }
+// `by_name` has the records' own names and their aliases, all folded. `spellings` has the text of
+// those that were first given as an alias.
+type Collection {
+  by_key: Map<Text, Id> = Map(),
+  by_name: Map<Text, Candidates> = Map(),
+  spellings: Map<Text, Text> = Map(),
+}
 
 // `from` and `to` are the names of collections.
 internal data Relation { from: Text, to: Text, pairs: Frozen<Pairs> }
@@ -70,7 +75,7 @@ pub fn Catalog.add_record(edit self, collection: Str, key: Str, name: Str) fails
   id = @records.size
   @records.push(Record { key, name })
   found.by_key[key] = id
-  found.add_name(name, id)
+  found.add_name(fold(name), id)
 }
 
 // Gives a record another name, which counts the same as its own. Records may share an alias.
@@ -79,7 +84,10 @@ pub fn Catalog.add_alias(edit self, collection: Str, key: Str, alias: Str) fails
   claim if succeeds { @gained_name(old self, collection, key, fold(alias)) }
 
   id = @id_of(collection, key)
-  @collections[collection].add_name(alias, id)
+  folded = fold(alias)
+  edit found = @collections[collection]
+  if not found.by_name.has(folded) { found.spellings[folded] = alias }
+  found.add_name(folded, id)
 }
 
 // Adds an empty relation from one collection to another, or to itself. A record may be related to
@@ -110,8 +118,8 @@ pub fn Catalog.relate(edit self, relation: Str, from_key: Str, to_key: Str) fail
   @relations[relation].pairs.edit_value(pairs => pairs.add(source, target))
 }
 
-fn Collection.add_name(edit self, name: Str, id: Id) {
-  _ = @by_name.get_or_insert(fold(name), Frozen.of(Set())).edit_value(ids => ids.add(id))
+fn Collection.add_name(edit self, folded: Str, id: Id) {
+  _ = @by_name.get_or_insert(folded, Frozen.of(Set())).edit_value(ids => ids.add(id))
 }
 
 fn Catalog.id_of(self, collection: Str, key: Str) -> Id fails CatalogError {
@@ -130,6 +138,17 @@ internal fn Catalog.named(self, collection: Str, folded: Str) -> Candidates {
 
 internal fn Catalog.has_name(self, collection: Str, folded: Str) -> Bool {
   @collections.get(collection) is some(found) and found.by_name.has(folded)
+}
+
+// Returns a collection's folded names and aliases, apart from a blank one.
+internal fn Catalog.names_in(self, collection: Str) -> List<Text> {
+  @collections[collection].by_name.keys().filter(name => not name.is_empty())
+}
+
+// Returns one of those names as it was first given.
+internal fn Catalog.spelling(self, collection: Str, folded: Str) -> Text {
+  found = @collections[collection]
+  found.spellings.get(folded) else @records[found.by_name[folded].key_at(0)].name
 }
 
 internal fn Catalog.record(self, id: Id) -> read Record { @records[id] }

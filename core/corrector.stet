@@ -3,10 +3,23 @@ import ./catalog { Catalog }
 import ./corrections { Correction, Covered, Scope }
 import ./layout { Column, Group, PlacedColumn }
 import ./names { fold, is_same }
+import ./pairs { Id }
 import ./questions { Issue, Question }
 import ./retyping { Sheet }
+import ./solver { Candidates }
+import ./trials { Trial }
+import ./typos { NameIndex }
 
-pub type Corrector { catalog: read Catalog, groups: List<Group>, scopes: List<Scope>, sheet: Sheet }
+part suggestions
+
+pub type Corrector {
+  catalog: read Catalog,
+  groups: List<Group>,
+  scopes: List<Scope>,
+  sheet: Sheet,
+  // Each collection's names are indexed when a suggestion first needs them.
+  indexes: Map<Text, NameIndex> = Map(),
+}
 
 pub type CorrectionError =
   | needs_an_answer

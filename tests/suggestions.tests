@@ -1,0 +1,98 @@
+// What's suggested for a question, and what taking a suggestion does.
+import byname { Link }
+import ./office { shown_questions, shown_rows }
+import ./payroll { Import, company, shown_corrected }
+
+// Writes the suggestions for each question.
+fn offered(job: Import) -> List<Text> {
+  var corrector = job.corrector()
+  job.report().questions.map(question => {
+    corrector.suggestions(question).map(each => "{each.text} {each.rows}").join(", ")
+  })
+}
+
+// Takes the first suggestion for each question of one report.
+fn Import.accept_first(edit self) {
+  var corrector = @corrector()
+  made = @report().questions.map(question => {
+    first = corrector.suggestions(question)[0]
+    corrector.accept(question, first)
+  })
+
+  for correction in made { @save(correction) }
+}
+
+test "each suggestion has the rows that it fits, and taking it corrects just those" {
+  var job = Import.new(["Jon Roy,Payroll,Finance", "Jon Roy,Accounts,Sales", "JON ROY,Payroll,"])
+  expect offered(job) == ["John Roy [0, 2], Joan Roy [1]"]
+
+  job.accept_first()
+  expect shown_rows(job.report()) == ["P1 T3 D1", "? ? ?", "P1 T3 -"]
+  expect shown_corrected(job.report())
+    == ["0 Person: Jon Roy > John Roy", "2 Person: JON ROY > John Roy"]
+  expect offered(job) == ["Joan Roy [1]"]
+}
+
+test "namesakes make one suggestion, which doesn't choose among them" {
+  var job = Import.new(["Sma,Payroll,Fin", "Sam,Payroll,Finance"])
+  expect offered(job) == ["Sam [0]", ""]
+
+  job.rows.truncate(1)
+  job.accept_first()
+  expect shown_questions(job.report())
+    == [`Which Person "Sam" is meant, with Team "Payroll" and Dept "Fin"? P3|P4 [0]`]
+}
+
+test "two unknown names in a row are both corrected from one report" {
+  var job = Import.new(["Anne,Acounts,Finance"])
+  expect offered(job) == ["Ann [0]", "Accounts [0]"]
+
+  job.accept_first()
+  expect shown_rows(job.report()) == ["P5 T1 D1"]
+}
+
+fn offered_for(line: Str) -> Text { offered(Import.new([line]))[0] }
+
+test offered_for {
+  ",Payrl,"               => "Payroll [0]"
+  ",,Fni"                 => "Fin [0]"
+  ",,Sls"                 => ""
+  ",Payroll,Sale"         => ""
+  ",,Sale"                => "Sales [0]"
+  ",,Slse"                => ""
+  ",,Slase"               => "Sales [0]"
+  // Characters are counted in the form that's compared, and not as they're typed or as bytes.
+  ",, S\u{200b}LS "       => ""
+  ",,Sa\u{308}ls"         => ""
+  ",,Sa\u{308}le\u{308}s" => "Sales [0]"
+}
+
+test "a name that's near to none has no suggestions" {
+  expect offered(Import.new(["Ann,n/a,Finance", "John Roy,N/A,"])) == [""]
+}
+
+test "the best five come by their rows, then their edits, and then their code points" {
+  var job = Import.new(["Marta,Payroll,", "Marta,Accounts,"])
+  people: List<Text> = ["Märta", "Marty", "marla", "Berta", "MARTHA", "Mirto", "Marlo"]
+  job.catalog = company(people.map(name => (name, name, Text("T3"))) + [("P", "MIRTO", "T1")])
+  expect offered(job) == ["Mirto [0, 1], marla [0], MARTHA [0], Marty [0], Märta [0]"]
+}
+
+test "a blank name or alias isn't suggested" {
+  var job = Import.new(["X,,"])
+  job.catalog.add_record("person", "P6", " ")
+  job.catalog.add_alias("person", "P5", "")
+  expect offered(job) == [""]
+}
+
+test "a name has to fit every cell of the row that holds the unknown one" {
+  var job = Import.new(["Jon Roy,Payroll,,Jon Roy", ",,,Jon Roy"])
+  job.add_payee()
+  if each(false, true) { job.layout.columns.reverse() }
+  expect offered(job) == ["John Roy [0, 1], Joan Roy [1]"]
+
+  job.catalog.add_relation("pays", from: "person", to: "person")
+  job.catalog.relate("pays", "P1", "P2")
+  job.layout.links.push(Link { from: "Person", relation: "pays", to: "Payee" })
+  expect offered(job) == ["Joan Roy [1], John Roy [1]"]
+}
