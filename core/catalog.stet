@@ -140,6 +140,10 @@ internal fn Catalog.has_name(self, collection: Str, folded: Str) -> Bool {
   @collections.get(collection) is some(found) and found.by_name.has(folded)
 }
 
+internal fn Catalog.ids_in(self, collection: Str) -> Candidates {
+  Frozen.of(Set.of(@collections[collection].by_key.values()))
+}
+
 // Returns a collection's folded names and aliases, apart from a blank one.
 internal fn Catalog.names_in(self, collection: Str) -> List<Text> {
   @collections[collection].by_name.keys().filter(name => not name.is_empty())

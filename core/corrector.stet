@@ -17,8 +17,11 @@ pub type Corrector {
   groups: List<Group>,
   scopes: List<Scope>,
   sheet: Sheet,
-  // Each collection's names are indexed when a suggestion first needs them.
+  // These two go by collection, and are filled in when a suggestion first needs them.
   indexes: Map<Text, NameIndex> = Map(),
+  all_ids: Map<Text, Candidates> = Map(),
+  // Thousands of conflicts may ask which people are in the same large team.
+  only_records: Map<Linked, Id?> = Map(),
 }
 
 pub type CorrectionError =
@@ -112,7 +115,8 @@ fn Corrector.spots(self, issue: Issue, row: Size) -> List<Spot> fails Correction
   if row >= @sheet.typed.size { fail :not_in_question(row) }
 
   spots = @spots_where(placed => is_about(issue, placed.column, @sheet.text(row, placed.place)))
-  if spots.is_empty() or issue is :conflict(cells) and spots.size < cells.size {
+  first = spots.first() else fail :not_in_question(row)
+  if issue is :conflict(cells) and spots.count(spot => spot.group == first.group) < cells.size {
     fail :not_in_question(row)
   }
 

@@ -2,7 +2,8 @@
 part of corrector
 
 // `text` is spelled as in the catalog, and `rows` has those of the question's rows that it fits.
-pub data Suggestion { text: Text, rows: List<Size> }
+// For a conflict, `heading` says which cell to change.
+pub data Suggestion { text: Text, heading: Text?, rows: List<Size> }
 
 const max_suggestions = 5
 
@@ -10,32 +11,33 @@ const max_suggestions = 5
 // none.
 pub fn Corrector.suggestions(edit self, question: Question) -> List<Suggestion>
     fails CorrectionError {
-  :unknown(collection, name) = question.issue else return []
-  near = @near_names(collection, fold(name))
-  @spellings_for(question, collection, near)
+  match question.issue {
+    :ambiguous(_) => []
+    :unknown(collection, name) => @for_unknown(collection, fold(name), @rows_alike(question))
+    :conflict(_) => @for_conflict(@rows_alike(question))
+  }
 }
 
 // Returns the correction that one of a question's suggestions makes, for just the rows that it
 // fits.
 pub fn Corrector.accept(self, question: Question, suggestion: Suggestion) -> Correction
     fails CorrectionError {
-  @correct(question, suggestion.text, rows: suggestion.rows)
+  @correct(question, suggestion.text, suggestion.heading, suggestion.rows)
 }
 
 // A row's texts in one group, and which of those cells a question is about.
-data Linked { group: Size, texts: List<Str>, asked: List<Size> }
+data Linked { group: Size, texts: List<Text>, asked: List<Size> }
 
 // Sheets repeat themselves, so each combination of names is tried just once. An unknown name may be
 // in several groups of a row.
-fn Corrector.rows_alike(self, question: Question) -> Map<List<Linked>, List<Size>>
-    fails CorrectionError {
-  from self
+type RowsAlike = Map<List<Linked>, List<Size>>
 
+fn Corrector.rows_alike(self, question: Question) -> RowsAlike fails CorrectionError {
   var alike = Map<List<Linked>, List<Size>>()
   for row in question.rows {
     cells = @spots(question.issue, row).chunks_by(spot => spot.group).map(spots => Linked {
       group: spots[0].group,
-      texts: @groups[spots[0].group].columns.map(placed => @sheet.text(row, placed.place)),
+      texts: @groups[spots[0].group].columns.map(placed => Text(@sheet.text(row, placed.place))),
       asked: spots.map(spot => spot.member),
     })
 
@@ -56,15 +58,16 @@ fn Corrector.near_names(edit self, collection: Str, folded: Str) -> List<Near> {
     .map((name, edits) => Near { name, edits, ids: catalog.named(collection, name) })
 }
 
-fn Corrector.spellings_for(
-  self,
-  question: Question,
+fn Corrector.for_unknown(
+  edit self,
   collection: Str,
-  near: [Near],
-) -> List<Suggestion> fails CorrectionError {
+  folded: Str,
+  alike: RowsAlike,
+) -> List<Suggestion> {
+  near = @near_names(collection, folded)
   pool = Pool.new(near)
   var fitted = List.filled(near.size, List<Size>())
-  for groups, rows in @rows_alike(question) {
+  for groups, rows in alike {
     fitting = groups.map(linked => @names_that_fit(linked, near, pool))
     for at in fitting[0] {
       if fitting[1..].all(others => others.has(at)) { fitted[at].extend(rows) }
@@ -78,6 +81,7 @@ fn Corrector.spellings_for(
     .first_items(max_suggestions)
     .map(at => Suggestion {
       text: @catalog.spelling(collection, near[at].name),
+      heading: none,
       rows: fitted[at].sorted(),
     })
 }
@@ -107,4 +111,43 @@ fn Corrector.names_that_fit(self, linked: Linked, near: [Near], pool: Pool) -> S
   }
 
   found
+}
+
+fn Corrector.for_conflict(edit self, alike: RowsAlike) -> List<Suggestion> {
+  // These go by their column's position in the layout, and their folded name.
+  var found = Map<(Size, Text), Suggestion>()
+  for groups, rows in alike {
+    [linked] = groups else panic("a conflict's cells are linked")
+    for member in linked.asked {
+      id = @only_record(linked, member) else continue
+      text = @catalog.record(id).name
+      name = fold(text)
+      if name.is_empty() { continue }
+
+      placed = @groups[linked.group].columns[member]
+      fresh = Suggestion { text, heading: placed.column.heading, rows: [] }
+      found.get_or_insert((placed.index, name), fresh).rows.extend(rows)
+    }
+  }
+
+  found.entry_list()
+    .sorted_by(each => (-each.value.rows.size, each.key.0, each.key.1[..]))
+    .first_items(max_suggestions)
+    .map(each => Suggestion { ..each.value, rows: each.value.rows.sorted() })
+}
+
+// Returns the record that would fit a cell, if its whole collection has just one.
+fn Corrector.only_record(edit self, linked: Linked, member: Size) -> Id? {
+  var gap = Linked { ..linked, asked: [member] }
+  gap.texts[member].clear()
+  if @only_records.get(gap) is some(known) { return known }
+
+  group = @groups[gap.group]
+  collection = group.columns[member].column.collection
+  if not @all_ids.has(collection) { @all_ids[collection] = @catalog.ids_in(collection) }
+
+  trial = Trial.new(@catalog, group, gap.texts, gap.asked)
+  id = solver.only(trial.fitting(@all_ids[collection]))
+  @only_records[gap] = id
+  id
 }

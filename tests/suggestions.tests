@@ -1,5 +1,5 @@
 // What's suggested for a question, and what taking a suggestion does.
-import byname { Link }
+import byname { Link, Suggestion }
 import ./office { shown_questions, shown_rows }
 import ./payroll { Import, company, shown_corrected }
 
@@ -7,8 +7,13 @@ import ./payroll { Import, company, shown_corrected }
 fn offered(job: Import) -> List<Text> {
   var corrector = job.corrector()
   job.report().questions.map(question => {
-    corrector.suggestions(question).map(each => "{each.text} {each.rows}").join(", ")
+    corrector.suggestions(question).map(each => shown(each)).join(", ")
   })
+}
+
+fn shown(suggestion: Suggestion) -> Text {
+  cell = if suggestion.heading is some(heading) { "{heading}: " } else { "" }
+  "{cell}{suggestion.text} {suggestion.rows}"
 }
 
 // Takes the first suggestion for each question of one report.
@@ -95,4 +100,53 @@ test "a name has to fit every cell of the row that holds the unknown one" {
   job.catalog.relate("pays", "P1", "P2")
   job.layout.links.push(Link { from: "Person", relation: "pays", to: "Payee" })
   expect offered(job) == ["Joan Roy [1], John Roy [1]"]
+}
+
+test "a conflict is offered the one record that would fit a blamed cell" {
+  var job = Import.new(["Ann,Payroll,Finance"])
+  expect offered(job) == ["Team: Accounts [0]"]
+
+  job.accept_first()
+  expect shown_rows(job.report()) == ["P5 T1 D1"]
+}
+
+test "a conflict's suggestions come by their rows, and then in the layout's order" {
+  var job = Import.new([",Payroll,Sales"])
+  expect offered(job) == ["Team: Accounts [0], Dept: Finance [0]"]
+
+  job.layout.columns.reverse()
+  expect offered(job) == ["Dept: Finance [0], Team: Accounts [0]"]
+
+  // Sam isn't blamed, but has to fit too.
+  expect offered(Import.new([",Payroll,Sales", "Sam,Payroll,Sales"]))
+    == ["Dept: Finance [0, 1], Team: Accounts [0]"]
+}
+
+test "namesakes that each fit a row make one suggestion, and two that fit one row make none" {
+  var job = Import.new(["Ann,Payroll,Finance", "Ann,Payroll,Sales", "Ann,Payroll,"])
+  job.catalog.relate("works in", "P5", "T2")
+  expect offered(job) == ["Team: Accounts [0, 1]"]
+}
+
+test "a record whose own name is blank isn't suggested for a conflict" {
+  var job = Import.new(["Ann,Payroll,"])
+  job.catalog = company([("P5", "Ann", "T1"), ("P6", " ", "T3")])
+  job.catalog.add_alias("person", "P6", "Temp")
+  expect offered(job) == ["Team: Accounts [0]"]
+}
+
+test "suggestions go by the sheet as it's corrected" {
+  var job = Import.new(["Jon Roy,Payroll,"])
+  job.correct("Joan Roy")
+  expect offered(job) == ["Team: Accounts [0]"]
+
+  job.accept_first()
+  expect shown_rows(job.report()) == ["P2 T2 -"]
+}
+
+test "another sheet's question is refused" {
+  job = Import.new(["Ann,,"])
+  var corrector = job.corrector()
+  question = Import.new([each("Anne,,", "Ann,Payroll,")]).report().questions[0]
+  expect corrector.suggestions(question) fails :not_in_question(0)
 }
