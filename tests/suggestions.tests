@@ -122,6 +122,19 @@ test "a conflict's suggestions come by their rows, and then in the layout's orde
     == ["Dept: Finance [0, 1], Team: Accounts [0]"]
 }
 
+test "a conflict has at most five suggestions, and ties go by their code points" {
+  var job = Import.new([])
+  for name in ["é", "Z", "b", "C", "a", "d"] {
+    job.catalog.add_record("dept", name, name)
+    job.catalog.add_record("team", name, name)
+    for team in [name, "T3"] { job.catalog.relate("belongs to", team, name) }
+    job.catalog.relate("works in", "P5", name)
+    job.rows.push(["Ann", "Payroll", name])
+  }
+
+  expect offered(job) == ["Team: a [4], Team: b [2], Team: C [3], Team: d [5], Team: Z [1]"]
+}
+
 test "namesakes that each fit a row make one suggestion, and two that fit one row make none" {
   var job = Import.new(["Ann,Payroll,Finance", "Ann,Payroll,Sales", "Ann,Payroll,"])
   job.catalog.relate("works in", "P5", "T2")
