@@ -1,6 +1,6 @@
 // A person's corrections, each bound to the way that its rows were typed.
 import json { Json }
-import ./layout { Group }
+import ./layout { Group, PlacedColumn }
 import ./names { fold }
 
 // What some cells should have said. It holds no keys or positions, so it can be saved and used with
@@ -13,6 +13,7 @@ Correction is Equal
 // The cell under `heading`, in any row that was typed like one of `rows`. Those have a text for
 // each of `headings`. All of it is folded.
 internal data Covered { heading: Text, headings: List<Text>, rows: List<List<Text>> }
+  where rows.all(row => row.size == headings.size), "needs a text for each heading"
 
 internal fn correction(take text: Text, take covers: List<Covered>) -> Correction {
   Correction { text, covers }
@@ -20,32 +21,44 @@ internal fn correction(take text: Text, take covers: List<Covered>) -> Correctio
 
 // The cells in which two rows have to match, for a correction in one group to reach both. They're
 // in the order of their folded headings, so that it doesn't matter how a sheet or layout has them.
-internal data Scope { headings: List<Text>, places: List<Size> }
+// `context` has the places of those that count as the group's context.
+internal data Scope { headings: List<Text>, places: List<Size>, context: List<Size> }
 
 internal fn Scope.new(group: Group, header: [Text]) -> Scope {
-  var all = Set.of(group.columns.map(placed => placed.place))
-  for (_, place) in group.context.given + group.context.deciding { all.add(place) }
-
+  context = (group.context.given + group.context.deciding).map(cell => cell.1)
+  all = Set.of(group.columns.map(placed => placed.place) + context)
   places = all.keys().sorted_by(place => fold(header[place]))
-  Scope { headings: places.map(place => fold(header[place])), places }
+  Scope { headings: places.map(place => fold(header[place])), places, context }
 }
 
 internal fn Scope.names(self, typed: [Text]) -> List<Text> {
   @places.map(place => fold(typed[place]))
 }
 
-// Returns the position of the last correction to one column, for each way that a row was typed.
-internal fn Scope.last_for(self, heading: Str, corrections: [Correction]) -> Map<[Text], Size> {
+// The corrections to the column at one place. `last` has the position of the last one for each way
+// that a row was typed, and `mentioned` has what the column's own cell said in those rows.
+internal data Lookup { place: Size, last: Map<[Text], Size>, mentioned: Set<Str> }
+
+internal fn Scope.lookup(self, placed: PlacedColumn, corrections: [Correction]) -> Lookup {
   from corrections
 
-  folded = fold(heading)
-  var last = Map<[Text], Size>()
+  own = @places.find(placed.place) else panic("a scope has its group's columns")
+  heading = fold(placed.column.heading)
+  var lookup = Lookup { place: placed.place, last: Map(), mentioned: Set() }
   for at, each in corrections {
     for covered in each.covers {
-      if covered.heading != folded or covered.headings != @headings { continue }
-      for typed in covered.rows { last[typed] = at }
+      if covered.heading != heading or covered.headings != @headings { continue }
+      for typed in covered.rows {
+        lookup.last[typed] = at
+        lookup.mentioned.add(typed[own])
+      }
     }
   }
 
-  last
+  lookup
+}
+
+// Most rows have no corrections, and this saves folding all their cells.
+internal fn Lookup.mentions(self, typed: [Text]) -> Bool {
+  not @mentioned.is_empty() and @mentioned.has(fold(typed[@place]))
 }

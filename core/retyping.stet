@@ -2,19 +2,16 @@
 import ./catalog { Catalog }
 import ./corrections as correcting { Correction, Scope }
 import ./layout { Group }
-import ./names { fold }
+import ./names { is_same }
 import ./rows as reading
 
 // A cell that was read as `text`, in place of what was typed.
 pub data Corrected { row: Size, heading: Text, typed: Text, text: Text }
 
 // A sheet as it's read. The corrections lie over the typed rows, which would be slow to copy.
-// `used` has an item for each place in the header.
-pub data Sheet { typed: [List<Text>], corrections: [Correction], used: List<Used> }
-
-// The position of the correction that changes a column's cell, for each row. It's empty if the
-// column has no corrections.
-pub type Used = List<Size?>
+// `used` has the position of each cell's correction, by place and then by row. It's empty at a
+// place where nothing has changed.
+pub data Sheet { typed: [List<Text>], corrections: [Correction], used: List<List<Size?>> }
 
 pub fn Sheet.new(
   catalog: Catalog,
@@ -25,58 +22,59 @@ pub fn Sheet.new(
 ) -> Sheet {
   from typed, corrections
 
-  var used = List.filled(header.size, List<Size?>())
+  var sheet = Sheet { typed, corrections, used: List.filled(header.size, List<Size?>()) }
   for group in groups {
-    for member, column in take used_in_group(catalog, group, header, typed, corrections) {
-      used[group.columns[member].place] = column
-    }
+    for change in changes_in(catalog, group, header, typed, corrections) { sheet.make(change) }
   }
 
-  Sheet { typed, corrections, used }
+  sheet
 }
 
-fn used_in_group(
+// The correction `at` this position changes one cell in each of the rows.
+data Change { at: Size, place: Size, rows: List<Size> }
+
+fn Sheet.make(edit self, change: Change) {
+  edit column = @used[change.place]
+  column.grow_to(@typed.size, none)
+  for row in change.rows { column[row] = change.at }
+}
+
+fn changes_in(
   catalog: Catalog,
   group: Group,
   header: [Text],
   typed: [List<Text>],
   corrections: [Correction],
-) -> List<Used> {
+) -> List<Change> {
   scope = Scope.new(group, header)
-  last = group.columns.map(placed => scope.last_for(placed.column.heading, corrections))
-  var columns = List.filled(last.size, List<Size?>())
-  if last.all(found => found.is_empty()) { return columns }
+  lookups = group.columns.map(placed => scope.lookup(placed, corrections))
+  if lookups.all(lookup => lookup.last.is_empty()) { return [] }
 
-  // Sheets repeat themselves, so each way of typing a row is looked up just once.
-  var known = Map<List<Str>, List<Size?>>()
-  for cells in typed {
-    used = known.get_or_insert_by(scope.places.map(place => cells[place][..]), () => {
-      folded = scope.names(cells)
-      used_in_row(catalog, group, corrections, cells, last.map(found => found.get(folded)))
-    })
+  var changes = List<Change>()
+  all_rows = List<Size>.filled_by(typed.size, row => row)
+  for _, alike in rows_alike(typed, all_rows, group.columns.map(placed => placed.place)) {
+    cells = typed[alike[0]]
+    if not lookups.any(lookup => lookup.mentions(cells)) { continue }
+    if reading.can_be_right(catalog, group, cells) { continue }
 
-    for member, at in used {
-      if not last[member].is_empty() { columns[member].push(at) }
+    for _, rows in rows_alike(typed, alike, scope.context) {
+      folded = scope.names(typed[rows[0]])
+      for lookup in lookups {
+        at = lookup.last.get(folded) else continue
+        if is_same(corrections[at].text, cells[lookup.place]) { continue }
+        changes.push(Change { at, place: lookup.place, rows })
+      }
     }
   }
 
-  columns
+  changes
 }
 
-// Given the last correction for each of the group's cells, keeps those that change the cell.
-fn used_in_row(
-  catalog: Catalog,
-  group: Group,
-  corrections: [Correction],
-  cells: [Text],
-  last: [Size?],
-) -> List<Size?> {
-  is_needed = last.any(at => at is not none) and not reading.can_be_right(catalog, group, cells)
-  List<Size?>.filled_by(last.size, member => {
-    at = try last[member]
-    typed = cells[group.columns[member].place]
-    if is_needed and fold(corrections[at].text) != fold(typed) { at } else { none }
-  })
+// Sheets repeat themselves, so rows that have the same texts at these places are looked at once.
+fn rows_alike(typed: [List<Text>], rows: [Size], places: [Size]) -> Map<List<Str>, List<Size>> {
+  from typed
+
+  rows.group_by(row => places.map(place => typed[row][place][..]))
 }
 
 fn Sheet.new_text(self, row: Size, place: Size) -> Str? {

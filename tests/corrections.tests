@@ -177,10 +177,11 @@ test "correcting a cell back to the name that was typed leaves it as it was" {
   expect job.report() == Import.new(["Ann,Payroll,"]).report()
 }
 
-test "a correction that was saved by this version is still read" {
+test "a correction that was saved by this version is read, unless it has lost a cell" {
   saved = `[{"text":"John Roy","covers":[{"heading":"person",`
     + `"headings":["dept","person","team"],"rows":[["","jon roy","payroll"]]}]}]`
   var job = Import.new(["Jon Roy,Payroll,"])
   job.corrections = json.decode<List<Correction>>(saved)
   expect shown_rows(job.report()) == ["P1 T3 -"]
+  expect json.decode<List<Correction>>(saved.replace(`"",`, "")) fails json.Error { .. }
 }
