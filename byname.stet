@@ -86,14 +86,16 @@ pub fn resolve(
   answers: [Answer] = [],
   corrections: [Correction] = [],
 ) -> Report fails LayoutError | RaggedRow {
-  // core/rules.stet defines the terms of these claims.
-  spec lines =
+  // core/rules.stet defines the terms of these claims. They're about the sheet that you'd get by
+  // retyping the cells that the report lists.
+  spec typed =
     rows.map(texts => Line { catalog: references, layout: sheet_layout, header, answers, texts })
 
   // A row's keys keep every link of the layout.
   claim if succeeds {
-    result.rows.size == rows.size
-      and every row, cells in result.rows { lines[row].keeps_all_links(cells) }
+    result.rows.size == rows.size and every row, cells in result.rows {
+      typed[row].retyped(row, result.corrected).keeps_all_links(cells)
+    }
   }
 
   // A key is the only record that fits its row and the answers for that row's own context. A name
@@ -101,7 +103,9 @@ pub fn resolve(
   // answer.
   claim if succeeds {
     every row, cells in result.rows {
-      every column, cell in cells { lines[row].is_right(column, cell) }
+      every column, cell in cells {
+        typed[row].retyped(row, result.corrected).is_right(column, cell)
+      }
     }
   }
 
@@ -117,7 +121,9 @@ pub fn resolve(
   // A question only lists rows that it's true of, and that share its context.
   claim if succeeds {
     every question in result.questions {
-      every row in question.rows { row < rows.size and lines[row].belongs_in(question) }
+      every row in question.rows {
+        row < rows.size and typed[row].retyped(row, result.corrected).belongs_in(question)
+      }
     }
   }
 
@@ -125,6 +131,12 @@ pub fn resolve(
   check_widths(header, rows)
 
   sheet = Sheet.new(references, groups, header, rows, corrections)
+  spec lines = List.filled_by(rows.size, row => Line { ..typed[row], texts: sheet.texts(row) })
+  corrected = sheet.corrected(groups)
+  prove every row, line in lines { identical(typed[row].retyped(row, corrected), line) } by {
+    retyping.list_gives_sheet(sheet, header, corrected, row)
+  }
+
   book = answering.AnswerBook.new(answers)
   var draft = Draft {
     rows: List.filled(rows.size, List.filled(sheet_layout.columns.size, Cell.blank)),
@@ -142,11 +154,7 @@ pub fn resolve(
     draft.read_group(references, group, book, sheet, proof_only(lines))
   }
 
-  Report {
-    questions: draft.to_ask.finish(),
-    rows: take draft.rows,
-    corrected: sheet.corrected(groups),
-  }
+  Report { questions: draft.to_ask.finish(), rows: take draft.rows, corrected }
 }
 
 // Returns what suggests and makes corrections for a report's questions. Give it the same sheet and

@@ -41,6 +41,7 @@ internal data Lookup { place: Size, last: Map<[Text], Size>, mentioned: Set<Str>
 
 internal fn Scope.lookup(self, placed: PlacedColumn, corrections: [Correction]) -> Lookup {
   from corrections
+  claim result.place == placed.place
 
   own = @places.find(placed.place) else panic("a scope has its group's columns")
   heading = fold(placed.column.heading)

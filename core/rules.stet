@@ -6,6 +6,7 @@ import ./layout { Column, Layout, place_called }
 import ./names { fold }
 import ./pairs { Id }
 import ./questions { Question }
+import ./retyping { Corrected }
 import ./rows { Cell }
 
 // One row of a sheet, with all else that `resolve` was given. A column is a position in the layout.
@@ -15,6 +16,27 @@ pub data Line {
   header: List<Text>,
   answers: List<Answer>,
   texts: List<Text>,
+}
+
+// The line at this row, once the listed cells have been retyped.
+pub spec fn Line.retyped(self, row: Int, corrected: [Corrected]) -> Line {
+  Line { ..self, texts: retyped_texts(@header, row, @texts, corrected) }
+}
+
+internal spec fn retyped_texts(
+  header: [Text],
+  row: Int,
+  texts: List<Text>,
+  corrected: [Corrected],
+) -> List<Text> {
+  opaque
+  List.filled_by(texts.size, place => {
+    corrected.first_where(cell => is_at(cell, header, row, place))?.text else texts[place]
+  })
+}
+
+internal spec fn is_at(cell: Corrected, header: [Text], row: Int, place: Int) -> Bool {
+  cell.row == row and place_called(header, cell.heading) == place
 }
 
 // The records that a row's author might have had in mind.
