@@ -127,6 +127,14 @@ pub fn resolve(
     }
   }
 
+  // A cell is only changed by a correction for a row that was typed the same way, and never where
+  // its linked cells can all be right as they were typed.
+  claim if succeeds {
+    every cell in result.corrected {
+      cell.row < rows.size and typed[cell.row].may_list(cell, corrections)
+    }
+  }
+
   groups = layout.groups_of(sheet_layout, references, header)
   check_widths(header, rows)
 
@@ -135,6 +143,12 @@ pub fn resolve(
   corrected = sheet.corrected(groups)
   prove every row, line in lines { identical(typed[row].retyped(row, corrected), line) } by {
     retyping.list_gives_sheet(sheet, header, corrected, row)
+  }
+
+  prove every cell in corrected {
+    cell.row < rows.size and typed[cell.row].may_list(cell, corrections)
+  } by {
+    retyping.listed_cell_is_allowed(typed[cell.row], groups, sheet, corrected, cell)
   }
 
   book = answering.AnswerBook.new(answers)

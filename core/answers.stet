@@ -162,6 +162,10 @@ pub fn AnswerBook.new(answers: [Answer]) -> AnswerBook {
   AnswerBook { answers, shapes, last }
 }
 
+internal spec fn AnswerBook.empty() -> AnswerBook {
+  AnswerBook { answers: [], shapes: Map(), last: Map() }
+}
+
 internal spec fn AnswerBook.is_of(self, answers: [Answer]) -> Bool { @answers == answers }
 
 internal fn AnswerBook.mentions(self, name: Str) -> Bool { @shapes.has(name) }

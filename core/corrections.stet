@@ -25,6 +25,11 @@ internal fn correction(take text: Text, take covers: List<Covered>) -> Correctio
 internal data Scope { headings: List<Text>, places: List<Size>, context: List<Size> }
 
 internal fn Scope.new(group: Group, header: [Text]) -> Scope {
+  claim result.is_of(group, header)
+  claim every place in result.places {
+    result.context.has(place) or any placed in group.columns { placed.place == place }
+  }
+
   context = (group.context.given + group.context.deciding).map(cell => cell.1)
   all = Set.of(group.columns.map(placed => placed.place) + context)
   places = all.keys().sorted_by(place => fold(header[place]))
@@ -32,6 +37,8 @@ internal fn Scope.new(group: Group, header: [Text]) -> Scope {
 }
 
 internal fn Scope.names(self, typed: [Text]) -> List<Text> {
+  claim @has_names(typed, result)
+
   @places.map(place => fold(typed[place]))
 }
 
@@ -41,15 +48,24 @@ internal data Lookup { place: Size, last: Map<[Text], Size>, mentioned: Set<Str>
 
 internal fn Scope.lookup(self, placed: PlacedColumn, corrections: [Correction]) -> Lookup {
   from corrections
-  claim result.place == placed.place
+  claim result.place == placed.place and result.is_from(self, placed.column.heading, corrections)
 
   own = @places.find(placed.place) else panic("a scope has its group's columns")
   heading = fold(placed.column.heading)
   var lookup = Lookup { place: placed.place, last: Map(), mentioned: Set() }
   for at, each in corrections {
+    invariant lookup.place == placed.place
+      and lookup.is_from(self, placed.column.heading, corrections)
+
     for covered in each.covers {
+      invariant lookup.place == placed.place
+        and lookup.is_from(self, placed.column.heading, corrections)
+
       if covered.heading != heading or covered.headings != @headings { continue }
       for typed in covered.rows {
+        invariant lookup.place == placed.place
+          and lookup.is_from(self, placed.column.heading, corrections)
+
         lookup.last[typed] = at
         lookup.mentioned.add(typed[own])
       }
@@ -62,4 +78,37 @@ internal fn Scope.lookup(self, placed: PlacedColumn, corrections: [Correction]) 
 // Most rows have no corrections, and this saves folding all their cells.
 internal fn Lookup.mentions(self, typed: [Text]) -> Bool {
   not @mentioned.is_empty() and @mentioned.has(fold(typed[@place]))
+}
+
+// The rest of this file is for the claims.
+
+// It has each of the group's columns and their `context` columns, under its own heading.
+internal spec fn Scope.is_of(self, group: Group, header: [Text]) -> Bool {
+  @has_names(header, @headings)
+    and (every placed in group.columns { @places.has(placed.place) })
+    and every cell in group.context.given { @places.has(cell.1) }
+}
+
+internal spec fn Scope.has_names(self, typed: [Text], folded: [Text]) -> Bool {
+  folded.size == @places.size
+    and every at, place in @places { place < typed.size and folded[at] == fold(typed[place]) }
+}
+
+internal spec fn Lookup.is_from(
+  self,
+  scope: Scope,
+  heading: Str,
+  corrections: [Correction],
+) -> Bool {
+  every folded, at in @last {
+    at < corrections.size and corrections[at].has(scope, heading, folded)
+  }
+}
+
+internal spec fn Correction.has(self, scope: Scope, heading: Str, folded: [Text]) -> Bool {
+  any covered in @covers {
+    covered.heading == fold(heading)
+      and covered.headings == scope.headings
+      and any saved in covered.rows { saved == folded }
+  }
 }

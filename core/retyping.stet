@@ -2,9 +2,11 @@
 import ./catalog { Catalog }
 import ./corrections as correcting { Correction, Scope }
 import ./layout { Group, PlacedColumn, place_called }
-import ./names { is_same }
+import ./names { fold, is_same }
 import ./rows as reading
-import ./rules
+import ./rules { Line }
+
+part proofs/retyping
 
 // A cell that was read as `text`, in place of what was typed.
 pub data Corrected { row: Size, heading: Text, typed: Text, text: Text }
@@ -23,10 +25,19 @@ pub fn Sheet.new(
 ) -> Sheet {
   from typed, corrections
   claim result.typed == typed and result.corrections == corrections and result.is_within(groups)
+  claim result.is_allowed(catalog, groups, header)
 
   var sheet = Sheet { typed, corrections, used: List.filled(header.size, List<Size?>()) }
   for group in groups {
-    for change in changes_in(catalog, group, header, typed, corrections) { sheet.make(change) }
+    invariant sheet.typed == typed and sheet.corrections == corrections
+    invariant sheet.is_allowed(catalog, groups, header)
+
+    for change in changes_in(catalog, group, header, typed, corrections) {
+      invariant sheet.typed == typed and sheet.corrections == corrections
+      invariant sheet.is_allowed(catalog, groups, header)
+
+      sheet.make(change)
+    }
   }
 
   sheet
@@ -36,6 +47,14 @@ pub fn Sheet.new(
 data Change { at: Size, place: Size, rows: List<Size> }
 
 fn Sheet.make(edit self, change: Change) {
+  claim @typed == old @typed and @corrections == old @corrections
+  claim every row: Size, place: Size {
+    @correction_at(row, place) == (old self).correction_at(row, place)
+      or place == change.place
+        and change.rows.has(row)
+        and @correction_at(row, place) == @corrections.get(change.at)
+  }
+
   edit column = @used[change.place]
   column.grow_to(@typed.size, none)
   for row in change.rows { column[row] = change.at }
@@ -48,30 +67,62 @@ fn changes_in(
   typed: [List<Text>],
   corrections: [Correction],
 ) -> List<Change> {
-  claim every change in result { change.is_in(group) }
+  claim every change in result {
+    change.is_allowed(catalog, group, header, typed, corrections)
+  }
 
   scope = Scope.new(group, header)
   lookups = group.columns.map(placed => scope.lookup(placed, corrections))
   if lookups.all(lookup => lookup.last.is_empty()) { return [] }
 
   var changes = List<Change>()
+  own = group.columns.map(placed => placed.place)
   all_rows = List<Size>.filled_by(typed.size, row => row)
-  for _, alike in rows_alike(typed, all_rows, group.columns.map(placed => placed.place)) {
-    invariant every change in changes { change.is_in(group) }
+  for _own, alike in rows_alike(typed, all_rows, own) {
+    invariant every change in changes {
+      change.is_allowed(catalog, group, header, typed, corrections)
+    }
 
     cells = typed[alike[0]]
     if not lookups.any(lookup => lookup.mentions(cells)) { continue }
     if reading.can_be_right(catalog, group, cells) { continue }
 
-    for _, rows in rows_alike(typed, alike, scope.context) {
-      invariant every change in changes { change.is_in(group) }
+    for _context, rows in rows_alike(typed, alike, scope.context) {
+      invariant every change in changes {
+        change.is_allowed(catalog, group, header, typed, corrections)
+      }
 
       folded = scope.names(typed[rows[0]])
-      for lookup in lookups {
-        invariant every change in changes { change.is_in(group) }
+      for member, lookup in lookups {
+        invariant every change in changes {
+          change.is_allowed(catalog, group, header, typed, corrections)
+        }
 
         at = lookup.last.get(folded) else continue
         if is_same(corrections[at].text, cells[lookup.place]) { continue }
+        prove lookup.place == group.columns[member].place
+        prove corrections[at].has(scope, group.columns[member].column.heading, folded)
+        prove every row in rows {
+          row < typed.size
+            and may_use(catalog, group, header, typed[row], lookup.place, corrections[at])
+        } by {
+          rows_are_alike(typed, alike[0], row, own, _own)
+          rows_are_alike(typed, rows[0], row, own, _own)
+          rows_are_alike(typed, rows[0], row, scope.context, _context)
+          alike_row_may_use(
+            catalog,
+            group,
+            header,
+            scope,
+            group.columns[member],
+            corrections[at],
+            cells,
+            typed[rows[0]],
+            folded,
+            typed[row],
+          )
+        }
+
         changes.push(Change { at, place: lookup.place, rows })
       }
     }
@@ -83,8 +134,24 @@ fn changes_in(
 // Sheets repeat themselves, so rows that have the same texts at these places are looked at once.
 fn rows_alike(typed: [List<Text>], rows: [Size], places: [Size]) -> Map<List<Str>, List<Size>> {
   from typed
+  claim every texts, alike in result {
+    every row in alike { rows.has(row) and has_texts(typed, row, places, texts) }
+  }
 
-  rows.group_by(row => places.map(place => typed[row][place][..]))
+  var alike = Map<List<Str>, List<Size>>()
+  for row in rows {
+    alike.get_or_insert(texts_at(typed, row, places), []).push(row)
+  }
+
+  alike
+}
+
+fn texts_at(typed: [List<Text>], row: Size, places: [Size]) -> List<Str> {
+  from typed
+  claim has_texts(typed, row, places, result)
+
+  cells = typed[row]
+  places.map(place => cells[place][..])
 }
 
 fn Sheet.new_text(self, row: Size, place: Size) -> Str? {
@@ -144,14 +211,20 @@ spec fn Sheet.correction_at(self, row: Int, place: Int) -> Correction? {
   @corrections.get(at)
 }
 
-spec fn Change.is_in(self, group: Group) -> Bool {
-  any placed in group.columns { placed.place == @place }
+pub spec fn Sheet.is_allowed(self, catalog: Catalog, groups: [Group], header: [Text]) -> Bool {
+  every row: Size, place: Size {
+    if @correction_at(row, place) is some(correction) {
+      row < @typed.size and any group in groups {
+        may_use(catalog, group, header, @typed[row], place, correction)
+      }
+    }
+  }
 }
 
 // Nothing has changed outside the groups' columns.
 pub spec fn Sheet.is_within(self, groups: [Group]) -> Bool {
-  every place, column in @used {
-    column.is_empty() or any group in groups {
+  every row: Size, place: Size {
+    @correction_at(row, place) is none or any group in groups {
       any placed in group.columns { placed.place == place }
     }
   }
@@ -175,27 +248,4 @@ spec fn Sheet.has(self, cell: Corrected, place: Int) -> Bool {
   @correction_at(cell.row, place)?.text == cell.text
     and @typed.get(cell.row) is some(typed)
     and typed.get(place) == cell.typed
-}
-
-spec fn Sheet.lists(self, cells: [Corrected], row: Int, columns: [PlacedColumn]) -> Bool {
-  every placed in columns {
-    if @correction_at(row, placed.place) is not none {
-      any cell in cells { cell.row == row and cell.heading == placed.column.heading }
-    }
-  }
-}
-
-spec fn Sheet.has_all(self, cells: [Corrected], columns: [PlacedColumn]) -> Bool {
-  every cell in cells {
-    any placed in columns {
-      cell.heading == placed.column.heading and @has(cell, placed.place)
-    }
-  }
-}
-
-pub proof fn list_gives_sheet(sheet: Sheet, header: [Text], cells: [Corrected], row: Size) {
-  require sheet.is_listed(header, cells), row < sheet.typed.size
-  claim rules.retyped_texts(header, row, sheet.typed[row], cells) == sheet.texts(row)
-
-  unfold rules.retyped_texts(header, row, sheet.typed[row], cells)
 }

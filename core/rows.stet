@@ -63,12 +63,35 @@ pub fn read_row(catalog: Catalog, group: Group, book: AnswerBook, texts: [Str]) 
 
 // Says whether a row's cells in this group have neither an unknown name nor a conflict.
 pub fn can_be_right(catalog: Catalog, group: Group, cells: [Text]) -> Bool {
+  claim result or is_wrong(catalog, group, cells)
+
   texts = group.columns.map(placed => cells[placed.place][..])
   row = Row.new(group, texts)
   ties = ties_among(group.ties, row.members())
   candidates = row.candidates(catalog)
-  candidates.all(ids => not ids.is_empty())
-    and solver.fitting(candidates, ties).all(ids => not ids.is_empty())
+  if candidates.all(ids => not ids.is_empty())
+      and solver.fitting(candidates, ties).all(ids => not ids.is_empty()) {
+    return true
+  }
+
+  proof no_reading_is_wrong(catalog, group, cells, texts, row, candidates, ties)
+  false
+}
+
+// No line that has these texts in the group's columns can be right.
+internal spec fn is_wrong(catalog: Catalog, group: Group, cells: [Text]) -> Bool {
+  opaque
+  every line: Line {
+    if is_like(line, catalog, group, cells) {
+      line.is_wrong(group.columns.map(placed => placed.index))
+    }
+  }
+}
+
+internal spec fn is_like(line: Line, catalog: Catalog, group: Group, cells: [Text]) -> Bool {
+  identical(line.catalog, catalog)
+    and group.follows(line.layout, line.catalog, line.header)
+    and every placed in group.columns { line.texts.get(placed.place) == cells.get(placed.place) }
 }
 
 // The group, the book and the texts were made from this line.

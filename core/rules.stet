@@ -2,6 +2,7 @@
 // knows nothing of groups, ties or the solver, so that a slip in those can't change what's claimed.
 import ./answers { Answer, Fact, Topic }
 import ./catalog { Catalog }
+import ./corrections { Correction }
 import ./layout { Column, Layout, place_called }
 import ./names { fold }
 import ./pairs { Id }
@@ -37,6 +38,56 @@ internal spec fn retyped_texts(
 
 internal spec fn is_at(cell: Corrected, header: [Text], row: Int, place: Int) -> Bool {
   cell.row == row and place_called(header, cell.heading) == place
+}
+
+// The cell has what was typed in one of the layout's columns, and the text of a correction that may
+// be used there.
+pub spec fn Line.may_list(self, cell: Corrected, given: [Correction]) -> Bool {
+  opaque
+  @layout.column_called(cell.heading) is some(index)
+    and place_called(@header, cell.heading) is some(place)
+    and @texts.get(place) == cell.typed
+    and any correction in given {
+      correction.text == cell.text and any linked: List<Size> {
+        linked.has(index) and @is_wrong(linked) and @is_covered(linked, cell.heading, correction)
+      }
+    }
+}
+
+// These linked cells can't all be right.
+internal spec fn Line.is_wrong(self, linked: [Size]) -> Bool {
+  opaque
+  @is_closed(linked) and every meant: Meaning { not @can_mean(linked, meant) }
+}
+
+// The correction was made for this heading, in a row that had the same names in every linked cell
+// and each of their `context` cells.
+internal spec fn Line.is_covered(
+  self,
+  linked: [Size],
+  corrected: Str,
+  correction: Correction,
+) -> Bool {
+  opaque
+  any covered in correction.covers {
+    covered.heading == fold(corrected)
+      and any saved in covered.rows { @is_typed_like(linked, covered.headings, saved) }
+  }
+}
+
+internal spec fn Line.is_typed_like(self, linked: [Size], headings: [Text], saved: [Text]) -> Bool {
+  opaque
+  every index in linked {
+    @layout.columns.get(index) is some(column)
+      and @has_saved(column.heading, headings, saved)
+      and every heading in column.context { @has_saved(heading, headings, saved) }
+  }
+}
+
+internal spec fn Line.has_saved(self, heading: Str, headings: [Text], saved: [Text]) -> Bool {
+  any at, each in headings {
+    each == fold(heading) and saved.get(at) == @name_under(heading)
+  }
 }
 
 // The records that a row's author might have had in mind.

@@ -91,7 +91,8 @@ spec fn Views.reading_of(self, meant: Meaning) -> List<Id> {
 }
 
 proof fn meaning_is_reading(views: Views, meant: Meaning) {
-  require views.agree(), views.line.can_mean(views.linked, meant)
+  require views.same_names(), views.same_candidates(), views.same_links()
+  require views.line.can_mean(views.linked, meant)
   claim views.are_alike(views.reading_of(meant), meant)
   claim views.is_reading(views.reading_of(meant))
 
@@ -468,5 +469,45 @@ proof fn outcome_is_right(
   cells_are_right(views, named, outcome.cells)
   prove every issue in outcome.issues { line.is_fair(issue.topic()) } by {
     issue_is_fair(views, issue.topic())
+  }
+}
+
+proof fn no_reading_is_wrong(
+  catalog: Catalog,
+  group: Group,
+  cells: [Text],
+  texts: [Str],
+  row: Row,
+  candidates: [Candidates],
+  ties: [Tie],
+) {
+  require texts.size == group.columns.size, row.is_from(group, texts)
+  require every member, placed in group.columns {
+    placed.place < cells.size and texts[member] == cells[placed.place]
+  }
+
+  require row.has_candidates(catalog, candidates),
+    layout.are_ties_among(ties, group.ties, row.named.map(cell => cell.member))
+  require every reading: List<Id> { not solver.is_reading(reading, candidates, ties) }
+
+  claim is_wrong(catalog, group, cells)
+  prove every line: Line {
+    if is_like(line, catalog, group, cells) {
+      line.is_wrong(group.columns.map(placed => placed.index))
+    }
+  } by {
+    spec views = Views.new(line, group, row, AnswerBook.empty(), candidates, ties)
+    prove every member, placed in group.columns {
+      line.name(placed.index) == fold(texts[member]) and views.linked.find(placed.index) == member
+    }
+
+    prove views.same_names()
+    prove views.same_candidates()
+    links_agree(views, group, row.named.map(cell => cell.member))
+    prove every meant: Meaning { not line.can_mean(views.linked, meant) } by {
+      meaning_is_reading(views, meant)
+    }
+
+    unfold line.is_wrong(views.linked)
   }
 }
