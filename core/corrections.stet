@@ -58,14 +58,8 @@ internal fn Scope.lookup(self, placed: PlacedColumn, corrections: [Correction]) 
       and lookup.is_from(self, placed.column.heading, corrections)
 
     for covered in each.covers {
-      invariant lookup.place == placed.place
-        and lookup.is_from(self, placed.column.heading, corrections)
-
       if covered.heading != heading or covered.headings != @headings { continue }
       for typed in covered.rows {
-        invariant lookup.place == placed.place
-          and lookup.is_from(self, placed.column.heading, corrections)
-
         lookup.last[typed] = at
         lookup.mentioned.add(typed[own])
       }

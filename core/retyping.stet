@@ -29,11 +29,7 @@ pub fn Sheet.new(
 
   var sheet = Sheet { typed, corrections, used: List.filled(header.size, List<Size?>()) }
   for group in groups {
-    invariant sheet.typed == typed and sheet.corrections == corrections
-    invariant sheet.is_allowed(catalog, groups, header)
-
     for change in changes_in(catalog, group, header, typed, corrections) {
-      invariant sheet.typed == typed and sheet.corrections == corrections
       invariant sheet.is_allowed(catalog, groups, header)
 
       sheet.make(change)
@@ -182,9 +178,8 @@ pub fn Sheet.corrected(self, groups: [Group]) -> List<Corrected> {
   for row, typed in @typed {
     invariant @has_all(cells, columns) and every done in 0..row { @lists(cells, done, columns) }
 
-    for at, placed in columns {
+    for placed in columns {
       invariant @has_all(cells, columns) and every done in 0..row { @lists(cells, done, columns) }
-      invariant @lists(cells, row, columns[..at])
 
       text = @new_text(row, placed.place) else continue
       cells.push(Corrected {

@@ -502,12 +502,9 @@ proof fn no_reading_is_wrong(
     }
 
     prove views.same_names()
-    prove views.same_candidates()
     links_agree(views, group, row.named.map(cell => cell.member))
     prove every meant: Meaning { not line.can_mean(views.linked, meant) } by {
       meaning_is_reading(views, meant)
     }
-
-    unfold line.is_wrong(views.linked)
   }
 }

@@ -76,8 +76,6 @@ spec fn Sheet.has_all(self, cells: [Corrected], columns: [PlacedColumn]) -> Bool
 pub proof fn list_gives_sheet(sheet: Sheet, header: [Text], cells: [Corrected], row: Size) {
   require sheet.is_listed(header, cells), row < sheet.typed.size
   claim rules.retyped_texts(header, row, sheet.typed[row], cells) == sheet.texts(row)
-
-  unfold rules.retyped_texts(header, row, sheet.typed[row], cells)
 }
 
 proof fn rows_are_alike(
@@ -89,9 +87,6 @@ proof fn rows_are_alike(
 ) {
   require has_texts(typed, one, places, texts), has_texts(typed, another, places, texts)
   claim one < typed.size and another < typed.size and are_alike(typed[one], typed[another], places)
-
-  unfold has_texts(typed, one, places, texts)
-  unfold has_texts(typed, another, places, texts)
 }
 
 // What's found for the first of some rows that were typed alike holds for each of them.
@@ -121,15 +116,8 @@ proof fn alike_row_may_use(
   }
 
   claim may_use(catalog, group, header, cells, placed.place, correction)
-  prove every each in group.columns { own.has(each.place) }
-  prove reading.is_wrong(catalog, group, cells) by {
-    unfold reading.is_wrong(catalog, group, tested)
-    unfold reading.is_wrong(catalog, group, cells)
-  }
 
-  prove scope.has_names(cells, folded)
   prove is_saved(group, header, cells, scope.headings, folded)
-  unfold may_use(catalog, group, header, cells, placed.place, correction)
 }
 
 proof fn scope_covers_line(line: Line, group: Group, scope: Scope, saved: [Text]) {
@@ -186,24 +174,6 @@ proof fn used_cell_may_be_listed(
     correction.text == cell.text
 
   claim line.may_list(cell, given)
-  unfold may_use(line.catalog, group, line.header, line.texts, place, correction)
-  prove line.is_wrong(linked) by {
-    prove reading.is_like(line, line.catalog, group, line.texts)
-    unfold reading.is_wrong(line.catalog, group, line.texts)
-  }
-
-  prove every placed in group.columns {
-    if placed.place == place {
-      fold(placed.column.heading) == fold(cell.heading)
-        and line.layout.column_called(cell.heading) == placed.index
-        and linked.has(placed.index)
-    }
-  } by {
-    unfold place_called(line.header, cell.heading)
-    unfold place_called(line.header, placed.column.heading)
-    unfold line.layout.column_called(cell.heading)
-    unfold line.layout.column_called(placed.column.heading)
-  }
 
   prove every covered in correction.covers {
     every saved in covered.rows {
@@ -214,12 +184,6 @@ proof fn used_cell_may_be_listed(
   } by {
     saved_row_is_like_line(line, group, covered.headings, saved)
   }
-
-  prove line.is_covered(linked, cell.heading, correction) by {
-    unfold line.is_covered(linked, cell.heading, correction)
-  }
-
-  unfold line.may_list(cell, given)
 }
 
 pub proof fn listed_cell_is_allowed(
