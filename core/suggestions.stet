@@ -65,7 +65,7 @@ fn Corrector.for_unknown(
   alike: RowsAlike,
 ) -> List<Suggestion> {
   near = @near_names(collection, folded)
-  pool = Pool.new(near)
+  pool = Pool.new(near, alike.size)
   var fitted = List.filled(near.size, List<Size>())
   for groups, rows in alike {
     fitting = groups.map(linked => @names_that_fit(linked, near, pool))
@@ -86,17 +86,25 @@ fn Corrector.for_unknown(
     })
 }
 
-// The records of all the near names, and the positions of each one's names. A name like "Unit 1234"
-// is near to hundreds, so they're tried in a row all at once.
-data Pool { ids: Candidates, names_of: Map<Id, List<Size>> }
+// A name like "Unit 1234" is near to hundreds, so their records are tried in a row all at once.
+// `names_of` has the positions of each record's names. `apart` has those of the names that are left
+// out, since they have so many namesakes that they're quicker to try alone.
+data Pool { ids: Candidates, names_of: Map<Id, List<Size>>, apart: List<Size> }
 
-fn Pool.new(near: [Near]) -> Pool {
-  var names_of = Map<Id, List<Size>>()
+// Trying a name alone in one row takes about as long as pooling this many records.
+const records_per_trial = 10
+
+fn Pool.new(near: [Near], row_count: Size) -> Pool {
+  var names_of = Map<Id, List<Size>>(), apart = List<Size>()
   for at, each in near {
-    for id in each.ids { names_of.get_or_insert(id, []).push(at) }
+    if each.ids.size > records_per_trial * row_count {
+      apart.push(at)
+    } else {
+      for id in each.ids { names_of.get_or_insert(id, []).push(at) }
+    }
   }
 
-  Pool { ids: Frozen.of(Set.of(names_of.keys())), names_of }
+  Pool { ids: Frozen.of(Set.of(names_of.keys())), names_of, apart }
 }
 
 // Returns positions in `near`.
@@ -110,6 +118,7 @@ fn Corrector.names_that_fit(self, linked: Linked, near: [Near], pool: Pool) -> S
     found.retain(at => not trial.fitting(near[at].ids).is_empty())
   }
 
+  found.extend(pool.apart.filter(at => not trial.fitting(near[at].ids).is_empty()))
   found
 }
 

@@ -1,6 +1,6 @@
 // Rows whose names have many candidates or answers. These tests rely on a test's own time limit,
 // which work that grows faster than the catalog would be far over.
-import byname { Catalog, Column, Layout, Link, Report }
+import byname { Catalog, Column, Layout, Link, Report, Suggestion }
 import random
 import ./office { shown_questions }
 
@@ -124,4 +124,22 @@ test "a row doesn't go through all the answers that its name has in other contex
 
   report = byname.resolve(after.catalog, after.layout, ["0", "1"], rows, answers)
   expect report.questions.size == rows.size
+}
+
+test "a suggestion doesn't go through all of a name's namesakes" {
+  var sheet = Namesakes.new([100_000, 50_000])
+  sheet.link(0, 1)
+  sheet.catalog.add_alias("1", "7", "Payroll")
+  for key in 0..100_000 { sheet.catalog.add_alias("0", "{key}", "Smith") }
+
+  typos = List.filled_by(1296, n => n.to_radix(36, 2)).flat_map(two => ["Smith{two}", "Sm{two}ith"])
+  var rows: List<List<Text>> = Set.of(typos).map(typo => [typo, "Payroll"])
+  sheet.catalog.add_record("1", "new", "Empty")
+  rows.push([rows[0][0], "Empty"])
+
+  var corrector = byname.corrector_for(sheet.catalog, sheet.layout, ["0", "1"], rows, [])
+  for question in byname.resolve(sheet.catalog, sheet.layout, ["0", "1"], rows).questions {
+    expect corrector.suggestions(question)
+      == [Suggestion { text: "Smith", heading: none, rows: question.rows[..1] }]
+  }
 }
