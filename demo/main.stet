@@ -1,6 +1,6 @@
-// Imports a sheet of expenses. It prints the questions, settles the ones that it can as a person
-// would, and then prints the keys.
-import byname { Answer, Catalog, Column, Layout, Link, Report }
+// Imports a sheet of expenses. It prints the questions, settles them as a person would, and
+// then prints the keys.
+import byname { Answer, Catalog, Column, Correction, Layout, Link, Report }
 import csv
 
 const sheet = """
@@ -68,10 +68,12 @@ fn print_keys(report: Report) {
 }
 
 fn main() {
-  var catalog = load_catalog(), answers = List<Answer>()
+  catalog = load_catalog()
   lines = csv.rows(sheet, ',')
   first = byname.resolve(catalog, expenses, lines[0], lines[1..])
 
+  var answers = List<Answer>(), corrections = List<Correction>()
+  var corrector = byname.corrector_for(catalog, expenses, lines[0], lines[1..], [])
   for question in first.questions {
     Console.print("rows {question.rows}: {question.issue}")
     match question.issue {
@@ -79,13 +81,19 @@ fn main() {
         Console.print("  of {found.choices.map(record => record.key).join(" and ")}, we pick P3")
         answers.push(found.answer("P3"))
       }
-      :unknown(collection, name) => {
-        Console.print("  we make it an alias of D1")
-        catalog.add_alias(collection, "D1", name)
+      :unknown(_, _) | :conflict(_) => {
+        suggestions = corrector.suggestions(question)
+        best = suggestions.first() else continue
+        Console.print("  we take the suggestion \"{best.text}\"")
+        corrections.push(corrector.accept(question, best))
       }
-      :conflict(_) => Console.print("  the sheet has to be corrected")
     }
   }
 
-  print_keys(byname.resolve(catalog, expenses, lines[0], lines[1..], answers))
+  report = byname.resolve(catalog, expenses, lines[0], lines[1..], answers, corrections)
+  for cell in report.corrected {
+    Console.print("row {cell.row}: {cell.heading} \"{cell.typed}\" is read as \"{cell.text}\"")
+  }
+
+  print_keys(report)
 }

@@ -1,6 +1,6 @@
 import system { FakeLog, FakeStdout }
 
-test "every row is imported but the one that contradicts itself" {
+test "every row is imported, once its questions are settled" {
   var stdout = FakeStdout.new()
   code = with Console = edit stdout, Log = FakeLog.new() { main() }
   expect code == 0
@@ -8,15 +8,17 @@ test "every row is imported but the one that contradicts itself" {
     rows [2, 3]: Which Person "Sam Roy" is meant, with Team "Accounts" and Department "Finance"?
       of P2 and P3, we pick P3
     rows [4]: No department is called "Fniance". Which is meant?
-      we make it an alias of D1
+      we take the suggestion "Finance"
     rows [5]: Person "Ann Lee" and Team "Payroll" don't go together. Which is wrong?
-      the sheet has to be corrected
+      we take the suggestion "Accounts"
+    row 4: Department "Fniance" is read as "Finance"
+    row 5: Team "Payroll" is read as "Accounts"
     row 0: P4 T2 D2
     row 1: P1 T1 (blank)
     row 2: P3 T1 D1
     row 3: P3 T1 D1
     row 4: P1 T1 D1
-    row 5: not imported
+    row 5: P1 T1 D1
 
     """
 }
