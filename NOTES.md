@@ -6,6 +6,9 @@
   is added or dropped, even where that's blank, since we can't tell that the rows were typed alike.
 - **Is a cell "read as other than typed" if its correction is the same name?** We say no, even if
   the case or spacing differs. It stays as typed and isn't listed, so that undoes a correction.
+- **May `Report` gain a field?** It has `corrected`, with a default, so old programs that read or
+  build a report are unchanged. But a pattern that lists every field, as in
+  `Report { rows, questions } = take report`, doesn't compile until it ends in `..`.
 
 ## Rules that must always hold
 Rules 1 to 9 are about the sheet as it's corrected.

@@ -77,8 +77,8 @@ most rows come first.
 | `question.issue` | What it means | What settles it |
 |-|-|-|
 | `:ambiguous(found)` | Several records fit, or just one that would overrule an answer. `found.choices` lists them. | Pass `found.answer(key)` to `resolve`. |
-| `:unknown(collection, name)` | No record has this name. | Add an alias or a record. |
-| `:conflict(cells)` | These cells can't all be right. | Correct the sheet or the catalog. |
+| `:unknown(collection, name)` | No record has this name. | Pass a correction, or add an alias or a record. |
+| `:conflict(cells)` | These cells can't all be right. | Pass a correction, or mend the catalog. |
 
 Linked names are asked about one at a time, since one answer often settles the others. So call
 `resolve` again, with all the answers so far, until no questions are left.
@@ -109,15 +109,62 @@ is answered like any other. Its `found.earlier_key` is "P1", and other questions
 
 **In two cases a key can change without a question,** because your answer is no longer about the
 name:
-- You answer for Person, the catalog changes, you answer for the linked Team, and the catalog changes
-  back. The older Person answer is used again, and may give Team another record than you chose.
+- You answer for Person, the catalog changes, you answer for the linked Team, and the catalog
+  changes back. The older Person answer is used again, and may give Team another record than you
+  chose.
 - A name in a `context` column gains its first namesake or loses its last, so that other cells count
   as the context. If the record that you chose no longer fits, and just one other does, the name
   gets that one.
 
+## Corrections
+A correction settles an unknown name or a conflict, by saying what the cell should have said. Get
+one corrector for all of a report's questions, from the same sheet and corrections as the report.
+
+```stet fragment
+report = byname.resolve(catalog, layout, header, rows, answers, corrections)
+var corrector = byname.corrector_for(catalog, layout, header, rows, corrections)
+
+// Each of these returns a Correction, to add to `corrections` before you resolve again.
+corrector.correct(unknown, "John Roy")  // Every cell of that collection that holds the name.
+corrector.correct(unknown, "", rows: [0, 2])  // A blank, in some of the question's rows.
+corrector.correct(conflict, "Accounts", heading: "Team")  // One of the blamed cells.
+```
+
+The text has to be blank, or a name or alias in the column's collection. Any other text, cell or row
+fails with a `CorrectionError`. Save corrections with `json.encode`, in the order that they were
+made.
+- **A correction is used** for its cell in each row, of any sheet, that was typed like a row that it
+  covered. The text has to match, as names do and under the same headings, in the cell, its linked
+  cells and their `context` cells. Where a `context` column holds names, the cells that decide them
+  always count too. What's compared is what was typed, before any correction.
+- It's used only while the cell and its linked cells, as typed, have an unknown name or a conflict.
+- Of the corrections for one cell, the last counts. So correcting a corrected cell replaces its
+  correction, and they never chain.
+- The sheet is then read as if you had retyped those cells, for narrowing, questions, `context`
+  cells and saved answers. A correction gives a name, and never chooses among namesakes.
+
+`report.corrected` lists each cell that was read as other than typed, with its `row`, `heading`,
+`typed` text and new `text`, by row and then in the layout's order.
+
+## Suggestions
+`corrector.suggestions(question)` returns up to five. Each has a `text` as the catalog spells it,
+the cell's `heading` if it's for a conflict, and the question's `rows` that it fits.
+`corrector.accept(question, suggestion)` returns the correction for just those rows.
+- **An unknown name** is offered its collection's names and aliases that are within two edits, or
+  one if it has fewer than five characters, in the form in which names are compared. An edit adds,
+  drops or changes a character, or swaps two neighbors, and edits don't overlap. A name fits a row
+  if, with it typed in, the linked cells can all be right, taking other unknown names as blank.
+- **A conflict** is offered a record's own name for a blamed cell, in the rows where that's the only
+  record of the whole collection that would let the linked cells all be right.
+
+Answers play no part, and namesakes make one suggestion. Those that fit the most rows come first,
+then those with the fewest edits or the earliest column, and then by the compared form's code
+points.
+
 ## What's proved, and what's tested
-These are **proved** of every report that `resolve` returns, for any catalog, layout, sheet and
-answers. The claims are on `resolve`, and core/rules.stet defines their terms.
+These are **proved** of every report that `resolve` returns, for any catalog, layout, sheet, answers
+and corrections. The claims are on `resolve`, and core/rules.stet defines their terms. All but the
+last are about the sheet that you'd get by retyping the cells in `report.corrected`.
 - A row's keys keep every link of the layout, through any number of relations.
 - A key's record goes by the cell's name and fits the linked cells, even where links form a ring.
   Any other record that fits was ruled out by an answer.
@@ -133,6 +180,9 @@ answers. The claims are on `resolve`, and core/rules.stet defines their terms.
   choices, or one where an answer about the name chose another record. They all fit, and it leaves
   out no record that fits unless an answer ruled it out. `found.answer` accepts just those choices.
 - An unknown name or a conflict is only reported for a row whose names can't all be right.
+- A listed cell has what was typed there, and the text of one of your corrections. That was for the
+  same heading, and holds a row that matches this one as typed, in the linked cells and their
+  `context` cells. And this row's names can't all be right as typed.
 
 It's also proved that `report.keys` gives a row's keys just when no cell is open, that `add_record`
 and `add_alias` add that one name and lose no other, and that `relate` does the same for a pair.
@@ -141,8 +191,14 @@ The proofs stop short of these, which are **only tested**:
 - Which spellings match, and which are blank. The claims use the code's own `fold` for that, and
   assume that it returns.
 - That a valid layout and sheet are accepted, and that others are refused with the right error.
-- That columns which aren't linked don't hold one another back. The claims would let them count as
-  linked.
+- That columns which aren't linked don't hold one another back, or keep a correction in use for
+  cells that can be right as typed. The claims would let them count as linked.
+- That the keys and questions are exactly those of the retyped sheet. What's proved is that they
+  keep the rules above.
+- That a correction is used wherever it should be, that the last one counts, and that the cells
+  which decide a `context` name have to match too. Also the order of `report.corrected`.
+- All that a corrector does: which cells and rows a correction covers, what's refused, and what's
+  suggested.
 - That a name never gets a record other than the one that the last answer about it chose. It's
   proved that the lookup finds that answer, and that narrowing a row reports a name which would
   overrule it, but the claims on `resolve` only allow the question, and don't require it. They'd
@@ -157,18 +213,20 @@ The proofs stop short of these, which are **only tested**:
 - Which name is asked about first, the order of the questions, and the cells and names that they
   show, including the cells that a conflict blames.
 - That time and memory stay in proportion, as Size describes below.
-- That answers read back from JSON as they were saved.
+- That answers and corrections read back from JSON as they were saved.
 - That a refused change leaves a catalog as it was, and that one kind of change to it leaves the
   other kinds alone.
 
 Besides examples, the tests compare whole reports with a model that tries every reading, as their
 questions are answered. Its random small worlds have `context` columns, links of up to three
 relations, shared collections, shuffled headers and various spellings. Their answers are saved, and
-used again with other sheets, and a catalog that changes and changes back.
+used again with other sheets, and a catalog that changes and changes back. Corrections and
+suggestions have models of their own, in the same worlds.
 
 These are **checked at run time**: a saved answer is refused as it's read if its key wasn't one of
-its choices, and `report.keys` panics for a row that isn't there. Some indexes and internal
-assumptions are checked too. It isn't proved that `resolve` ends, or that it never panics.
+its choices, and so is a correction whose rows don't have a text for each heading. `report.keys`
+panics for a row that isn't there. Some indexes and internal assumptions are checked too. It isn't
+proved that `resolve` ends, or that it never panics.
 
 ## Size
 test/large.stet resolves 500,000 different addresses against 520,000 records in about 3 seconds, and
@@ -179,6 +237,11 @@ instead.
 
 A name's saved answers take one lookup for each pattern of open and settled cells among them,
 however many answers there are.
+
+test/misspelled.stet has 500,000 rows, 3,000 misspelled names and 200,000 people. The suggestions
+for all its questions take under a second. A corrector indexes a collection when it's first asked
+for a suggestion there, so keep it for the other questions. Corrections cost `resolve` one more pass
+over the rows, which adds 0.1 to 0.3 seconds to the 0.1 to 0.4 that the retyped sheets take.
 
 Only ambiguous names that are linked in a ring need a search. It's exact, so its time can grow
 exponentially with the number of those, counting all of a row's linked rings and the names between
