@@ -1,14 +1,16 @@
 # Notes
 
 ## Open questions about the spec
-- **Should a correction outlast a change of layout?** We use it only where the cells that count have
-  just the same headings, in any order. Unlike an answer, it lapses if a linked or `context` column
-  is added or dropped, even where that's blank, since we can't tell that the rows were typed alike.
-- **Is a cell "read as other than typed" if its correction is the same name?** We say no, even if
-  the case or spacing differs. It stays as typed and isn't listed, so that undoes a correction.
-- **May `Report` gain a field?** It has `corrected`, with a default, so old programs that read or
-  build a report are unchanged. But a pattern that lists every field, as in
-  `Report { rows, questions } = take report`, doesn't compile until it ends in `..`.
+- **What if a record is really called "None", and that's a blank word?** We let the word win, so the
+  cell is blank, and only another name or alias reaches the record. "None" is never suggested. A
+  correction may still say it, and the cell is then listed and read as a blank, as rule 10 needs.
+- **Is a cell that only decides a `context` name a `context` cell?** We say no. So where Team
+  "Accounts" brings in Dept, rows with "n/a" and with nothing there share a question. An answer that
+  was saved with "n/a" there, before it was a blank word, gives way to that for an empty Dept, or
+  you're asked again.
+- **Is "n/a" listed if it's a blank word, and a saved correction blanks it too?** Only while its
+  linked cells have some other unknown name or conflict as typed. The correction is then still in
+  use, and we list it, since it changes the text that counts as `context`.
 
 ## Rules that must always hold
 Rules 1 to 9 are about the sheet as it's corrected.
@@ -30,6 +32,8 @@ Rules 1 to 9 are about the sheet as it's corrected.
 11. A cell is changed only by my own correction, for a row that was typed the same way. Linked cells
     that can all be right as typed are never changed. README.md says when rows are typed alike.
 12. Of the corrections for one cell, the last counts. They never chain.
+13. My blank words never blank a cell that only contains one of them, or is only near to one.
+14. With no blank words, only a cell whose text is blank is read as a blank.
 
 ## Other rules
 - A name's relevant context is every cell that's linked to it, directly or through other columns,
@@ -41,6 +45,10 @@ Rules 1 to 9 are about the sheet as it's corrected.
 - A key that's typed in a cell isn't a name, unless it was added as an alias. An alias counts the
   same as a record's own name, and applies in every context.
 - A blank cell stays blank, even if only one record could go there.
+- A cell that matches one of the layout's blank words, as names match, is read as an empty one, and
+  isn't listed as corrected. It counts as its text as a `context` cell, and when rows are compared
+  for a correction. A correction may only say a blank word if the catalog has that name.
+- A blank word in a `context` cell brings in the deciding cells if several records have that name.
 - These are ignored in names, aliases, headings and `context` cells: U+00AD, U+061C, U+200B, U+200E,
   U+200F, U+202A to U+202E, U+2060, U+2066 to U+2069 and U+FEFF. U+200C and U+200D count. An answer
   that was saved with an ignored mark in its name or context is read as if it had none.
@@ -67,11 +75,17 @@ Rules 1 to 9 are about the sheet as it's corrected.
   last, since other cells then count. If just one record fits, the name resolves unasked.
 - A correction's text is used and listed as I gave it. It's checked against the catalog when it's
   made, and if its name has gone since, the cell is an unknown name.
+- A correction is used only where the cells that count have just the same headings, in any order.
+  Unlike an answer, it lapses if a linked or `context` column is added or dropped, even a blank one.
+- A cell whose correction is the name that was typed, in any case or spacing, stays as typed and
+  isn't listed. So that undoes a correction.
 - A correction also reaches rows that I didn't pick, if they were typed like one that I did. If I
   pick no rows, it changes nothing.
 - Picking a cell for an unknown name is refused, and so is correcting an ambiguous one.
 - A suggestion's characters are code points, and its "earliest column" goes by the layout.
-- A blank name or alias is never suggested.
+- A name or alias that's blank, or is a blank word, is never suggested.
 - If several cells of a row hold an unknown name, a suggestion has to fit in all of them at once.
 - Where namesakes are spelled differently, an unknown name is offered the spelling that the catalog
   was given first, and a conflict that of the record which fits the suggestion's first row.
+- `Report` and `Layout` may gain fields that have defaults. A pattern that takes one apart should
+  end in `..`, or it stops compiling when they do.
