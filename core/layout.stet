@@ -1,13 +1,14 @@
 // Says what a sheet's columns mean, and checks that against a catalog and a header row.
 import ./catalog { Catalog }
-import ./names { fold }
+import ./names { Blanks, fold }
 import ./pairs { Id }
 import ./retyping { Sheet }
 import ./routes { Route }
 import ./solver { Tie }
 
-// A sheet may have other columns too, which are ignored.
-pub data Layout { columns: List<Column>, links: List<Link> }
+// A sheet may have other columns too, which are ignored. A cell that's just one of the
+// `blank_words`, such as "n/a", is read as an empty one, but still counts as its text as `context`.
+pub data Layout { columns: List<Column>, links: List<Link>, blank_words: List<Text> = [] }
 
 // A column whose cells name records of a collection. Several columns may use the same collection.
 // `context` has the headings of other columns that a person would go by to tell namesakes apart,
@@ -49,7 +50,7 @@ LayoutError is Shown {
 pub data PlacedColumn { column: Column, index: Size, place: Size }
 
 // Columns that are linked, directly or through others. A tie's ends are positions in `columns`.
-pub data Group { columns: List<PlacedColumn>, ties: List<Tie>, context: Context }
+pub data Group { columns: List<PlacedColumn>, ties: List<Tie>, context: Context, blanks: Blanks }
 
 // The other cells that a person goes by, each as a heading and its place in the sheet.
 pub data Context {
@@ -109,7 +110,8 @@ pub fn groups_of(layout: Layout, catalog: Catalog, header: [Text]) -> List<Group
   placed = layout.placed_columns(catalog, header)
   ties = layout.links.map(link => layout.tie_for(link, catalog))
   sets = linked_sets(placed.size, ties)
-  groups = sets.map(members => Group.new(placed, ties, sets, members, header))
+  blanks = Blanks.new(layout.blank_words)
+  groups = sets.map(members => Group.new(placed, ties, sets, members, header, blanks))
   prove every at, members in sets {
     groups[at].follows(layout, catalog, header)
       and every index: Size { groups[at].has(index) == members.has(index) }
@@ -140,6 +142,7 @@ fn Group.new(
   sets: [List<Size>],
   members: [Size],
   header: [Text],
+  take blanks: Blanks,
 ) -> Group fails LayoutError {
   claim if succeeds {
     result.is_made_of(placed, ties, members) and result.has_its_context(header)
@@ -154,7 +157,7 @@ fn Group.new(
     deciding: places_of(header, deciding.flat_map(column => [column.heading] + column.context)),
   }
 
-  Group { columns, ties: ties_among(ties, members), context }
+  Group { columns, ties: ties_among(ties, members), context, blanks }
 }
 
 // Returns the columns of names that these columns give as their context.

@@ -1,4 +1,4 @@
-// Decides when two spellings are the same name.
+// Decides when two spellings are the same name, and when one is no name at all.
 import unicode
 
 // Returns the form in which names are compared. It's empty for a blank cell.
@@ -15,6 +15,15 @@ pub fn fold(name: Str) -> Text {
 
 // Most texts that match are spelled alike, which is quicker to see.
 pub fn is_same(one: Str, another: Str) -> Bool { one == another or fold(one) == fold(another) }
+
+// What a column of names reads as a blank. The words are folded.
+pub type Blanks { words: Set<Text> }
+
+pub fn Blanks.new(words: [Text]) -> Blanks {
+  Blanks { words: Set.of(words.map(word => fold(word))) }
+}
+
+pub fn Blanks.has(self, folded: Str) -> Bool { folded.is_empty() or @words.has(folded) }
 
 // Brings a name up to date that was folded when fewer characters were ignored.
 pub fn refold(folded: Str) -> Text {

@@ -330,6 +330,7 @@ fn Row.new(group: Group, texts: [Str]) -> Row {
     folded = fold(text)
     if folded.is_empty() { continue }
     if member < group.columns.size {
+      if group.blanks.has(folded) { continue }
       row.named.push(Named { member, column: group.columns[member].column, text, folded })
     } else {
       row.plain.push(Typed { heading: group.context.heading(member - group.columns.size), text })

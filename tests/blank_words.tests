@@ -1,0 +1,94 @@
+// Where a layout's blank words are read as blanks, and where they still count as their text.
+import byname { Answer, Link }
+import json
+import ./office { answer_first, shown_questions, shown_rows, split_rows }
+import ./payroll { Import, shown_corrected }
+
+const words: List<Text> = ["n/a", "none", "-"]
+
+fn with_words(lines: [Str]) -> Import {
+  var job = Import.new(lines)
+  job.layout.blank_words = words
+  job
+}
+
+fn saved_answer(job: Import, key: Str) -> Answer {
+  json.decode<Answer>(json.encode(answer_first(job.report(), key)))
+}
+
+test "a blank word is a blank in every column, and isn't listed" {
+  var job = with_words(["Ann,N/A,Finance", "John Roy,  none ,-", "n/a,n/a,n/a"])
+  if each(false, true) { job.layout.blank_words = ["N/A", "n/a", " None", "-", ""] }
+  report = job.report()
+  expect shown_rows(report) == ["P5 - D1", "P1 - -", "- - -"]
+  expect report.questions == [] and report.corrected == []
+}
+
+test "a layout has no blank words unless it's given some" {
+  report = Import.new(["Ann,N/A,Finance", "John Roy,  none ,-", "n/a,n/a,n/a"]).report()
+  expect report.questions.size == 5
+  expect report.questions.all(question => question.issue is :unknown(_, _))
+}
+
+test "a blank word is a blank for grouping questions, and for an answer that was saved before" {
+  var job = with_words(["Sam,n/a,Finance", "Sam,,Fin", "Sam,none,Finance"])
+  expect shown_questions(job.report())
+    == [`Which Person "Sam" is meant, with Dept "Finance"? P3|P4 [0, 1, 2]`]
+
+  job.answers.push(saved_answer(Import.new(["Sam,,Finance"]), "P4"))
+  expect shown_rows(job.report()) == ["P4 - D1", "P4 - D1", "P4 - D1"]
+}
+
+test "a link to a blank word asks nothing" {
+  expect shown_questions(with_words(["-,Accounts,none"]).report())
+    == [`Which Team "Accounts" is meant? T1|T2 [0]`]
+}
+
+test "saved corrections outlast new words, but aren't used where a row can now be right" {
+  var job = Import.new(["Ann,n/a,Finance", "Anne,n/a,Finance"])
+  questions = job.report().questions
+  job.save(job.corrector().correct(questions[0], each("", "Accounts"), rows: [0]))
+  job.save(job.corrector().correct(questions[1], "Ann"))
+
+  job.layout.blank_words = words
+  expect shown_rows(job.report()) == ["P5 - D1", "P5 - D1"]
+  expect shown_corrected(job.report()) == ["1 Person: Anne > Ann"]
+}
+
+test "a blank word's saved correction is used and listed while its row is wrong as typed" {
+  var job = Import.new(["Anne,n/a,Finance"])
+  job.correct("Ann")
+  job.correct("")
+
+  job.layout.blank_words = words
+  expect shown_rows(job.report()) == ["P5 - D1"]
+  expect shown_corrected(job.report()) == ["0 Person: Anne > Ann", "0 Team: n/a > "]
+}
+
+test "a blank word is a blank even if a record has that name, or a correction says it" {
+  var job = with_words(["Ann,None,Finance", "Ann,Nome,Finance", ",Unassigned,"])
+  job.catalog.add_record("team", "T4", "None")
+  job.catalog.add_alias("team", "T4", "Unassigned")
+  job.correct("None")
+  expect shown_rows(job.report()) == ["P5 - D1", "P5 - D1", "- T4 -"]
+  expect shown_corrected(job.report()) == ["1 Team: Nome > None"]
+}
+
+test "a context cell counts as its text" {
+  var job = with_words(["Sam,Payroll,Finance,n/a", "Sam,Payroll,Finance,"])
+  job.header.push("Email")
+  job.layout.columns[0].context = ["Email"]
+  asking = `Which Person "Sam" is meant, with Team "Payroll" and Dept "Finance"`
+  expect shown_questions(job.report())
+    == ["{asking} and Email \"n/a\"? P3|P4 [0]", "{asking}? P3|P4 [1]"]
+}
+
+test "a context cell in a column of names is a blank there, and counts as its text too" {
+  var job = with_words(["Sam,n/a,", "Sam,,"])
+  job.layout.columns[0].context = ["Team"]
+  expect shown_rows(job.report()) == ["? - -", "? - -"]
+  expect shown_questions(job.report()) == [
+    `Which Person "Sam" is meant, with Team "n/a"? P3|P4 [0]`,
+    `Which Person "Sam" is meant? P3|P4 [1]`,
+  ]
+}
