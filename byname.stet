@@ -7,6 +7,7 @@ import ./core/catalog
 import ./core/corrections as correcting
 import ./core/corrector
 import ./core/layout
+import ./core/names { Blanks }
 import ./core/questions { QuestionList }
 import ./core/retyping { Sheet }
 import ./core/rows as reading
@@ -186,7 +187,7 @@ pub fn corrector_for(
   check_widths(header, rows)
 
   sheet = Sheet.new(references, groups, header, rows, corrections)
-  corrector.new(references, groups, header, sheet)
+  corrector.new(references, groups, header, sheet, Blanks.new(sheet_layout.blank_words))
 }
 
 fn check_widths(header: [Text], rows: [List<Text>]) fails RaggedRow {

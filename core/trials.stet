@@ -18,7 +18,7 @@ pub fn Trial.new(catalog: Catalog, group: Group, texts: [Str], tried: [Size]) ->
     } else {
       name = fold(texts[member])
       ids = catalog.named(placed.column.collection, name)
-      if name.is_empty() or ids.is_empty() { continue }
+      if group.blanks.has(name) or ids.is_empty() { continue }
       cells.push(ids)
     }
 

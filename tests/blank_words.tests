@@ -3,6 +3,7 @@ import byname { Answer, Link }
 import json
 import ./office { answer_first, shown_questions, shown_rows, split_rows }
 import ./payroll { Import, shown_corrected }
+import ./suggestions { offered }
 
 const words: List<Text> = ["n/a", "none", "-"]
 
@@ -91,4 +92,49 @@ test "a context cell in a column of names is a blank there, and counts as its te
     `Which Person "Sam" is meant, with Team "n/a"? P3|P4 [0]`,
     `Which Person "Sam" is meant? P3|P4 [1]`,
   ]
+}
+
+test "a cell that only contains a blank word, or is near to one, is an unknown name" {
+  team = each("n/a yet", "n/a.", "--", "non")
+  job = with_words(["Ann,{team},Finance"])
+  expect shown_questions(job.report()) == ["No team is called \"{team}\". Which is meant? [0]"]
+  expect offered(job) == [""]
+}
+
+test "a link across a blank word can make a conflict, which has its suggestions" {
+  var job = with_words(["Ann,n/a,Sales"])
+  across = Link { from: "Person", relation: "works in", then: ["belongs to"], to: "Dept" }
+  job.layout.links.push(across)
+  if each(false, true) { job.catalog.add_record("team", "T4", "N/A") }
+  expect shown_rows(job.report()) == ["? - ?"]
+  expect shown_questions(job.report())
+    == [`Person "Ann" and Dept "Sales" don't go together. Which is wrong? [0]`]
+  expect offered(job) == ["Person: Joan Roy [0], Dept: Finance [0]"]
+}
+
+test "a blank word is a blank for suggestions, but not for what a correction says or reaches" {
+  var job = with_words(["Jon Roy,n/a,Finance"])
+  if each(false, true) { job.catalog.add_record("team", "T4", "N/A") }
+  expect offered(job) == ["Joan Roy [0], John Roy [0]"]
+  expect job.correct("n/a") fails :not_a_name("person", "n/a")
+
+  var corrector = job.corrector()
+  question = job.report().questions[0]
+  second = corrector.suggestions(question)[1]
+  job.save(corrector.accept(question, second))
+  job.rows.extend(split_rows(["Jon Roy,none,Finance", "Jon Roy,,Finance"]))
+  expect shown_rows(job.report()) == ["P1 - D1", "? - ?", "? - ?"]
+  expect shown_corrected(job.report()) == ["0 Person: Jon Roy > John Roy"]
+  expect shown_questions(job.report()) == [`No person is called "Jon Roy". Which is meant? [1, 2]`]
+}
+
+test "a name that's a blank word isn't suggested, since it wouldn't give its record" {
+  var job = Import.new([",Nome,", "Zoe,Payroll,"])
+  job.catalog.add_record("team", "T4", "None")
+  job.catalog.add_record("person", "P6", "Zoe")
+  job.catalog.relate("works in", "P6", "T4")
+  expect offered(job) == ["None [0]", "Team: None [1]"]
+
+  job.layout.blank_words = words
+  expect offered(job) == ["", ""]
 }

@@ -4,7 +4,7 @@ import ./office { shown_questions, shown_rows }
 import ./payroll { Import, company, shown_corrected }
 
 // Writes the suggestions for each question.
-fn offered(job: Import) -> List<Text> {
+pub fn offered(job: Import) -> List<Text> {
   var corrector = job.corrector()
   job.report().questions.map(question => {
     corrector.suggestions(question).map(each => shown(each)).join(", ")
