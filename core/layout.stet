@@ -60,12 +60,18 @@ pub data Context {
   named: List<PlacedColumn>,
   // All the cells that decide which record a name there means.
   deciding: List<(Text, Size)>,
+  // The places of those that just a link leads to, so they aren't `context` cells themselves.
+  linked: List<Size>,
 }
 
 pub fn Context.heading(self, at: Size) -> Str {
   from self
 
   if at < @given.size { @given[at].0 } else { @deciding[at - @given.size].0 }
+}
+
+fn Context.is_linked(self, at: Size) -> Bool {
+  at >= @given.size and @linked.has(@deciding[at - @given.size].1)
 }
 
 // Returns the row's text in each of the group's columns, and then in each column of its context.
@@ -82,6 +88,16 @@ pub fn Group.texts(self, catalog: Catalog, sheet: Sheet, row: Size) -> List<Str>
   }
 
   texts
+}
+
+// Says whether the text at this position in `texts` is read as a blank. In a `context` cell, a
+// blank word isn't.
+pub fn Group.is_blank(self, at: Size, folded: Str) -> Bool {
+  if at < @columns.size or @context.is_linked(at - @columns.size) {
+    @blanks.has(folded)
+  } else {
+    folded.is_empty()
+  }
 }
 
 fn PlacedColumn.has_namesakes(self, catalog: Catalog, text: Str) -> Bool {
@@ -150,11 +166,14 @@ fn Group.new(
 
   columns = members.map(index => placed[index])
   named = context_columns(placed, members).filter(index => not members.has(index))
-  deciding = deciding_columns(placed, sets, named).map(index => placed[index].column)
+  reached = deciding_columns(placed, sets, named)
+  deciding = reached.map(index => placed[index].column)
+  as_text = context_columns(placed, members + reached)
   context = Context {
     given: places_of(header, columns.flat_map(each => each.column.context)),
     named: named.map(index => placed[index]),
     deciding: places_of(header, deciding.flat_map(column => [column.heading] + column.context)),
+    linked: reached.filter(index => not as_text.has(index)).map(index => placed[index].place),
   }
 
   Group { columns, ties: ties_among(ties, members), context, blanks }

@@ -328,9 +328,8 @@ fn Row.new(group: Group, texts: [Str]) -> Row {
     invariant row.is_from(group, texts[..member])
 
     folded = fold(text)
-    if folded.is_empty() { continue }
+    if group.is_blank(member, folded) { continue }
     if member < group.columns.size {
-      if group.blanks.has(folded) { continue }
       row.named.push(Named { member, column: group.columns[member].column, text, folded })
     } else {
       row.plain.push(Typed { heading: group.context.heading(member - group.columns.size), text })

@@ -94,6 +94,37 @@ test "a context cell in a column of names is a blank there, and counts as its te
   ]
 }
 
+test "a blank word is a blank in a cell that only decides a context name" {
+  var job = Import.new([",Accounts,,Sam"])
+  job.add_payee(context: ["Team"])
+  job.layout.columns.reverse()
+  answer = saved_answer(job, "P4")
+
+  job.layout.blank_words = words
+  job.rows = split_rows([",Accounts,n/a,Sam", ",Accounts,,Sam", "-,Accounts,none,Sam"])
+  expect shown_questions(job.report())[0]
+    == `Which Payee "Sam" is meant, with Team "Accounts"? P3|P4 [0, 1, 2]`
+
+  job.answers.push(answer)
+  expect shown_rows(job.report()) == ["P4 - ? -", "P4 - ? -", "P4 - ? -"]
+
+  // It counts as its text once Payee or Team gives it as context.
+  job.layout.columns[each(0, 2)].context.push("Dept")
+  expect shown_rows(job.report()) == ["? - ? -", "P4 - ? -", "? - ? -"]
+}
+
+test "an answer that went by a context cell outlasts its text becoming a blank word" {
+  var job = Import.new([",None,Finance,Sam"])
+  job.add_payee(context: ["Team"])
+  job.layout.columns.reverse()
+  for team in 0..each(0, 1, 2) { job.catalog.add_record("team", "N{team}", "None") }
+  job.answers.push(saved_answer(job, "P4"))
+
+  job.layout.blank_words = words
+  job.rows.push(["", "", "Finance", "Sam"])
+  expect shown_rows(job.report()) == ["P4 D1 - -", "? D1 - -"]
+}
+
 test "a cell that only contains a blank word, or is near to one, is an unknown name" {
   team = each("n/a yet", "n/a.", "--", "non")
   job = with_words(["Ann,{team},Finance"])
