@@ -26,6 +26,13 @@ fn World.context_cells(self, row: Int, column: Int) -> List<Int> {
   given + named.flat_map(at => [at] + @columns[at].context)
 }
 
+// Returns what one of those cells counts as. It's a `context` cell if a column that counts says so.
+fn World.context_word(self, row: Int, column: Int, at: Int) -> Text {
+  if not @blank_words.has(@rows[row][at]) { return @rows[row][at] }
+  counted = (@linked_to(column) + @context_cells(row, column)).filter(each => each < column_count)
+  if counted.any(each => @columns[each].context.has(at)) { @rows[row][at] } else { "" }
+}
+
 // The cells that count by their names in a question about this column.
 fn World.open_cells(self, readings: [Reading], column: Int) -> List<Int> {
   @linked_to(column).filter(at => at == column or keys_at(readings, at).size > 1)
@@ -35,10 +42,10 @@ fn World.open_cells(self, readings: [Reading], column: Int) -> List<Int> {
 // cells that they give as their context follow.
 fn World.context(self, readings: [Reading], row: Int, column: Int, open: [Int]) -> List<Text> {
   linked = @linked_to(column).map(at => {
-    if open.has(at) { "{@rows[row][at]}" } else { "{keys_at(readings, at)}" }
+    if open.has(at) { @name(row, at) } else { "{keys_at(readings, at)}" }
   })
 
-  linked + @context_cells(row, column).map(at => @rows[row][at])
+  linked + @context_cells(row, column).map(at => @context_word(row, column, at))
 }
 
 // A question, as the model tells it from others. `fitting` has the keys for each open cell.
@@ -86,7 +93,7 @@ fn World.state_after(self, given: [Given], row: Int, column: Int) -> State {
 }
 
 fn World.expected_cell(self, state: State, row: Int, column: Int) -> Cell {
-  if @rows[row][column] == "" { return :blank }
+  if @name(row, column) == "" { return :blank }
   if state.overruled is not none { return :open }
   [key] = keys_at(state.readings, column) else return :open
   :key(key)
@@ -130,9 +137,10 @@ fn World.check(self, report: Report, given: [Given]) {
     expect found.choices.map(record => record.key) == keys_at(state.readings, column)
 
     // The person is shown each cell of the context once, as it's spelled in the first row.
-    shown = Set.of([column] + @linked_to(column) + @context_cells(row, column)).keys()
+    named = @linked_to(column).filter(at => @name(row, at) != "")
+    plain = @context_cells(row, column).filter(at => @context_word(row, column, at) != "")
     expect ([found.cell] + found.context).map(cell => (column_of(cell.heading), cell.text))
-      == shown.filter(at => @rows[row][at] != "").map(at => (at, @typed(row, at)))
+      == Set.of([column] + named + plain).keys().map(at => (at, @typed(row, at)))
   }
 }
 
@@ -145,14 +153,14 @@ fn World.check_complaints(self, report: Report) {
         :unknown(collection, name) => {
           expect List.filled_by(column_count, column => column).any(column => {
             collections[@columns[column].collection] == collection
-              and @rows[row][column] == word_of(name)
+              and @name(row, column) == word_of(name)
               and not @records(column).any(names => names.has(word_of(name)))
           })
         }
         :conflict(cells) => {
           var blamed = List.filled(column_count, Text(""))
           for cell in cells {
-            expect @rows[row][column_of(cell.heading)] == word_of(cell.text)
+            expect @name(row, column_of(cell.heading)) == word_of(cell.text)
             blamed[column_of(cell.heading)] = word_of(cell.text)
           }
 
@@ -205,6 +213,16 @@ test "every report agrees with the model, as its questions are answered" (seed: 
   var rng = random.new(seed), answers = List<Answer>(), given = List<Given>()
   world = draw_world(edit rng)
   world.answer_some(edit rng, edit answers, edit given)
+}
+
+test "reports and saved answers agree with the model, as blank words are added" (seed: u32) {
+  var rng = random.new(seed), answers = List<Answer>(), given = List<Given>()
+  var world = draw_world(edit rng)
+  world.columns[rng.below(column_count)].context.push(rng.below(column_count))
+  for _ in 0..3 {
+    world.answer_some(edit rng, edit answers, edit given)
+    world.add_blank_word(edit rng)
+  }
 }
 
 // While the catalog stays the same, all that matters is the last answer to each very question.

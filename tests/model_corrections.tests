@@ -91,7 +91,12 @@ fn check_as_retyped(job: Import, report: Report) {
   var plain = Import { ..job, corrections: [] }
   as_typed = plain.report()
   for cell in report.corrected {
-    expect as_typed.rows[cell.row][column_of(cell.heading)] is :open
+    cells = as_typed.rows[cell.row]
+    if job.layout.blank_words.any(word => word_of(word) == word_of(cell.typed)) {
+      expect cells[column_of(cell.heading)] is :blank and cells.has(:open)
+    } else {
+      expect cells[column_of(cell.heading)] is :open
+    }
 
     place = job.header.find_where(heading => word_of(heading) == word_of(cell.heading))
       else panic("a listed cell is in the sheet")
@@ -107,6 +112,7 @@ test "corrections agree with the model, on later sheets and a changing catalog" 
   world.rows.truncate(12)
   for _ in 0..rng.below(8) { world.shrink_catalog(edit rng) }
 
+  gains_words = each(false, true)
   var job = world.job()
   for _ in 0..16 {
     report = job.report()
@@ -123,6 +129,7 @@ test "corrections agree with the model, on later sheets and a changing catalog" 
 
     if rng.below(5) == 0 { world = world.with_later_sheet(edit rng) }
     if rng.below(2) == 0 { world.change_catalog(edit rng) }
+    if gains_words and rng.below(4) == 0 { world.add_blank_word(edit rng) }
     job = Import { ..world.job(), answers: job.answers, corrections: job.corrections }
   }
 }

@@ -14,7 +14,7 @@ fn World.offers(self, question: Question) -> List<Offer> {
   }
 
   copy all
-    .filter(offer => not offer.rows.is_empty())
+    .filter(offer => not offer.rows.is_empty() and not @blank_words.has(offer.word))
     .sorted_by(offer => (-offer.rows.size, offer.rank, offer.word[..]))
     .first_items(5)
 }
@@ -94,6 +94,8 @@ test "every question's suggestions agree with the model, and can be taken" (seed
   for edit cells in world.rows {
     for _ in 0..rng.below(3) { cells[rng.below(column_count)] = typos[rng.below(2)] }
   }
+
+  for _ in 0..each(0, 2) { world.add_blank_word(edit rng) }
 
   job = world.job()
   var corrector = job.corrector()

@@ -22,6 +22,7 @@ pub data World {
   links: List<ModelLink>,
   rows: List<List<Text>>,
   disguise: u32,
+  blank_words: List<Text> = [],
 }
 
 // `context` has positions in `header`.
@@ -108,6 +109,18 @@ pub fn World.with_later_sheet(self, edit rng: random.Rng) -> World {
   }
 
   later
+}
+
+// Adds a blank word, which may be a record's name, a repeat or itself blank. Some of the empty
+// cells then hold it.
+pub fn World.add_blank_word(edit self, edit rng: random.Rng) {
+  word: Text = [draw_name(edit rng), "na", "na", ""][rng.below(4)]
+  @blank_words.push(word)
+  for edit row in @rows {
+    for edit cell in row {
+      if cell == "" and rng.below(2) == 0 { cell = word }
+    }
+  }
 }
 
 // Renames a record, gives one an alias, or adds or removes a pair of a relation.
@@ -220,13 +233,18 @@ fn World.layout(self) -> Layout {
     to: @spelled(header[@links[at].to], at + 1),
   })
 
-  Layout { columns, links }
+  Layout { columns, links, blank_words: @blank_words.map(word => @spelled(word, 0)) }
 }
 
 fn relation_name(link: Int, step: Int) -> Text { "r{link}.{step}" }
 
 // Returns the names of each record that a column's cells could mean.
 pub fn World.records(self, column: Int) -> List<List<Text>> { @names[@columns[column].collection] }
+
+// Returns a cell's word, unless it means a blank.
+pub fn World.name(self, row: Int, column: Int) -> Text {
+  if @blank_words.has(@rows[row][column]) { "" } else { @rows[row][column] }
+}
 
 pub fn World.linked_to(self, column: Int) -> List<Int> {
   var found: List<Int> = [column]
@@ -245,7 +263,7 @@ pub type Reading = List<Int?>
 pub fn World.readings(self, row: Int, column: Int) -> List<Reading> {
   var readings: List<Reading> = [List<Int?>.filled(column_count, none)]
   for at in @linked_to(column) {
-    if @rows[row][at] == "" { continue }
+    if @name(row, at) == "" { continue }
     var longer = List<Reading>()
     for key, names in @records(at) {
       if not names.has(@rows[row][at]) { continue }
