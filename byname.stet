@@ -110,6 +110,17 @@ pub fn resolve(
     }
   }
 
+  // A name is never lost for containing a blank word, or for being near to one.
+  claim if succeeds {
+    every row, cells in result.rows {
+      every column, cell in cells {
+        if cell is :blank {
+          typed[row].retyped(row, result.corrected).may_be_blank(column)
+        }
+      }
+    }
+  }
+
   // No name is left open without a question.
   claim if succeeds {
     every row, cells in result.rows {
@@ -167,6 +178,14 @@ pub fn resolve(
     }
 
     draft.read_group(references, group, book, sheet, proof_only(lines))
+  }
+
+  prove every row, line in lines {
+    every column, cell in draft.rows[row] {
+      if cell is :blank { line.may_be_blank(column) }
+    }
+  } by {
+    rules.blank_is_allowed(line, column)
   }
 
   Report { questions: draft.to_ask.finish(), rows: take draft.rows, corrected }

@@ -161,7 +161,9 @@ fn Group.new(
   take blanks: Blanks,
 ) -> Group fails LayoutError {
   claim if succeeds {
-    result.is_made_of(placed, ties, members) and result.has_its_context(header)
+    result.is_made_of(placed, ties, members)
+      and result.has_its_context(header)
+      and identical(result.blanks, blanks)
   }
 
   columns = members.map(index => placed[index])
@@ -334,6 +336,7 @@ internal spec fn Group.follows(self, layout: Layout, catalog: Catalog, header: [
     and @has_distinct_headings()
     and @has_its_links(layout, catalog)
     and @has_its_context(header)
+    and @blanks.is_of(layout.blank_words)
 }
 
 internal spec fn PlacedColumn.is_from(self, layout: Layout, header: [Text]) -> Bool {
@@ -472,6 +475,7 @@ proof fn group_follows(
   require every at, link in layout.links { layout.is_tie_for(link, catalog, ties[at]) }
   require is_linked_set(members, ties)
   require group.is_made_of(placed, ties, members), group.has_its_context(header)
+  require group.blanks.is_of(layout.blank_words)
   claim group.follows(layout, catalog, header)
   claim every index: Size { group.has(index) == members.has(index) }
 }

@@ -20,10 +20,19 @@ pub fn is_same(one: Str, another: Str) -> Bool { one == another or fold(one) == 
 pub type Blanks { words: Set<Text> }
 
 pub fn Blanks.new(words: [Text]) -> Blanks {
+  claim result.is_of(words)
+
   Blanks { words: Set.of(words.map(word => fold(word))) }
 }
 
 pub fn Blanks.has(self, folded: Str) -> Bool { folded.is_empty() or @words.has(folded) }
+
+internal spec fn Blanks.is_of(self, words: [Text]) -> Bool {
+  opaque
+  every folded: Text {
+    @words.has(folded) == any word in words { fold(word) == folded }
+  }
+}
 
 // Brings a name up to date that was folded when fewer characters were ignored.
 pub fn refold(folded: Str) -> Text {

@@ -103,7 +103,7 @@ internal spec fn Line.are_right(self, columns: [Size], cells: [Cell]) -> Bool {
   }
 }
 
-// A cell is blank just if its text is. A key's record fits the row, and any other that fits was
+// A cell is blank just if it has no name. A key's record fits the row, and any other that fits was
 // ruled out by an answer. A name is only left open if no record fits, or several do, or it or a
 // linked name would overrule an answer.
 pub spec fn Line.is_right(self, column: Size, cell: Cell) -> Bool {
@@ -128,6 +128,19 @@ internal spec fn Line.is_right_among(self, linked: [Size], column: Size, cell: C
       }
     }
   }
+}
+
+// The whole of the cell's text is blank, or matches a blank word.
+pub spec fn Line.may_be_blank(self, index: Size) -> Bool {
+  opaque
+  column = @layout.columns.get(index) else return false
+  text = @name_under(column.heading)
+  text.is_empty() or any word in @layout.blank_words { fold(word) == text }
+}
+
+pub proof fn blank_is_allowed(line: Line, column: Size) {
+  require column < line.layout.columns.size, line.is_right(column, Cell.blank)
+  claim line.may_be_blank(column)
 }
 
 pub spec fn Line.keeps_all_links(self, cells: [Cell]) -> Bool {
@@ -376,8 +389,16 @@ internal spec fn Line.key(self, meant: Meaning, column: Size) -> Text? {
   @catalog.key_of(try meant.of(column))
 }
 
+// A column has no name if all of its text is a blank word. `context` cells and corrections go by
+// `name_under`, which keeps those words.
 internal spec fn Line.name(self, index: Size) -> Text {
-  if @layout.columns.get(index) is some(column) { @name_under(column.heading) } else { "" }
+  column = @layout.columns.get(index) else return ""
+  if @has_blank_word(column.heading) { "" } else { @name_under(column.heading) }
+}
+
+internal spec fn Line.has_blank_word(self, heading: Str) -> Bool {
+  opaque
+  any word in @layout.blank_words { fold(word) == @name_under(heading) }
 }
 
 internal spec fn Line.name_under(self, heading: Str) -> Text {

@@ -346,13 +346,33 @@ proof fn views_agree(
     layout.are_ties_among(ties, group.ties, row.named.map(cell => cell.member))
 
   claim views.agree() and line.is_closed(views.linked)
-  prove every member, placed in group.columns {
-    line.name(placed.index) == fold(texts[member]) and views.linked.find(placed.index) == member
-  }
-
-  prove views.same_names()
+  names_agree(views, group, texts)
   context_agrees(views, group, texts)
   links_agree(views, group, row.named.map(cell => cell.member))
+}
+
+proof fn names_agree(views: Views, group: Group, texts: [Str]) {
+  spec line = views.line
+
+  require views.linked == group.columns.map(placed => placed.index)
+  require views.indexes == views.row.named.map(cell => views.linked.get(cell.member) else 0)
+  require group.follows(line.layout, line.catalog, line.header), views.row.is_from(group, texts)
+  require every member, placed in group.columns {
+    member < texts.size and line.name_under(placed.column.heading) == fold(texts[member])
+  }
+
+  claim views.same_names()
+  claim every member, index in views.linked { views.linked.find(index) == member }
+
+  prove every member, placed in group.columns {
+    line.name(placed.index)
+      == if group.blanks.has(fold(texts[member])) { "" } else { fold(texts[member]) }
+  } by {
+    unfold group.blanks.is_of(line.layout.blank_words)
+    unfold line.has_blank_word(placed.column.heading)
+  }
+
+  prove every member, placed in group.columns { views.linked.find(placed.index) == member }
 }
 
 proof fn context_agrees(views: Views, group: Group, texts: [Str]) {
@@ -497,11 +517,7 @@ proof fn no_reading_is_wrong(
     }
   } by {
     spec views = Views.new(line, group, row, AnswerBook.empty(), candidates, ties)
-    prove every member, placed in group.columns {
-      line.name(placed.index) == fold(texts[member]) and views.linked.find(placed.index) == member
-    }
-
-    prove views.same_names()
+    names_agree(views, group, texts)
     links_agree(views, group, row.named.map(cell => cell.member))
     prove every meant: Meaning { not line.can_mean(views.linked, meant) } by {
       meaning_is_reading(views, meant)

@@ -321,7 +321,8 @@ spec fn Row.has_distinct_headings(self) -> Bool {
   }
 }
 
-// The row has each text that isn't blank, under its own heading, and nothing else.
+// The row has each text that isn't blank, under its own heading, and nothing else. A blank word is
+// never a name, and may be left out of the deciding cells.
 spec fn Row.is_from(self, group: Group, texts: [Str]) -> Bool {
   (every later in 0..@named.size {
     every earlier in 0..later { @named[earlier].member < @named[later].member }
@@ -330,7 +331,7 @@ spec fn Row.is_from(self, group: Group, texts: [Str]) -> Bool {
       cell.member < min(group.columns.size, texts.size)
         and cell.column == group.columns[cell.member].column
         and cell.folded == fold(texts[cell.member])
-        and not cell.folded.is_empty()
+        and not group.blanks.has(cell.folded)
     })
     and (every cell in @plain {
       not fold(cell.text).is_empty() and any at, text in texts { is_plain(cell, group, at, text) }
@@ -338,9 +339,10 @@ spec fn Row.is_from(self, group: Group, texts: [Str]) -> Bool {
     and every at, text in texts {
       if not fold(text).is_empty() {
         if at < group.columns.size {
-          any cell in @named { cell.member == at }
+          group.blanks.has(fold(text)) or any cell in @named { cell.member == at }
         } else {
-          any cell in @plain { is_plain(cell, group, at, text) }
+          at >= group.columns.size + group.context.given.size and group.blanks.has(fold(text))
+            or any cell in @plain { is_plain(cell, group, at, text) }
         }
       }
     }
