@@ -223,8 +223,10 @@ fn Row.narrow(
 
   // An answer becomes part of the context, in which the next name is looked up.
   loop {
-    // A reading is only lost to an answer, and one is always left.
+    // A reading is only lost to an answer.
     invariant @reaches(catalog, book, candidates, ties, progress)
+
+    // One is always left.
     invariant every reading: List<Id> {
       if solver.is_reading(reading, candidates, ties) {
         every ids in progress.fitting { not ids.is_empty() }

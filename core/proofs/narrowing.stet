@@ -459,8 +459,6 @@ proof fn answer_is_followed(
         prove before.fitting[at].has(ids[0]) and before.fitting[at].has(ids[1])
       }
     }
-
-    unfold after.follows(candidates, ties)
   }
 }
 
