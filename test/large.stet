@@ -43,9 +43,15 @@ const addresses = Layout {
   ],
 }
 
-fn timed(title: Str, catalog: Catalog, rows: [List<Text>], answers: [Answer] = []) -> Report {
+fn timed(
+  title: Str,
+  catalog: Catalog,
+  rows: [List<Text>],
+  answers: [Answer] = [],
+  layout: Layout = addresses,
+) -> Report {
   start = Clock.monotonic()
-  report = byname.resolve(catalog, addresses, header, rows, answers)
+  report = byname.resolve(catalog, layout, header, rows, answers)
   Console.print("{title}: {rows.size} rows in {(Clock.monotonic() - start).ms()} ms")
   report
 }
@@ -70,7 +76,7 @@ fn every_address(catalog: Catalog) {
 }
 
 fn without_states(catalog: Catalog) {
-  rows = List<List<Text>>.filled_by(town_count * streets_per_town, row => {
+  var rows = List<List<Text>>.filled_by(town_count * streets_per_town, row => {
     ["Street {row / town_count}", town_name(row % town_count), ""]
   })
 
@@ -82,7 +88,13 @@ fn without_states(catalog: Catalog) {
     found.answer(found.choices[0].key)
   })
 
-  check(timed("answered", catalog, rows, answers).questions.is_empty(), "no more questions")
+  answered = timed("answered", catalog, rows, answers)
+  check(answered.questions.is_empty(), "no more questions")
+
+  blank_words: List<Text> = ["n/a", "none", "-"]
+  for row in 0..rows.size { rows[row][2] = blank_words[row % blank_words.size] }
+  worded = timed("blank words", catalog, rows, answers, Layout { ..addresses, blank_words })
+  check(worded == answered, "the same report as for empty cells")
 }
 
 fn everything_fits(catalog: Catalog) {
