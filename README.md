@@ -68,6 +68,25 @@ where a `Link` says so,** since a sheet's "Billed to" needn't be its team's own 
   `Column { heading: "Customer", collection: "person", context: ["Email"] }`. Otherwise one answer
   would cover every John Smith whose linked cells are the same.
 
+## Words that mean a blank
+If people type "n/a" or a dash where they have nothing to say, list those words in the layout. It
+has none unless you do.
+
+```stet fragment
+layout = Layout { columns, links, blank_words: ["n/a", "none", "-"] }
+```
+
+In any of the layout's columns, a cell that holds one is read as an empty cell is, for links,
+questions, saved answers and suggestions. The report has it as `:blank`, and doesn't list it as
+corrected. The whole cell has to match, as names do, so " N/A" is a blank and "n/a yet" isn't.
+- A `context` cell still counts as its text, so an e-mail of "n/a" and an empty one are different
+  contexts.
+- So does every cell when rows are compared for a correction, so adding words doesn't make yours
+  lapse. But if "n/a" was all that was wrong with its linked cells, they can now be right as typed.
+  It's then a blank, even if you had corrected it to a name.
+- **A word wins over a record of the same name.** With these words, a team that's called "None" can
+  only be reached by another name or alias, and "None" is never suggested.
+
 ## The report
 `report.rows` has a cell for each column of the layout, which is `:key(key)`, `:blank` or `:open`.
 `report.keys(row)` returns a row's keys only if none of its cells is open. Rows count from 0, after
@@ -173,7 +192,10 @@ last are about the sheet that you'd get by retyping the cells in `report.correct
   mean one of the records that fitted it then. Each `context` cell has to match, as names do, under
   the same heading. This covers follow-up questions too.
 - A name that exactly one record fits gets its key, unless an answer about it or a linked name chose
-  a record other than the only one that now fits there. A cell is blank just if its text is.
+  a record other than the only one that now fits there.
+- A cell is blank just if its text is, or if all of its text matches one of the layout's blank
+  words. Such a cell is a blank in each of these rules, but counts as its text as a `context` cell,
+  and where a row is matched with a correction's.
 - A row that has an open cell is listed in a question.
 - A question about an ambiguous name has the context of each row that it lists. It hasn't been
   answered, unless a later answer about that name was to another question. It has at least two
@@ -209,6 +231,7 @@ The proofs stop short of these, which are **only tested**:
   share one question, and that a question is asked again when its choices change.
 - That an answer doesn't reach a row whose `context` cell has the same text but means a namesake, or
   a layout that lacks a cell which the answer went by.
+- That a blank word counts as a blank in a cell that only decides a `context` name.
 - That each of a row's unlinked problems gets its own question.
 - Which name is asked about first, the order of the questions, and the cells and names that they
   show, including the cells that a conflict blames.
@@ -220,8 +243,8 @@ The proofs stop short of these, which are **only tested**:
 Besides examples, the tests compare whole reports with a model that tries every reading, as their
 questions are answered. Its random small worlds have `context` columns, links of up to three
 relations, shared collections, shuffled headers and various spellings. Their answers are saved, and
-used again with other sheets, and a catalog that changes and changes back. Corrections and
-suggestions have models of their own, in the same worlds.
+used again with other sheets, a catalog that changes and changes back, and a layout that gains blank
+words. Corrections and suggestions have models of their own, in the same worlds.
 
 These are **checked at run time**: a saved answer is refused as it's read if its key wasn't one of
 its choices, and so is a correction whose rows don't have a text for each heading. `report.keys`
@@ -234,6 +257,9 @@ uses about 500 MB. Rows that repeat are read once. A link with `then` is worked 
 catalog on each call, so pass many rows at a time. If it would have far more pairs than its
 relations, as from a person through their department to each colleague, it's followed for each row
 instead.
+
+Rows only count as repeats if they're spelled alike, so one with "n/a" and one with "none" are each
+read. A cell takes one lookup among the blank words, however many there are.
 
 A name's saved answers take one lookup for each pattern of open and settled cells among them,
 however many answers there are.
