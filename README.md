@@ -126,7 +126,7 @@ time, an answer is *about* a name in a row when:
 That last question reads `Person "Sam" was P1 before, with Team "Payroll". Is P2 meant now?`, and
 is answered like any other. Its `found.earlier_key` is "P1", and other questions have none.
 
-**In two cases a key can change without a question,** because your answer is no longer about the
+**In three cases a key can change without a question,** because your answer is no longer about the
 name:
 - You answer for Person, the catalog changes, you answer for the linked Team, and the catalog
   changes back. The older Person answer is used again, and may give Team another record than you
@@ -134,6 +134,9 @@ name:
 - A name in a `context` column gains its first namesake or loses its last, so that other cells count
   as the context. If the record that you chose no longer fits, and just one other does, the name
   gets that one.
+- You add a blank word that an answer went by, in a linked cell or one that decides a `context`
+  name. That cell is now blank, so the row gets your answer for rows where it's empty, if you have
+  given one.
 
 ## Corrections
 A correction settles an unknown name or a conflict, by saying what the cell should have said. Get

@@ -113,6 +113,21 @@ test "a blank word is a blank in a cell that only decides a context name" {
   expect shown_rows(job.report()) == ["? - ? -", "P4 - ? -", "? - ? -"]
 }
 
+test "an answer that went by a deciding cell lapses when its text becomes a blank word" {
+  var job = Import.new([",Accounts,n/a,Sam"])
+  job.add_payee(context: ["Team"])
+  job.layout.columns.reverse()
+  for_empty = saved_answer(Import { ..job, rows: split_rows([",Accounts,,Sam"]) }, "P4")
+  job.answers.push(saved_answer(job, "P3"))
+  expect shown_rows(job.report()) == ["P3 ? ? -"]
+
+  job.layout.blank_words = words
+  expect shown_rows(job.report()) == ["? - ? -"]
+
+  job.answers.insert(0, for_empty)
+  expect shown_rows(job.report()) == ["P4 - ? -"]
+}
+
 test "an answer that went by a context cell outlasts its text becoming a blank word" {
   var job = Import.new([",None,Finance,Sam"])
   job.add_payee(context: ["Team"])
