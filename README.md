@@ -83,7 +83,8 @@ corrected. The whole cell has to match, as names do, so " N/A" is a blank and "n
   contexts.
 - So does every cell when rows are compared for a correction, so adding words doesn't make yours
   lapse. But if "n/a" was all that was wrong with its linked cells, they can now be right as typed.
-  It's then a blank, even if you had corrected it to a name.
+  It's then a blank, even if you had corrected it to a name, and your corrections of those linked
+  cells are no longer used either.
 - **A word wins over a record of the same name.** With these words, a team that's called "None" can
   only be reached by another name or alias, and "None" is never suggested.
 
@@ -126,17 +127,23 @@ time, an answer is *about* a name in a row when:
 That last question reads `Person "Sam" was P1 before, with Team "Payroll". Is P2 meant now?`, and
 is answered like any other. Its `found.earlier_key` is "P1", and other questions have none.
 
-**In three cases a key can change without a question,** because your answer is no longer about the
+**In these cases a key can change without a question,** because your answer is no longer about the
 name:
 - You answer for Person, the catalog changes, you answer for the linked Team, and the catalog
   changes back. The older Person answer is used again, and may give Team another record than you
   chose.
+- A linked name that was settled comes to mean another record, as when the only Sam who's left
+  moves to another team called "Accounts". If just one record fits, the name gets it, even if you
+  turned it down.
 - A name in a `context` column gains its first namesake or loses its last, so that other cells count
   as the context. If the record that you chose no longer fits, and just one other does, the name
   gets that one.
 - You add a blank word that an answer went by, in a linked cell or one that decides a `context`
   name. That cell is now blank, so the row gets your answer for rows where it's empty, if you have
   given one.
+
+It can also happen after you reorder the layout's columns or respell its headings. REVIEWS.md lists
+that as a bug.
 
 ## Corrections
 A correction settles an unknown name or a conflict, by saying what the cell should have said. Get
@@ -185,63 +192,72 @@ points.
 
 ## What's proved, and what's tested
 These are **proved** of every report that `resolve` returns, for any catalog, layout, sheet, answers
-and corrections. The claims are on `resolve`, and core/rules.stet defines their terms. All but the
-last are about the sheet that you'd get by retyping the cells in `report.corrected`.
-- A row's keys keep every link of the layout, through any number of relations.
+and corrections. The claims are on `resolve`, and core/rules.stet defines their terms. The rules for
+keys, answers and questions are about the sheet that you'd get by retyping the cells in
+`report.corrected`.
+
+Keys and blanks:
+- Where both ends of a link have keys, its relation holds, through any number of `then` steps.
 - A key's record goes by the cell's name and fits the linked cells, even where links form a ring.
-  Any other record that fits was ruled out by an answer.
-- An answer only rules something out where the column and name are the same, and so is the context.
-  Each linked cell has to be blank in both rows, or mean the same record, or have the same name and
-  mean one of the records that fitted it then. Each `context` cell has to match, as names do, under
-  the same heading. This covers follow-up questions too.
+  Any other record that fits was ruled out by one of your answers.
 - A name that exactly one record fits gets its key, unless an answer about it or a linked name chose
   a record other than the only one that now fits there.
-- A cell is blank just if its text is, or if all of its text matches one of the layout's blank
-  words. Such a cell is a blank in each of these rules, but counts as its text as a `context` cell,
-  and where a row is matched with a correction's.
-- A row that has an open cell is listed in a question.
-- A question about an ambiguous name has the context of each row that it lists. It hasn't been
-  answered, unless a later answer about that name was to another question. It has at least two
-  choices, or one where an answer about the name chose another record. They all fit, and it leaves
-  out no record that fits unless an answer ruled it out. `found.answer` accepts just those choices.
-- An unknown name or a conflict is only reported for a row whose names can't all be right.
-- A listed cell has what was typed there, and the text of one of your corrections. That was for the
-  same heading, and holds a row that matches this one as typed, in the linked cells and their
-  `context` cells. And this row's names can't all be right as typed.
+- A cell is `:blank` exactly when its text is blank, or the whole of it matches a blank word.
 
-It's also proved that `report.keys` gives a row's keys just when no cell is open, that `add_record`
-and `add_alias` add that one name and lose no other, and that `relate` does the same for a pair.
+Answers:
+- An answer only rules a record out for the same name in the same column, with the same context.
+  Each linked cell has to be blank in both rows, or mean the same record, or have the same name and
+  mean one of the records that fitted it then. Each `context` cell's text has to match.
+- A blank word counts as a blank in a linked cell, and as its text in a `context` cell.
+
+Questions:
+- A row that has an open cell is listed in a question.
+- A question about an ambiguous name only lists rows that have that name and context.
+- Its choices all fit, and it leaves out no record that fits unless an answer ruled it out.
+  `found.answer` accepts just those choices.
+- It has at least two choices, or one where an answer about the name chose another record.
+- You haven't answered it already, unless you've since answered a different question about that
+  name.
+- An unknown name or a conflict is only reported for a row whose names can't all be right.
+
+Corrections:
+- A cell in `report.corrected` shows what was typed there, and the text of one of your corrections.
+- That correction is for the same heading, and covers a row that was typed like this one in the
+  linked cells and their `context` cells. Here a blank word counts as its text.
+- No cell is changed in a row whose names can all be right as typed.
+
+It's also proved that `report.keys` gives a row's keys exactly when no cell is open, that
+`add_record` and `add_alias` add that one name and lose no other, and that a `relate` which succeeds
+does the same for a pair.
 
 The proofs stop short of these, which are **only tested**:
-- Which spellings match, and which are blank. The claims use the code's own `fold` for that, and
-  assume that it returns.
-- That a valid layout and sheet are accepted, and that others are refused with the right error.
-- That columns which aren't linked don't hold one another back, or keep a correction in use for
-  cells that can be right as typed. The claims would let them count as linked.
-- That the keys and questions are exactly those of the retyped sheet. What's proved is that they
-  keep the rules above.
-- That a correction is used wherever it should be, that the last one counts, and that the cells
-  which decide a `context` name have to match too. Also the order of `report.corrected`.
-- All that a corrector does: which cells and rows a correction covers, what's refused, and what's
-  suggested.
-- That a name never gets a record other than the one that the last answer about it chose. It's
-  proved that the lookup finds that answer, and that narrowing a row reports a name which would
-  overrule it, but the claims on `resolve` only allow the question, and don't require it. They'd
-  allow it for any answer that has the row's context, and not just the one that counts.
-- That `earlier_key` is right, that nothing is asked again while the catalog and layout are
+- **Spelling.** Which spellings match, and which are blank. The claims use the code's own `fold` for
+  that, and assume that it returns.
+- **What's accepted.** That a valid layout, sheet or pair for `relate` is accepted, and that others
+  are refused with the right error.
+- **Unlinked columns.** That they don't hold one another back, or keep a correction in use for cells
+  that can be right as typed, and that each of a row's unlinked problems gets its own question.
+- **That your last answer wins.** It settles its rows on the key that you chose, and the name never
+  gets another record without a question. The claims on `resolve` would let an older answer be used,
+  and they allow the question "Is P2 meant now?" without requiring it.
+- **When you're asked.** That rows with the same context share one question, that a question comes
+  back when its choices change, that nothing is asked again while the catalog and layout are
   unchanged, and that answering every question ends with no ambiguous ones.
-- That an answer settles its rows on the key that was chosen last, that rows with the same context
-  share one question, and that a question is asked again when its choices change.
-- That an answer doesn't reach a row whose `context` cell has the same text but means a namesake, or
-  a layout that lacks a cell which the answer went by.
-- That a blank word counts as a blank in a cell that only decides a `context` name.
-- That each of a row's unlinked problems gets its own question.
-- Which name is asked about first, the order of the questions, and the cells and names that they
-  show, including the cells that a conflict blames.
-- That time and memory stay in proportion, as Size describes below.
-- That answers and corrections read back from JSON as they were saved.
-- That a refused change leaves a catalog as it was, and that one kind of change to it leaves the
-  other kinds alone.
+- **The rest of a context.** That the cells which decide a `context` name have to match too, for
+  answers and for corrections, and that for answers a blank word there is a blank. Also that an
+  answer isn't used under a layout that lacks a cell which it went by.
+- **What a question shows.** Its cells, names and `earlier_key`, whether it's an unknown name or a
+  conflict, and which cells a conflict blames. Also which name is asked about first, and the order
+  of the questions.
+- **That corrections take effect.** Each is used wherever it should be, the last one counts, and the
+  keys and questions are exactly those of the retyped sheet. Also the order of `report.corrected`.
+- **All that a corrector does.** Which cells and rows a correction covers, what's refused, and
+  what's suggested.
+- **Saving.** That answers and corrections read back from JSON as they were saved.
+- **Changing a catalog.** That a refused change leaves it as it was, and that one kind of change
+  leaves the other kinds alone.
+- **Time and memory,** in the cases that Size describes below. REVIEWS.md has some where a corrector
+  takes minutes.
 
 Besides examples, the tests compare whole reports with a model that tries every reading, as their
 questions are answered. Its random small worlds have `context` columns, links of up to three
