@@ -1,5 +1,5 @@
 // Where a layout's blank words are read as blanks, and where they still count as their text.
-import byname { Answer, Link }
+import byname { Answer, Catalog, Column, Layout, Link }
 import json
 import ./office { answer_first, shown_questions, shown_rows, split_rows }
 import ./payroll { Import, shown_corrected }
@@ -183,4 +183,57 @@ test "a name that's a blank word isn't suggested, since it wouldn't give its rec
 
   job.layout.blank_words = words
   expect offered(job) == ["", ""]
+}
+
+// Namibia's alias is also a blank word.
+fn with_countries(lines: [Str]) -> Import {
+  var catalog = Catalog.new()
+  for name in ["city", "country"] { catalog.add_collection(name) }
+  catalog.add_relation("is in", from: "city", to: "country")
+  for (key, name, alias) in [("NAM", "Namibia", "NA"), ("DEU", "Germany", "DE")] {
+    catalog.add_record("country", key, name)
+    catalog.add_alias("country", key, alias)
+  }
+
+  cities = [("C1", "Mariental", "NAM"), ("C2", "Mariental", "DEU"), ("C3", "Berlin", "DEU")]
+  for (key, name, country) in cities {
+    catalog.add_record("city", key, name)
+    catalog.relate("is in", key, country)
+  }
+
+  layout = Layout {
+    columns: [
+      Column { heading: "City", collection: "city" },
+      Column { heading: "Country", collection: "country" },
+    ],
+    links: [Link { from: "City", relation: "is in", to: "Country" }],
+    blank_words: ["n/a", "NA"],
+  }
+
+  Import { catalog, layout, header: ["City", "Country"], rows: split_rows(lines) }
+}
+
+test "a blank word is a name in just the columns whose collection has it" {
+  report = with_countries([",NA", "Mariental,na", "Berlin,NA", "NA,DE", "Berlin,n/a"]).report()
+  expect shown_rows(report) == ["- NAM", "C1 NAM", "? ?", "- DEU", "C3 -"]
+  expect shown_questions(report)
+    == [`City "Berlin" and Country "NA" don't go together. Which is wrong? [2]`]
+}
+
+test "an answer for an empty cell doesn't reach a name that's a blank word" {
+  var job = with_countries(["Mariental,NA", "Mariental,n/a"])
+  job.answers.push(saved_answer(with_countries(["Mariental,"]), "C2"))
+  expect shown_rows(job.report()) == ["C1 NAM", "C2 -"]
+}
+
+test "a name that's a blank word is suggested, and gives its record" {
+  var job = with_countries(["Mariental,NAA"])
+  expect offered(job) == ["NA [0]"]
+
+  var corrector = job.corrector()
+  question = job.report().questions[0]
+  first = corrector.suggestions(question)[0]
+  job.save(corrector.accept(question, first))
+  expect shown_rows(job.report()) == ["C1 NAM"]
+  expect shown_corrected(job.report()) == ["0 Country: NAA > NA"]
 }
