@@ -121,6 +121,17 @@ pub fn resolve(
     }
   }
 
+  // A cell that names a record of its column's collection is never read as a blank.
+  claim if succeeds {
+    every row, cells in result.rows {
+      every column, cell in cells {
+        if cell is :blank {
+          not typed[row].retyped(row, result.corrected).names_a_record(column)
+        }
+      }
+    }
+  }
+
   // No name is left open without a question.
   claim if succeeds {
     every row, cells in result.rows {
@@ -182,7 +193,9 @@ pub fn resolve(
 
   prove every row, line in lines {
     every column, cell in draft.rows[row] {
-      if cell is :blank { line.may_be_blank(column) }
+      if cell is :blank {
+        line.may_be_blank(column) and not line.names_a_record(column)
+      }
     }
   } by {
     rules.blank_is_allowed(line, column)

@@ -138,9 +138,17 @@ pub spec fn Line.may_be_blank(self, index: Size) -> Bool {
   text.is_empty() or any word in @layout.blank_words { fold(word) == text }
 }
 
+// The cell has some text, which is a name or alias in its column's collection.
+pub spec fn Line.names_a_record(self, index: Size) -> Bool {
+  opaque
+  column = @layout.columns.get(index) else return false
+  text = @name_under(column.heading)
+  not text.is_empty() and any id: Id { @catalog.goes_by(column.collection, id, text) }
+}
+
 pub proof fn blank_is_allowed(line: Line, column: Size) {
   require column < line.layout.columns.size, line.is_right(column, Cell.blank)
-  claim line.may_be_blank(column)
+  claim line.may_be_blank(column) and not line.names_a_record(column)
 }
 
 pub spec fn Line.keeps_all_links(self, cells: [Cell]) -> Bool {

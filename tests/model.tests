@@ -30,7 +30,7 @@ fn World.context_cells(self, row: Int, column: Int) -> List<Int> {
 fn World.context_word(self, row: Int, column: Int, at: Int) -> Text {
   if not @blank_words.has(@rows[row][at]) { return @rows[row][at] }
   counted = (@linked_to(column) + @context_cells(row, column)).filter(each => each < column_count)
-  if counted.any(each => @columns[each].context.has(at)) { @rows[row][at] } else { "" }
+  if counted.any(each => @columns[each].context.has(at)) { @rows[row][at] } else { @name(row, at) }
 }
 
 // The cells that count by their names in a question about this column.

@@ -86,13 +86,13 @@ fn World.check_listed(self, report: Report, after: World) {
   })
 }
 
-// This reads just the reports, so it shares nothing with the model.
-fn check_as_retyped(job: Import, report: Report) {
+// This reads just the reports, and asks the model only which cells are blank.
+fn World.check_as_retyped(self, job: Import, report: Report) {
   var plain = Import { ..job, corrections: [] }
   as_typed = plain.report()
   for cell in report.corrected {
     cells = as_typed.rows[cell.row]
-    if job.layout.blank_words.any(word => word_of(word) == word_of(cell.typed)) {
+    if word_of(cell.typed) != "" and @name(cell.row, column_of(cell.heading)) == "" {
       expect cells[column_of(cell.heading)] is :blank and cells.has(:open)
     } else {
       expect cells[column_of(cell.heading)] is :open
@@ -118,7 +118,7 @@ test "corrections agree with the model, on later sheets and a changing catalog" 
     report = job.report()
     after = world.corrected(made)
     world.check_listed(report, after)
-    check_as_retyped(job, report)
+    world.check_as_retyped(job, report)
 
     question = rng.choice(report.questions) else break
     if question.issue is :ambiguous(found) {

@@ -14,7 +14,7 @@ fn World.offers(self, question: Question) -> List<Offer> {
   }
 
   copy all
-    .filter(offer => not offer.rows.is_empty() and not @blank_words.has(offer.word))
+    .filter(offer => not offer.rows.is_empty())
     .sorted_by(offer => (-offer.rows.size, offer.rank, offer.word[..]))
     .first_items(5)
 }

@@ -243,7 +243,9 @@ pub fn World.records(self, column: Int) -> List<List<Text>> { @names[@columns[co
 
 // Returns a cell's word, unless it means a blank.
 pub fn World.name(self, row: Int, column: Int) -> Text {
-  if @blank_words.has(@rows[row][column]) { "" } else { @rows[row][column] }
+  word = @rows[row][column]
+  is_name = @records(column).any(names => names.has(word))
+  if is_name or not @blank_words.has(word) { word } else { "" }
 }
 
 pub fn World.linked_to(self, column: Int) -> List<Int> {
