@@ -1,16 +1,7 @@
 # Notes
 
 ## Open questions about the spec
-- **What if a record is really called "None", and that's a blank word?** We let the word win, so the
-  cell is blank, and only another name or alias reaches the record. "None" is never suggested. A
-  correction may still say it, and the cell is then listed and read as a blank, as rule 10 needs.
-- **Is a cell that only decides a `context` name a `context` cell?** We say no. So where Team
-  "Accounts" brings in Dept, rows with "n/a" and with nothing there share a question. An answer that
-  was saved with "n/a" there, before it was a blank word, gives way to that for an empty Dept, or
-  you're asked again.
-- **Is "n/a" listed if it's a blank word, and a saved correction blanks it too?** Only while its
-  linked cells have some other unknown name or conflict as typed. The correction is then still in
-  use, and we list it, since it changes the text that counts as `context`.
+None.
 
 ## Rules that must always hold
 Rules 1 to 9 are about the sheet as it's corrected.
@@ -34,6 +25,7 @@ Rules 1 to 9 are about the sheet as it's corrected.
 12. Of the corrections for one cell, the last counts. They never chain.
 13. My blank words never blank a cell that only contains one of them, or is only near to one.
 14. With no blank words, only a cell whose text is blank is read as a blank.
+15. A cell that names a record of its column's collection is never read as a blank.
 
 ## Other rules
 - A name's relevant context is every cell that's linked to it, directly or through other columns,
@@ -44,10 +36,15 @@ Rules 1 to 9 are about the sheet as it's corrected.
 - A relation holds across a blank cell only where a link says so, by its `then`.
 - A key that's typed in a cell isn't a name, unless it was added as an alias. An alias counts the
   same as a record's own name, and applies in every context.
-- A blank cell stays blank, even if only one record could go there.
+- An empty cell stays blank, even if only one record could go there, or a record's name is empty.
 - A cell that matches one of the layout's blank words, as names match, is read as an empty one, and
   isn't listed as corrected. It counts as its text as a `context` cell, and when rows are compared
   for a correction. A correction may only say a blank word if the catalog has that name.
+- In a column whose collection has a blank word as a name or alias, it's an ordinary name.
+- A cell that only decides a `context` name isn't a `context` cell. So where Team "Accounts" brings
+  in Dept, rows with "n/a" and with nothing there share a question.
+- A saved correction that blanks a blank word is used and listed while the linked cells have some
+  other unknown name or conflict as typed.
 - A blank word in a `context` cell brings in the deciding cells if several records have that name.
 - These are ignored in names, aliases, headings and `context` cells: U+00AD, U+061C, U+200B, U+200E,
   U+200F, U+202A to U+202E, U+2060, U+2066 to U+2069 and U+FEFF. U+200C and U+200D count. An answer
@@ -74,7 +71,7 @@ Rules 1 to 9 are about the sheet as it's corrected.
 - An answer is no longer about a name once a `context` name gains its first namesake or loses its
   last, since other cells then count. If just one record fits, the name resolves unasked.
 - A correction's text is used and listed as I gave it. It's checked against the catalog when it's
-  made, and if its name has gone since, the cell is an unknown name.
+  made, and if its name has gone since, the cell is an unknown name, or a blank if it's a blank word.
 - A correction is used only where the cells that count have just the same headings, in any order.
   Unlike an answer, it lapses if a linked or `context` column is added or dropped, even a blank one.
 - A cell whose correction is the name that was typed, in any case or spacing, stays as typed and
@@ -83,7 +80,7 @@ Rules 1 to 9 are about the sheet as it's corrected.
   pick no rows, it changes nothing.
 - Picking a cell for an unknown name is refused, and so is correcting an ambiguous one.
 - A suggestion's characters are code points, and its "earliest column" goes by the layout.
-- A name or alias that's blank, or is a blank word, is never suggested.
+- An empty name or alias is never suggested.
 - If several cells of a row hold an unknown name, a suggestion has to fit in all of them at once.
 - Where namesakes are spelled differently, an unknown name is offered the spelling that the catalog
   was given first, and a conflict that of the record which fits the suggestion's first row.

@@ -85,8 +85,9 @@ corrected. The whole cell has to match, as names do, so " N/A" is a blank and "n
   lapse. But if "n/a" was all that was wrong with its linked cells, they can now be right as typed.
   It's then a blank, even if you had corrected it to a name, and your corrections of those linked
   cells are no longer used either.
-- **A word wins over a record of the same name.** With these words, a team that's called "None" can
-  only be reached by another name or alias, and "None" is never suggested.
+- **A record wins over a word of the same name.** If Namibia has the alias "NA", then "NA" is an
+  ordinary name in a column of countries, even where that makes a conflict. That goes for answers,
+  corrections and suggestions too. In other columns it's still a blank.
 
 ## The report
 `report.rows` has a cell for each column of the layout, which is `:key(key)`, `:blank` or `:open`.
@@ -140,7 +141,8 @@ name:
   gets that one.
 - You add a blank word that an answer went by, in a linked cell or one that decides a `context`
   name. That cell is now blank, so the row gets your answer for rows where it's empty, if you have
-  given one.
+  given one. It's the same if the last record to go by a blank word loses that name. If a record
+  gains it, your answer for the blank cell is no longer about the row.
 
 It can also happen after you reorder the layout's columns or respell its headings. REVIEWS.md lists
 that as a bug.
@@ -202,13 +204,15 @@ Keys and blanks:
   Any other record that fits was ruled out by one of your answers.
 - A name that exactly one record fits gets its key, unless an answer about it or a linked name chose
   a record other than the only one that now fits there.
-- A cell is `:blank` exactly when its text is blank, or the whole of it matches a blank word.
+- A cell is `:blank` exactly when its text is blank, or the whole of it matches a blank word that
+  isn't a name or alias in its column's collection.
 
 Answers:
 - An answer only rules a record out for the same name in the same column, with the same context.
   Each linked cell has to be blank in both rows, or mean the same record, or have the same name and
   mean one of the records that fitted it then. Each `context` cell's text has to match.
-- A blank word counts as a blank in a linked cell, and as its text in a `context` cell.
+- A blank word that names no record counts as a blank in a linked cell, and as its text in a
+  `context` cell.
 
 Questions:
 - A row that has an open cell is listed in a question.

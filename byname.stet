@@ -7,7 +7,6 @@ import ./core/catalog
 import ./core/corrections as correcting
 import ./core/corrector
 import ./core/layout
-import ./core/names { Blanks }
 import ./core/questions { QuestionList }
 import ./core/retyping { Sheet }
 import ./core/rows as reading
@@ -219,7 +218,7 @@ pub fn corrector_for(
   check_widths(header, rows)
 
   sheet = Sheet.new(references, groups, header, rows, corrections)
-  corrector.new(references, groups, header, sheet, Blanks.new(sheet_layout.blank_words))
+  corrector.new(references, groups, header, sheet)
 }
 
 fn check_widths(header: [Text], rows: [List<Text>]) fails RaggedRow {

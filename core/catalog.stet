@@ -21,13 +21,14 @@ pub type Catalog {
   collections: Map<Text, Collection>,
   relations: Map<Text, Relation>,
 }
-  // A key finds the record that has it, and a name finds only its own collection's records.
+  // A key finds the record that has it, and a name finds some of its own collection's records.
   claim every _, collection in @collections { collection.indexes(@records) }
 
 spec fn Collection.indexes(self, records: [Record]) -> Bool {
   (every key, id in @by_key { id < records.size and records[id].key == key })
     and every _, ids in @by_name {
-      every id in ids { id < records.size and @by_key.get(records[id].key) == id }
+      not ids.is_empty()
+        and every id in ids { id < records.size and @by_key.get(records[id].key) == id }
     }
 }
 
@@ -137,6 +138,8 @@ internal fn Catalog.named(self, collection: Str, folded: Str) -> Candidates {
 }
 
 internal fn Catalog.has_name(self, collection: Str, folded: Str) -> Bool {
+  claim result == any id: Id { @goes_by(collection, id, folded) }
+
   @collections.get(collection) is some(found) and found.by_name.has(folded)
 }
 

@@ -2,7 +2,7 @@
 import ./catalog { Catalog }
 import ./corrections { Correction, Covered, Scope }
 import ./layout { Column, Group, PlacedColumn }
-import ./names { Blanks, fold, is_same }
+import ./names { fold, is_same }
 import ./pairs { Id }
 import ./questions { Issue, Question }
 import ./retyping { Sheet }
@@ -17,7 +17,6 @@ pub type Corrector {
   groups: List<Group>,
   scopes: List<Scope>,
   sheet: Sheet,
-  blanks: Blanks,
   // These two go by collection, and are filled in when a suggestion first needs them.
   indexes: Map<Text, NameIndex> = Map(),
   all_ids: Map<Text, Candidates> = Map(),
@@ -52,12 +51,11 @@ pub fn new(
   take groups: List<Group>,
   header: [Text],
   take sheet: Sheet,
-  take blanks: Blanks,
 ) -> Corrector {
   from catalog, sheet
 
   scopes = groups.map(group => Scope.new(group, header))
-  Corrector { catalog, groups, scopes, sheet, blanks }
+  Corrector { catalog, groups, scopes, sheet }
 }
 
 // Returns a correction to pass to `resolve`. `text` is a blank, or a name or alias in the column's

@@ -60,8 +60,8 @@ pub data Context {
   named: List<PlacedColumn>,
   // All the cells that decide which record a name there means.
   deciding: List<(Text, Size)>,
-  // The places of those that just a link leads to, so they aren't `context` cells themselves.
-  linked: List<Size>,
+  // Those that just a link leads to, so they aren't `context` cells themselves.
+  linked: List<PlacedColumn>,
 }
 
 pub fn Context.heading(self, at: Size) -> Str {
@@ -70,8 +70,9 @@ pub fn Context.heading(self, at: Size) -> Str {
   if at < @given.size { @given[at].0 } else { @deciding[at - @given.size].0 }
 }
 
-fn Context.is_linked(self, at: Size) -> Bool {
-  at >= @given.size and @linked.has(@deciding[at - @given.size].1)
+fn Context.linked_at(self, at: Size) -> read PlacedColumn? {
+  if at < @given.size { return none }
+  @linked.first_where(placed => placed.place == @deciding[at - @given.size].1)
 }
 
 // Returns the row's text in each of the group's columns, and then in each column of its context.
@@ -92,9 +93,11 @@ pub fn Group.texts(self, catalog: Catalog, sheet: Sheet, row: Size) -> List<Str>
 
 // Says whether the text at this position in `texts` is read as a blank. In a `context` cell, a
 // blank word isn't.
-pub fn Group.is_blank(self, at: Size, folded: Str) -> Bool {
-  if at < @columns.size or @context.is_linked(at - @columns.size) {
-    @blanks.has(folded)
+pub fn Group.is_blank(self, catalog: Catalog, at: Size, folded: Str) -> Bool {
+  if at < @columns.size {
+    @blanks.has(catalog, @columns[at].column.collection, folded)
+  } else if @context.linked_at(at - @columns.size) is some(placed) {
+    @blanks.has(catalog, placed.column.collection, folded)
   } else {
     folded.is_empty()
   }
@@ -175,7 +178,7 @@ fn Group.new(
     given: places_of(header, columns.flat_map(each => each.column.context)),
     named: named.map(index => placed[index]),
     deciding: places_of(header, deciding.flat_map(column => [column.heading] + column.context)),
-    linked: reached.filter(index => not as_text.has(index)).map(index => placed[index].place),
+    linked: reached.filter(index => not as_text.has(index)).map(index => placed[index]),
   }
 
   Group { columns, ties: ties_among(ties, members), context, blanks }

@@ -1,5 +1,6 @@
 // Decides when two spellings are the same name, and when one is no name at all.
 import unicode
+import ./catalog { Catalog }
 
 // Returns the form in which names are compared. It's empty for a blank cell.
 //
@@ -25,7 +26,10 @@ pub fn Blanks.new(words: [Text]) -> Blanks {
   Blanks { words: Set.of(words.map(word => fold(word))) }
 }
 
-pub fn Blanks.has(self, folded: Str) -> Bool { folded.is_empty() or @words.has(folded) }
+// A word isn't a blank in a column whose collection has it as a name.
+pub fn Blanks.has(self, catalog: Catalog, collection: Str, folded: Str) -> Bool {
+  folded.is_empty() or @words.has(folded) and not catalog.has_name(collection, folded)
+}
 
 internal spec fn Blanks.is_of(self, words: [Text]) -> Bool {
   opaque

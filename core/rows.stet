@@ -42,7 +42,7 @@ pub fn read_row(catalog: Catalog, group: Group, book: AnswerBook, texts: [Str]) 
   // No name is left open without a question.
   claim if result.cells.has(:open) { not result.issues.is_empty() }
 
-  row = Row.new(group, texts)
+  row = Row.new(catalog, group, texts)
 
   // A link to a blank cell asks nothing of the other end.
   ties = ties_among(group.ties, row.members())
@@ -66,7 +66,7 @@ pub fn can_be_right(catalog: Catalog, group: Group, cells: [Text]) -> Bool {
   claim result or is_wrong(catalog, group, cells)
 
   texts = group.columns.map(placed => cells[placed.place][..])
-  row = Row.new(group, texts)
+  row = Row.new(catalog, group, texts)
   ties = ties_among(group.ties, row.members())
   candidates = row.candidates(catalog)
   if candidates.all(ids => not ids.is_empty())
@@ -322,15 +322,15 @@ fn Row.folded_plain(self) -> List<(Text, Text)> {
   @plain.map(cell => (cell.heading, fold(cell.text)))
 }
 
-fn Row.new(group: Group, texts: [Str]) -> Row {
-  claim result.is_from(group, texts)
+fn Row.new(catalog: Catalog, group: Group, texts: [Str]) -> Row {
+  claim result.is_from(catalog, group, texts)
 
   var row = Row { named: [], plain: [] }
   for member, text in texts {
-    invariant row.is_from(group, texts[..member])
+    invariant row.is_from(catalog, group, texts[..member])
 
     folded = fold(text)
-    if group.is_blank(member, folded) { continue }
+    if group.is_blank(catalog, member, folded) { continue }
     if member < group.columns.size {
       row.named.push(Named { member, column: group.columns[member].column, text, folded })
     } else {

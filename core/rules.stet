@@ -397,16 +397,18 @@ internal spec fn Line.key(self, meant: Meaning, column: Size) -> Text? {
   @catalog.key_of(try meant.of(column))
 }
 
-// A column has no name if all of its text is a blank word. `context` cells and corrections go by
-// `name_under`, which keeps those words.
+// A column has no name if all of its text is a blank word that no record of its collection goes by.
+// `context` cells and corrections go by `name_under`, which keeps those words.
 internal spec fn Line.name(self, index: Size) -> Text {
   column = @layout.columns.get(index) else return ""
-  if @has_blank_word(column.heading) { "" } else { @name_under(column.heading) }
+  if @has_blank_word(column) { "" } else { @name_under(column.heading) }
 }
 
-internal spec fn Line.has_blank_word(self, heading: Str) -> Bool {
+internal spec fn Line.has_blank_word(self, column: Column) -> Bool {
   opaque
-  any word in @layout.blank_words { fold(word) == @name_under(heading) }
+  text = @name_under(column.heading)
+  (any word in @layout.blank_words { fold(word) == text })
+    and every id: Id { not @catalog.goes_by(column.collection, id, text) }
 }
 
 internal spec fn Line.name_under(self, heading: Str) -> Text {

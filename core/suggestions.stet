@@ -55,7 +55,6 @@ fn Corrector.near_names(edit self, collection: Str, folded: Str) -> List<Near> {
   index = @indexes.get_or_insert_by(collection, () => NameIndex.new(catalog.names_in(collection)))
   limit = if folded.char_count() < 5 { 1 } else { 2 }
   index.near(folded, limit)
-    .filter((name, _) => not @blanks.has(name))
     .map((name, edits) => Near { name, edits, ids: catalog.named(collection, name) })
 }
 
@@ -132,7 +131,7 @@ fn Corrector.for_conflict(edit self, alike: RowsAlike) -> List<Suggestion> {
       id = @only_record(linked, member) else continue
       text = @catalog.record(id).name
       name = fold(text)
-      if @blanks.has(name) { continue }
+      if name.is_empty() { continue }
 
       placed = @groups[linked.group].columns[member]
       fresh = Suggestion { text, heading: placed.column.heading, rows: [] }

@@ -8,7 +8,7 @@ import ./solver { Candidates, Tie }
 pub type Trial { cells: List<Candidates>, ties: List<Tie>, tried: List<Size> }
 
 // `texts` has the row's text in each of the group's columns, and `tried` has positions in that. Any
-// other cell that has an unknown name is taken as blank.
+// other cell that names no record is taken as blank.
 pub fn Trial.new(catalog: Catalog, group: Group, texts: [Str], tried: [Size]) -> Trial {
   var members = List<Size>(), cells = List<Candidates>(), positions = List<Size>()
   for member, placed in group.columns {
@@ -18,7 +18,7 @@ pub fn Trial.new(catalog: Catalog, group: Group, texts: [Str], tried: [Size]) ->
     } else {
       name = fold(texts[member])
       ids = catalog.named(placed.column.collection, name)
-      if group.blanks.has(name) or ids.is_empty() { continue }
+      if name.is_empty() or ids.is_empty() { continue }
       cells.push(ids)
     }
 

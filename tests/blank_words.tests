@@ -2,7 +2,7 @@
 import byname { Answer, Catalog, Column, Layout, Link }
 import json
 import ./office { answer_first, shown_questions, shown_rows, split_rows }
-import ./payroll { Import, shown_corrected }
+import ./payroll { Import, company, shown_corrected, staff }
 import ./suggestions { offered }
 
 const words: List<Text> = ["n/a", "none", "-"]
@@ -66,12 +66,17 @@ test "a blank word's saved correction is used and listed while its row is wrong 
   expect shown_corrected(job.report()) == ["0 Person: Anne > Ann", "0 Team: n/a > "]
 }
 
-test "a blank word is a blank even if a record has that name, or a correction says it" {
-  var job = with_words(["Ann,None,Finance", "Ann,Nome,Finance", ",Unassigned,"])
+test "a blank word that a record has is a name, for corrections too, until the record has gone" {
+  var job = with_words(["Ann,None,Finance", ",Nome,", ",Unassigned,"])
   job.catalog.add_record("team", "T4", "None")
   job.catalog.add_alias("team", "T4", "Unassigned")
+  job.correct("Accounts", heading: "Team")
   job.correct("None")
-  expect shown_rows(job.report()) == ["P5 - D1", "P5 - D1", "- T4 -"]
+  expect shown_rows(job.report()) == ["P5 T1 D1", "- T4 -", "- T4 -"]
+  expect shown_corrected(job.report()) == ["0 Team: None > Accounts", "1 Team: Nome > None"]
+
+  job.catalog = company(staff)
+  expect shown_rows(job.report()) == ["P5 - D1", "- - -", "- ? -"]
   expect shown_corrected(job.report()) == ["1 Team: Nome > None"]
 }
 
@@ -113,6 +118,15 @@ test "a blank word is a blank in a cell that only decides a context name" {
   expect shown_rows(job.report()) == ["? - ? -", "P4 - ? -", "? - ? -"]
 }
 
+test "a blank word counts in a cell that decides a context name, if it's a name there" {
+  var job = with_words([",Accounts,,Sam", ",Accounts,none,Sam", "none,Accounts,,Sam"])
+  job.add_payee(context: ["Team"])
+  job.layout.columns.reverse()
+  job.catalog.add_alias("dept", "D2", "None")
+  job.answers.push(saved_answer(job, "P4"))
+  expect shown_rows(job.report()) == ["P4 - ? -", "? D2 T2 -", "P4 - ? -"]
+}
+
 test "an answer that went by a deciding cell lapses when its text becomes a blank word" {
   var job = Import.new([",Accounts,n/a,Sam"])
   job.add_payee(context: ["Team"])
@@ -132,12 +146,17 @@ test "an answer that went by a context cell outlasts its text becoming a blank w
   var job = Import.new([",None,Finance,Sam"])
   job.add_payee(context: ["Team"])
   job.layout.columns.reverse()
-  for team in 0..each(0, 1, 2) { job.catalog.add_record("team", "N{team}", "None") }
+  (count, cell) = each((0, "-"), (1, "N0"), (2, "?"))
+  for team in 0..count {
+    job.catalog.add_record("team", "N{team}", "None")
+    job.catalog.relate("belongs to", "N{team}", "D1")
+  }
+
   job.answers.push(saved_answer(job, "P4"))
 
   job.layout.blank_words = words
   job.rows.push(["", "", "Finance", "Sam"])
-  expect shown_rows(job.report()) == ["P4 D1 - -", "? D1 - -"]
+  expect shown_rows(job.report()) == ["P4 D1 {cell} -", "? D1 - -"]
 }
 
 test "a cell that only contains a blank word, or is near to one, is an unknown name" {
@@ -151,7 +170,7 @@ test "a link across a blank word can make a conflict, which has its suggestions"
   var job = with_words(["Ann,n/a,Sales"])
   across = Link { from: "Person", relation: "works in", then: ["belongs to"], to: "Dept" }
   job.layout.links.push(across)
-  if each(false, true) { job.catalog.add_record("team", "T4", "N/A") }
+  if each(false, true) { job.catalog.add_record("dept", "D3", "N/A") }
   expect shown_rows(job.report()) == ["? - ?"]
   expect shown_questions(job.report())
     == [`Person "Ann" and Dept "Sales" don't go together. Which is wrong? [0]`]
@@ -160,7 +179,7 @@ test "a link across a blank word can make a conflict, which has its suggestions"
 
 test "a blank word is a blank for suggestions, but not for what a correction says or reaches" {
   var job = with_words(["Jon Roy,n/a,Finance"])
-  if each(false, true) { job.catalog.add_record("team", "T4", "N/A") }
+  if each(false, true) { job.catalog.add_record("dept", "D3", "N/A") }
   expect offered(job) == ["Joan Roy [0], John Roy [0]"]
   expect job.correct("n/a") fails :not_a_name("person", "n/a")
 
@@ -174,15 +193,13 @@ test "a blank word is a blank for suggestions, but not for what a correction say
   expect shown_questions(job.report()) == [`No person is called "Jon Roy". Which is meant? [1, 2]`]
 }
 
-test "a name that's a blank word isn't suggested, since it wouldn't give its record" {
+test "a record's name is suggested whether or not it's a blank word" {
   var job = Import.new([",Nome,", "Zoe,Payroll,"])
   job.catalog.add_record("team", "T4", "None")
   job.catalog.add_record("person", "P6", "Zoe")
   job.catalog.relate("works in", "P6", "T4")
+  if each(false, true) { job.layout.blank_words = words }
   expect offered(job) == ["None [0]", "Team: None [1]"]
-
-  job.layout.blank_words = words
-  expect offered(job) == ["", ""]
 }
 
 // Namibia's alias is also a blank word.

@@ -341,7 +341,7 @@ proof fn views_agree(
 ) {
   spec views = Views.new(line, group, row, book, candidates, ties)
 
-  require is_part_of(line, group, book, texts), row.is_from(group, texts)
+  require is_part_of(line, group, book, texts), row.is_from(line.catalog, group, texts)
   require row.has_candidates(line.catalog, candidates),
     layout.are_ties_among(ties, group.ties, row.named.map(cell => cell.member))
 
@@ -356,7 +356,8 @@ proof fn names_agree(views: Views, group: Group, texts: [Str]) {
 
   require views.linked == group.columns.map(placed => placed.index)
   require views.indexes == views.row.named.map(cell => views.linked.get(cell.member) else 0)
-  require group.follows(line.layout, line.catalog, line.header), views.row.is_from(group, texts)
+  require group.follows(line.layout, line.catalog, line.header),
+    views.row.is_from(line.catalog, group, texts)
   require every member, placed in group.columns {
     member < texts.size and line.name_under(placed.column.heading) == fold(texts[member])
   }
@@ -366,10 +367,14 @@ proof fn names_agree(views: Views, group: Group, texts: [Str]) {
 
   prove every member, placed in group.columns {
     line.name(placed.index)
-      == if group.blanks.has(fold(texts[member])) { "" } else { fold(texts[member]) }
+      == if group.blanks.has(line.catalog, placed.column.collection, fold(texts[member])) {
+        ""
+      } else {
+        fold(texts[member])
+      }
   } by {
     unfold group.blanks.is_of(line.layout.blank_words)
-    unfold line.has_blank_word(placed.column.heading)
+    unfold line.has_blank_word(placed.column)
   }
 
   prove every member, placed in group.columns { views.linked.find(placed.index) == member }
@@ -379,7 +384,7 @@ proof fn context_agrees(views: Views, group: Group, texts: [Str]) {
   spec line = views.line
 
   require views.linked == group.columns.map(placed => placed.index)
-  require is_part_of(line, group, views.book, texts), views.row.is_from(group, texts)
+  require is_part_of(line, group, views.book, texts), views.row.is_from(line.catalog, group, texts)
 
   claim views.same_context()
 
@@ -468,7 +473,7 @@ proof fn outcome_is_right(
 ) {
   spec members = row.named.map(cell => cell.member)
 
-  require is_part_of(line, group, book, texts), row.is_from(group, texts)
+  require is_part_of(line, group, book, texts), row.is_from(line.catalog, group, texts)
   require row.has_candidates(line.catalog, candidates),
     layout.are_ties_among(ties, group.ties, members)
   require keys_keep_ties(line.catalog, candidates, ties, named)
@@ -501,7 +506,7 @@ proof fn no_reading_is_wrong(
   candidates: [Candidates],
   ties: [Tie],
 ) {
-  require texts.size == group.columns.size, row.is_from(group, texts)
+  require texts.size == group.columns.size, row.is_from(catalog, group, texts)
   require every member, placed in group.columns {
     placed.place < cells.size and texts[member] == cells[placed.place]
   }

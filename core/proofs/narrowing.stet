@@ -321,9 +321,9 @@ spec fn Row.has_distinct_headings(self) -> Bool {
   }
 }
 
-// The row has each text that isn't blank, under its own heading, and nothing else. A blank word is
-// never a name, and may be left out of the deciding cells.
-spec fn Row.is_from(self, group: Group, texts: [Str]) -> Bool {
+// The row has each text that isn't blank, under its own heading, and nothing else. Deciding cells
+// may be left out.
+spec fn Row.is_from(self, catalog: Catalog, group: Group, texts: [Str]) -> Bool {
   (every later in 0..@named.size {
     every earlier in 0..later { @named[earlier].member < @named[later].member }
   })
@@ -331,7 +331,7 @@ spec fn Row.is_from(self, group: Group, texts: [Str]) -> Bool {
       cell.member < min(group.columns.size, texts.size)
         and cell.column == group.columns[cell.member].column
         and cell.folded == fold(texts[cell.member])
-        and not group.blanks.has(cell.folded)
+        and not group.blanks.has(catalog, cell.column.collection, cell.folded)
     })
     and (every cell in @plain {
       not fold(cell.text).is_empty() and any at, text in texts { is_plain(cell, group, at, text) }
@@ -339,9 +339,10 @@ spec fn Row.is_from(self, group: Group, texts: [Str]) -> Bool {
     and every at, text in texts {
       if not fold(text).is_empty() {
         if at < group.columns.size {
-          group.blanks.has(fold(text)) or any cell in @named { cell.member == at }
+          group.blanks.has(catalog, group.columns[at].column.collection, fold(text))
+            or any cell in @named { cell.member == at }
         } else {
-          at >= group.columns.size + group.context.given.size and group.blanks.has(fold(text))
+          at >= group.columns.size + group.context.given.size
             or any cell in @plain { is_plain(cell, group, at, text) }
         }
       }
