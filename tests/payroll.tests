@@ -1,7 +1,7 @@
 // A small company that the tests of corrections and suggestions share.
 import byname { Answer, Catalog, Column, Correction, Corrector, Layout, Link, Report }
 import json
-import ./office { split_rows }
+import ./office { answer_first, split_rows }
 
 // Each person is a key, a name and the key of a team.
 pub const staff: List<(Text, Text, Text)> = [
@@ -77,6 +77,11 @@ pub fn Import.report(self) -> Report {
 
 pub fn Import.corrector(self) -> Corrector {
   byname.corrector_for(@catalog, @layout, @header, @rows, @corrections)
+}
+
+// Answers the first question, by way of JSON.
+pub fn Import.answer(edit self, key: Str) {
+  @answers.push(json.decode<Answer>(json.encode(answer_first(@report(), key))))
 }
 
 // Corrects the first question.
