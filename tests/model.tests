@@ -9,7 +9,7 @@ fn keys_at(readings: [Reading], column: Int) -> List<Text> {
 }
 
 fn World.context_columns(self, column: Int) -> List<Int> {
-  Set.of(@linked_to(column).flat_map(at => @columns[at].context)).keys()
+  Set.of(@as_listed(@linked_to(column)).flat_map(at => @columns[at].context)).keys()
 }
 
 // Adds whatever decides the meaning of a context's unlinked names, if records share one of them.
@@ -20,7 +20,7 @@ fn World.context_cells(self, row: Int, column: Int) -> List<Int> {
 
   for _ in 0..column_count {
     reached = named.flat_map(at => @linked_to(at) + @columns[at].context)
-    named = Set.of(reached).keys().filter(at => at < column_count).sorted()
+    named = @as_listed(reached)
   }
 
   given + named.flat_map(at => [at] + @columns[at].context)
@@ -45,7 +45,9 @@ fn World.context(self, readings: [Reading], row: Int, column: Int, open: [Int]) 
     if open.has(at) { @name(row, at) } else { "{keys_at(readings, at)}" }
   })
 
-  linked + @context_cells(row, column).map(at => @context_word(row, column, at))
+  var words = List.filled(worlds.header.size, Text(""))
+  for at in @context_cells(row, column) { words[at] = @context_word(row, column, at) }
+  linked + words
 }
 
 // A question, as the model tells it from others. `fitting` has the keys for each open cell.
@@ -73,7 +75,7 @@ fn World.is_about(self, asked: Asked, state: State, row: Int, column: Int) -> Bo
 fn World.state_after(self, given: [Given], row: Int, column: Int) -> State {
   var state = State { readings: @readings(row, column) }
   loop {
-    counted = @linked_to(column).filter_map(at => {
+    counted = @as_listed(@linked_to(column)).filter_map(at => {
       copy (try given.last_where(each => @is_about(each.asked, state, row, at)))
     })
 
@@ -82,10 +84,8 @@ fn World.state_after(self, given: [Given], row: Int, column: Int) -> State {
     })
 
     if state.overruled is not none { return state }
-    answer = counted.first_where(each => {
-      keys_at(state.readings, each.asked.column).size > 1
-        and each.asked == @asked(state.readings, row, each.asked.column)
-    }) else return state
+    answer = counted.first_where(each => @expected_question(state, row, column) == each.asked)
+      else return state
 
     state.readings.retain(reading => reading[answer.asked.column] == answer.key.to_int())
     state.used.push(answer)
@@ -103,7 +103,7 @@ fn World.expected_cell(self, state: State, row: Int, column: Int) -> Cell {
 fn World.expected_question(self, state: State, row: Int, column: Int) -> Asked? {
   if state.overruled is some(answer) { return @asked(state.readings, row, answer.asked.column) }
   if state.readings.size <= 1 { return none }
-  widest = try @linked_to(column).min_by(at => (-keys_at(state.readings, at).size, at))
+  widest = try @as_listed(@linked_to(column)).min_by(at => -keys_at(state.readings, at).size)
   @asked(state.readings, row, widest)
 }
 
@@ -137,7 +137,7 @@ fn World.check(self, report: Report, given: [Given]) {
     expect found.choices.map(record => record.key) == keys_at(state.readings, column)
 
     // The person is shown each cell of the context once, as it's spelled in the first row.
-    named = @linked_to(column).filter(at => @name(row, at) != "")
+    named = @as_listed(@linked_to(column)).filter(at => @name(row, at) != "")
     plain = @context_cells(row, column).filter(at => @context_word(row, column, at) != "")
     expect ([found.cell] + found.context).map(cell => (column_of(cell.heading), cell.text))
       == Set.of([column] + named + plain).keys().map(at => (at, @typed(row, at)))
@@ -222,6 +222,19 @@ test "reports and saved answers agree with the model, as blank words are added" 
   for _ in 0..3 {
     world.answer_some(edit rng, edit answers, edit given)
     world.add_blank_word(edit rng)
+  }
+}
+
+test "answers agree with the model, as the layout is reordered and respelled" (seed: u32) {
+  var rng = random.new(seed), answers = List<Answer>(), given = List<Given>()
+  var world = draw_world(edit rng)
+  world.rows.truncate(8)
+  world.columns[rng.below(column_count)].context.push(rng.below(column_count))
+  for losses in 0..4 {
+    world.answer_some(edit rng, edit answers, edit given)
+    answers = json.decode<List<Answer>>(json.encode(answers))
+    world.reorder_layout(edit rng)
+    for _ in 0..losses { world.shrink_catalog(edit rng) }
   }
 }
 

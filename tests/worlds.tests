@@ -15,7 +15,8 @@ pub const collections: List<Text> = ["k0", "k1", "k2", "k3"]
 pub const header: List<Text> = ["c0", "c1", "c2", "c3", "x0", "x1", "x2"]
 
 // `names` has the records of each collection. A record's key is its position, and it goes by all
-// its names. `disguise` is the seed for the spellings and the shuffles.
+// its names. `disguise` is the seed for the spellings and the shuffles. `listed` has the columns in
+// the layout's order.
 pub data World {
   names: List<List<List<Text>>>,
   columns: List<ModelColumn>,
@@ -23,6 +24,7 @@ pub data World {
   rows: List<List<Text>>,
   disguise: u32,
   blank_words: List<Text> = [],
+  listed: List<Int> = [0, 1, 2, 3],
 }
 
 // `context` has positions in `header`.
@@ -111,6 +113,14 @@ pub fn World.with_later_sheet(self, edit rng: random.Rng) -> World {
   later
 }
 
+pub fn World.reorder_layout(edit self, edit rng: random.Rng) {
+  @disguise = u32.wrap(rng.next())
+  rng.shuffle(edit @listed)
+  for edit column in @columns { rng.shuffle(edit column.context) }
+}
+
+pub fn World.as_listed(self, columns: [Int]) -> List<Int> { @listed.filter(at => columns.has(at)) }
+
 // Adds a blank word, which may be a record's name, a repeat or itself blank. Some of the empty
 // cells then hold it.
 pub fn World.add_blank_word(edit self, edit rng: random.Rng) {
@@ -182,7 +192,15 @@ fn World.shuffled(self, count: Size) -> List<Int> {
   order
 }
 
-pub fn World.resolve(self, answers: [Answer]) -> Report { Import { ..@job(), answers }.report() }
+// The report's rows have their cells in the model's order.
+pub fn World.resolve(self, answers: [Answer]) -> Report {
+  var report = Import { ..@job(), answers }.report()
+  for edit cells in report.rows {
+    for at, cell in copy cells { cells[@listed[at]] = cell }
+  }
+
+  report
+}
 
 pub fn World.job(self) -> Import {
   order = @shuffled(header.size)
@@ -219,11 +237,10 @@ fn World.catalog(self) -> Catalog {
 }
 
 fn World.layout(self) -> Layout {
-  columns = List.filled_by(column_count, at => Column {
-    // This spelling is fixed, since a saved answer belongs to its layout's headings.
-    heading: "C {at}",
+  columns = @listed.map(at => Column {
+    heading: @spelled(header[at], at + 2),
     collection: collections[@columns[at].collection],
-    context: @columns[at].context.map(place => "{header[place][..1]} {header[place][1..]}"),
+    context: @columns[at].context.map(place => @spelled(header[place], at + place)),
   })
 
   links = List.filled_by(@links.size, at => Link {
