@@ -26,6 +26,7 @@ Rules 1 to 9 are about the sheet as it's corrected.
 13. My blank words never blank a cell that only contains one of them, or is only near to one.
 14. With no blank words, only a cell whose text is blank is read as a blank.
 15. A cell that names a record of its column's collection is never read as a blank.
+16. The order and spelling of my layout's headings are no part of an answer's context.
 
 ## Other rules
 - A name's relevant context is every cell that's linked to it, directly or through other columns,
@@ -57,9 +58,8 @@ Rules 1 to 9 are about the sheet as it's corrected.
   those, in the layout's order.
 - Among linked cells, unknown names are reported before a conflict, and one conflict at a time.
 - An answer that no row needs is ignored.
-- A saved answer belongs to the headings of its name and its context, and to their order in the
-  layout. If those change, the question is asked again. Blank cells don't count, and nor do the
-  links' relations, so it can apply under another layout.
+- A saved answer belongs to the headings of its name and its context, in any order. Blank cells
+  don't count, and nor do the links' relations, so it can apply under another layout.
 - An answer doesn't count as "used" when just its own record fits, even if it answered a question
   with one choice. So confirming Person doesn't drop an earlier answer about Team, which is asked
   about next. A name may also be confirmed twice, if a linked cell is settled in between.

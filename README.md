@@ -114,7 +114,8 @@ apart count too.
 Answers can be saved with `json.encode` for the next import. Keep them in the order that they were
 given, since of the answers about a name, only the last counts. Whichever records fitted at the
 time, an answer is *about* a name in a row when:
-- The headings, the name, the blank cells and the `context` cells match.
+- The headings, the name, the blank cells and the `context` cells match. Headings match as names do,
+  in any order, and that goes for answers that earlier versions saved.
 - Each linked cell that was settled then has just that record fitting now, and each that was open
   then has the same name now.
 - No answer has yet been used in this row for that name, or for one of those open cells.
@@ -127,6 +128,10 @@ time, an answer is *about* a name in a row when:
 
 That last question reads `Person "Sam" was P1 before, with Team "Payroll". Is P2 meant now?`, and
 is answered like any other. Its `found.earlier_key` is "P1", and other questions have none.
+
+The layout's order still decides how cells are shown, and which of two linked names with equally
+many choices is asked about or answered first. So after you reorder it, you may be asked about the
+other name, and that answer is then used first.
 
 **In these cases a key can change without a question,** because your answer is no longer about the
 name:
@@ -143,9 +148,6 @@ name:
   name. That cell is now blank, so the row gets your answer for rows where it's empty, if you have
   given one. It's the same if the last record to go by a blank word loses that name. If a record
   gains it, your answer for the blank cell is no longer about the row.
-
-It can also happen after you reorder the layout's columns or respell its headings. REVIEWS.md lists
-that as a bug.
 
 ## Corrections
 A correction settles an unknown name or a conflict, by saying what the cell should have said. Get

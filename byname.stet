@@ -173,7 +173,7 @@ pub fn resolve(
     retyping.listed_cell_is_allowed(typed[cell.row], groups, sheet, corrected, cell)
   }
 
-  book = answering.AnswerBook.new(answers)
+  book = answering.AnswerBook.new(answers, sheet_layout.columns.map(column => column.heading))
   var draft = Draft {
     rows: List.filled(rows.size, List.filled(sheet_layout.columns.size, Cell.blank)),
     to_ask: QuestionList.new(),

@@ -1,9 +1,10 @@
 // A person's answers, each bound to the context in which it was given.
 import json { Json }
-import ./names { refold }
+import ./names { fold, is_same, refold }
 
 // An ambiguous name with all of its relevant context. `asked` is the heading of its column.
-// `plain` has a heading and a folded text for each cell of its group's `Context`.
+// `facts` follows the layout that it was asked under. `plain` has a heading and a text for each
+// cell of its group's `Context`, both folded, and is `tidied`.
 internal data Topic { asked: Text, facts: List<Fact>, plain: List<(Text, Text)> }
 
 // What's known of a cell that isn't blank. Once it's settled its spelling no longer matters, so
@@ -11,7 +12,8 @@ internal data Topic { asked: Text, facts: List<Fact>, plain: List<(Text, Text)> 
 // The cell that's asked about is open, even if just one key fits.
 internal data Fact { heading: Text, collection: Text, open_name: Text?, keys: List<Text> }
 
-// A topic as it's saved. An old one may hold marks that rows no longer keep.
+// A topic as it's saved. An old one may hold marks that rows no longer keep, and has `plain` as its
+// layout spelled and listed it.
 data SavedTopic { asked: Text, facts: List<Fact>, plain: List<(Text, Text)> }
 
 pub Topic is StandIn {
@@ -19,10 +21,19 @@ pub Topic is StandIn {
 
   fn from_stand_in(take saved: SavedTopic) -> Topic? {
     for edit fact in saved.facts { fact.open_name = fact.open_name.map(name => refold(name)) }
-    for edit cell in saved.plain { cell.1 = refold(cell.1) }
+    for edit cell in saved.plain { cell = (fold(cell.0), refold(cell.1)) }
     saved.plain.retain(cell => not cell.1.is_empty())
-    Topic { asked: saved.asked, facts: saved.facts, plain: saved.plain }
+    Topic { asked: saved.asked, facts: saved.facts, plain: tidied(saved.plain) }
   }
+}
+
+// Returns each cell once, in an order that doesn't depend on the layout.
+internal fn tidied(take cells: List<(Text, Text)>) -> List<(Text, Text)> {
+  claim every cell: (Text, Text) { result.has(cell) == (old cells).has(cell) }
+
+  cells.sort()
+  cells.dedup()
+  cells
 }
 
 internal fn Topic.offers(self, key: Str) -> Bool {
@@ -46,6 +57,55 @@ NotAChoice is Shown {
 internal fn Topic.answer(self, key: Str) -> Answer fails NotAChoice {
   if not @offers(key) { fail NotAChoice { key } }
   Answer { topic: self, key }
+}
+
+// Returns the topic as it would be under a layout that has these headings.
+fn Topic.under(self, headings: [Text]) -> Topic {
+  claim result.is_like(self)
+  claim if @follows(headings) { result == self }
+
+  var facts = @facts.map(fact => Fact { ..fact, heading: spelled_as(headings, fact.heading) })
+  facts.sort_by(fact => headings.find(fact.heading) else headings.size)
+  Topic { asked: spelled_as(headings, @asked), facts, plain: @plain }
+}
+
+// A heading that the layout lacks is left as it is, and no row will match it.
+fn spelled_as(headings: [Text], heading: Text) -> Text {
+  claim fold(result) == fold(heading)
+
+  // Most layouts stay the same, and this saves folding.
+  if headings.has(heading) { return heading }
+  headings.first_where(each => is_same(each, heading)) else heading
+}
+
+// They differ at most in the order and spelling of their headings.
+internal spec fn Topic.is_like(self, other: Topic) -> Bool {
+  opaque
+  fold(@asked) == fold(other.asked)
+    and @plain == other.plain
+    and (every fact in @facts {
+      any each in other.facts { fact.is_like(each) }
+    })
+    and every each in other.facts {
+      any fact in @facts { fact.is_like(each) }
+    }
+}
+
+spec fn Fact.is_like(self, other: Fact) -> Bool {
+  fold(@heading) == fold(other.heading)
+    and @collection == other.collection
+    and @open_name == other.open_name
+    and @keys == other.keys
+}
+
+// Its headings are among these, with the same spelling and order.
+internal spec fn Topic.follows(self, headings: [Text]) -> Bool {
+  opaque
+  headings.has(@asked) and every later, fact in @facts {
+    headings.find(fact.heading) is some(high) and every earlier in 0..later {
+      headings.find(@facts[earlier].heading) is some(low) and low < high
+    }
+  }
 }
 
 // How one of a row's names stands now. `key` is there if just one record fits, and `is_answered`
@@ -143,8 +203,15 @@ spec fn are_indexed(
     }
 }
 
-pub fn AnswerBook.new(answers: [Answer]) -> AnswerBook {
-  claim result.answers == answers
+// The book has each answer as if it had been given under a layout with these headings.
+pub fn AnswerBook.new(answers: [Answer], headings: [Text]) -> AnswerBook {
+  claim result.is_of(answers, headings)
+
+  indexed(answers.map(answer => Answer { topic: answer.topic.under(headings), key: answer.key }))
+}
+
+fn indexed(take answers: List<Answer>) -> AnswerBook {
+  claim result.answers == old answers
 
   var shapes = Map<Text, Set<Shape>>(), last = Map<Topic, Size>()
   for at, answer in answers {
@@ -166,7 +233,14 @@ internal spec fn AnswerBook.empty() -> AnswerBook {
   AnswerBook { answers: [], shapes: Map(), last: Map() }
 }
 
-internal spec fn AnswerBook.is_of(self, answers: [Answer]) -> Bool { @answers == answers }
+internal spec fn AnswerBook.is_of(self, answers: [Answer], headings: [Text]) -> Bool {
+  opaque
+  @answers.size == answers.size and every at, given in answers {
+    @answers[at].key == given.key
+      and @answers[at].topic.is_like(given.topic)
+      and if given.topic.follows(headings) { @answers[at].topic == given.topic }
+  }
+}
 
 internal fn AnswerBook.mentions(self, name: Str) -> Bool { @shapes.has(name) }
 

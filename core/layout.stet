@@ -7,7 +7,8 @@ import ./routes { Route }
 import ./solver { Tie }
 
 // A sheet may have other columns too, which are ignored. A cell that's just one of the
-// `blank_words`, such as "n/a", is read as an empty one, but still counts as its text as `context`.
+// `blank_words`, such as "n/a", is read as an empty one, unless it names a record of its column's
+// collection. It still counts as its text as `context`.
 pub data Layout { columns: List<Column>, links: List<Link>, blank_words: List<Text> = [] }
 
 // A column whose cells name records of a collection. Several columns may use the same collection.
@@ -317,6 +318,8 @@ pub fn ties_among(ties: [Tie], members: [Size]) -> List<Tie> {
 }
 
 // The rest of this file is for the claims.
+
+internal spec fn Layout.headings(self) -> List<Text> { @columns.map(column => column.heading) }
 
 internal spec fn Group.has_texts(self, row: [Text], texts: [Str]) -> Bool {
   cells = @context.given + @context.deciding

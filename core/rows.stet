@@ -97,7 +97,7 @@ internal spec fn is_like(line: Line, catalog: Catalog, group: Group, cells: [Tex
 // The group, the book and the texts were made from this line.
 internal spec fn is_part_of(line: Line, group: Group, book: AnswerBook, texts: [Str]) -> Bool {
   group.follows(line.layout, line.catalog, line.header)
-    and book.is_of(line.answers)
+    and book.is_of(line.answers, line.layout.headings())
     and group.has_texts(line.texts, texts)
 }
 
@@ -319,7 +319,7 @@ fn Row.situation(self, catalog: Catalog, progress: Progress) -> Situation {
 fn only_key(catalog: Catalog, ids: Candidates) -> Text? { catalog.record(try solver.only(ids)).key }
 
 fn Row.folded_plain(self) -> List<(Text, Text)> {
-  @plain.map(cell => (cell.heading, fold(cell.text)))
+  answers.tidied(@plain.map(cell => (fold(cell.heading), fold(cell.text))))
 }
 
 fn Row.new(catalog: Catalog, group: Group, texts: [Str]) -> Row {

@@ -24,7 +24,7 @@ pub fn Draft.read_group(
   proved require every row, line in lines {
     identical(line.catalog, catalog)
       and line.texts == sheet.texts(row)
-      and book.is_of(line.answers)
+      and book.is_of(line.answers, line.layout.headings())
       and group.follows(line.layout, catalog, line.header)
   }
 

@@ -17,7 +17,7 @@ spec fn Views.agree(self) -> Bool {
     and @same_candidates()
     and @same_links()
     and @same_context()
-    and @book.is_of(@line.answers)
+    and @book.is_of(@line.answers, @line.layout.headings())
 }
 
 spec fn Views.same_names(self) -> Bool {
