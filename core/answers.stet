@@ -65,9 +65,18 @@ fn Topic.under(self, headings: [Text]) -> Topic {
   claim if @follows(headings) { result == self }
 
   var facts = @facts.map(fact => Fact { ..fact, heading: spelled_as(headings, fact.heading) })
-  facts.sort_by(fact => headings.find(fact.heading) else headings.size)
+  spec respelled = facts
+  facts.sort_by(fact => fact.position(headings))
+  prove if @follows(headings) { facts == @facts } by {
+    unfold @follows(headings)
+    prove identical(respelled, @facts)
+    permutation_sorted(facts, respelled, (a, b) => a.position(headings) < b.position(headings))
+  }
+
   Topic { asked: spelled_as(headings, @asked), facts, plain: @plain }
 }
+
+fn Fact.position(self, headings: [Text]) -> Size { headings.find(@heading) else headings.size }
 
 // A heading that the layout lacks is left as it is, and no row will match it.
 fn spelled_as(headings: [Text], heading: Text) -> Text {

@@ -340,6 +340,7 @@ internal spec fn Group.has(self, index: Int) -> Bool {
 internal spec fn Group.follows(self, layout: Layout, catalog: Catalog, header: [Text]) -> Bool {
   (every placed in @columns { placed.is_from(layout, header) })
     and @has_distinct_headings()
+    and @is_in_order()
     and @has_its_links(layout, catalog)
     and @has_its_context(header)
     and @blanks.is_of(layout.blank_words)
@@ -356,6 +357,13 @@ internal spec fn Group.has_distinct_headings(self) -> Bool {
     every earlier in 0..later {
       @columns[earlier].column.heading != @columns[later].column.heading
     }
+  }
+}
+
+internal spec fn Group.is_in_order(self) -> Bool {
+  opaque
+  every later in 0..@columns.size {
+    every earlier in 0..later { @columns[earlier].index < @columns[later].index }
   }
 }
 

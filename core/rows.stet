@@ -319,6 +319,8 @@ fn Row.situation(self, catalog: Catalog, progress: Progress) -> Situation {
 fn only_key(catalog: Catalog, ids: Candidates) -> Text? { catalog.record(try solver.only(ids)).key }
 
 fn Row.folded_plain(self) -> List<(Text, Text)> {
+  claim @is_listed_in(result)
+
   answers.tidied(@plain.map(cell => (fold(cell.heading), fold(cell.text))))
 }
 

@@ -311,23 +311,28 @@ internal spec fn Line.has_topic(
   topic: Topic,
 ) -> Bool {
   opaque
-  linked.has(asked)
-    and @layout.columns.get(asked)?.heading == topic.asked
-    and (any fact in topic.facts {
-      fact.heading == topic.asked and fact.open_name == @name(asked)
-    })
-    and every index in linked {
-      @layout.columns.get(index) is some(column)
-        and has_cell(topic, column, @name(index), @key(meant, index))
-        and every heading in column.context { has_plain(topic, heading, @name_under(heading)) }
+  linked.has(asked) and @asks_about(topic, asked) and every index in linked {
+    @layout.columns.get(index) is some(column)
+      and has_cell(topic, column, @name(index), @key(meant, index))
+      and @has_context(topic, column)
+  }
+}
+
+internal spec fn Line.asks_about(self, topic: Topic, asked: Size) -> Bool {
+  opaque
+  @layout.columns.get(asked) is some(column)
+    and fold(column.heading) == fold(topic.asked)
+    and any fact in topic.facts {
+      fold(fact.heading) == fold(topic.asked) and fact.open_name == @name(asked)
     }
 }
 
 // The cell is there as this same record, or as this same name with the record among its choices.
 internal spec fn has_cell(topic: Topic, column: Column, name: Text, meant_key: Text?) -> Bool {
-  (name.is_empty() or any fact in topic.facts { fact.heading == column.heading })
+  opaque
+  (name.is_empty() or any fact in topic.facts { fold(fact.heading) == fold(column.heading) })
     and every fact in topic.facts {
-      if fact.heading == column.heading {
+      if fold(fact.heading) == fold(column.heading) {
         not name.is_empty()
           and fact.collection == column.collection
           and meant_key is some(key)
@@ -346,23 +351,19 @@ internal spec fn Line.had_topic(
   topic: Topic,
 ) -> Bool {
   opaque
-  linked.has(asked)
-    and @layout.columns.get(asked)?.heading == topic.asked
-    and (any fact in topic.facts {
-      fact.heading == topic.asked and fact.open_name == @name(asked)
-    })
-    and every index in linked {
-      @layout.columns.get(index) is some(column)
-        and had_cell(topic, column, @name(index), @key(meant, index))
-        and every heading in column.context { has_plain(topic, heading, @name_under(heading)) }
-    }
+  linked.has(asked) and @asks_about(topic, asked) and every index in linked {
+    @layout.columns.get(index) is some(column)
+      and had_cell(topic, column, @name(index), @key(meant, index))
+      and @has_context(topic, column)
+  }
 }
 
 // The cell was settled as this same record, or was open with this same name.
 internal spec fn had_cell(topic: Topic, column: Column, name: Text, meant_key: Text?) -> Bool {
-  (name.is_empty() or any fact in topic.facts { fact.heading == column.heading })
+  opaque
+  (name.is_empty() or any fact in topic.facts { fold(fact.heading) == fold(column.heading) })
     and every fact in topic.facts {
-      if fact.heading == column.heading {
+      if fold(fact.heading) == fold(column.heading) {
         not name.is_empty()
           and fact.collection == column.collection
           and if fact.open_name is some(open) {
@@ -374,9 +375,38 @@ internal spec fn had_cell(topic: Topic, column: Column, name: Text, meant_key: T
     }
 }
 
+internal spec fn Line.has_context(self, topic: Topic, column: Column) -> Bool {
+  opaque
+  every heading in column.context { has_plain(topic, heading, @name_under(heading)) }
+}
+
 internal spec fn has_plain(topic: Topic, heading: Text, text: Text) -> Bool {
-  (text.is_empty() or any cell in topic.plain { cell.0 == heading }) and every cell in topic.plain {
-    if cell.0 == heading { not text.is_empty() and cell.1 == text }
+  (text.is_empty() or any cell in topic.plain { cell.0 == fold(heading) })
+    and every cell in topic.plain {
+      if cell.0 == fold(heading) { not text.is_empty() and cell.1 == text }
+    }
+}
+
+// The order and spelling of a topic's headings are no part of its context.
+internal proof fn like_topics_agree(
+  line: Line,
+  linked: [Size],
+  meant: Meaning,
+  asked: Size,
+  one: Topic,
+  another: Topic,
+) {
+  require one.is_like(another)
+  claim line.has_topic(linked, meant, asked, one) == line.has_topic(linked, meant, asked, another)
+  claim line.had_topic(linked, meant, asked, one) == line.had_topic(linked, meant, asked, another)
+
+  unfold one.is_like(another)
+  prove every column: Column, name: Text, key: Text? {
+    has_cell(one, column, name, key) == has_cell(another, column, name, key)
+  }
+
+  prove every column: Column, name: Text, key: Text? {
+    had_cell(one, column, name, key) == had_cell(another, column, name, key)
   }
 }
 

@@ -14,6 +14,7 @@ spec data Views {
 
 spec fn Views.agree(self) -> Bool {
   @same_names()
+    and @same_order()
     and @same_candidates()
     and @same_links()
     and @same_context()
@@ -32,6 +33,13 @@ spec fn Views.same_names(self) -> Bool {
       @line.layout.columns.get(index) is some(column)
         and @line.layout.column_called(column.heading) == index
     }
+}
+
+spec fn Views.same_order(self) -> Bool {
+  opaque
+  every later in 0..@indexes.size {
+    every earlier in 0..later { @indexes[earlier] < @indexes[later] }
+  }
 }
 
 spec fn Views.same_candidates(self) -> Bool {
@@ -159,15 +167,47 @@ proof fn same_topic(
     same_cell(views, meant, reading, fitting, asked, topic, index, line.layout.columns[index])
   }
 
-  prove every index in views.linked {
-    every heading in line.layout.columns[index].context {
-      rules.has_plain(topic, heading, line.name_under(heading))
-    }
-  } by {
-    unfold views.same_context()
+  prove every index in views.linked { line.has_context(topic, line.layout.columns[index]) } by {
+    same_plain(views, topic, index, line.layout.columns[index])
   }
 
   unfold line.has_topic(views.linked, meant, views.indexes[asked], topic)
+}
+
+proof fn same_plain(views: Views, topic: Topic, index: Size, column: Column) {
+  spec line = views.line
+
+  require views.same_context(), views.row.is_listed_in(topic.plain)
+  require views.linked.has(index), line.layout.columns.get(index) == column
+
+  claim line.has_context(topic, column)
+  prove every heading in column.context {
+    rules.has_plain(topic, heading, line.name_under(heading))
+  } by {
+    prove every other: Text {
+      if fold(other) == fold(heading) { line.name_under(other) == line.name_under(heading) }
+    } by {
+      unfold layout.place_called(line.header, other)
+      unfold layout.place_called(line.header, heading)
+    }
+
+    unfold views.same_context()
+    unfold views.row.is_listed_in(topic.plain)
+  }
+}
+
+// No two of the linked columns have headings that match.
+proof fn headings_differ(views: Views, index: Size, column: Column) {
+  require views.same_names(),
+    views.linked.has(index),
+    views.line.layout.columns.get(index) == column
+  claim every at, cell in views.row.named {
+    (fold(cell.column.heading) == fold(column.heading)) == (views.indexes[at] == index)
+  } by {
+    prove views.line.is_named(views.linked, views.indexes[at])
+    unfold views.line.layout.column_called(column.heading)
+    unfold views.line.layout.column_called(cell.column.heading)
+  }
 }
 
 proof fn same_cell(
@@ -190,8 +230,9 @@ proof fn same_cell(
   }
 
   claim rules.has_cell(topic, column, line.name(index), line.key(meant, index))
+  headings_differ(views, index, column)
   prove every at, fact in topic.facts {
-    (fact.heading == column.heading) == (views.indexes[at] == index)
+    (fold(fact.heading) == fold(column.heading)) == (views.indexes[at] == index)
   }
 
   if views.indexes.find(index) is some(own) {
@@ -220,7 +261,32 @@ proof fn same_answers_apply(views: Views, meant: Meaning, reading: [Id]) {
     }
   } by {
     same_topic(views, meant, reading, fitting, asked, topic)
+    prove every at, answer in views.book.answers {
+      if answer.topic == topic and not line.catalog.has_key(reading[asked], answer.key) {
+        line.rules_out(views.linked, meant)
+      }
+    } by {
+      same_answer(views, at)
+      rules.like_topics_agree(
+        line,
+        views.linked,
+        meant,
+        views.indexes[asked],
+        topic,
+        line.answers[at].topic,
+      )
+    }
   }
+}
+
+proof fn same_answer(views: Views, at: Size) {
+  spec given = views.line.answers
+
+  require views.book.is_of(given, views.line.layout.headings()), at < views.book.answers.size
+
+  claim at < given.size
+    and views.book.answers[at].key == given[at].key
+    and views.book.answers[at].topic.is_like(given[at].topic)
 }
 
 proof fn cell_is_right(views: Views, at: Size, cell: Cell) {
@@ -362,7 +428,7 @@ proof fn names_agree(views: Views, group: Group, texts: [Str]) {
     member < texts.size and line.name_under(placed.column.heading) == fold(texts[member])
   }
 
-  claim views.same_names()
+  claim views.same_names() and views.same_order()
   claim every member, index in views.linked { views.linked.find(index) == member }
 
   prove every member, placed in group.columns {

@@ -274,9 +274,16 @@ spec fn Row.has_topic(
 }
 
 spec fn Row.has_plain(self, plain: [(Text, Text)]) -> Bool {
-  plain.size == @plain.size and every at, cell in @plain {
-    plain[at].0 == cell.heading and plain[at].1 == fold(cell.text)
-  }
+  plain == @folded_plain() and @is_listed_in(plain)
+}
+
+// The list has just the row's context cells, folded.
+spec fn Row.is_listed_in(self, plain: [(Text, Text)]) -> Bool {
+  opaque
+  (every cell in @plain { plain.has((fold(cell.heading), fold(cell.text))) })
+    and every each in plain {
+      any cell in @plain { each.0 == fold(cell.heading) and each.1 == fold(cell.text) }
+    }
 }
 
 spec fn Named.has_fact(

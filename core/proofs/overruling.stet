@@ -7,11 +7,12 @@ spec fn Views.reaches(self, progress: Progress) -> Bool {
 
 // The reading has each record that the topic had settled.
 spec fn keeps_settled(catalog: Catalog, reading: [Id], topic: Topic) -> Bool {
-  reading.size == topic.facts.size and every at, fact in topic.facts {
-    if fact.open_name is none {
-      fact.keys.size == 1 and catalog.has_key(reading[at], fact.keys[0])
-    }
-  }
+  reading.size == topic.facts.size
+    and every at, fact in topic.facts { keeps_fact(catalog, reading[at], fact) }
+}
+
+spec fn keeps_fact(catalog: Catalog, id: Id, fact: Fact) -> Bool {
+  fact.open_name is not none or fact.keys.size == 1 and catalog.has_key(id, fact.keys[0])
 }
 
 // An answer's settled cells include all the answered ones, so they leave the same readings.
@@ -58,23 +59,63 @@ proof fn same_old_topic(
   unfold views.row.is_about(line.catalog, progress, asked, topic)
   unfold line.had_topic(views.linked, meant, views.indexes[asked], topic)
   prove every index in views.indexes { line.is_named(views.linked, index) }
+  prove views.linked.has(views.indexes[asked]) and line.asks_about(topic, views.indexes[asked])
   if keeps_settled(line.catalog, reading, topic) {
     prove every index in views.linked {
       rules.had_cell(topic, line.layout.columns[index], line.name(index), line.key(meant, index))
     } by {
-      prove every at, fact in topic.facts {
-        (fact.heading == line.layout.columns[index].heading) == (views.indexes[at] == index)
-      }
+      same_old_cell(views, progress, topic, meant, reading, index, line.layout.columns[index])
     }
 
-    prove every index in views.linked {
-      every heading in line.layout.columns[index].context {
-        rules.has_plain(topic, heading, line.name_under(heading))
-      }
+    prove every index in views.linked { line.has_context(topic, line.layout.columns[index]) } by {
+      same_plain(views, topic, index, line.layout.columns[index])
+    }
+  } else {
+    prove every at, index in views.indexes {
+      keeps_fact(line.catalog, reading[at], topic.facts[at])
+        or not rules.had_cell(
+          topic,
+          line.layout.columns[index],
+          line.name(index),
+          line.key(meant, index),
+        )
     } by {
-      unfold views.same_context()
+      same_old_cell(views, progress, topic, meant, reading, index, line.layout.columns[index])
     }
   }
+}
+
+proof fn same_old_cell(
+  views: Views,
+  progress: Progress,
+  topic: Topic,
+  meant: Meaning,
+  reading: [Id],
+  index: Size,
+  column: Column,
+) {
+  spec line = views.line
+
+  require views.same_names(), views.are_alike(reading, meant)
+  require views.linked.has(index), line.layout.columns.get(index) == column
+  require topic.facts.size == views.indexes.size, progress.fitting.size == views.indexes.size
+  require every at, cell in views.row.named {
+    cell.had_fact(line.catalog, progress.fitting[at], progress.answered.has(at), topic.facts[at])
+  }
+
+  claim rules.had_cell(topic, column, line.name(index), line.key(meant, index))
+    == if views.indexes.find(index) is some(own) {
+      keeps_fact(line.catalog, reading[own], topic.facts[own])
+    } else {
+      true
+    }
+
+  headings_differ(views, index, column)
+  prove every at, fact in topic.facts {
+    (fold(fact.heading) == fold(column.heading)) == (views.indexes[at] == index)
+  }
+
+  unfold rules.had_cell(topic, column, line.name(index), line.key(meant, index))
 }
 
 proof fn same_meanings_left(
@@ -139,20 +180,69 @@ proof fn same_about(views: Views, progress: Progress, asked: Size, topic: Topic)
   }
 }
 
+// The book's answer at this position is about the name, and so is the one that it was made from.
+proof fn given_is_about(views: Views, progress: Progress, asked: Size, at: Size) {
+  spec line = views.line
+
+  require views.agree(), views.reaches(progress), asked < views.indexes.size
+  require not progress.fitting[asked].is_empty(), at < views.book.answers.size
+  require views.row.is_about(line.catalog, progress, asked, views.book.answers[at].topic)
+
+  claim at < line.answers.size
+    and line.is_about(views.linked, views.indexes[asked], line.answers[at].topic)
+  same_answer(views, at)
+  spec column = views.indexes[asked]
+  spec topic = views.book.answers[at].topic
+  spec given = line.answers[at].topic
+  same_about(views, progress, asked, topic)
+  prove every meant: Meaning {
+    line.had_topic(views.linked, meant, column, topic)
+      == line.had_topic(views.linked, meant, column, given)
+  } by {
+    rules.like_topics_agree(line, views.linked, meant, column, topic, given)
+  }
+
+  unfold line.is_about(views.linked, column, topic)
+  unfold line.is_about(views.linked, column, given)
+}
+
+// So the book leaves an answer to today's question as it is.
+proof fn own_topic_follows_layout(views: Views, fitting: [Candidates], asked: Size, topic: Topic) {
+  spec headings = views.line.layout.headings()
+
+  require views.same_names(), views.same_order()
+  require views.row.has_topic(views.line.catalog, fitting, asked, topic)
+
+  claim topic.follows(headings)
+  prove every at, cell in views.row.named {
+    headings.find(cell.column.heading) == views.indexes[at]
+  } by {
+    prove views.line.is_named(views.linked, views.indexes[at])
+    unfold views.line.layout.column_called(cell.column.heading)
+  }
+
+  unfold views.row.has_topic(views.line.catalog, fitting, asked, topic)
+  unfold views.same_order()
+  unfold topic.follows(headings)
+}
+
 proof fn same_unanswered(views: Views, progress: Progress, asked: Size, topic: Topic) {
   spec line = views.line
 
   require views.agree(), views.reaches(progress), asked < views.indexes.size
   require not progress.fitting[asked].is_empty()
+  require views.row.has_topic(line.catalog, progress.fitting, asked, topic)
   require views.row.is_unanswered(line.catalog, views.book, progress, asked, topic)
 
   claim line.is_unanswered(views.linked, views.indexes[asked], topic)
-  prove every answer in line.answers {
+  own_topic_follows_layout(views, progress.fitting, asked, topic)
+  unfold views.book.is_of(line.answers, line.layout.headings())
+  prove every at, answer in views.book.answers {
     if views.row.is_about(line.catalog, progress, asked, answer.topic) {
-      line.is_about(views.linked, views.indexes[asked], answer.topic)
+      line.is_about(views.linked, views.indexes[asked], line.answers[at].topic)
     }
   } by {
-    same_about(views, progress, asked, answer.topic)
+    given_is_about(views, progress, asked, at)
   }
 }
 
@@ -172,19 +262,21 @@ proof fn same_overruling(views: Views, progress: Progress, asked: Size) {
   prove progress.fitting[asked].has(id) and views.candidates[asked].has(id)
   spec key = line.catalog.key_of(id) else ""
   prove every other in progress.fitting[asked] { other == id }
-  prove every answer in line.answers {
+  prove every at, answer in views.book.answers {
     if answer.key != key and views.row.is_about(line.catalog, progress, asked, answer.topic) {
       line.overrules(views.linked, column, key)
     }
   } by {
-    same_about(views, progress, asked, answer.topic)
+    same_answer(views, at)
+    given_is_about(views, progress, asked, at)
+    spec given = line.answers[at].topic
     prove every meant: Meaning {
-      if line.can_mean(views.linked, meant)
-          and line.had_topic(views.linked, meant, column, answer.topic) {
+      if line.can_mean(views.linked, meant) and line.had_topic(views.linked, meant, column, given) {
         line.key(meant, column) == key
       }
     } by {
       meaning_is_reading(views, meant)
+      rules.like_topics_agree(line, views.linked, meant, column, answer.topic, given)
       same_meanings_left(views, progress, asked, answer.topic, meant)
     }
 
