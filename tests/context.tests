@@ -1,6 +1,8 @@
 // The columns that a layout gives as `context` decide which rows an answer reaches.
 import byname { Answer, Column, Layout, Link, Report }
+import json
 import ./office { answer_first, office, shown_questions, shown_rows, split_rows }
+import ./payroll { Import, company_without }
 
 const layout = Layout {
   columns: [
@@ -93,4 +95,103 @@ test "a team that has no namesake is all the context that's needed" {
   lines = ["Springfield,Payroll,Finance,1", "Springfield,Payroll,,2"]
   expect shown_questions(resolve_by_team(lines))
     == [`Which City "Springfield" is meant, with Team "Payroll"? il|ma [0, 1]`]
+}
+
+// Adds City, which is linked to State. There's one Chicago, and there are two Springfields.
+fn with_cities(lines: [Str]) -> Import {
+  var job = Import.new(lines)
+  job.add_cities()
+  job.header.extend(["City", "State"])
+  job.layout.columns.push(Column { heading: "City", collection: "city" })
+  job.layout.columns.push(Column { heading: "State", collection: "state" })
+  job.layout.links.push(Link { from: "City", relation: "is in", to: "State" })
+  job
+}
+
+fn Import.add_cities(edit self) {
+  for name in ["city", "state"] { @catalog.add_collection(name) }
+  @catalog.add_relation("is in", from: "city", to: "state")
+  @catalog.add_record("state", "S1", "Illinois")
+  @catalog.add_alias("state", "S1", "IL")
+  @catalog.add_record("state", "S2", "Ohio")
+  cities = [("C1", "Chicago", "S1"), ("C2", "Springfield", "S1"), ("C3", "Springfield", "S2")]
+  for (key, name, state) in cities {
+    @catalog.add_record("city", key, name)
+    @catalog.relate("is in", key, state)
+  }
+}
+
+fn Import.lose(edit self, person: Str) {
+  @catalog = company_without(person)
+  @add_cities()
+}
+
+// Person has no link. City counts as its own context, or else as Team's.
+fn by_team_and_city(lines: [Str], is_teams: Bool = false) -> Import {
+  var job = with_cities(lines)
+  _ = job.layout.links.remove(0)
+  job.layout.columns[0].context = ["Team"]
+  job.layout.columns[if is_teams { 1 } else { 0 }].context.push("City")
+  job
+}
+
+test "a context name that isn't shared brings in no cells, even beside one that is" {
+  lines = [
+    "Sam,Accounts,Finance,Chicago,Illinois",
+    "Sam,Accounts,Finance,Chicago,IL",
+    "Sam,Accounts,Finance,Chicago,",
+    "Sam,Accounts,Sales,Chicago,IL",
+  ]
+
+  var job = by_team_and_city(lines, is_teams: each(false, true))
+  shown = `with Team "Accounts" and `
+    + if job.layout.columns[0].context.has("City") {
+      `City "Chicago" and Dept "Finance"`
+    } else {
+      `Dept "Finance" and City "Chicago"`
+    }
+
+  expect shown_questions(job.report())[0]
+    == "Which Person \"Sam\" is meant, {shown}? P3|P4 [0, 1, 2]"
+
+  job.answer("P4")
+  expect shown_rows(job.report())
+    == ["P4 T1 D1 C1 S1", "P4 T1 D1 C1 S1", "P4 T1 D1 C1 -", "? T2 D2 C1 S1"]
+
+  job.lose("P4")
+  expect shown_questions(job.report())
+    == ["Person \"Sam\" was P4 before, {shown}. Is P3 meant now? P3 [0, 1, 2]"]
+}
+
+test "an empty context cell isn't a shared name, even if records have an empty alias" {
+  var job = by_team_and_city(["Sam,Payroll,,,IL", "Sam,Payroll,,,Ohio"])
+  for key in ["C2", "C3"] { job.catalog.add_alias("city", key, "") }
+  expect job.report().questions.map(question => question.rows) == [[0, 1]]
+}
+
+test "an old answer lapses just if it went by a cell that doesn't count" {
+  (city, expected) = each(("chicago", "? T1 D1 C1 S1"), ("springfield", "P4 T1 D1 C2 S1"))
+  saved = `{"topic":{"asked":"Person","facts":[`
+    + `{"heading":"Person","collection":"person","open_name":"sam","keys":["P3","P4"]}],"plain":[`
+    + `["Team","accounts"],["City","TOWN"],["Team","accounts"],["Dept","finance"],`
+    + `["City","TOWN"],["State","il"]]},"key":"P4"}`
+
+  var job = by_team_and_city(["Sam,Accounts,Finance,{city},IL"])
+  job.answers.push(json.decode<Answer>(saved.replace("TOWN", city)))
+  expect shown_rows(job.report()) == [Text(expected)]
+}
+
+// Springfield brings in Person as its context, and "Sam" is shared only until P4 leaves.
+test "an answer outlasts its record, where two columns are each other's context" {
+  var job = with_cities(["Sam,Payroll,Finance,Springfield,IL"])
+  job.layout.columns[0].context = ["City"]
+  job.layout.columns[3].context = ["Person"]
+  job.answer("P4")
+  expect shown_rows(job.report()) == ["P4 T3 D1 C2 S1"]
+
+  job.lose("P4")
+  expect job.report().questions[0].issue is :ambiguous(found) and found.earlier_key == "P4"
+
+  job.answer("P3")
+  expect shown_rows(job.report()) == ["P3 T3 D1 C2 S1"]
 }
