@@ -12,25 +12,37 @@ fn World.context_columns(self, column: Int) -> List<Int> {
   Set.of(@as_listed(@linked_to(column)).flat_map(at => @columns[at].context)).keys()
 }
 
-// Adds whatever decides the meaning of a context's unlinked names, if records share one of them.
-fn World.context_cells(self, row: Int, column: Int) -> List<Int> {
-  given = @context_columns(column)
-  var named = given.filter(at => at < column_count and not @linked_to(column).has(at))
-  if named.all(at => @records(at).count(names => names.has(@rows[row][at])) <= 1) { return given }
-
+// The columns that links and contexts lead to from a context's unlinked names. Only the names in
+// `shared` lead anywhere.
+fn World.brought_in(self, column: Int, shared: [Int]) -> List<Int> {
+  var named = @context_columns(column).filter(at => not @linked_to(column).has(at))
+  var brought = List<Int>()
   for _ in 0..column_count {
-    reached = named.flat_map(at => @linked_to(at) + @columns[at].context)
-    named = @as_listed(reached)
+    brought = @as_listed(named.filter(at => shared.has(at)).flat_map(at => @linked_to(at)))
+    named.extend(brought.flat_map(at => @columns[at].context))
   }
 
-  given + named.flat_map(at => [at] + @columns[at].context)
+  brought
 }
 
-// Returns what one of those cells counts as. It's a `context` cell if a column that counts says so.
-fn World.context_word(self, row: Int, column: Int, at: Int) -> Text {
-  if not @blank_words.has(@rows[row][at]) { return @rows[row][at] }
-  counted = (@linked_to(column) + @context_cells(row, column)).filter(each => each < column_count)
-  if counted.any(each => @columns[each].context.has(at)) { @rows[row][at] } else { @name(row, at) }
+// Returns what each of a row's cells counts as in this column's context, apart from its links.
+fn World.context_words(self, row: Int, column: Int) -> List<Text> {
+  shared = @listed.filter(at => @records(at).count(names => names.has(@rows[row][at])) > 1)
+  brought = @brought_in(column, shared)
+  var words = List.filled(worlds.header.size, Text(""))
+  for at in brought { words[at] = @name(row, at) }
+  for each in @linked_to(column) + brought {
+    for at in @columns[each].context { words[at] = @rows[row][at] }
+  }
+
+  words
+}
+
+// The cells that count, in the order that they're shown.
+fn World.context_cells(self, row: Int, column: Int) -> List<Int> {
+  words = @context_words(row, column)
+  others = @brought_in(column, @listed).flat_map(at => [at] + @columns[at].context)
+  (@context_columns(column) + others).filter(at => words[at] != "")
 }
 
 // The cells that count by their names in a question about this column.
@@ -38,25 +50,27 @@ fn World.open_cells(self, readings: [Reading], column: Int) -> List<Int> {
   @linked_to(column).filter(at => at == column or keys_at(readings, at).size > 1)
 }
 
-// The linked cells, each as its name if it's among `open`, or else as the records that fit. The
-// cells that they give as their context follow.
-fn World.context(self, readings: [Reading], row: Int, column: Int, open: [Int]) -> List<Text> {
-  linked = @linked_to(column).map(at => {
+// The linked cells, each as its name if it's among `open`, or else as the records that fit.
+fn World.linked_cells(self, readings: [Reading], row: Int, column: Int, open: [Int]) -> List<Text> {
+  @linked_to(column).map(at => {
     if open.has(at) { @name(row, at) } else { "{keys_at(readings, at)}" }
   })
-
-  var words = List.filled(worlds.header.size, Text(""))
-  for at in @context_cells(row, column) { words[at] = @context_word(row, column, at) }
-  linked + words
 }
 
 // A question, as the model tells it from others. `fitting` has the keys for each open cell.
-data Asked { column: Int, open: List<Int>, context: List<Text>, fitting: List<List<Text>> }
+data Asked {
+  column: Int,
+  open: List<Int>,
+  linked: List<Text>,
+  context: List<Text>,
+  fitting: List<List<Text>>,
+}
 
 fn World.asked(self, readings: [Reading], row: Int, column: Int) -> Asked {
   open = @open_cells(readings, column)
-  context = @context(readings, row, column, open)
-  Asked { column, open, context, fitting: open.map(at => keys_at(readings, at)) }
+  linked = @linked_cells(readings, row, column, open)
+  context = @context_words(row, column)
+  Asked { column, open, linked, context, fitting: open.map(at => keys_at(readings, at)) }
 }
 
 // An answer, as the model remembers it.
@@ -66,9 +80,21 @@ data Given { asked: Asked, key: Text }
 // where just one other does.
 data State { readings: List<Reading>, used: List<Given> = [], overruled: Given? = none }
 
+// An answer still counts if a context once led back to its own cells, by a name that was shared.
+fn World.had_context(self, context: [Text], row: Int, column: Int) -> Bool {
+  var words = @context_words(row, column)
+  if context == words { return true }
+  for at in @linked_to(column) {
+    if words[at] == "" { words[at] = @name(row, at) }
+  }
+
+  context == words and @brought_in(column, @listed).has(column)
+}
+
 fn World.is_about(self, asked: Asked, state: State, row: Int, column: Int) -> Bool {
   asked.column == column
-    and asked.context == @context(state.readings, row, column, asked.open)
+    and asked.linked == @linked_cells(state.readings, row, column, asked.open)
+    and @had_context(asked.context, row, column)
     and not state.used.any(answer => asked.open.has(answer.asked.column))
 }
 
@@ -138,7 +164,7 @@ fn World.check(self, report: Report, given: [Given]) {
 
     // The person is shown each cell of the context once, as it's spelled in the first row.
     named = @as_listed(@linked_to(column)).filter(at => @name(row, at) != "")
-    plain = @context_cells(row, column).filter(at => @context_word(row, column, at) != "")
+    plain = @context_cells(row, column)
     expect ([found.cell] + found.context).map(cell => (column_of(cell.heading), cell.text))
       == Set.of([column] + named + plain).keys().map(at => (at, @typed(row, at)))
   }
@@ -235,6 +261,30 @@ test "answers agree with the model, as the layout is reordered and respelled" (s
     answers = json.decode<List<Answer>>(json.encode(answers))
     world.reorder_layout(edit rng)
     for _ in 0..losses { world.shrink_catalog(edit rng) }
+  }
+}
+
+// It has few links, and many columns of names as context.
+fn draw_world_of_contexts(edit rng: random.Rng) -> World {
+  var world = draw_world(edit rng)
+  world.links.truncate(2)
+  world.rows.truncate(8)
+  for edit column in world.columns {
+    for _ in 0..rng.below(3) { column.context.push(rng.below(column_count)) }
+  }
+
+  world
+}
+
+test "reports agree with the model, where some context names are shared and some aren't" (
+  seed: u32,
+) {
+  var rng = random.new(seed), answers = List<Answer>(), given = List<Given>()
+  var world = draw_world_of_contexts(edit rng)
+  if rng.below(2) == 0 { world.add_blank_word(edit rng) }
+  for _ in 0..3 {
+    world.answer_some(edit rng, edit answers, edit given)
+    for _ in 0..2 { world.shrink_catalog(edit rng) }
   }
 }
 
@@ -362,6 +412,26 @@ test "whatever the catalog loses, a row that had keys never gets others unasked"
     for _ in 0..4 {
       for _ in 0..3 { alone.shrink_catalog(edit rng) }
       if alone.resolve(answers).keys(0) is some(keys) { expect before.keys(0) == keys }
+    }
+  }
+}
+
+// And so does this. The column has its own collection, so no other name loses a namesake.
+test "whatever its context, a name whose record has gone holds its row up" (seed: u32) {
+  var rng = random.new(seed)
+  var world = draw_world_of_contexts(edit rng)
+  for at in 0..column_count { world.columns[at].collection = at }
+  for edit link in world.links { link.steps[link.steps.size - 1].reaches = link.to }
+
+  for row in world.rows {
+    alone = World { ..world, rows: [row] }
+    var answers = List<Answer>()
+    for column, cell in alone.answer_all(edit rng, edit answers).rows[0] {
+      :key(key) = cell else continue
+      var later = copy alone
+      later.names[column][key.to_int() else panic("a key is a position")] = ["gone"]
+      cells = later.resolve(answers).rows[0]
+      expect world.linked_to(column).any(at => cells[at] is :open)
     }
   }
 }
