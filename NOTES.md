@@ -1,7 +1,10 @@
 # Notes
 
 ## Open questions about the spec
-None.
+- **What if a context leads back to the name that's asked about?** Say Person and City are each
+  other's `context`, and "Sam" and "Springfield" are both shared. We let "Sam" bring in its own
+  linked cells as text, like any shared name, so "Fin" and "Finance" make two questions. An answer
+  that went by those texts is still about the name once "Sam" is no longer shared, as rule 7 needs.
 
 ## Rules that must always hold
 Rules 1 to 9 are about the sheet as it's corrected.
@@ -27,13 +30,15 @@ Rules 1 to 9 are about the sheet as it's corrected.
 14. With no blank words, only a cell whose text is blank is read as a blank.
 15. A cell that names a record of its column's collection is never read as a blank.
 16. The order and spelling of my layout's headings are no part of an answer's context.
+17. A `context` name that isn't shared never makes another cell count for my answers.
 
 ## Other rules
 - A name's relevant context is every cell that's linked to it, directly or through other columns,
   and the `context` columns.
 - An unknown name or a conflict holds back all its linked cells. Other columns still resolve.
-- A shared name in a `context` column brings in the text of every cell that decides it. So with
-  `context: ["Team"]` on a column that isn't linked to Team, "Accounts" brings in Dept.
+- For answers, a shared name in a `context` column brings in the text of its linked cells and their
+  `context` cells, where a shared name does the same in turn. So with `context: ["Team"]` on a
+  column that isn't linked to Team, "Accounts" brings in Dept. An empty cell is never a shared name.
 - A relation holds across a blank cell only where a link says so, by its `then`.
 - A key that's typed in a cell isn't a name, unless it was added as an alias. An alias counts the
   same as a record's own name, and applies in every context.
@@ -46,7 +51,6 @@ Rules 1 to 9 are about the sheet as it's corrected.
   in Dept, rows with "n/a" and with nothing there share a question.
 - A saved correction that blanks a blank word is used and listed while the linked cells have some
   other unknown name or conflict as typed.
-- A blank word in a `context` cell brings in the deciding cells if several records have that name.
 - These are ignored in names, aliases, headings and `context` cells: U+00AD, U+061C, U+200B, U+200E,
   U+200F, U+202A to U+202E, U+2060, U+2066 to U+2069 and U+FEFF. U+200C and U+200D count. An answer
   that was saved with an ignored mark in its name or context is read as if it had none.

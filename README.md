@@ -107,8 +107,9 @@ Linked names are asked about one at a time, since one answer often settles the o
 **An answer is reused** only for the same name in the same column, with the same context. That's
 every cell that's linked to it, directly or through others, and any `context` columns. A settled
 linked cell counts as its record, so "Fin" and "Finance" are the same context, but a `context` cell
-always counts as its text. If that's a name which several records share, the cells that tell those
-apart count too.
+always counts as its text. If that's an unlinked name which several records share, it brings in the
+texts of its own linked cells and their `context` cells, where a shared name does the same in turn.
+A `context` name that isn't shared brings in no others.
 
 ## Saved answers
 Answers can be saved with `json.encode` for the next import. Keep them in the order that they were
@@ -144,6 +145,9 @@ name:
 - A name in a `context` column gains its first namesake or loses its last, so that other cells count
   as the context. If the record that you chose no longer fits, and just one other does, the name
   gets that one.
+- An earlier version saved the answer, and it went by a cell that no longer counts, such as the
+  State behind an unshared `context` City. That answer lapses. You're asked again if several records
+  fit, but if just one does, the name gets it.
 - You add a blank word that an answer went by, in a linked cell or one that decides a `context`
   name. That cell is now blank, so the row gets your answer for rows where it's empty, if you have
   given one. It's the same if the last record to go by a blank word loses that name. If a record

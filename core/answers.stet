@@ -127,14 +127,14 @@ internal data Standing {
   is_answered: Bool,
 }
 
-// All that decides which answers are about a row's names.
-internal data Situation { cells: List<Standing>, plain: List<(Text, Text)> }
+// All that decides which answers are about a row's names. A topic's `plain` may be any of `plains`.
+internal data Situation { cells: List<Standing>, plains: List<List<(Text, Text)>> }
 
 // An answer to this topic is about the name, whichever records fitted when it was given.
 internal spec fn Topic.is_about(self, now: Situation, asked: Size) -> Bool {
   asked < now.cells.size
     and @asked == now.cells[asked].heading
-    and @plain == now.plain
+    and now.plains.has(@plain)
     and @facts.size == now.cells.size
     and @facts[asked].open_name is not none
     and every at, cell in now.cells { @facts[at].is_true_of(cell) }
@@ -161,18 +161,20 @@ fn Topic.scope(self) -> Topic {
   Topic { asked: @asked, facts, plain: @plain }
 }
 
-// Returns the scope of all the answers of this shape that are about a name, if there can be any.
-fn Situation.scope(self, asked: Size, shape: Shape) -> Topic? {
-  proved require asked < @cells.size
+// Returns the scope of all the answers of this shape and `plain` that are about a name, if there
+// can be any.
+fn Situation.scope(self, asked: Size, shape: Shape, plain: [(Text, Text)]) -> Topic? {
+  proved require asked < @cells.size and any each in @plains { each == plain }
   claim every topic: Topic {
-    (topic.is_about(self, asked) and topic.shape() == shape) == (result == topic.scope())
+    (topic.is_about(self, asked) and topic.shape() == shape and topic.plain == plain)
+      == (result == topic.scope())
   }
 
   if shape.size != @cells.size or not shape[asked] { return none }
 
   var facts = List<Fact>()
   for at, cell in @cells { facts.push(try cell.fact(shape[at])) }
-  Topic { asked: @cells[asked].heading, facts, plain: @plain }
+  Topic { asked: @cells[asked].heading, facts, plain }
 }
 
 fn Standing.fact(self, was_open: Bool) -> Fact? {
@@ -280,10 +282,44 @@ internal fn AnswerBook.last_about(self, now: Situation, asked: Size) -> read Ans
       }
     }
 
-    scope = now.scope(asked, shape) else continue
-    at = @last.get(scope) else continue
+    at = @last_of_shape(now, asked, shape) else continue
     latest = max(at, latest else at)
   }
 
   @answers[try latest]
+}
+
+// Returns the position of the last answer of this shape that's about a name.
+fn AnswerBook.last_of_shape(self, now: Situation, asked: Size, shape: Shape) -> Size? {
+  proved require asked < now.cells.size
+  claim if result is some(at) {
+    at < @answers.size and @answers[at].topic.is_about(now, asked)
+  }
+
+  claim every at, answer in @answers {
+    if answer.topic.is_about(now, asked) and answer.topic.shape() == shape {
+      result is some(found) and at <= found
+    }
+  }
+
+  var latest: Size? = none
+  for tried, plain in now.plains {
+    invariant if latest is some(at) {
+      at < @answers.size and @answers[at].topic.is_about(now, asked)
+    }
+
+    invariant every at, answer in @answers {
+      if answer.topic.is_about(now, asked)
+          and answer.topic.shape() == shape
+          and now.plains[..tried].has(answer.topic.plain) {
+        latest is some(found) and at <= found
+      }
+    }
+
+    scope = now.scope(asked, shape, plain) else continue
+    at = @last.get(scope) else continue
+    latest = max(at, latest else at)
+  }
+
+  latest
 }

@@ -57,13 +57,17 @@ pub data Group { columns: List<PlacedColumn>, ties: List<Tie>, context: Context,
 pub data Context {
   // Those that the group's columns give as their context.
   given: List<(Text, Size)>,
-  // Those of them that are columns of other groups.
-  named: List<PlacedColumn>,
-  // All the cells that decide which record a name there means.
+  // The places of those that are columns of other groups.
+  named: List<Size>,
+  // All the cells that could decide which record a name there means.
   deciding: List<(Text, Size)>,
-  // Those that just a link leads to, so they aren't `context` cells themselves.
-  linked: List<PlacedColumn>,
+  // Those of them that hold names, by place.
+  deciders: Map<Size, Decider>,
 }
+
+// What a shared name in one column brings in: the places of its linked cells, including its own,
+// and of their `context` cells.
+pub data Decider { collection: Text, linked: List<Size>, context: List<Size> }
 
 pub fn Context.heading(self, at: Size) -> Str {
   from self
@@ -71,12 +75,8 @@ pub fn Context.heading(self, at: Size) -> Str {
   if at < @given.size { @given[at].0 } else { @deciding[at - @given.size].0 }
 }
 
-fn Context.linked_at(self, at: Size) -> read PlacedColumn? {
-  if at < @given.size { return none }
-  @linked.first_where(placed => placed.place == @deciding[at - @given.size].1)
-}
-
-// Returns the row's text in each of the group's columns, and then in each column of its context.
+// Returns the row's text in each of the group's columns, and then in each column of its context. A
+// deciding cell that doesn't count in this row is empty, or is left off the end.
 pub fn Group.texts(self, catalog: Catalog, sheet: Sheet, row: Size) -> List<Str> {
   from sheet
   claim @has_texts(sheet.texts(row), result)
@@ -84,28 +84,45 @@ pub fn Group.texts(self, catalog: Catalog, sheet: Sheet, row: Size) -> List<Str>
   var texts = @columns.map(column => sheet.text(row, column.place))
   for (_, place) in @context.given { texts.push(sheet.text(row, place)) }
 
-  // The text "Accounts" doesn't say which team a person went by.
-  if @context.named.any(placed => placed.has_namesakes(catalog, sheet.text(row, placed.place))) {
-    for (_, place) in @context.deciding { texts.push(sheet.text(row, place)) }
+  counted = @brought_in(catalog, sheet, row)
+  if not counted.is_empty() {
+    for (_, place) in @context.deciding {
+      texts.push(if counted.has(place) { sheet.text(row, place) } else { "" })
+    }
   }
 
   texts
 }
 
-// Says whether the text at this position in `texts` is read as a blank. In a `context` cell, a
-// blank word isn't.
-pub fn Group.is_blank(self, catalog: Catalog, at: Size, folded: Str) -> Bool {
-  if at < @columns.size {
-    @blanks.has(catalog, @columns[at].column.collection, folded)
-  } else if @context.linked_at(at - @columns.size) is some(placed) {
-    @blanks.has(catalog, placed.column.collection, folded)
-  } else {
-    folded.is_empty()
+// Returns the places that a row's shared `context` names bring in, since the text "Accounts"
+// doesn't say which team a person went by. A blank word only counts in a `context` cell.
+fn Group.brought_in(self, catalog: Catalog, sheet: Sheet, row: Size) -> List<Size> {
+  var counted = List<Size>(), reached = List<Size>(), pending = copy @context.named
+  while pending.pop() is some(place) {
+    decider = @context.deciders.get(place) else continue
+    if reached.has(place) or not decider.is_shared(catalog, sheet.text(row, place)) { continue }
+    reached.extend(decider.linked)
+    counted.extend(decider.context + [place])
+    pending.extend(decider.context)
   }
+
+  for place in reached {
+    if counted.has(place) { continue }
+    collection = @context.deciders[place].collection
+    if not @blanks.has(catalog, collection, fold(sheet.text(row, place))) { counted.push(place) }
+  }
+
+  counted
 }
 
-fn PlacedColumn.has_namesakes(self, catalog: Catalog, text: Str) -> Bool {
-  catalog.named(@column.collection, fold(text)).size > 1
+fn Decider.is_shared(self, catalog: Catalog, text: Str) -> Bool {
+  name = fold(text)
+  not name.is_empty() and catalog.named(@collection, name).size > 1
+}
+
+// Says whether the context can lead back to the group's own cells, and so bring in their texts.
+pub fn Group.leads_back(self) -> Bool {
+  @columns.any(placed => @context.deciders.has(placed.place))
 }
 
 // Splits the columns into groups that have no bearing on one another.
@@ -172,17 +189,34 @@ fn Group.new(
 
   columns = members.map(index => placed[index])
   named = context_columns(placed, members).filter(index => not members.has(index))
-  reached = deciding_columns(placed, sets, named)
-  deciding = reached.map(index => placed[index].column)
-  as_text = context_columns(placed, members + reached)
+  deciding = deciding_columns(placed, sets, named).map(index => placed[index])
   context = Context {
     given: places_of(header, columns.flat_map(each => each.column.context)),
-    named: named.map(index => placed[index]),
-    deciding: places_of(header, deciding.flat_map(column => [column.heading] + column.context)),
-    linked: reached.filter(index => not as_text.has(index)).map(index => placed[index]),
+    named: named.map(index => placed[index].place),
+    deciding: places_of(
+      header,
+      deciding.flat_map(each => [each.column.heading] + each.column.context),
+    ),
+    deciders: Map.of_pairs(
+      deciding.map(each => (each.place, Decider.new(placed, sets, each.index, header)))
+    ),
   }
 
   Group { columns, ties: ties_among(ties, members), context, blanks }
+}
+
+fn Decider.new(placed: [PlacedColumn], sets: [List<Size>], index: Size, header: [Text]) -> Decider
+    fails LayoutError {
+  linked = set_with(sets, index).map(member => placed[member])
+  Decider {
+    collection: placed[index].column.collection,
+    linked: linked.map(each => each.place),
+    context: linked.flat_map(each => each.column.context).map(heading => place_of(header, heading)),
+  }
+}
+
+fn set_with(sets: [List<Size>], index: Size) -> [Size] {
+  sets.first_where(set => set.has(index)) else panic("every column is in a set")
 }
 
 // Returns the columns of names that these columns give as their context.
@@ -196,7 +230,7 @@ fn deciding_columns(placed: [PlacedColumn], sets: [List<Size>], indexes: [Size])
   var found = Set<Size>(), pending = copy indexes
   while pending.pop() is some(index) {
     if found.has(index) { continue }
-    members = sets.first_where(set => set.has(index)) else panic("every column is in a set")
+    members = set_with(sets, index)
     found.extend(members)
     pending.extend(context_columns(placed, members))
   }
@@ -328,7 +362,8 @@ internal spec fn Group.has_texts(self, row: [Text], texts: [Str]) -> Bool {
       placed.place < row.size and texts[at] == row[placed.place]
     })
     and every at in 0..texts.size - @columns.size {
-      cells[at].1 < row.size and texts[@columns.size + at] == row[cells[at].1]
+      at >= @context.given.size and texts[@columns.size + at] == ""
+        or cells[at].1 < row.size and texts[@columns.size + at] == row[cells[at].1]
     }
 }
 

@@ -6,6 +6,9 @@ import ./catalog { Catalog }
 //
 // Accents and punctuation still count. To ignore them would be a guess, and an alias can say so.
 pub fn fold(name: Str) -> Text {
+  claim if name.is_empty() { result.is_empty() }
+
+  if name.is_empty() { return "" }
   var visible = Text(name)
   if has_unseen(name) {
     visible = Text.from_chars(name.char_list().filter(c => not is_unseen(c)))

@@ -16,8 +16,9 @@ pub type Cell = blank | key(Text) | open
 // There's a cell for each of the group's columns.
 pub data Outcome { cells: List<Cell>, issues: List<Issue> }
 
-// The cells that aren't blank. `plain` has those that are just context.
-data Row { named: List<Named>, plain: List<Typed> }
+// The cells that aren't blank. `plain` has those that are just context, and `leads_back` is its
+// group's.
+data Row { named: List<Named>, plain: List<Typed>, leads_back: Bool }
 
 // `member` is the column's position in the group.
 data Named { member: Size, column: read Column, text: Str, folded: Text }
@@ -313,7 +314,7 @@ fn Row.situation(self, catalog: Catalog, progress: Progress) -> Situation {
     is_answered: progress.answered.has(at),
   })
 
-  Situation { cells, plain: @folded_plain() }
+  Situation { cells, plains: @plains() }
 }
 
 fn only_key(catalog: Catalog, ids: Candidates) -> Text? { catalog.record(try solver.only(ids)).key }
@@ -324,18 +325,30 @@ fn Row.folded_plain(self) -> List<(Text, Text)> {
   answers.tidied(@plain.map(cell => (fold(cell.heading), fold(cell.text))))
 }
 
+// Returns the context cells that an answer about this row may have. If the context leads back to a
+// name of the row's own, that brought in its linked cells' texts for as long as it was shared. The
+// answer has to outlast that, since it ends just when the chosen record goes.
+fn Row.plains(self) -> List<List<(Text, Text)>> {
+  claim result.has(@folded_plain()) and every each in result { @is_listed_in(each) }
+
+  plain = @folded_plain()
+  if not @leads_back { return [plain] }
+  [answers.tidied(plain + @named.map(cell => (fold(cell.column.heading), cell.folded))), plain]
+}
+
 fn Row.new(catalog: Catalog, group: Group, texts: [Str]) -> Row {
   claim result.is_from(catalog, group, texts)
 
-  var row = Row { named: [], plain: [] }
+  var row = Row { named: [], plain: [], leads_back: group.leads_back() }
   for member, text in texts {
     invariant row.is_from(catalog, group, texts[..member])
 
     folded = fold(text)
-    if group.is_blank(catalog, member, folded) { continue }
     if member < group.columns.size {
-      row.named.push(Named { member, column: group.columns[member].column, text, folded })
-    } else {
+      column = group.columns[member].column
+      if group.blanks.has(catalog, column.collection, folded) { continue }
+      row.named.push(Named { member, column, text, folded })
+    } else if not folded.is_empty() {
       row.plain.push(Typed { heading: group.context.heading(member - group.columns.size), text })
     }
   }

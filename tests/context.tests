@@ -144,13 +144,7 @@ test "a context name that isn't shared brings in no cells, even beside one that 
   ]
 
   var job = by_team_and_city(lines, is_teams: each(false, true))
-  shown = `with Team "Accounts" and `
-    + if job.layout.columns[0].context.has("City") {
-      `City "Chicago" and Dept "Finance"`
-    } else {
-      `Dept "Finance" and City "Chicago"`
-    }
-
+  shown = `with Team "Accounts" and City "Chicago" and Dept "Finance"`
   expect shown_questions(job.report())[0]
     == "Which Person \"Sam\" is meant, {shown}? P3|P4 [0, 1, 2]"
 

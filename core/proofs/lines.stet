@@ -177,10 +177,16 @@ proof fn same_topic(
 proof fn same_plain(views: Views, topic: Topic, index: Size, column: Column) {
   spec line = views.line
 
-  require views.same_context(), views.row.is_listed_in(topic.plain)
+  require views.same_names(), views.same_context(), views.row.is_listed_in(topic.plain)
   require views.linked.has(index), line.layout.columns.get(index) == column
 
   claim line.has_context(topic, column)
+  prove every at, cell in views.row.named {
+    cell.folded == line.name_under(cell.column.heading) and not cell.folded.is_empty()
+  } by {
+    prove line.is_named(views.linked, views.indexes[at])
+  }
+
   prove every heading in column.context {
     rules.has_plain(topic, heading, line.name_under(heading))
   } by {

@@ -168,7 +168,7 @@ spec fn Row.is_about(
     and topic.asked == @named[asked].column.heading
     and topic.facts.size == @named.size
     and topic.facts[asked].open_name is not none
-    and @has_plain(topic.plain)
+    and @had_plain(topic.plain)
     and every at, cell in @named {
       cell.had_fact(catalog, progress.fitting[at], progress.answered.has(at), topic.facts[at])
     }
@@ -277,12 +277,19 @@ spec fn Row.has_plain(self, plain: [(Text, Text)]) -> Bool {
   plain == @folded_plain() and @is_listed_in(plain)
 }
 
-// The list has just the row's context cells, folded.
+spec fn Row.had_plain(self, plain: [(Text, Text)]) -> Bool {
+  @is_listed_in(plain) and (plain == @folded_plain() or any each in @plains() { each == plain })
+}
+
+// The list has the row's context cells, and perhaps its names, all folded.
 spec fn Row.is_listed_in(self, plain: [(Text, Text)]) -> Bool {
   opaque
   (every cell in @plain { plain.has((fold(cell.heading), fold(cell.text))) })
     and every each in plain {
-      any cell in @plain { each.0 == fold(cell.heading) and each.1 == fold(cell.text) }
+      (any cell in @plain { each.0 == fold(cell.heading) and each.1 == fold(cell.text) })
+        or any cell in @named {
+          each.0 == fold(cell.column.heading) and each.1 == cell.folded
+        }
     }
 }
 
