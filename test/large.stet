@@ -5,17 +5,18 @@ const town_count = 20_000
 const streets_per_town = 25
 const state_count = 50
 
-// Every town has the same street names, and every state has the same town names.
+// Every state has the same town names.
 fn town_name(town: Int) -> Text { "Town {town / state_count}" }
 
-fn places() -> Catalog {
+// Every town has the same street names.
+fn places(name_of: fn(Int) -> Text) -> Catalog {
   var catalog = Catalog.new()
   for name in ["street", "town", "state"] { catalog.add_collection(name) }
   catalog.add_relation("runs through", from: "street", to: "town")
   catalog.add_relation("is in", from: "town", to: "state")
   for state in 0..state_count { catalog.add_record("state", "{state}", "State {state}") }
   for town in 0..town_count {
-    catalog.add_record("town", "{town}", town_name(town))
+    catalog.add_record("town", "{town}", name_of(town))
     catalog.add_alias("town", "{town}", "Downtown")
     catalog.relate("is in", "{town}", "{town % state_count}")
     for street in 0..streets_per_town {
@@ -105,11 +106,28 @@ fn everything_fits(catalog: Catalog) {
   )
 }
 
+fn slipped_states(catalog: Catalog) {
+  rows = List<List<Text>>.filled_by(town_count * streets_per_town, row => {
+    ["Street {row / town_count}", "Town {row % town_count}", "State {(row + 1) % state_count}"]
+  })
+
+  questions = timed("slipped states", catalog, rows).questions
+  check(questions.size == town_count, "a question for each town")
+  for question in questions {
+    :conflict(cells) = question.issue else panic("expected a conflict")
+    check(cells.map(cell => cell.heading) == ["Town", "State"], "Town and State to be blamed")
+    check(question.rows.size == streets_per_town, "a row for each of the town's streets")
+  }
+}
+
 fn main() {
   start = Clock.monotonic()
-  catalog = places()
+  catalog = places(town_name)
   Console.print("catalog: {(Clock.monotonic() - start).ms()} ms")
   every_address(catalog)
   without_states(catalog)
   everything_fits(catalog)
+
+  unshared_towns = places(town => "Town {town}")
+  slipped_states(unshared_towns)
 }

@@ -1,5 +1,6 @@
-import byname { Column, Layout }
+import byname { Column, Layout, Link }
 import ./office { office, resolve_staff, shown_questions, split_rows, staff_header, staff_layout }
+import ./payroll { Import }
 
 fn questions_for(lines: [Str]) -> List<Text> { shown_questions(resolve_staff(lines)) }
 
@@ -73,6 +74,22 @@ test "a conflict names just the cells that are to blame" {
   expect questions_for(lines) == [
     `Team "Payroll" and Dept "Sales" don't go together. Which is wrong? [0, 1]`,
     `Person "Ann Lee" and Team "Accounts" and Dept "Sales" don't go together. Which is wrong? [2]`,
+  ]
+}
+
+test "a conflict blames the same cells wherever a `then` link is listed" {
+  var job = Import.new([
+    "John Roy,Payroll,Sales",
+    "Sam,Payroll,Sales",
+    "John Roy,,Sales",
+    "Ann,Payroll,Sales",
+  ])
+  across = Link { from: "Person", relation: "works in", then: ["belongs to"], to: "Dept" }
+  job.layout.links.insert(each(0..3), across)
+  expect shown_questions(job.report()) == [
+    `Team "Payroll" and Dept "Sales" don't go together. Which is wrong? [0, 1]`,
+    `Person "John Roy" and Dept "Sales" don't go together. Which is wrong? [2]`,
+    `Person "Ann" and Team "Payroll" don't go together. Which is wrong? [3]`,
   ]
 }
 
