@@ -2,7 +2,7 @@
 import byname { Answer, Cell, Report }
 import json
 import random
-import ./worlds { Reading, World, collections, column_count, column_of, draw_world, word_of }
+import ./worlds { Reading, World, collections, column_count, column_of, draw_world, keeps, word_of }
 
 fn keys_at(readings: [Reading], column: Int) -> List<Text> {
   Set.of(readings.filter_map(reading => reading[column])).map(key => "{key}").sorted()
@@ -139,7 +139,7 @@ fn World.check(self, report: Report, given: [Given]) {
 
   var waiting = Map<Asked, List<Int>>()
   for row, cells in report.rows {
-    expect @keeps_links(cells.map(cell => if cell is :key(key) { key.to_int() } else { none }))
+    expect keeps(@links, cells.map(cell => if cell is :key(key) { key.to_int() } else { none }))
     expect cells.has(:open) == report.questions.any(question => question.rows.has(row))
     for column, cell in cells {
       state = @state_after(given, row, column)
@@ -191,10 +191,25 @@ fn World.check_complaints(self, report: Report) {
           }
 
           expect World { ..self, rows: [blamed] }.readings(0, column_of(cells[0].heading)) == []
+          expect cells.map(cell => column_of(cell.heading))
+            == @to_blame(row, column_of(cells[0].heading))
         }
       }
     }
   }
+}
+
+// Drops each link that a conflict can do without, starting with the last of those that have a
+// `then`. The ends of the others are to blame.
+fn World.to_blame(self, row: Int, column: Int) -> List<Int> {
+  readings = @readings_without_links(row, column)
+  var needed = @links.sorted_by(link => link.steps.size > 1)
+  for at in reverse 0..@links.size {
+    others = needed[..at] + needed[at + 1..]
+    if readings.all(reading => not keeps(others, reading)) { needed = others }
+  }
+
+  @listed.filter(at => needed.any(link => link.from == at or link.to == at))
 }
 
 // Checks the report, and then again after each of a few answers.

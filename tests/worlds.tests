@@ -280,6 +280,10 @@ pub fn World.linked_to(self, column: Int) -> List<Int> {
 pub type Reading = List<Int?>
 
 pub fn World.readings(self, row: Int, column: Int) -> List<Reading> {
+  @readings_without_links(row, column).filter(reading => keeps(@links, reading))
+}
+
+pub fn World.readings_without_links(self, row: Int, column: Int) -> List<Reading> {
   var readings: List<Reading> = [List<Int?>.filled(column_count, none)]
   for at in @linked_to(column) {
     if @name(row, at) == "" { continue }
@@ -296,11 +300,11 @@ pub fn World.readings(self, row: Int, column: Int) -> List<Reading> {
     readings = longer
   }
 
-  readings.filter(reading => @keeps_links(reading))
+  readings
 }
 
-pub fn World.keeps_links(self, reading: Reading) -> Bool {
-  @links.all(link => {
+pub fn keeps(links: [ModelLink], reading: Reading) -> Bool {
+  links.all(link => {
     source = reading[link.from] else return true
     target = reading[link.to] else return true
     reached_from(source, link).has(target)
