@@ -101,6 +101,10 @@ most rows come first.
 | `:unknown(collection, name)` | No record has this name. | Pass a correction, or add an alias or a record. |
 | `:conflict(cells)` | These cells can't all be right. | Pass a correction, or mend the catalog. |
 
+Where a row's links break in several ways, one conflict is asked about at a time. Links that have a
+`then` count as if they were listed last, in their own order. Otherwise the links' order decides
+which conflict it is, with earlier links blamed in preference to later ones.
+
 Linked names are asked about one at a time, since one answer often settles the others. So call
 `resolve` again, with all the answers so far, until no questions are left.
 

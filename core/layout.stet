@@ -145,7 +145,7 @@ pub fn groups_of(layout: Layout, catalog: Catalog, header: [Text]) -> List<Group
   }
 
   placed = layout.placed_columns(catalog, header)
-  ties = layout.links.map(link => layout.tie_for(link, catalog))
+  ties = layout.ties(catalog)
   sets = linked_sets(placed.size, ties)
   blanks = Blanks.new(layout.blank_words)
   groups = sets.map(members => Group.new(placed, ties, sets, members, header, blanks))
@@ -263,6 +263,17 @@ fn place_of(header: [Text], heading: Str) -> Size fails LayoutError {
   place = folded.find(fold(heading)) else fail :missing_heading(heading)
   if folded[place + 1..].has(folded[place]) { fail :duplicate_heading(heading) }
   place
+}
+
+// A conflict is blamed on the earliest ties that make one. A `then` link usually repeats what
+// shorter links say, whose conflicts more rows share, so its tie comes after theirs.
+fn Layout.ties(self, catalog: Catalog) -> List<Tie> fails LayoutError {
+  claim if succeeds { @has_just(result, catalog) }
+
+  @links
+    .map(link => (not link.then.is_empty(), @tie_for(link, catalog)))
+    .sorted_by(((has_then, _)) => has_then)
+    .map(((_, tie)) => tie)
 }
 
 fn Layout.tie_for(self, link: Link, catalog: Catalog) -> Tie fails LayoutError {
@@ -486,6 +497,16 @@ spec fn Layout.is_tie_for(self, link: Link, catalog: Catalog, tie: Tie) -> Bool 
   @joins(link, tie.from, tie.to) and link.has_just(tie.route, catalog)
 }
 
+// There's a tie for each link, and no other.
+spec fn Layout.has_just(self, ties: [Tie], catalog: Catalog) -> Bool {
+  (every link in @links {
+    any tie in ties { @is_tie_for(link, catalog, tie) }
+  })
+    and every tie in ties {
+      any link in @links { @is_tie_for(link, catalog, tie) }
+    }
+}
+
 // No column is there twice, and no tie has just one end there.
 spec fn is_linked_set(members: [Size], ties: [Tie]) -> Bool {
   (every later in 0..members.size {
@@ -520,8 +541,7 @@ proof fn group_follows(
   members: [Size],
   group: Group,
 ) {
-  require layout.is_placed_as(placed, header), ties.size == layout.links.size
-  require every at, link in layout.links { layout.is_tie_for(link, catalog, ties[at]) }
+  require layout.is_placed_as(placed, header), layout.has_just(ties, catalog)
   require is_linked_set(members, ties)
   require group.is_made_of(placed, ties, members), group.has_its_context(header)
   require group.blanks.is_of(layout.blank_words)
