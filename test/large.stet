@@ -120,6 +120,30 @@ fn slipped_states(catalog: Catalog) {
   }
 }
 
+fn zip_codes_for_towns(catalog: Catalog, layout: Layout) {
+  rows = List<List<Text>>.filled_by(10_000, row => [
+    "Stret 1",
+    "{10_000 + row}",
+    "State {row % state_count}",
+  ])
+  questions = byname.resolve(catalog, layout, header, rows).questions
+  check(questions.size == 1 + rows.size, "a question for the street, and one for each town")
+
+  start = Clock.monotonic()
+  var corrector = byname.corrector_for(catalog, layout, header, rows, [])
+  offered = questions.map(question => corrector.suggestions(question))
+  taken = Clock.monotonic() - start
+  Console.print("zip codes for towns: suggestions in {taken.ms()} ms")
+
+  check(taken < 30s, "suggestions in a few seconds")
+  check(
+    offered[0].map(each => each.text) == [1, 0, 10, 11, 12].map(street => "Street {street}"),
+    "the nearest streets",
+  )
+  check(offered[0].all(each => each.rows == questions[0].rows), "each to fit every row")
+  check(offered[1..].all(each => each.is_empty()), "nothing for the towns")
+}
+
 fn main() {
   start = Clock.monotonic()
   catalog = places(town_name)
@@ -130,4 +154,6 @@ fn main() {
 
   unshared_towns = places(town => "Town {town}")
   slipped_states(unshared_towns)
+  zip_codes_for_towns(unshared_towns, addresses)
+  zip_codes_for_towns(unshared_towns, Layout { ..addresses, links: addresses.links[1..] })
 }

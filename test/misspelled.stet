@@ -11,14 +11,14 @@ const team_count = 10
 // Each name is within two edits of over a thousand others.
 fn name(person: Int) -> Text { "Person {100_000 + person}" }
 
-fn staff() -> Catalog {
+fn staff(teams: Int) -> Catalog {
   var catalog = Catalog.new()
   for collection in ["person", "team"] { catalog.add_collection(collection) }
   catalog.add_relation("works in", from: "person", to: "team")
-  for team in 0..team_count { catalog.add_record("team", "{team}", "Team {team}") }
+  for team in 0..teams { catalog.add_record("team", "{team}", "Team {team}") }
   for person in 0..person_count {
     catalog.add_record("person", "{person}", name(person))
-    catalog.relate("works in", "{person}", "{person % team_count}")
+    catalog.relate("works in", "{person}", "{person % teams}")
   }
 
   catalog
@@ -80,9 +80,33 @@ fn correct_sheet(title: Str, catalog: Catalog, people: Int, wrong_row: fn(Int) -
   )
 }
 
+// Each row's person is in the wrong team, and its approver is in the right one.
+fn own_approvers(title: Str, catalog: Catalog, rows: [List<Text>], conflicts: Int) {
+  Console.print(title)
+  var approved = copy layout
+  approved.columns.push(Column { heading: "Approver", collection: "person" })
+  approved.links.push(Link { from: "Approver", relation: "works in", to: "Team" })
+  headings = approved.columns.map(column => column.heading)
+
+  questions = byname.resolve(catalog, approved, headings, rows).questions
+  check(questions.size == conflicts, "{conflicts} conflicts")
+
+  start = Clock.monotonic()
+  var corrector = byname.corrector_for(catalog, approved, headings, rows, [])
+  offered = timed("suggesting", () => questions.map(question => corrector.suggestions(question)))
+  check(Clock.monotonic() - start < 30s, "suggestions in a few seconds")
+  check(offered.all(each => each.is_empty()), "no suggestions")
+}
+
 fn main() {
-  catalog = staff()
+  catalog = staff(team_count)
   correct_sheet("some rows misspelled", catalog, person_count, misspelled_row)
   correct_sheet("every row misspelled", catalog, wrong_count, misspelled_row)
   correct_sheet("every row in conflict", catalog, wrong_count, conflicting_row)
+
+  one_person = List<List<Text>>.filled_by(10_000, row => [name(0), "Team 1", name(2 * row + 1)])
+  own_approvers("one conflict, with many approvers", staff(2), one_person, conflicts: 1)
+
+  many_people = List.filled_by(25_000, row => conflicting_row(row) + [name(100_001 + row)])
+  own_approvers("an approver for each conflict", catalog, many_people, conflicts: 25_000)
 }
