@@ -143,3 +143,46 @@ test "a suggestion doesn't go through all of a name's namesakes" {
       == [Suggestion { text: "Smith", heading: none, rows: question.rows[..1] }]
   }
 }
+
+// People, teams and approvers. Ann is in team 0, and there's an "Approver n" in each of teams 1
+// and 3.
+fn approvals() -> Namesakes {
+  var sheet = Namesakes.new([60_000, 4, 20_000])
+  sheet.catalog.add_alias("0", "0", "Ann")
+  sheet.catalog.add_alias("1", "1", "Payroll")
+  for team in ["1", "3"] { sheet.catalog.add_alias("1", team, "Accounts") }
+  for key in 1..20_000 by 2 { sheet.catalog.add_alias("2", "{key}", "Approver {key / 4}") }
+  sheet
+}
+
+fn Namesakes.link_by_team(edit self, source: Int, target: Int) {
+  // A shift by the number of teams gives the same pairs under a new name.
+  relation = @relate(source, 1, shift: @counts[1])
+  then: List<Text> = [@relate(1, target)]
+  @layout.links.push(Link { from: "{source}", relation, then, to: "{target}" })
+}
+
+type Shape = chain | forward | backward | ring
+
+test "suggestions don't go through a large team again for each row's own approver" {
+  var sheet = approvals()
+  shape = each(Shape.all)
+  if shape is :chain | :ring {
+    for column in [0, 2] { sheet.link(column, 1) }
+  }
+
+  if shape is :forward | :ring { sheet.link_by_team(0, 2) }
+  if shape is :backward { sheet.link_by_team(2, 0) }
+
+  // A ring of names that are all shared needs a search.
+  team = if shape is :chain { each("Payroll", "Accounts", "", "Unknown") } else { "Payroll" }
+  rows = List<List<Text>>.filled_by(10_000, row => {
+    [["y", "Ann"][row % 2], team.replace("Unknown", "Unknown {row}"), "Approver {row / 2}"]
+  })
+
+  header: List<Text> = ["0", "1", "2"]
+  var corrector = byname.corrector_for(sheet.catalog, sheet.layout, header, rows, [])
+  questions = byname.resolve(sheet.catalog, sheet.layout, header, rows).questions
+  expect questions.flat_map(question => corrector.suggestions(question))
+    == [Suggestion { text: "x", heading: none, rows: List.filled_by(5_000, at => 2 * at) }]
+}
