@@ -285,8 +285,10 @@ panics for a row that isn't there. Some indexes and internal assumptions are che
 proved that `resolve` ends, or that it never panics.
 
 ## Size
-test/large.stet resolves 500,000 different addresses against 520,000 records in about 3 seconds, and
-uses about 500 MB. Rows that repeat are read once. A link with `then` is worked out for the whole
+test/large.stet resolves 500,000 different addresses against 520,000 records, which takes about 3
+seconds and 500 MB. It takes as long if every row is in conflict.
+
+Rows that repeat are read once. A link with `then` is worked out for the whole
 catalog on each call, so pass many rows at a time. If it would have far more pairs than its
 relations, as from a person through their department to each colleague, it's followed for each row
 instead.
@@ -301,6 +303,9 @@ test/misspelled.stet has 500,000 rows, 3,000 misspelled names and 200,000 people
 for all its questions take under a second. A corrector indexes a collection when it's first asked
 for a suggestion there, so keep it for the other questions. Corrections cost `resolve` one more pass
 over the rows, which adds 0.1 to 0.3 seconds to the 0.1 to 0.4 that the retyped sheets take.
+
+Rows share the work of a suggestion if they differ only in cells that make no difference to it, such
+as unknown towns, or approvers from the same team. 25,000 such rows take under a second.
 
 Only ambiguous names that are linked in a ring need a search. It's exact, so its time can grow
 exponentially with the number of those, counting all of a row's linked rings and the names between

@@ -7,7 +7,7 @@ import ./pairs { Id }
 import ./questions { Issue, Question }
 import ./retyping { Sheet }
 import ./solver { Candidates }
-import ./trials { Trial }
+import ./trials { Outline, Trial }
 import ./typos { NameIndex }
 
 part suggestions
@@ -20,8 +20,9 @@ pub type Corrector {
   // These two go by collection, and are filled in when a suggestion first needs them.
   indexes: Map<Text, NameIndex> = Map(),
   all_ids: Map<Text, Candidates> = Map(),
-  // Thousands of conflicts may ask which people are in the same large team.
-  only_records: Map<Linked, Id?> = Map(),
+  // Thousands of conflicts may ask which people are in the same large team. This goes by a trial's
+  // group and outline.
+  only_records: Map<(Size, Outline), Id?> = Map(),
 }
 
 pub type CorrectionError =

@@ -79,6 +79,14 @@ pub fn Pairs.growth(self, next: Pairs) -> F64 {
 pub fn Pairs.fan_out(self) -> F64 { F64(@all.size) / F64(max(@targets.size, 1)) }
 pub fn Pairs.fan_in(self) -> F64 { F64(@all.size) / F64(max(@sources.size, 1)) }
 
+// These return how many pairs have one of the sources, or one of the targets.
+pub fn Pairs.count_from(self, sources: Set<Id>) -> Int { count_partners(sources, @targets) }
+pub fn Pairs.count_to(self, targets: Set<Id>) -> Int { count_partners(targets, @sources) }
+
+fn count_partners(ids: Set<Id>, partners_of: Map<Id, List<Id>>) -> Int {
+  ids.keys().sum(id => partners_of.get(id)?.size else 0)
+}
+
 pub fn Pairs.targets_of(self, sources: Set<Id>) -> Set<Id> {
   claim every target: Id {
     result.has(target) == any source in sources { @has(source, target) }

@@ -107,6 +107,33 @@ fn Route.targets_of(self, sources: Set<Id>) -> Set<Id> {
   }
 }
 
+// The records that are reached after some of a route's relations, in order.
+pub data Partway { steps: Size, ids: List<Id> }
+
+// Follows the route from its sources, or back from its targets. It stops before the last relation,
+// or before one that would take too many lookups.
+pub fn Route.partway(self, start: Set<Id>, is_forward: Bool, max_effort: F64) -> Partway {
+  var relations = @relations()
+  if not is_forward { relations.reverse() }
+
+  var reached = copy start, steps = 0
+  for pairs in relations[..relations.size - 1] {
+    effort = if is_forward { pairs.count_from(reached) } else { pairs.count_to(reached) }
+    if F64(effort) >= max_effort { break }
+    reached = if is_forward { pairs.targets_of(reached) } else { pairs.sources_of(reached) }
+    steps += 1
+  }
+
+  Partway { steps, ids: reached.keys().sorted() }
+}
+
+fn Route.relations(self) -> List<Frozen<Pairs>> {
+  match self {
+    :direct(pairs) => [pairs]
+    :through(front, last) => front.relations() + [last]
+  }
+}
+
 // Estimates how many lookups `matched` would make, for sets of these sizes.
 pub fn Route.effort(self, sources: Size, targets: Size) -> F64 {
   match self {

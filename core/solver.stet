@@ -290,7 +290,7 @@ fn prune(take cells: List<Candidates>, ties: [Tie]) -> List<Candidates> {
   cells
 }
 
-fn Tie.effort(self, cells: [Candidates]) -> F64 {
+pub fn Tie.effort(self, cells: [Candidates]) -> F64 {
   @route.effort(cells[@from].size, cells[@to].size)
 }
 

@@ -47,6 +47,10 @@ fn Corrector.rows_alike(self, question: Question) -> RowsAlike fails CorrectionE
   alike
 }
 
+fn Corrector.trial(self, linked: Linked, tried: [Size]) -> Trial? {
+  Trial.new(@catalog, @groups[linked.group], linked.texts, tried)
+}
+
 // A folded name that's a few edits from an unknown one, and the records that go by it.
 data Near { name: Text, edits: Size, ids: Candidates }
 
@@ -67,8 +71,16 @@ fn Corrector.for_unknown(
   near = @near_names(collection, folded)
   pool = Pool.new(near, alike.size)
   var fitted = List.filled(near.size, List<Size>())
+  var known = Map<(Size, Outline), Set<Size>>()
   for groups, rows in alike {
-    fitting = groups.map(linked => @names_that_fit(linked, near, pool))
+    fitting = groups.map(linked => {
+      trial = @trial(linked, linked.asked) else return Set<Size>()
+      copy known.get_or_insert_by(
+        (linked.group, trial.outline()),
+        () => names_that_fit(trial, near, pool),
+      )
+    })
+
     for at in fitting[0] {
       if fitting[1..].all(others => others.has(at)) { fitted[at].extend(rows) }
     }
@@ -108,13 +120,12 @@ fn Pool.new(near: [Near], row_count: Size) -> Pool {
 }
 
 // Returns positions in `near`.
-fn Corrector.names_that_fit(self, linked: Linked, near: [Near], pool: Pool) -> Set<Size> {
-  trial = Trial.new(@catalog, @groups[linked.group], linked.texts, linked.asked)
+fn names_that_fit(trial: Trial, near: [Near], pool: Pool) -> Set<Size> {
   var found = Set<Size>()
   for id in trial.fitting(pool.ids) { found.extend(pool.names_of[id]) }
 
   // The pool may have given two cells different names, but a correction gives them the same.
-  if linked.asked.size > 1 {
+  if trial.tried.size > 1 {
     found.retain(at => not trial.fitting(near[at].ids).is_empty())
   }
 
@@ -147,15 +158,13 @@ fn Corrector.for_conflict(edit self, alike: RowsAlike) -> List<Suggestion> {
 
 // Returns the record that would fit a cell, if its whole collection has just one.
 fn Corrector.only_record(edit self, linked: Linked, member: Size) -> Id? {
-  var gap = Linked { ..linked, asked: [member] }
-  gap.texts[member].clear()
+  trial = try @trial(linked, [member])
+  gap = (linked.group, trial.outline())
   if @only_records.get(gap) is some(known) { return known }
 
-  group = @groups[gap.group]
-  collection = group.columns[member].column.collection
+  collection = @groups[linked.group].columns[member].column.collection
   if not @all_ids.has(collection) { @all_ids[collection] = @catalog.ids_in(collection) }
 
-  trial = Trial.new(@catalog, group, gap.texts, gap.asked)
   id = solver.only(trial.fitting(@all_ids[collection]))
   @only_records[gap] = id
   id

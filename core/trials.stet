@@ -2,30 +2,86 @@
 import ./catalog { Catalog }
 import ./layout { Group, ties_among }
 import ./names { fold }
+import ./routes { Partway }
 import ./solver { Candidates, Tie }
 
-// `tried` has positions in `cells`.
-pub type Trial { cells: List<Candidates>, ties: List<Tie>, tried: List<Size> }
+// `named` has what each of `cells` began as, and `tried` has positions in both.
+pub type Trial {
+  named: List<Named>,
+  cells: List<Candidates>,
+  ties: List<Tie>,
+  pub readonly tried: List<Size>,
+}
+
+// `member` is the column's position in the group, and `count` records go by the folded name.
+data Named { member: Size, name: Text, count: Size }
+
+// This many lookups are worth making in each row, to find that its trial is the same as another's.
+const quick_effort = 200.0
 
 // `texts` has the row's text in each of the group's columns, and `tried` has positions in that. Any
-// other cell that names no record is taken as blank.
-pub fn Trial.new(catalog: Catalog, group: Group, texts: [Str], tried: [Size]) -> Trial {
-  var members = List<Size>(), cells = List<Candidates>(), positions = List<Size>()
+// other cell that names no record is taken as blank. Returns none if it's plain that nothing fits.
+pub fn Trial.new(catalog: Catalog, group: Group, texts: [Str], tried: [Size]) -> Trial? {
+  var trial = Trial { named: [], cells: [], ties: [], tried: [] }
   for member, placed in group.columns {
+    name: Text = if tried.has(member) { "" } else { fold(texts[member]) }
+    ids = catalog.named(placed.column.collection, name)
     if tried.has(member) {
-      positions.push(cells.size)
-      cells.push(Frozen.of(Set()))
-    } else {
-      name = fold(texts[member])
-      ids = catalog.named(placed.column.collection, name)
-      if name.is_empty() or ids.is_empty() { continue }
-      cells.push(ids)
+      trial.tried.push(trial.cells.size)
+    } else if name.is_empty() or ids.is_empty() {
+      continue
     }
 
-    members.push(member)
+    trial.named.push(Named { member, name, count: ids.size })
+    trial.cells.push(ids)
   }
 
-  Trial { cells, ties: ties_among(group.ties, members), tried: positions }
+  trial.ties = ties_among(group.ties, trial.named.map(cell => cell.member))
+  if trial.drop_quick_ties() and trial.drop_far_ties() { trial } else { none }
+}
+
+// Narrows the other cells by one another, where that's quick. Returns false if they have no
+// reading.
+fn Trial.drop_quick_ties(edit self) -> Bool {
+  while @ties.find_where(tie => @can_drop(tie)) is some(at) {
+    tie = @ties.remove(at)
+    (sources, targets) = tie.route.matched(@cells[tie.from], @cells[tie.to])
+    if sources.is_empty() { return false }
+    @cells[tie.from] = Frozen.of(sources)
+    @cells[tie.to] = Frozen.of(targets)
+  }
+
+  true
+}
+
+// What's tried has no bearing beyond a settled or blank cell, so the ties there just need some
+// reading. Returns false if they have none.
+fn Trial.drop_far_ties(edit self) -> Bool {
+  var near = Set<Size>(), pending = copy @tried
+  while pending.pop() is some(at) {
+    is_settled = @cells[at].size == 1 and not @tried.has(at)
+    if is_settled or not near.add(at) { continue }
+    for tie in @ties {
+      if tie.touches(at) { pending.extend([tie.from, tie.to]) }
+    }
+  }
+
+  far = @ties.filter(tie => not (near.has(tie.from) or near.has(tie.to)))
+  @ties.retain(tie => near.has(tie.from) or near.has(tie.to))
+  ends = List<Size>.filled_by(@cells.size, at => at).filter(at => far.any(tie => tie.touches(at)))
+  solver.fitting(ends.map(at => @cells[at]), ties_among(far, ends)).all(ids => not ids.is_empty())
+}
+
+// Once such a tie's ends are paired, its free end has a partner for whatever the other one means.
+fn Trial.can_drop(self, tie: Tie) -> Bool {
+  not @tried.any(at => tie.touches(at))
+    and (@is_free(tie.from) or @is_free(tie.to))
+    and tie.effort(@cells) <= quick_effort
+}
+
+// The cell can't carry one tie's choice over to another.
+fn Trial.is_free(self, at: Size) -> Bool {
+  @cells[at].size == 1 or @ties.count(tie => tie.touches(at)) == 1
 }
 
 // Gives each tried cell these candidates, and returns those that fit the first.
@@ -33,4 +89,36 @@ pub fn Trial.fitting(self, ids: Candidates) -> Candidates {
   var cells = copy @cells
   for at in @tried { cells[at] = ids }
   solver.fitting(cells, @ties)[@tried[0]]
+}
+
+// All that `fitting` depends on, among the trials of one group. Where Person is tried, rows that
+// have different approvers from the same team have the same outline.
+pub type Outline { tried: List<Size>, ties: List<(End, End)> }
+
+// One end of a tie. Each case begins with its column's position in the group.
+type End =
+  | tried(Size)
+  // All the records of a name, which may be too many to list.
+  | named(Size, Text)
+  | reached(Size, Partway)
+
+pub fn Trial.outline(self) -> Outline {
+  Outline {
+    tried: @tried.map(at => @named[at].member),
+    ties: @ties.map(tie => (@end(tie, tie.from), @end(tie, tie.to))),
+  }
+}
+
+fn Trial.end(self, tie: Tie, at: Size) -> End {
+  cell = @named[at]
+  ids = @cells[at]
+  if @tried.has(at) { return :tried(cell.member) }
+  if ids.size == cell.count and F64(ids.size) > quick_effort {
+    return :named(cell.member, cell.name)
+  }
+
+  // To a tried cell, all that matters of a free one is where the route leads from it.
+  is_followed = @is_free(at) and @tried.any(each => tie.touches(each))
+  effort = if is_followed { quick_effort } else { 0.0 }
+  :reached(cell.member, tie.route.partway(ids, is_forward: at == tie.from, max_effort: effort))
 }
