@@ -76,7 +76,7 @@ has none unless you do.
 layout = Layout { columns, links, blank_words: ["n/a", "none", "-"] }
 ```
 
-In any of the layout's columns, a cell that holds one is read as an empty cell is, for links,
+Unless it names a record, a cell that holds one is read as an empty cell is, for links,
 questions, saved answers and suggestions. The report has it as `:blank`, and doesn't list it as
 corrected. The whole cell has to match, as names do, so " N/A" is a blank and "n/a yet" isn't.
 - A `context` cell still counts as its text, so an e-mail of "n/a" and an empty one are different
@@ -121,6 +121,9 @@ given, since of the answers about a name, only the last counts. Whichever record
 time, an answer is *about* a name in a row when:
 - The headings, the name, the blank cells and the `context` cells match. Headings match as names do,
   in any order, and that goes for answers that earlier versions saved.
+- So do the cells that shared `context` names bring in. Where columns are each other's `context`,
+  those can be the name's own linked cells. If they were brought in then, it's enough that they
+  have the same texts now.
 - Each linked cell that was settled then has just that record fitting now, and each that was open
   then has the same name now.
 - No answer has yet been used in this row for that name, or for one of those open cells.
@@ -149,6 +152,12 @@ name:
 - A name in a `context` column gains its first namesake or loses its last, so that other cells count
   as the context. If the record that you chose no longer fits, and just one other does, the name
   gets that one.
+- You correct a `context` cell. The row then has the corrected text as its context, so it gets your
+  answer for that context, even if you've just given this row another. If there's none, and just one
+  record fits, the name gets that one.
+- You add or drop a linked or `context` column, and the row's cell there isn't blank. If the record
+  that you chose no longer fits, and just one other does, the name gets that one. A row may also get
+  an answer that you gave for its new context.
 - An earlier version saved the answer, and it went by a cell that no longer counts, such as the
   State behind an unshared `context` City. That answer lapses. You're asked again if several records
   fit, but if just one does, the name gets it.
@@ -220,7 +229,8 @@ Keys and blanks:
 Answers:
 - An answer only rules a record out for the same name in the same column, with the same context.
   Each linked cell has to be blank in both rows, or mean the same record, or have the same name and
-  mean one of the records that fitted it then. Each `context` cell's text has to match.
+  mean one of the records that fitted it then. Each `context` cell's text has to match. Headings
+  are compared as names are.
 - A blank word that names no record counts as a blank in a linked cell, and as its text in a
   `context` cell.
 
@@ -258,8 +268,11 @@ The proofs stop short of these, which are **only tested**:
   back when its choices change, that nothing is asked again while the catalog and layout are
   unchanged, and that answering every question ends with no ambiguous ones.
 - **The rest of a context.** That the cells which decide a `context` name have to match too, for
-  answers and for corrections, and that for answers a blank word there is a blank. Also that an
-  answer isn't used under a layout that lacks a cell which it went by.
+  answers and for corrections. That for answers only a shared name brings them in, and a blank word
+  there is a blank unless it names a record.
+- **Other layouts.** That an answer is still used, and its question isn't asked again, once the
+  headings are reordered or respelled. Also that it isn't used under a layout that lacks a cell
+  which it went by.
 - **What a question shows.** Its cells, names and `earlier_key`, whether it's an unknown name or a
   conflict, and which cells a conflict blames. Also which name is asked about first, and the order
   of the questions.
@@ -270,14 +283,14 @@ The proofs stop short of these, which are **only tested**:
 - **Saving.** That answers and corrections read back from JSON as they were saved.
 - **Changing a catalog.** That a refused change leaves it as it was, and that one kind of change
   leaves the other kinds alone.
-- **Time and memory,** in the cases that Size describes below. REVIEWS.md has some where a corrector
-  takes minutes.
+- **Time and memory,** in the cases that Size describes below. Limits has some that take minutes.
 
 Besides examples, the tests compare whole reports with a model that tries every reading, as their
 questions are answered. Its random small worlds have `context` columns, links of up to three
 relations, shared collections, shuffled headers and various spellings. Their answers are saved, and
 used again with other sheets, a catalog that changes and changes back, and a layout that gains blank
-words. Corrections and suggestions have models of their own, in the same worlds.
+words or is reordered and respelled. Corrections and suggestions have models of their own, in the
+same worlds.
 
 These are **checked at run time**: a saved answer is refused as it's read if its key wasn't one of
 its choices, and so is a correction whose rows don't have a text for each heading. `report.keys`
@@ -288,10 +301,9 @@ proved that `resolve` ends, or that it never panics.
 test/large.stet resolves 500,000 different addresses against 520,000 records, which takes about 3
 seconds and 500 MB. It takes as long if every row is in conflict.
 
-Rows that repeat are read once. A link with `then` is worked out for the whole
-catalog on each call, so pass many rows at a time. If it would have far more pairs than its
-relations, as from a person through their department to each colleague, it's followed for each row
-instead.
+Rows that repeat are read once. A link with `then` is worked out for the whole catalog on each call,
+so pass many rows at a time. If it would have far more pairs than its relations, as from a person
+through their department to each colleague, it's followed for each row instead.
 
 Rows only count as repeats if they're spelled alike, so one with "n/a" and one with "none" are each
 read. A cell takes one lookup among the blank words, however many there are.
@@ -310,3 +322,28 @@ as unknown towns, or approvers from the same team. 25,000 such rows take under a
 Only ambiguous names that are linked in a ring need a search. It's exact, so its time can grow
 exponentially with the number of those, counting all of a row's linked rings and the names between
 them.
+
+## Limits
+REVIEWS.md has inputs for all of these but the last.
+
+These can give a key that you didn't expect:
+- A blank word cuts a chain of links, as an empty cell does. "Ann, n/a, Sales" passes though Ann is
+  in Finance, unless a `then` link crosses the blank.
+- An answer goes by a `context` cell's text, so it's still used if that comes to name a new record.
+- A new record can end a correction. Once a Jon Roy joins Payroll, "Jon Roy, Payroll" is his, though
+  you had corrected it. But a row that has a typo in a linked cell keeps your correction.
+- A correction for one picked row also changes rows that differ only in cells that don't count, such
+  as an e-mail that isn't `context`.
+- A correction goes by headings, so it's used in a layout that gives them other collections.
+
+These take minutes or gigabytes:
+- Correcting a large question one row at a time. 100,000 calls took 130 seconds.
+- A `then` link that fans out and in again, as from a person through their colleagues to an office.
+  20,000 rows took 130 seconds. A direct relation from department to office avoids that.
+- Suggestions in a large alphabet. For 3,000 typos among 200,000 Chinese names, they took 45
+  seconds.
+- Many questions about a common name, since each has all its choices. 1,000 rows of a name with
+  20,000 namesakes, each with its own `context`, used 5.5 GB.
+- Suggestions can still be worked out row by row where the cell that differs is in a ring of
+  ambiguous names, or where each row has its own combination of large groups, such as team and
+  office.

@@ -1,4 +1,6 @@
 # Reviews
+Since these were written, the first review's bugs 1 and 2 and its case 5 for the owner have been
+mended, and so have the second's bugs 1, 3 and 4. README.md gives the other findings as limits.
 
 ## 2027-01-08, at 27f9186
 Tried through a built caller that isn't committed:
