@@ -75,7 +75,8 @@ Rules 1 to 9 are about the sheet as it's corrected.
 - An answer is no longer about a name once a `context` name gains its first namesake or loses its
   last, since other cells then count. If just one record fits, the name resolves unasked.
 - A correction's text is used and listed as I gave it. It's checked against the catalog when it's
-  made, and if its name has gone since, the cell is an unknown name, or a blank if it's a blank word.
+  made, and if its name has gone since, the cell is an unknown name, or a blank if it's a blank
+  word.
 - A correction is used only where the cells that count have just the same headings, in any order.
   Unlike an answer, it lapses if a linked or `context` column is added or dropped, even a blank one.
 - A cell whose correction is the name that was typed, in any case or spacing, stays as typed and

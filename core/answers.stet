@@ -68,7 +68,6 @@ fn Topic.under(self, headings: [Text]) -> Topic {
   spec respelled = facts
   facts.sort_by(fact => fact.position(headings))
   prove if @follows(headings) { facts == @facts } by {
-    unfold @follows(headings)
     prove identical(respelled, @facts)
     permutation_sorted(facts, respelled, (a, b) => a.position(headings) < b.position(headings))
   }
@@ -303,19 +302,7 @@ fn AnswerBook.last_of_shape(self, now: Situation, asked: Size, shape: Shape) -> 
   }
 
   var latest: Size? = none
-  for tried, plain in now.plains {
-    invariant if latest is some(at) {
-      at < @answers.size and @answers[at].topic.is_about(now, asked)
-    }
-
-    invariant every at, answer in @answers {
-      if answer.topic.is_about(now, asked)
-          and answer.topic.shape() == shape
-          and now.plains[..tried].has(answer.topic.plain) {
-        latest is some(found) and at <= found
-      }
-    }
-
+  for plain in now.plains {
     scope = now.scope(asked, shape, plain) else continue
     at = @last.get(scope) else continue
     latest = max(at, latest else at)

@@ -341,8 +341,6 @@ fn Row.new(catalog: Catalog, group: Group, texts: [Str]) -> Row {
 
   var row = Row { named: [], plain: [], leads_back: group.leads_back() }
   for member, text in texts {
-    invariant row.is_from(catalog, group, texts[..member])
-
     folded = fold(text)
     if member < group.columns.size {
       column = group.columns[member].column

@@ -400,11 +400,6 @@ internal proof fn like_topics_agree(
   claim line.has_topic(linked, meant, asked, one) == line.has_topic(linked, meant, asked, another)
   claim line.had_topic(linked, meant, asked, one) == line.had_topic(linked, meant, asked, another)
 
-  unfold one.is_like(another)
-  prove every column: Column, name: Text, key: Text? {
-    has_cell(one, column, name, key) == has_cell(another, column, name, key)
-  }
-
   prove every column: Column, name: Text, key: Text? {
     had_cell(one, column, name, key) == had_cell(another, column, name, key)
   }

@@ -202,20 +202,6 @@ proof fn same_plain(views: Views, topic: Topic, index: Size, column: Column) {
   }
 }
 
-// No two of the linked columns have headings that match.
-proof fn headings_differ(views: Views, index: Size, column: Column) {
-  require views.same_names(),
-    views.linked.has(index),
-    views.line.layout.columns.get(index) == column
-  claim every at, cell in views.row.named {
-    (fold(cell.column.heading) == fold(column.heading)) == (views.indexes[at] == index)
-  } by {
-    prove views.line.is_named(views.linked, views.indexes[at])
-    unfold views.line.layout.column_called(column.heading)
-    unfold views.line.layout.column_called(cell.column.heading)
-  }
-}
-
 proof fn same_cell(
   views: Views,
   meant: Meaning,
@@ -236,10 +222,6 @@ proof fn same_cell(
   }
 
   claim rules.has_cell(topic, column, line.name(index), line.key(meant, index))
-  headings_differ(views, index, column)
-  prove every at, fact in topic.facts {
-    (fold(fact.heading) == fold(column.heading)) == (views.indexes[at] == index)
-  }
 
   if views.indexes.find(index) is some(own) {
     prove fitting[own].has(reading[own]) and fitting[own].size >= 1
@@ -272,7 +254,6 @@ proof fn same_answers_apply(views: Views, meant: Meaning, reading: [Id]) {
         line.rules_out(views.linked, meant)
       }
     } by {
-      same_answer(views, at)
       rules.like_topics_agree(
         line,
         views.linked,
@@ -459,12 +440,6 @@ proof fn context_agrees(views: Views, group: Group, texts: [Str]) {
   require is_part_of(line, group, views.book, texts), views.row.is_from(line.catalog, group, texts)
 
   claim views.same_context()
-
-  prove every at, given in group.context.given {
-    line.name_under(given.0).is_empty() or any cell in views.row.plain { cell.heading == given.0 }
-  } by {
-    prove not fold(texts[group.columns.size + at]).is_empty()
-  }
 }
 
 proof fn links_agree(views: Views, group: Group, members: [Size]) {

@@ -56,9 +56,6 @@ proof fn same_old_topic(
   claim asked < views.indexes.size
     and line.had_topic(views.linked, meant, views.indexes[asked], topic)
       == keeps_settled(line.catalog, reading, topic)
-  unfold views.row.is_about(line.catalog, progress, asked, topic)
-  unfold line.had_topic(views.linked, meant, views.indexes[asked], topic)
-  prove every index in views.indexes { line.is_named(views.linked, index) }
   prove views.linked.has(views.indexes[asked]) and line.asks_about(topic, views.indexes[asked])
   if keeps_settled(line.catalog, reading, topic) {
     prove every index in views.linked {
@@ -69,18 +66,6 @@ proof fn same_old_topic(
 
     prove every index in views.linked { line.has_context(topic, line.layout.columns[index]) } by {
       same_plain(views, topic, index, line.layout.columns[index])
-    }
-  } else {
-    prove every at, index in views.indexes {
-      keeps_fact(line.catalog, reading[at], topic.facts[at])
-        or not rules.had_cell(
-          topic,
-          line.layout.columns[index],
-          line.name(index),
-          line.key(meant, index),
-        )
-    } by {
-      same_old_cell(views, progress, topic, meant, reading, index, line.layout.columns[index])
     }
   }
 }
@@ -109,11 +94,6 @@ proof fn same_old_cell(
     } else {
       true
     }
-
-  headings_differ(views, index, column)
-  prove every at, fact in topic.facts {
-    (fold(fact.heading) == fold(column.heading)) == (views.indexes[at] == index)
-  }
 
   unfold rules.had_cell(topic, column, line.name(index), line.key(meant, index))
 }
@@ -190,7 +170,6 @@ proof fn given_is_about(views: Views, progress: Progress, asked: Size, at: Size)
 
   claim at < line.answers.size
     and line.is_about(views.linked, views.indexes[asked], line.answers[at].topic)
-  same_answer(views, at)
   spec column = views.indexes[asked]
   spec topic = views.book.answers[at].topic
   spec given = line.answers[at].topic
@@ -201,9 +180,6 @@ proof fn given_is_about(views: Views, progress: Progress, asked: Size, at: Size)
   } by {
     rules.like_topics_agree(line, views.linked, meant, column, topic, given)
   }
-
-  unfold line.is_about(views.linked, column, topic)
-  unfold line.is_about(views.linked, column, given)
 }
 
 // So the book leaves an answer to today's question as it is.
@@ -218,12 +194,7 @@ proof fn own_topic_follows_layout(views: Views, fitting: [Candidates], asked: Si
     headings.find(cell.column.heading) == views.indexes[at]
   } by {
     prove views.line.is_named(views.linked, views.indexes[at])
-    unfold views.line.layout.column_called(cell.column.heading)
   }
-
-  unfold views.row.has_topic(views.line.catalog, fitting, asked, topic)
-  unfold views.same_order()
-  unfold topic.follows(headings)
 }
 
 proof fn same_unanswered(views: Views, progress: Progress, asked: Size, topic: Topic) {
@@ -236,7 +207,6 @@ proof fn same_unanswered(views: Views, progress: Progress, asked: Size, topic: T
 
   claim line.is_unanswered(views.linked, views.indexes[asked], topic)
   own_topic_follows_layout(views, progress.fitting, asked, topic)
-  unfold views.book.is_of(line.answers, line.layout.headings())
   prove every at, answer in views.book.answers {
     if views.row.is_about(line.catalog, progress, asked, answer.topic) {
       line.is_about(views.linked, views.indexes[asked], line.answers[at].topic)
