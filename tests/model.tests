@@ -233,10 +233,14 @@ fn World.answer_some(
     given.push(Given { asked, key })
     answers.push(found.answer(key))
 
-    // The answer reaches every row that its question listed, and no other.
+    // The answer reaches every row that its question listed, and no other but those that were using
+    // an earlier answer to this very question.
+    earlier = given[..given.size - 1]
     after = @resolve(answers)
     for at, cells in after.rows {
-      if question.rows.has(at) {
+      is_replaced = earlier.any(each => each.asked == asked)
+        and @state_after(earlier, at, column).used.any(each => each.asked == asked)
+      if question.rows.has(at) or is_replaced {
         // The row may next be held for an answer that was given before the catalog changed.
         is_held = @state_after(given, at, column).overruled is not none
         expect cells[column] == if is_held { Cell.open } else { Cell.key(key) }

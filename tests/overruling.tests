@@ -176,6 +176,20 @@ test "if two rows' answers come to be about one name, the last counts" {
   expect shown_rows(resolve(["P2 T1"], ["Sam,Accounts"], answers.reversed())) == ["? ?"]
 }
 
+test "a question that comes back for one row replaces the answer for each row that has it" {
+  sams = ["P1 T1", "P2 T1"]
+  lines = ["Sam,Ledger", "Sam,Accounts"]
+  var answers: List<Answer> = [
+    chose("P1", sams, lines[0]),
+    chose("P3", ["P1 T1", "P3 T2"], lines[1]),
+  ]
+  report = resolve(sams, lines, answers)
+  expect shown_rows(report) == ["P1 T1", "? T1"]
+
+  answers.push(answer_first(report, "P2"))
+  expect shown_rows(resolve(sams, lines, answers)) == ["P2 T1", "P2 T1"]
+}
+
 test "direction marks don't hide a name, from the catalog or from its answer" {
   lines = ["\u{202a}Sam\u{202c},Payroll\u{200e}", "Sam,\u{200f}", "S\u{200c}am,Payroll"]
   report = resolve(["P1 T3"], lines)
