@@ -1,6 +1,7 @@
 import byname { Answer, Catalog, Column, Layout, NotAChoice, Report }
 import json
-import ./office { answer_first, office, resolve_staff, shown_questions, shown_rows, split_rows }
+import ./imports { answer_first, shown_questions, shown_rows, split_rows }
+import ./office { office, resolve_staff }
 
 fn answer_for(line: Str, key: Str) -> Answer { answer_first(resolve_staff([line]), key) }
 

@@ -1,9 +1,7 @@
 // Where a layout's blank words are read as blanks, and where they still count as their text.
-import byname { Answer, Catalog, Column, Layout, Link }
-import json
-import ./office { answer_first, shown_questions, shown_rows, split_rows }
-import ./payroll { Import, company, shown_corrected, staff }
-import ./suggestions { offered }
+import byname { Catalog, Column, Layout, Link }
+import ./company { company, staff }
+import ./imports { Import, offered, shown_corrected, shown_questions, shown_rows, split_rows }
 
 const words: List<Text> = ["n/a", "none", "-"]
 
@@ -11,10 +9,6 @@ fn with_words(lines: [Str]) -> Import {
   var job = Import.new(lines)
   job.layout.blank_words = words
   job
-}
-
-fn saved_answer(job: Import, key: Str) -> Answer {
-  json.decode<Answer>(json.encode(answer_first(job.report(), key)))
 }
 
 test "a blank word is a blank in every column, and isn't listed" {
@@ -36,7 +30,7 @@ test "a blank word is a blank for grouping questions, and for an answer that was
   expect shown_questions(job.report())
     == [`Which Person "Sam" is meant, with Dept "Finance"? P3|P4 [0, 1, 2]`]
 
-  job.answers.push(saved_answer(Import.new(["Sam,,Finance"]), "P4"))
+  job.answers.push(Import.new(["Sam,,Finance"]).answer_for("P4"))
   expect shown_rows(job.report()) == ["P4 - D1", "P4 - D1", "P4 - D1"]
 }
 
@@ -103,7 +97,7 @@ test "a blank word is a blank in a cell that only decides a context name" {
   var job = Import.new([",Accounts,,Sam"])
   job.add_payee(context: ["Team"])
   job.layout.columns.reverse()
-  answer = saved_answer(job, "P4")
+  answer = job.answer_for("P4")
 
   job.layout.blank_words = words
   job.rows = split_rows([",Accounts,n/a,Sam", ",Accounts,,Sam", "-,Accounts,none,Sam"])
@@ -123,7 +117,7 @@ test "a blank word counts in a cell that decides a context name, if it's a name 
   job.add_payee(context: ["Team"])
   job.layout.columns.reverse()
   job.catalog.add_alias("dept", "D2", "None")
-  job.answers.push(saved_answer(job, "P4"))
+  job.answer("P4")
   expect shown_rows(job.report()) == ["P4 - ? -", "? D2 T2 -", "P4 - ? -"]
 }
 
@@ -131,8 +125,8 @@ test "an answer that went by a deciding cell lapses when its text becomes a blan
   var job = Import.new([",Accounts,n/a,Sam"])
   job.add_payee(context: ["Team"])
   job.layout.columns.reverse()
-  for_empty = saved_answer(Import { ..job, rows: split_rows([",Accounts,,Sam"]) }, "P4")
-  job.answers.push(saved_answer(job, "P3"))
+  for_empty = Import { ..job, rows: split_rows([",Accounts,,Sam"]) }.answer_for("P4")
+  job.answer("P3")
   expect shown_rows(job.report()) == ["P3 ? ? -"]
 
   job.layout.blank_words = words
@@ -152,7 +146,7 @@ test "an answer that went by a context cell outlasts its text becoming a blank w
     job.catalog.relate("belongs to", "N{team}", "D1")
   }
 
-  job.answers.push(saved_answer(job, "P4"))
+  job.answer("P4")
 
   job.layout.blank_words = words
   job.rows.push(["", "", "Finance", "Sam"])
@@ -183,10 +177,7 @@ test "a blank word is a blank for suggestions, but not for what a correction say
   expect offered(job) == ["Joan Roy [0], John Roy [0]"]
   expect job.correct("n/a") fails :not_a_name("person", "n/a")
 
-  var corrector = job.corrector()
-  question = job.report().questions[0]
-  second = corrector.suggestions(question)[1]
-  job.save(corrector.accept(question, second))
+  job.accept(rank: 1)
   job.rows.extend(split_rows(["Jon Roy,none,Finance", "Jon Roy,,Finance"]))
   expect shown_rows(job.report()) == ["P1 - D1", "? - ?", "? - ?"]
   expect shown_corrected(job.report()) == ["0 Person: Jon Roy > John Roy"]
@@ -239,7 +230,7 @@ test "a blank word is a name in just the columns whose collection has it" {
 
 test "an answer for an empty cell doesn't reach a name that's a blank word" {
   var job = with_countries(["Mariental,NA", "Mariental,n/a"])
-  job.answers.push(saved_answer(with_countries(["Mariental,"]), "C2"))
+  job.answers.push(with_countries(["Mariental,"]).answer_for("C2"))
   expect shown_rows(job.report()) == ["C1 NAM", "C2 -"]
 }
 
@@ -247,10 +238,7 @@ test "a name that's a blank word is suggested, and gives its record" {
   var job = with_countries(["Mariental,NAA"])
   expect offered(job) == ["NA [0]"]
 
-  var corrector = job.corrector()
-  question = job.report().questions[0]
-  first = corrector.suggestions(question)[0]
-  job.save(corrector.accept(question, first))
+  job.accept()
   expect shown_rows(job.report()) == ["C1 NAM"]
   expect shown_corrected(job.report()) == ["0 Country: NAA > NA"]
 }

@@ -1,8 +1,9 @@
 // The columns that a layout gives as `context` decide which rows an answer reaches.
 import byname { Answer, Column, Layout, Link, Report }
 import json
-import ./office { answer_first, office, shown_questions, shown_rows, split_rows }
-import ./payroll { Import, company_without }
+import ./company { company_without }
+import ./imports { Import, answer_first, shown_questions, shown_rows, split_rows }
+import ./office { office }
 
 const layout = Layout {
   columns: [

@@ -1,8 +1,8 @@
 // Which corrections can be made, and which cells they change.
-import byname { Answer, Correction, Link }
+import byname { Correction, Link }
 import json
-import ./office { answer_first, shown_questions, shown_rows, split_rows }
-import ./payroll { Import, company, company_without, shown_corrected }
+import ./company { company, company_without }
+import ./imports { Import, shown_corrected, shown_questions, shown_rows, split_rows }
 
 test "a correction covers the rows that were picked, and the report lists their cells" {
   var job = Import.new(["Jon Roy,Payroll,Finance", "Jon Roy,Accounts,Sales", "JON ROY,Payroll,"])
@@ -94,7 +94,7 @@ test "a corrected name shares its questions and answers with one that was typed"
   expect shown_questions(job.report())
     == [`Which Person "Sam" is meant, with Team "Payroll" and Dept "Fin"? P3|P4 [0, 1]`]
 
-  job.answers.push(json.decode<Answer>(json.encode(answer_first(job.report(), "P3"))))
+  job.answer("P3")
   expect shown_rows(job.report()) == ["P3 T3 D1", "P3 T3 D1"]
 
   job.catalog = company_without("P3")

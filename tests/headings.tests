@@ -1,8 +1,8 @@
 // The order and spelling of a layout's headings are no part of an answer's context.
 import byname { Answer }
 import json
-import ./office { shown_questions, shown_rows }
-import ./payroll { Import, company_without }
+import ./company { company_without }
+import ./imports { Import, shown_questions, shown_rows }
 
 // P4 for "Sam, Payroll, Finance", as an earlier version saved it.
 fn old_answer(plain: Str) -> Answer {

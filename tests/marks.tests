@@ -1,5 +1,6 @@
 // Pasted text brings along characters that nobody can see.
-import ./office { resolve_staff, shown_questions, shown_rows }
+import ./imports { shown_questions, shown_rows }
+import ./office { resolve_staff }
 
 test "direction marks around a name are ignored" {
   report = resolve_staff(["\u{202a}Ann Lee\u{202c},Accounts\u{200e},,,1"])

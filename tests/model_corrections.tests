@@ -1,7 +1,7 @@
 // Compares corrections with a model that goes through all of them for each cell.
 import byname { Question, Report }
 import random
-import ./payroll { Import }
+import ./imports { Import }
 import ./worlds { World, column_count, column_of, draw_world, word_of }
 
 // One cell that a correction covered, with the whole row as it was typed.

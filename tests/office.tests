@@ -1,5 +1,6 @@
 // A small company that the other tests share.
-import byname { Answer, Catalog, Cell, Column, Layout, Link, Report }
+import byname { Answer, Catalog, Column, Layout, Link, Report }
+import ./imports { split_rows }
 
 pub fn office() -> Catalog {
   var catalog = Catalog.new()
@@ -64,37 +65,6 @@ pub const staff_layout = Layout {
 
 pub const staff_header: List<Text> = ["Person", "Team", "Dept", "City", "Amount"]
 
-pub fn split_rows(lines: [Str]) -> List<List<Text>> {
-  lines.map(line => line.split(',').map(cell => Text(cell)))
-}
-
 pub fn resolve_staff(lines: [Str], answers: [Answer] = []) -> Report {
   byname.resolve(office(), staff_layout, staff_header, split_rows(lines), answers)
-}
-
-pub fn answer_first(report: Report, key: Str) -> Answer {
-  :ambiguous(found) = report.questions[0].issue else panic("the first question has no choices")
-  found.answer(key)
-}
-
-// Writes each row as its keys, with - for a blank cell and ? for an open one.
-pub fn shown_rows(report: Report) -> List<Text> {
-  report.rows.map(cells => cells.map(cell => shown_cell(cell)).join(" "))
-}
-
-fn shown_cell(cell: Cell) -> Text {
-  match cell {
-    :blank => "-"
-    :key(key) => key
-    :open => "?"
-  }
-}
-
-// Writes each question with its choices, if it has any, and its rows.
-pub fn shown_questions(report: Report) -> List<Text> {
-  report.questions.map(question => match question.issue {
-    :ambiguous(found) =>
-      "{question.issue} {found.choices.map(record => record.key).join("|")} {question.rows}"
-    else => "{question.issue} {question.rows}"
-  })
 }

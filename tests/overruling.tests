@@ -1,7 +1,7 @@
 // What becomes of saved answers when the catalog changes under them.
 import byname { Answer, Catalog, Column, Layout, Link, NotAChoice, Report }
 import json
-import ./office { answer_first, shown_questions, shown_rows, split_rows }
+import ./imports { answer_first, shown_questions, shown_rows, split_rows }
 
 // Each of `sams` is the key of a person called Sam, followed by the keys of their teams.
 fn company(sams: [Str]) -> Catalog {

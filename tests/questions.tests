@@ -1,6 +1,6 @@
 import byname { Column, Layout, Link }
-import ./office { office, resolve_staff, shown_questions, split_rows, staff_header, staff_layout }
-import ./payroll { Import }
+import ./imports { Import, shown_questions, split_rows }
+import ./office { office, resolve_staff, staff_header, staff_layout }
 
 fn questions_for(lines: [Str]) -> List<Text> { shown_questions(resolve_staff(lines)) }
 

@@ -1,5 +1,6 @@
-import byname { Catalog, Column, Layout, Link, RaggedRow }
-import ./office { office, resolve_staff, shown_rows, split_rows, staff_layout }
+import byname { Column, Layout, Link, RaggedRow }
+import ./imports { shown_rows, split_rows }
+import ./office { office, resolve_staff, staff_layout }
 
 fn keys_for(line: Str) -> Text { shown_rows(resolve_staff([line]))[0] }
 

@@ -2,7 +2,7 @@
 // which work that grows faster than the catalog would be far over.
 import byname { Catalog, Column, Layout, Link, Report, Suggestion }
 import random
-import ./office { shown_questions }
+import ./imports { shown_questions }
 
 // Each column has its own collection, in which every record is called "x".
 data Namesakes { catalog: Catalog, layout: Layout, counts: List<Size> }

@@ -1,37 +1,13 @@
 // What's suggested for a question, and what taking a suggestion does.
-import byname { Link, Suggestion }
-import ./office { shown_questions, shown_rows }
-import ./payroll { Import, company, shown_corrected }
-
-// Writes the suggestions for each question.
-pub fn offered(job: Import) -> List<Text> {
-  var corrector = job.corrector()
-  job.report().questions.map(question => {
-    corrector.suggestions(question).map(each => shown(each)).join(", ")
-  })
-}
-
-fn shown(suggestion: Suggestion) -> Text {
-  cell = if suggestion.heading is some(heading) { "{heading}: " } else { "" }
-  "{cell}{suggestion.text} {suggestion.rows}"
-}
-
-// Takes the first suggestion for each question of one report.
-fn Import.accept_first(edit self) {
-  var corrector = @corrector()
-  made = @report().questions.map(question => {
-    first = corrector.suggestions(question)[0]
-    corrector.accept(question, first)
-  })
-
-  for correction in made { @save(correction) }
-}
+import byname { Link }
+import ./company { company }
+import ./imports { Import, offered, shown_corrected, shown_questions, shown_rows }
 
 test "each suggestion has the rows that it fits, and taking it corrects just those" {
   var job = Import.new(["Jon Roy,Payroll,Finance", "Jon Roy,Accounts,Sales", "JON ROY,Payroll,"])
   expect offered(job) == ["John Roy [0, 2], Joan Roy [1]"]
 
-  job.accept_first()
+  job.accept()
   expect shown_rows(job.report()) == ["P1 T3 D1", "? ? ?", "P1 T3 -"]
   expect shown_corrected(job.report())
     == ["0 Person: Jon Roy > John Roy", "2 Person: JON ROY > John Roy"]
@@ -43,7 +19,7 @@ test "namesakes make one suggestion, which doesn't choose among them" {
   expect offered(job) == ["Sam [0]", ""]
 
   job.rows.truncate(1)
-  job.accept_first()
+  job.accept()
   expect shown_questions(job.report())
     == [`Which Person "Sam" is meant, with Team "Payroll" and Dept "Fin"? P3|P4 [0]`]
 }
@@ -52,7 +28,7 @@ test "two unknown names in a row are both corrected from one report" {
   var job = Import.new(["Anne,Acounts,Finance"])
   expect offered(job) == ["Ann [0]", "Accounts [0]"]
 
-  job.accept_first()
+  job.accept()
   expect shown_rows(job.report()) == ["P5 T1 D1"]
 }
 
@@ -106,7 +82,7 @@ test "a conflict is offered the one record that would fit a blamed cell" {
   var job = Import.new(["Ann,Payroll,Finance"])
   expect offered(job) == ["Team: Accounts [0]"]
 
-  job.accept_first()
+  job.accept()
   expect shown_rows(job.report()) == ["P5 T1 D1"]
 }
 
@@ -153,7 +129,7 @@ test "suggestions go by the sheet as it's corrected" {
   job.correct("Joan Roy")
   expect offered(job) == ["Team: Accounts [0]"]
 
-  job.accept_first()
+  job.accept()
   expect shown_rows(job.report()) == ["P2 T2 -"]
 }
 

@@ -5,7 +5,7 @@
 // various spellings, with the sheet's columns and the catalog's records shuffled.
 import byname { Answer, Catalog, Column, Layout, Link, Report }
 import random
-import ./payroll { Import }
+import ./imports { Import }
 
 pub const column_count = 4
 const record_count = 4
