@@ -76,8 +76,7 @@ test "a blank word that a record has is a name, for corrections too, until the r
 
 test "a context cell counts as its text" {
   var job = with_words(["Sam,Payroll,Finance,n/a", "Sam,Payroll,Finance,"])
-  job.header.push("Email")
-  job.layout.columns[0].context = ["Email"]
+  job.add_email()
   asking = `Which Person "Sam" is meant, with Team "Payroll" and Dept "Finance"`
   expect shown_questions(job.report())
     == ["{asking} and Email \"n/a\"? P3|P4 [0]", "{asking}? P3|P4 [1]"]

@@ -1,7 +1,7 @@
 // A small company that the tests share.
 import byname { Catalog }
 
-// Each person is a key, a name and the key of a team.
+// Each person is a key, a name and the keys of their teams, with spaces between.
 pub const staff: List<(Text, Text, Text)> = [
   ("P1", "John Roy", "T3"),
   ("P2", "Joan Roy", "T2"),
@@ -23,12 +23,16 @@ pub fn company(people: [(Text, Text, Text)]) -> Catalog {
   teams = [("T1", "Accounts", "D1"), ("T2", "Accounts", "D2"), ("T3", "Payroll", "D1")]
   for (key, name, dept) in teams {
     catalog.add_record("team", key, name)
+    catalog.add_alias("team", key, "Staff")
     catalog.relate("belongs to", key, dept)
   }
 
-  for (key, name, team) in people {
+  catalog.add_alias("team", "T1", "Ledger")
+  catalog.add_alias("team", "T3", "Wages")
+
+  for (key, name, own_teams) in people {
     catalog.add_record("person", key, name)
-    catalog.relate("works in", key, team)
+    for team in own_teams.words() { catalog.relate("works in", key, team) }
   }
 
   catalog

@@ -39,6 +39,12 @@ pub fn Import.add_payee(edit self, context: [Text] = []) {
   @layout.columns.push(Column { heading: "Payee", collection: "person", context })
 }
 
+// Adds a column that holds no names, which Person has as its context.
+pub fn Import.add_email(edit self) {
+  @header.push("Email")
+  @layout.columns[0].context.push("Email")
+}
+
 pub fn Import.report(self) -> Report {
   byname.resolve(@catalog, @layout, @header, @rows, @answers, @corrections)
 }
@@ -47,10 +53,7 @@ pub fn Import.corrector(self) -> Corrector {
   byname.corrector_for(@catalog, @layout, @header, @rows, @corrections)
 }
 
-// Returns an answer to the first question, by way of JSON.
-pub fn Import.answer_for(self, key: Str) -> Answer {
-  json.decode<Answer>(json.encode(answer_first(@report(), key)))
-}
+pub fn Import.answer_for(self, key: Str) -> Answer { answer_first(@report(), key) }
 
 pub fn Import.answer(edit self, key: Str) { @answers.push(@answer_for(key)) }
 
@@ -81,9 +84,10 @@ pub fn split_rows(lines: [Str]) -> List<List<Text>> {
   lines.map(line => line.split(',').map(cell => Text(cell)))
 }
 
+// Returns an answer to the first question, by way of JSON.
 pub fn answer_first(report: Report, key: Str) -> Answer {
   :ambiguous(found) = report.questions[0].issue else panic("the first question has no choices")
-  found.answer(key)
+  json.decode<Answer>(json.encode(found.answer(key)))
 }
 
 // Writes each row as its keys, with - for a blank cell and ? for an open one.
