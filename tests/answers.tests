@@ -1,149 +1,135 @@
-import byname { Answer, Catalog, Column, Layout, NotAChoice, Report }
+import byname { Answer, Catalog, Column, Layout, NotAChoice }
 import json
-import ./imports { answer_first, shown_questions, shown_rows, split_rows }
-import ./office { office, resolve_staff }
+import ./imports { Import, answer_first, expenses, shown_questions, shown_rows }
 
-fn answer_for(line: Str, key: Str) -> Answer { answer_first(resolve_staff([line]), key) }
+fn chose(key: Str, line: Str) -> Answer { expenses([line]).answer_for(key) }
 
-fn resolve_with(catalog: Catalog, lines: [Str], answers: [Answer]) -> Report {
-  byname.resolve(catalog, office.staff_layout, office.staff_header, split_rows(lines), answers)
+// The sheet has just this column.
+fn with_one_column(column: Column, lines: [Str], answers: [Answer] = []) -> Import {
+  layout = Layout { columns: [column], links: [] }
+  Import { ..expenses(lines, answers), layout, header: [column.heading] }
 }
 
+const city = Column { heading: "City", collection: "city" }
+
 test "an answer settles the rows with the same context, and no others" {
-  answer = answer_for("Sam Roy,Accounts,Finance,,1", "sam2")
+  answer = chose("P4", "Sam,Accounts,Finance,,1")
   lines = [
-    "sam roy,Accounts,Fin.,Boston,2",
-    "Sam Roy,Payroll,Finance,,3",
-    "Sam Roy,Accounts,,,4",
-    "Sam Roy,Accounts,Sales,,5",
+    "sam,Accounts,Fin,Chicago,2",
+    "Sam,Payroll,Finance,,3",
+    "Sam,Accounts,,,4",
+    "Sam,Accounts,Sales,,5",
   ]
 
-  expect shown_rows(resolve_staff(lines, [answer]))
-    == ["sam2 fin-acc fin bos", "? fin-pay fin -", "? ? - -", "sam3 sales-acc sales -"]
+  expect shown_rows(expenses(lines, [answer]).report())
+    == ["P4 T1 D1 C3", "? T3 D1 -", "? ? - -", "P6 T2 D2 -"]
 }
 
 test "a cell on the far side of a blank one is still context" {
-  answer = answer_for("Sam Roy,,Finance,,1", "sam1")
-  expect shown_rows(resolve_staff(["Sam Roy,,Finance,,2", "Sam Roy,,Sales,,3"], [answer]))
-    == ["sam1 - fin -", "? - sales -"]
+  answer = chose("P3", "Sam,,Finance,,1")
+  expect shown_rows(expenses(["Sam,,Finance,,2", "Sam,,Sales,,3"], [answer]).report())
+    == ["P3 - D1 -", "? - D2 -"]
 }
 
 test "an answer narrows the rest of its row, and what's left is asked next" {
-  lines = ["Sam Roy,Staff,,,1"]
-  expect shown_rows(resolve_staff(lines, [answer_for(lines[0], "sam3")])) == ["sam3 sales-acc - -"]
+  lines = ["Sam,Staff,,,1"]
+  expect shown_rows(expenses(lines, [chose("P6", lines[0])]).report()) == ["P6 T2 - -"]
 
-  first = answer_for(lines[0], "sam1")
-  report = resolve_staff(lines, [first])
-  expect shown_rows(report) == ["sam1 ? - -"]
-  expect shown_questions(report)
-    == [`Which Team "Staff" is meant, with Person "Sam Roy"? fin-acc|fin-pay [0]`]
+  first = chose("P3", lines[0])
+  report = expenses(lines, [first]).report()
+  expect shown_rows(report) == ["P3 ? - -"]
+  expect shown_questions(report) == [`Which Team "Staff" is meant, with Person "Sam"? T1|T3 [0]`]
 
-  second = answer_first(report, "fin-pay")
-  expect shown_rows(resolve_staff(lines, [second, first])) == ["sam1 fin-pay - -"]
+  second = answer_first(report, "T3")
+  expect shown_rows(expenses(lines, [second, first]).report()) == ["P3 T3 - -"]
 
-  // The second answer was about sam1, so it doesn't survive a correction of the first.
-  corrected = answer_for(lines[0], "sam2")
-  expect shown_rows(resolve_staff(lines, [first, second, corrected])) == ["sam2 ? - -"]
+  // The second answer was about P3, so it doesn't survive a correction of the first.
+  corrected = chose("P4", lines[0])
+  expect shown_rows(expenses(lines, [first, second, corrected]).report()) == ["P4 ? - -"]
 }
 
 test "an answer that the row rules out is refused" {
-  expect answer_for("Sam Roy,Accounts,Finance,,1", "sam3") fails NotAChoice { key: "sam3" }
-  expect answer_for("Sam Roy,Accounts,Finance,,1", "fin") fails NotAChoice { key: "fin" }
+  expect chose("P6", "Sam,Accounts,Finance,,1") fails NotAChoice { key: "P6" }
+  expect chose("D1", "Sam,Accounts,Finance,,1") fails NotAChoice { key: "D1" }
 }
 
 test "an answer isn't used for another name of the same records" {
-  var catalog = office()
-  for key in ["il", "ma"] { catalog.add_alias("city", key, "Spfld") }
-  answers = [answer_for(",,,Springfield,1", "ma")]
-  expect shown_rows(resolve_with(catalog, [",,,Springfield,1", ",,,Spfld,2"], answers))
-    == ["- - - ma", "- - - ?"]
+  var job = expenses([",,,Springfield,1", ",,,Spfld,2"], [chose("C2", ",,,Springfield,1")])
+  for key in ["C1", "C2"] { job.catalog.add_alias("city", key, "Spfld") }
+  expect shown_rows(job.report()) == ["- - - C2", "- - - ?"]
 }
 
 test "an answer isn't used for another column, or for another collection's keys" {
-  var catalog = office()
-  catalog.add_collection("county")
-  for key in ["il", "ma"] { catalog.add_record("county", key, "Springfield") }
-
   (heading, collection, expected) =
-    each(("City", "city", "ma"), ("Born in", "city", "?"), ("City", "county", "?"))
-  layout = Layout { columns: [Column { heading, collection }], links: [] }
-  answers = [answer_for(",,,Springfield,1", "ma")]
-  report = byname.resolve(catalog, layout, [Text(heading)], split_rows(["Springfield"]), answers)
-  expect shown_rows(report) == [Text(expected)]
+    each(("City", "city", "C2"), ("Born in", "city", "?"), ("City", "county", "?"))
+  answers = [chose("C2", ",,,Springfield,1")]
+  var job = with_one_column(Column { heading, collection }, ["Springfield"], answers)
+  job.catalog.add_collection("county")
+  for key in ["C1", "C2"] { job.catalog.add_record("county", key, "Springfield") }
+  expect shown_rows(job.report()) == [Text(expected)]
 }
 
 test "a column that's given as context keeps answers apart" {
-  layout = Layout {
-    columns: [Column { heading: "City", collection: "city", context: ["Zip"] }],
-    links: [],
-  }
-
-  header: List<Text> = ["Zip", "City"]
-  rows =
-    split_rows(["62701,Springfield", "01101,Springfield", " 62701,springfield", ",Springfield"])
-  report = byname.resolve(office(), layout, header, rows)
-  expect shown_questions(report) == [
-    `Which City "Springfield" is meant, with Zip "62701"? il|ma [0, 2]`,
-    `Which City "Springfield" is meant, with Zip "01101"? il|ma [1]`,
-    `Which City "Springfield" is meant? il|ma [3]`,
+  lines = ["62701,Springfield", "01101,Springfield", " 62701,springfield", ",Springfield"]
+  var job = with_one_column(Column { ..city, context: ["Zip"] }, lines)
+  job.header.insert(0, "Zip")
+  expect shown_questions(job.report()) == [
+    `Which City "Springfield" is meant, with Zip "62701"? C1|C2 [0, 2]`,
+    `Which City "Springfield" is meant, with Zip "01101"? C1|C2 [1]`,
+    `Which City "Springfield" is meant? C1|C2 [3]`,
   ]
 
-  answers = [answer_first(report, "il")]
-  expect shown_rows(byname.resolve(office(), layout, header, rows, answers))
-    == ["il", "?", "il", "?"]
-  expect byname.resolve(office(), layout, ["City"], []) fails :missing_heading("Zip")
+  job.answer("C1")
+  expect shown_rows(job.report()) == ["C1", "?", "C1", "?"]
+  expect Import { ..job, header: ["City"], rows: [] }.report() fails :missing_heading("Zip")
 }
 
 test "a question is asked again when its choices change, and only then" {
-  lines = [",,,Springfield,1"]
-  answers = [answer_for(lines[0], "ma")]
-  var catalog = office()
-  catalog.add_record("city", "sal", "Salem")
-  expect shown_rows(resolve_with(catalog, lines, answers)) == ["- - - ma"]
-  catalog.add_record("city", "mo", "Springfield")
-  expect shown_rows(resolve_with(catalog, lines, answers)) == ["- - - ?"]
+  var job = expenses([",,,Springfield,1"])
+  job.answer("C2")
+  job.catalog.add_record("city", "C4", "Salem")
+  expect shown_rows(job.report()) == ["- - - C2"]
+  job.catalog.add_record("city", "C5", "Springfield")
+  expect shown_rows(job.report()) == ["- - - ?"]
 }
 
 test "saved answers work with a catalog that was loaded in another order" {
   lines = [",,,Springfield,1"]
-  saved = json.encode([answer_for(lines[0], "ma")])
+  saved = json.encode([chose("C2", lines[0])])
   expect saved
     == `[{"topic":{"asked":"City","facts":[{"heading":"City","collection":"city",`
-      + `"open_name":"springfield","keys":["il","ma"]}],"plain":[]},"key":"ma"}]`
+      + `"open_name":"springfield","keys":["C1","C2"]}],"plain":[]},"key":"C2"}]`
 
   var catalog = Catalog.new()
-  for name in ["city", "department", "team", "person"] { catalog.add_collection(name) }
+  for name in ["city", "dept", "team", "person"] { catalog.add_collection(name) }
   catalog.add_relation("works in", from: "person", to: "team")
-  catalog.add_relation("belongs to", from: "team", to: "department")
-  for key in ["ma", "il"] { catalog.add_record("city", key, "Springfield") }
-  expect shown_rows(resolve_with(catalog, lines, json.decode<List<Answer>>(saved))) == ["- - - ma"]
+  catalog.add_relation("belongs to", from: "team", to: "dept")
+  for key in ["C2", "C1"] { catalog.add_record("city", key, "Springfield") }
+  job = Import { ..expenses(lines, json.decode<List<Answer>>(saved)), catalog }
+  expect shown_rows(job.report()) == ["- - - C2"]
 
-  expect json.decode<List<Answer>>(saved.replace(`"key":"ma"`, `"key":"bos"`)) fails json.Error {
+  expect json.decode<List<Answer>>(saved.replace(`"key":"C2"`, `"key":"C3"`)) fails json.Error {
     ..,
   }
 }
 
 test "a name that's down to one record is asked about, if an old answer chose another" {
-  var catalog = Catalog.new()
-  catalog.add_collection("city")
-  catalog.add_record("city", "il", "Springfield")
-  layout = Layout { columns: [Column { heading: "City", collection: "city" }], links: [] }
-  answers = [answer_for(",,,Springfield,1", "ma")]
-  report = byname.resolve(catalog, layout, ["City"], [["Springfield"]], answers)
-  expect shown_rows(report) == ["?"]
-  expect report.questions[0].issue is :ambiguous(found) and found.earlier_key == "ma"
+  var job = with_one_column(city, ["Springfield"], [chose("C2", ",,,Springfield,1")])
+  job.catalog = Catalog.new()
+  job.catalog.add_collection("city")
+  job.catalog.add_record("city", "C1", "Springfield")
+  expect shown_rows(job.report()) == ["?"]
+  expect job.report().questions[0].issue is :ambiguous(found) and found.earlier_key == "C2"
 }
 
 test "an answer isn't used by a layout that lacks a cell which it went by" {
+  var job = expenses(["Sam,Accounts,,,1"])
   person = Column { heading: "Person", collection: "person" }
-  asked = each(
-    Layout { columns: [Column { ..person, context: ["Amount"] }], links: [] },
-    office.staff_layout,
-  )
+  if each(false, true) {
+    job.layout = Layout { columns: [Column { ..person, context: ["Amount"] }], links: [] }
+  }
 
-  rows = split_rows(["Sam Roy,Accounts,,,1"])
-  answers = [answer_first(byname.resolve(office(), asked, office.staff_header, rows), "sam1")]
-  later = Layout { columns: [person], links: [] }
-  expect shown_questions(byname.resolve(office(), later, office.staff_header, rows, answers))
-    == [`Which Person "Sam Roy" is meant? sam1|sam2|sam3 [0]`]
+  job.answer("P3")
+  job.layout = Layout { columns: [person], links: [] }
+  expect shown_questions(job.report()) == [`Which Person "Sam" is meant? P3|P4|P6 [0]`]
 }

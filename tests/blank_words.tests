@@ -94,7 +94,7 @@ test "a context cell in a column of names is a blank there, and counts as its te
 
 test "a blank word is a blank in a cell that only decides a context name" {
   var job = Import.new([",Accounts,,Sam"])
-  job.add_payee(context: ["Team"])
+  job.add_column("Payee", "person", context: ["Team"])
   job.layout.columns.reverse()
   answer = job.answer_for("P4")
 
@@ -113,7 +113,7 @@ test "a blank word is a blank in a cell that only decides a context name" {
 
 test "a blank word counts in a cell that decides a context name, if it's a name there" {
   var job = with_words([",Accounts,,Sam", ",Accounts,none,Sam", "none,Accounts,,Sam"])
-  job.add_payee(context: ["Team"])
+  job.add_column("Payee", "person", context: ["Team"])
   job.layout.columns.reverse()
   job.catalog.add_alias("dept", "D2", "None")
   job.answer("P4")
@@ -122,7 +122,7 @@ test "a blank word counts in a cell that decides a context name, if it's a name 
 
 test "an answer that went by a deciding cell lapses when its text becomes a blank word" {
   var job = Import.new([",Accounts,n/a,Sam"])
-  job.add_payee(context: ["Team"])
+  job.add_column("Payee", "person", context: ["Team"])
   job.layout.columns.reverse()
   for_empty = Import { ..job, rows: split_rows([",Accounts,,Sam"]) }.answer_for("P4")
   job.answer("P3")
@@ -137,7 +137,7 @@ test "an answer that went by a deciding cell lapses when its text becomes a blan
 
 test "an answer that went by a context cell outlasts its text becoming a blank word" {
   var job = Import.new([",None,Finance,Sam"])
-  job.add_payee(context: ["Team"])
+  job.add_column("Payee", "person", context: ["Team"])
   job.layout.columns.reverse()
   (count, cell) = each((0, "-"), (1, "N0"), (2, "?"))
   for team in 0..count {

@@ -10,11 +10,22 @@ pub const staff: List<(Text, Text, Text)> = [
   ("P5", "Ann", "T1"),
 ]
 
+// Here the Sams are harder to tell apart, since two are in the same two teams, and a third is in
+// the other team called "Accounts".
+pub const staff_with_three_sams: List<(Text, Text, Text)> = [
+  ("P1", "John Roy", "T3"),
+  ("P3", "Sam", "T1 T3"),
+  ("P4", "Sam", "T1 T3"),
+  ("P5", "Ann", "T1"),
+  ("P6", "Sam", "T2"),
+]
+
 pub fn company(people: [(Text, Text, Text)]) -> Catalog {
   var catalog = Catalog.new()
-  for name in ["person", "team", "dept"] { catalog.add_collection(name) }
+  for name in ["person", "team", "dept", "city", "state"] { catalog.add_collection(name) }
   catalog.add_relation("works in", from: "person", to: "team")
   catalog.add_relation("belongs to", from: "team", to: "dept")
+  catalog.add_relation("is in", from: "city", to: "state")
 
   catalog.add_record("dept", "D1", "Finance")
   catalog.add_record("dept", "D2", "Sales")
@@ -33,6 +44,16 @@ pub fn company(people: [(Text, Text, Text)]) -> Catalog {
   for (key, name, own_teams) in people {
     catalog.add_record("person", key, name)
     for team in own_teams.words() { catalog.relate("works in", key, team) }
+  }
+
+  catalog.add_record("state", "S1", "Illinois")
+  catalog.add_record("state", "S2", "Ohio")
+  catalog.add_alias("state", "S1", "IL")
+
+  cities = [("C1", "Springfield", "S1"), ("C2", "Springfield", "S2"), ("C3", "Chicago", "S1")]
+  for (key, name, state) in cities {
+    catalog.add_record("city", key, name)
+    catalog.relate("is in", key, state)
   }
 
   catalog

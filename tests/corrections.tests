@@ -24,7 +24,7 @@ test "a later sheet's row is corrected only if its linked cells were typed the s
 test "the context of any linked column has to match, and other cells needn't" {
   var job = Import.new(["Jon Roy,Payroll,Finance,a,1,Ann"])
   job.header.extend(["Email", "Amount"])
-  job.add_payee()
+  job.add_column("Payee", "person")
   job.layout.columns[each(0, 2)].context = ["Email"]
   job.correct("John Roy")
   job.rows = split_rows(["A,2,", "b,1,Ann", ",1,Ann"]).map(rest => job.rows[0][..3] + rest)
@@ -33,7 +33,7 @@ test "the context of any linked column has to match, and other cells needn't" {
 
 test "the cells that decide a context name count, even if it has no namesake" {
   var job = Import.new([",Payroll,Finance,Anne"])
-  job.add_payee(context: ["Team"])
+  job.add_column("Payee", "person", context: ["Team"])
   job.correct("Ann")
   job.rows = split_rows([",Payroll,Finance,Anne", ",Payroll,,Anne"])
   expect shown_rows(job.report()) == ["- T3 D1 P5", "- T3 - ?"]
@@ -77,7 +77,7 @@ test "an ambiguous name, or another sheet's question, can't be corrected" {
 
 test "every cell of the collection that holds the name is corrected, linked or not" {
   var job = Import.new([",,,x", "X,x,,x"])
-  job.add_payee()
+  job.add_column("Payee", "person")
   job.layout.columns.swap(0, 3)
   if each(false, true) {
     job.layout.links.push(Link { from: "Payee", relation: "works in", to: "Team" })
@@ -105,7 +105,7 @@ test "a corrected name shares its questions and answers with one that was typed"
 
 test "a corrected cell counts by its new text as the context of another column" {
   var job = Import.new([",Acounts,Sales,Sam", ",Accounts,Sales,Sam", ",Acounts,Fin,Sam"])
-  job.add_payee(context: ["Team"])
+  job.add_column("Payee", "person", context: ["Team"])
   job.correct("Accounts")
   expect shown_questions(job.report()) == [
     `Which Payee "Sam" is meant, with Team "Accounts" and Dept "Sales"? P3|P4 [0, 1]`,

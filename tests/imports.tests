@@ -3,7 +3,7 @@ import byname {
   Answer, Catalog, Cell, Column, Correction, Corrector, Layout, Link, Report, Suggestion,
 }
 import json
-import ./company { company, staff }
+import ./company { company, staff, staff_with_three_sams }
 
 // All that `resolve` is given.
 pub data Import {
@@ -33,10 +33,19 @@ pub fn Import.new(lines: [Str]) -> Import {
   Import { catalog: company(staff), layout, header, rows: split_rows(lines) }
 }
 
-// Adds a column of people, which isn't linked to the others.
-pub fn Import.add_payee(edit self, context: [Text] = []) {
-  @header.push("Payee")
-  @layout.columns.push(Column { heading: "Payee", collection: "person", context })
+// Each line also has a City, which isn't linked to the others, and an Amount, which the layout
+// doesn't use. The company has three Sams.
+pub fn expenses(lines: [Str], answers: [Answer] = []) -> Import {
+  var job = Import { ..Import.new(lines), catalog: company(staff_with_three_sams), answers }
+  job.add_column("City", "city")
+  job.header.push("Amount")
+  job
+}
+
+// Adds a column of names, which isn't linked to the others.
+pub fn Import.add_column(edit self, heading: Str, collection: Str, context: [Text] = []) {
+  @header.push(heading)
+  @layout.columns.push(Column { heading, collection, context })
 }
 
 // Adds a column that holds no names, which Person has as its context.

@@ -1,79 +1,69 @@
-import byname { Column, Layout, Link }
-import ./imports { Import, shown_questions, split_rows }
-import ./office { office, resolve_staff, staff_header, staff_layout }
+import byname { Link }
+import ./imports { Import, expenses, shown_questions }
 
-fn questions_for(lines: [Str]) -> List<Text> { shown_questions(resolve_staff(lines)) }
+fn questions_for(lines: [Str]) -> List<Text> { shown_questions(expenses(lines).report()) }
 
 test "a sheet that resolves has no questions" {
-  expect questions_for(["Sam Roy,Accounts,Sales,Boston,1", ",,,,"]) == []
+  expect questions_for(["Sam,Accounts,Sales,Chicago,1", ",,,,"]) == []
 }
 
 test "a question offers just the records that fit" {
-  expect questions_for(["Sam Roy,Accounts,Finance,,1"])
-    == [`Which Person "Sam Roy" is meant, with Team "Accounts" and Dept "Finance"? sam1|sam2 [0]`]
+  expect questions_for(["Sam,Accounts,Finance,,1"])
+    == [`Which Person "Sam" is meant, with Team "Accounts" and Dept "Finance"? P3|P4 [0]`]
 }
 
 test "rows share a question whatever their spelling, aliases and unlinked columns" {
-  lines = ["Sam Roy,Accounts,Finance,Boston,1", ",,,,2", "SAM ROY,accounts,Fin.,,3"]
-  expect questions_for(lines) == [
-    `Which Person "Sam Roy" is meant, with Team "Accounts" and Dept "Finance"? sam1|sam2 [0, 2]`,
-  ]
+  lines = ["Sam,Accounts,Finance,Chicago,1", ",,,,2", "SAM,accounts,Fin,,3"]
+  expect questions_for(lines)
+    == [`Which Person "Sam" is meant, with Team "Accounts" and Dept "Finance"? P3|P4 [0, 2]`]
 }
 
 test "the same choices in another context are another question" {
-  lines = ["Sam Roy,Payroll,,,1", "Sam Roy,Payroll,Finance,,2", "Sam Roy,Accounts,Finance,,3"]
+  lines = ["Sam,Payroll,,,1", "Sam,Payroll,Finance,,2", "Sam,Accounts,Finance,,3"]
   expect questions_for(lines) == [
-    `Which Person "Sam Roy" is meant, with Team "Payroll"? sam1|sam2 [0]`,
-    `Which Person "Sam Roy" is meant, with Team "Payroll" and Dept "Finance"? sam1|sam2 [1]`,
-    `Which Person "Sam Roy" is meant, with Team "Accounts" and Dept "Finance"? sam1|sam2 [2]`,
+    `Which Person "Sam" is meant, with Team "Payroll"? P3|P4 [0]`,
+    `Which Person "Sam" is meant, with Team "Payroll" and Dept "Finance"? P3|P4 [1]`,
+    `Which Person "Sam" is meant, with Team "Accounts" and Dept "Finance"? P3|P4 [2]`,
   ]
 }
 
 test "of several linked names, the one that settles the others is asked about" {
-  expect questions_for(["Sam Roy,Accounts,,,1"])
-    == [`Which Person "Sam Roy" is meant, with Team "Accounts"? sam1|sam2|sam3 [0]`]
+  expect questions_for(["Sam,Accounts,,,1"])
+    == [`Which Person "Sam" is meant, with Team "Accounts"? P3|P4|P6 [0]`]
 }
 
 test "the question that holds up the most rows comes first" {
-  lines = [",Accounts,,,1", ",,,Springfield,2", "Ann Lee,,,springfield,3"]
+  lines = [",Accounts,,,1", ",,,Springfield,2", "Ann,,,springfield,3"]
   expect questions_for(lines) == [
-    `Which City "Springfield" is meant? il|ma [1, 2]`,
-    `Which Team "Accounts" is meant? fin-acc|sales-acc [0]`,
+    `Which City "Springfield" is meant? C1|C2 [1, 2]`,
+    `Which Team "Accounts" is meant? T1|T2 [0]`,
   ]
 }
 
 test "an unknown name is one question in any context, and an alias settles it" {
-  lines = [",Payroll,Fniance,,1", "Bo,Accounts,fniance,,2"]
-  expect questions_for(lines) == [
-    `No department is called "Fniance". Which is meant? [0, 1]`,
+  var job = expenses([",Payroll,Fniance,,1", "Bo,Accounts,fniance,,2"])
+  expect shown_questions(job.report()) == [
+    `No dept is called "Fniance". Which is meant? [0, 1]`,
     `No person is called "Bo". Which is meant? [1]`,
   ]
 
-  var catalog = office()
-  catalog.add_alias("department", "fin", "Fniance")
-  catalog.add_alias("person", "ann", "Bo")
-  expect byname.resolve(catalog, staff_layout, staff_header, split_rows(lines)).questions == []
+  job.catalog.add_alias("dept", "D1", "Fniance")
+  job.catalog.add_alias("person", "P5", "Bo")
+  expect job.report().questions == []
 }
 
 test "an unknown name is one question across columns, spelled as in its first row" {
-  layout = Layout {
-    columns: [
-      Column { heading: "From", collection: "city" },
-      Column { heading: "To", collection: "city" },
-    ],
-    links: [],
-  }
-
-  rows = split_rows(["Boston,Salem", "SALEM,salem", "salem,Boston"])
-  expect shown_questions(byname.resolve(office(), layout, ["From", "To"], rows))
-    == [`No city is called "Salem". Which is meant? [0, 1, 2]`]
+  var job = Import.new([",,,Chicago,Salem", ",,,SALEM,salem", ",,,salem,Chicago"])
+  job.add_column("From", "city")
+  job.add_column("To", "city")
+  expect shown_questions(job.report()) == [`No city is called "Salem". Which is meant? [0, 1, 2]`]
 }
 
 test "a conflict names just the cells that are to blame" {
-  lines = ["Sam Roy,Payroll,Sales,,1", ",payroll,Sales,,2", "Ann Lee,Accounts,Sales,,3"]
+  lines = ["Sam,Payroll,Sales,,1", ",payroll,Sales,,2", "Ann,Accounts,Sales,,3"]
   expect questions_for(lines) == [
     `Team "Payroll" and Dept "Sales" don't go together. Which is wrong? [0, 1]`,
-    `Person "Ann Lee" and Team "Accounts" and Dept "Sales" don't go together. Which is wrong? [2]`,
+    `Person "Ann" and Team "Accounts" and Dept "Sales" don't go together. Which is wrong? [2]`,
   ]
 }
 
@@ -94,7 +84,7 @@ test "a conflict blames the same cells wherever a `then` link is listed" {
 }
 
 test "a choice has its record's own name, whichever alias was typed" {
-  :ambiguous(found) = resolve_staff([",staff,Finance,,1"]).questions[0].issue else panic("two fit")
-  expect found.choices.map(record => "{record.key} {record.name}")
-    == ["fin-acc Accounts", "fin-pay Payroll"]
+  :ambiguous(found) =
+    expenses([",staff,Finance,,1"]).report().questions[0].issue else panic("two fit")
+  expect found.choices.map(record => "{record.key} {record.name}") == ["T1 Accounts", "T3 Payroll"]
 }

@@ -68,7 +68,7 @@ test "a blank name or alias isn't suggested" {
 
 test "a name has to fit every cell of the row that holds the unknown one" {
   var job = Import.new(["Jon Roy,Payroll,,Jon Roy", ",,,Jon Roy"])
-  job.add_payee()
+  job.add_column("Payee", "person")
   if each(false, true) { job.layout.columns.reverse() }
   expect offered(job) == ["John Roy [0, 1], Joan Roy [1]"]
 
