@@ -2,7 +2,7 @@
 import byname { Answer, Column, Layout, Link }
 import json
 import ./company { company_without }
-import ./imports { Import, expenses, shown_questions, shown_rows }
+import ./imports { Import, expenses, shown_corrected, shown_questions, shown_rows }
 
 // Each line has a Person, a Team and a City, and then five cells that they have as their context.
 fn with_contexts(lines: [Str], answers: [Answer] = []) -> Import {
@@ -105,11 +105,16 @@ fn with_cities(lines: [Str]) -> Import {
   job
 }
 
+// Gives Person the context Team, in place of its link.
+fn Import.go_by_team(edit self) {
+  _ = @layout.links.remove(0)
+  @layout.columns[0].context = ["Team"]
+}
+
 // Person has no link. City counts as its own context, or else as Team's.
 fn by_team_and_city(lines: [Str], is_teams: Bool = false) -> Import {
   var job = with_cities(lines)
-  _ = job.layout.links.remove(0)
-  job.layout.columns[0].context = ["Team"]
+  job.go_by_team()
   job.layout.columns[if is_teams { 1 } else { 0 }].context.push("City")
   job
 }
@@ -167,4 +172,55 @@ test "an answer outlasts its record, where two columns are each other's context"
 
   job.answer("P3")
   expect shown_rows(job.report()) == ["P3 T3 D1 C1 S1"]
+}
+
+test "a context that leads back to a shared name brings in that name's linked cells as text" {
+  var job = Import.new(["Sam,Payroll,Finance,Springfield", "Sam,Payroll,Fin,Springfield"])
+  job.add_column("City", "city", context: ["Person"])
+  job.layout.columns[0].context = ["City"]
+  expect job.report().questions.map(question => question.rows) == [[0], [0], [1], [1]]
+
+  job.layout.columns[3].context = []
+  expect job.report().questions.map(question => question.rows) == [[0, 1], [0, 1]]
+}
+
+test "when a context name gains a namesake, an answer lapses just where a cell starts counting" {
+  var job = Import.new(["Sam,Payroll,", "Sam,Payroll,Finance"])
+  job.go_by_team()
+  expect shown_questions(job.report())
+    == [`Which Person "Sam" is meant, with Team "Payroll"? P3|P4 [0, 1]`]
+
+  job.answer("P4")
+  job.catalog.add_record("team", "T4", "Payroll")
+  job.catalog.relate("belongs to", "T4", "D2")
+  expect shown_rows(job.report()) == ["P4 ? -", "? T3 D1"]
+  expect shown_questions(job.report()) == [
+    `Which Team "Payroll" is meant? T3|T4 [0]`,
+    `Which Person "Sam" is meant, with Team "Payroll" and Dept "Finance"? P3|P4 [1]`,
+  ]
+}
+
+test "a row whose context cell is corrected gets the answer for its new context" {
+  var job = Import.new(["Sam,Payrol,Finance", "Sam,Payroll,Finance"])
+  job.go_by_team()
+  job.answer("P3")
+  job.answers.push(Import { ..job, rows: job.rows[1..] }.answer_for("P4"))
+  expect shown_rows(job.report()) == ["P3 ? ?", "P4 T3 D1"]
+
+  job.correct("Payroll")
+  expect shown_rows(job.report()) == ["P4 T3 D1", "P4 T3 D1"] and job.report().questions == []
+  expect shown_corrected(job.report()) == ["0 Team: Payrol > Payroll"]
+}
+
+test "an answer is saved with its context cells folded, in the order of their headings" {
+  var job = Import.new(["SAM,Payroll,Fin,S@x,1"])
+  job.header.extend(["Email", "Phone"])
+  job.layout.columns[0].context = ["Phone", "Email"]
+  :ambiguous(found) = job.report().questions[0].issue else panic("there are two Sams")
+  expect json.encode(found.answer("P4"))
+    == `{"topic":{"asked":"Person","facts":[`
+      + `{"heading":"Person","collection":"person","open_name":"sam","keys":["P3","P4"]},`
+      + `{"heading":"Team","collection":"team","keys":["T3"]},`
+      + `{"heading":"Dept","collection":"dept","keys":["D1"]}],`
+      + `"plain":[["email","s@x"],["phone","1"]]},"key":"P4"}`
 }

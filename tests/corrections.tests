@@ -123,6 +123,36 @@ test "a correction is used until the row can be right as it was typed" {
   expect shown_rows(job.report()) == ["P6 T3 -"] and job.report().corrected == []
 }
 
+test "a typo in a linked cell keeps a correction in use for a name that's now right" {
+  var job = Import.new(["Jon Roy,Payroll,Finance", "Jon Roy,Payroll,Finanse"])
+  job.correct("John Roy")
+  job.correct("Finance")
+  expect shown_rows(job.report()) == ["P1 T3 D1", "P1 T3 D1"]
+
+  job.catalog.add_record("person", "P6", "Jon Roy")
+  job.catalog.relate("works in", "P6", "T3")
+  expect shown_rows(job.report()) == ["P6 T3 D1", "P1 T3 D1"]
+  expect shown_corrected(job.report())
+    == ["1 Person: Jon Roy > John Roy", "1 Dept: Finanse > Finance"]
+}
+
+test "a correction reaches a row that wasn't picked, if it differs only in a cell that's ignored" {
+  var job = Import.new(["Jon Roy,,,a@x", "Jon Roy,,,b@x"])
+  job.header.push("Email")
+  job.correct("John Roy", rows: [0])
+  expect shown_rows(job.report()) == ["P1 - -", "P1 - -"]
+  expect shown_corrected(job.report())
+    == ["0 Person: Jon Roy > John Roy", "1 Person: Jon Roy > John Roy"]
+}
+
+test "a correction doesn't reach a row that wasn't picked, if it differs in a context cell" {
+  var job = Import.new(["Jon Roy,,,a@x", "Jon Roy,,,b@x"])
+  job.add_email()
+  job.correct("John Roy", rows: [0])
+  expect shown_rows(job.report()) == ["P1 - -", "? - -"]
+  expect shown_questions(job.report()) == [`No person is called "Jon Roy". Which is meant? [1]`]
+}
+
 test "a conflict is corrected in one of its blamed cells, until the catalog ends it" {
   var job = Import.new(["Ann,Payroll,Finance"])
   expect job.correct("Sales", "Dept") fails :not_blamed("Dept")
