@@ -3,8 +3,10 @@ import ./catalog { Catalog }
 import ./names { Blanks, fold }
 import ./pairs { Id }
 import ./retyping { Sheet }
-import ./routes { Route }
 import ./solver { Tie }
+import ./ties {
+  are_ties_among, are_ties_of, is_linked_set, is_route_for, linked_sets, ties_among, ties_of,
+}
 
 // A sheet may have other columns too, which are ignored. A cell that's just one of the
 // `blank_words`, such as "n/a", is read as an empty one, unless it names a record of its column's
@@ -145,7 +147,7 @@ pub fn groups_of(layout: Layout, catalog: Catalog, header: [Text]) -> List<Group
   }
 
   placed = layout.placed_columns(catalog, header)
-  ties = layout.ties(catalog)
+  ties = ties_of(layout, catalog)
   sets = linked_sets(placed.size, ties)
   blanks = Blanks.new(layout.blank_words)
   groups = sets.map(members => Group.new(placed, ties, sets, members, header, blanks))
@@ -249,7 +251,7 @@ fn places_of(header: [Text], headings: [Text]) -> List<(Text, Size)> fails Layou
   Set.of(headings).keys().map(heading => (heading, place_of(header, heading)))
 }
 
-fn Layout.index_of(self, heading: Str) -> Size fails LayoutError {
+internal fn Layout.index_of(self, heading: Str) -> Size fails LayoutError {
   claim if succeeds { @column_called(heading) == result and result < @columns.size }
 
   @columns.find_where(column => fold(column.heading) == fold(heading))
@@ -263,103 +265,6 @@ fn place_of(header: [Text], heading: Str) -> Size fails LayoutError {
   place = folded.find(fold(heading)) else fail :missing_heading(heading)
   if folded[place + 1..].has(folded[place]) { fail :duplicate_heading(heading) }
   place
-}
-
-// A conflict is blamed on the earliest ties that make one. A `then` link usually repeats what
-// shorter links say, whose conflicts more rows share, so its tie comes after theirs.
-fn Layout.ties(self, catalog: Catalog) -> List<Tie> fails LayoutError {
-  claim if succeeds { @has_just(result, catalog) }
-
-  @links
-    .map(link => (not link.then.is_empty(), @tie_for(link, catalog)))
-    .sorted_by(((has_then, _)) => has_then)
-    .map(((_, tie)) => tie)
-}
-
-fn Layout.tie_for(self, link: Link, catalog: Catalog) -> Tie fails LayoutError {
-  claim if succeeds { @is_tie_for(link, catalog, result) }
-
-  source = @index_of(link.from)
-  target = @index_of(link.to)
-  if source == target { fail :linked_to_itself(link.from) }
-
-  first = catalog.relation(link.relation) else fail :unknown_relation(link.relation)
-  check_end(link.relation, first.from, @columns[source].collection)
-
-  var route = Route.direct(first.pairs), reached = first.to
-  for step, name in link.then {
-    invariant every a: Id, b: Id {
-      route.has(a, b) == catalog.leads(link.relation, link.then[..step], a, b)
-    }
-
-    next = catalog.relation(name) else fail :unknown_relation(name)
-    check_end(name, next.from, reached)
-    route = route.then(next.pairs)
-    reached = next.to
-  }
-
-  check_end(link.then.last() else link.relation, reached, @columns[target].collection)
-  Tie { from: source, to: target, route }
-}
-
-fn check_end(relation: Str, needs: Str, gets: Str) fails LayoutError {
-  if needs != gets { fail :wrong_relation(relation, needs, gets) }
-}
-
-// Returns the sets of columns that the ties join together, each in the layout's order.
-fn linked_sets(column_count: Size, ties: [Tie]) -> List<List<Size>> {
-  claim every members in result { is_linked_set(members, ties) }
-  claim every index in 0..column_count {
-    any members in result { members.has(index) }
-  }
-
-  claim every later in 0..result.size {
-    every earlier in 0..later {
-      every index in result[earlier] { not result[later].has(index) }
-    }
-  }
-
-  var labels = List.filled_by(column_count, index => index)
-  for at, tie in ties {
-    invariant labels.size == column_count
-    invariant every done in ties[..at] {
-      done.from < column_count and done.to < column_count and labels[done.from] == labels[done.to]
-    }
-
-    kept = labels[tie.from]
-    merged = labels[tie.to]
-    for edit label in labels {
-      if label == merged { label = kept }
-    }
-  }
-
-  indexes = List<Size>.filled_by(column_count, index => index)
-  by_label = indexes.group_by(index => labels[index])
-  prove every tie in ties { labels[tie.from] == labels[tie.to] }
-  prove every index in 0..column_count { indexes[index] == index and indexes.has(index) }
-  prove every label, members in by_label {
-    every index in 0..column_count { members.has(index) == (labels[index] == label) }
-  }
-
-  by_label.values()
-}
-
-// Returns the ties that have both ends among the members, with those ends as positions in
-// `members`.
-pub fn ties_among(ties: [Tie], members: [Size]) -> List<Tie> {
-  claim every tie in ties {
-    if members.find(tie.from) is some(source) and members.find(tie.to) is some(target) {
-      any kept in result {
-        kept.from == source and kept.to == target and identical(kept.route, tie.route)
-      }
-    }
-  }
-
-  claim are_ties_among(result, ties, members)
-
-  ties.filter_map(tie => {
-    Tie { from: try members.find(tie.from), to: try members.find(tie.to), route: tie.route }
-  })
 }
 
 // The rest of this file is for the claims.
@@ -436,7 +341,7 @@ internal spec fn Group.stands_for(
   tie.from < @columns.size
     and tie.to < @columns.size
     and layout.joins(link, @columns[tie.from].index, @columns[tie.to].index)
-    and link.has_just(tie.route, catalog)
+    and is_route_for(link, catalog, tie.route)
 }
 
 internal spec fn Group.has_its_context(self, header: [Text]) -> Bool {
@@ -472,10 +377,6 @@ internal spec fn Link.holds(self, catalog: Catalog, source: Id, target: Id) -> B
   catalog.leads(@relation, @then, source, target)
 }
 
-internal spec fn Link.has_just(self, route: Route, catalog: Catalog) -> Bool {
-  every source: Id, target: Id { route.has(source, target) == @holds(catalog, source, target) }
-}
-
 internal spec fn place_called(header: [Text], heading: Str) -> Int? {
   opaque
 
@@ -492,46 +393,6 @@ internal spec fn Layout.column_called(self, heading: Str) -> Int? {
   @columns.find_where(column => fold(column.heading) == fold(heading))
 }
 
-// The tie joins the link's two columns, and has just the pairs that its relations lead between.
-spec fn Layout.is_tie_for(self, link: Link, catalog: Catalog, tie: Tie) -> Bool {
-  @joins(link, tie.from, tie.to) and link.has_just(tie.route, catalog)
-}
-
-// There's a tie for each link, and no other.
-spec fn Layout.has_just(self, ties: [Tie], catalog: Catalog) -> Bool {
-  (every link in @links {
-    any tie in ties { @is_tie_for(link, catalog, tie) }
-  })
-    and every tie in ties {
-      any link in @links { @is_tie_for(link, catalog, tie) }
-    }
-}
-
-// No column is there twice, and no tie has just one end there.
-spec fn is_linked_set(members: [Size], ties: [Tie]) -> Bool {
-  (every later in 0..members.size {
-    every earlier in 0..later { members[earlier] < members[later] }
-  }) and every tie in ties { members.has(tie.from) == members.has(tie.to) }
-}
-
-// No tie among the members is lost, and none is invented.
-internal spec fn are_ties_among(among: [Tie], ties: [Tie], members: [Size]) -> Bool {
-  (every tie in ties {
-    if members.has(tie.from) and members.has(tie.to) {
-      any kept in among { is_renumbered(kept, tie, members) }
-    }
-  })
-    and every kept in among {
-      any tie in ties { is_renumbered(kept, tie, members) }
-    }
-}
-
-spec fn is_renumbered(kept: Tie, tie: Tie, members: [Size]) -> Bool {
-  members.get(kept.from) == tie.from
-    and members.get(kept.to) == tie.to
-    and identical(kept.route, tie.route)
-}
-
 proof fn group_follows(
   layout: Layout,
   catalog: Catalog,
@@ -541,7 +402,7 @@ proof fn group_follows(
   members: [Size],
   group: Group,
 ) {
-  require layout.is_placed_as(placed, header), layout.has_just(ties, catalog)
+  require layout.is_placed_as(placed, header), are_ties_of(layout, ties, catalog)
   require is_linked_set(members, ties)
   require group.is_made_of(placed, ties, members), group.has_its_context(header)
   require group.blanks.is_of(layout.blank_words)

@@ -1,12 +1,13 @@
 // Reads the cells that one row has in one group of linked columns.
 import ./answers { Answer, AnswerBook, Fact, Situation, Standing, Topic }
 import ./catalog { Catalog }
-import ./layout { Column, Group, Link, ties_among }
+import ./layout { Column, Group, Link }
 import ./names { fold }
 import ./pairs { Id }
 import ./questions { Ambiguity, Issue, Typed }
 import ./rules { Line, Meaning }
 import ./solver { Candidates, Tie }
+import ./ties { are_ties_among, is_route_for, ties_among }
 
 part proofs/lines, proofs/narrowing, proofs/overruling
 

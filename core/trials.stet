@@ -1,9 +1,10 @@
 // Tries other records in some of a row's cells.
 import ./catalog { Catalog }
-import ./layout { Group, ties_among }
+import ./layout { Group }
 import ./names { fold }
 import ./routes { Partway }
 import ./solver { Candidates, Tie }
+import ./ties { ties_among }
 
 // `named` has what each of `cells` began as, and `tried` has positions in both.
 pub type Trial {

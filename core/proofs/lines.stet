@@ -71,7 +71,7 @@ spec fn Views.stands_for(self, tie: Tie, link: Link) -> Bool {
   tie.from < @indexes.size
     and tie.to < @indexes.size
     and @line.layout.joins(link, @indexes[tie.from], @indexes[tie.to])
-    and link.has_just(tie.route, @line.catalog)
+    and is_route_for(link, @line.catalog, tie.route)
 }
 
 spec fn Views.same_context(self) -> Bool {
@@ -396,7 +396,7 @@ proof fn views_agree(
 
   require is_part_of(line, group, book, texts), row.is_from(line.catalog, group, texts)
   require row.has_candidates(line.catalog, candidates),
-    layout.are_ties_among(ties, group.ties, row.named.map(cell => cell.member))
+    are_ties_among(ties, group.ties, row.named.map(cell => cell.member))
 
   claim views.agree() and line.is_closed(views.linked)
   names_agree(views, group, texts)
@@ -450,7 +450,7 @@ proof fn links_agree(views: Views, group: Group, members: [Size]) {
   require every member, index in views.linked { views.linked.find(index) == member }
   require every at, member in members { views.linked.get(member) == views.indexes[at] }
   require group.has_its_links(line.layout, line.catalog),
-    layout.are_ties_among(views.ties, group.ties, members)
+    are_ties_among(views.ties, group.ties, members)
 
   claim views.same_links() and line.is_closed(views.linked)
 }
@@ -521,8 +521,7 @@ proof fn outcome_is_right(
   spec members = row.named.map(cell => cell.member)
 
   require is_part_of(line, group, book, texts), row.is_from(line.catalog, group, texts)
-  require row.has_candidates(line.catalog, candidates),
-    layout.are_ties_among(ties, group.ties, members)
+  require row.has_candidates(line.catalog, candidates), are_ties_among(ties, group.ties, members)
   require keys_keep_ties(line.catalog, candidates, ties, named)
   require every at, cell in named { row.is_right(line.catalog, book, candidates, ties, at, cell) }
   require every issue in outcome.issues {
@@ -559,7 +558,7 @@ proof fn no_reading_is_wrong(
   }
 
   require row.has_candidates(catalog, candidates),
-    layout.are_ties_among(ties, group.ties, row.named.map(cell => cell.member))
+    are_ties_among(ties, group.ties, row.named.map(cell => cell.member))
   require every reading: List<Id> { not solver.is_reading(reading, candidates, ties) }
 
   claim is_wrong(catalog, group, cells)
