@@ -6,6 +6,7 @@ import ./core/answers as answering
 import ./core/catalog
 import ./core/corrections as correcting
 import ./core/corrector
+import ./core/groups { groups_of }
 import ./core/layout
 import ./core/questions { QuestionList }
 import ./core/retyping { Sheet }
@@ -157,7 +158,7 @@ pub fn resolve(
     }
   }
 
-  groups = layout.groups_of(sheet_layout, references, header)
+  groups = groups_of(sheet_layout, references, header)
   check_widths(header, rows)
 
   sheet = Sheet.new(references, groups, header, rows, corrections)
@@ -214,7 +215,7 @@ pub fn corrector_for(
 ) -> Corrector fails LayoutError | RaggedRow {
   from references, rows, corrections
 
-  groups = layout.groups_of(sheet_layout, references, header)
+  groups = groups_of(sheet_layout, references, header)
   check_widths(header, rows)
 
   sheet = Sheet.new(references, groups, header, rows, corrections)

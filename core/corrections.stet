@@ -1,6 +1,7 @@
 // A person's corrections, each bound to the way that its rows were typed.
 import json { Json }
-import ./layout { Group, PlacedColumn }
+import ./groups { Group }
+import ./layout { PlacedColumn }
 import ./names { fold }
 
 // What some cells should have said. It holds no keys or positions, so it can be saved and used with

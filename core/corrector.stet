@@ -1,7 +1,8 @@
 // Makes corrections for a sheet's questions.
 import ./catalog { Catalog }
 import ./corrections { Correction, Covered, Scope }
-import ./layout { Column, Group, PlacedColumn }
+import ./groups { Group }
+import ./layout { Column, PlacedColumn }
 import ./names { fold, is_same }
 import ./pairs { Id }
 import ./questions { Issue, Question }

@@ -1,7 +1,8 @@
 // Works out which of a sheet's cells the corrections change.
 import ./catalog { Catalog }
 import ./corrections as correcting { Correction, Scope }
-import ./layout { Group, PlacedColumn, place_called }
+import ./groups { Group }
+import ./layout { PlacedColumn, place_called }
 import ./names { fold, is_same }
 import ./rows as reading
 import ./rules { Line }

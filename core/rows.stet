@@ -1,7 +1,8 @@
 // Reads the cells that one row has in one group of linked columns.
 import ./answers { Answer, AnswerBook, Fact, Situation, Standing, Topic }
 import ./catalog { Catalog }
-import ./layout { Column, Group, Link }
+import ./groups { Group }
+import ./layout { Column, Link }
 import ./names { fold }
 import ./pairs { Id }
 import ./questions { Ambiguity, Issue, Typed }

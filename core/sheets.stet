@@ -1,7 +1,7 @@
 // Reads one group of linked columns, in every row of a sheet.
 import ./answers { AnswerBook, Topic }
 import ./catalog { Catalog }
-import ./layout { Group }
+import ./groups { Group }
 import ./questions { QuestionList }
 import ./retyping { Sheet }
 import ./rows as reading { Cell, Outcome }

@@ -1,6 +1,6 @@
 // Tries other records in some of a row's cells.
 import ./catalog { Catalog }
-import ./layout { Group }
+import ./groups { Group }
 import ./names { fold }
 import ./routes { Partway }
 import ./solver { Candidates, Tie }

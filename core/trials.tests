@@ -1,5 +1,6 @@
 import random
-import ./layout { Column, Layout, groups_of }
+import ./groups { groups_of }
+import ./layout { Column, Layout }
 import ./pairs { Id, Pairs }
 import ./routes { Route }
 

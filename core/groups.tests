@@ -1,4 +1,6 @@
-fn company() -> Catalog {
+import ./layout { Column }
+
+fn collections() -> Catalog {
   var catalog = Catalog.new()
   for name in ["team", "department", "city"] { catalog.add_collection(name) }
   catalog.add_relation("belongs to", from: "team", to: "department")
@@ -18,7 +20,7 @@ fn with_link(from: Str, relation: Str, to: Str) -> Layout {
 }
 
 test "linked columns form a group, wherever the sheet has them" {
-  catalog = company()
+  catalog = collections()
   groups = groups_of(with_link("Team", "belongs to", "Dept"), catalog, header)
   expect groups.map(group => group.columns.map(each => each.index)) == [[0, 2], [1]]
   expect groups.map(group => group.columns.map(each => each.place)) == [[3, 1], [2]]
@@ -26,7 +28,7 @@ test "linked columns form a group, wherever the sheet has them" {
 }
 
 test "a link that doesn't suit its columns is refused" {
-  catalog = company()
+  catalog = collections()
   expect groups_of(with_link("Team", "is in", "Dept"), catalog, header) fails :unknown_relation(
     "is in"
   )
@@ -53,7 +55,7 @@ test "a link that doesn't suit its columns is refused" {
 }
 
 test "each column needs a collection, and exactly one place in the sheet" {
-  catalog = company()
+  catalog = collections()
   layout = Layout { columns, links: [] }
   twice = Layout { columns: columns + columns, links: [] }
   empty = Catalog.new()
@@ -64,7 +66,7 @@ test "each column needs a collection, and exactly one place in the sheet" {
 }
 
 test "each step of a link has to start where the last one ended" {
-  var catalog = company()
+  var catalog = collections()
   catalog.add_relation("sits in", from: "department", to: "city")
   expect groups_of(team_to_city(["sits in"]), catalog, header).size == 2
   expect groups_of(team_to_city(["near"]), catalog, header) fails :unknown_relation("near")
