@@ -112,12 +112,12 @@ fn Corrector.picked(self, issue: Issue, heading: Text?) -> List<Spot> fails Corr
   }
 }
 
-// Returns the cells of a row that an issue is about. It fails for a question from another sheet,
-// whose correction would cover cells that nobody was asked about.
+// Returns the cells of a row that an issue finds fault with. It fails for a question from another
+// sheet, whose correction would cover cells that nobody was asked about.
 fn Corrector.spots(self, issue: Issue, row: Size) -> List<Spot> fails CorrectionError {
   if row >= @sheet.typed.size { fail :not_in_question(row) }
 
-  spots = @spots_where(placed => is_about(issue, placed.column, @sheet.text(row, placed.place)))
+  spots = @spots_where(placed => is_at_fault(issue, placed.column, @sheet.text(row, placed.place)))
   first = spots.first() else fail :not_in_question(row)
   if issue is :conflict(cells) and spots.count(spot => spot.group == first.group) < cells.size {
     fail :not_in_question(row)
@@ -137,7 +137,8 @@ fn Corrector.spots_where(self, is_wanted: fn(PlacedColumn) -> Bool) -> List<Spot
   spots
 }
 
-fn is_about(issue: Issue, column: Column, text: Str) -> Bool {
+// Says whether the cell has the unknown name, or is one of those that the conflict blames.
+fn is_at_fault(issue: Issue, column: Column, text: Str) -> Bool {
   match issue {
     :ambiguous(_) => false
     :unknown(collection, name) => column.collection == collection and is_same(text, name)

@@ -75,7 +75,7 @@ fn changes_in(
   var changes = List<Change>()
   own = group.columns.map(placed => placed.place)
   all_rows = List<Size>.filled_by(typed.size, row => row)
-  for _own, alike in rows_alike(typed, all_rows, own) {
+  for _own, alike in rows_by_typed_texts(typed, all_rows, own) {
     invariant every change in changes {
       change.is_allowed(catalog, group, header, typed, corrections)
     }
@@ -84,7 +84,7 @@ fn changes_in(
     if not lookups.any(lookup => lookup.mentions(cells)) { continue }
     if reading.can_be_right(catalog, group, cells) { continue }
 
-    for _context, rows in rows_alike(typed, alike, scope.context) {
+    for _context, rows in rows_by_typed_texts(typed, alike, scope.context) {
       invariant every change in changes {
         change.is_allowed(catalog, group, header, typed, corrections)
       }
@@ -129,7 +129,11 @@ fn changes_in(
 }
 
 // Sheets repeat themselves, so rows that have the same texts at these places are looked at once.
-fn rows_alike(typed: [List<Text>], rows: [Size], places: [Size]) -> Map<List<Str>, List<Size>> {
+fn rows_by_typed_texts(
+  typed: [List<Text>],
+  rows: [Size],
+  places: [Size],
+) -> Map<List<Str>, List<Size>> {
   from typed
   claim every texts, alike in result {
     every row in alike { rows.has(row) and has_texts(typed, row, places, texts) }

@@ -20,10 +20,10 @@ pub data Outcome { cells: List<Cell>, issues: List<Issue> }
 
 // The cells that aren't blank. `plain` has those that are just context, and `leads_back` is its
 // group's.
-data Row { named: List<Named>, plain: List<Typed>, leads_back: Bool }
+data Row { named: List<NamedCell>, plain: List<Typed>, leads_back: Bool }
 
 // `member` is the column's position in the group.
-data Named { member: Size, column: read Column, text: Str, folded: Text }
+data NamedCell { member: Size, column: read Column, text: Str, folded: Text }
 
 // How far a row has been narrowed. `answered` has the names that an answer has been used for.
 data Progress { fitting: List<Candidates>, answered: List<Size> }
@@ -347,7 +347,7 @@ fn Row.new(catalog: Catalog, group: Group, texts: [Str]) -> Row {
     if member < group.columns.size {
       column = group.columns[member].column
       if group.blanks.has(catalog, column.collection, folded) { continue }
-      row.named.push(Named { member, column, text, folded })
+      row.named.push(NamedCell { member, column, text, folded })
     } else if not folded.is_empty() {
       row.plain.push(Typed { heading: group.context.heading(member - group.columns.size), text })
     }
@@ -364,7 +364,7 @@ fn Row.candidates(self, catalog: Catalog) -> List<Candidates> {
   @named.map(cell => catalog.named(cell.column.collection, cell.folded))
 }
 
-fn Named.typed(self) -> Typed { Typed { heading: @column.heading, text: @text } }
+fn NamedCell.typed(self) -> Typed { Typed { heading: @column.heading, text: @text } }
 
 // Names just the cells that are to blame, so that rows which differ elsewhere share the question.
 fn Row.conflict(self, candidates: [Candidates], ties: [Tie]) -> Issue {
@@ -402,7 +402,7 @@ fn Row.ambiguity(
   proved require @has_distinct_headings()
   claim identical(Issue.ambiguous(result).topic(), @topic(catalog, fitting, asked))
   claim Issue.ambiguous(result).topic() is some(topic)
-    and @has_topic(catalog, fitting, asked, topic)
+    and @gives_topic(catalog, fitting, asked, topic)
 
   var context = @named.map(cell => cell.typed())
   for cell in @plain {
@@ -416,7 +416,7 @@ fn Row.ambiguity(
 
 fn Row.topic(self, catalog: Catalog, fitting: [Candidates], asked: Size) -> Topic {
   proved require fitting.size == @named.size and asked < fitting.size
-  claim @has_topic(catalog, fitting, asked, result)
+  claim @gives_topic(catalog, fitting, asked, result)
 
   Topic {
     asked: @named[asked].column.heading,
@@ -425,8 +425,8 @@ fn Row.topic(self, catalog: Catalog, fitting: [Candidates], asked: Size) -> Topi
   }
 }
 
-fn Named.fact(self, catalog: Catalog, ids: Candidates, is_asked: Bool) -> Fact {
-  claim @has_fact(catalog, ids, is_asked, result)
+fn NamedCell.fact(self, catalog: Catalog, ids: Candidates, is_asked: Bool) -> Fact {
+  claim @gives_fact(catalog, ids, is_asked, result)
 
   Fact {
     heading: @column.heading,

@@ -31,7 +31,7 @@ pub fn Draft.read_group(
   claim @is_sound(lines) and keeps_right(lines, old @rows, @rows)
   claim every row, line in lines { is_filled(line, group, @rows[row]) }
 
-  alike = rows_alike(catalog, group, sheet)
+  alike = rows_by_names_and_context(catalog, group, sheet)
   for texts, positions in alike {
     invariant every row, line in lines {
       is_filled(line, group, @rows[row]) or any _, left in _rest { left.has(row) }
@@ -43,7 +43,11 @@ pub fn Draft.read_group(
 }
 
 // Sheets repeat themselves, so each combination of names is read just once.
-fn rows_alike(catalog: Catalog, group: Group, sheet: Sheet) -> Map<List<Str>, List<Size>> {
+fn rows_by_names_and_context(
+  catalog: Catalog,
+  group: Group,
+  sheet: Sheet,
+) -> Map<List<Str>, List<Size>> {
   from sheet
   claim every row in 0..sheet.typed.size {
     any _, positions in result { positions.has(row) }

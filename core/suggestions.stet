@@ -13,8 +13,9 @@ pub fn Corrector.suggestions(edit self, question: Question) -> List<Suggestion>
     fails CorrectionError {
   match question.issue {
     :ambiguous(_) => []
-    :unknown(collection, name) => @for_unknown(collection, fold(name), @rows_alike(question))
-    :conflict(_) => @for_conflict(@rows_alike(question))
+    :unknown(collection, name) =>
+      @for_unknown(collection, fold(name), @rows_by_linked_texts(question))
+    :conflict(_) => @for_conflict(@rows_by_linked_texts(question))
   }
 }
 
@@ -25,15 +26,16 @@ pub fn Corrector.accept(self, question: Question, suggestion: Suggestion) -> Cor
   @correct(question, suggestion.text, suggestion.heading, suggestion.rows)
 }
 
-// A row's texts in one group, and which of those cells a question is about.
+// A row's texts in one group, and which of those cells a question finds fault with.
 data Linked { group: Size, texts: List<Text>, asked: List<Size> }
 
 // Sheets repeat themselves, so each combination of names is tried just once. An unknown name may be
 // in several groups of a row.
-type RowsAlike = Map<List<Linked>, List<Size>>
+type RowsByLinkedTexts = Map<List<Linked>, List<Size>>
 
-fn Corrector.rows_alike(self, question: Question) -> RowsAlike fails CorrectionError {
-  var alike = Map<List<Linked>, List<Size>>()
+fn Corrector.rows_by_linked_texts(self, question: Question) -> RowsByLinkedTexts
+    fails CorrectionError {
+  var by_texts = Map<List<Linked>, List<Size>>()
   for row in question.rows {
     cells = @spots(question.issue, row).chunks_by(spot => spot.group).map(spots => Linked {
       group: spots[0].group,
@@ -41,10 +43,10 @@ fn Corrector.rows_alike(self, question: Question) -> RowsAlike fails CorrectionE
       asked: spots.map(spot => spot.member),
     })
 
-    alike.get_or_insert(cells, []).push(row)
+    by_texts.get_or_insert(cells, []).push(row)
   }
 
-  alike
+  by_texts
 }
 
 fn Corrector.trial(self, linked: Linked, tried: [Size]) -> Trial? {
@@ -66,13 +68,13 @@ fn Corrector.for_unknown(
   edit self,
   collection: Str,
   folded: Str,
-  alike: RowsAlike,
+  by_texts: RowsByLinkedTexts,
 ) -> List<Suggestion> {
   near = @near_names(collection, folded)
-  pool = Pool.new(near, alike.size)
+  pool = Pool.new(near, by_texts.size)
   var fitted = List.filled(near.size, List<Size>())
   var known = Map<(Size, Outline), Set<Size>>()
-  for groups, rows in alike {
+  for groups, rows in by_texts {
     fitting = groups.map(linked => {
       trial = @trial(linked, linked.asked) else return Set<Size>()
       copy known.get_or_insert_by(
@@ -133,10 +135,10 @@ fn names_that_fit(trial: Trial, near: [Near], pool: Pool) -> Set<Size> {
   found
 }
 
-fn Corrector.for_conflict(edit self, alike: RowsAlike) -> List<Suggestion> {
+fn Corrector.for_conflict(edit self, by_texts: RowsByLinkedTexts) -> List<Suggestion> {
   // These go by their column's position in the layout, and their folded name.
   var found = Map<(Size, Text), Suggestion>()
-  for groups, rows in alike {
+  for groups, rows in by_texts {
     [linked] = groups else panic("a conflict's cells are linked")
     for member in linked.asked {
       id = @only_record(linked, member) else continue

@@ -6,16 +6,16 @@ import ./routes { Partway }
 import ./solver { Candidates, Tie }
 import ./ties { ties_among }
 
-// `named` has what each of `cells` began as, and `tried` has positions in both.
+// `origins` has what each of `cells` began as, and `tried` has positions in both.
 pub type Trial {
-  named: List<Named>,
+  origins: List<Origin>,
   cells: List<Candidates>,
   ties: List<Tie>,
   pub readonly tried: List<Size>,
 }
 
 // `member` is the column's position in the group, and `count` records go by the folded name.
-data Named { member: Size, name: Text, count: Size }
+data Origin { member: Size, name: Text, count: Size }
 
 // This many lookups are worth making in each row, to find that its trial is the same as another's.
 const quick_effort = 200.0
@@ -23,7 +23,7 @@ const quick_effort = 200.0
 // `texts` has the row's text in each of the group's columns, and `tried` has positions in that. Any
 // other cell that names no record is taken as blank. Returns none if it's plain that nothing fits.
 pub fn Trial.new(catalog: Catalog, group: Group, texts: [Str], tried: [Size]) -> Trial? {
-  var trial = Trial { named: [], cells: [], ties: [], tried: [] }
+  var trial = Trial { origins: [], cells: [], ties: [], tried: [] }
   for member, placed in group.columns {
     name: Text = if tried.has(member) { "" } else { fold(texts[member]) }
     ids = catalog.named(placed.column.collection, name)
@@ -33,11 +33,11 @@ pub fn Trial.new(catalog: Catalog, group: Group, texts: [Str], tried: [Size]) ->
       continue
     }
 
-    trial.named.push(Named { member, name, count: ids.size })
+    trial.origins.push(Origin { member, name, count: ids.size })
     trial.cells.push(ids)
   }
 
-  trial.ties = ties_among(group.ties, trial.named.map(cell => cell.member))
+  trial.ties = ties_among(group.ties, trial.origins.map(origin => origin.member))
   if trial.drop_quick_ties() and trial.drop_far_ties() { trial } else { none }
 }
 
@@ -105,21 +105,21 @@ type End =
 
 pub fn Trial.outline(self) -> Outline {
   Outline {
-    tried: @tried.map(at => @named[at].member),
+    tried: @tried.map(at => @origins[at].member),
     ties: @ties.map(tie => (@end(tie, tie.from), @end(tie, tie.to))),
   }
 }
 
 fn Trial.end(self, tie: Tie, at: Size) -> End {
-  cell = @named[at]
+  origin = @origins[at]
   ids = @cells[at]
-  if @tried.has(at) { return :tried(cell.member) }
-  if ids.size == cell.count and F64(ids.size) > quick_effort {
-    return :named(cell.member, cell.name)
+  if @tried.has(at) { return :tried(origin.member) }
+  if ids.size == origin.count and F64(ids.size) > quick_effort {
+    return :named(origin.member, origin.name)
   }
 
   // To a tried cell, all that matters of a free one is where the route leads from it.
   is_followed = @is_free(at) and @tried.any(each => tie.touches(each))
   effort = if is_followed { quick_effort } else { 0.0 }
-  :reached(cell.member, tie.route.partway(ids, is_forward: at == tie.from, max_effort: effort))
+  :reached(origin.member, tie.route.partway(ids, is_forward: at == tie.from, max_effort: effort))
 }

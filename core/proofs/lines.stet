@@ -156,11 +156,11 @@ proof fn same_topic(
   spec line = views.line
 
   require views.agree(), views.are_alike(reading, meant), is_within(reading, fitting)
-  require views.row.has_topic(line.catalog, fitting, asked, topic)
+  require views.row.gives_topic(line.catalog, fitting, asked, topic)
 
   claim asked < views.indexes.size
     and line.has_topic(views.linked, meant, views.indexes[asked], topic)
-  unfold views.row.has_topic(line.catalog, fitting, asked, topic)
+  unfold views.row.gives_topic(line.catalog, fitting, asked, topic)
   prove every index in views.linked {
     rules.has_cell(topic, line.layout.columns[index], line.name(index), line.key(meant, index))
   } by {
@@ -218,7 +218,7 @@ proof fn same_cell(
   require views.linked.has(index), line.layout.columns.get(index) == column
   require topic.facts.size == views.indexes.size
   require every at, cell in views.row.named {
-    cell.has_fact(line.catalog, fitting[at], at == asked, topic.facts[at])
+    cell.gives_fact(line.catalog, fitting[at], at == asked, topic.facts[at])
   }
 
   claim rules.has_cell(topic, column, line.name(index), line.key(meant, index))
@@ -239,7 +239,7 @@ proof fn same_answers_apply(views: Views, meant: Meaning, reading: [Id]) {
   }
 
   prove every fitting: List<Candidates>, asked: Size, topic: Topic {
-    if views.row.has_topic(line.catalog, fitting, asked, topic)
+    if views.row.gives_topic(line.catalog, fitting, asked, topic)
         and is_within(reading, fitting)
         and asked < reading.size
         and (any answer in views.book.answers {
@@ -333,7 +333,7 @@ proof fn choice_is_fair(views: Views, progress: Progress, asked: Size, topic: To
 
   claim asked < views.indexes.size
     and line.is_fair_choice(views.linked, views.indexes[asked], topic)
-  unfold views.row.has_topic(line.catalog, fitting, asked, topic)
+  unfold views.row.gives_topic(line.catalog, fitting, asked, topic)
   spec column = views.indexes[asked]
   prove every at, fact in topic.facts { (fact.heading == topic.asked) == (at == asked) } by {
     prove line.is_named(views.linked, views.indexes[at]) and line.is_named(views.linked, column)

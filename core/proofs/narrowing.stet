@@ -84,7 +84,7 @@ spec fn Row.may_ask(
   topic: Topic,
 ) -> Bool {
   asked < progress.fitting.size
-    and @has_topic(catalog, progress.fitting, asked, topic)
+    and @gives_topic(catalog, progress.fitting, asked, topic)
     and @is_unanswered(catalog, book, progress, asked, topic)
     and (progress.fitting[asked].size > 1 or @overrules(catalog, book, progress, asked))
 }
@@ -168,13 +168,14 @@ spec fn Row.is_about(
     and topic.asked == @named[asked].column.heading
     and topic.facts.size == @named.size
     and topic.facts[asked].open_name is not none
-    and @had_plain(topic.plain)
+    and @accepts_context(topic.plain)
     and every at, cell in @named {
-      cell.had_fact(catalog, progress.fitting[at], progress.answered.has(at), topic.facts[at])
+      cell.accepts_fact(catalog, progress.fitting[at], progress.answered.has(at), topic.facts[at])
     }
 }
 
-spec fn Named.had_fact(
+// An earlier question that had this fact is still about the cell, whichever records fitted then.
+spec fn NamedCell.accepts_fact(
   self,
   catalog: Catalog,
   ids: Candidates,
@@ -241,7 +242,7 @@ spec fn Row.narrows_to(
 spec fn Row.rules_out(self, catalog: Catalog, book: AnswerBook, reading: [Id]) -> Bool {
   opaque
   any fitting: List<Candidates>, asked: Size, topic: Topic {
-    @has_topic(catalog, fitting, asked, topic)
+    @gives_topic(catalog, fitting, asked, topic)
       and is_within(reading, fitting)
       and asked < reading.size
       and any answer in book.answers {
@@ -255,7 +256,7 @@ spec fn is_within(reading: [Id], cells: [Candidates]) -> Bool {
 }
 
 // The topic asks about this cell. It has all of the row's other cells, under their headings.
-spec fn Row.has_topic(
+spec fn Row.gives_topic(
   self,
   catalog: Catalog,
   fitting: [Candidates],
@@ -267,17 +268,17 @@ spec fn Row.has_topic(
     and fitting.size == @named.size
     and topic.asked == @named[asked].column.heading
     and topic.facts.size == @named.size
-    and @has_plain(topic.plain)
+    and @gives_context(topic.plain)
     and every at, cell in @named {
-      cell.has_fact(catalog, fitting[at], at == asked, topic.facts[at])
+      cell.gives_fact(catalog, fitting[at], at == asked, topic.facts[at])
     }
 }
 
-spec fn Row.has_plain(self, plain: [(Text, Text)]) -> Bool {
+spec fn Row.gives_context(self, plain: [(Text, Text)]) -> Bool {
   plain == @folded_plain() and @is_listed_in(plain)
 }
 
-spec fn Row.had_plain(self, plain: [(Text, Text)]) -> Bool {
+spec fn Row.accepts_context(self, plain: [(Text, Text)]) -> Bool {
   @is_listed_in(plain) and (plain == @folded_plain() or any each in @plains() { each == plain })
 }
 
@@ -293,7 +294,8 @@ spec fn Row.is_listed_in(self, plain: [(Text, Text)]) -> Bool {
     }
 }
 
-spec fn Named.has_fact(
+// This is the very fact that today's question has for the cell.
+spec fn NamedCell.gives_fact(
   self,
   catalog: Catalog,
   ids: Candidates,
@@ -405,7 +407,8 @@ proof fn own_topic_is_about(
   asked: Size,
   topic: Topic,
 ) {
-  require progress.follows(candidates, ties), row.has_topic(catalog, progress.fitting, asked, topic)
+  require progress.follows(candidates, ties),
+    row.gives_topic(catalog, progress.fitting, asked, topic)
   require asked < progress.fitting.size, progress.fitting[asked].size > 1
   claim row.is_about(catalog, progress, asked, topic)
 }
@@ -446,7 +449,7 @@ proof fn answer_is_followed(
   answer: Answer,
 ) {
   require row.reaches(catalog, book, candidates, ties, before), have_own_keys(catalog, candidates)
-  require book.answers.has(answer), row.has_topic(catalog, before.fitting, asked, answer.topic)
+  require book.answers.has(answer), row.gives_topic(catalog, before.fitting, asked, answer.topic)
   require after.settles(before, catalog, asked, answer.key, ties)
   claim row.reaches(catalog, book, candidates, ties, after)
 
@@ -490,12 +493,12 @@ proof fn one_choice_is_fair(
 ) {
   require row.reaches(catalog, book, candidates, ties, progress), row.has_distinct_headings()
   require row.overrules(catalog, book, progress, asked)
-  require question is some(topic) and row.has_topic(catalog, progress.fitting, asked, topic)
+  require question is some(topic) and row.gives_topic(catalog, progress.fitting, asked, topic)
   claim row.is_fair(catalog, book, candidates, ties, question)
 
   topic = question else return
   prove row.may_ask(catalog, book, progress, asked, topic) by {
-    unfold row.has_topic(catalog, progress.fitting, asked, topic)
+    unfold row.gives_topic(catalog, progress.fitting, asked, topic)
     prove every key: Text {
       if topic.offers(key) { topic.facts[asked].keys.has(key) }
     }

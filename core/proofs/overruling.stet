@@ -85,7 +85,12 @@ proof fn same_old_cell(
   require views.linked.has(index), line.layout.columns.get(index) == column
   require topic.facts.size == views.indexes.size, progress.fitting.size == views.indexes.size
   require every at, cell in views.row.named {
-    cell.had_fact(line.catalog, progress.fitting[at], progress.answered.has(at), topic.facts[at])
+    cell.accepts_fact(
+      line.catalog,
+      progress.fitting[at],
+      progress.answered.has(at),
+      topic.facts[at],
+    )
   }
 
   claim rules.had_cell(topic, column, line.name(index), line.key(meant, index))
@@ -187,7 +192,7 @@ proof fn own_topic_follows_layout(views: Views, fitting: [Candidates], asked: Si
   spec headings = views.line.layout.headings()
 
   require views.same_names(), views.same_order()
-  require views.row.has_topic(views.line.catalog, fitting, asked, topic)
+  require views.row.gives_topic(views.line.catalog, fitting, asked, topic)
 
   claim topic.follows(headings)
   prove every at, cell in views.row.named {
@@ -202,7 +207,7 @@ proof fn same_unanswered(views: Views, progress: Progress, asked: Size, topic: T
 
   require views.agree(), views.reaches(progress), asked < views.indexes.size
   require not progress.fitting[asked].is_empty()
-  require views.row.has_topic(line.catalog, progress.fitting, asked, topic)
+  require views.row.gives_topic(line.catalog, progress.fitting, asked, topic)
   require views.row.is_unanswered(line.catalog, views.book, progress, asked, topic)
 
   claim line.is_unanswered(views.linked, views.indexes[asked], topic)
