@@ -211,7 +211,7 @@ internal spec fn Line.is_fair_choice(self, linked: [Size], column: Size, topic: 
     })
     and every meant: Meaning {
       if @can_mean(linked, meant) {
-        @has_topic(linked, meant, column, topic) or @rules_out(linked, meant)
+        @matches(linked, meant, column, topic, :by_choices) or @rules_out(linked, meant)
       }
     }
 }
@@ -236,7 +236,7 @@ internal spec fn Line.overrules(self, linked: [Size], column: Size, key: Text) -
   opaque
   any answer in @answers {
     answer.key != key and @is_about(linked, column, answer.topic) and every meant: Meaning {
-      if @can_mean(linked, meant) and @had_topic(linked, meant, column, answer.topic) {
+      if @can_mean(linked, meant) and @matches(linked, meant, column, answer.topic, :by_name) {
         @key(meant, column) == key
       }
     }
@@ -248,11 +248,11 @@ internal spec fn Line.overrules(self, linked: [Size], column: Size, key: Text) -
 internal spec fn Line.is_about(self, linked: [Size], column: Size, topic: Topic) -> Bool {
   opaque
   (any meant: Meaning {
-    @can_mean(linked, meant) and @had_topic(linked, meant, column, topic)
+    @can_mean(linked, meant) and @matches(linked, meant, column, topic, :by_name)
   })
     and every meant: Meaning {
       if @can_mean(linked, meant) {
-        @had_topic(linked, meant, column, topic) or @rules_out(linked, meant)
+        @matches(linked, meant, column, topic, :by_name) or @rules_out(linked, meant)
       }
     }
 }
@@ -296,24 +296,48 @@ internal spec fn Line.rules_out(self, linked: [Size], meant: Meaning) -> Bool {
   opaque
   any answer in @answers {
     any column: Size {
-      @has_topic(linked, meant, column, answer.topic) and @key(meant, column) != answer.key
+      @matches(linked, meant, column, answer.topic, :by_choices)
+        and @key(meant, column) != answer.key
+    }
+  }
+}
+
+// How closely a linked cell has to match what a topic says of it.
+internal type Match =
+  // It's there as this same record, or as this same name with the record among its choices. An
+  // answer needs this to rule a record out.
+  | by_choices
+  // It was settled as this same record, or was open with this same name, whichever records fitted.
+  // An answer needs just this to be about a name.
+  | by_name
+
+spec fn Match.allows(self, fact: Fact, name: Text, meant_key: Text?) -> Bool {
+  match self {
+    :by_choices => meant_key is some(key)
+      and fact.keys.has(key)
+      and (fact.keys.size == 1 or fact.open_name == name)
+    :by_name => if fact.open_name is some(open) {
+      open == name
+    } else {
+      fact.keys.size == 1 and meant_key == fact.keys[0]
     }
   }
 }
 
 // The topic asks about this column's name, as it's spelled here. It agrees with the row on every
 // linked cell and every `context` cell, even on which of them are blank.
-internal spec fn Line.has_topic(
+internal spec fn Line.matches(
   self,
   linked: [Size],
   meant: Meaning,
   asked: Size,
   topic: Topic,
+  how: Match,
 ) -> Bool {
   opaque
   linked.has(asked) and @asks_about(topic, asked) and every index in linked {
     @layout.columns.get(index) is some(column)
-      and has_cell(topic, column, @name(index), @key(meant, index))
+      and matches_cell(topic, column, @name(index), @key(meant, index), how)
       and @has_context(topic, column)
   }
 }
@@ -327,50 +351,20 @@ internal spec fn Line.asks_about(self, topic: Topic, asked: Size) -> Bool {
     }
 }
 
-// The cell is there as this same record, or as this same name with the record among its choices.
-internal spec fn has_cell(topic: Topic, column: Column, name: Text, meant_key: Text?) -> Bool {
-  opaque
-  (name.is_empty() or any fact in topic.facts { fold(fact.heading) == fold(column.heading) })
-    and every fact in topic.facts {
-      if fold(fact.heading) == fold(column.heading) {
-        not name.is_empty()
-          and fact.collection == column.collection
-          and meant_key is some(key)
-          and fact.keys.has(key)
-          and (fact.keys.size == 1 or fact.open_name == name)
-      }
-    }
-}
-
-// This is like `has_topic`, but any records may have fitted the topic's open cells.
-internal spec fn Line.had_topic(
-  self,
-  linked: [Size],
-  meant: Meaning,
-  asked: Size,
+internal spec fn matches_cell(
   topic: Topic,
+  column: Column,
+  name: Text,
+  meant_key: Text?,
+  how: Match,
 ) -> Bool {
   opaque
-  linked.has(asked) and @asks_about(topic, asked) and every index in linked {
-    @layout.columns.get(index) is some(column)
-      and had_cell(topic, column, @name(index), @key(meant, index))
-      and @has_context(topic, column)
-  }
-}
-
-// The cell was settled as this same record, or was open with this same name.
-internal spec fn had_cell(topic: Topic, column: Column, name: Text, meant_key: Text?) -> Bool {
-  opaque
   (name.is_empty() or any fact in topic.facts { fold(fact.heading) == fold(column.heading) })
     and every fact in topic.facts {
       if fold(fact.heading) == fold(column.heading) {
         not name.is_empty()
           and fact.collection == column.collection
-          and if fact.open_name is some(open) {
-            open == name
-          } else {
-            fact.keys.size == 1 and meant_key == fact.keys[0]
-          }
+          and how.allows(fact, name, meant_key)
       }
     }
 }
@@ -397,11 +391,14 @@ internal proof fn like_topics_agree(
   another: Topic,
 ) {
   require one.is_like(another)
-  claim line.has_topic(linked, meant, asked, one) == line.has_topic(linked, meant, asked, another)
-  claim line.had_topic(linked, meant, asked, one) == line.had_topic(linked, meant, asked, another)
+  claim line.matches(linked, meant, asked, one, :by_choices)
+    == line.matches(linked, meant, asked, another, :by_choices)
+  claim line.matches(linked, meant, asked, one, :by_name)
+    == line.matches(linked, meant, asked, another, :by_name)
 
   prove every column: Column, name: Text, key: Text? {
-    had_cell(one, column, name, key) == had_cell(another, column, name, key)
+    matches_cell(one, column, name, key, :by_name)
+      == matches_cell(another, column, name, key, :by_name)
   }
 }
 

@@ -159,10 +159,16 @@ proof fn same_topic(
   require views.row.gives_topic(line.catalog, fitting, asked, topic)
 
   claim asked < views.indexes.size
-    and line.has_topic(views.linked, meant, views.indexes[asked], topic)
+    and line.matches(views.linked, meant, views.indexes[asked], topic, :by_choices)
   unfold views.row.gives_topic(line.catalog, fitting, asked, topic)
   prove every index in views.linked {
-    rules.has_cell(topic, line.layout.columns[index], line.name(index), line.key(meant, index))
+    rules.matches_cell(
+      topic,
+      line.layout.columns[index],
+      line.name(index),
+      line.key(meant, index),
+      :by_choices,
+    )
   } by {
     same_cell(views, meant, reading, fitting, asked, topic, index, line.layout.columns[index])
   }
@@ -171,7 +177,7 @@ proof fn same_topic(
     same_plain(views, topic, index, line.layout.columns[index])
   }
 
-  unfold line.has_topic(views.linked, meant, views.indexes[asked], topic)
+  unfold line.matches(views.linked, meant, views.indexes[asked], topic, :by_choices)
 }
 
 proof fn same_plain(views: Views, topic: Topic, index: Size, column: Column) {
@@ -221,7 +227,7 @@ proof fn same_cell(
     cell.gives_fact(line.catalog, fitting[at], at == asked, topic.facts[at])
   }
 
-  claim rules.has_cell(topic, column, line.name(index), line.key(meant, index))
+  claim rules.matches_cell(topic, column, line.name(index), line.key(meant, index), :by_choices)
 
   if views.indexes.find(index) is some(own) {
     prove fitting[own].has(reading[own]) and fitting[own].size >= 1
@@ -358,7 +364,8 @@ proof fn choice_is_fair(views: Views, progress: Progress, asked: Size, topic: To
   same_unanswered(views, progress, asked, topic)
   prove every meant: Meaning {
     if line.can_mean(views.linked, meant) {
-      line.has_topic(views.linked, meant, column, topic) or line.rules_out(views.linked, meant)
+      line.matches(views.linked, meant, column, topic, :by_choices)
+        or line.rules_out(views.linked, meant)
     }
   } by {
     spec reading = views.reading_of(meant)

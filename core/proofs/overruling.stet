@@ -54,12 +54,18 @@ proof fn same_old_topic(
   require views.row.is_about(line.catalog, progress, asked, topic)
 
   claim asked < views.indexes.size
-    and line.had_topic(views.linked, meant, views.indexes[asked], topic)
+    and line.matches(views.linked, meant, views.indexes[asked], topic, :by_name)
       == keeps_settled(line.catalog, reading, topic)
   prove views.linked.has(views.indexes[asked]) and line.asks_about(topic, views.indexes[asked])
   if keeps_settled(line.catalog, reading, topic) {
     prove every index in views.linked {
-      rules.had_cell(topic, line.layout.columns[index], line.name(index), line.key(meant, index))
+      rules.matches_cell(
+        topic,
+        line.layout.columns[index],
+        line.name(index),
+        line.key(meant, index),
+        :by_name,
+      )
     } by {
       same_old_cell(views, progress, topic, meant, reading, index, line.layout.columns[index])
     }
@@ -93,14 +99,14 @@ proof fn same_old_cell(
     )
   }
 
-  claim rules.had_cell(topic, column, line.name(index), line.key(meant, index))
+  claim rules.matches_cell(topic, column, line.name(index), line.key(meant, index), :by_name)
     == if views.indexes.find(index) is some(own) {
       keeps_fact(line.catalog, reading[own], topic.facts[own])
     } else {
       true
     }
 
-  unfold rules.had_cell(topic, column, line.name(index), line.key(meant, index))
+  unfold rules.matches_cell(topic, column, line.name(index), line.key(meant, index), :by_name)
 }
 
 proof fn same_meanings_left(
@@ -116,7 +122,7 @@ proof fn same_meanings_left(
   require views.agree(), views.reaches(progress), line.can_mean(views.linked, meant)
   require asked < views.indexes.size, views.row.is_about(line.catalog, progress, asked, topic)
 
-  claim line.had_topic(views.linked, meant, views.indexes[asked], topic)
+  claim line.matches(views.linked, meant, views.indexes[asked], topic, :by_name)
     == is_within(reading, progress.fitting)
   meaning_is_reading(views, meant)
   same_old_topic(views, progress, asked, topic, meant, reading)
@@ -137,7 +143,8 @@ proof fn same_about(views: Views, progress: Progress, asked: Size, topic: Topic)
   prove every reading: List<Id> {
     if views.is_reading(reading) and is_within(reading, progress.fitting) {
       any meant: Meaning {
-        line.can_mean(views.linked, meant) and line.had_topic(views.linked, meant, column, topic)
+        line.can_mean(views.linked, meant)
+          and line.matches(views.linked, meant, column, topic, :by_name)
       }
     }
   } by {
@@ -157,7 +164,8 @@ proof fn same_about(views: Views, progress: Progress, asked: Size, topic: Topic)
 
   prove every meant: Meaning {
     if line.can_mean(views.linked, meant) {
-      line.had_topic(views.linked, meant, column, topic) or line.rules_out(views.linked, meant)
+      line.matches(views.linked, meant, column, topic, :by_name)
+        or line.rules_out(views.linked, meant)
     }
   } by {
     meaning_is_reading(views, meant)
@@ -180,8 +188,8 @@ proof fn given_is_about(views: Views, progress: Progress, asked: Size, at: Size)
   spec given = line.answers[at].topic
   same_about(views, progress, asked, topic)
   prove every meant: Meaning {
-    line.had_topic(views.linked, meant, column, topic)
-      == line.had_topic(views.linked, meant, column, given)
+    line.matches(views.linked, meant, column, topic, :by_name)
+      == line.matches(views.linked, meant, column, given, :by_name)
   } by {
     rules.like_topics_agree(line, views.linked, meant, column, topic, given)
   }
@@ -246,7 +254,8 @@ proof fn same_overruling(views: Views, progress: Progress, asked: Size) {
     given_is_about(views, progress, asked, at)
     spec given = line.answers[at].topic
     prove every meant: Meaning {
-      if line.can_mean(views.linked, meant) and line.had_topic(views.linked, meant, column, given) {
+      if line.can_mean(views.linked, meant)
+          and line.matches(views.linked, meant, column, given, :by_name) {
         line.key(meant, column) == key
       }
     } by {
