@@ -3,27 +3,27 @@ import json { Json }
 import ./names { fold, is_same, refold }
 
 // An ambiguous name with all of its relevant context. `asked` is the heading of its column.
-// `facts` follows the layout that it was asked under. `plain` has a heading and a text for each
+// `facts` follows the layout that it was asked under. `context` has a heading and a text for each
 // cell of its group's `Context`, both folded, and is `tidied`.
-internal data Topic { asked: Text, facts: List<Fact>, plain: List<(Text, Text)> }
+internal data Topic { asked: Text, facts: List<Fact>, context: List<(Text, Text)> }
 
 // What's known of a cell that isn't blank. Once it's settled its spelling no longer matters, so
 // "IL" and "Illinois" are the same context. Until then, its name and the keys that fit both do.
 // The cell that's asked about is open, even if just one key fits.
 internal data Fact { heading: Text, collection: Text, open_name: Text?, keys: List<Text> }
 
-// A topic as it's saved. An old one may hold marks that rows no longer keep, and has `plain` as its
-// layout spelled and listed it.
+// A topic as it's saved, where its context is called `plain`. An old one may hold marks that rows
+// no longer keep, and has its context as its layout spelled and listed it.
 data SavedTopic { asked: Text, facts: List<Fact>, plain: List<(Text, Text)> }
 
 pub Topic is StandIn {
-  fn stand_in(self) -> SavedTopic { SavedTopic { asked: @asked, facts: @facts, plain: @plain } }
+  fn stand_in(self) -> SavedTopic { SavedTopic { asked: @asked, facts: @facts, plain: @context } }
 
   fn from_stand_in(take saved: SavedTopic) -> Topic? {
     for edit fact in saved.facts { fact.open_name = fact.open_name.map(name => refold(name)) }
     for edit cell in saved.plain { cell = (fold(cell.0), refold(cell.1)) }
     saved.plain.retain(cell => not cell.1.is_empty())
-    Topic { asked: saved.asked, facts: saved.facts, plain: tidied(saved.plain) }
+    Topic { asked: saved.asked, facts: saved.facts, context: tidied(saved.plain) }
   }
 }
 
@@ -72,7 +72,7 @@ fn Topic.under(self, headings: [Text]) -> Topic {
     permutation_sorted(facts, respelled, (a, b) => a.position(headings) < b.position(headings))
   }
 
-  Topic { asked: spelled_as(headings, @asked), facts, plain: @plain }
+  Topic { asked: spelled_as(headings, @asked), facts, context: @context }
 }
 
 fn Fact.position(self, headings: [Text]) -> Size { headings.find(@heading) else headings.size }
@@ -90,7 +90,7 @@ fn spelled_as(headings: [Text], heading: Text) -> Text {
 internal spec fn Topic.is_like(self, other: Topic) -> Bool {
   opaque
   fold(@asked) == fold(other.asked)
-    and @plain == other.plain
+    and @context == other.context
     and (every fact in @facts {
       any each in other.facts { fact.is_like(each) }
     })
@@ -126,14 +126,15 @@ internal data Standing {
   is_answered: Bool,
 }
 
-// All that decides which answers are about a row's names. A topic's `plain` may be any of `plains`.
-internal data Situation { cells: List<Standing>, plains: List<List<(Text, Text)>> }
+// All that decides which answers are about a row's names. A topic's `context` may be any of
+// `contexts`.
+internal data Situation { cells: List<Standing>, contexts: List<List<(Text, Text)>> }
 
 // An answer to this topic is about the name, whichever records fitted when it was given.
 internal spec fn Topic.is_about(self, now: Situation, asked: Size) -> Bool {
   asked < now.cells.size
     and @asked == now.cells[asked].heading
-    and now.plains.has(@plain)
+    and now.contexts.has(@context)
     and @facts.size == now.cells.size
     and @facts[asked].open_name is not none
     and every at, cell in now.cells { @facts[at].is_true_of(cell) }
@@ -157,15 +158,15 @@ fn Topic.shape(self) -> Shape { @facts.map(fact => fact.open_name is not none) }
 // Returns the topic without the keys that fitted its open cells.
 fn Topic.scope(self) -> Topic {
   facts = @facts.map(fact => if fact.open_name is none { fact } else { Fact { ..fact, keys: [] } })
-  Topic { asked: @asked, facts, plain: @plain }
+  Topic { asked: @asked, facts, context: @context }
 }
 
-// Returns the scope of all the answers of this shape and `plain` that are about a name, if there
+// Returns the scope of all the answers of this shape and `context` that are about a name, if there
 // can be any.
-fn Situation.scope(self, asked: Size, shape: Shape, plain: [(Text, Text)]) -> Topic? {
-  proved require asked < @cells.size and any each in @plains { each == plain }
+fn Situation.scope(self, asked: Size, shape: Shape, context: [(Text, Text)]) -> Topic? {
+  proved require asked < @cells.size and any each in @contexts { each == context }
   claim every topic: Topic {
-    (topic.is_about(self, asked) and topic.shape() == shape and topic.plain == plain)
+    (topic.is_about(self, asked) and topic.shape() == shape and topic.context == context)
       == (result == topic.scope())
   }
 
@@ -173,7 +174,7 @@ fn Situation.scope(self, asked: Size, shape: Shape, plain: [(Text, Text)]) -> To
 
   var facts = List<Fact>()
   for at, cell in @cells { facts.push(try cell.fact(shape[at])) }
-  Topic { asked: @cells[asked].heading, facts, plain }
+  Topic { asked: @cells[asked].heading, facts, context }
 }
 
 fn Standing.fact(self, was_open: Bool) -> Fact? {
@@ -302,8 +303,8 @@ fn AnswerBook.last_of_shape(self, now: Situation, asked: Size, shape: Shape) -> 
   }
 
   var latest: Size? = none
-  for plain in now.plains {
-    scope = now.scope(asked, shape, plain) else continue
+  for context in now.contexts {
+    scope = now.scope(asked, shape, context) else continue
     at = @last.get(scope) else continue
     latest = max(at, latest else at)
   }

@@ -18,9 +18,9 @@ pub type Cell = blank | key(Text) | open
 // There's a cell for each of the group's columns.
 pub data Outcome { cells: List<Cell>, issues: List<Issue> }
 
-// The cells that aren't blank. `plain` has those that are just context, and `leads_back` is its
+// The cells that aren't blank. `context` has those that are just context, and `leads_back` is its
 // group's.
-data Row { named: List<NamedCell>, plain: List<Typed>, leads_back: Bool }
+data Row { named: List<NamedCell>, context: List<Typed>, leads_back: Bool }
 
 // `member` is the column's position in the group.
 data NamedCell { member: Size, column: read Column, text: Str, folded: Text }
@@ -316,32 +316,32 @@ fn Row.situation(self, catalog: Catalog, progress: Progress) -> Situation {
     is_answered: progress.answered.has(at),
   })
 
-  Situation { cells, plains: @plains() }
+  Situation { cells, contexts: @accepted_contexts() }
 }
 
 fn only_key(catalog: Catalog, ids: Candidates) -> Text? { catalog.record(try solver.only(ids)).key }
 
-fn Row.folded_plain(self) -> List<(Text, Text)> {
+fn Row.folded_context(self) -> List<(Text, Text)> {
   claim @is_listed_in(result)
 
-  answers.tidied(@plain.map(cell => (fold(cell.heading), fold(cell.text))))
+  answers.tidied(@context.map(cell => (fold(cell.heading), fold(cell.text))))
 }
 
 // Returns the context cells that an answer about this row may have. If the context leads back to a
 // name of the row's own, that brought in its linked cells' texts for as long as it was shared. The
 // answer has to outlast that, since it ends just when the chosen record goes.
-fn Row.plains(self) -> List<List<(Text, Text)>> {
-  claim result.has(@folded_plain()) and every each in result { @is_listed_in(each) }
+fn Row.accepted_contexts(self) -> List<List<(Text, Text)>> {
+  claim result.has(@folded_context()) and every each in result { @is_listed_in(each) }
 
-  plain = @folded_plain()
-  if not @leads_back { return [plain] }
-  [answers.tidied(plain + @named.map(cell => (fold(cell.column.heading), cell.folded))), plain]
+  context = @folded_context()
+  if not @leads_back { return [context] }
+  [answers.tidied(context + @named.map(cell => (fold(cell.column.heading), cell.folded))), context]
 }
 
 fn Row.new(catalog: Catalog, group: Group, texts: [Str]) -> Row {
   claim result.is_from(catalog, group, texts)
 
-  var row = Row { named: [], plain: [], leads_back: group.leads_back() }
+  var row = Row { named: [], context: [], leads_back: group.leads_back() }
   for member, text in texts {
     folded = fold(text)
     if member < group.columns.size {
@@ -349,7 +349,7 @@ fn Row.new(catalog: Catalog, group: Group, texts: [Str]) -> Row {
       if group.blanks.has(catalog, column.collection, folded) { continue }
       row.named.push(NamedCell { member, column, text, folded })
     } else if not folded.is_empty() {
-      row.plain.push(Typed { heading: group.context.heading(member - group.columns.size), text })
+      row.context.push(Typed { heading: group.context.heading(member - group.columns.size), text })
     }
   }
 
@@ -404,14 +404,14 @@ fn Row.ambiguity(
   claim Issue.ambiguous(result).topic() is some(topic)
     and @gives_topic(catalog, fitting, asked, topic)
 
-  var context = @named.map(cell => cell.typed())
-  for cell in @plain {
-    if not context.any(shown => fold(shown.heading) == fold(cell.heading)) { context.push(cell) }
+  var shown = @named.map(cell => cell.typed())
+  for cell in @context {
+    if not shown.any(each => fold(each.heading) == fold(cell.heading)) { shown.push(cell) }
   }
 
-  cell = context.remove(asked)
+  cell = shown.remove(asked)
   choices = fitting[asked].map(id => copy catalog.record(id)).sorted_by(record => record.key[..])
-  questions.ambiguity(cell, choices, context, earlier_key, @topic(catalog, fitting, asked))
+  questions.ambiguity(cell, choices, shown, earlier_key, @topic(catalog, fitting, asked))
 }
 
 fn Row.topic(self, catalog: Catalog, fitting: [Candidates], asked: Size) -> Topic {
@@ -421,7 +421,7 @@ fn Row.topic(self, catalog: Catalog, fitting: [Candidates], asked: Size) -> Topi
   Topic {
     asked: @named[asked].column.heading,
     facts: List.filled_by(@named.size, at => @named[at].fact(catalog, fitting[at], at == asked)),
-    plain: @folded_plain(),
+    context: @folded_context(),
   }
 }
 

@@ -371,12 +371,12 @@ internal spec fn matches_cell(
 
 internal spec fn Line.has_context(self, topic: Topic, column: Column) -> Bool {
   opaque
-  every heading in column.context { has_plain(topic, heading, @name_under(heading)) }
+  every heading in column.context { has_context_cell(topic, heading, @name_under(heading)) }
 }
 
-internal spec fn has_plain(topic: Topic, heading: Text, text: Text) -> Bool {
-  (text.is_empty() or any cell in topic.plain { cell.0 == fold(heading) })
-    and every cell in topic.plain {
+internal spec fn has_context_cell(topic: Topic, heading: Text, text: Text) -> Bool {
+  (text.is_empty() or any cell in topic.context { cell.0 == fold(heading) })
+    and every cell in topic.context {
       if cell.0 == fold(heading) { not text.is_empty() and cell.1 == text }
     }
 }

@@ -5,13 +5,13 @@ import ./company { company_without }
 import ./imports { Import, shown_questions, shown_rows }
 
 // P4 for "Sam, Payroll, Finance", as an earlier version saved it.
-fn old_answer(plain: Str) -> Answer {
+fn old_answer(context: Str) -> Answer {
   json.decode<Answer>(
     `{"topic":{"asked":"Person","facts":[`
       + `{"heading":"Person","collection":"person","open_name":"sam","keys":["P3","P4"]},`
       + `{"heading":"Team","collection":"team","keys":["T3"]},`
       + `{"heading":"Dept","collection":"dept","keys":["D1"]}],"plain":`
-      + plain
+      + context
       + `},"key":"P4"}`
   )
 }

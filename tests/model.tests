@@ -164,9 +164,9 @@ fn World.check(self, report: Report, given: [Given]) {
 
     // The person is shown each cell of the context once, as it's spelled in the first row.
     named = @as_listed(@linked_to(column)).filter(at => @name(row, at) != "")
-    plain = @context_cells(row, column)
+    context = @context_cells(row, column)
     expect ([found.cell] + found.context).map(cell => (column_of(cell.heading), cell.text))
-      == Set.of([column] + named + plain).keys().map(at => (at, @typed(row, at)))
+      == Set.of([column] + named + context).keys().map(at => (at, @typed(row, at)))
   }
 }
 

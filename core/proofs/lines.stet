@@ -76,12 +76,12 @@ spec fn Views.stands_for(self, tie: Tie, link: Link) -> Bool {
 
 spec fn Views.same_context(self) -> Bool {
   opaque
-  (every cell in @row.plain {
+  (every cell in @row.context {
     fold(cell.text) == @line.name_under(cell.heading) and not fold(cell.text).is_empty()
   })
     and every index in @linked {
       @line.layout.columns.get(index) is some(column) and every heading in column.context {
-        @line.name_under(heading).is_empty() or any cell in @row.plain { cell.heading == heading }
+        @line.name_under(heading).is_empty() or any cell in @row.context { cell.heading == heading }
       }
     }
 }
@@ -174,16 +174,16 @@ proof fn same_topic(
   }
 
   prove every index in views.linked { line.has_context(topic, line.layout.columns[index]) } by {
-    same_plain(views, topic, index, line.layout.columns[index])
+    same_context_cells(views, topic, index, line.layout.columns[index])
   }
 
   unfold line.matches(views.linked, meant, views.indexes[asked], topic, :by_choices)
 }
 
-proof fn same_plain(views: Views, topic: Topic, index: Size, column: Column) {
+proof fn same_context_cells(views: Views, topic: Topic, index: Size, column: Column) {
   spec line = views.line
 
-  require views.same_names(), views.same_context(), views.row.is_listed_in(topic.plain)
+  require views.same_names(), views.same_context(), views.row.is_listed_in(topic.context)
   require views.linked.has(index), line.layout.columns.get(index) == column
 
   claim line.has_context(topic, column)
@@ -194,7 +194,7 @@ proof fn same_plain(views: Views, topic: Topic, index: Size, column: Column) {
   }
 
   prove every heading in column.context {
-    rules.has_plain(topic, heading, line.name_under(heading))
+    rules.has_context_cell(topic, heading, line.name_under(heading))
   } by {
     prove every other: Text {
       if fold(other) == fold(heading) { line.name_under(other) == line.name_under(heading) }
@@ -204,7 +204,7 @@ proof fn same_plain(views: Views, topic: Topic, index: Size, column: Column) {
     }
 
     unfold views.same_context()
-    unfold views.row.is_listed_in(topic.plain)
+    unfold views.row.is_listed_in(topic.context)
   }
 }
 

@@ -168,7 +168,7 @@ spec fn Row.is_about(
     and topic.asked == @named[asked].column.heading
     and topic.facts.size == @named.size
     and topic.facts[asked].open_name is not none
-    and @accepts_context(topic.plain)
+    and @accepts_context(topic.context)
     and every at, cell in @named {
       cell.accepts_fact(catalog, progress.fitting[at], progress.answered.has(at), topic.facts[at])
     }
@@ -268,26 +268,27 @@ spec fn Row.gives_topic(
     and fitting.size == @named.size
     and topic.asked == @named[asked].column.heading
     and topic.facts.size == @named.size
-    and @gives_context(topic.plain)
+    and @gives_context(topic.context)
     and every at, cell in @named {
       cell.gives_fact(catalog, fitting[at], at == asked, topic.facts[at])
     }
 }
 
-spec fn Row.gives_context(self, plain: [(Text, Text)]) -> Bool {
-  plain == @folded_plain() and @is_listed_in(plain)
+spec fn Row.gives_context(self, context: [(Text, Text)]) -> Bool {
+  context == @folded_context() and @is_listed_in(context)
 }
 
-spec fn Row.accepts_context(self, plain: [(Text, Text)]) -> Bool {
-  @is_listed_in(plain) and (plain == @folded_plain() or any each in @plains() { each == plain })
+spec fn Row.accepts_context(self, context: [(Text, Text)]) -> Bool {
+  @is_listed_in(context)
+    and (context == @folded_context() or any each in @accepted_contexts() { each == context })
 }
 
 // The list has the row's context cells, and perhaps its names, all folded.
-spec fn Row.is_listed_in(self, plain: [(Text, Text)]) -> Bool {
+spec fn Row.is_listed_in(self, context: [(Text, Text)]) -> Bool {
   opaque
-  (every cell in @plain { plain.has((fold(cell.heading), fold(cell.text))) })
-    and every each in plain {
-      (any cell in @plain { each.0 == fold(cell.heading) and each.1 == fold(cell.text) })
+  (every cell in @context { context.has((fold(cell.heading), fold(cell.text))) })
+    and every each in context {
+      (any cell in @context { each.0 == fold(cell.heading) and each.1 == fold(cell.text) })
         or any cell in @named {
           each.0 == fold(cell.column.heading) and each.1 == cell.folded
         }
@@ -349,8 +350,9 @@ spec fn Row.is_from(self, catalog: Catalog, group: Group, texts: [Str]) -> Bool 
         and cell.folded == fold(texts[cell.member])
         and not group.blanks.has(catalog, cell.column.collection, cell.folded)
     })
-    and (every cell in @plain {
-      not fold(cell.text).is_empty() and any at, text in texts { is_plain(cell, group, at, text) }
+    and (every cell in @context {
+      not fold(cell.text).is_empty()
+        and any at, text in texts { is_context_cell(cell, group, at, text) }
     })
     and every at, text in texts {
       if not fold(text).is_empty() {
@@ -359,13 +361,13 @@ spec fn Row.is_from(self, catalog: Catalog, group: Group, texts: [Str]) -> Bool 
             or any cell in @named { cell.member == at }
         } else {
           at >= group.columns.size + group.context.given.size
-            or any cell in @plain { is_plain(cell, group, at, text) }
+            or any cell in @context { is_context_cell(cell, group, at, text) }
         }
       }
     }
 }
 
-spec fn is_plain(cell: Typed, group: Group, at: Int, text: Str) -> Bool {
+spec fn is_context_cell(cell: Typed, group: Group, at: Int, text: Str) -> Bool {
   cell.text == text
     and (group.context.given + group.context.deciding).get(at - group.columns.size) is some(placed)
     and placed.0 == cell.heading

@@ -71,7 +71,7 @@ proof fn same_old_topic(
     }
 
     prove every index in views.linked { line.has_context(topic, line.layout.columns[index]) } by {
-      same_plain(views, topic, index, line.layout.columns[index])
+      same_context_cells(views, topic, index, line.layout.columns[index])
     }
   }
 }
