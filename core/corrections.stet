@@ -1,6 +1,6 @@
 // A person's corrections, each bound to the way that its rows were typed.
 import json { Json }
-import ./groups { Group }
+import ./context { Scope }
 import ./layout { PlacedColumn }
 import ./names { fold }
 
@@ -20,46 +20,23 @@ internal fn correction(take text: Text, take covers: List<Covered>) -> Correctio
   Correction { text, covers }
 }
 
-// The cells in which two rows have to match, for a correction in one group to reach both. They're
-// in the order of their folded headings, so that it doesn't matter how a sheet or layout has them.
-// `context` has the places of those that count as the group's context.
-internal data Scope { headings: List<Text>, places: List<Size>, context: List<Size> }
-
-internal fn Scope.new(group: Group, header: [Text]) -> Scope {
-  claim result.is_of(group, header)
-  claim every place in result.places {
-    result.context.has(place) or any placed in group.columns { placed.place == place }
-  }
-
-  context = (group.context.given + group.context.deciding).map(cell => cell.1)
-  all = Set.of(group.columns.map(placed => placed.place) + context)
-  places = all.keys().sorted_by(place => fold(header[place]))
-  Scope { headings: places.map(place => fold(header[place])), places, context }
-}
-
-internal fn Scope.names(self, typed: [Text]) -> List<Text> {
-  claim @has_names(typed, result)
-
-  @places.map(place => fold(typed[place]))
-}
-
 // The corrections to the column at one place. `last` has the position of the last one for each way
 // that a row was typed, and `mentioned` has what the column's own cell said in those rows.
 internal data Lookup { place: Size, last: Map<[Text], Size>, mentioned: Set<Str> }
 
-internal fn Scope.lookup(self, placed: PlacedColumn, corrections: [Correction]) -> Lookup {
+internal fn Lookup.new(scope: Scope, placed: PlacedColumn, corrections: [Correction]) -> Lookup {
   from corrections
-  claim result.place == placed.place and result.is_from(self, placed.column.heading, corrections)
+  claim result.place == placed.place and result.is_from(scope, placed.column.heading, corrections)
 
-  own = @places.find(placed.place) else panic("a scope has its group's columns")
+  own = scope.places.find(placed.place) else panic("a scope has its group's columns")
   heading = fold(placed.column.heading)
   var lookup = Lookup { place: placed.place, last: Map(), mentioned: Set() }
   for at, each in corrections {
     invariant lookup.place == placed.place
-      and lookup.is_from(self, placed.column.heading, corrections)
+      and lookup.is_from(scope, placed.column.heading, corrections)
 
     for covered in each.covers {
-      if covered.heading != heading or covered.headings != @headings { continue }
+      if covered.heading != heading or covered.headings != scope.headings { continue }
       for typed in covered.rows {
         lookup.last[typed] = at
         lookup.mentioned.add(typed[own])
@@ -76,18 +53,6 @@ internal fn Lookup.mentions(self, typed: [Text]) -> Bool {
 }
 
 // The rest of this file is for the claims.
-
-// It has each of the group's columns and their `context` columns, under its own heading.
-internal spec fn Scope.is_of(self, group: Group, header: [Text]) -> Bool {
-  @has_names(header, @headings)
-    and (every placed in group.columns { @places.has(placed.place) })
-    and every cell in group.context.given { @places.has(cell.1) }
-}
-
-internal spec fn Scope.has_names(self, typed: [Text], folded: [Text]) -> Bool {
-  folded.size == @places.size
-    and every at, place in @places { place < typed.size and folded[at] == fold(typed[place]) }
-}
 
 internal spec fn Lookup.is_from(
   self,

@@ -1,6 +1,7 @@
 // Makes corrections for a sheet's questions.
 import ./catalog { Catalog }
-import ./corrections { Correction, Covered, Scope }
+import ./context { Scope }
+import ./corrections { Correction, Covered }
 import ./groups { Group }
 import ./layout { Column, PlacedColumn }
 import ./names { fold, is_same }
@@ -56,7 +57,7 @@ pub fn new(
 ) -> Corrector {
   from catalog, sheet
 
-  scopes = groups.map(group => Scope.new(group, header))
+  scopes = groups.map(group => group.context.for_corrections(group.columns, header))
   Corrector { catalog, groups, scopes, sheet }
 }
 

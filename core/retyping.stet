@@ -1,6 +1,7 @@
 // Works out which of a sheet's cells the corrections change.
 import ./catalog { Catalog }
-import ./corrections as correcting { Correction, Scope }
+import ./context { Scope }
+import ./corrections as correcting { Correction, Lookup }
 import ./groups { Group }
 import ./layout { PlacedColumn, place_called }
 import ./names { fold, is_same }
@@ -68,8 +69,8 @@ fn changes_in(
     change.is_allowed(catalog, group, header, typed, corrections)
   }
 
-  scope = Scope.new(group, header)
-  lookups = group.columns.map(placed => scope.lookup(placed, corrections))
+  scope = group.context.for_corrections(group.columns, header)
+  lookups = group.columns.map(placed => Lookup.new(scope, placed, corrections))
   if lookups.all(lookup => lookup.last.is_empty()) { return [] }
 
   var changes = List<Change>()

@@ -1,7 +1,7 @@
 // Reads the cells that one row has in one group of linked columns.
 import ./answers { Answer, AnswerBook, Fact, Situation, Standing, Topic }
 import ./catalog { Catalog }
-import ./groups { Group }
+import ./groups { Group, GroupTexts }
 import ./layout { Column, Link }
 import ./names { fold }
 import ./pairs { Id }
@@ -31,8 +31,7 @@ data Progress { fitting: List<Candidates>, answered: List<Size> }
 // Just one record fits the name `at` this position, but the last answer about it chose another.
 data Overruled { at: Size, earlier_key: Text }
 
-// `texts` comes from `Group.texts`.
-pub fn read_row(catalog: Catalog, group: Group, book: AnswerBook, texts: [Str]) -> Outcome {
+pub fn read_row(catalog: Catalog, group: Group, book: AnswerBook, texts: GroupTexts) -> Outcome {
   proved require group.has_distinct_headings()
   claim result.cells.size == group.columns.size
 
@@ -68,7 +67,7 @@ pub fn read_row(catalog: Catalog, group: Group, book: AnswerBook, texts: [Str]) 
 pub fn can_be_right(catalog: Catalog, group: Group, cells: [Text]) -> Bool {
   claim result or is_wrong(catalog, group, cells)
 
-  texts = group.columns.map(placed => cells[placed.place][..])
+  texts = GroupTexts { own: group.columns.map(placed => cells[placed.place][..]), context: [] }
   row = Row.new(catalog, group, texts)
   ties = ties_among(group.ties, row.members())
   candidates = row.candidates(catalog)
@@ -98,7 +97,7 @@ internal spec fn is_like(line: Line, catalog: Catalog, group: Group, cells: [Tex
 }
 
 // The group, the book and the texts were made from this line.
-internal spec fn is_part_of(line: Line, group: Group, book: AnswerBook, texts: [Str]) -> Bool {
+internal spec fn is_part_of(line: Line, group: Group, book: AnswerBook, texts: GroupTexts) -> Bool {
   group.follows(line.layout, line.catalog, line.header)
     and book.is_of(line.answers, line.layout.headings())
     and group.has_texts(line.texts, texts)
@@ -338,22 +337,22 @@ fn Row.accepted_contexts(self) -> List<List<(Text, Text)>> {
   [answers.tidied(context + @named.map(cell => (fold(cell.column.heading), cell.folded))), context]
 }
 
-fn Row.new(catalog: Catalog, group: Group, texts: [Str]) -> Row {
+fn Row.new(catalog: Catalog, group: Group, texts: GroupTexts) -> Row {
   claim result.is_from(catalog, group, texts)
 
-  var row = Row { named: [], context: [], leads_back: group.leads_back() }
-  for member, text in texts {
+  var named = List<NamedCell>()
+  for member, text in texts.own {
+    column = group.columns[member].column
     folded = fold(text)
-    if member < group.columns.size {
-      column = group.columns[member].column
-      if group.blanks.has(catalog, column.collection, folded) { continue }
-      row.named.push(NamedCell { member, column, text, folded })
-    } else if not folded.is_empty() {
-      row.context.push(Typed { heading: group.context.heading(member - group.columns.size), text })
-    }
+    if group.blanks.has(catalog, column.collection, folded) { continue }
+    named.push(NamedCell { member, column, text, folded })
   }
 
-  row
+  context = texts.context
+    .filter(cell => not fold(cell.text).is_empty())
+    .map(cell => Typed { heading: cell.heading, text: cell.text })
+  leads_back = group.context.columns.any(column => column.is_own and not column.is_given)
+  Row { named, context, leads_back }
 }
 
 fn Row.members(self) -> List<Size> { @named.map(cell => cell.member) }

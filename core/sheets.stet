@@ -1,7 +1,7 @@
 // Reads one group of linked columns, in every row of a sheet.
 import ./answers { AnswerBook, Topic }
 import ./catalog { Catalog }
-import ./groups { Group }
+import ./groups { Group, GroupTexts }
 import ./questions { QuestionList }
 import ./retyping { Sheet }
 import ./rows as reading { Cell, Outcome }
@@ -47,8 +47,8 @@ fn rows_by_names_and_context(
   catalog: Catalog,
   group: Group,
   sheet: Sheet,
-) -> Map<List<Str>, List<Size>> {
-  from sheet
+) -> Map<GroupTexts, List<Size>> {
+  from group, sheet, catalog
   claim every row in 0..sheet.typed.size {
     any _, positions in result { positions.has(row) }
   }
@@ -59,12 +59,22 @@ fn rows_by_names_and_context(
     }
   }
 
-  var alike = Map<List<Str>, List<Size>>()
+  var alike = Map<GroupTexts, List<Size>>()
   for row in 0..sheet.typed.size {
-    alike.get_or_insert(group.texts(catalog, sheet, row), []).push(row)
+    alike.get_or_insert(texts_in(catalog, group, sheet, row), []).push(row)
   }
 
   alike
+}
+
+fn texts_in(catalog: Catalog, group: Group, sheet: Sheet, row: Size) -> GroupTexts {
+  from group, sheet, catalog
+  claim group.has_texts(sheet.texts(row), result)
+
+  GroupTexts {
+    own: group.columns.map(placed => sheet.text(row, placed.place)),
+    context: group.context.for_answers(catalog, group.blanks, place => sheet.text(row, place)),
+  }
 }
 
 fn Draft.put(

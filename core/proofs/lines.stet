@@ -393,7 +393,7 @@ spec fn Views.new(
 proof fn views_agree(
   line: Line,
   group: Group,
-  texts: [Str],
+  texts: GroupTexts,
   row: Row,
   book: AnswerBook,
   candidates: [Candidates],
@@ -411,7 +411,7 @@ proof fn views_agree(
   links_agree(views, group, row.named.map(cell => cell.member))
 }
 
-proof fn names_agree(views: Views, group: Group, texts: [Str]) {
+proof fn names_agree(views: Views, group: Group, texts: GroupTexts) {
   spec line = views.line
 
   require views.linked == group.columns.map(placed => placed.index)
@@ -419,7 +419,7 @@ proof fn names_agree(views: Views, group: Group, texts: [Str]) {
   require group.follows(line.layout, line.catalog, line.header),
     views.row.is_from(line.catalog, group, texts)
   require every member, placed in group.columns {
-    member < texts.size and line.name_under(placed.column.heading) == fold(texts[member])
+    member < texts.own.size and line.name_under(placed.column.heading) == fold(texts.own[member])
   }
 
   claim views.same_names() and views.same_order()
@@ -427,10 +427,10 @@ proof fn names_agree(views: Views, group: Group, texts: [Str]) {
 
   prove every member, placed in group.columns {
     line.name(placed.index)
-      == if group.blanks.has(line.catalog, placed.column.collection, fold(texts[member])) {
+      == if group.blanks.has(line.catalog, placed.column.collection, fold(texts.own[member])) {
         ""
       } else {
-        fold(texts[member])
+        fold(texts.own[member])
       }
   } by {
     unfold group.blanks.is_of(line.layout.blank_words)
@@ -440,7 +440,7 @@ proof fn names_agree(views: Views, group: Group, texts: [Str]) {
   prove every member, placed in group.columns { views.linked.find(placed.index) == member }
 }
 
-proof fn context_agrees(views: Views, group: Group, texts: [Str]) {
+proof fn context_agrees(views: Views, group: Group, texts: GroupTexts) {
   spec line = views.line
 
   require views.linked == group.columns.map(placed => placed.index)
@@ -517,7 +517,7 @@ proof fn cells_are_right(views: Views, named: [Cell], cells: [Cell]) {
 proof fn outcome_is_right(
   line: Line,
   group: Group,
-  texts: [Str],
+  texts: GroupTexts,
   row: Row,
   book: AnswerBook,
   candidates: [Candidates],
@@ -554,14 +554,14 @@ proof fn no_reading_is_wrong(
   catalog: Catalog,
   group: Group,
   cells: [Text],
-  texts: [Str],
+  texts: GroupTexts,
   row: Row,
   candidates: [Candidates],
   ties: [Tie],
 ) {
-  require texts.size == group.columns.size, row.is_from(catalog, group, texts)
+  require texts.own.size == group.columns.size, row.is_from(catalog, group, texts)
   require every member, placed in group.columns {
-    placed.place < cells.size and texts[member] == cells[placed.place]
+    placed.place < cells.size and texts.own[member] == cells[placed.place]
   }
 
   require row.has_candidates(catalog, candidates),

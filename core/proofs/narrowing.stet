@@ -338,39 +338,30 @@ spec fn Row.has_distinct_headings(self) -> Bool {
   }
 }
 
-// The row has each text that isn't blank, under its own heading, and nothing else. Deciding cells
-// may be left out.
-spec fn Row.is_from(self, catalog: Catalog, group: Group, texts: [Str]) -> Bool {
+// The row has each name under its own heading, the context cells, and nothing else.
+spec fn Row.is_from(self, catalog: Catalog, group: Group, texts: GroupTexts) -> Bool {
   (every later in 0..@named.size {
     every earlier in 0..later { @named[earlier].member < @named[later].member }
   })
     and (every cell in @named {
-      cell.member < min(group.columns.size, texts.size)
+      cell.member < min(group.columns.size, texts.own.size)
         and cell.column == group.columns[cell.member].column
-        and cell.folded == fold(texts[cell.member])
+        and cell.folded == fold(texts.own[cell.member])
         and not group.blanks.has(catalog, cell.column.collection, cell.folded)
+    })
+    and (every member, text in texts.own {
+      member < group.columns.size
+        and (group.blanks.has(catalog, group.columns[member].column.collection, fold(text))
+          or any cell in @named { cell.member == member })
     })
     and (every cell in @context {
       not fold(cell.text).is_empty()
-        and any at, text in texts { is_context_cell(cell, group, at, text) }
+        and any each in texts.context { each.heading == cell.heading and each.text == cell.text }
     })
-    and every at, text in texts {
-      if not fold(text).is_empty() {
-        if at < group.columns.size {
-          group.blanks.has(catalog, group.columns[at].column.collection, fold(text))
-            or any cell in @named { cell.member == at }
-        } else {
-          at >= group.columns.size + group.context.given.size
-            or any cell in @context { is_context_cell(cell, group, at, text) }
-        }
-      }
+    and every each in texts.context {
+      fold(each.text).is_empty()
+        or any cell in @context { each.heading == cell.heading and each.text == cell.text }
     }
-}
-
-spec fn is_context_cell(cell: Typed, group: Group, at: Int, text: Str) -> Bool {
-  cell.text == text
-    and (group.context.given + group.context.deciding).get(at - group.columns.size) is some(placed)
-    and placed.0 == cell.heading
 }
 
 spec fn Row.has_candidates(self, catalog: Catalog, candidates: [Candidates]) -> Bool {

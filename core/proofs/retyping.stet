@@ -29,7 +29,9 @@ spec fn is_saved(
 ) -> Bool {
   opaque
   any scope: Scope {
-    scope.headings == headings and scope.is_of(group, header) and scope.has_names(cells, saved)
+    scope.headings == headings
+      and scope.is_of(group.columns, group.context, header)
+      and scope.has_names(cells, saved)
   }
 }
 
@@ -105,7 +107,7 @@ proof fn alike_row_may_use(
   spec own = group.columns.map(each => each.place)
 
   require reading.is_wrong(catalog, group, tested), group.columns.has(placed)
-  require scope.is_of(group, header),
+  require scope.is_of(group.columns, group.context, header),
     scope.has_names(first, folded),
     correction.has(scope, placed.column.heading, folded)
   require are_alike(tested, cells, own),
@@ -123,7 +125,8 @@ proof fn alike_row_may_use(
 proof fn scope_covers_line(line: Line, group: Group, scope: Scope, saved: [Text]) {
   spec linked = group.columns.map(placed => placed.index)
 
-  require group.follows(line.layout, line.catalog, line.header), scope.is_of(group, line.header)
+  require group.follows(line.layout, line.catalog, line.header),
+    scope.is_of(group.columns, group.context, line.header)
   require scope.has_names(line.texts, saved)
 
   claim line.is_typed_like(linked, scope.headings, saved)
@@ -148,7 +151,7 @@ proof fn saved_row_is_like_line(line: Line, group: Group, headings: [Text], save
   unfold is_saved(group, line.header, line.texts, headings, saved)
   prove every scope: Scope {
     if scope.headings == headings
-        and scope.is_of(group, line.header)
+        and scope.is_of(group.columns, group.context, line.header)
         and scope.has_names(line.texts, saved) {
       line.is_typed_like(linked, headings, saved)
     }
