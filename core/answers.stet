@@ -1,11 +1,11 @@
 // A person's answers, each bound to the context in which it was given.
 import json { Json }
+import ./context { FoldedContext, tidied }
 import ./names { fold, is_same, refold }
 
-// An ambiguous name with all of its relevant context. `asked` is the heading of its column.
-// `facts` follows the layout that it was asked under. `context` has a heading and a text for each
-// cell of its group's `Context`, both folded, and is `tidied`.
-internal data Topic { asked: Text, facts: List<Fact>, context: List<(Text, Text)> }
+// An ambiguous name with all of its relevant context. `asked` is the heading of its column, and
+// `facts` follows the layout that it was asked under.
+internal data Topic { asked: Text, facts: List<Fact>, context: FoldedContext }
 
 // What's known of a cell that isn't blank. Once it's settled its spelling no longer matters, so
 // "IL" and "Illinois" are the same context. Until then, its name and the keys that fit both do.
@@ -25,15 +25,6 @@ pub Topic is StandIn {
     saved.plain.retain(cell => not cell.1.is_empty())
     Topic { asked: saved.asked, facts: saved.facts, context: tidied(saved.plain) }
   }
-}
-
-// Returns each cell once, in an order that doesn't depend on the layout.
-internal fn tidied(take cells: List<(Text, Text)>) -> List<(Text, Text)> {
-  claim every cell: (Text, Text) { result.has(cell) == (old cells).has(cell) }
-
-  cells.sort()
-  cells.dedup()
-  cells
 }
 
 internal fn Topic.offers(self, key: Str) -> Bool {
@@ -126,9 +117,9 @@ internal data Standing {
   is_answered: Bool,
 }
 
-// All that decides which answers are about a row's names. A topic's `context` may be any of
-// `contexts`.
-internal data Situation { cells: List<Standing>, contexts: List<List<(Text, Text)>> }
+// All that decides which answers are about a row's names. `contexts` has those that the row
+// accepts.
+internal data Situation { cells: List<Standing>, contexts: List<FoldedContext> }
 
 // An answer to this topic is about the name, whichever records fitted when it was given.
 internal spec fn Topic.is_about(self, now: Situation, asked: Size) -> Bool {

@@ -84,6 +84,51 @@ fn is_shared(catalog: Catalog, collection: Str, text: Str) -> Bool {
   not name.is_empty() and catalog.named(collection, name).size > 1
 }
 
+// The cells that `for_answers` gave for one row, and the context that they came from.
+pub data RowContext { source: read Context, cells: [ContextCell] }
+
+// A row's context as an answer keeps it. It has a heading and a text for each cell that isn't
+// empty, both folded, and is `tidied`.
+pub type FoldedContext = List<(Text, Text)>
+
+pub fn RowContext.folded(self) -> FoldedContext {
+  claim lists(result, @cells, [])
+
+  tidied(folded_cells(@cells))
+}
+
+// Returns each context that an answer about one of the row's `names` may have been given in.
+//
+// If the context leads back to the group, a name of the row's own brought in all these for as long
+// as it was shared. The answer has to outlast that, since it ends just when the chosen record goes.
+pub fn RowContext.accepted(self, names: [ContextCell]) -> List<FoldedContext> {
+  claim result.has(@folded()) and every each in result { lists(each, @cells, names) }
+
+  now = @folded()
+  if not @source.leads_back() { return [now] }
+  [tidied(now + folded_cells(names)), now]
+}
+
+fn Context.leads_back(self) -> Bool {
+  @columns.any(column => column.is_own and not column.is_given)
+}
+
+fn folded_cells(cells: [ContextCell]) -> List<(Text, Text)> {
+  cells.filter_map(cell => {
+    text = fold(cell.text)
+    if text.is_empty() { none } else { (fold(cell.heading), text) }
+  })
+}
+
+// Returns each cell once, in an order that doesn't depend on the layout.
+internal fn tidied(take cells: List<(Text, Text)>) -> FoldedContext {
+  claim every cell: (Text, Text) { result.has(cell) == (old cells).has(cell) }
+
+  cells.sort()
+  cells.dedup()
+  cells
+}
+
 // The cells in which two rows have to match, for a correction in one group to reach both. They're
 // in the order of their folded headings, so that it doesn't matter how a sheet or layout has them.
 // `context` has the places of the context's columns.
@@ -196,6 +241,24 @@ internal spec fn Context.has_cells(self, row: [Text], cells: [ContextCell]) -> B
         any cell in cells { cell.heading == column.heading }
       }
     }
+}
+
+// The folded context has each of the cells that isn't empty, perhaps some of the names, and no
+// more.
+internal spec fn lists(folded: [(Text, Text)], cells: [ContextCell], names: [ContextCell]) -> Bool {
+  opaque
+  (every cell in cells {
+    fold(cell.text).is_empty() or folded.has((fold(cell.heading), fold(cell.text)))
+  })
+    and every each in folded {
+      not each.1.is_empty()
+        and ((any cell in cells { cell.folds_to(each) })
+          or any name in names { name.folds_to(each) })
+    }
+}
+
+spec fn ContextCell.folds_to(self, folded: (Text, Text)) -> Bool {
+  folded.0 == fold(@heading) and folded.1 == fold(@text)
 }
 
 // It has each of the group's columns and their `context` columns, under its own heading.

@@ -1,9 +1,10 @@
 // Reads the cells that one row has in one group of linked columns.
 import ./answers { Answer, AnswerBook, Fact, Situation, Standing, Topic }
 import ./catalog { Catalog }
+import ./context { ContextCell, RowContext, lists }
 import ./groups { Group, GroupTexts }
 import ./layout { Column, Link }
-import ./names { fold }
+import ./names { fold, is_same }
 import ./pairs { Id }
 import ./questions { Ambiguity, Issue, Typed }
 import ./rules { Line, Meaning }
@@ -18,9 +19,8 @@ pub type Cell = blank | key(Text) | open
 // There's a cell for each of the group's columns.
 pub data Outcome { cells: List<Cell>, issues: List<Issue> }
 
-// The cells that aren't blank. `context` has those that are just context, and `leads_back` is its
-// group's.
-data Row { named: List<NamedCell>, context: List<Typed>, leads_back: Bool }
+// `named` has the group's cells that aren't blank.
+data Row { named: List<NamedCell>, context: RowContext }
 
 // `member` is the column's position in the group.
 data NamedCell { member: Size, column: read Column, text: Str, folded: Text }
@@ -315,27 +315,10 @@ fn Row.situation(self, catalog: Catalog, progress: Progress) -> Situation {
     is_answered: progress.answered.has(at),
   })
 
-  Situation { cells, contexts: @accepted_contexts() }
+  Situation { cells, contexts: @context.accepted(@names()) }
 }
 
 fn only_key(catalog: Catalog, ids: Candidates) -> Text? { catalog.record(try solver.only(ids)).key }
-
-fn Row.folded_context(self) -> List<(Text, Text)> {
-  claim @is_listed_in(result)
-
-  answers.tidied(@context.map(cell => (fold(cell.heading), fold(cell.text))))
-}
-
-// Returns the context cells that an answer about this row may have. If the context leads back to a
-// name of the row's own, that brought in its linked cells' texts for as long as it was shared. The
-// answer has to outlast that, since it ends just when the chosen record goes.
-fn Row.accepted_contexts(self) -> List<List<(Text, Text)>> {
-  claim result.has(@folded_context()) and every each in result { @is_listed_in(each) }
-
-  context = @folded_context()
-  if not @leads_back { return [context] }
-  [answers.tidied(context + @named.map(cell => (fold(cell.column.heading), cell.folded))), context]
-}
 
 fn Row.new(catalog: Catalog, group: Group, texts: GroupTexts) -> Row {
   claim result.is_from(catalog, group, texts)
@@ -348,11 +331,11 @@ fn Row.new(catalog: Catalog, group: Group, texts: GroupTexts) -> Row {
     named.push(NamedCell { member, column, text, folded })
   }
 
-  context = texts.context
-    .filter(cell => not fold(cell.text).is_empty())
-    .map(cell => Typed { heading: cell.heading, text: cell.text })
-  leads_back = group.context.columns.any(column => column.is_own and not column.is_given)
-  Row { named, context, leads_back }
+  Row { named, context: RowContext { source: group.context, cells: texts.context } }
+}
+
+fn Row.names(self) -> List<ContextCell> {
+  @named.map(cell => ContextCell { heading: cell.column.heading, text: cell.text })
 }
 
 fn Row.members(self) -> List<Size> { @named.map(cell => cell.member) }
@@ -404,8 +387,12 @@ fn Row.ambiguity(
     and @gives_topic(catalog, fitting, asked, topic)
 
   var shown = @named.map(cell => cell.typed())
-  for cell in @context {
-    if not shown.any(each => fold(each.heading) == fold(cell.heading)) { shown.push(cell) }
+  for cell in @context.cells {
+    if fold(cell.text).is_empty() or shown.any(each => is_same(each.heading, cell.heading)) {
+      continue
+    }
+
+    shown.push(Typed { heading: cell.heading, text: cell.text })
   }
 
   cell = shown.remove(asked)
@@ -420,7 +407,7 @@ fn Row.topic(self, catalog: Catalog, fitting: [Candidates], asked: Size) -> Topi
   Topic {
     asked: @named[asked].column.heading,
     facts: List.filled_by(@named.size, at => @named[at].fact(catalog, fitting[at], at == asked)),
-    context: @folded_context(),
+    context: @context.folded(),
   }
 }
 

@@ -76,12 +76,11 @@ spec fn Views.stands_for(self, tie: Tie, link: Link) -> Bool {
 
 spec fn Views.same_context(self) -> Bool {
   opaque
-  (every cell in @row.context {
-    fold(cell.text) == @line.name_under(cell.heading) and not fold(cell.text).is_empty()
-  })
+  (every cell in @row.context.cells { fold(cell.text) == @line.name_under(cell.heading) })
+    and (every cell in @row.named { cell.folded == fold(cell.text) })
     and every index in @linked {
       @line.layout.columns.get(index) is some(column) and every heading in column.context {
-        @line.name_under(heading).is_empty() or any cell in @row.context { cell.heading == heading }
+        any cell in @row.context.cells { cell.heading == heading }
       }
     }
 }
@@ -204,7 +203,7 @@ proof fn same_context_cells(views: Views, topic: Topic, index: Size, column: Col
     }
 
     unfold views.same_context()
-    unfold views.row.is_listed_in(topic.context)
+    unfold lists(topic.context, views.row.context.cells, views.row.names())
   }
 }
 

@@ -275,24 +275,17 @@ spec fn Row.gives_topic(
 }
 
 spec fn Row.gives_context(self, context: [(Text, Text)]) -> Bool {
-  context == @folded_context() and @is_listed_in(context)
+  context == @context.folded() and @is_listed_in(context)
 }
 
 spec fn Row.accepts_context(self, context: [(Text, Text)]) -> Bool {
   @is_listed_in(context)
-    and (context == @folded_context() or any each in @accepted_contexts() { each == context })
+    and (context == @context.folded()
+      or any each in @context.accepted(@names()) { each == context })
 }
 
-// The list has the row's context cells, and perhaps its names, all folded.
-spec fn Row.is_listed_in(self, context: [(Text, Text)]) -> Bool {
-  opaque
-  (every cell in @context { context.has((fold(cell.heading), fold(cell.text))) })
-    and every each in context {
-      (any cell in @context { each.0 == fold(cell.heading) and each.1 == fold(cell.text) })
-        or any cell in @named {
-          each.0 == fold(cell.column.heading) and each.1 == cell.folded
-        }
-    }
+spec fn Row.is_listed_in(self, folded: [(Text, Text)]) -> Bool {
+  lists(folded, @context.cells, @names())
 }
 
 // This is the very fact that today's question has for the cell.
@@ -346,7 +339,8 @@ spec fn Row.is_from(self, catalog: Catalog, group: Group, texts: GroupTexts) -> 
     and (every cell in @named {
       cell.member < min(group.columns.size, texts.own.size)
         and cell.column == group.columns[cell.member].column
-        and cell.folded == fold(texts.own[cell.member])
+        and cell.text == texts.own[cell.member]
+        and cell.folded == fold(cell.text)
         and not group.blanks.has(catalog, cell.column.collection, cell.folded)
     })
     and (every member, text in texts.own {
@@ -354,14 +348,7 @@ spec fn Row.is_from(self, catalog: Catalog, group: Group, texts: GroupTexts) -> 
         and (group.blanks.has(catalog, group.columns[member].column.collection, fold(text))
           or any cell in @named { cell.member == member })
     })
-    and (every cell in @context {
-      not fold(cell.text).is_empty()
-        and any each in texts.context { each.heading == cell.heading and each.text == cell.text }
-    })
-    and every each in texts.context {
-      fold(each.text).is_empty()
-        or any cell in @context { each.heading == cell.heading and each.text == cell.text }
-    }
+    and @context.cells == texts.context
 }
 
 spec fn Row.has_candidates(self, catalog: Catalog, candidates: [Candidates]) -> Bool {
