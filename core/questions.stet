@@ -10,9 +10,10 @@ pub type Issue =
   // Several records fit, or the only one that does isn't the one that was chosen before. An answer
   // settles it.
   | ambiguous(Ambiguity)
-  // No record has this name. An alias or a new record settles it.
+  // No record has this name. A correction settles it, and so does an alias or a new record.
   | unknown(collection: Text, name: Text)
-  // The names are known, but these cells can't all be right.
+  // The names are known, but these cells can't all be right. A correction settles it, and so does
+  // mending the catalog.
   | conflict(List<Typed>)
 
 // A cell as it's spelled in the first of a question's rows.

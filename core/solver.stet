@@ -55,10 +55,10 @@ fn unravel(cells: [Candidates], ties: [Tie]) -> List<Candidates> {
 
   for cell, ids in cells {
     if ties.find_where(tie => tie.touches(cell)) is some(at) {
-      others = ties[..at] + ties[at + 1..]
-      if ties[at].from == ties[at].to or not is_free(cell, cells, others) { continue }
+      if ties[at].from == ties[at].to or not is_free(cell, cells, ties) { continue }
 
       // Once the tie's ends are paired, this cell has a partner for whatever the far end means.
+      others = ties[..at] + ties[at + 1..]
       before = paired(cells, ties[at])
       found = unravel(before, others)
       after = paired(found, ties[at])
@@ -78,20 +78,24 @@ fn unravel(cells: [Candidates], ties: [Tie]) -> List<Candidates> {
   search(cells, ties)
 }
 
-// To change what the cell means can't break any of these ties.
-fn is_free(cell: Size, cells: [Candidates], ties: [Tie]) -> Bool {
-  cells[cell].size <= 1 or not ties.any(tie => tie.touches(cell))
+// The cell can't carry one tie's choice over to another, since it's settled or has at most one tie.
+pub fn is_free(cell: Size, cells: [Candidates], ties: [Tie]) -> Bool {
+  cells[cell].size <= 1 or ties.count(tie => tie.touches(cell)) <= 1
 }
 
-// Returns the cells without the candidates that have no partner at this tie.
+// Removes the candidates that have no partner at this tie.
+pub fn pair(edit cells: List<Candidates>, tie: Tie) {
+  (sources, targets) = tie.route.matched(cells[tie.from], cells[tie.to])
+  cells[tie.from] = Frozen.of(sources)
+  cells[tie.to] = Frozen.of(targets)
+}
+
 fn paired(cells: [Candidates], tie: Tie) -> List<Candidates> {
   proved require tie.from != tie.to
   claim are_paired(result, cells, tie)
 
-  (sources, targets) = tie.route.matched(cells[tie.from], cells[tie.to])
   var kept = copy cells
-  kept[tie.from] = Frozen.of(sources)
-  kept[tie.to] = Frozen.of(targets)
+  pair(edit kept, tie)
   kept
 }
 

@@ -3,8 +3,9 @@ import ./catalog { Catalog }
 import ./groups { Group }
 import ./names { fold }
 import ./routes { Partway }
-import ./solver { Candidates, Tie }
+import ./solver { Candidates, Tie, is_free }
 import ./ties { ties_among }
+import ./pairs { Id }
 
 // `origins` has what each of `cells` began as, and `tried` has positions in both.
 pub type Trial {
@@ -18,7 +19,11 @@ pub type Trial {
 data Origin { member: Size, name: Text, count: Size }
 
 // This many lookups are worth making in each row, to find that its trial is the same as another's.
-const quick_effort = 200.0
+const max_lookups = 200.0
+
+// An outline is made for each row, so it gives a name's records by that name if there are more than
+// this.
+const max_listed_records = 200
 
 // `texts` has the row's text in each of the group's columns, and `tried` has positions in that. Any
 // other cell that names no record is taken as blank. Returns none if it's plain that nothing fits.
@@ -46,10 +51,8 @@ pub fn Trial.new(catalog: Catalog, group: Group, texts: [Str], tried: [Size]) ->
 fn Trial.drop_quick_ties(edit self) -> Bool {
   while @ties.find_where(tie => @can_drop(tie)) is some(at) {
     tie = @ties.remove(at)
-    (sources, targets) = tie.route.matched(@cells[tie.from], @cells[tie.to])
-    if sources.is_empty() { return false }
-    @cells[tie.from] = Frozen.of(sources)
-    @cells[tie.to] = Frozen.of(targets)
+    solver.pair(edit @cells, tie)
+    if @cells[tie.from].is_empty() { return false }
   }
 
   true
@@ -76,13 +79,8 @@ fn Trial.drop_far_ties(edit self) -> Bool {
 // Once such a tie's ends are paired, its free end has a partner for whatever the other one means.
 fn Trial.can_drop(self, tie: Tie) -> Bool {
   not @tried.any(at => tie.touches(at))
-    and (@is_free(tie.from) or @is_free(tie.to))
-    and tie.effort(@cells) <= quick_effort
-}
-
-// The cell can't carry one tie's choice over to another.
-fn Trial.is_free(self, at: Size) -> Bool {
-  @cells[at].size == 1 or @ties.count(tie => tie.touches(at)) == 1
+    and (is_free(tie.from, @cells, @ties) or is_free(tie.to, @cells, @ties))
+    and tie.effort(@cells) <= max_lookups
 }
 
 // Gives each tried cell these candidates, and returns those that fit the first.
@@ -101,6 +99,8 @@ type End =
   | tried(Size)
   // All the records of a name, which may be too many to list.
   | named(Size, Text)
+  | listed(Size, List<Id>)
+  // Where the tie's route leads from the cell's records, on its way to a tried cell.
   | reached(Size, Partway)
 
 pub fn Trial.outline(self) -> Outline {
@@ -114,12 +114,17 @@ fn Trial.end(self, tie: Tie, at: Size) -> End {
   origin = @origins[at]
   ids = @cells[at]
   if @tried.has(at) { return :tried(origin.member) }
-  if ids.size == origin.count and F64(ids.size) > quick_effort {
+  if ids.size == origin.count and ids.size > max_listed_records {
     return :named(origin.member, origin.name)
   }
 
-  // To a tried cell, all that matters of a free one is where the route leads from it.
-  is_followed = @is_free(at) and @tried.any(each => tie.touches(each))
-  effort = if is_followed { quick_effort } else { 0.0 }
-  :reached(origin.member, tie.route.partway(ids, is_forward: at == tie.from, max_effort: effort))
+  // Following a route forgets which record led where. That's safe for a free cell, since all that
+  // matters to the tried one is where any of its records lead. But if a cell has several records
+  // and another tie, that tie may rule some out, and what's left then depends on which those were.
+  if is_free(at, @cells, @ties) and @tried.any(each => tie.touches(each)) {
+    partway = tie.route.partway(ids, is_forward: at == tie.from, max_effort: max_lookups)
+    :reached(origin.member, partway)
+  } else {
+    :listed(origin.member, ids.keys().sorted())
+  }
 }

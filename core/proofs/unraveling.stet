@@ -78,7 +78,8 @@ proof fn tie_can_wait(
   found: [Candidates],
   after: [Candidates],
 ) {
-  require cell < cells.size, tie.touches(cell), tie.from != tie.to, is_free(cell, cells, others)
+  require cell < cells.size, tie.touches(cell), tie.from != tie.to
+  require cells[cell].size <= 1 or every each in others { not each.touches(cell) }
   require every reading: List<Id> {
     (every each in ties { holds(each, reading) })
       == (holds(tie, reading) and every each in others { holds(each, reading) })
