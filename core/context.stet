@@ -26,19 +26,17 @@ pub data ContextColumn {
 // including its own, and of their `context` cells.
 pub data Reach { collection: Text, linked: List<Size>, context: List<Size> }
 
-pub data ContextCell { heading: Str, text: Str }
-
-// Returns the cells that count for a row's answers. `text_at` gives the row's text at a place.
+// Returns a row's text in each of the columns, or none where the cell doesn't count for its
+// answers. `text_at` gives its text at a place.
 pub fn Context.for_answers(
   self,
   catalog: Catalog,
   blanks: Blanks,
   text_at: pure fn(Size) -> Str,
-) -> List<ContextCell> {
+) -> List<Str?> {
   brought_in = @brought_in(catalog, blanks, text_at)
-  @columns.filter_map(column => {
-    if not (column.is_given or brought_in.has(column.place)) { return none }
-    ContextCell { heading: column.heading, text: text_at(column.place) }
+  @columns.map(column => {
+    if column.is_given or brought_in.has(column.place) { text_at(column.place) } else { none }
   })
 }
 
@@ -84,8 +82,24 @@ fn is_shared(catalog: Catalog, collection: Str, text: Str) -> Bool {
   not name.is_empty() and catalog.named(collection, name).size > 1
 }
 
-// The cells that `for_answers` gave for one row, and the context that they came from.
-pub data RowContext { source: read Context, cells: [ContextCell] }
+// The cells that count for one row's answers, and the context that they came from.
+pub data RowContext { source: read Context, cells: List<ContextCell> }
+pub data ContextCell { heading: Str, text: Str }
+
+// `texts` comes from `for_answers`. That leaves out the headings, since it's called for every row,
+// and this only for those that differ.
+pub fn RowContext.new(source: Context, texts: [Str?]) -> RowContext {
+  claim result.is_from(source, texts)
+
+  var cells = List<ContextCell>()
+  for at, counted in texts {
+    if counted is some(text) {
+      cells.push(ContextCell { heading: source.columns[at].heading, text })
+    }
+  }
+
+  RowContext { source, cells }
+}
 
 // A row's context as an answer keeps it. It has a heading and a text for each cell that isn't
 // empty, both folded, and is `tidied`.
@@ -229,18 +243,29 @@ internal spec fn Context.is_of(self, own: [PlacedColumn], header: [Text]) -> Boo
   }) and every column in @columns { place_called(header, column.heading) == column.place }
 }
 
-// Each of the cells is one of the row's, and none that's given is left out.
-internal spec fn Context.has_cells(self, row: [Text], cells: [ContextCell]) -> Bool {
-  (every cell in cells {
-    any column in @columns {
-      column.heading == cell.heading and column.place < row.size and row[column.place] == cell.text
+// Each text is the row's own, and none that's given is left out.
+internal spec fn Context.has_texts(self, row: [Text], texts: [Str?]) -> Bool {
+  texts.size == @columns.size and every at, column in @columns {
+    if texts[at] is some(text) {
+      column.place < row.size and text == row[column.place]
+    } else {
+      not column.is_given
     }
+  }
+}
+
+// It has each of the texts under its column's heading, and nothing else.
+internal spec fn RowContext.is_from(self, source: Context, texts: [Str?]) -> Bool {
+  (every cell in @cells {
+    any at, counted in texts { cell.is_at(source, at, counted) }
   })
-    and every column in @columns {
-      if column.is_given {
-        any cell in cells { cell.heading == column.heading }
-      }
+    and every at, counted in texts {
+      counted is none or any cell in @cells { cell.is_at(source, at, counted) }
     }
+}
+
+spec fn ContextCell.is_at(self, source: Context, at: Int, counted: Str?) -> Bool {
+  counted == @text and source.columns.get(at) is some(column) and column.heading == @heading
 }
 
 // The folded context has each of the cells that isn't empty, perhaps some of the names, and no

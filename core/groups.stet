@@ -1,6 +1,6 @@
 // Splits a layout's columns into groups of linked ones, which are each read by themselves.
 import ./catalog { Catalog }
-import ./context { Context, ContextCell }
+import ./context { Context }
 import ./layout { Layout, LayoutError, Link, PlacedColumn }
 import ./names { Blanks }
 import ./solver { Tie }
@@ -11,9 +11,9 @@ import ./ties {
 // Columns that are linked, directly or through others. A tie's ends are positions in `columns`.
 pub data Group { columns: List<PlacedColumn>, ties: List<Tie>, context: Context, blanks: Blanks }
 
-// All that a group reads of one row: a text for each of its columns, and the cells that count as
-// the context of its answers.
-pub data GroupTexts { own: List<Str>, context: List<ContextCell> }
+// All that a group reads of one row. It has a text for each of its own columns, and for each of its
+// context's that counts.
+pub data GroupTexts { own: List<Str>, context: List<Str?> }
 
 // Splits the columns into groups that have no bearing on one another.
 pub fn groups_of(layout: Layout, catalog: Catalog, header: [Text]) -> List<Group>
@@ -78,7 +78,7 @@ internal spec fn Group.has_texts(self, row: [Text], texts: GroupTexts) -> Bool {
     and (every at, placed in @columns {
       placed.place < row.size and texts.own[at] == row[placed.place]
     })
-    and @context.has_cells(row, texts.context)
+    and @context.has_texts(row, texts.context)
 }
 
 internal spec fn Group.has(self, index: Int) -> Bool {

@@ -331,7 +331,7 @@ fn Row.new(catalog: Catalog, group: Group, texts: GroupTexts) -> Row {
     named.push(NamedCell { member, column, text, folded })
   }
 
-  Row { named, context: RowContext { source: group.context, cells: texts.context } }
+  Row { named, context: RowContext.new(group.context, texts.context) }
 }
 
 fn Row.names(self) -> List<ContextCell> {

@@ -48,7 +48,7 @@ fn rows_by_names_and_context(
   group: Group,
   sheet: Sheet,
 ) -> Map<GroupTexts, List<Size>> {
-  from group, sheet, catalog
+  from sheet, catalog, group
   claim every row in 0..sheet.typed.size {
     any _, positions in result { positions.has(row) }
   }
@@ -68,7 +68,7 @@ fn rows_by_names_and_context(
 }
 
 fn texts_in(catalog: Catalog, group: Group, sheet: Sheet, row: Size) -> GroupTexts {
-  from group, sheet, catalog
+  from sheet, catalog, group
   claim group.has_texts(sheet.texts(row), result)
 
   GroupTexts {

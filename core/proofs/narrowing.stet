@@ -348,7 +348,7 @@ spec fn Row.is_from(self, catalog: Catalog, group: Group, texts: GroupTexts) -> 
         and (group.blanks.has(catalog, group.columns[member].column.collection, fold(text))
           or any cell in @named { cell.member == member })
     })
-    and @context.cells == texts.context
+    and @context.is_from(group.context, texts.context)
 }
 
 spec fn Row.has_candidates(self, catalog: Catalog, candidates: [Candidates]) -> Bool {
