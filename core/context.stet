@@ -176,13 +176,14 @@ pub fn Context.new(
   members: [Size],
   header: [Text],
 ) -> Context fails LayoutError {
+  claim if succeeds { result.is_of(members.map(index => placed[index]), header) }
+
   own = members.map(index => placed[index])
   given = own.flat_map(each => each.column.context)
   reached = reached_columns(placed, sets, members).map(index => placed[index])
   headings = given + reached.flat_map(each => [each.column.heading] + each.column.context)
 
-  places = Set.of(headings).keys().map(heading => (heading, place_of(header, heading)))
-  columns = places.map(((heading, place)) => ContextColumn {
+  columns = places_of(header, headings).map(((heading, place)) => ContextColumn {
     heading,
     place,
     is_given: given.has(heading),
@@ -195,6 +196,18 @@ pub fn Context.new(
   })
 
   Context { columns }
+}
+
+// Returns each heading once, with its place.
+fn places_of(header: [Text], headings: [Text]) -> List<(Text, Size)> fails LayoutError {
+  claim if succeeds {
+    (every each in result { place_called(header, each.0) == each.1 })
+      and every heading in headings {
+        any each in result { each.0 == heading }
+      }
+  }
+
+  Set.of(headings).keys().map(heading => (heading, place_of(header, heading)))
 }
 
 fn Reach.new(placed: [PlacedColumn], sets: [List<Size>], index: Size, header: [Text]) -> Reach
