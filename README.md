@@ -318,8 +318,8 @@ does the same for a pair.
 ### What's only tested
 The proofs stop short of these things, so only tests check them.
 - **Spelling.** Tests check which spellings match, and which are blank. The claims use the code's
-  own functions to fold names and contexts into the form that's compared, and assume that they
-  return.
+  own `fold` for that. They assume that it returns, along with the few functions that list a row's
+  context.
 - **What's accepted.** A valid layout, sheet or pair for `relate` is accepted, and others are
   refused with the right error.
 - **Unlinked columns.** They don't hold one another back, or keep a correction in use for cells that

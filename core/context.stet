@@ -1,10 +1,11 @@
-// Says which cells of a row count as its context, for an answer and for a correction.
+// Says which cells of a row count for an answer, and which for a correction.
 //
-// A group's columns give some others as their `context`. If one of those holds a name that several
-// records share, its text doesn't say which a person went by. So that name brings in its own linked
-// cells and their `context` cells, where a shared name does the same in turn.
-// - An answer goes by the cells that are given, and those that its row's names bring in.
-// - A correction goes by the cells that are given, and all that any name could bring in.
+// A group's own cells always count, and so do those that its columns give as their `context`. If
+// one of those holds a name that several records share, its text doesn't say which a person went
+// by. So that name brings in its own linked cells and their `context` cells, where a shared name
+// does the same in turn.
+// - An answer goes by just the cells that its own row's names bring in (`for_answers`).
+// - A correction goes by all that any name could bring in (`for_corrections`).
 import ./catalog { Catalog }
 import ./layout { LayoutError, PlacedColumn, place_called, place_of }
 import ./names { Blanks, fold }
@@ -19,6 +20,7 @@ pub data ContextColumn {
   is_given: Bool,
   // It's also one of the group's columns.
   is_own: Bool,
+  // This is none if it holds no names, or none that could bring anything in.
   reach: Reach?,
 }
 
@@ -113,8 +115,9 @@ pub fn RowContext.folded(self) -> FoldedContext {
 
 // Returns each context that an answer about one of the row's `names` may have been given in.
 //
-// If the context leads back to the group, a name of the row's own brought in all these for as long
-// as it was shared. The answer has to outlast that, since it ends just when the chosen record goes.
+// That's usually just today's. But if the context leads back to the group, a shared name among
+// these brought them all in. When the chosen record goes, that name may no longer be shared, and
+// the answer still has to be about it, or its namesake would get the row unasked.
 pub fn RowContext.accepted(self, names: [ContextCell]) -> List<FoldedContext> {
   claim result.has(@folded()) and every each in result { lists(each, @cells, names) }
 
@@ -123,6 +126,8 @@ pub fn RowContext.accepted(self, names: [ContextCell]) -> List<FoldedContext> {
   [tidied(now + folded_cells(names)), now]
 }
 
+// Says whether some of the group's own cells can be brought in, by way of another group's
+// `context`.
 fn Context.leads_back(self) -> Bool {
   @columns.any(column => column.is_own and not column.is_given)
 }
