@@ -28,18 +28,27 @@ pub data ContextColumn {
 // including its own, and of their `context` cells.
 pub data Reach { collection: Text, linked: List<Size>, context: List<Size> }
 
-// Returns a row's text in each of the columns, or none where the cell doesn't count for its
-// answers. `text_at` gives its text at a place.
+// A row's text in one of the columns. It has the column's position and not its heading, since every
+// row's texts are hashed to find those that repeat.
+pub data ContextText { column: Size, text: Str }
+
+// Returns the texts that count for a row's answers. `text_at` gives its text at a place.
 pub fn Context.for_answers(
   self,
   catalog: Catalog,
   blanks: Blanks,
   text_at: pure fn(Size) -> Str,
-) -> List<Str?> {
+) -> List<ContextText> {
   brought_in = @brought_in(catalog, blanks, text_at)
-  @columns.map(column => {
-    if column.is_given or brought_in.has(column.place) { text_at(column.place) } else { none }
-  })
+  var texts = List<ContextText>()
+  texts.reserve(@columns.size)
+  for at, column in @columns {
+    if column.is_given or brought_in.has(column.place) {
+      texts.push(ContextText { column: at, text: text_at(column.place) })
+    }
+  }
+
+  texts
 }
 
 // Returns the places that a row's shared names bring in.
@@ -88,18 +97,11 @@ fn is_shared(catalog: Catalog, collection: Str, text: Str) -> Bool {
 pub data RowContext { source: read Context, cells: List<ContextCell> }
 pub data ContextCell { heading: Str, text: Str }
 
-// `texts` comes from `for_answers`. That leaves out the headings, since it's called for every row,
-// and this only for those that differ.
-pub fn RowContext.new(source: Context, texts: [Str?]) -> RowContext {
+pub fn RowContext.new(source: Context, texts: [ContextText]) -> RowContext {
   claim result.is_from(source, texts)
 
-  var cells = List<ContextCell>()
-  for at, counted in texts {
-    if counted is some(text) {
-      cells.push(ContextCell { heading: source.columns[at].heading, text })
-    }
-  }
-
+  cells =
+    texts.map(each => ContextCell { heading: source.columns[each.column].heading, text: each.text })
   RowContext { source, cells }
 }
 
@@ -262,28 +264,24 @@ internal spec fn Context.is_of(self, own: [PlacedColumn], header: [Text]) -> Boo
 }
 
 // Each text is the row's own, and none that's given is left out.
-internal spec fn Context.has_texts(self, row: [Text], texts: [Str?]) -> Bool {
-  texts.size == @columns.size and every at, column in @columns {
-    if texts[at] is some(text) {
-      column.place < row.size and text == row[column.place]
-    } else {
-      not column.is_given
+internal spec fn Context.has_texts(self, row: [Text], texts: [ContextText]) -> Bool {
+  (every each in texts {
+    @columns.get(each.column) is some(column)
+      and column.place < row.size
+      and each.text == row[column.place]
+  })
+    and every at, column in @columns {
+      not column.is_given or any each in texts { each.column == at }
     }
-  }
 }
 
 // It has each of the texts under its column's heading, and nothing else.
-internal spec fn RowContext.is_from(self, source: Context, texts: [Str?]) -> Bool {
-  (every cell in @cells {
-    any at, counted in texts { cell.is_at(source, at, counted) }
-  })
-    and every at, counted in texts {
-      counted is none or any cell in @cells { cell.is_at(source, at, counted) }
-    }
-}
-
-spec fn ContextCell.is_at(self, source: Context, at: Int, counted: Str?) -> Bool {
-  counted == @text and source.columns.get(at) is some(column) and column.heading == @heading
+internal spec fn RowContext.is_from(self, source: Context, texts: [ContextText]) -> Bool {
+  @cells.size == texts.size and every at, each in texts {
+    source.columns.get(each.column) is some(column)
+      and @cells[at].heading == column.heading
+      and @cells[at].text == each.text
+  }
 }
 
 // The folded context has each of the cells that isn't empty, perhaps some of the names, and no

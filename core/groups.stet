@@ -1,6 +1,6 @@
 // Splits a layout's columns into groups of linked ones, which are each read by themselves.
 import ./catalog { Catalog }
-import ./context { Context }
+import ./context { Context, ContextText }
 import ./layout { Layout, LayoutError, Link, PlacedColumn }
 import ./names { Blanks }
 import ./solver { Tie }
@@ -13,7 +13,7 @@ pub data Group { columns: List<PlacedColumn>, ties: List<Tie>, context: Context,
 
 // All that a group reads of one row. It has a text for each of its own columns, and for each of its
 // context's that counts.
-pub data GroupTexts { own: List<Str>, context: List<Str?> }
+pub data GroupTexts { own: List<Str>, context: List<ContextText> }
 
 // Splits the columns into groups that have no bearing on one another.
 pub fn groups_of(layout: Layout, catalog: Catalog, header: [Text]) -> List<Group>
