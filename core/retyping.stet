@@ -77,28 +77,15 @@ fn changes_in(
   own = group.columns.map(placed => placed.place)
   all_rows = List<Size>.filled_by(typed.size, row => row)
   for _own, alike in rows_by_typed_texts(typed, all_rows, own) {
-    invariant every change in changes {
-      change.is_allowed(catalog, group, header, typed, corrections)
-    }
-
     cells = typed[alike[0]]
     if not lookups.any(lookup => lookup.mentions(cells)) { continue }
     if reading.can_be_right(catalog, group, cells) { continue }
 
-    for _context, rows in rows_by_typed_texts(typed, alike, scope.context) {
-      invariant every change in changes {
-        change.is_allowed(catalog, group, header, typed, corrections)
-      }
-
+    for _, rows in rows_by_typed_texts(typed, alike, scope.context) {
       folded = scope.names(typed[rows[0]])
       for member, lookup in lookups {
-        invariant every change in changes {
-          change.is_allowed(catalog, group, header, typed, corrections)
-        }
-
         at = lookup.last.get(folded) else continue
         if is_same(corrections[at].text, cells[lookup.place]) { continue }
-        prove lookup.place == group.columns[member].place
         prove corrections[at].has(scope, group.columns[member].column.heading, folded)
         prove every row in rows {
           row < typed.size
@@ -106,7 +93,6 @@ fn changes_in(
         } by {
           rows_are_alike(typed, alike[0], row, own, _own)
           rows_are_alike(typed, rows[0], row, own, _own)
-          rows_are_alike(typed, rows[0], row, scope.context, _context)
           alike_row_may_use(
             catalog,
             group,

@@ -159,7 +159,6 @@ proof fn same_topic(
 
   claim asked < views.indexes.size
     and line.matches(views.linked, meant, views.indexes[asked], topic, :by_choices)
-  unfold views.row.gives_topic(line.catalog, fitting, asked, topic)
   prove every index in views.linked {
     rules.matches_cell(
       topic,
@@ -175,8 +174,6 @@ proof fn same_topic(
   prove every index in views.linked { line.has_context(topic, line.layout.columns[index]) } by {
     same_context_cells(views, topic, index, line.layout.columns[index])
   }
-
-  unfold line.matches(views.linked, meant, views.indexes[asked], topic, :by_choices)
 }
 
 proof fn same_context_cells(views: Views, topic: Topic, index: Size, column: Column) {

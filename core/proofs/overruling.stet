@@ -239,12 +239,10 @@ proof fn same_overruling(views: Views, progress: Progress, asked: Size) {
     line.catalog.key_of(id) is some(key) and line.overrules(views.linked, views.indexes[asked], key)
   }
 
-  unfold views.row.overrules(line.catalog, views.book, progress, asked)
   spec column = views.indexes[asked]
   spec id = progress.fitting[asked].keys()[0]
   prove progress.fitting[asked].has(id) and views.candidates[asked].has(id)
   spec key = line.catalog.key_of(id) else ""
-  prove every other in progress.fitting[asked] { other == id }
   prove every at, answer in views.book.answers {
     if answer.key != key and views.row.is_about(line.catalog, progress, asked, answer.topic) {
       line.overrules(views.linked, column, key)

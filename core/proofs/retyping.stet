@@ -118,8 +118,6 @@ proof fn alike_row_may_use(
   }
 
   claim may_use(catalog, group, header, cells, placed.place, correction)
-
-  prove is_saved(group, header, cells, scope.headings, folded)
 }
 
 proof fn scope_covers_line(line: Line, group: Group, scope: Scope, saved: [Text]) {
@@ -130,13 +128,6 @@ proof fn scope_covers_line(line: Line, group: Group, scope: Scope, saved: [Text]
   require scope.has_names(line.texts, saved)
 
   claim line.is_typed_like(linked, scope.headings, saved)
-  prove every each: Text {
-    if place_called(line.header, each) is some(place) and scope.places.has(place) {
-      line.has_saved(each, scope.headings, saved)
-    }
-  } by {
-    unfold place_called(line.header, each)
-  }
 
   unfold line.is_typed_like(linked, scope.headings, saved)
 }
