@@ -144,7 +144,8 @@ An answer says which record an ambiguous name means. **It's reused only for the 
 same column, with the same context.** A name's context is its linked cells, and the `context` cells
 of its own column and theirs. A linked cell that's settled counts as its record, so "Fin" and
 "Finance" are the same context. A `context` cell always counts as its text, even if that's a blank
-word, so an e-mail of "n/a" and an empty one are different contexts.
+word, so an e-mail of "n/a" and an empty one are different contexts. A `context` column that holds
+names can make more cells count, as "Exactly when answers and corrections are used" explains.
 
 Save the answers with `json.encode`, and pass them to the next import too. Keep them in the order
 that they were given, since of the answers about a name, only the last counts. If the catalog has
@@ -218,9 +219,9 @@ time:
   then has the same name now.
 - No answer has yet been used in this row for that name, or for one of those open cells.
 
-The layout's order decides how cells are shown, and which of two linked names with equally
-many choices is asked about or answered first. So after you reorder it, you may be asked about the
-other name, and that answer is then used first.
+The layout's order decides how cells are shown, and which of two linked names with equally many
+choices is asked about or answered first. So after you reorder it, you may be asked about the other
+name, and that answer is then used first.
 
 **A correction is used** for its cell in a row of any sheet when both of these hold:
 - The row was typed like one that the correction covered. The text has to match, as names do and
@@ -278,7 +279,7 @@ answers and corrections. The claims are on `resolve`, and core/rules.stet define
 rules for keys, answers and questions are about the sheet that you'd get by retyping the cells in
 `report.corrected`.
 
-Keys and blanks:
+For keys and blanks:
 - Where both ends of a link have keys, its relation holds, through any number of `then` steps.
 - A key's record goes by the cell's name and fits the linked cells, even where links form a ring.
   Any other record that fits was ruled out by one of your answers.
@@ -287,7 +288,7 @@ Keys and blanks:
 - A cell is `:blank` exactly when its text is blank, or the whole of it matches a blank word that
   isn't a name or alias in its column's collection.
 
-Answers:
+For answers:
 - An answer only rules a record out for the same name in the same column, with the same context.
   Each linked cell has to be blank in both rows, or mean the same record, or have the same name and
   mean one of the records that fitted it then. Each `context` cell's text has to match. Headings
@@ -295,7 +296,7 @@ Answers:
 - A blank word that names no record counts as a blank in a linked cell, and as its text in a
   `context` cell.
 
-Questions:
+For questions:
 - A row that has an open cell is listed in a question.
 - A question about an ambiguous name only lists rows that have that name and context.
 - Its choices all fit, and it leaves out no record that fits unless an answer ruled it out.
@@ -305,7 +306,7 @@ Questions:
   name.
 - An unknown name or a conflict is only reported for a row whose names can't all be right.
 
-Corrections:
+For corrections:
 - A cell in `report.corrected` shows what was typed there, and the text of one of your corrections.
 - That correction is for the same heading, and covers a row that was typed like this one in the
   linked cells and their `context` cells. Here a blank word counts as its text.
